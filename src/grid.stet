@@ -1,0 +1,67 @@
+// Cells of the square grid, and the ways to turn a figure on it.
+
+// x grows to the right, and y grows downward.
+pub data Cell { x: Int, y: Int }
+
+pub fn Cell.plus(self, other: Cell) -> Cell { Cell { x: @x + other.x, y: @y + other.y } }
+
+pub fn Cell.minus(self, other: Cell) -> Cell { Cell { x: @x - other.x, y: @y - other.y } }
+
+pub fn Cell.neighbors(self) -> [Cell; 4] {
+  [
+    Cell { x: @x + 1, y: @y },
+    Cell { x: @x, y: @y + 1 },
+    Cell { x: @x - 1, y: @y },
+    Cell { x: @x, y: @y - 1 },
+  ]
+}
+
+pub type Turn = upright | clockwise | half | counterclockwise
+
+// A flipped figure is mirrored from left to right, and then turned.
+pub data Pose { turn: Turn, is_flipped: Bool }
+
+pub fn Pose.apply(self, cell: Cell) -> Cell {
+  x = if @is_flipped { -cell.x } else { cell.x }
+  match @turn {
+    :upright => Cell { x, y: cell.y }
+    :clockwise => Cell { x: -cell.y, y: x }
+    :half => Cell { x: -x, y: -cell.y }
+    :counterclockwise => Cell { x: cell.y, y: -x }
+  }
+}
+
+// The smallest rectangle around some cells.
+pub data Bounds { corner: Cell, width: Int, height: Int }
+
+pub fn Bounds.around(cells: [Cell]) -> Bounds {
+  require not cells.is_empty()
+
+  var low = cells[0], high = cells[0]
+  for cell in cells {
+    low = Cell { x: min(low.x, cell.x), y: min(low.y, cell.y) }
+    high = Cell { x: max(high.x, cell.x), y: max(high.y, cell.y) }
+  }
+
+  Bounds { corner: low, width: high.x - low.x + 1, height: high.y - low.y + 1 }
+}
+
+// Returns the cells that can be reached from the first one by crossing edges. Each is listed once,
+// and after one of its neighbors.
+pub fn flood(cells: [Cell]) -> List<Cell> {
+  start = cells.first() else return []
+  var unreached = Set.of(cells[1..]), reached: List<Cell> = [start], at = 0
+  _ = unreached.swap_remove(start)
+  while at < reached.size {
+    for neighbor in reached[at].neighbors() {
+      if unreached.has(neighbor) {
+        _ = unreached.swap_remove(neighbor)
+        reached.push(neighbor)
+      }
+    }
+
+    at += 1
+  }
+
+  reached
+}

@@ -1,0 +1,34 @@
+test "a shape can be named, or drawn on one line or several" {
+  expected = Shape.parse("xxx/.x.").squares
+  expect expected.map(square => (square.x, square.y)) == [(0, 0), (1, 0), (2, 0), (1, 1)]
+  expect Shape.parse(each("T4", "t4", "###/.#", "XXX\n X\n", "xxx\r\n.x.")).squares == expected
+}
+
+test "a bad shape is refused" {
+  expect Shape.parse(each("T9", "xox", "é")) fails :unknown
+  expect Shape.parse(each("", "../..")) fails :empty
+  expect Shape.parse(each("x.x", "x./.x", "x//x")) fails :in_parts
+  expect Shape.parse("x".repeat(65)) fails :too_big
+  expect Shape.parse("x".repeat(64)).size() == 64
+}
+
+// 1, 2, 6, 19 and 63 are the well-known counts of fixed polyominoes.
+test "the names cover every shape of up to five squares" {
+  (size, turned, fixed) = each((1, 1, 1), (2, 2, 2), (3, 6, 6), (4, 13, 19), (5, 41, 63))
+  var outlines = Set<List<Cell>>(), unflipped = 0
+  for (name, _) in named {
+    if not name.ends_with("{size}") { continue }
+    shape = Shape.parse(name)
+    expect shape.size() == size
+    unflipped += shape.poses(false).size
+    for pose in shape.poses(true) { expect outlines.add(shape.outline(pose)) }
+  }
+
+  expect outlines.size == fixed and unflipped == turned
+}
+
+test "a pose is flipped only if that's allowed, and makes a difference" {
+  expect Shape.parse("F5").poses(false).all(pose => not pose.is_flipped)
+  expect Shape.parse("T5").poses(true).all(pose => not pose.is_flipped)
+  expect Shape.parse("F5").poses(true).count(pose => pose.is_flipped) == 4
+}
