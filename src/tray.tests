@@ -1,25 +1,7 @@
-// In a drawing, a piece's cells are put in order by their letters.
-fn piece(drawing: Str) -> Piece {
-  var lettered = List<(u8, Cell)>()
-  for y, row in drawing.split('/').list() {
-    for x, letter in row.bytes {
-      if letter != '.' { lettered.push((letter, Cell { x, y })) }
-    }
-  }
-
-  lettered.sorted_by(pair => pair.0).map(pair => pair.1)
-}
+import ./helpers { pieces_of, puzzle_of }
 
 fn check(shapes: Str, first: [Str], second: [Str], may_flip: Bool = false) -> Tray {
-  names = shapes.words().list()
-  puzzle = Puzzle {
-    first: Shape.parse(names[0]),
-    second: Shape.parse(names[1]),
-    may_flip,
-    window: Window { width: 4, height: 3 },
-  }
-
-  Tray.check(puzzle, first.map(text => piece(text)), second.map(text => piece(text)))
+  Tray.check(puzzle_of(shapes, may_flip, width: 4, height: 3), pieces_of(first), pieces_of(second))
 }
 
 test "two tilings of one figure are accepted" {
