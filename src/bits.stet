@@ -1,0 +1,72 @@
+// The two kinds of bitboard that the search works on.
+import ./grid { Cell }
+import ./puzzle { max_side }
+
+// The cells that one tiling covers, with a word for each row. Rows and columns wrap around, so a
+// figure can grow either way from its first cell. Two cells of one window never share a bit.
+pub type Board { rows: [u64; max_side] = [0; max_side] }
+
+pub fn Board.new() -> Board { Board {} }
+
+pub inline fn Board.has(self, cell: Cell) -> Bool { @row_from(cell) & 1 == 1 }
+
+// Returns the cell's row, with that cell in bit 0 and those to its right above it.
+pub inline fn Board.row_from(self, cell: Cell) -> u64 {
+  @rows[cell.y & (max_side - 1)].rotate_right(cell.x & (max_side - 1))
+}
+
+pub inline fn Board.toggle(edit self, cell: Cell) {
+  @rows[cell.y & (max_side - 1)] ^= u64(1) << (cell.x & (max_side - 1))
+}
+
+// A set of small numbers. Its size is fixed when the program is built, so it stays in registers.
+pub data Bits<words> { parts: [u64; words] }
+
+pub inline fn Bits.empty<words>() -> Bits<words> { Bits { parts: [0; words] } }
+
+pub inline fn Bits.add(edit self, n: Int) { @parts[n >> 6] |= u64(1) << (n & 63) }
+
+pub inline fn Bits.has(self, n: Int) -> Bool { (@parts[n >> 6] >> (n & 63)) & 1 == 1 }
+
+pub inline fn Bits.is_empty(self) -> Bool {
+  var any_set: u64 = 0
+  for word in @parts { any_set |= word }
+  any_set == 0
+}
+
+pub inline fn Bits.count(self) -> Int {
+  var total = 0
+  for word in @parts { total += word.count_ones() }
+  total
+}
+
+pub inline fn Bits.union(self, other: Bits<words>) -> Bits<words> {
+  var combined = self
+  for i in 0..words { combined.parts[i] |= other.parts[i] }
+  combined
+}
+
+pub inline fn Bits.intersection(self, other: Bits<words>) -> Bits<words> {
+  var common = self
+  for i in 0..words { common.parts[i] &= other.parts[i] }
+  common
+}
+
+pub inline fn Bits.without(self, other: Bits<words>) -> Bits<words> {
+  var rest = self
+  for i in 0..words { rest.parts[i] &= ~other.parts[i] }
+  rest
+}
+
+// Removes and returns the smallest number.
+pub inline fn Bits.pop(edit self) -> Int? {
+  for i in 0..words {
+    word = @parts[i]
+    if word != 0 {
+      @parts[i] = word & (word - 1)
+      return 64 * i + word.trailing_zeros()
+    }
+  }
+
+  none
+}
