@@ -13,7 +13,7 @@ import ./shape { Shape }
 
 // A key numbers a cell, or the step from one cell to another, in reading order. Keys can be added
 // and subtracted, since no column or step within a window is more than 63 to either side.
-const key_stride = 2 * max_side - 1
+pub const key_stride = 2 * max_side - 1
 
 pub inline fn key_of(cell: Cell) -> Int { cell.y * key_stride + cell.x }
 

@@ -1,0 +1,201 @@
+// Grows both tilings together, toward a figure of a given area.
+//
+// A cell is open in one tiling if only the other covers it. Any figure that holds the pieces so far
+// has a piece over each open cell, so it's enough to pick one such cell and try every placement
+// there. When no cell is open, the two masks are equal.
+//
+// This only reaches figures whose pieces are all linked by overlaps. A smallest figure is one of
+// those, since a linked group of its pieces would otherwise be a smaller figure.
+import ./bits { Bits, Board }
+import ./placements { Placement, Placements, Span, cell_at, key_of, key_stride }
+import ./puzzle { Puzzle }
+import ./tray { Piece }
+
+// All that's worked out once for a puzzle.
+pub type Tables<words> {
+  pub readonly puzzle: Puzzle,
+  first: Placements<words>,
+  second: Placements<words>,
+}
+
+pub fn Tables.new<words>(take puzzle: Puzzle) -> Tables<words> {
+  Tables {
+    first: Placements.new<words>(puzzle.first, puzzle.may_flip, puzzle.window),
+    second: Placements.new<words>(puzzle.second, puzzle.may_flip, puzzle.window),
+    puzzle,
+  }
+}
+
+pub type Which = first | second
+
+// Lays a piece of one tiling over the cell with that key.
+pub data Move { which: Which, key: Int, placement: Int }
+
+pub fn Tables.pieces(self, moves: [Move], which: Which) -> List<Piece> {
+  all = if which is :first { @first.all[..] } else { @second.all[..] }
+  moves.filter(move => move.which == which).map(move => {
+    all[move.placement].steps.map(step => cell_at(move.key).plus(step))
+  })
+}
+
+// `free` has every placement that can still go over the cell. It isn't updated as the window's
+// sides close in, so it may also have some that now cross them.
+data Open<words> { key: Int, free: Bits<words> }
+
+// `open` is a stack. Its cells from `open_from` on are the current ones, and those below are what
+// to go back to.
+type Tiling<words> {
+  placements: read Placements<words>,
+  board: Board = Board.new(),
+  open: List<Open<words>> = [],
+  open_from: Int = 0,
+  pieces_left: Int,
+}
+
+// What it takes to undo a move, apart from clearing the piece off the board.
+data Mark { open_from: Int, open_to: Int, pieces_left: Int }
+
+inline fn Tiling.mark(self) -> Mark {
+  Mark { open_from: @open_from, open_to: @open.size, pieces_left: @pieces_left }
+}
+
+inline fn Tiling.restore(edit self, mark: Mark) {
+  @open_from = mark.open_from
+  @open.truncate(mark.open_to)
+  @pieces_left = mark.pieces_left
+}
+
+// Returns false if the cell can't be covered.
+inline fn Tiling.add_open(edit self, cell: Open<words>) -> Bool {
+  if cell.free.is_empty() or @pieces_left == 0 { return false }
+  @open.push(cell)
+  true
+}
+
+// Updates the open cells for a piece of this tiling. Returns false at a dead end.
+inline fn Tiling.close_under(edit self, move: Move, piece: Placement) -> Bool {
+  (from, to) = (@open_from, @open.size)
+  @open_from = to
+  @pieces_left -= 1
+  for i in from..to {
+    cell = @open[i]
+    step = cell.key - move.key
+    if @placements.also_covering(step).has(move.placement) { continue }
+    free = cell.free.without(@placements.overlapping(piece, step))
+    if not @add_open(Open { key: cell.key, free }) { return false }
+  }
+
+  true
+}
+
+// Opens the cells that a piece of the other tiling adds to the figure. Returns false at a dead end.
+inline fn Tiling.open_under(edit self, move: Move, piece: Placement, span: Span) -> Bool {
+  at = cell_at(move.key)
+  for step in piece.steps {
+    cell = at.plus(step)
+    if @board.has(cell) { continue }
+    free = @placements.free_at(cell, @board, span)
+    if not @add_open(Open { key: key_of(cell), free }) { return false }
+  }
+
+  true
+}
+
+inline fn Tiling.toggle(edit self, move: Move) {
+  at = cell_at(move.key)
+  for step in @placements.all[move.placement].steps { @board.toggle(at.plus(step)) }
+}
+
+// Lays one of this tiling's pieces. At a dead end it returns false, with the board as it was.
+inline fn Tiling.lay(edit self, edit other: Tiling<words>, edit span: Span, move: Move) -> Bool {
+  placements = @placements
+  piece = placements.all[move.placement]
+  if not @close_under(move, piece) { return false }
+
+  x = cell_at(move.key).x
+  span = Span {
+    left: min(span.left, x + piece.span.left),
+    right: max(span.right, x + piece.span.right),
+  }
+
+  if not other.open_under(move, piece, span) { return false }
+
+  @toggle(move)
+  true
+}
+
+// Returns the open cell that's best to branch on, and its cost. Cells with few placements come
+// first, and so do those near the top, where the window's edge soon ends a bad start.
+inline fn Tiling.best_open(self) -> (Int, Int) {
+  var best = 0, least = Int.max_value()
+  for i in @open_from..@open.size {
+    count = @open[i].free.count()
+    cost = if count == 1 { 0 } else { count * key_stride + @open[i].key }
+    if cost < least { (best, least) = (i, cost) }
+  }
+
+  (best, least)
+}
+
+pub type Growth<words> {
+  first: Tiling<words>,
+  second: Tiling<words>,
+  span: Span = Span { left: 0, right: 0 },
+  pub readonly moves: List<Move> = [],
+  pub readonly tried: Int = 0,  // how many moves have been tried
+}
+
+pub fn Growth.new<words>(tables: Tables<words>, area: Int) -> Growth<words> {
+  require area > 0
+  require area % tables.puzzle.first.size() == 0, area % tables.puzzle.second.size() == 0
+
+  puzzle = tables.puzzle
+  var growth = Growth {
+    first: Tiling { placements: tables.first, pieces_left: area / puzzle.first.size() },
+    second: Tiling { placements: tables.second, pieces_left: area / puzzle.second.size() },
+  }
+
+  // Every figure covers the origin, so the search begins by treating that as open.
+  free = tables.first.free_at(cell_at(0), growth.first.board, growth.span)
+  growth.first.open.push(Open { key: 0, free })
+  growth
+}
+
+// Returns true once both tilings fill one figure of the full area, which `moves` then describes.
+pub fn Growth.explore(edit self) -> Bool {
+  (first_at, first_cost) = @first.best_open()
+  (second_at, second_cost) = @second.best_open()
+  if min(first_cost, second_cost) == Int.max_value() { return @first.pieces_left == 0 }
+
+  which: Which = if first_cost <= second_cost { :first } else { :second }
+  tiling = if which is :first { @first } else { @second }
+  cell = tiling.open[if which is :first { first_at } else { second_at }]
+  var free = cell.free.intersection(tiling.placements.within_sides(cell_at(cell.key), @span))
+  (first_mark, second_mark, span) = (@first.mark(), @second.mark(), @span)
+  while free.pop() is some(placement) {
+    move = Move { which, key: cell.key, placement }
+    if @make(move) {
+      if @explore() { return true }
+      _ = @moves.pop()
+      if which is :first { @first.toggle(move) } else { @second.toggle(move) }
+    }
+
+    @first.restore(first_mark)
+    @second.restore(second_mark)
+    @span = span
+  }
+
+  false
+}
+
+// Returns false if the move is a dead end.
+inline fn Growth.make(edit self, move: Move) -> Bool {
+  @tried += 1
+  is_alive = match move.which {
+    :first => @first.lay(edit @second, edit @span, move)
+    :second => @second.lay(edit @first, edit @span, move)
+  }
+
+  if is_alive { @moves.push(move) }
+  is_alive
+}

@@ -1,0 +1,56 @@
+// A slow and plain solver, which shares nothing with the search. It lists every figure in the
+// window that each shape can tile, and looks for one that's in both lists. A smallest such figure
+// is connected, since each of its parts would be in both lists too.
+import ./puzzle { Puzzle }
+import ./shape { Shape }
+
+// Returns a mask for each way to put the shape in the window.
+fn positions(shape: Shape, puzzle: Puzzle) -> Set<u64> {
+  (width, height) = (puzzle.window.width, puzzle.window.height)
+  var masks = Set<u64>(), squares = shape.squares.map(square => (square.x, square.y))
+  for turn in 0..if puzzle.may_flip { 8 } else { 4 } {
+    squares = squares.map(((x, y)) => if turn == 4 { (y, x) } else { (y, -x) })
+    for top in 0..height {
+      for left in 0..width {
+        moved = squares.map(((x, y)) => (left + x - squares[0].0, top + y - squares[0].1))
+        if moved.all(((x, y)) => 0 <= x < width and 0 <= y < height) {
+          masks.add(moved.sum(((x, y)) => u64(1) << (y * width + x)))
+        }
+      }
+    }
+  }
+
+  masks
+}
+
+fn with_one_more(figures: Set<u64>, pieces: Set<u64>) -> Set<u64> {
+  var larger = Set<u64>()
+  for figure in figures {
+    for piece in pieces {
+      if figure & piece == 0 { larger.add(figure | piece) }
+    }
+  }
+
+  larger
+}
+
+pub fn smallest_area(puzzle: Puzzle) -> Int? {
+  require puzzle.window.width * puzzle.window.height <= 64
+
+  (first_pieces, second_pieces) =
+    (positions(puzzle.first, puzzle), positions(puzzle.second, puzzle))
+  var first = first_pieces, first_area = puzzle.first.squares.size
+  var second = second_pieces, second_area = puzzle.second.squares.size
+  while first.size > 0 and second.size > 0 {
+    if first.has_any(second) { return first_area }
+    if first_area <= second_area {
+      first = with_one_more(first, first_pieces)
+      first_area += puzzle.first.squares.size
+    } else {
+      second = with_one_more(second, second_pieces)
+      second_area += puzzle.second.squares.size
+    }
+  }
+
+  none
+}

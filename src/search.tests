@@ -1,0 +1,81 @@
+import ./grid { Cell }
+import ./helpers { puzzle_of }
+import ./model
+import ./shape
+
+fn smallest_area(puzzle: Puzzle, max_area: Int = 4096) -> Int? {
+  match search(puzzle, max_area) {
+    :smallest(tray) => tray.area()
+    :none_up_to(_) => none
+  }
+}
+
+test "every pair of named shapes agrees with the plain solver" {
+  (width, height) = each((4, 4), (3, 6), (6, 3), (10, 2))
+  may_flip = each(false, true)
+  for (first, _) in shape.named {
+    for (second, _) in shape.named {
+      puzzle = puzzle_of("{first} {second}", may_flip, width, height)
+      expect (first, second, smallest_area(puzzle)) == (first, second, model.smallest_area(puzzle))
+    }
+  }
+}
+
+// Adds a square for each choice, beside those that are there.
+fn grown(choices: [u8]) -> Text {
+  var squares: List<Cell> = [Cell { x: 8, y: 8 }]
+  for choice in choices {
+    beside = squares.flat_map(square => square.neighbors().filter(cell => not squares.has(cell)))
+    squares.push(beside[Int(choice) % beside.size])
+  }
+
+  List
+    .filled_by(17, y => {
+      List.filled_by(17, x => if squares.has(Cell { x, y }) { "x" } else { "." }).join("")
+    })
+    .join("/")
+}
+
+type Extra = Int where 3 <= it <= 7
+type Width = Int where 3 <= it <= 7
+
+test "random shapes agree with the plain solver" (
+  choices: [[u8; 7]; 2],
+  extra: [Extra; 2],
+  may_flip: Bool,
+  width: Width,
+) {
+  shapes = "{grown(choices[0][..extra[0]])} {grown(choices[1][..extra[1]])}"
+  puzzle = puzzle_of(shapes, may_flip, width, 28 / width)
+  expect smallest_area(puzzle) == model.smallest_area(puzzle)
+}
+
+test "a shape and its mirror image are the same only if pieces may be flipped" {
+  expect smallest_area(puzzle_of("S4 xx./.xx", true)) == 4
+  expect smallest_area(puzzle_of("L4 .x/.x/xx", false)) == 8
+}
+
+test "the search stops at the largest area that's asked for, or that fits" {
+  expect smallest_area(puzzle_of("T4 O4", false), max_area: 16) == 16
+  expect search(puzzle_of("T4 O4", false), 15) is :none_up_to(15)
+  expect search(puzzle_of("T4 O4", false, width: 3, height: 7), 99) is :none_up_to(21)
+}
+
+test "a tray can reach both sides of the widest window, and its bottom" {
+  bar = "x".repeat(64)
+  expect smallest_area(puzzle_of("{bar} I2", false, width: 64, height: 1)) == 64
+  expect smallest_area(puzzle_of("I2 {bar}", false, width: 1, height: 64)) == 64
+  expect smallest_area(puzzle_of("I2 {bar}", false, width: 63, height: 2)) is none
+
+  // The first cell is at the right, so the figure grows 62 columns to the left of it.
+  hook = "{".".repeat(62)}x/{"x".repeat(63)}"
+  expect smallest_area(puzzle_of("I2 {hook}", false, width: 63, height: 2)) == 64
+}
+
+test "shapes with more placements than one word holds" {
+  length = each(9, 17, 33, 63)
+  hook = "{"x".repeat(length)}/x"
+  mirrored = "x/{"x".repeat(length)}"
+  expect smallest_area(puzzle_of("{hook} {mirrored}", true)) == length + 1
+  expect smallest_area(puzzle_of("{hook} {mirrored}", false)) == 2 * (length + 1)
+}
