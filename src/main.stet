@@ -1,12 +1,34 @@
 // twotile FIRST SECOND
+//
+// Finds a smallest tray that can be filled with copies of either shape, and draws both tilings.
 import cli
 import io
+import ./puzzle { Puzzle, Window, max_side }
+import ./report
+import ./search
 import ./shape { Shape, ShapeError }
 
-// Reads two shapes.
-data Options { first: Text, second: Text }
+// Finds a smallest tray that can be filled with copies of either of two shapes.
+// A shape is a drawing with a slash between rows, such as xxx/.x., or one of these names:
+// O1 I2 I3 L3 I4 L4 O4 S4 T4 F5 I5 L5 N5 P5 T5 U5 V5 W5 X5 Y5 Z5
+data Options {
+  first: Text,
+  second: Text,
+  flip: Bool,  // let pieces be flipped over
+  window: Window = Window { width: max_side, height: max_side },  // what the tray has to fit in
+  max_area: Area?,  // try no tray with more squares than this
+}
 
-Options is cli.Cli { first as "FIRST", second as "SECOND" }
+type Area = Int where it >= 1, "must be at least 1"
+
+Options is cli.Cli {
+  first as "FIRST", second as "SECOND", window as "--window WxH"
+}
+
+const found: u8 = 0
+const no_tray: u8 = 1
+const bad_usage: u8 = 2
+const lost_output: u8 = 4
 
 type BadShape { text: Text, reason: ShapeError }
 
@@ -14,15 +36,28 @@ fn read_shape(text: Str) -> Shape {
   Shape.parse(text) catch reason { fail BadShape { text, reason } }
 }
 
-fn report(bad: BadShape) -> u8 {
-  io.report(2, "twotile: shape {bad.text}: {bad.reason.message}")
+fn read_puzzle(options: Options) -> Puzzle {
+  Puzzle {
+    first: read_shape(options.first),
+    second: read_shape(options.second),
+    may_flip: options.flip,
+    window: options.window,
+  }
 }
 
 fn main() -> u8 {
   options = cli.read<Options>("twotile") catch e { return cli.report(e) }
-  first = read_shape(options.first) catch e { return report(e) }
-  second = read_shape(options.second) catch e { return report(e) }
-  Console.print("{first.size()} and {second.size()} squares")
+  puzzle = read_puzzle(options) catch bad {
+    return io.report(bad_usage, "twotile: shape {bad.text}: {bad.reason.message}")
+  }
 
-  0
+  outcome = search.search(puzzle, options.max_area else puzzle.window.area())
+  io.with_stdout(add => add(report.describe(puzzle, outcome))) catch e {
+    return io.report(lost_output, "twotile: the output is incomplete: {e}")
+  }
+
+  match outcome {
+    :smallest(_) => found
+    :none_up_to(_) => no_tray
+  }
 }

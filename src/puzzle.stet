@@ -8,6 +8,21 @@ pub type Side = Int where 1 <= it <= max_side
 // The rectangle that a tray has to fit in.
 pub data Window { width: Side, height: Side }
 
+pub Window is Shown {
+  fn text(self) -> Text { "{@width}x{@height}" }
+}
+
+pub Window is FromText {
+  misfit = "must be WIDTHxHEIGHT, with each from 1 to 64"
+
+  fn read(text: Str) -> Window? {
+    (width, height) = text.cut('x')
+    Window { width: try side_of(width), height: try side_of(try height) }
+  }
+}
+
+fn side_of(text: Str) -> Side? { Side.of(try text.parse_digits(10)) }
+
 pub fn Window.area(self) -> Int { @width * @height }
 
 pub data Puzzle { first: Shape, second: Shape, may_flip: Bool, window: Window }

@@ -1,0 +1,18 @@
+// Says what a search found, and no more than it showed.
+import ./drawing
+import ./grid { Bounds }
+import ./puzzle { Puzzle }
+import ./search { Outcome }
+
+pub fn describe(puzzle: Puzzle, outcome: Outcome) -> Text {
+  flips = if puzzle.may_flip { "with flips allowed" } else { "with no flips" }
+  scope = "fits in a window of {puzzle.window}, {flips}"
+  match outcome {
+    :smallest(tray) => {
+      bounds = Bounds.around(tray.cells)
+      "Found a tray of area {tray.area()}, which measures {bounds.width}x{bounds.height}.\n"
+        + "It's the smallest that {scope}.\n\n{drawing.draw(tray)}"
+    }
+    :none_up_to(area) => "No tray of area {area} or less {scope}.\n"
+  }
+}
