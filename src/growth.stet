@@ -42,32 +42,59 @@ pub fn Tables.pieces(self, moves: [Move], which: Which) -> List<Piece> {
 // sides close in, so it may also have some that now cross them.
 data Open<words> { key: Int, free: Bits<words> }
 
-// `open` is a stack. Its cells from `open_from` on are the current ones, and those below are what
-// to go back to.
+// `apart` has the keys of some of the open cells, no two of which can be covered by one piece. Each
+// of them needs a piece of its own, so there can't be more of them than there are pieces left.
+//
+// Both lists are stacks. Their cells from `open_from` and `apart_from` on are the current ones, and
+// those below are what to go back to.
 type Tiling<words> {
   placements: read Placements<words>,
   board: Board = Board.new(),
   open: List<Open<words>> = [],
   open_from: Int = 0,
+  apart: List<Int> = [],
+  apart_from: Int = 0,
   pieces_left: Int,
 }
 
 // What it takes to undo a move, apart from clearing the piece off the board.
-data Mark { open_from: Int, open_to: Int, pieces_left: Int }
+data Mark { open_from: Int, open_to: Int, apart_from: Int, apart_to: Int, pieces_left: Int }
 
 inline fn Tiling.mark(self) -> Mark {
-  Mark { open_from: @open_from, open_to: @open.size, pieces_left: @pieces_left }
+  Mark {
+    open_from: @open_from,
+    open_to: @open.size,
+    apart_from: @apart_from,
+    apart_to: @apart.size,
+    pieces_left: @pieces_left,
+  }
 }
 
 inline fn Tiling.restore(edit self, mark: Mark) {
   @open_from = mark.open_from
   @open.truncate(mark.open_to)
+  @apart_from = mark.apart_from
+  @apart.truncate(mark.apart_to)
   @pieces_left = mark.pieces_left
 }
 
-// Returns false if the cell can't be covered.
+// Returns the placements over a cell that also cover one of the cells in `apart`.
+inline fn Tiling.reaching_apart(self, key: Int) -> Bits<words> {
+  var reaching = Bits.empty<words>()
+  for other in @apart[@apart_from..] {
+    reaching = reaching.union(@placements.also_covering(other - key))
+  }
+
+  reaching
+}
+
+// Returns false if the pieces that are left can't cover this cell as well as the others.
 inline fn Tiling.add_open(edit self, cell: Open<words>) -> Bool {
-  if cell.free.is_empty() or @pieces_left == 0 { return false }
+  if cell.free.intersection(@reaching_apart(cell.key)).is_empty() {
+    if cell.free.is_empty() or @apart.size - @apart_from == @pieces_left { return false }
+    @apart.push(cell.key)
+  }
+
   @open.push(cell)
   true
 }
@@ -76,6 +103,7 @@ inline fn Tiling.add_open(edit self, cell: Open<words>) -> Bool {
 inline fn Tiling.close_under(edit self, move: Move, piece: Placement) -> Bool {
   (from, to) = (@open_from, @open.size)
   @open_from = to
+  @apart_from = @apart.size
   @pieces_left -= 1
   for i in from..to {
     cell = @open[i]
@@ -158,6 +186,7 @@ pub fn Growth.new<words>(tables: Tables<words>, area: Int) -> Growth<words> {
   // Every figure covers the origin, so the search begins by treating that as open.
   free = tables.first.free_at(cell_at(0), growth.first.board, growth.span)
   growth.first.open.push(Open { key: 0, free })
+  growth.first.apart.push(0)
   growth
 }
 
