@@ -7,6 +7,7 @@
 // This only reaches figures whose pieces are all linked by overlaps. A smallest figure is one of
 // those, since a linked group of its pieces would otherwise be a smaller figure.
 import ./bits { Bits, Board }
+import ./coloring { Forecast }
 import ./placements { Placement, Placements, Span, cell_at, key_of, key_stride }
 import ./puzzle { Puzzle }
 import ./tray { Piece }
@@ -24,6 +25,14 @@ pub fn Tables.new<words>(take puzzle: Puzzle) -> Tables<words> {
     second: Placements.new<words>(puzzle.second, puzzle.may_flip, puzzle.window),
     puzzle,
   }
+}
+
+// Returns false if the piece sizes or a coloring show that no tray has this area.
+pub fn Tables.allows_area(self, area: Int) -> Bool {
+  (first_size, second_size) = (@puzzle.first.size(), @puzzle.second.size())
+  area % first_size == 0
+    and area % second_size == 0
+    and coloring.allows_counts(@first.darks, area / first_size, @second.darks, area / second_size)
 }
 
 pub type Which = first | second
@@ -55,10 +64,26 @@ type Tiling<words> {
   apart: List<Int> = [],
   apart_from: Int = 0,
   pieces_left: Int,
+  forecast: Forecast,
+}
+
+fn Tiling.new<words>(placements: Placements<words>, piece_count: Int) -> Tiling<words> {
+  Tiling {
+    placements,
+    pieces_left: piece_count,
+    forecast: Forecast.new(placements.darks, piece_count),
+  }
 }
 
 // What it takes to undo a move, apart from clearing the piece off the board.
-data Mark { open_from: Int, open_to: Int, apart_from: Int, apart_to: Int, pieces_left: Int }
+data Mark {
+  open_from: Int,
+  open_to: Int,
+  apart_from: Int,
+  apart_to: Int,
+  pieces_left: Int,
+  forecast: Forecast,
+}
 
 inline fn Tiling.mark(self) -> Mark {
   Mark {
@@ -67,6 +92,7 @@ inline fn Tiling.mark(self) -> Mark {
     apart_from: @apart_from,
     apart_to: @apart.size,
     pieces_left: @pieces_left,
+    forecast: @forecast,
   }
 }
 
@@ -76,6 +102,7 @@ inline fn Tiling.restore(edit self, mark: Mark) {
   @apart_from = mark.apart_from
   @apart.truncate(mark.apart_to)
   @pieces_left = mark.pieces_left
+  @forecast = mark.forecast
 }
 
 // Returns the placements over a cell that also cover one of the cells in `apart`.
@@ -138,12 +165,14 @@ inline fn Tiling.toggle(edit self, move: Move) {
 inline fn Tiling.lay(edit self, edit other: Tiling<words>, edit span: Span, move: Move) -> Bool {
   placements = @placements
   piece = placements.all[move.placement]
+  at = cell_at(move.key)
+  @forecast.settle(placements.darks, piece.shading.at(at))
+  if not @forecast.can_meet(other.forecast) { return false }
   if not @close_under(move, piece) { return false }
 
-  x = cell_at(move.key).x
   span = Span {
-    left: min(span.left, x + piece.span.left),
-    right: max(span.right, x + piece.span.right),
+    left: min(span.left, at.x + piece.span.left),
+    right: max(span.right, at.x + piece.span.right),
   }
 
   if not other.open_under(move, piece, span) { return false }
@@ -179,8 +208,8 @@ pub fn Growth.new<words>(tables: Tables<words>, area: Int) -> Growth<words> {
 
   puzzle = tables.puzzle
   var growth = Growth {
-    first: Tiling { placements: tables.first, pieces_left: area / puzzle.first.size() },
-    second: Tiling { placements: tables.second, pieces_left: area / puzzle.second.size() },
+    first: Tiling.new(tables.first, area / puzzle.first.size()),
+    second: Tiling.new(tables.second, area / puzzle.second.size()),
   }
 
   // Every figure covers the origin, so the search begins by treating that as open.

@@ -7,6 +7,7 @@
 // The origin is a figure's first cell in reading order. So the window's top row is row 0, but its
 // sides aren't known until the figure has grown to its full width.
 import ./bits { Bits, Board }
+import ./coloring { Shading }
 import ./grid { Bounds, Cell, Pose }
 import ./puzzle { Window, max_side }
 import ./shape { Shape }
@@ -28,6 +29,7 @@ pub data Span { left: Int, right: Int }
 pub data Placement {
   steps: List<Cell>,  // from the chosen square to each of the shape's squares, in order
   span: Span,
+  shading: Shading,
   clash_base: Int,  // the entry in `clashing` for the cell that it's laid over
 }
 
@@ -40,6 +42,7 @@ type Probe<words> { start: Cell, blocked: List<Bits<words>> }
 
 pub type Placements<words> {
   pub readonly all: List<Placement>,
+  pub readonly darks: coloring.Range,
   window: Window,
   center: Int,                     // A table by steps has the step 0 here.
   covering: List<Bits<words>>,     // by step: those that cover the cell that far away
@@ -67,7 +70,8 @@ pub fn Placements.new<words>(shape: Shape, may_flip: Bool, window: Window) -> Pl
       steps = figure.map(square => square.minus(chosen))
       bounds = Bounds.around(steps)
       span = Span { left: bounds.corner.x, right: bounds.corner.x + bounds.width - 1 }
-      all.push(Placement { steps, span, clash_base: pose * table_size + center - key_of(steps[0]) })
+      clash_base = pose * table_size + center - key_of(steps[0])
+      all.push(Placement { shading: Shading.of(steps), steps, span, clash_base })
     }
   }
 
@@ -92,6 +96,7 @@ pub fn Placements.new<words>(shape: Shape, may_flip: Bool, window: Window) -> Pl
   }
 
   Placements {
+    darks: coloring.Range.of(all.map(placement => placement.shading)),
     window,
     center,
     within_rows: within_rows<words>(all, center),

@@ -25,10 +25,9 @@ pub fn search(puzzle: Puzzle, max_area: Int) -> Outcome {
 }
 
 fn deepen<words>(tables: Tables<words>, max_area: Int) -> Outcome {
-  puzzle = tables.puzzle
-  last_area = min(max_area, puzzle.window.area())
+  last_area = min(max_area, tables.puzzle.window.area())
   for area in 1..=last_area {
-    if area % puzzle.first.size() != 0 or area % puzzle.second.size() != 0 { continue }
+    if not tables.allows_area(area) { continue }
     var growth = Growth.new(tables, area)
     if growth.explore() { return :smallest(tray_from(tables, growth.moves)) }
   }
