@@ -181,17 +181,25 @@ inline fn Tiling.lay(edit self, edit other: Tiling<words>, edit span: Span, move
   true
 }
 
-// Returns the open cell that's best to branch on, and its cost. Cells with few placements come
-// first, and so do those near the top, where the window's edge soon ends a bad start.
-inline fn Tiling.best_open(self) -> (Int, Int) {
-  var best = 0, least = Int.max_value()
-  for i in @open_from..@open.size {
-    count = @open[i].free.count()
-    cost = if count == 1 { 0 } else { count * key_stride + @open[i].key }
-    if cost < least { (best, least) = (i, cost) }
+// An open cell to branch on. The lowest cost is the best.
+data Choice<words> { cell: Open<words>, cost: Int }
+
+const nothing_open = Int.max_value()
+
+// Cells with few placements come first, and so do those near the top, where the window's edge soon
+// ends a bad start.
+inline fn Tiling.best_choice(self) -> Choice<words> {
+  // With no piece to spare, each one that's left has to cover one of the cells in `apart`.
+  has_no_spare = @apart.size - @apart_from == @pieces_left
+  var best = Choice { cell: Open { key: 0, free: Bits.empty<words>() }, cost: nothing_open }
+  for cell in @open[@open_from..] {
+    free = if has_no_spare { cell.free.intersection(@reaching_apart(cell.key)) } else { cell.free }
+    count = free.count()
+    cost = if count <= 1 { count } else { count * key_stride + cell.key }
+    if cost < best.cost { best = Choice { cell: Open { key: cell.key, free }, cost } }
   }
 
-  (best, least)
+  best
 }
 
 pub type Growth<words> {
@@ -221,13 +229,12 @@ pub fn Growth.new<words>(tables: Tables<words>, area: Int) -> Growth<words> {
 
 // Returns true once both tilings fill one figure of the full area, which `moves` then describes.
 pub fn Growth.explore(edit self) -> Bool {
-  (first_at, first_cost) = @first.best_open()
-  (second_at, second_cost) = @second.best_open()
-  if min(first_cost, second_cost) == Int.max_value() { return @first.pieces_left == 0 }
+  (first, second) = (@first.best_choice(), @second.best_choice())
+  if min(first.cost, second.cost) == nothing_open { return @first.pieces_left == 0 }
 
-  which: Which = if first_cost <= second_cost { :first } else { :second }
+  which: Which = if first.cost <= second.cost { :first } else { :second }
   tiling = if which is :first { @first } else { @second }
-  cell = tiling.open[if which is :first { first_at } else { second_at }]
+  cell = if which is :first { first.cell } else { second.cell }
   var free = cell.free.intersection(tiling.placements.within_sides(cell_at(cell.key), @span))
   (first_mark, second_mark, span) = (@first.mark(), @second.mark(), @span)
   while free.pop() is some(placement) {
