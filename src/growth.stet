@@ -202,15 +202,41 @@ inline fn Tiling.best_choice(self) -> Choice<words> {
   best
 }
 
-pub type Growth<words> {
+// A part of the search: all that follows from these moves, apart from the next move's placements
+// that are numbered below `resume_at`.
+pub data Job { moves: List<Move> = [], resume_at: Int = 0 }
+
+pub type Ending =
+  | found(List<Move>)  // These moves make both tilings fill one figure of the full area.
+  | left(List<Job>)    // The rest of the job, in order. It's empty if the job was searched in full.
+
+// Works on a job until it has tried `budget` new moves. The whole search of an area is `Job {}`.
+pub fn Tables.run(self, area: Int, job: Job, budget: Int) -> Ending {
+  require budget > 0
+
+  var growth = Growth.new(self, area)
+  for move in job.moves {
+    if not growth.make(move) { panic("a job's moves have been made before") }
+  }
+
+  growth.budget = budget
+  if growth.explore(job.resume_at) {
+    :found(take growth.moves)
+  } else {
+    :left(take growth.postponed)
+  }
+}
+
+type Growth<words> {
   first: Tiling<words>,
   second: Tiling<words>,
   span: Span = Span { left: 0, right: 0 },
-  pub readonly moves: List<Move> = [],
-  pub readonly tried: Int = 0,  // how many moves have been tried
+  moves: List<Move> = [],
+  budget: Int = 0,
+  postponed: List<Job> = [],
 }
 
-pub fn Growth.new<words>(tables: Tables<words>, area: Int) -> Growth<words> {
+fn Growth.new<words>(tables: Tables<words>, area: Int) -> Growth<words> {
   require area > 0
   require area % tables.puzzle.first.size() == 0, area % tables.puzzle.second.size() == 0
 
@@ -228,7 +254,7 @@ pub fn Growth.new<words>(tables: Tables<words>, area: Int) -> Growth<words> {
 }
 
 // Returns true once both tilings fill one figure of the full area, which `moves` then describes.
-pub fn Growth.explore(edit self) -> Bool {
+fn Growth.explore(edit self, resume_at: Int) -> Bool {
   (first, second) = (@first.best_choice(), @second.best_choice())
   if min(first.cost, second.cost) == nothing_open { return @first.pieces_left == 0 }
 
@@ -238,9 +264,16 @@ pub fn Growth.explore(edit self) -> Bool {
   var free = cell.free.intersection(tiling.placements.within_sides(cell_at(cell.key), @span))
   (first_mark, second_mark, span) = (@first.mark(), @second.mark(), @span)
   while free.pop() is some(placement) {
+    if placement < resume_at { continue }
+    if @budget == 0 {
+      @postponed.push(Job { moves: @moves, resume_at: placement })
+      break
+    }
+
+    @budget -= 1
     move = Move { which, key: cell.key, placement }
     if @make(move) {
-      if @explore() { return true }
+      if @explore(0) { return true }
       _ = @moves.pop()
       if which is :first { @first.toggle(move) } else { @second.toggle(move) }
     }
@@ -255,7 +288,6 @@ pub fn Growth.explore(edit self) -> Bool {
 
 // Returns false if the move is a dead end.
 inline fn Growth.make(edit self, move: Move) -> Bool {
-  @tried += 1
   is_alive = match move.which {
     :first => @first.lay(edit @second, edit @span, move)
     :second => @second.lay(edit @first, edit @span, move)

@@ -1,16 +1,22 @@
 import ./helpers { puzzle_of }
 
-// Searches one area that has no tray, and returns how many moves that took.
-fn moves_to_rule_out(shapes: Str, area: Int) -> Int {
-  tables = Tables.new<1>(puzzle_of(shapes, true))
-  var growth = Growth.new(tables, area)
-  expect not growth.explore()
-  growth.tried
-}
-
 test "a branch ends once its open cells need more pieces than are left" {
   // Counting pieces alone takes over half a million moves.
-  expect moves_to_rule_out("I5 U5", 45) < 100_000
+  expect Tables.new<1>(puzzle_of("I5 U5", true)).run(45, Job {}, 100_000) == :left([])
+}
+
+// A job that's given one move uses it up, so the jobs count the moves.
+test "jobs that are postponed add up to the whole search" {
+  tables = Tables.new<1>(puzzle_of(each("I5 U5", "T5 W5", "X5 L5"), each(false, true)))
+  var jobs: List<Job> = [Job {}], moves = 0
+  while jobs.pop() is some(job) {
+    :left(rest) = tables.run(25, job, 1) else panic("there's no tray this small")
+    jobs.extend(rest)
+    moves += 1
+  }
+
+  expect tables.run(25, Job {}, moves) == :left([])
+  expect tables.run(25, Job {}, moves - 1) != :left([])
 }
 
 test "an area is skipped unless the sizes and the colorings allow it" {

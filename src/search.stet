@@ -1,6 +1,7 @@
 // Searches each area in turn, from the smallest, so the first tray that's found is a smallest one.
+import parallel
 import ./grid { Bounds }
-import ./growth { Growth, Move, Tables }
+import ./growth { Job, Move, Tables }
 import ./placements
 import ./puzzle { Puzzle }
 import ./tray { Tray }
@@ -9,7 +10,12 @@ pub type Outcome =
   | smallest(Tray)         // No smaller tray fits in the window.
   | none_up_to(area: Int)  // No tray of this area or less fits in the window.
 
-pub fn search(puzzle: Puzzle, max_area: Int) -> Outcome {
+// An area is searched in rounds, each of which runs some jobs on all cores. Neither number depends
+// on the machine, so the same tray is found on any number of cores.
+const jobs_per_round = 256
+const effort_per_job = 1 << 20  // about five milliseconds
+
+pub fn search(puzzle: Puzzle, max_area: Int, effort: Int = effort_per_job) -> Outcome {
   bits = max(
     placements.bits_needed(puzzle.first, puzzle.may_flip),
     placements.bits_needed(puzzle.second, puzzle.may_flip),
@@ -17,22 +23,47 @@ pub fn search(puzzle: Puzzle, max_area: Int) -> Outcome {
 
   // The search is built once for each size of set, so that small shapes don't pay for large ones.
   match bits {
-    0..=64 => deepen(Tables.new<1>(puzzle), max_area)
-    65..=128 => deepen(Tables.new<2>(puzzle), max_area)
-    129..=256 => deepen(Tables.new<4>(puzzle), max_area)
-    else => deepen(Tables.new<8>(puzzle), max_area)
+    0..=64 => deepen(Tables.new<1>(puzzle), max_area, effort)
+    65..=128 => deepen(Tables.new<2>(puzzle), max_area, effort)
+    129..=256 => deepen(Tables.new<4>(puzzle), max_area, effort)
+    else => deepen(Tables.new<8>(puzzle), max_area, effort)
   }
 }
 
-fn deepen<words>(tables: Tables<words>, max_area: Int) -> Outcome {
+fn deepen<words>(tables: Tables<words>, max_area: Int, effort: Int) -> Outcome {
+  // A move takes longer with larger shapes.
+  budget = effort.ceil_div(words * (tables.puzzle.first.size() + tables.puzzle.second.size()))
   last_area = min(max_area, tables.puzzle.window.area())
   for area in 1..=last_area {
     if not tables.allows_area(area) { continue }
-    var growth = Growth.new(tables, area)
-    if growth.explore() { return :smallest(tray_from(tables, growth.moves)) }
+    var jobs: List<Job> = [Job {}]
+    while not jobs.is_empty() {
+      if run_round(tables, area, edit jobs, budget) is some(moves) {
+        return :smallest(tray_from(tables, moves))
+      }
+    }
   }
 
   :none_up_to(last_area)
+}
+
+// Replaces the last jobs with what's left of them, unless one finds a tray. Taking the newest jobs
+// first keeps the list short.
+fn run_round<words>(
+  tables: Tables<words>,
+  area: Int,
+  edit jobs: List<Job>,
+  budget: Int,
+) -> List<Move>? {
+  round = jobs.split_off(max(jobs.size - jobs_per_round, 0))
+  for ending in parallel.map(round, job => tables.run(area, job, budget)) {
+    match ending {
+      :found(moves) => return moves
+      :left(rest) => jobs.extend(rest.reversed())
+    }
+  }
+
+  none
 }
 
 fn tray_from<words>(tables: Tables<words>, moves: [Move]) -> Tray {

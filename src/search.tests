@@ -3,8 +3,8 @@ import ./helpers { puzzle_of }
 import ./model
 import ./shape
 
-fn smallest_area(puzzle: Puzzle, max_area: Int = 4096) -> Int? {
-  match search(puzzle, max_area) {
+fn smallest_area(puzzle: Puzzle, max_area: Int = 4096, effort: Int = effort_per_job) -> Int? {
+  match search(puzzle, max_area, effort) {
     :smallest(tray) => tray.area()
     :none_up_to(_) => none
   }
@@ -47,7 +47,9 @@ test "random shapes agree with the plain solver" (
 ) {
   shapes = "{grown(choices[0][..extra[0]])} {grown(choices[1][..extra[1]])}"
   puzzle = puzzle_of(shapes, may_flip, width, 28 / width)
-  expect smallest_area(puzzle) == model.smallest_area(puzzle)
+  expected = model.smallest_area(puzzle)
+  expect smallest_area(puzzle) == expected
+  expect smallest_area(puzzle, effort: 1) == expected
 }
 
 test "a shape and its mirror image are the same only if pieces may be flipped" {
@@ -84,5 +86,7 @@ test "shapes with more placements than one word holds" {
 // known figures for these pairs of pentominoes.
 test "pentominoes that need more than two pieces" {
   (shapes, pieces) = each(("F5 U5", 4), ("P5 X5", 4), ("T5 X5", 4), ("V5 W5", 6), ("I5 U5", 12))
-  expect smallest_area(puzzle_of(shapes, true)) == 5 * pieces
+
+  // Small jobs soon come to more than a round can take.
+  expect smallest_area(puzzle_of(shapes, true), effort: each(500, effort_per_job)) == 5 * pieces
 }

@@ -9,3 +9,8 @@ code=0
 "$PROGRAM" T4 O4 > /dev/full 2> err || code=$?
 [ "$code" = 4 ]
 grep -q 'the output is incomplete' err
+
+# The same tray is found on any number of cores.
+"$PROGRAM" N5 X5 --flip > out
+STET_CORES=1 "$PROGRAM" N5 X5 --flip | cmp - out
+grep -q '^Found a tray of area 80,' out
