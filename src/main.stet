@@ -5,7 +5,7 @@ import cli
 import io
 import ./puzzle { Puzzle, Window, max_side }
 import ./report
-import ./search
+import ./search { Outcome }
 import ./shape { Shape, ShapeError }
 
 // Finds a smallest tray that can be filled with copies of either of two shapes.
@@ -17,6 +17,7 @@ data Options {
   flip: Bool,  // let pieces be flipped over
   window: Window = Window { width: max_side, height: max_side },  // what the tray has to fit in
   max_area: Area?,  // try no tray with more squares than this
+  time_limit: Duration?,  // give up after this long, such as 30s or 5m
 }
 
 type Area = Int where it >= 1, "must be at least 1"
@@ -28,6 +29,7 @@ Options is cli.Cli {
 const found: u8 = 0
 const no_tray: u8 = 1
 const bad_usage: u8 = 2
+const out_of_time: u8 = 3
 const lost_output: u8 = 4
 
 type BadShape { text: Text, reason: ShapeError }
@@ -45,13 +47,31 @@ fn read_puzzle(options: Options) -> Puzzle {
   }
 }
 
+// A search that ends sooner than this doesn't report its progress.
+const quiet_time = 1s
+
+fn timed_search(puzzle: Puzzle, max_area: Int, time_limit: Duration?) -> Outcome {
+  start = Clock.monotonic()
+  var reported_area = 0
+  search.search(puzzle, max_area, area => {
+    elapsed = Clock.monotonic() - start
+    if time_limit is some(limit) and elapsed >= limit { return false }
+    if elapsed >= quiet_time and area > reported_area {
+      Log.line("twotile: searching area {area}, since nothing smaller fits in the window")
+      reported_area = area
+    }
+
+    true
+  })
+}
+
 fn main() -> u8 {
   options = cli.read<Options>("twotile") catch e { return cli.report(e) }
   puzzle = read_puzzle(options) catch bad {
     return io.report(bad_usage, "twotile: shape {bad.text}: {bad.reason.message}")
   }
 
-  outcome = search.search(puzzle, options.max_area else puzzle.window.area())
+  outcome = timed_search(puzzle, options.max_area else puzzle.window.area(), options.time_limit)
   io.with_stdout(add => add(report.describe(puzzle, outcome))) catch e {
     return io.report(lost_output, "twotile: the output is incomplete: {e}")
   }
@@ -59,5 +79,6 @@ fn main() -> u8 {
   match outcome {
     :smallest(_) => found
     :none_up_to(_) => no_tray
+    :stopped_at(_) => out_of_time
   }
 }

@@ -53,6 +53,16 @@ test "an empty search names its window and its range" with scenarios {
   })
 }
 
+test "a search that runs out of time rules out only the areas before the one it was on"
+    with scenarios {
+  expected = """
+    No tray of area less than 8 fits in a window of 64x64, with no flips.
+    Time ran out at area 8, so there may be a tray of that area or more.
+
+    """
+  with_tool(() => { expect printed("T4 O4 --time-limit 0s") == (3, expected) })
+}
+
 test "a bad limit is refused" with scenarios {
   option = each("--window 65x4", "--window 4x0", "--window 4", "--window 4x4x4", "--max-area 0")
   with_tool(() => { expect printed("T4 O4 {option}") == (2, "") })

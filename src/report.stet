@@ -14,5 +14,9 @@ pub fn describe(puzzle: Puzzle, outcome: Outcome) -> Text {
         + "It's the smallest that {scope}.\n\n{drawing.draw(tray)}"
     }
     :none_up_to(area) => "No tray of area {area} or less {scope}.\n"
+    :stopped_at(area) => {
+      "No tray of area less than {area} {scope}.\n"
+        + "Time ran out at area {area}, so there may be a tray of that area or more.\n"
+    }
   }
 }

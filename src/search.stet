@@ -9,13 +9,23 @@ import ./tray { Tray }
 pub type Outcome =
   | smallest(Tray)         // No smaller tray fits in the window.
   | none_up_to(area: Int)  // No tray of this area or less fits in the window.
+  | stopped_at(area: Int)  // No smaller tray fits, but this area wasn't searched in full.
 
 // An area is searched in rounds, each of which runs some jobs on all cores. Neither number depends
 // on the machine, so the same tray is found on any number of cores.
 const jobs_per_round = 256
 const effort_per_job = 1 << 20  // about five milliseconds
 
-pub fn search(puzzle: Puzzle, max_area: Int, effort: Int = effort_per_job) -> Outcome {
+// Before each round, `may_go_on` is asked about the area that's being searched.
+pub fn search(
+  puzzle: Puzzle,
+  max_area: Int,
+  may_go_on: fn(Int) -> Bool,
+  effort: Int = effort_per_job,
+) -> Outcome {
+  // A tray solves the puzzle that was asked, within the area that was allowed.
+  claim if result is :smallest(tray) { tray.puzzle == puzzle and tray.cells.size <= max_area }
+
   bits = max(
     placements.bits_needed(puzzle.first, puzzle.may_flip),
     placements.bits_needed(puzzle.second, puzzle.may_flip),
@@ -23,14 +33,23 @@ pub fn search(puzzle: Puzzle, max_area: Int, effort: Int = effort_per_job) -> Ou
 
   // The search is built once for each size of set, so that small shapes don't pay for large ones.
   match bits {
-    0..=64 => deepen(Tables.new<1>(puzzle), max_area, effort)
-    65..=128 => deepen(Tables.new<2>(puzzle), max_area, effort)
-    129..=256 => deepen(Tables.new<4>(puzzle), max_area, effort)
-    else => deepen(Tables.new<8>(puzzle), max_area, effort)
+    0..=64 => deepen(Tables.new<1>(puzzle), max_area, may_go_on, effort)
+    65..=128 => deepen(Tables.new<2>(puzzle), max_area, may_go_on, effort)
+    129..=256 => deepen(Tables.new<4>(puzzle), max_area, may_go_on, effort)
+    else => deepen(Tables.new<8>(puzzle), max_area, may_go_on, effort)
   }
 }
 
-fn deepen<words>(tables: Tables<words>, max_area: Int, effort: Int) -> Outcome {
+fn deepen<words>(
+  tables: Tables<words>,
+  max_area: Int,
+  may_go_on: fn(Int) -> Bool,
+  effort: Int,
+) -> Outcome {
+  claim if result is :smallest(tray) {
+    tray.puzzle == tables.puzzle and tray.cells.size <= max_area
+  }
+
   // A move takes longer with larger shapes.
   budget = effort.ceil_div(words * (tables.puzzle.first.size() + tables.puzzle.second.size()))
   last_area = min(max_area, tables.puzzle.window.area())
@@ -38,8 +57,11 @@ fn deepen<words>(tables: Tables<words>, max_area: Int, effort: Int) -> Outcome {
     if not tables.allows_area(area) { continue }
     var jobs: List<Job> = [Job {}]
     while not jobs.is_empty() {
+      if not may_go_on(area) { return :stopped_at(area) }
       if run_round(tables, area, edit jobs, budget) is some(moves) {
-        return :smallest(tray_from(tables, moves))
+        tray = tray_from(tables, moves)
+        if tray.area() != area { panic("the search proposed a tray of another area") }
+        return :smallest(tray)
       }
     }
   }

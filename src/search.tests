@@ -4,9 +4,10 @@ import ./model
 import ./shape
 
 fn smallest_area(puzzle: Puzzle, max_area: Int = 4096, effort: Int = effort_per_job) -> Int? {
-  match search(puzzle, max_area, effort) {
+  match search(puzzle, max_area, _ => true, effort) {
     :smallest(tray) => tray.area()
     :none_up_to(_) => none
+    :stopped_at(_) => panic("nothing stopped it")
   }
 }
 
@@ -59,8 +60,8 @@ test "a shape and its mirror image are the same only if pieces may be flipped" {
 
 test "the search stops at the largest area that's asked for, or that fits" {
   expect smallest_area(puzzle_of("T4 O4", false), max_area: 16) == 16
-  expect search(puzzle_of("T4 O4", false), 15) is :none_up_to(15)
-  expect search(puzzle_of("T4 O4", false, width: 3, height: 7), 99) is :none_up_to(21)
+  expect search(puzzle_of("T4 O4", false), 15, _ => true) is :none_up_to(15)
+  expect search(puzzle_of("T4 O4", false, width: 3, height: 7), 99, _ => true) is :none_up_to(21)
 }
 
 test "a tray can reach both sides of the widest window, and its bottom" {
@@ -89,4 +90,25 @@ test "pentominoes that need more than two pieces" {
 
   // Small jobs soon come to more than a round can take.
   expect smallest_area(puzzle_of(shapes, true), effort: each(500, effort_per_job)) == 5 * pieces
+}
+
+test "a search that's stopped names the area that it hadn't finished" {
+  puzzle = puzzle_of("T4 O4", false)
+  var asked = List<Int>()
+  expect search(puzzle, 99, area => {
+    asked.push(area)
+    true
+  }, effort: 1) is :smallest(_)
+
+  expect asked.is_sorted() and Set.of(asked) == Set.of([8, 16])
+
+  for last_round, area in asked {
+    var round = -1
+    outcome = search(puzzle, 99, _ => {
+      round += 1
+      round < last_round
+    }, effort: 1)
+
+    expect outcome is :stopped_at(stopped) and stopped == area
+  }
 }

@@ -14,3 +14,10 @@ grep -q 'the output is incomplete' err
 "$PROGRAM" N5 X5 --flip > out
 STET_CORES=1 "$PROGRAM" N5 X5 --flip | cmp - out
 grep -q '^Found a tray of area 80,' out
+
+# No tray is known for this pair, so only the clock ends the search.
+code=0
+"$PROGRAM" W5 X5 --flip --time-limit 3s > out 2> err || code=$?
+[ "$code" = 3 ]
+grep -q '^Time ran out at area' out
+grep -q 'searching area' err
