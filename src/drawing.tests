@@ -1,4 +1,5 @@
 import ./helpers { pieces_of, puzzle_of }
+import ./search
 
 fn drawn(shapes: Str, first: [Str], second: [Str]) -> Text {
   draw(Tray.check(puzzle_of(shapes, true), pieces_of(first), pieces_of(second)))
@@ -52,4 +53,26 @@ test "wide tilings are one above the other" {
     ░░░░░░░░░░░░░░░░░░░░░░░░░░░░░░░░░░░░░░░░░
 
     """
+}
+
+// Reads each cell back from the page: it's wood unless a piece is there, and it has a line on a
+// side only where a piece ends.
+test "the drawing shows the pieces that were found" {
+  shapes = each("T4 X5", "V5 W5", "F5 U5", "L3 O4", "L5 N5")
+  :smallest(found) = search.search(puzzle_of(shapes, true), 99, _ => true) else panic("no tray")
+  (pieces, shape) = each((found.first, found.puzzle.first), (found.second, found.puzzle.second))
+  bounds = Bounds.around(found.cells)
+  page = panel("", pieces, shape, bounds)[1..].map(line => line.char_list())
+  for y in 0..bounds.height {
+    for x in 0..bounds.width {
+      cell = Cell { x, y }
+      owner = pieces.find_where(piece => piece.has(cell))
+      expect (page[2 * y + 2][4 * x + 4] == '░') == (owner is none)
+      for beside in cell.neighbors() {
+        between = page[2 + y + beside.y][4 + 2 * (x + beside.x)]
+        is_edge = owner != pieces.find_where(piece => piece.has(beside))
+        expect (between is '│' | '─') == is_edge
+      }
+    }
+  }
 }

@@ -83,8 +83,7 @@ test "shapes with more placements than one word holds" {
   expect smallest_area(puzzle_of("{hook} {mirrored}", false)) == 2 * (length + 1)
 }
 
-// A tray of these needs more room than the plain solver has. The sizes are those of the smallest
-// known figures for these pairs of pentominoes.
+// These need more room than the plain solver has, so a change that lost a tray would show here.
 test "pentominoes that need more than two pieces" {
   (shapes, pieces) = each(("F5 U5", 4), ("P5 X5", 4), ("T5 X5", 4), ("V5 W5", 6), ("I5 U5", 12))
 
