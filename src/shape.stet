@@ -52,7 +52,7 @@ fn Shape.from_drawing(drawing: Str) -> Shape {
   for y, row in drawing.replace("/", "\n").lines() {
     for x, symbol in row.bytes {
       match symbol {
-        'x' | 'X' | '#' => squares.push(Cell { x, y })
+        'x' | '#' => squares.push(Cell { x, y })
         '.' | ' ' => {}
         else => fail ShapeError.unknown
       }

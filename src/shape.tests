@@ -1,11 +1,11 @@
 test "a shape can be named, or drawn on one line or several" {
   expected = Shape.parse("xxx/.x.").squares
   expect expected.map(square => (square.x, square.y)) == [(0, 0), (1, 0), (2, 0), (1, 1)]
-  expect Shape.parse(each("T4", "t4", "###/.#", "XXX\n X\n", "xxx\r\n.x.")).squares == expected
+  expect Shape.parse(each("T4", "t4", "###/.#", "xxx\n x\n", "xxx\r\n.x.")).squares == expected
 }
 
 test "a bad shape is refused" {
-  expect Shape.parse(each("T9", "xox", "é")) fails :unknown
+  expect Shape.parse(each("T9", "X", "xox", "é")) fails :unknown
   expect Shape.parse(each("", "../..")) fails :empty
   expect Shape.parse(each("x.x", "x./.x", "x//x")) fails :in_parts
   expect Shape.parse("x".repeat(65)) fails :too_big
