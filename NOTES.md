@@ -19,3 +19,7 @@
 ## Other rules
 - Squares are joined by their edges, in a shape and in a tray. Touching at a corner isn't enough.
 - A piece may always be turned by quarter turns.
+- An error is given for a shape in several parts, or with a capital X in its drawing.
+- If several trays are smallest, just one is drawn. It may have holes even if another has none.
+- A tray is drawn the way round that fits the window.
+- The two tilings are drawn side by side if they fit in 80 columns, and otherwise one above the other.
