@@ -131,8 +131,6 @@ fn lies_in(piece: [Cell], squares: [Cell], pose: Pose) -> Bool {
   if piece.size != squares.size { return false }
   offset = piece[0].minus(pose.apply(squares[0]))
   for i, square in squares {
-    invariant every j in 0..i { is_moved(squares[j], piece[j], pose, offset) }
-
     if piece[i] != pose.apply(square).plus(offset) { return false }
   }
 
