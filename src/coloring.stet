@@ -1,6 +1,5 @@
 // Coloring tests. If the grid is colored dark and light, two tilings of one figure cover the same
 // number of dark cells. That can rule out a whole area, or a branch of the search.
-import arrays
 import ./grid { Cell }
 
 table Coloring | per_column: Int | per_row: Int {
@@ -73,10 +72,10 @@ pub fn allows_counts(first: Range, first_count: Int, second: Range, second_count
 pub type Forecast { least: Darks, most: Darks }
 
 pub fn Forecast.new(range: Range, piece_count: Int) -> Forecast {
-  Forecast {
-    least: arrays.map(range.least, darks => darks * piece_count),
-    most: arrays.map(range.most, darks => darks * piece_count),
-  }
+  var forecast = Forecast { least: range.least, most: range.most }
+  for edit darks in forecast.least { darks *= piece_count }
+  for edit darks in forecast.most { darks *= piece_count }
+  forecast
 }
 
 // Narrows the forecast, now that one more piece's dark cells are known.
