@@ -41,7 +41,7 @@ line, 3 if time ran out, and 4 if the output was lost.
 
 The time grows steeply with the number of pieces. On four cores, with flips, the 16 pieces for
 `N5 X5` take half a second, and the 14 for `T5 W5` about eight seconds. Of the 66 pairs of
-pentominoes, it doesn't settle `I5 X5`, `I5 Z5`, `L5 X5`, `V5 X5`, `W5 X5` or `X5 Z5` in such a time.
+pentominoes, it doesn't settle `I5 X5`, `I5 Z5`, `L5 X5`, `W5 X5` or `X5 Z5` in such a time.
 A large shape with a small one can be slow too. A search that takes over a second reports each area
 on standard error as it gets there.
 
