@@ -1,6 +1,7 @@
 import ./grid { Cell }
 import ./helpers { puzzle_of }
 import ./model
+import ./plain_growth
 import ./shape
 
 fn smallest_area(puzzle: Puzzle, max_area: Int = 4096, effort: Int = effort_per_job) -> Int? {
@@ -51,6 +52,20 @@ test "random shapes agree with the plain solver" (
   expected = model.smallest_area(puzzle)
   expect smallest_area(puzzle) == expected
   expect smallest_area(puzzle, effort: 1) == expected
+}
+
+type Roomy = Int where 4 <= it <= 12
+
+test "random shapes agree with plain growth, in larger windows" (
+  choices: [[u8; 7]; 2],
+  extra: Extra,
+  may_flip: Bool,
+  sides: [Roomy; 2],
+) {
+  shapes = "{grown(choices[0][..extra])} {grown(choices[1][..extra])}"
+  puzzle = puzzle_of(shapes, may_flip, sides[0], sides[1])
+  max_area = 4 * puzzle.first.size()
+  expect smallest_area(puzzle, max_area) == plain_growth.smallest_area(puzzle, max_area)
 }
 
 test "a shape and its mirror image are the same only if pieces may be flipped" {
