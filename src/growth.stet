@@ -8,8 +8,10 @@
 // those, since a linked group of its pieces would otherwise be a smaller figure.
 import ./bits { Bits, Board }
 import ./coloring { Forecast }
-import ./placements { Placement, Placements, Span, cell_at, key_of, key_stride }
-import ./puzzle { Puzzle }
+import ./grid { Cell }
+import ./margins { Margins, Room }
+import ./placements { Figure, Placements, key_of }
+import ./puzzle { Puzzle, Window }
 import ./tray { Piece }
 
 // All that's worked out once for a puzzle.
@@ -17,12 +19,18 @@ pub type Tables<words> {
   pub readonly puzzle: Puzzle,
   first: Placements<words>,
   second: Placements<words>,
+  first_margins: Margins<words>,
+  second_margins: Margins<words>,
 }
 
 pub fn Tables.new<words>(take puzzle: Puzzle) -> Tables<words> {
+  first = Placements.new<words>(puzzle.first, puzzle.may_flip)
+  second = Placements.new<words>(puzzle.second, puzzle.may_flip)
   Tables {
-    first: Placements.new<words>(puzzle.first, puzzle.may_flip, puzzle.window),
-    second: Placements.new<words>(puzzle.second, puzzle.may_flip, puzzle.window),
+    first_margins: Margins.new(first),
+    second_margins: Margins.new(second),
+    first,
+    second,
     puzzle,
   }
 }
@@ -37,19 +45,19 @@ pub fn Tables.allows_area(self, area: Int) -> Bool {
 
 pub type Which = first | second
 
-// Lays a piece of one tiling over the cell with that key.
-pub data Move { which: Which, key: Int, placement: Int }
+// Lays a piece of one tiling, with its first square at that cell.
+pub data Move { which: Which, pose: Int, at: Cell }
 
 pub fn Tables.pieces(self, moves: [Move], which: Which) -> List<Piece> {
-  all = if which is :first { @first.all[..] } else { @second.all[..] }
-  moves.filter(move => move.which == which).map(move => {
-    all[move.placement].steps.map(step => cell_at(move.key).plus(step))
-  })
+  figures = if which is :first { @first.figures[..] } else { @second.figures[..] }
+  moves
+    .filter(move => move.which == which)
+    .map(move => { figures[move.pose].steps.map(step => move.at.plus(step)) })
 }
 
 // `free` has every placement that can still go over the cell. It isn't updated as the window's
 // sides close in, so it may also have some that now cross them.
-data Open<words> { key: Int, free: Bits<words> }
+data Open<words> { at: Cell, free: Bits<words> }
 
 // `apart` has the keys of some of the open cells, no two of which can be covered by one piece. Each
 // of them needs a piece of its own, so there can't be more of them than there are pieces left.
@@ -58,6 +66,7 @@ data Open<words> { key: Int, free: Bits<words> }
 // those below are what to go back to.
 type Tiling<words> {
   placements: read Placements<words>,
+  margins: read Margins<words>,
   board: Board = Board.new(),
   open: List<Open<words>> = [],
   open_from: Int = 0,
@@ -67,9 +76,14 @@ type Tiling<words> {
   forecast: Forecast,
 }
 
-fn Tiling.new<words>(placements: Placements<words>, piece_count: Int) -> Tiling<words> {
+fn Tiling.new<words>(
+  placements: Placements<words>,
+  margins: Margins<words>,
+  piece_count: Int,
+) -> Tiling<words> {
   Tiling {
     placements,
+    margins,
     pieces_left: piece_count,
     forecast: Forecast.new(placements.darks, piece_count),
   }
@@ -106,10 +120,10 @@ inline fn Tiling.restore(edit self, mark: Mark) {
 }
 
 // Returns the placements over a cell that also cover one of the cells in `apart`.
-inline fn Tiling.reaching_apart(self, key: Int) -> Bits<words> {
+inline fn Tiling.reaching_apart(self, cell: Cell) -> Bits<words> {
   var reaching = Bits.empty<words>()
   for other in @apart[@apart_from..] {
-    reaching = reaching.union(@placements.also_covering(other - key))
+    reaching = reaching.union(@placements.relation(key_of(cell) - other).covering)
   }
 
   reaching
@@ -117,9 +131,9 @@ inline fn Tiling.reaching_apart(self, key: Int) -> Bits<words> {
 
 // Returns false if the pieces that are left can't cover this cell as well as the others.
 inline fn Tiling.add_open(edit self, cell: Open<words>) -> Bool {
-  if cell.free.intersection(@reaching_apart(cell.key)).is_empty() {
+  if cell.free.intersection(@reaching_apart(cell.at)).is_empty() {
     if cell.free.is_empty() or @apart.size - @apart_from == @pieces_left { return false }
-    @apart.push(cell.key)
+    @apart.push(key_of(cell.at))
   }
 
   @open.push(cell)
@@ -127,55 +141,59 @@ inline fn Tiling.add_open(edit self, cell: Open<words>) -> Bool {
 }
 
 // Updates the open cells for a piece of this tiling. Returns false at a dead end.
-inline fn Tiling.close_under(edit self, move: Move, piece: Placement) -> Bool {
+inline fn Tiling.close_under(edit self, move: Move) -> Bool {
+  placements = @placements
   (from, to) = (@open_from, @open.size)
   @open_from = to
   @apart_from = @apart.size
   @pieces_left -= 1
   for i in from..to {
     cell = @open[i]
-    step = cell.key - move.key
-    if @placements.also_covering(step).has(move.placement) { continue }
-    free = cell.free.without(@placements.overlapping(piece, step))
-    if not @add_open(Open { key: cell.key, free }) { return false }
+    relation = placements.relation(key_of(cell.at) - key_of(move.at))
+    if relation.is_under[move.pose] { continue }
+    free = cell.free.without(relation.overlapping[move.pose])
+    if not @add_open(Open { at: cell.at, free }) { return false }
   }
 
   true
 }
 
 // Opens the cells that a piece of the other tiling adds to the figure. Returns false at a dead end.
-inline fn Tiling.open_under(edit self, move: Move, piece: Placement, span: Span) -> Bool {
-  at = cell_at(move.key)
+inline fn Tiling.open_under(edit self, move: Move, piece: Figure, room: Room) -> Bool {
   for step in piece.steps {
-    cell = at.plus(step)
+    cell = move.at.plus(step)
     if @board.has(cell) { continue }
-    free = @placements.free_at(cell, @board, span)
-    if not @add_open(Open { key: key_of(cell), free }) { return false }
+    free = @margins.after_origin(cell)
+      .intersection(@margins.within(room, cell))
+      .without(@placements.blocked_at(cell, @board))
+    if not @add_open(Open { at: cell, free }) { return false }
   }
 
   true
 }
 
 inline fn Tiling.toggle(edit self, move: Move) {
-  at = cell_at(move.key)
-  for step in @placements.all[move.placement].steps { @board.toggle(at.plus(step)) }
+  for step in @placements.figures[move.pose].steps { @board.toggle(move.at.plus(step)) }
 }
 
 // Lays one of this tiling's pieces. At a dead end it returns false, with the board as it was.
-inline fn Tiling.lay(edit self, edit other: Tiling<words>, edit span: Span, move: Move) -> Bool {
+inline fn Tiling.lay(
+  edit self,
+  edit other: Tiling<words>,
+  edit room: Room,
+  width: Int,
+  move: Move,
+) -> Bool {
   placements = @placements
-  piece = placements.all[move.placement]
-  at = cell_at(move.key)
-  @forecast.settle(placements.darks, piece.shading.at(at))
+  piece = placements.figures[move.pose]
+  @forecast.settle(placements.darks, piece.shading.at(move.at))
   if not @forecast.can_meet(other.forecast) { return false }
-  if not @close_under(move, piece) { return false }
+  if not @close_under(move) { return false }
 
-  span = Span {
-    left: min(span.left, at.x + piece.span.left),
-    right: max(span.right, at.x + piece.span.right),
-  }
-
-  if not other.open_under(move, piece, span) { return false }
+  left = move.at.x + piece.bounds.corner.x
+  room.left = max(room.left, left + piece.bounds.width - width)
+  room.right = min(room.right, left + width - 1)
+  if piece.bounds.width > width or not other.open_under(move, piece, room) { return false }
 
   @toggle(move)
   true
@@ -184,6 +202,7 @@ inline fn Tiling.lay(edit self, edit other: Tiling<words>, edit span: Span, move
 // An open cell to branch on. The lowest cost is the best.
 data Choice<words> { cell: Open<words>, cost: Int }
 
+const origin = Cell { x: 0, y: 0 }
 const nothing_open = Int.max_value()
 
 // Cells with few placements come first, and so do those near the top, where the window's edge soon
@@ -191,12 +210,12 @@ const nothing_open = Int.max_value()
 inline fn Tiling.best_choice(self) -> Choice<words> {
   // With no piece to spare, each one that's left has to cover one of the cells in `apart`.
   has_no_spare = @apart.size - @apart_from == @pieces_left
-  var best = Choice { cell: Open { key: 0, free: Bits.empty<words>() }, cost: nothing_open }
+  var best = Choice { cell: Open { at: origin, free: Bits.empty<words>() }, cost: nothing_open }
   for cell in @open[@open_from..] {
-    free = if has_no_spare { cell.free.intersection(@reaching_apart(cell.key)) } else { cell.free }
+    free = if has_no_spare { cell.free.intersection(@reaching_apart(cell.at)) } else { cell.free }
     count = free.count()
-    cost = if count <= 1 { count } else { count * key_stride + cell.key }
-    if cost < best.cost { best = Choice { cell: Open { key: cell.key, free }, cost } }
+    cost = if count <= 1 { count } else { (count + cell.at.y) * 127 + cell.at.x }
+    if cost < best.cost { best = Choice { cell: Open { at: cell.at, free }, cost } }
   }
 
   best
@@ -230,7 +249,8 @@ pub fn Tables.run(self, area: Int, job: Job, budget: Int) -> Ending {
 type Growth<words> {
   first: Tiling<words>,
   second: Tiling<words>,
-  span: Span = Span { left: 0, right: 0 },
+  window: Window,
+  room: Room,
   moves: List<Move> = [],
   budget: Int = 0,
   postponed: List<Job> = [],
@@ -242,13 +262,18 @@ fn Growth.new<words>(tables: Tables<words>, area: Int) -> Growth<words> {
 
   puzzle = tables.puzzle
   var growth = Growth {
-    first: Tiling.new(tables.first, area / puzzle.first.size()),
-    second: Tiling.new(tables.second, area / puzzle.second.size()),
+    first: Tiling.new(tables.first, tables.first_margins, area / puzzle.first.size()),
+    second: Tiling.new(tables.second, tables.second_margins, area / puzzle.second.size()),
+    window: puzzle.window,
+    room: Room {
+      left: 1 - puzzle.window.width,
+      right: puzzle.window.width - 1,
+      bottom: puzzle.window.height - 1,
+    },
   }
 
   // Every figure covers the origin, so the search begins by treating that as open.
-  free = tables.first.free_at(cell_at(0), growth.first.board, growth.span)
-  growth.first.open.push(Open { key: 0, free })
+  growth.first.open.push(Open { at: origin, free: tables.first_margins.after_origin(origin) })
   growth.first.apart.push(0)
   growth
 }
@@ -261,8 +286,9 @@ fn Growth.explore(edit self, resume_at: Int) -> Bool {
   which: Which = if first.cost <= second.cost { :first } else { :second }
   tiling = if which is :first { @first } else { @second }
   cell = if which is :first { first.cell } else { second.cell }
-  var free = cell.free.intersection(tiling.placements.within_sides(cell_at(cell.key), @span))
-  (first_mark, second_mark, span) = (@first.mark(), @second.mark(), @span)
+  var free = cell.free.intersection(tiling.margins.within(@room, cell.at))
+  placements = tiling.placements
+  (first_mark, second_mark, room) = (@first.mark(), @second.mark(), @room)
   while free.pop() is some(placement) {
     if placement < resume_at { continue }
     if @budget == 0 {
@@ -271,7 +297,8 @@ fn Growth.explore(edit self, resume_at: Int) -> Bool {
     }
 
     @budget -= 1
-    move = Move { which, key: cell.key, placement }
+    chosen = placements.all[placement]
+    move = Move { which, pose: chosen.pose, at: cell.at.minus(chosen.step) }
     if @make(move) {
       if @explore(0) { return true }
       _ = @moves.pop()
@@ -280,7 +307,7 @@ fn Growth.explore(edit self, resume_at: Int) -> Bool {
 
     @first.restore(first_mark)
     @second.restore(second_mark)
-    @span = span
+    @room = room
   }
 
   false
@@ -289,8 +316,8 @@ fn Growth.explore(edit self, resume_at: Int) -> Bool {
 // Returns false if the move is a dead end.
 inline fn Growth.make(edit self, move: Move) -> Bool {
   is_alive = match move.which {
-    :first => @first.lay(edit @second, edit @span, move)
-    :second => @second.lay(edit @first, edit @span, move)
+    :first => @first.lay(edit @second, edit @room, @window.width, move)
+    :second => @second.lay(edit @first, edit @room, @window.width, move)
   }
 
   if is_alive { @moves.push(move) }
