@@ -32,7 +32,7 @@ pub fn Shading.of(steps: [Cell]) -> Shading {
   Shading { by_kind }
 }
 
-pub inline fn Shading.at(self, cell: Cell) -> Darks { @by_kind[(cell.x & 1) + 2 * (cell.y & 1)] }
+inline fn kind_of(cell: Cell) -> Int { (cell.x & 1) + 2 * (cell.y & 1) }
 
 // How many dark cells one piece of a shape can cover. It's from `least` to `most`, and is more than
 // `least` by a multiple of `step`.
@@ -47,7 +47,6 @@ pub fn Range.of(shadings: [Shading]) -> Range {
 
   for i in 0..coloring_count {
     counts = shadings.flat_map(shading => shading.by_kind.map(darks => darks[i])).sorted()
-    if counts.is_empty() { continue }  // The shape doesn't fit in the window.
     range.least[i] = counts[0]
     range.most[i] = counts[counts.size - 1]
     for count in counts { range.step[i] = range.step[i].gcd(count - counts[0]) }
@@ -68,29 +67,47 @@ pub fn allows_counts(first: Range, first_count: Int, second: Range, second_count
   true
 }
 
-// The fewest and the most dark cells that a tiling can end up with.
-pub type Forecast { least: Darks, most: Darks }
+// For each coloring, how many more dark cells the first tiling could still end up with than the
+// second, and then how many fewer. If one is negative, they can't end up equal. The last two lanes
+// only fill out a vector.
+pub type Slack { lanes: [i16; 8] }
 
-pub fn Forecast.new(range: Range, piece_count: Int) -> Forecast {
-  var forecast = Forecast { least: range.least, most: range.most }
-  for edit darks in forecast.least { darks *= piece_count }
-  for edit darks in forecast.most { darks *= piece_count }
-  forecast
-}
-
-// Narrows the forecast, now that one more piece's dark cells are known.
-pub inline fn Forecast.settle(edit self, range: Range, darks: Darks) {
+// Both counts are for one area. The slack is sound for any smaller area too, since a piece that's
+// never laid is like one that's half dark.
+pub fn Slack.new(first: Range, first_count: Int, second: Range, second_count: Int) -> Slack {
+  var lanes = [i16(0); 8]
   for i in 0..coloring_count {
-    @least[i] += darks[i] - range.least[i]
-    @most[i] += darks[i] - range.most[i]
-  }
-}
-
-pub inline fn Forecast.can_meet(self, other: Forecast) -> Bool {
-  var is_possible = true
-  for i in 0..coloring_count {
-    is_possible = is_possible & (@least[i] <= other.most[i]) & (other.least[i] <= @most[i])
+    lanes[i] = i16(first_count * first.most[i] - second_count * second.least[i])
+    lanes[coloring_count + i] = i16(second_count * second.most[i] - first_count * first.least[i])
   }
 
-  is_possible
+  Slack { lanes }
+}
+
+// The slack that a piece uses up, for each kind of cell that it can be at.
+pub type Toll { by_kind: [[i16; 8]; 4] }
+
+pub fn Toll.new(shading: Shading, range: Range, is_first: Bool) -> Toll {
+  (ahead, behind) = if is_first { (0, coloring_count) } else { (coloring_count, 0) }
+  var by_kind = [[i16(0); 8]; 4]
+  for kind, darks in shading.by_kind {
+    for i in 0..coloring_count {
+      by_kind[kind][ahead + i] = i16(range.most[i] - darks[i])
+      by_kind[kind][behind + i] = i16(darks[i] - range.least[i])
+    }
+  }
+
+  Toll { by_kind }
+}
+
+pub inline fn Slack.after(self, toll: Toll, at: Cell) -> Slack {
+  var lanes = @lanes
+  for k in 0..8 { lanes[k] -= toll.by_kind[kind_of(at)][k] }
+  Slack { lanes }
+}
+
+pub inline fn Slack.is_overdrawn(self) -> Bool {
+  var signs: i16 = 0
+  for lane in @lanes { signs |= lane }
+  signs < 0
 }

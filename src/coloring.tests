@@ -7,9 +7,9 @@ fn range_of(name: Str) -> Range {
 
 test "a piece's dark cells depend on where it lies" {
   shading = Shading.of(Shape.parse("T4").squares)
-  expect shading.at(Cell { x: 0, y: 0 }) == [1, 2, 1]
-  expect shading.at(Cell { x: -1, y: 0 }) == [3, 2, 1]
-  expect shading.at(Cell { x: 4, y: 7 }) == [3, 2, 3]
+  expect shading.by_kind[kind_of(Cell { x: 0, y: 0 })] == [1, 2, 1]
+  expect shading.by_kind[kind_of(Cell { x: -1, y: 0 })] == [3, 2, 1]
+  expect shading.by_kind[kind_of(Cell { x: 4, y: 7 })] == [3, 2, 3]
 }
 
 // A checkerboard shows it for T, and stripes for L.
@@ -24,11 +24,11 @@ test "shapes that always cover half dark and half light rule nothing out" {
 }
 
 test "a tiling that gets too far ahead in dark cells can't be matched" {
-  tee = range_of("T4")
-  squares = Forecast.new(range_of("O4"), 4)
-  var tees = Forecast.new(tee, 4)
+  (tee, square, is_first) = (range_of("T4"), range_of("O4"), each(false, true))
+  var slack = if is_first { Slack.new(tee, 4, square, 4) } else { Slack.new(square, 4, tee, 4) }
+  toll = Toll.new(Shading { by_kind: [[3, 2, 2]; 4] }, tee, is_first)
   for laid in 1..=3 {
-    tees.settle(tee, [3, 2, 2])
-    expect tees.can_meet(squares) == (laid <= 2) and squares.can_meet(tees) == (laid <= 2)
+    slack = slack.after(toll, Cell { x: 0, y: 0 })
+    expect slack.is_overdrawn() == (laid > 2)
   }
 }

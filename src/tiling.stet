@@ -1,0 +1,175 @@
+// One of the two tilings, as the search lays its pieces.
+//
+// A cell is open in a tiling if only the other one covers it.
+import hint
+import ./bits { Bits, Board }
+import ./coloring { Toll }
+import ./grid { Cell }
+import ./margins { Margins, Room }
+import ./placements { Figure, Placements, key_of }
+import ./shape { Shape }
+
+// All that's worked out once for a shape.
+pub data Kit<words> {
+  placements: Placements<words>,
+  margins: Margins<words>,
+  tolls: List<Toll>,  // by pose
+}
+
+pub fn Kit.new<words>(shape: Shape, may_flip: Bool, is_first: Bool) -> Kit<words> {
+  placements = Placements.new<words>(shape, may_flip)
+  Kit {
+    margins: Margins.new(placements),
+    tolls: placements.figures.map(figure => Toll.new(figure.shading, placements.darks, is_first)),
+    placements,
+  }
+}
+
+// `free` has every placement that can still go over the cell. It isn't updated as the window's
+// sides close in, so it may also have some that now cross them.
+data Open<words> { free: Bits<words>, key: i16, x: i8, y: i8 }
+
+inline fn Open.new<words>(cell: Cell, free: Bits<words>) -> Open<words> {
+  Open { free, key: i16(key_of(cell)), x: i8(cell.x), y: i8(cell.y) }
+}
+
+inline fn Open.cell(self) -> Cell { Cell { x: @x, y: @y } }
+
+// `apart` has the keys of some of the open cells, no two of which can be covered by one piece. Each
+// of them needs a piece of its own, so there can't be more of them than there are pieces left.
+//
+// Both lists are stacks, and a Front says which of their cells are the current ones. A move only
+// writes above those, so going back to an earlier Front undoes all of it but the board.
+pub type Tiling<words> {
+  pub readonly kit: read Kit<words>,
+  board: Board = Board.new(),
+  open: List<Open<words>> = [],
+  apart: List<i16> = [],
+}
+
+pub type Front {
+  open_from: Size = 0,
+  open_to: Size = 0,
+  apart_from: Size = 0,
+  apart_to: Size = 0,
+  pub readonly pieces_left: Size,
+}
+
+pub fn Front.new(piece_count: Size) -> Front { Front { pieces_left: piece_count } }
+
+// Returns how many pieces are left once each cell in `apart` has had one.
+inline fn Front.spare(self) -> Int { @pieces_left - (@apart_to - @apart_from) }
+
+pub fn Tiling.new<words>(kit: Kit<words>) -> Tiling<words> { Tiling { kit } }
+
+// Every figure covers the origin, so the search begins by treating that as open.
+pub fn Tiling.open_origin(edit self, edit front: Front) {
+  origin = Cell { x: 0, y: 0 }
+  @make_room(front.open_to + 1)
+  @add_open(edit front, Open.new(origin, @kit.margins.after_origin(origin)))
+}
+
+// No more cells are ever in `apart` than in `open`.
+inline fn Tiling.make_room(edit self, size: Int) {
+  if size > @open.size {
+    hint.cold_path()
+    @open.grow_to(2 * size, Open { free: Bits.empty<words>(), key: 0, x: 0, y: 0 })
+    @apart.grow_to(2 * size, 0)
+  }
+}
+
+// Returns the placements over a cell that also cover one of the cells in `apart`.
+inline fn Tiling.reaching_apart(self, front: Front, key: i16) -> Bits<words> {
+  var reaching = Bits.empty<words>()
+  for other in @apart[front.apart_from..front.apart_to] {
+    reaching = reaching.union(@kit.placements.relation(Int(key) - Int(other)).covering)
+  }
+
+  reaching
+}
+
+inline fn Tiling.add_open(edit self, edit front: Front, cell: Open<words>) {
+  is_apart = cell.free.intersection(@reaching_apart(front, cell.key)).is_empty()
+  @apart[front.apart_to] = cell.key
+  front.apart_to += Int(is_apart)
+  @open[front.open_to] = cell
+  front.open_to += 1
+}
+
+// Returns the open cells that are left by a piece of this tiling, or none at a dead end.
+pub inline fn Tiling.close_under(edit self, before: Front, pose: Int, at: Cell) -> Front? {
+  var front = Front {
+    open_from: before.open_to,
+    open_to: before.open_to,
+    apart_from: before.apart_to,
+    apart_to: before.apart_to,
+    pieces_left: before.pieces_left - 1,
+  }
+
+  @make_room(2 * before.open_to - before.open_from)
+  (kit, key) = (@kit, key_of(at))
+  for i in before.open_from..before.open_to {
+    cell = @open[i]
+    relation = kit.placements.relation(Int(cell.key) - key)
+    if relation.is_under[pose] { continue }
+    free = cell.free.without(relation.overlapping[pose])
+    if free.is_empty() { return none }
+    @add_open(edit front, Open { ..cell, free })
+    if front.spare() < 0 { return none }
+  }
+
+  front
+}
+
+// Opens the cells that a piece of the other tiling adds to the figure. Returns none at a dead end.
+pub inline fn Tiling.open_under(
+  edit self,
+  before: Front,
+  piece: Figure,
+  at: Cell,
+  room: Room,
+) -> Front? {
+  var front = before
+  @make_room(front.open_to + piece.steps.size)
+  kit = @kit
+  for step in piece.steps {
+    cell = at.plus(step)
+    if @board.has(cell) { continue }
+    inside = kit.margins.after_origin(cell).intersection(kit.margins.within(room, cell))
+    free = inside.without(kit.placements.blocked_at(cell, @board))
+    if free.is_empty() { return none }
+    @add_open(edit front, Open.new(cell, free))
+    if front.spare() < 0 { return none }
+  }
+
+  front
+}
+
+// Puts a piece on the board, or takes it off again.
+pub inline fn Tiling.toggle(edit self, pose: Int, at: Cell) {
+  kit = @kit
+  for step in kit.placements.figures[pose].steps { @board.toggle(at.plus(step)) }
+}
+
+// An open cell to branch on, and the placements to try there. The lowest cost is the best.
+pub data Choice<words> { cell: Cell, free: Bits<words>, cost: Int }
+
+pub const nothing_open = Int.max_value()
+
+// Cells with few placements come first, and so do those near the top, where the window's edge soon
+// ends a bad start.
+pub inline fn Tiling.best_choice(self, front: Front, room: Room) -> Choice<words> {
+  var best = Choice { cell: Cell { x: 0, y: 0 }, free: Bits.empty<words>(), cost: nothing_open }
+  for open in @open[front.open_from..front.open_to] {
+    cell = open.cell()
+    var free = open.free.intersection(@kit.margins.within(room, cell))
+
+    // With no piece to spare, each one that's left has to cover one of the cells in `apart`.
+    if front.spare() == 0 { free = free.intersection(@reaching_apart(front, open.key)) }
+    count = free.count()
+    cost = if count <= 1 { count } else { (count + cell.y) * 127 + cell.x }
+    if cost < best.cost { best = Choice { cell, free, cost } }
+  }
+
+  best
+}
