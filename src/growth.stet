@@ -5,20 +5,28 @@
 //
 // This only reaches figures whose pieces are all linked by overlaps. A smallest figure is one of
 // those, since a linked group of its pieces would otherwise be a smaller figure.
+import ./balance { Weights }
 import ./coloring { Slack }
+import ./extent { Extent, Rules }
 import ./grid { Cell }
 import ./margins { Room }
-import ./puzzle { Puzzle, Window }
+import ./puzzle { Puzzle }
 import ./tiling { Front, Kit, Tiling, nothing_open }
 import ./tray { Piece }
 
 // All that's worked out once for a puzzle.
-pub type Tables<words> { pub readonly puzzle: Puzzle, first: Kit<words>, second: Kit<words> }
+pub type Tables<words> {
+  pub readonly puzzle: Puzzle,
+  first: Kit<words>,
+  second: Kit<words>,
+  rules: Rules,
+}
 
 pub fn Tables.new<words>(take puzzle: Puzzle) -> Tables<words> {
   Tables {
     first: Kit.new<words>(puzzle.first, puzzle.may_flip, is_first: true),
     second: Kit.new<words>(puzzle.second, puzzle.may_flip, is_first: false),
+    rules: Rules.new(puzzle.window, puzzle.can_mirror()),
     puzzle,
   }
 }
@@ -59,7 +67,8 @@ pub simd fn Tables.run(self, area: Int, job: Job, budget: Int) -> Ending {
   var growth = Growth {
     first: Tiling.new(@first),
     second: Tiling.new(@second),
-    window: @puzzle.window,
+    rules: @rules,
+    area: i16(area),
     budget,
   }
 
@@ -78,26 +87,36 @@ pub simd fn Tables.run(self, area: Int, job: Job, budget: Int) -> Ending {
 }
 
 // The state of the search after some moves, apart from what's in the tilings' boards and stacks.
-type Node { first: Front, second: Front, slack: Slack, room: Room }
+type Node {
+  first: Front,
+  second: Front,
+  first_weights: Weights = Weights.new(),
+  second_weights: Weights = Weights.new(),
+  slack: Slack,
+  extent: Extent,
+  room: Room,
+}
 
 fn Tables.root(self, area: Int) -> Node {
   require area > 0
   require area % @puzzle.first.size() == 0, area % @puzzle.second.size() == 0
 
   (first_count, second_count) = (area / @puzzle.first.size(), area / @puzzle.second.size())
-  window = @puzzle.window
+  extent = Extent.new(@puzzle.window)
   Node {
     first: Front.new(first_count),
     second: Front.new(second_count),
     slack: Slack.new(@first.placements.darks, first_count, @second.placements.darks, second_count),
-    room: Room { left: 1 - window.width, right: window.width - 1, bottom: window.height - 1 },
+    extent,
+    room: extent.room(@rules) else panic("a window has room for one cell"),
   }
 }
 
 type Growth<words> {
   first: Tiling<words>,
   second: Tiling<words>,
-  window: Window,
+  rules: Rules,
+  area: i16,
   budget: Int,
   moves: List<Move> = [],
   postponed: List<Job> = [],
@@ -126,11 +145,7 @@ simd fn Growth.explore(edit self, node: Node, resume_at: Int) -> Bool {
     if @make(node, move, edit next) {
       if @explore(next, 0) { return true }
       _ = @moves.pop()
-      if which is :first {
-        @first.toggle(move.pose, move.at)
-      } else {
-        @second.toggle(move.pose, move.at)
-      }
+      @toggle(move)
     }
   }
 
@@ -140,30 +155,41 @@ simd fn Growth.explore(edit self, node: Node, resume_at: Int) -> Bool {
 // Sets `next` to what follows from a move. Returns false at a dead end, with the boards unchanged.
 inline fn Growth.make(edit self, node: Node, move: Move, edit next: Node) -> Bool {
   kit = if move.which is :first { @first.kit } else { @second.kit }
-  piece = kit.placements.figures[move.pose]
-  next.slack = node.slack.after(kit.tolls[move.pose], move.at)
-  if next.slack.is_overdrawn() or piece.bounds.width > @window.width { return false }
+  (piece, footprint) = (kit.placements.figures[move.pose], kit.footprints[move.pose])
+  next.slack = node.slack.after(footprint.toll, move.at)
+  if next.slack.is_overdrawn() { return false }
 
-  left = move.at.x + piece.bounds.corner.x
-  next.room = Room {
-    left: max(node.room.left, left + piece.bounds.width - @window.width),
-    right: min(node.room.right, left + @window.width - 1),
-    bottom: node.room.bottom,
-  }
-
+  next.extent = node.extent.with_piece(footprint.outline, move.at)
+  room = next.extent.room(@rules) else return false
+  (next.first_weights, next.second_weights) = (node.first_weights, node.second_weights)
+  top_row = move.at.y + footprint.outline.top
   match move.which {
     :first => {
-      next.second = @second.open_under(node.second, piece, move.at, next.room) else return false
+      next.second = @second.open_under(node.second, piece, move.at, room) else return false
       next.first = @first.close_under(node.first, move.pose, move.at) else return false
-      @first.toggle(move.pose, move.at)
+      next.first_weights.add(footprint.profile, top_row)
     }
     :second => {
-      next.first = @first.open_under(node.first, piece, move.at, next.room) else return false
+      next.first = @first.open_under(node.first, piece, move.at, room) else return false
       next.second = @second.close_under(node.second, move.pose, move.at) else return false
-      @second.toggle(move.pose, move.at)
+      next.second_weights.add(footprint.profile, top_row)
     }
   }
 
+  first = @first.least_weights(next.first, next.first_weights)
+  second = @second.least_weights(next.second, next.second_weights)
+  next.extent.max_bottom =
+    first.greatest_extent(@area, second.greatest_extent(@area, node.extent.max_bottom))
+  next.room = next.extent.room(@rules) else return false
+
+  @toggle(move)
   @moves.push(move)
   true
+}
+
+inline fn Growth.toggle(edit self, move: Move) {
+  match move.which {
+    :first => @first.toggle(move.pose, move.at)
+    :second => @second.toggle(move.pose, move.at)
+  }
 }

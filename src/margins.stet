@@ -1,7 +1,4 @@
-// Tables of the placements that keep a figure inside the window.
-//
-// The origin is a figure's first cell in reading order. So the window's top row is row 0, but its
-// sides aren't known until the figure has grown to its full width.
+// Tables of the placements that keep a figure inside the room that it has (extent.stet).
 import ./bits { Bits }
 import ./grid { Bounds, Cell }
 import ./placements { Placements }

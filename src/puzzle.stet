@@ -26,3 +26,8 @@ fn side_of(text: Str) -> Side? { Side.of(try text.parse_digits(10)) }
 pub fn Window.area(self) -> Int { @width * @height }
 
 pub data Puzzle { first: Shape, second: Shape, may_flip: Bool, window: Window }
+
+// Returns true if a tray's mirror image is always a tray too.
+pub fn Puzzle.can_mirror(self) -> Bool {
+  @may_flip or (@first.is_own_mirror_image() and @second.is_own_mirror_image())
+}

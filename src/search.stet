@@ -1,9 +1,9 @@
 // Searches each area in turn, from the smallest, so the first tray that's found is a smallest one.
 import parallel
-import ./grid { Bounds }
+import ./grid { Bounds, Pose }
 import ./growth { Job, Move, Tables }
 import ./placements
-import ./puzzle { Puzzle }
+import ./puzzle { Puzzle, Window }
 import ./tray { Tray }
 
 pub type Outcome =
@@ -88,11 +88,20 @@ fn run_round<words>(
   none
 }
 
+// The search finds a figure that fits one way round or the other. It's laid with its longer side
+// across, unless the window is taller than it's wide.
+fn pose_for(figure: Bounds, window: Window) -> Pose {
+  is_turned = (figure.height > figure.width) != (window.height > window.width)
+  Pose { turn: if is_turned { :clockwise } else { :upright }, is_flipped: false }
+}
+
 fn tray_from<words>(tables: Tables<words>, moves: [Move]) -> Tray {
   var first = tables.pieces(moves, :first), second = tables.pieces(moves, :second)
-  corner = Bounds.around(first.flatten()).corner
-  for edit piece in first { piece = piece.map(cell => cell.minus(corner)) }
-  for edit piece in second { piece = piece.map(cell => cell.minus(corner)) }
+  cells = first.flatten()
+  pose = pose_for(Bounds.around(cells), tables.puzzle.window)
+  corner = Bounds.around(cells.map(cell => pose.apply(cell))).corner
+  for edit piece in first { piece = piece.map(cell => pose.apply(cell).minus(corner)) }
+  for edit piece in second { piece = piece.map(cell => pose.apply(cell).minus(corner)) }
   Tray.check(tables.puzzle, first, second) catch flaw {
     panic("the search proposed a wrong tray: {flaw}")
   }

@@ -85,6 +85,8 @@ pub fn Shape.poses(self, may_flip: Bool) -> List<Pose> {
   poses
 }
 
+pub fn Shape.is_own_mirror_image(self) -> Bool { @poses(true).all(pose => not pose.is_flipped) }
+
 // Returns the squares in reading order, measured from the top left corner of their bounds.
 pub fn Shape.outline(self, pose: Pose) -> List<Cell> {
   turned = @squares.map(square => pose.apply(square))

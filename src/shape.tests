@@ -32,3 +32,8 @@ test "a pose is flipped only if that's allowed, and makes a difference" {
   expect Shape.parse("T5").poses(true).all(pose => not pose.is_flipped)
   expect Shape.parse("F5").poses(true).count(pose => pose.is_flipped) == 4
 }
+
+test "a shape is its own mirror image if turning it can stand in for flipping it" {
+  expect Shape.parse(each("O1", "L3", "T5", "W5")).is_own_mirror_image()
+  expect not Shape.parse(each("S4", "L5", "Z5")).is_own_mirror_image()
+}

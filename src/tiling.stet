@@ -2,25 +2,41 @@
 //
 // A cell is open in a tiling if only the other one covers it.
 import hint
+import ./balance { Profile, Weights }
 import ./bits { Bits, Board }
 import ./coloring { Toll }
+import ./extent { Outline }
 import ./grid { Cell }
 import ./margins { Margins, Room }
 import ./placements { Figure, Placements, key_of }
 import ./shape { Shape }
 
+// What a piece in one pose adds to a figure.
+pub data Footprint { toll: Toll, outline: Outline, profile: Profile }
+
 // All that's worked out once for a shape.
 pub data Kit<words> {
   placements: Placements<words>,
   margins: Margins<words>,
-  tolls: List<Toll>,  // by pose
+  footprints: List<Footprint>,  // by pose
+  lightest: Profile,
 }
 
 pub fn Kit.new<words>(shape: Shape, may_flip: Bool, is_first: Bool) -> Kit<words> {
   placements = Placements.new<words>(shape, may_flip)
+  footprints = placements.figures.map(figure => {
+    outline = Outline.of(figure.steps)
+    Footprint {
+      toll: Toll.new(figure.shading, placements.darks, is_first),
+      outline,
+      profile: Profile.of(figure.steps.map(step => step.y - outline.top)),
+    }
+  })
+
   Kit {
     margins: Margins.new(placements),
-    tolls: placements.figures.map(figure => Toll.new(figure.shading, placements.darks, is_first)),
+    lightest: Profile.lightest(footprints.map(footprint => footprint.profile)),
+    footprints,
     placements,
   }
 }
@@ -35,7 +51,9 @@ inline fn Open.new<words>(cell: Cell, free: Bits<words>) -> Open<words> {
 
 inline fn Open.cell(self) -> Cell { Cell { x: @x, y: @y } }
 
-// `apart` has the keys of some of the open cells, no two of which can be covered by one piece. Each
+data Apart { key: i16, row: i8 }
+
+// `apart` has some of the open cells, no two of which can be covered by one piece. Each
 // of them needs a piece of its own, so there can't be more of them than there are pieces left.
 //
 // Both lists are stacks, and a Front says which of their cells are the current ones. A move only
@@ -44,7 +62,7 @@ pub type Tiling<words> {
   pub readonly kit: read Kit<words>,
   board: Board = Board.new(),
   open: List<Open<words>> = [],
-  apart: List<i16> = [],
+  apart: List<Apart> = [],
 }
 
 pub type Front {
@@ -74,7 +92,7 @@ inline fn Tiling.make_room(edit self, size: Int) {
   if size > @open.size {
     hint.cold_path()
     @open.grow_to(2 * size, Open { free: Bits.empty<words>(), key: 0, x: 0, y: 0 })
-    @apart.grow_to(2 * size, 0)
+    @apart.grow_to(2 * size, Apart { key: 0, row: 0 })
   }
 }
 
@@ -82,7 +100,7 @@ inline fn Tiling.make_room(edit self, size: Int) {
 inline fn Tiling.reaching_apart(self, front: Front, key: i16) -> Bits<words> {
   var reaching = Bits.empty<words>()
   for other in @apart[front.apart_from..front.apart_to] {
-    reaching = reaching.union(@kit.placements.relation(Int(key) - Int(other)).covering)
+    reaching = reaching.union(@kit.placements.relation(Int(key) - Int(other.key)).covering)
   }
 
   reaching
@@ -90,7 +108,7 @@ inline fn Tiling.reaching_apart(self, front: Front, key: i16) -> Bits<words> {
 
 inline fn Tiling.add_open(edit self, edit front: Front, cell: Open<words>) {
   is_apart = cell.free.intersection(@reaching_apart(front, cell.key)).is_empty()
-  @apart[front.apart_to] = cell.key
+  @apart[front.apart_to] = Apart { key: cell.key, row: cell.y }
   front.apart_to += Int(is_apart)
   @open[front.open_to] = cell
   front.open_to += 1
@@ -143,6 +161,13 @@ pub inline fn Tiling.open_under(
   }
 
   front
+}
+
+// Returns the least that the finished tiling can weigh, given the weights of the pieces it has.
+pub inline fn Tiling.least_weights(self, front: Front, laid: Weights) -> Weights {
+  var weights = laid
+  for cell in @apart[front.apart_from..front.apart_to] { weights.add(@kit.lightest, cell.row) }
+  weights
 }
 
 // Puts a piece on the board, or takes it off again.

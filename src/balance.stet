@@ -1,0 +1,58 @@
+// Of a figure and its half turn, at least one has no more than half its area above its middle. The
+// search only looks for that one, so it has just half the area to spend on the top rows. That's a
+// far greater gain than half, since the top is where it begins and the middle moves down as the
+// figure grows.
+//
+// A figure's extent is the number of its last row. A cell above the middle weighs 2, and one on the
+// middle weighs 1, so the figure that's wanted weighs no more than its area.
+
+// Past this extent, a figure is only known to weigh at least what it does here.
+const lane_count = 32
+
+// What some cells weigh, for each extent that the figure could end up with. The lanes never fall.
+pub type Weights { lanes: [i16; lane_count] = [0; lane_count] }
+
+pub fn Weights.new() -> Weights { Weights {} }
+
+// What a piece weighs. Its lanes for a top row of 0 are the second half, and each row further down
+// moves them back by two.
+pub type Profile { lanes: [i16; 2 * lane_count] }
+
+// `rows` has the row of each of the piece's squares, counted from its top one.
+pub fn Profile.of(rows: [Int]) -> Profile {
+  var lanes = [i16(0); 2 * lane_count]
+  for row in rows {
+    for extent in 2 * row..min(2 * row + 2, lane_count) { lanes[lane_count + extent] += 1 }
+  }
+
+  for i in lane_count..2 * lane_count { lanes[i] += lanes[i - 1] }
+  Profile { lanes }
+}
+
+// Any piece over a cell weighs at least this, with that cell's row as the top one.
+pub fn Profile.lightest(profiles: [Profile]) -> Profile {
+  var lanes = profiles[0].lanes
+  for profile in profiles {
+    for i, edit lane in lanes { lane = min(lane, profile.lanes[i]) }
+  }
+
+  Profile { lanes }
+}
+
+pub inline fn Weights.add(edit self, profile: Profile, top_row: Int) {
+  require top_row >= 0
+
+  from = lane_count - 2 * min(top_row, lane_count / 2)
+  for k in 0..lane_count { @lanes[k] += profile.lanes[from + k] }
+}
+
+// Returns the greatest extent, up to `limit`, at which the cells weigh no more than `area`.
+pub inline fn Weights.greatest_extent(self, area: i16, limit: Int) -> Int {
+  var light: u32 = 0
+  for k in 0..lane_count {
+    light |= if @lanes[k] <= area { u32(1) << k } else { 0 }
+  }
+
+  count = light.count_ones()
+  if count == lane_count { limit } else { min(count - 1, limit) }
+}
