@@ -6,12 +6,12 @@
 // This only reaches figures whose pieces are all linked by overlaps. A smallest figure is one of
 // those, since a linked group of its pieces would otherwise be a smaller figure.
 import ./balance { Weights }
+import ./bits { Bits }
 import ./coloring { Slack }
 import ./extent { Extent, Rules }
 import ./grid { Cell }
-import ./margins { Room }
 import ./puzzle { Puzzle }
-import ./tiling { Front, Kit, Tiling, nothing_open }
+import ./tiling { Choice, Front, Kit, Tiling, nothing_open }
 import ./tray { Piece }
 
 // All that's worked out once for a puzzle.
@@ -40,156 +40,188 @@ pub fn Tables.allows_area(self, area: Int) -> Bool {
     and coloring.allows_counts(first, area / first_size, second, area / second_size)
 }
 
-pub type Which = first | second
-
-// Lays a piece of one tiling, with its first square at that cell.
-pub data Move { which: Which, pose: Int, at: Cell }
-
-pub fn Tables.pieces(self, moves: [Move], which: Which) -> List<Piece> {
-  kit = if which is :first { @first } else { @second }
-  moves.filter(move => move.which == which).map(move => {
-    kit.placements.figures[move.pose].steps.map(step => move.at.plus(step))
-  })
-}
-
-// A part of the search: all that follows from these moves, apart from the next move's placements
-// that are numbered below `resume_at`.
-pub data Job { moves: List<Move> = [], resume_at: Int = 0 }
-
-pub type Ending =
-  | found(List<Move>)  // These moves make both tilings fill one figure.
-  | left(List<Job>)    // The rest of the job, in order. It's empty if the job was searched in full.
-
-// Works on a job until it has tried `budget` new moves. The whole search of an area is `Job {}`.
-pub simd fn Tables.run(self, area: Int, job: Job, budget: Int) -> Ending {
-  require budget > 0
-
-  var growth = Growth {
-    first: Tiling.new(@first),
-    second: Tiling.new(@second),
-    rules: @rules,
-    area: i16(area),
-    budget,
-  }
-
-  var node = @root(area)
-  growth.first.open_origin(edit node.first)
-  for move in job.moves {
-    before = node
-    if not growth.make(before, move, edit node) { panic("a job's moves have been made before") }
-  }
-
-  if growth.explore(node, job.resume_at) {
-    :found(take growth.moves)
-  } else {
-    :left(take growth.postponed)
-  }
-}
+type Which = first | second
 
 // The state of the search after some moves, apart from what's in the tilings' boards and stacks.
-type Node {
+type Node<words> {
   first: Front,
   second: Front,
   first_weights: Weights = Weights.new(),
   second_weights: Weights = Weights.new(),
   slack: Slack,
   extent: Extent,
-  room: Room,
+  which: Which,          // the tiling that moves next
+  cell: Cell,            // the open cell that it covers
+  untried: Bits<words>,  // the placements that are still to be tried there
+  move: Move,            // the one that's being tried
 }
 
-fn Tables.root(self, area: Int) -> Node {
-  require area > 0
-  require area % @puzzle.first.size() == 0, area % @puzzle.second.size() == 0
+// A piece, with its first square at that cell.
+data Move { pose: Int, at: Cell }
 
-  (first_count, second_count) = (area / @puzzle.first.size(), area / @puzzle.second.size())
-  extent = Extent.new(@puzzle.window)
-  Node {
-    first: Front.new(first_count),
-    second: Front.new(second_count),
-    slack: Slack.new(@first.placements.darks, first_count, @second.placements.darks, second_count),
-    extent,
-    room: extent.room(@rules) else panic("a window has room for one cell"),
-  }
-}
+pub type Status = growing | exhausted | found
 
-type Growth<words> {
+// A depth-first search, which can be paused and divided. The nodes up to `depth` are its path.
+pub type Growth<words> {
+  pub readonly status: Status = :growing,
+  area: i16,
   first: Tiling<words>,
   second: Tiling<words>,
-  rules: Rules,
-  area: i16,
-  budget: Int,
-  moves: List<Move> = [],
-  postponed: List<Job> = [],
+  nodes: List<Node<words>>,
+  depth: Size = 0,
 }
 
-// Returns true once both tilings fill one figure, which `moves` then describes.
-simd fn Growth.explore(edit self, node: Node, resume_at: Int) -> Bool {
-  first = @first.best_choice(node.first, node.room)
-  second = @second.best_choice(node.second, node.room)
-  if min(first.cost, second.cost) == nothing_open { return true }
+// Every figure covers the origin, so the search begins with the first tiling's piece there.
+pub fn Growth.new<words>(tables: Tables<words>, area: Int) -> Growth<words> {
+  require area > 0
+  require area % tables.puzzle.first.size() == 0, area % tables.puzzle.second.size() == 0
 
-  which: Which = if first.cost <= second.cost { :first } else { :second }
-  kit = if which is :first { @first.kit } else { @second.kit }
-  choice = if which is :first { first } else { second }
-  var free = copy choice.free, next = node
-  while free.pop() is some(number) {
-    if number < resume_at { continue }
-    if @budget == 0 {
-      @postponed.push(Job { moves: @moves, resume_at: number })
-      break
+  (first, second) = (tables.first, tables.second)
+  first_count = area / tables.puzzle.first.size()
+  second_count = area / tables.puzzle.second.size()
+  origin = Cell { x: 0, y: 0 }
+  extent = Extent.new(tables.puzzle.window)
+  room = extent.room(tables.rules) else panic("a window has room for one cell")
+  root = Node {
+    first: Front.new(first_count),
+    second: Front.new(second_count),
+    slack: Slack.new(first.placements.darks, first_count, second.placements.darks, second_count),
+    extent,
+    which: :first,
+    cell: origin,
+    untried: first.margins.after_origin(origin).intersection(first.margins.within(room, origin)),
+    move: Move { pose: 0, at: origin },
+  }
+
+  Growth { area: i16(area), first: Tiling.new<words>(), second: Tiling.new<words>(), nodes: [root] }
+}
+
+// Searches until its status changes, or it has tried `budget` moves. Returns how many it tried.
+pub simd fn Growth.run(edit self, tables: Tables<words>, budget: Int) -> Int {
+  var tried = 0
+  while @status is :growing {
+    depth = @depth
+    if @nodes[depth].untried.is_empty() {
+      if depth == 0 { @status = :exhausted } else { @step_back(tables) }
+      continue
     }
 
-    @budget -= 1
-    placement = kit.placements.all[number]
-    move = Move { which, pose: placement.pose, at: choice.cell.minus(placement.step) }
-    if @make(node, move, edit next) {
-      if @explore(next, 0) { return true }
-      _ = @moves.pop()
-      @toggle(move)
+    if tried == budget { break }
+    tried += 1
+    if depth + 1 == @nodes.size { @nodes.push(@nodes[depth]) }
+    if @try_next(tables) {
+      @toggle(tables)
+      @depth += 1
     }
   }
 
-  false
+  tried
 }
 
-// Sets `next` to what follows from a move. Returns false at a dead end, with the boards unchanged.
-inline fn Growth.make(edit self, node: Node, move: Move, edit next: Node) -> Bool {
-  kit = if move.which is :first { @first.kit } else { @second.kit }
-  (piece, footprint) = (kit.placements.figures[move.pose], kit.footprints[move.pose])
-  next.slack = node.slack.after(footprint.toll, move.at)
-  if next.slack.is_overdrawn() { return false }
+inline fn Growth.step_back(edit self, tables: Tables<words>) {
+  @depth -= 1
+  @toggle(tables)
+}
 
-  next.extent = node.extent.with_piece(footprint.outline, move.at)
-  room = next.extent.room(@rules) else return false
+// Puts the current node's piece on its board, or takes it off again.
+inline fn Growth.toggle(edit self, tables: Tables<words>) {
+  node = @nodes[@depth]
+  match node.which {
+    :first => @first.toggle(tables.first, node.move.pose, node.move.at)
+    :second => @second.toggle(tables.second, node.move.pose, node.move.at)
+  }
+}
+
+// Tries the current node's next placement, and fills in the node after it. Returns false at a dead
+// end.
+inline fn Growth.try_next(edit self, tables: Tables<words>) -> Bool {
+  depth = @depth
+  outcome =
+    try_move(tables, @area, edit @first, edit @second, edit @nodes[depth], edit @nodes[depth + 1])
+  if outcome is :found { @status = :found }
+  outcome is not :exhausted
+}
+
+inline fn try_move<words>(
+  tables: Tables<words>,
+  area: i16,
+  edit first: Tiling<words>,
+  edit second: Tiling<words>,
+  edit node: Node<words>,
+  edit next: Node<words>,
+) -> Status {
+  kit = if node.which is :first { tables.first } else { tables.second }
+  placement = kit.placements.all[node.untried.pop() else panic("a placement is untried")]
+  (pose, at) = (placement.pose, node.cell.minus(placement.step))
+  node.move = Move { pose, at }
+  (piece, footprint) = (kit.placements.figures[pose], kit.footprints[pose])
+  next.slack = node.slack.after(footprint.toll, at)
+  if next.slack.is_overdrawn() { return :exhausted }
+
+  next.extent = node.extent.with_piece(footprint.outline, at)
+  var room = next.extent.room(tables.rules) else return :exhausted
   (next.first_weights, next.second_weights) = (node.first_weights, node.second_weights)
-  top_row = move.at.y + footprint.outline.top
-  match move.which {
+  top_row = at.y + footprint.outline.top
+  match node.which {
     :first => {
-      next.second = @second.open_under(node.second, piece, move.at, room) else return false
-      next.first = @first.close_under(node.first, move.pose, move.at) else return false
+      next.second =
+        second.open_under(tables.second, node.second, piece, at, room) else return :exhausted
+      next.first = first.close_under(tables.first, node.first, pose, at) else return :exhausted
       next.first_weights.add(footprint.profile, top_row)
     }
     :second => {
-      next.first = @first.open_under(node.first, piece, move.at, room) else return false
-      next.second = @second.close_under(node.second, move.pose, move.at) else return false
+      next.first =
+        first.open_under(tables.first, node.first, piece, at, room) else return :exhausted
+      next.second = second.close_under(tables.second, node.second, pose, at) else return :exhausted
       next.second_weights.add(footprint.profile, top_row)
     }
   }
 
-  first = @first.least_weights(next.first, next.first_weights)
-  second = @second.least_weights(next.second, next.second_weights)
-  next.extent.max_bottom =
-    first.greatest_extent(@area, second.greatest_extent(@area, node.extent.max_bottom))
-  next.room = next.extent.room(@rules) else return false
+  first_weights = first.least_weights(tables.first, next.first, next.first_weights)
+  second_weights = second.least_weights(tables.second, next.second, next.second_weights)
+  next.extent.max_bottom = first_weights.greatest_extent(
+    area,
+    second_weights.greatest_extent(area, node.extent.max_bottom),
+  )
+  room = next.extent.room(tables.rules) else return :exhausted
 
-  @toggle(move)
-  @moves.push(move)
-  true
+  first_choice = first.best_choice(tables.first, next.first, room)
+  second_choice = second.best_choice(tables.second, next.second, room)
+  next.which = if first_choice.cost <= second_choice.cost { :first } else { :second }
+  choice = if next.which is :first { first_choice } else { second_choice }
+  (next.cell, next.untried) = (choice.cell, choice.free)
+  if choice.cost == nothing_open {
+    :found
+  } else if choice.free.is_empty() {
+    :exhausted
+  } else {
+    :growing
+  }
 }
 
-inline fn Growth.toggle(edit self, move: Move) {
-  match move.which {
-    :first => @first.toggle(move.pose, move.at)
-    :second => @second.toggle(move.pose, move.at)
+// Returns the depth of the first node whose untried placements could be given away, if there is
+// one. The shallower it is, the more work they're likely to be.
+pub fn Growth.spare_depth(self) -> Int? {
+  @nodes[..@depth].find_where(node => not node.untried.is_empty())
+}
+
+// Gives that node's untried placements to a new search.
+pub fn Growth.divide(edit self, tables: Tables<words>) -> Growth<words> {
+  depth = @spare_depth() else panic("there's work to spare")
+  var other = copy self
+  while other.depth > depth { other.step_back(tables) }
+  @nodes[depth].untried = Bits.empty<words>()
+  other
+}
+
+// Returns each tiling's pieces so far.
+pub fn Growth.pieces(self, tables: Tables<words>) -> (List<Piece>, List<Piece>) {
+  var first = List<Piece>(), second = List<Piece>()
+  for node in @nodes[..@depth] {
+    kit = if node.which is :first { tables.first } else { tables.second }
+    piece = kit.placements.figures[node.move.pose].steps.map(step => node.move.at.plus(step))
+    if node.which is :first { first.push(piece) } else { second.push(piece) }
   }
+
+  (first, second)
 }

@@ -2,21 +2,26 @@ import ./helpers { puzzle_of }
 
 test "a branch ends once its open cells need more pieces than are left" {
   // Counting pieces alone takes over half a million moves.
-  expect Tables.new<1>(puzzle_of("I5 U5", true)).run(45, Job {}, 100_000) == :left([])
+  tables = Tables.new<1>(puzzle_of("I5 U5", true))
+  var growth = Growth.new(tables, 45)
+  _ = growth.run(tables, 100_000)
+  expect growth.status is :exhausted
 }
 
-// A job that's given one move uses it up, so the jobs count the moves.
-test "jobs that are postponed add up to the whole search" {
+test "the parts of a search that's paused and divided add up to the whole" {
   tables = Tables.new<1>(puzzle_of(each("I5 U5", "T5 W5", "X5 L5"), each(false, true)))
-  var jobs: List<Job> = [Job {}], moves = 0
-  while jobs.pop() is some(job) {
-    :left(rest) = tables.run(25, job, 1) else panic("there's no tray this small")
-    jobs.extend(rest)
-    moves += 1
+  turn = each(1, 7)
+  var parts: List<Growth<1>> = [Growth.new(tables, 35)], moves = 0
+  while not parts.is_empty() {
+    var part = parts.remove(0)
+    moves += part.run(tables, turn)
+    if part.status is :exhausted { continue }
+    if part.spare_depth() is not none { parts.push(part.divide(tables)) }
+    parts.push(part)
   }
 
-  expect tables.run(25, Job {}, moves) == :left([])
-  expect tables.run(25, Job {}, moves - 1) != :left([])
+  var whole = Growth.new(tables, 35)
+  expect whole.run(tables, moves + 1) == moves and whole.status is :exhausted
 }
 
 test "an area is skipped unless the sizes and the colorings allow it" {

@@ -1,7 +1,7 @@
 // Searches each area in turn, from the smallest, so the first tray that's found is a smallest one.
-import parallel
+import ./crew { Crew }
 import ./grid { Bounds, Pose }
-import ./growth { Job, Move, Tables }
+import ./growth { Growth, Tables }
 import ./placements
 import ./puzzle { Puzzle, Window }
 import ./tray { Tray }
@@ -11,17 +11,14 @@ pub type Outcome =
   | none_up_to(area: Int)  // No tray of this area or less fits in the window.
   | stopped_at(area: Int)  // No smaller tray fits, but this area wasn't searched in full.
 
-// An area is searched in rounds, each of which runs some jobs on all cores. Neither number depends
-// on the machine, so the same tray is found on any number of cores.
-const jobs_per_round = 256
-const effort_per_job = 1 << 20  // about five milliseconds
+const effort_per_turn = 1 << 16  // about half a millisecond
 
 // Before each round, `may_go_on` is asked about the area that's being searched.
 pub fn search(
   puzzle: Puzzle,
   max_area: Int,
   may_go_on: fn(Int) -> Bool,
-  effort: Int = effort_per_job,
+  effort: Int = effort_per_turn,
 ) -> Outcome {
   // A tray solves the puzzle that was asked, within the area that was allowed.
   claim if result is :smallest(tray) { tray.puzzle == puzzle and tray.cells.size <= max_area }
@@ -51,15 +48,15 @@ fn deepen<words>(
   }
 
   // A move takes longer with larger shapes.
-  budget = effort.ceil_div(words * (tables.puzzle.first.size() + tables.puzzle.second.size()))
+  turn = effort.ceil_div(words * (tables.puzzle.first.size() + tables.puzzle.second.size()))
   last_area = min(max_area, tables.puzzle.window.area())
   for area in 1..=last_area {
     if not tables.allows_area(area) { continue }
-    var jobs: List<Job> = [Job {}]
-    while not jobs.is_empty() {
+    var crew = Crew.new(tables, area, turn)
+    while not crew.is_done() {
       if not may_go_on(area) { return :stopped_at(area) }
-      if run_round(tables, area, edit jobs, budget) is some(moves) {
-        tray = tray_from(tables, moves)
+      if crew.run_round(tables) is some(growth) {
+        tray = tray_from(tables, growth)
         if tray.area() != area { panic("the search proposed a tray of another area") }
         return :smallest(tray)
       }
@@ -69,25 +66,6 @@ fn deepen<words>(
   :none_up_to(last_area)
 }
 
-// Replaces the last jobs with what's left of them, unless one finds a tray. Taking the newest jobs
-// first keeps the list short.
-fn run_round<words>(
-  tables: Tables<words>,
-  area: Int,
-  edit jobs: List<Job>,
-  budget: Int,
-) -> List<Move>? {
-  round = jobs.split_off(max(jobs.size - jobs_per_round, 0))
-  for ending in parallel.map(round, job => tables.run(area, job, budget)) {
-    match ending {
-      :found(moves) => return moves
-      :left(rest) => jobs.extend(rest.reversed())
-    }
-  }
-
-  none
-}
-
 // The search finds a figure that fits one way round or the other. It's laid with its longer side
 // across, unless the window is taller than it's wide.
 fn pose_for(figure: Bounds, window: Window) -> Pose {
@@ -95,8 +73,8 @@ fn pose_for(figure: Bounds, window: Window) -> Pose {
   Pose { turn: if is_turned { :clockwise } else { :upright }, is_flipped: false }
 }
 
-fn tray_from<words>(tables: Tables<words>, moves: [Move]) -> Tray {
-  var first = tables.pieces(moves, :first), second = tables.pieces(moves, :second)
+fn tray_from<words>(tables: Tables<words>, growth: Growth<words>) -> Tray {
+  var (first, second) = growth.pieces(tables)
   cells = first.flatten()
   pose = pose_for(Bounds.around(cells), tables.puzzle.window)
   corner = Bounds.around(cells.map(cell => pose.apply(cell))).corner

@@ -4,7 +4,7 @@ import ./model
 import ./plain_growth
 import ./shape
 
-fn smallest_area(puzzle: Puzzle, max_area: Int = 4096, effort: Int = effort_per_job) -> Int? {
+fn smallest_area(puzzle: Puzzle, max_area: Int = 4096, effort: Int = effort_per_turn) -> Int? {
   match search(puzzle, max_area, _ => true, effort) {
     :smallest(tray) => tray.area()
     :none_up_to(_) => none
@@ -102,8 +102,8 @@ test "shapes with more placements than one word holds" {
 test "pentominoes that need more than two pieces" {
   (shapes, pieces) = each(("F5 U5", 4), ("P5 X5", 4), ("T5 X5", 4), ("V5 W5", 6), ("I5 U5", 12))
 
-  // Small jobs soon come to more than a round can take.
-  expect smallest_area(puzzle_of(shapes, true), effort: each(500, effort_per_job)) == 5 * pieces
+  // With short turns, the search is soon divided among the whole crew.
+  expect smallest_area(puzzle_of(shapes, true), effort: each(500, effort_per_turn)) == 5 * pieces
 }
 
 test "a search that's stopped names the area that it hadn't finished" {

@@ -59,7 +59,6 @@ data Apart { key: i16, row: i8 }
 // Both lists are stacks, and a Front says which of their cells are the current ones. A move only
 // writes above those, so going back to an earlier Front undoes all of it but the board.
 pub type Tiling<words> {
-  pub readonly kit: read Kit<words>,
   board: Board = Board.new(),
   open: List<Open<words>> = [],
   apart: List<Apart> = [],
@@ -78,14 +77,7 @@ pub fn Front.new(piece_count: Size) -> Front { Front { pieces_left: piece_count 
 // Returns how many pieces are left once each cell in `apart` has had one.
 inline fn Front.spare(self) -> Int { @pieces_left - (@apart_to - @apart_from) }
 
-pub fn Tiling.new<words>(kit: Kit<words>) -> Tiling<words> { Tiling { kit } }
-
-// Every figure covers the origin, so the search begins by treating that as open.
-pub fn Tiling.open_origin(edit self, edit front: Front) {
-  origin = Cell { x: 0, y: 0 }
-  @make_room(front.open_to + 1)
-  @add_open(edit front, Open.new(origin, @kit.margins.after_origin(origin)))
-}
+pub fn Tiling.new<words>() -> Tiling<words> { Tiling {} }
 
 // No more cells are ever in `apart` than in `open`.
 inline fn Tiling.make_room(edit self, size: Int) {
@@ -97,17 +89,17 @@ inline fn Tiling.make_room(edit self, size: Int) {
 }
 
 // Returns the placements over a cell that also cover one of the cells in `apart`.
-inline fn Tiling.reaching_apart(self, front: Front, key: i16) -> Bits<words> {
+inline fn Tiling.reaching_apart(self, kit: Kit<words>, front: Front, key: i16) -> Bits<words> {
   var reaching = Bits.empty<words>()
   for other in @apart[front.apart_from..front.apart_to] {
-    reaching = reaching.union(@kit.placements.relation(Int(key) - Int(other.key)).covering)
+    reaching = reaching.union(kit.placements.relation(Int(key) - Int(other.key)).covering)
   }
 
   reaching
 }
 
-inline fn Tiling.add_open(edit self, edit front: Front, cell: Open<words>) {
-  is_apart = cell.free.intersection(@reaching_apart(front, cell.key)).is_empty()
+inline fn Tiling.add_open(edit self, kit: Kit<words>, edit front: Front, cell: Open<words>) {
+  is_apart = cell.free.intersection(@reaching_apart(kit, front, cell.key)).is_empty()
   @apart[front.apart_to] = Apart { key: cell.key, row: cell.y }
   front.apart_to += Int(is_apart)
   @open[front.open_to] = cell
@@ -115,7 +107,13 @@ inline fn Tiling.add_open(edit self, edit front: Front, cell: Open<words>) {
 }
 
 // Returns the open cells that are left by a piece of this tiling, or none at a dead end.
-pub inline fn Tiling.close_under(edit self, before: Front, pose: Int, at: Cell) -> Front? {
+pub inline fn Tiling.close_under(
+  edit self,
+  kit: Kit<words>,
+  before: Front,
+  pose: Int,
+  at: Cell,
+) -> Front? {
   var front = Front {
     open_from: before.open_to,
     open_to: before.open_to,
@@ -125,14 +123,14 @@ pub inline fn Tiling.close_under(edit self, before: Front, pose: Int, at: Cell) 
   }
 
   @make_room(2 * before.open_to - before.open_from)
-  (kit, key) = (@kit, key_of(at))
+  key = key_of(at)
   for i in before.open_from..before.open_to {
     cell = @open[i]
     relation = kit.placements.relation(Int(cell.key) - key)
     if relation.is_under[pose] { continue }
     free = cell.free.without(relation.overlapping[pose])
     if free.is_empty() { return none }
-    @add_open(edit front, Open { ..cell, free })
+    @add_open(kit, edit front, Open { ..cell, free })
     if front.spare() < 0 { return none }
   }
 
@@ -142,6 +140,7 @@ pub inline fn Tiling.close_under(edit self, before: Front, pose: Int, at: Cell) 
 // Opens the cells that a piece of the other tiling adds to the figure. Returns none at a dead end.
 pub inline fn Tiling.open_under(
   edit self,
+  kit: Kit<words>,
   before: Front,
   piece: Figure,
   at: Cell,
@@ -149,14 +148,13 @@ pub inline fn Tiling.open_under(
 ) -> Front? {
   var front = before
   @make_room(front.open_to + piece.steps.size)
-  kit = @kit
   for step in piece.steps {
     cell = at.plus(step)
     if @board.has(cell) { continue }
     inside = kit.margins.after_origin(cell).intersection(kit.margins.within(room, cell))
     free = inside.without(kit.placements.blocked_at(cell, @board))
     if free.is_empty() { return none }
-    @add_open(edit front, Open.new(cell, free))
+    @add_open(kit, edit front, Open.new(cell, free))
     if front.spare() < 0 { return none }
   }
 
@@ -164,15 +162,14 @@ pub inline fn Tiling.open_under(
 }
 
 // Returns the least that the finished tiling can weigh, given the weights of the pieces it has.
-pub inline fn Tiling.least_weights(self, front: Front, laid: Weights) -> Weights {
+pub inline fn Tiling.least_weights(self, kit: Kit<words>, front: Front, laid: Weights) -> Weights {
   var weights = laid
-  for cell in @apart[front.apart_from..front.apart_to] { weights.add(@kit.lightest, cell.row) }
+  for cell in @apart[front.apart_from..front.apart_to] { weights.add(kit.lightest, cell.row) }
   weights
 }
 
 // Puts a piece on the board, or takes it off again.
-pub inline fn Tiling.toggle(edit self, pose: Int, at: Cell) {
-  kit = @kit
+pub inline fn Tiling.toggle(edit self, kit: Kit<words>, pose: Int, at: Cell) {
   for step in kit.placements.figures[pose].steps { @board.toggle(at.plus(step)) }
 }
 
@@ -183,14 +180,17 @@ pub const nothing_open = Int.max_value()
 
 // Cells with few placements come first, and so do those near the top, where the window's edge soon
 // ends a bad start.
-pub inline fn Tiling.best_choice(self, front: Front, room: Room) -> Choice<words> {
+pub inline fn Tiling.best_choice(self, kit: Kit<words>, front: Front, room: Room) -> Choice<words> {
   var best = Choice { cell: Cell { x: 0, y: 0 }, free: Bits.empty<words>(), cost: nothing_open }
   for open in @open[front.open_from..front.open_to] {
     cell = open.cell()
-    var free = open.free.intersection(@kit.margins.within(room, cell))
+    var free = open.free.intersection(kit.margins.within(room, cell))
 
     // With no piece to spare, each one that's left has to cover one of the cells in `apart`.
-    if front.spare() == 0 { free = free.intersection(@reaching_apart(front, open.key)) }
+    if front.spare() == 0 {
+      free = free.intersection(@reaching_apart(kit, front, open.key))
+    }
+
     count = free.count()
     cost = if count <= 1 { count } else { (count + cell.y) * 127 + cell.x }
     if cost < best.cost { best = Choice { cell, free, cost } }

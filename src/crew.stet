@@ -1,0 +1,52 @@
+// Shares the search of one area among all cores.
+//
+// It goes in rounds, in which each member of the crew takes a turn at its own part. Nothing here
+// depends on the machine, so the same tray is found on any number of cores.
+import ./growth { Growth, Tables }
+
+const max_members = 32
+
+// A turn is at first this many moves. One member gets several, since starting threads takes about
+// as long as they do.
+const short_turn = 500
+const solo_turns = 8
+
+pub type Crew<words> {
+  pub readonly effort: Int = 0,  // the moves that have been tried
+  members: List<Member<words>>,
+  longest_turn: Int,
+}
+
+type Member<words> { growth: Growth<words>, tried: Int = 0 }
+
+pub fn Crew.new<words>(tables: Tables<words>, area: Int, longest_turn: Int) -> Crew<words> {
+  require longest_turn > 0
+
+  Crew { members: [Member { growth: Growth.new(tables, area) }], longest_turn }
+}
+
+pub fn Crew.is_done(self) -> Bool { @members.is_empty() }
+
+// Returns the search that found a figure, if one did. A round is kept to a fraction of the effort
+// so far, because the rest of it is wasted if that happens.
+pub fn Crew.run_round(edit self, tables: Tables<words>) -> Growth<words>? {
+  shortest = min(short_turn, @longest_turn)
+  if @effort >= solo_turns * shortest { @recruit(tables, min(@effort / shortest, max_members)) }
+
+  turn = (@effort / (4 * max_members)).clamp(shortest, @longest_turn)
+  @members.parallel_each((_, edit member) => { member.tried = member.growth.run(tables, turn) })
+  @effort += @members.sum(member => member.tried)
+  @members.retain(member => member.growth.status is not :exhausted)
+  @members.first_where(member => member.growth.status is :found)?.growth
+}
+
+// Divides the largest parts until there are so many members.
+fn Crew.recruit(edit self, tables: Tables<words>, count: Int) {
+  while @members.size < count {
+    busiest =
+      @members.find_min_by(member => member.growth.spare_depth() else Int.max_value()) else return
+    if @members[busiest].growth.spare_depth() is none { return }
+    growth = @members[busiest].growth.divide(tables)
+    @members.push(Member { growth })
+  }
+}
