@@ -32,12 +32,22 @@ pub fn Tables.new<words>(take puzzle: Puzzle) -> Tables<words> {
 }
 
 // Returns false if the piece sizes or a coloring show that no tray has this area.
-pub fn Tables.allows_area(self, area: Int) -> Bool {
+fn Tables.allows_area(self, area: Int) -> Bool {
   (first_size, second_size) = (@puzzle.first.size(), @puzzle.second.size())
   (first, second) = (@first.placements.darks, @second.placements.darks)
   area % first_size == 0
     and area % second_size == 0
     and coloring.allows_counts(first, area / first_size, second, area / second_size)
+}
+
+// Returns the least area that's allowed. Each test is for a multiple of something, so the others
+// are this one's multiples.
+pub fn Tables.area_step(self) -> Int {
+  (first_size, second_size) = (@puzzle.first.size(), @puzzle.second.size())
+  common = first_size * second_size / first_size.gcd(second_size)
+  var area = common
+  while not @allows_area(area) { area += common }
+  area
 }
 
 type Which = first | second
@@ -212,6 +222,10 @@ pub fn Growth.divide(edit self, tables: Tables<words>) -> Growth<words> {
   while other.depth > depth { other.step_back(tables) }
   @nodes[depth].untried = Bits.empty<words>()
   other
+}
+
+pub fn Growth.covered_area(self, tables: Tables<words>) -> Int {
+  @nodes[..@depth].count(node => node.which is :first) * tables.puzzle.first.size()
 }
 
 // Returns each tiling's pieces so far.

@@ -30,3 +30,11 @@ test "an area is skipped unless the sizes and the colorings allow it" {
   squares = Tables.new<1>(puzzle_of("T4 O4", false))
   expect List.filled_by(30, n => n + 1).filter(area => squares.allows_area(area)) == [8, 16, 24]
 }
+
+test "the areas that are allowed are the multiples of the step" {
+  (first, second) = (each("I2", "L3", "T4", "O4", "X5", "xxxxx/x.x.x"), each("I4", "L4", "xxx/xxx"))
+  tables = Tables.new<1>(puzzle_of("{first} {second}", false))
+  for area in 1..400 {
+    expect tables.allows_area(area) == (area % tables.area_step() == 0)
+  }
+}

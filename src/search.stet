@@ -1,7 +1,8 @@
-// Searches each area in turn, from the smallest, so the first tray that's found is a smallest one.
+// Deepens by area, until a tray is found and every smaller area has been ruled out.
 import ./crew { Crew }
 import ./grid { Bounds, Pose }
 import ./growth { Growth, Tables }
+import ./pace { Pace }
 import ./placements
 import ./puzzle { Puzzle, Window }
 import ./tray { Tray }
@@ -13,7 +14,7 @@ pub type Outcome =
 
 const effort_per_turn = 1 << 16  // about half a millisecond
 
-// Before each round, `may_go_on` is asked about the area that's being searched.
+// Before each round, `may_go_on` is told the smallest area that isn't yet ruled out.
 pub fn search(
   puzzle: Puzzle,
   max_area: Int,
@@ -50,20 +51,54 @@ fn deepen<words>(
   // A move takes longer with larger shapes.
   turn = effort.ceil_div(words * (tables.puzzle.first.size() + tables.puzzle.second.size()))
   last_area = min(max_area, tables.puzzle.window.area())
-  for area in 1..=last_area {
-    if not tables.allows_area(area) { continue }
-    var crew = Crew.new(tables, area, turn)
-    while not crew.is_done() {
-      if not may_go_on(area) { return :stopped_at(area) }
-      if crew.run_round(tables) is some(growth) {
-        tray = tray_from(tables, growth)
-        if tray.area() != area { panic("the search proposed a tray of another area") }
-        return :smallest(tray)
+  step = tables.area_step()
+
+  // No tray has an area of `ruled_out` or less, and those above `last_open` don't matter.
+  var ruled_out = 0, last_open = last_area, best: Growth<words>? = none, pace = Pace.new()
+  while ruled_out + step <= last_open {
+    leap = pace.next_leap((last_open - ruled_out) / step)
+    area = ruled_out + leap.steps * step
+    match attempt(tables, area, leap.allowance, turn, () => may_go_on(ruled_out + step)) {
+      :exhausted(moves) => {
+        ruled_out = area
+        pace.finish(leap, moves)
       }
+      :found(growth) => {
+        last_open = growth.covered_area(tables) - 1
+        best = growth
+      }
+      :abandoned => pace.abandon(leap)
+      :stopped => return :stopped_at(ruled_out + step)
     }
   }
 
-  :none_up_to(last_area)
+  growth = best else return :none_up_to(last_area)
+  tray = tray_from(tables, growth)
+  if tray.area() != ruled_out + step or tray.area() > last_area {
+    panic("the search proposed a tray of another area")
+  }
+
+  :smallest(tray)
+}
+
+type Attempt<words> = exhausted(moves: Int) | found(Growth<words>) | abandoned | stopped
+
+// Looks for any tray of at most that area.
+fn attempt<words>(
+  tables: Tables<words>,
+  area: Int,
+  allowance: Int?,
+  turn: Int,
+  may_go_on: fn() -> Bool,
+) -> Attempt<words> {
+  var crew = Crew.new(tables, area, turn)
+  while not crew.is_done() {
+    if allowance is some(most) and crew.effort >= most { return :abandoned }
+    if not may_go_on() { return :stopped }
+    if crew.run_round(tables) is some(growth) { return :found(growth) }
+  }
+
+  :exhausted(crew.effort)
 }
 
 // The search finds a figure that fits one way round or the other. It's laid with its longer side

@@ -1,0 +1,56 @@
+// Decides how far to deepen. A search up to one area rules out all those below it too, so where the
+// effort grows slowly, as it does once a small window is what limits it, it pays to skip ahead.
+//
+// A step is the distance between two areas that a tray could have.
+
+// A leap aims to multiply the effort by this, or by more if that reaches the last step.
+const usual_growth = 5.0
+const final_growth = 16.0
+
+// A leap is abandoned if it takes this many times the effort that was expected.
+const patience = 4.0
+
+// This is added to each effort, since the ratio of two tiny ones says nothing.
+const noise = 4
+
+pub type Pace {
+  effort: Int = 0,  // that of the last search that was finished
+  rate: F64 = 1.0,  // the logarithm of how much it grew by in each step
+  max_steps: Int = 1,
+}
+
+pub fn Pace.new() -> Pace { Pace {} }
+
+// A search that's so many steps past what's ruled out, and the most moves that it's worth.
+pub data Leap { steps: Int, allowance: Int? }
+
+pub fn Pace.next_leap(self, steps_left: Int) -> Leap {
+  require steps_left > 0
+  claim 1 <= result.steps <= steps_left
+
+  // The next area has to be searched whatever it takes, so the search always gets somewhere.
+  claim result.steps > 1 or result.allowance is none
+
+  steps = if steps_left <= @steps_within(final_growth) {
+    steps_left
+  } else {
+    min(max(@steps_within(usual_growth), 1), steps_left)
+  }
+
+  if steps == 1 { return Leap { steps, allowance: none } }
+  expected = F64(@effort + noise) * (@rate * F64(steps)).exp()
+  Leap { steps, allowance: (patience * expected).to_int() }
+}
+
+fn Pace.steps_within(self, growth: F64) -> Int {
+  if @rate <= 0.0 { return @max_steps }
+  min((growth.ln() / @rate).to_int() else @max_steps, @max_steps)
+}
+
+pub fn Pace.finish(edit self, leap: Leap, effort: Int) {
+  @rate = max((F64(effort + noise) / F64(@effort + noise)).ln() / F64(leap.steps), 0.0)
+  @effort = effort
+  @max_steps = 2 * leap.steps
+}
+
+pub fn Pace.abandon(edit self, leap: Leap) { @max_steps = leap.steps / 2 }
