@@ -25,15 +25,36 @@ pub fn Crew.new<words>(tables: Tables<words>, area: Int, longest_turn: Int) -> C
   Crew { members: [Member { growth: Growth.new(tables, area) }], longest_turn }
 }
 
-pub fn Crew.is_done(self) -> Bool { @members.is_empty() }
+pub type Attempt<words> =
+  | exhausted(effort: Int)  // There's no tray of this area or less.
+  | found(Growth<words>)
+  | unfinished  // It has used up the moves that it was given, and can go on.
+  | stopped
+
+// Searches until the effort reaches `allowance`. `may_go_on` is asked before each round.
+pub fn Crew.work(
+  edit self,
+  tables: Tables<words>,
+  allowance: Int,
+  may_go_on: fn() -> Bool,
+) -> Attempt<words> {
+  while not @members.is_empty() {
+    if @effort >= allowance { return :unfinished }
+    if not may_go_on() { return :stopped }
+    if @run_round(tables, allowance - @effort) is some(growth) { return :found(growth) }
+  }
+
+  :exhausted(@effort)
+}
 
 // Returns the search that found a figure, if one did. A round is kept to a fraction of the effort
 // so far, because the rest of it is wasted if that happens.
-pub fn Crew.run_round(edit self, tables: Tables<words>) -> Growth<words>? {
+fn Crew.run_round(edit self, tables: Tables<words>, most: Int) -> Growth<words>? {
   shortest = min(short_turn, @longest_turn)
   if @effort >= solo_turns * shortest { @recruit(tables, min(@effort / shortest, max_members)) }
 
-  turn = (@effort / (4 * max_members)).clamp(shortest, @longest_turn)
+  usual = (@effort / (4 * max_members)).clamp(shortest, @longest_turn)
+  turn = min(usual, most.ceil_div(@members.size))
   @members.parallel_each((_, edit member) => { member.tried = member.growth.run(tables, turn) })
   @effort += @members.sum(member => member.tried)
   @members.retain(member => member.growth.status is not :exhausted)

@@ -6,35 +6,57 @@
 // - is no heavier above its middle than below (balance.stet), and
 // - if it can be mirrored, has its top row no further from its left side than from its right.
 //
-// The origin is the figure's first cell in reading order, so its top row is row 0.
+// Rows and columns here are those of a tactic's view. The origin is the figure's first cell in
+// reading order, so its top row is row 0.
 import ./grid { Bounds, Cell }
-import ./margins { Room }
 import ./puzzle { Window }
+import ./tactic { Tactic }
 
 // The outermost rows and columns of a piece, counted from its first square.
-pub data Outline { left: Int, right: Int, top: Int, bottom: Int, top_end: Int }
+pub data Outline {
+  left: Int,
+  right: Int,
+  top: Int,
+  bottom: Int,
+  top_start: Int,  // the column of the first cell in its top row
+  top_end: Int,
+  bounds: Bounds,  // These are on the grid itself.
+}
 
-pub fn Outline.of(steps: [Cell]) -> Outline {
-  Bounds { corner, width, height } = Bounds.around(steps)
-  var top_end = corner.x
-  for step in steps {
-    if step.y == corner.y { top_end = max(top_end, step.x) }
-  }
-
+pub fn Outline.of(steps: [Cell], tactic: Tactic) -> Outline {
+  viewed = steps.map(step => tactic.view(step))
+  Bounds { corner, width, height } = Bounds.around(viewed)
+  top_row = Bounds.around(viewed.filter(step => step.y == corner.y))
   Outline {
     left: corner.x,
     right: corner.x + width - 1,
     top: corner.y,
     bottom: corner.y + height - 1,
-    top_end,
+    top_start: top_row.corner.x,
+    top_end: top_row.corner.x + top_row.width - 1,
+    bounds: Bounds.around(steps),
   }
 }
 
-// A span is the distance between the outermost columns, which is one less than a width.
-pub type Rules { max_span: Int, can_mirror: Bool }
+// A span is the distance between the outermost columns or rows, so it's one less than a side.
+pub type Rules {
+  short_span: Int,
+  long_span: Int,
+  max_across: Int,  // the most that the window spans, in the view
+  max_down: Int,
+  can_mirror: Bool,
+}
 
-pub fn Rules.new(window: Window, can_mirror: Bool) -> Rules {
-  Rules { max_span: min(window.width, window.height) - 1, can_mirror }
+pub fn Rules.new(window: Window, can_mirror: Bool, tactic: Tactic) -> Rules {
+  short_span = min(window.width, window.height) - 1
+  long_span = max(window.width, window.height) - 1
+  Rules {
+    short_span,
+    long_span,
+    max_across: if tactic.is_slanted { short_span + long_span } else { short_span },
+    max_down: if tactic.is_slanted { short_span + long_span } else { long_span },
+    can_mirror,
+  }
 }
 
 pub type Extent {
@@ -43,25 +65,42 @@ pub type Extent {
   bottom: Int = 0,
   top_end: Int = 0,  // the column of the last cell in row 0
   pub max_bottom: Int,
+  low: Cell = Cell { x: 0, y: 0 },  // These corners are on the grid itself.
+  high: Cell = Cell { x: 0, y: 0 },
 }
 
-pub fn Extent.new(window: Window) -> Extent {
-  Extent { max_bottom: max(window.width, window.height) - 1 }
-}
+pub fn Extent.new(rules: Rules) -> Extent { Extent { max_bottom: rules.max_down } }
 
-pub inline fn Extent.with_piece(self, outline: Outline, at: Cell) -> Extent {
+// The piece is at `at` on the grid, which is `seen` in the view.
+pub inline fn Extent.with_piece(self, outline: Outline, at: Cell, seen: Cell) -> Extent {
+  corner = at.plus(outline.bounds.corner)
   Extent {
-    left: min(@left, at.x + outline.left),
-    right: max(@right, at.x + outline.right),
-    bottom: max(@bottom, at.y + outline.bottom),
-    top_end: max(@top_end, if at.y + outline.top == 0 { at.x + outline.top_end } else { 0 }),
+    left: min(@left, seen.x + outline.left),
+    right: max(@right, seen.x + outline.right),
+    bottom: max(@bottom, seen.y + outline.bottom),
+    top_end: max(@top_end, if seen.y + outline.top == 0 { seen.x + outline.top_end } else { 0 }),
     max_bottom: @max_bottom,
+    low: Cell { x: min(@low.x, corner.x), y: min(@low.y, corner.y) },
+    high: Cell {
+      x: max(@high.x, corner.x + outline.bounds.width - 1),
+      y: max(@high.y, corner.y + outline.bounds.height - 1),
+    },
   }
 }
 
+// Returns true if the figure fits in the window, one way round or the other. In a slanted view, it
+// can stay within its room and still not fit.
+pub inline fn Extent.fits(self, rules: Rules) -> Bool {
+  span = @high.minus(@low)
+  (min(span.x, span.y) <= rules.short_span) & (max(span.x, span.y) <= rules.long_span)
+}
+
+// The leftmost and rightmost columns, and the lowest row, that a piece may cover.
+pub data Room { left: Int, right: Int, bottom: Int }
+
 // Returns the cells that the figure can still spread to, or none if it has spread too far.
 pub inline fn Extent.room(self, rules: Rules) -> Room? {
-  span = min(@max_bottom, rules.max_span)
+  span = min(@max_bottom, rules.max_across)
   centered = if rules.can_mirror { (@top_end - span + 1) >> 1 } else { -span }
   left = max(@right - span, centered)
   if (@left < left) | (@bottom > @max_bottom) { return none }

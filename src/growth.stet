@@ -11,10 +11,11 @@ import ./coloring { Slack }
 import ./extent { Extent, Rules }
 import ./grid { Cell }
 import ./puzzle { Puzzle }
+import ./tactic { Tactic }
 import ./tiling { Choice, Front, Kit, Tiling, nothing_open }
 import ./tray { Piece }
 
-// All that's worked out once for a puzzle.
+// All that's worked out for a puzzle and a tactic.
 pub type Tables<words> {
   pub readonly puzzle: Puzzle,
   first: Kit<words>,
@@ -22,13 +23,22 @@ pub type Tables<words> {
   rules: Rules,
 }
 
-pub fn Tables.new<words>(take puzzle: Puzzle) -> Tables<words> {
+pub fn Tables.new<words>(take puzzle: Puzzle, tactic: Tactic) -> Tables<words> {
   Tables {
-    first: Kit.new<words>(puzzle.first, puzzle.may_flip, is_first: true),
-    second: Kit.new<words>(puzzle.second, puzzle.may_flip, is_first: false),
-    rules: Rules.new(puzzle.window, puzzle.can_mirror()),
+    first: Kit.new<words>(puzzle.first, puzzle.may_flip, is_first: true, tactic: tactic),
+    second: Kit.new<words>(puzzle.second, puzzle.may_flip, is_first: false, tactic: tactic),
+    rules: Rules.new(puzzle.window, puzzle.can_mirror(), tactic),
     puzzle,
   }
+}
+
+pub inline fn Tables.tactic(self) -> Tactic { @first.guide.tactic }
+
+// A search that's under way can't go on after this.
+pub fn Tables.adopt(edit self, tactic: Tactic) {
+  @first.adopt(tactic)
+  @second.adopt(tactic)
+  @rules = Rules.new(@puzzle.window, @puzzle.can_mirror(), tactic)
 }
 
 // Returns false if the piece sizes or a coloring show that no tray has this area.
@@ -90,8 +100,9 @@ pub fn Growth.new<words>(tables: Tables<words>, area: Int) -> Growth<words> {
   first_count = area / tables.puzzle.first.size()
   second_count = area / tables.puzzle.second.size()
   origin = Cell { x: 0, y: 0 }
-  extent = Extent.new(tables.puzzle.window)
+  extent = Extent.new(tables.rules)
   room = extent.room(tables.rules) else panic("a window has room for one cell")
+  margins = first.guide.margins
   root = Node {
     first: Front.new(first_count),
     second: Front.new(second_count),
@@ -99,7 +110,7 @@ pub fn Growth.new<words>(tables: Tables<words>, area: Int) -> Growth<words> {
     extent,
     which: :first,
     cell: origin,
-    untried: first.margins.after_origin(origin).intersection(first.margins.within(room, origin)),
+    untried: margins.after_origin(origin).intersection(margins.within(room, origin)),
     move: Move { pose: 0, at: origin },
   }
 
@@ -164,26 +175,28 @@ inline fn try_move<words>(
   placement = kit.placements.all[node.untried.pop() else panic("a placement is untried")]
   (pose, at) = (placement.pose, node.cell.minus(placement.step))
   node.move = Move { pose, at }
-  (piece, footprint) = (kit.placements.figures[pose], kit.footprints[pose])
-  next.slack = node.slack.after(footprint.toll, at)
+  (piece, outline) = (kit.placements.figures[pose], kit.guide.outlines[pose])
+  next.slack = node.slack.after(kit.tolls[pose], at)
   if next.slack.is_overdrawn() { return :exhausted }
 
-  next.extent = node.extent.with_piece(footprint.outline, at)
+  seen = tables.tactic().view(at)
+  next.extent = node.extent.with_piece(outline, at, seen)
+  if not next.extent.fits(tables.rules) { return :exhausted }
   var room = next.extent.room(tables.rules) else return :exhausted
   (next.first_weights, next.second_weights) = (node.first_weights, node.second_weights)
-  top_row = at.y + footprint.outline.top
+  top_row = seen.y + outline.top
   match node.which {
     :first => {
       next.second =
         second.open_under(tables.second, node.second, piece, at, room) else return :exhausted
       next.first = first.close_under(tables.first, node.first, pose, at) else return :exhausted
-      next.first_weights.add(footprint.profile, top_row)
+      next.first_weights.add(kit.guide.profiles[pose], top_row)
     }
     :second => {
       next.first =
         first.open_under(tables.first, node.first, piece, at, room) else return :exhausted
       next.second = second.close_under(tables.second, node.second, pose, at) else return :exhausted
-      next.second_weights.add(footprint.profile, top_row)
+      next.second_weights.add(kit.guide.profiles[pose], top_row)
     }
   }
 

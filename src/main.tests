@@ -19,18 +19,16 @@ fn printed(arguments: Str) -> (Int, Text) {
 
 test "a tray is described, and drawn with both tilings" with scenarios {
   expected = """
-    Found a tray of area 6, which measures 3x3.
+    Found a tray of area 6, which measures 3x2.
     It's the smallest that fits in a window of 64x64, with no flips.
 
     First: 2 pieces      Second: 3 pieces
     ░░░░░░░░░░░░░░░░░    ░░░░░░░░░░░░░░░░░
-    ░░┌───┐░░░░░░░░░░    ░░┌───┐░░░░░░░░░░
-    ░░│ · │░░░░░░░░░░    ░░│ · │░░░░░░░░░░
-    ░░│   └───┬───┐░░    ░░│   ├───────┐░░
-    ░░│ ·   · │ · │░░    ░░│ · │ ·   · │░░
-    ░░└───┬───┘   │░░    ░░└───┼───────┤░░
-    ░░░░░░│ ·   · │░░    ░░░░░░│ ·   · │░░
-    ░░░░░░└───────┘░░    ░░░░░░└───────┘░░
+    ░░┌───┬───────┐░░    ░░┌───────┬───┐░░
+    ░░│ · │ ·   · │░░    ░░│ ·   · │ · │░░
+    ░░│   └───┐   │░░    ░░├───────┤   │░░
+    ░░│ ·   · │ · │░░    ░░│ ·   · │ · │░░
+    ░░└───────┴───┘░░    ░░└───────┴───┘░░
     ░░░░░░░░░░░░░░░░░    ░░░░░░░░░░░░░░░░░
 
     """

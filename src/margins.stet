@@ -1,11 +1,11 @@
-// Tables of the placements that keep a figure inside the room that it has (extent.stet).
+// Tables of the placements that keep a figure inside the room that it has (extent.stet). Rows and
+// columns here are those of a tactic's view.
 import ./bits { Bits }
-import ./grid { Bounds, Cell }
+import ./extent { Outline, Room }
+import ./grid { Cell }
 import ./placements { Placements }
 import ./puzzle { max_side }
-
-// The leftmost and rightmost columns, and the lowest row, that a piece may cover.
-pub data Room { left: Int, right: Int, bottom: Int }
+import ./tactic { Tactic }
 
 // Entry n of each table has the placements that reach at most n cells that way.
 pub type Margins<words> {
@@ -16,21 +16,27 @@ pub type Margins<words> {
   start: List<Bits<words>>,  // This is for their first cell, and n columns to the left.
 }
 
-// A placement's first cell can be to the right, so `start` is also for n below 0.
-const start_bias = max_side
+// A window's diagonal is less than this long, in a slanted view.
+const max_reach = 2 * max_side
 
-pub fn Margins.new<words>(placements: Placements<words>) -> Margins<words> {
-  empty = List.filled(max_side, Bits.empty<words>())
+// A placement's first cell can be to the right, so `start` is also for n below 0.
+const start_bias = max_reach
+
+// `outlines` has one for each pose.
+pub fn Margins.new<words>(
+  placements: Placements<words>,
+  outlines: [Outline],
+  tactic: Tactic,
+) -> Margins<words> {
+  empty = List.filled(max_reach, Bits.empty<words>())
   var margins = Margins { left: empty, right: empty, up: empty, down: empty, start: empty + empty }
   for number, placement in placements.all {
-    figure = placements.figures[placement.pose]
-    corner = figure.bounds.corner.minus(placement.step)
-    first = figure.steps.min_by(step => (step.y, step.x)) else panic("a shape has squares")
-    margins.left[-corner.x].add(number)
-    margins.right[corner.x + figure.bounds.width - 1].add(number)
-    margins.up[-corner.y].add(number)
-    margins.down[corner.y + figure.bounds.height - 1].add(number)
-    margins.start[start_bias + placement.step.x - first.x].add(number)
+    (outline, square) = (outlines[placement.pose], tactic.view(placement.step))
+    margins.left[square.x - outline.left].add(number)
+    margins.right[outline.right - square.x].add(number)
+    margins.up[square.y - outline.top].add(number)
+    margins.down[outline.bottom - square.y].add(number)
+    margins.start[start_bias + square.x - outline.top_start].add(number)
   }
 
   accumulate(edit margins.left)

@@ -8,7 +8,8 @@ const usual_growth = 5.0
 const final_growth = 16.0
 
 // A leap is abandoned if it takes this many times the effort that was expected.
-const patience = 4.0
+const patience = 4
+const least_allowance = 500
 
 // This is added to each effort, since the ratio of two tiny ones says nothing.
 const noise = 4
@@ -21,15 +22,20 @@ pub type Pace {
 
 pub fn Pace.new() -> Pace { Pace {} }
 
-// A search that's so many steps past what's ruled out, and the most moves that it's worth.
-pub data Leap { steps: Int, allowance: Int? }
+// A search that's so many steps past what's ruled out, and the moves that it's expected to take.
+pub data Leap { steps: Int, expected: Int }
+
+// Returns the most moves that the leap is worth.
+pub fn Leap.allowance(self) -> Int? {
+  // The next area has to be searched whatever it takes, so the search always gets somewhere.
+  claim @steps > 1 or result is none
+
+  if @steps > 1 { max(patience * @expected, least_allowance) } else { none }
+}
 
 pub fn Pace.next_leap(self, steps_left: Int) -> Leap {
   require steps_left > 0
   claim 1 <= result.steps <= steps_left
-
-  // The next area has to be searched whatever it takes, so the search always gets somewhere.
-  claim result.steps > 1 or result.allowance is none
 
   steps = if steps_left <= @steps_within(final_growth) {
     steps_left
@@ -37,14 +43,18 @@ pub fn Pace.next_leap(self, steps_left: Int) -> Leap {
     min(max(@steps_within(usual_growth), 1), steps_left)
   }
 
-  if steps == 1 { return Leap { steps, allowance: none } }
   expected = F64(@effort + noise) * (@rate * F64(steps)).exp()
-  Leap { steps, allowance: (patience * expected).to_int() }
+  Leap { steps, expected: expected.to_int() else panic("no search gets near so many moves") }
 }
 
 fn Pace.steps_within(self, growth: F64) -> Int {
   if @rate <= 0.0 { return @max_steps }
   min((growth.ln() / @rate).to_int() else @max_steps, @max_steps)
+}
+
+// Another tactic has been adopted, which should take `expected` moves for that leap.
+pub fn Pace.revise(edit self, leap: Leap, expected: Int) {
+  @effort = @effort.mul_div(expected, leap.expected, :half_even) else panic("an effort only falls")
 }
 
 pub fn Pace.finish(edit self, leap: Leap, effort: Int) {

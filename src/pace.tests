@@ -4,7 +4,7 @@ fn total_effort(last_step: Int, effort_at: fn(Int) -> Int) -> Int {
   while step < last_step {
     leap = pace.next_leap(last_step - step)
     effort = effort_at(step + leap.steps)
-    if leap.allowance is some(allowance) and effort > allowance {
+    if leap.allowance() is some(allowance) and effort > allowance {
       total += allowance
       pace.abandon(leap)
     } else {
@@ -30,5 +30,5 @@ test "a leap doesn't get stuck in an area that's far harder than the ones before
   var pace = Pace.new()
   for _ in 0..5 { pace.finish(pace.next_leap(800), 10) }
   leap = pace.next_leap(800)
-  expect leap.steps > 1 and leap.allowance is some(allowance) and allowance < 1000
+  expect leap.steps > 1 and leap.allowance() is some(allowance) and allowance < 1000
 }

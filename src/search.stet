@@ -1,10 +1,11 @@
 // Deepens by area, until a tray is found and every smaller area has been ruled out.
-import ./crew { Crew }
+import ./contest { Contest }
 import ./grid { Bounds, Pose }
 import ./growth { Growth, Tables }
 import ./pace { Pace }
 import ./placements
 import ./puzzle { Puzzle, Window }
+import ./tactic { tactics }
 import ./tray { Tray }
 
 pub type Outcome =
@@ -31,21 +32,21 @@ pub fn search(
 
   // The search is built once for each size of set, so that small shapes don't pay for large ones.
   match bits {
-    0..=64 => deepen(Tables.new<1>(puzzle), max_area, may_go_on, effort)
-    65..=128 => deepen(Tables.new<2>(puzzle), max_area, may_go_on, effort)
-    129..=256 => deepen(Tables.new<4>(puzzle), max_area, may_go_on, effort)
-    else => deepen(Tables.new<8>(puzzle), max_area, may_go_on, effort)
+    0..=64 => deepen(Tables.new<1>(puzzle, tactics[0]), max_area, may_go_on, effort)
+    65..=128 => deepen(Tables.new<2>(puzzle, tactics[0]), max_area, may_go_on, effort)
+    129..=256 => deepen(Tables.new<4>(puzzle, tactics[0]), max_area, may_go_on, effort)
+    else => deepen(Tables.new<8>(puzzle, tactics[0]), max_area, may_go_on, effort)
   }
 }
 
 fn deepen<words>(
-  tables: Tables<words>,
+  take tables: Tables<words>,
   max_area: Int,
   may_go_on: fn(Int) -> Bool,
   effort: Int,
 ) -> Outcome {
   claim if result is :smallest(tray) {
-    tray.puzzle == tables.puzzle and tray.cells.size <= max_area
+    tray.puzzle == old tables.puzzle and tray.cells.size <= max_area
   }
 
   // A move takes longer with larger shapes.
@@ -54,11 +55,15 @@ fn deepen<words>(
   step = tables.area_step()
 
   // No tray has an area of `ruled_out` or less, and those above `last_open` don't matter.
-  var ruled_out = 0, last_open = last_area, best: Growth<words>? = none, pace = Pace.new()
+  var ruled_out = 0, last_open = last_area, best: Growth<words>? = none
+  var pace = Pace.new(), contest = Contest.new(turn)
   while ruled_out + step <= last_open {
     leap = pace.next_leap((last_open - ruled_out) / step)
     area = ruled_out + leap.steps * step
-    match attempt(tables, area, leap.allowance, turn, () => may_go_on(ruled_out + step)) {
+    expected = contest.rehearse(edit tables, leap.expected, () => may_go_on(ruled_out + step))
+    pace.revise(leap, expected)
+    allowance = leap.allowance() else Int.max_value()
+    match contest.attempt(edit tables, area, allowance, () => may_go_on(ruled_out + step)) {
       :exhausted(moves) => {
         ruled_out = area
         pace.finish(leap, moves)
@@ -67,7 +72,7 @@ fn deepen<words>(
         last_open = growth.covered_area(tables) - 1
         best = growth
       }
-      :abandoned => pace.abandon(leap)
+      :unfinished => pace.abandon(leap)
       :stopped => return :stopped_at(ruled_out + step)
     }
   }
@@ -79,26 +84,6 @@ fn deepen<words>(
   }
 
   :smallest(tray)
-}
-
-type Attempt<words> = exhausted(moves: Int) | found(Growth<words>) | abandoned | stopped
-
-// Looks for any tray of at most that area.
-fn attempt<words>(
-  tables: Tables<words>,
-  area: Int,
-  allowance: Int?,
-  turn: Int,
-  may_go_on: fn() -> Bool,
-) -> Attempt<words> {
-  var crew = Crew.new(tables, area, turn)
-  while not crew.is_done() {
-    if allowance is some(most) and crew.effort >= most { return :abandoned }
-    if not may_go_on() { return :stopped }
-    if crew.run_round(tables) is some(growth) { return :found(growth) }
-  }
-
-  :exhausted(crew.effort)
 }
 
 // The search finds a figure that fits one way round or the other. It's laid with its longer side

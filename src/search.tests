@@ -1,3 +1,4 @@
+import ./crew { Crew }
 import ./grid { Cell }
 import ./helpers { puzzle_of }
 import ./model
@@ -9,6 +10,27 @@ fn smallest_area(puzzle: Puzzle, max_area: Int = 4096, effort: Int = effort_per_
     :smallest(tray) => tray.area()
     :none_up_to(_) => none
     :stopped_at(_) => panic("nothing stopped it")
+  }
+}
+
+// A search only changes its tactic if it's long, so this puts each one to work by itself.
+fn expect_of_every_tactic(puzzle: Puzzle, max_area: Int, expected: Int?) {
+  var tables = Tables.new<1>(puzzle, tactics[0])
+  step = tables.area_step()
+  ruled_out = if expected is some(area) { area - step } else { max_area / step * step }
+  for tactic in tactics {
+    tables.adopt(tactic)
+    if ruled_out > 0 {
+      var crew = Crew.new(tables, ruled_out, 20)
+      expect crew.work(tables, Int.max_value(), () => true) is :exhausted(_)
+    }
+
+    if expected is some(area) {
+      var crew = Crew.new(tables, area, 20)
+      :found(growth) =
+        crew.work(tables, Int.max_value(), () => true) else panic("a tray was missed")
+      expect tray_from(tables, growth).area() == area
+    }
   }
 }
 
@@ -52,6 +74,7 @@ test "random shapes agree with the plain solver" (
   expected = model.smallest_area(puzzle)
   expect smallest_area(puzzle) == expected
   expect smallest_area(puzzle, effort: 1) == expected
+  expect_of_every_tactic(puzzle, puzzle.window.area(), expected)
 }
 
 type Roomy = Int where 4 <= it <= 12
@@ -65,7 +88,9 @@ test "random shapes agree with plain growth, in larger windows" (
   shapes = "{grown(choices[0][..extra])} {grown(choices[1][..extra])}"
   puzzle = puzzle_of(shapes, may_flip, sides[0], sides[1])
   max_area = 4 * puzzle.first.size()
-  expect smallest_area(puzzle, max_area) == plain_growth.smallest_area(puzzle, max_area)
+  expected = plain_growth.smallest_area(puzzle, max_area)
+  expect smallest_area(puzzle, max_area) == expected
+  expect_of_every_tactic(puzzle, max_area, expected)
 }
 
 test "a shape and its mirror image are the same only if pieces may be flipped" {
@@ -104,6 +129,7 @@ test "pentominoes that need more than two pieces" {
 
   // With short turns, the search is soon divided among the whole crew.
   expect smallest_area(puzzle_of(shapes, true), effort: each(500, effort_per_turn)) == 5 * pieces
+  expect_of_every_tactic(puzzle_of(shapes, true), 4096, 5 * pieces)
 }
 
 test "a search that's stopped names the area that it hadn't finished" {

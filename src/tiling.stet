@@ -5,51 +5,72 @@ import hint
 import ./balance { Profile, Weights }
 import ./bits { Bits, Board }
 import ./coloring { Toll }
-import ./extent { Outline }
+import ./extent { Outline, Room }
 import ./grid { Cell }
-import ./margins { Margins, Room }
+import ./margins { Margins }
 import ./placements { Figure, Placements, key_of }
 import ./shape { Shape }
+import ./tactic { Tactic, doubling_cost }
 
-// What a piece in one pose adds to a figure.
-pub data Footprint { toll: Toll, outline: Outline, profile: Profile }
+// All that's worked out once for a shape, apart from `guide`, which depends on the tactic.
+pub type Kit<words> {
+  pub readonly placements: Placements<words>,
+  pub readonly tolls: List<Toll>,  // by pose
+  pub readonly guide: Guide<words>,
+}
 
-// All that's worked out once for a shape.
-pub data Kit<words> {
-  placements: Placements<words>,
+pub data Guide<words> {
+  tactic: Tactic,
   margins: Margins<words>,
-  footprints: List<Footprint>,  // by pose
+  outlines: List<Outline>,  // by pose
+  profiles: List<Profile>,  // by pose
   lightest: Profile,
 }
 
-pub fn Kit.new<words>(shape: Shape, may_flip: Bool, is_first: Bool) -> Kit<words> {
+pub fn Kit.new<words>(shape: Shape, may_flip: Bool, is_first: Bool, tactic: Tactic) -> Kit<words> {
   placements = Placements.new<words>(shape, may_flip)
-  footprints = placements.figures.map(figure => {
-    outline = Outline.of(figure.steps)
-    Footprint {
-      toll: Toll.new(figure.shading, placements.darks, is_first),
-      outline,
-      profile: Profile.of(figure.steps.map(step => step.y - outline.top)),
-    }
+  Kit {
+    tolls: placements.figures.map(figure => Toll.new(figure.shading, placements.darks, is_first)),
+    guide: guide_for(placements, tactic),
+    placements,
+  }
+}
+
+pub fn Kit.adopt(edit self, tactic: Tactic) { @guide = guide_for(@placements, tactic) }
+
+fn guide_for<words>(placements: Placements<words>, tactic: Tactic) -> Guide<words> {
+  outlines = placements.figures.map(figure => Outline.of(figure.steps, tactic))
+  profiles = List.filled_by(outlines.size, pose => {
+    Profile.of(placements.figures[pose].steps.map(step => tactic.view(step).y - outlines[pose].top))
   })
 
-  Kit {
-    margins: Margins.new(placements),
-    lightest: Profile.lightest(footprints.map(footprint => footprint.profile)),
-    footprints,
-    placements,
+  Guide {
+    tactic,
+    margins: Margins.new(placements, outlines, tactic),
+    lightest: Profile.lightest(profiles),
+    outlines,
+    profiles,
   }
 }
 
 // `free` has every placement that can still go over the cell. It isn't updated as the window's
 // sides close in, so it may also have some that now cross them.
-data Open<words> { free: Bits<words>, key: i16, x: i8, y: i8 }
+data Open<words> { free: Bits<words>, key: i16, x: i8, y: i8, column: i8, row: i8 }
 
-inline fn Open.new<words>(cell: Cell, free: Bits<words>) -> Open<words> {
-  Open { free, key: i16(key_of(cell)), x: i8(cell.x), y: i8(cell.y) }
+inline fn Open.new<words>(cell: Cell, seen: Cell, free: Bits<words>) -> Open<words> {
+  Open {
+    free,
+    key: i16(key_of(cell)),
+    x: i8(cell.x),
+    y: i8(cell.y),
+    column: i8(seen.x),
+    row: i8(seen.y),
+  }
 }
 
 inline fn Open.cell(self) -> Cell { Cell { x: @x, y: @y } }
+
+inline fn Open.seen(self) -> Cell { Cell { x: @column, y: @row } }
 
 data Apart { key: i16, row: i8 }
 
@@ -83,7 +104,15 @@ pub fn Tiling.new<words>() -> Tiling<words> { Tiling {} }
 inline fn Tiling.make_room(edit self, size: Int) {
   if size > @open.size {
     hint.cold_path()
-    @open.grow_to(2 * size, Open { free: Bits.empty<words>(), key: 0, x: 0, y: 0 })
+    @open.grow_to(2 * size, Open {
+      free: Bits.empty<words>(),
+      key: 0,
+      x: 0,
+      y: 0,
+      column: 0,
+      row: 0,
+    })
+
     @apart.grow_to(2 * size, Apart { key: 0, row: 0 })
   }
 }
@@ -100,7 +129,7 @@ inline fn Tiling.reaching_apart(self, kit: Kit<words>, front: Front, key: i16) -
 
 inline fn Tiling.add_open(edit self, kit: Kit<words>, edit front: Front, cell: Open<words>) {
   is_apart = cell.free.intersection(@reaching_apart(kit, front, cell.key)).is_empty()
-  @apart[front.apart_to] = Apart { key: cell.key, row: cell.y }
+  @apart[front.apart_to] = Apart { key: cell.key, row: cell.row }
   front.apart_to += Int(is_apart)
   @open[front.open_to] = cell
   front.open_to += 1
@@ -151,10 +180,11 @@ pub inline fn Tiling.open_under(
   for step in piece.steps {
     cell = at.plus(step)
     if @board.has(cell) { continue }
-    inside = kit.margins.after_origin(cell).intersection(kit.margins.within(room, cell))
+    seen = kit.guide.tactic.view(cell)
+    inside = kit.guide.margins.after_origin(seen).intersection(kit.guide.margins.within(room, seen))
     free = inside.without(kit.placements.blocked_at(cell, @board))
     if free.is_empty() { return none }
-    @add_open(kit, edit front, Open.new(cell, free))
+    @add_open(kit, edit front, Open.new(cell, seen, free))
     if front.spare() < 0 { return none }
   }
 
@@ -164,7 +194,7 @@ pub inline fn Tiling.open_under(
 // Returns the least that the finished tiling can weigh, given the weights of the pieces it has.
 pub inline fn Tiling.least_weights(self, kit: Kit<words>, front: Front, laid: Weights) -> Weights {
   var weights = laid
-  for cell in @apart[front.apart_from..front.apart_to] { weights.add(kit.lightest, cell.row) }
+  for cell in @apart[front.apart_from..front.apart_to] { weights.add(kit.guide.lightest, cell.row) }
   weights
 }
 
@@ -178,13 +208,15 @@ pub data Choice<words> { cell: Cell, free: Bits<words>, cost: Int }
 
 pub const nothing_open = Int.max_value()
 
-// Cells with few placements come first, and so do those near the top, where the window's edge soon
-// ends a bad start.
+const count_costs: List<Int> = List.filled_by(8 * shape.max_squares + 1, count => {
+  (F64(doubling_cost) * F64(max(count, 1)).log2()).to_int() else panic("the cost is small")
+})
+
+// A cell with no choice comes first, and otherwise the tactic decides.
 pub inline fn Tiling.best_choice(self, kit: Kit<words>, front: Front, room: Room) -> Choice<words> {
   var best = Choice { cell: Cell { x: 0, y: 0 }, free: Bits.empty<words>(), cost: nothing_open }
   for open in @open[front.open_from..front.open_to] {
-    cell = open.cell()
-    var free = open.free.intersection(kit.margins.within(room, cell))
+    var free = open.free.intersection(kit.guide.margins.within(room, open.seen()))
 
     // With no piece to spare, each one that's left has to cover one of the cells in `apart`.
     if front.spare() == 0 {
@@ -192,8 +224,13 @@ pub inline fn Tiling.best_choice(self, kit: Kit<words>, front: Front, room: Room
     }
 
     count = free.count()
-    cost = if count <= 1 { count } else { (count + cell.y) * 127 + cell.x }
-    if cost < best.cost { best = Choice { cell, free, cost } }
+    cost = if count <= 1 {
+      count
+    } else {
+      count_costs[count] + kit.guide.tactic.row_cost * open.row
+    }
+
+    if cost < best.cost { best = Choice { cell: open.cell(), free, cost } }
   }
 
   best

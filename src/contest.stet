@@ -1,0 +1,87 @@
+// Finds out which tactic suits a puzzle, by letting the others challenge the one that's in use.
+// Only moves are counted, and not time, so the same one wins on any machine.
+import ./crew { Attempt, Crew }
+import ./growth { Tables }
+import ./tactic { tactics }
+
+// A rehearsal repeats an area that's been ruled out. It's held if that took at least this many
+// moves, several times those of the last rehearsal, and a small part of what the next search will.
+const least_rehearsal = 200
+const rehearsal_spacing = 8
+const rehearsal_share = 12
+
+// A long search is first challenged after this many turns' moves, and then whenever it has gone on
+// several times as long. Each rival gets a small part of the moves so far.
+const first_challenge = 8
+const challenge_spacing = 4
+const challenge_share = 32
+
+// An area that the tactic in use has ruled out.
+type Record { area: Int, effort: Int }
+
+pub type Contest { turn: Int, records: List<Record> = [], rehearsed_effort: Int = 0 }
+
+// `turn` is the most moves that a member of a crew tries in a round.
+pub fn Contest.new(turn: Int) -> Contest { Contest { turn } }
+
+// Lets the rivals try to beat an earlier search by a quarter, before one that's expected to take so
+// many moves. Returns what that's now expected to take.
+pub fn Contest.rehearse<words>(
+  edit self,
+  edit tables: Tables<words>,
+  expected: Int,
+  may_go_on: fn() -> Bool,
+) -> Int {
+  least = max(least_rehearsal, rehearsal_spacing * @rehearsed_effort)
+  Record { area, effort } = @records.last_where(
+    record => least <= record.effort <= expected / rehearsal_share
+  ) else return expected
+  @rehearsed_effort = effort
+  :exhausted(moves) = @challenge(edit tables, area, effort * 3 / 4, may_go_on) else return expected
+  @rehearsed_effort = moves
+  expected / effort * moves
+}
+
+// Looks for any tray of at most that area, in about `allowance` moves.
+pub fn Contest.attempt<words>(
+  edit self,
+  edit tables: Tables<words>,
+  area: Int,
+  allowance: Int,
+  may_go_on: fn() -> Bool,
+) -> Attempt<words> {
+  var crew = Crew.new(tables, area, @turn), pause_at = first_challenge * @turn
+  loop {
+    outcome = crew.work(tables, min(pause_at, allowance), may_go_on)
+    if outcome is :exhausted(effort) { @records.push(Record { area, effort }) }
+    if outcome is not :unfinished or crew.effort >= allowance { return outcome }
+
+    upset = @challenge(edit tables, area, crew.effort / challenge_share, may_go_on)
+    if upset is not :unfinished { return upset }
+    pause_at = challenge_spacing * crew.effort
+  }
+}
+
+// The first rival to finish within the allowance becomes the tactic in use.
+fn Contest.challenge<words>(
+  edit self,
+  edit tables: Tables<words>,
+  area: Int,
+  allowance: Int,
+  may_go_on: fn() -> Bool,
+) -> Attempt<words> {
+  leader = tables.tactic()
+  for rival in tactics {
+    if rival == leader { continue }
+    tables.adopt(rival)
+    var crew = Crew.new(tables, area, @turn)
+    outcome = crew.work(tables, allowance, may_go_on)
+    if outcome is not :unfinished {
+      @records.clear()
+      return outcome
+    }
+  }
+
+  tables.adopt(leader)
+  :unfinished
+}

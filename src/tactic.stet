@@ -1,0 +1,25 @@
+// The ways that a search can go about it. Each one finds a tray if there is one, but for some pairs
+// of shapes it takes a hundred times the moves of another.
+import ./grid { Cell }
+
+// A search begins at an outermost cell of the figure, since few pieces fit against an edge. That
+// cell is in the top row, or with a slant it's on the diagonal that's nearest the top left.
+//
+// It branches on an open cell that has few placements and is near that edge. Being one row further
+// from it adds `row_cost`, and having twice the placements adds `doubling_cost`.
+pub data Tactic { is_slanted: Bool, row_cost: Int }
+
+pub const doubling_cost = 32
+
+pub const tactics: List<Tactic> = [
+  Tactic { is_slanted: true, row_cost: 32 },   // This is the best for most pairs, so it starts.
+  Tactic { is_slanted: false, row_cost: 32 },  // A small window favors this one.
+  Tactic { is_slanted: false, row_cost: 12 },  // This suits a pair that can't form a corner.
+]
+
+// Returns where a cell is in the view of the search, whose rows are along the edge where it begins.
+// A slanted view is turned by an eighth, and enlarged so that its cells are still whole numbers.
+pub inline fn Tactic.view(self, cell: Cell) -> Cell {
+  slant = Int(@is_slanted)
+  Cell { x: cell.x - slant * cell.y, y: cell.y + slant * cell.x }
+}
