@@ -46,6 +46,17 @@ pub inline fn Weights.add(edit self, profile: Profile, top_row: Int) {
   for k in 0..lane_count { @lanes[k] += profile.lanes[from + k] }
 }
 
+// A piece that's far enough down weighs nothing, which saves a branch.
+pub inline fn Weights.add_if(edit self, is_added: Bool, profile: Profile, top_row: Int) {
+  @add(profile, top_row + lane_count * Int(not is_added))
+}
+
+pub inline fn Weights.max(self, other: Weights) -> Weights {
+  var lanes = @lanes
+  for k in 0..lane_count { lanes[k] = max(lanes[k], other.lanes[k]) }
+  Weights { lanes }
+}
+
 // Returns the greatest extent, up to `limit`, at which the cells weigh no more than `area`.
 pub inline fn Weights.greatest_extent(self, area: i16, limit: Int) -> Int {
   var light: u32 = 0

@@ -70,7 +70,7 @@ fn Contest.challenge<words>(
   allowance: Int,
   may_go_on: fn() -> Bool,
 ) -> Attempt<words> {
-  leader = tables.tactic()
+  leader = tables.tactic
   for rival in tactics {
     if rival == leader { continue }
     tables.adopt(rival)

@@ -5,46 +5,48 @@
 //
 // This only reaches figures whose pieces are all linked by overlaps. A smallest figure is one of
 // those, since a linked group of its pieces would otherwise be a smaller figure.
-import ./balance { Weights }
 import ./bits { Bits }
 import ./coloring { Slack }
 import ./extent { Extent, Rules }
-import ./grid { Cell }
+import ./kit { Kit, Lay }
+import ./placements { PoseNumber }
 import ./puzzle { Puzzle }
+import ./spot { Spot }
 import ./tactic { Tactic }
-import ./tiling { Choice, Front, Kit, Tiling, nothing_open }
+import ./tiling { Front, Open, Tiling, nothing_open }
 import ./tray { Piece }
 
 // All that's worked out for a puzzle and a tactic.
 pub type Tables<words> {
   pub readonly puzzle: Puzzle,
-  first: Kit<words>,
-  second: Kit<words>,
+  pub readonly tactic: Tactic,
+  kits: [Kit<words>; 2],
   rules: Rules,
 }
 
 pub fn Tables.new<words>(take puzzle: Puzzle, tactic: Tactic) -> Tables<words> {
   Tables {
-    first: Kit.new<words>(puzzle.first, puzzle.may_flip, is_first: true, tactic: tactic),
-    second: Kit.new<words>(puzzle.second, puzzle.may_flip, is_first: false, tactic: tactic),
+    tactic,
+    kits: [
+      Kit.new<words>(puzzle.first, puzzle.may_flip, is_first: true, tactic: tactic),
+      Kit.new<words>(puzzle.second, puzzle.may_flip, is_first: false, tactic: tactic),
+    ],
     rules: Rules.new(puzzle.window, puzzle.can_mirror(), tactic),
     puzzle,
   }
 }
 
-pub inline fn Tables.tactic(self) -> Tactic { @first.guide.tactic }
-
 // A search that's under way can't go on after this.
 pub fn Tables.adopt(edit self, tactic: Tactic) {
-  @first.adopt(tactic)
-  @second.adopt(tactic)
+  @tactic = tactic
+  for edit kit in @kits { kit.adopt(tactic) }
   @rules = Rules.new(@puzzle.window, @puzzle.can_mirror(), tactic)
 }
 
 // Returns false if the piece sizes or a coloring show that no tray has this area.
 fn Tables.allows_area(self, area: Int) -> Bool {
   (first_size, second_size) = (@puzzle.first.size(), @puzzle.second.size())
-  (first, second) = (@first.placements.darks, @second.placements.darks)
+  (first, second) = (@kits[0].placements.darks, @kits[1].placements.darks)
   area % first_size == 0
     and area % second_size == 0
     and coloring.allows_counts(first, area / first_size, second, area / second_size)
@@ -60,24 +62,21 @@ pub fn Tables.area_step(self) -> Int {
   area
 }
 
-type Which = first | second
+// The first tiling, or the second.
+type Side = Int where 0 <= it <= 1
 
 // The state of the search after some moves, apart from what's in the tilings' boards and stacks.
 type Node<words> {
-  first: Front,
-  second: Front,
-  first_weights: Weights = Weights.new(),
-  second_weights: Weights = Weights.new(),
+  fronts: [Front; 2],
   slack: Slack,
   extent: Extent,
-  which: Which,          // the tiling that moves next
-  cell: Cell,            // the open cell that it covers
-  untried: Bits<words>,  // the placements that are still to be tried there
-  move: Move,            // the one that's being tried
+  side: Side,         // the tiling that moves next
+  cell: Open<words>,  // the cell that it covers, and the placements that are still to be tried
+  move: Move,         // the one that's being tried
 }
 
-// A piece, with its first square at that cell.
-data Move { pose: Int, at: Cell }
+// A piece, with its first square at that spot.
+data Move { pose: PoseNumber, at: Spot }
 
 pub type Status = growing | exhausted | found
 
@@ -85,8 +84,7 @@ pub type Status = growing | exhausted | found
 pub type Growth<words> {
   pub readonly status: Status = :growing,
   area: i16,
-  first: Tiling<words>,
-  second: Tiling<words>,
+  tilings: [Tiling<words>; 2],
   nodes: List<Node<words>>,
   depth: Size = 0,
 }
@@ -96,158 +94,131 @@ pub fn Growth.new<words>(tables: Tables<words>, area: Int) -> Growth<words> {
   require area > 0
   require area % tables.puzzle.first.size() == 0, area % tables.puzzle.second.size() == 0
 
-  (first, second) = (tables.first, tables.second)
+  (first, second) = (tables.kits[0], tables.kits[1])
   first_count = area / tables.puzzle.first.size()
   second_count = area / tables.puzzle.second.size()
-  origin = Cell { x: 0, y: 0 }
+  spot = Spot.origin()
   extent = Extent.new(tables.rules)
   room = extent.room(tables.rules) else panic("a window has room for one cell")
-  margins = first.guide.margins
+  free =
+    first.margins.after_origin(spot.seen()).intersection(first.margins.within(room, spot.seen()))
   root = Node {
-    first: Front.new(first_count),
-    second: Front.new(second_count),
+    fronts: [Front.new(first_count), Front.new(second_count)],
     slack: Slack.new(first.placements.darks, first_count, second.placements.darks, second_count),
     extent,
-    which: :first,
-    cell: origin,
-    untried: margins.after_origin(origin).intersection(margins.within(room, origin)),
-    move: Move { pose: 0, at: origin },
+    side: 0,
+    cell: Open { free, spot },
+    move: Move { pose: 0, at: spot },
   }
 
-  Growth { area: i16(area), first: Tiling.new<words>(), second: Tiling.new<words>(), nodes: [root] }
+  Growth { area: i16(area), tilings: [Tiling.new<words>(), Tiling.new<words>()], nodes: [root] }
 }
 
 // Searches until its status changes, or it has tried `budget` moves. Returns how many it tried.
 pub simd fn Growth.run(edit self, tables: Tables<words>, budget: Int) -> Int {
-  var tried = 0
+  var tried = 0, depth = @depth
   while @status is :growing {
-    depth = @depth
-    if @nodes[depth].untried.is_empty() {
-      if depth == 0 { @status = :exhausted } else { @step_back(tables) }
+    if @nodes[depth].cell.free.is_empty() {
+      if depth == 0 {
+        @status = :exhausted
+      } else {
+        depth -= 1
+        @toggle(tables, depth)
+      }
+
       continue
     }
 
     if tried == budget { break }
     tried += 1
     if depth + 1 == @nodes.size { @nodes.push(@nodes[depth]) }
-    if @try_next(tables) {
-      @toggle(tables)
-      @depth += 1
-    }
+    status = try_move(tables, @area, edit @tilings, edit @nodes[depth], edit @nodes[depth + 1])
+    if status is :exhausted { continue }
+    @toggle(tables, depth)
+    depth += 1
+    if status is :found { @status = :found }
   }
 
+  @depth = depth
   tried
 }
 
-inline fn Growth.step_back(edit self, tables: Tables<words>) {
-  @depth -= 1
-  @toggle(tables)
+// Puts a node's piece on its board, or takes it off again.
+inline fn Growth.toggle(edit self, tables: Tables<words>, depth: Int) {
+  node = @nodes[depth]
+  @tilings[node.side].toggle(tables.kits[node.side].pieces[node.move.pose], node.move.at)
 }
 
-// Puts the current node's piece on its board, or takes it off again.
-inline fn Growth.toggle(edit self, tables: Tables<words>) {
-  node = @nodes[@depth]
-  match node.which {
-    :first => @first.toggle(tables.first, node.move.pose, node.move.at)
-    :second => @second.toggle(tables.second, node.move.pose, node.move.at)
-  }
-}
-
-// Tries the current node's next placement, and fills in the node after it. Returns false at a dead
-// end.
-inline fn Growth.try_next(edit self, tables: Tables<words>) -> Bool {
-  depth = @depth
-  outcome =
-    try_move(tables, @area, edit @first, edit @second, edit @nodes[depth], edit @nodes[depth + 1])
-  if outcome is :found { @status = :found }
-  outcome is not :exhausted
-}
-
+// Tries a node's next placement, and fills in the node after it unless that's a dead end.
 inline fn try_move<words>(
   tables: Tables<words>,
   area: i16,
-  edit first: Tiling<words>,
-  edit second: Tiling<words>,
+  edit tilings: [Tiling<words>; 2],
   edit node: Node<words>,
   edit next: Node<words>,
 ) -> Status {
-  kit = if node.which is :first { tables.first } else { tables.second }
-  placement = kit.placements.all[node.untried.pop() else panic("a placement is untried")]
-  (pose, at) = (placement.pose, node.cell.minus(placement.step))
+  (own, other) = (node.side, 1 - node.side)
+  kit = tables.kits[own]
+  Lay { pose, step } = kit.lays[node.cell.free.pop() else panic("a placement is untried")]
+  (piece, at) = (kit.pieces[pose], node.cell.spot.minus(step))
   node.move = Move { pose, at }
-  (piece, outline) = (kit.placements.figures[pose], kit.guide.outlines[pose])
-  next.slack = node.slack.after(kit.tolls[pose], at)
-  if next.slack.is_overdrawn() { return :exhausted }
+  next.slack = node.slack.after(piece.toll, at.on_board())
+  next.extent = node.extent.with_piece(piece.outline, at.cell(), at.seen())
+  if next.slack.is_overdrawn() | (not next.extent.fits(tables.rules)) { return :exhausted }
 
-  seen = tables.tactic().view(at)
-  next.extent = node.extent.with_piece(outline, at, seen)
-  if not next.extent.fits(tables.rules) { return :exhausted }
   var room = next.extent.room(tables.rules) else return :exhausted
-  (next.first_weights, next.second_weights) = (node.first_weights, node.second_weights)
-  top_row = seen.y + outline.top
-  match node.which {
-    :first => {
-      next.second =
-        second.open_under(tables.second, node.second, piece, at, room) else return :exhausted
-      next.first = first.close_under(tables.first, node.first, pose, at) else return :exhausted
-      next.first_weights.add(kit.guide.profiles[pose], top_row)
-    }
-    :second => {
-      next.first =
-        first.open_under(tables.first, node.first, piece, at, room) else return :exhausted
-      next.second = second.close_under(tables.second, node.second, pose, at) else return :exhausted
-      next.second_weights.add(kit.guide.profiles[pose], top_row)
-    }
-  }
+  is_alive = tilings[other].open_under(
+    tables.kits[other],
+    node.fronts[other],
+    edit next.fronts[other],
+    piece,
+    at,
+    room,
+  ) and tilings[own].close_under(kit, node.fronts[own], edit next.fronts[own], pose, at)
+  if not is_alive { return :exhausted }
 
-  first_weights = first.least_weights(tables.first, next.first, next.first_weights)
-  second_weights = second.least_weights(tables.second, next.second, next.second_weights)
-  next.extent.max_bottom = first_weights.greatest_extent(
-    area,
-    second_weights.greatest_extent(area, node.extent.max_bottom),
-  )
+  weights = next.fronts[0].least.max(next.fronts[1].least)
+  next.extent.max_bottom = weights.greatest_extent(area, node.extent.max_bottom)
   room = next.extent.room(tables.rules) else return :exhausted
 
-  first_choice = first.best_choice(tables.first, next.first, room)
-  second_choice = second.best_choice(tables.second, next.second, room)
-  next.which = if first_choice.cost <= second_choice.cost { :first } else { :second }
-  choice = if next.which is :first { first_choice } else { second_choice }
-  (next.cell, next.untried) = (choice.cell, choice.free)
-  if choice.cost == nothing_open {
-    :found
-  } else if choice.free.is_empty() {
-    :exhausted
-  } else {
-    :growing
-  }
+  first = tilings[0].best_choice(tables.kits[0], next.fronts[0], room, tables.tactic.row_cost)
+  second = tilings[1].best_choice(tables.kits[1], next.fronts[1], room, tables.tactic.row_cost)
+  if min(first, second) == nothing_open { return :found }
+
+  side: Side = Int(tiling.cost_of(second) < tiling.cost_of(first))
+  choice = if side == 0 { first } else { second }
+  next.side = side
+  next.cell = tilings[side].chosen(tables.kits[side], next.fronts[side], room, choice)
+  if next.cell.free.is_empty() { :exhausted } else { :growing }
 }
 
 // Returns the depth of the first node whose untried placements could be given away, if there is
 // one. The shallower it is, the more work they're likely to be.
 pub fn Growth.spare_depth(self) -> Int? {
-  @nodes[..@depth].find_where(node => not node.untried.is_empty())
+  @nodes[..@depth].find_where(node => not node.cell.free.is_empty())
 }
 
 // Gives that node's untried placements to a new search.
 pub fn Growth.divide(edit self, tables: Tables<words>) -> Growth<words> {
   depth = @spare_depth() else panic("there's work to spare")
   var other = copy self
-  while other.depth > depth { other.step_back(tables) }
-  @nodes[depth].untried = Bits.empty<words>()
+  for later in depth..@depth { other.toggle(tables, later) }
+  other.depth = depth
+  @nodes[depth].cell.free = Bits.empty<words>()
   other
 }
 
 pub fn Growth.covered_area(self, tables: Tables<words>) -> Int {
-  @nodes[..@depth].count(node => node.which is :first) * tables.puzzle.first.size()
+  @nodes[..@depth].count(node => node.side == 0) * tables.puzzle.first.size()
 }
 
 // Returns each tiling's pieces so far.
 pub fn Growth.pieces(self, tables: Tables<words>) -> (List<Piece>, List<Piece>) {
   var first = List<Piece>(), second = List<Piece>()
   for node in @nodes[..@depth] {
-    kit = if node.which is :first { tables.first } else { tables.second }
-    piece = kit.placements.figures[node.move.pose].steps.map(step => node.move.at.plus(step))
-    if node.which is :first { first.push(piece) } else { second.push(piece) }
+    figure = tables.kits[node.side].placements.figures[node.move.pose]
+    piece = figure.steps.map(step => node.move.at.cell().plus(step))
+    if node.side == 0 { first.push(piece) } else { second.push(piece) }
   }
 
   (first, second)

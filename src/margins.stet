@@ -7,44 +7,49 @@ import ./placements { Placements }
 import ./puzzle { max_side }
 import ./tactic { Tactic }
 
-// Entry n of each table has the placements that reach at most n cells that way.
-pub type Margins<words> {
-  left: List<Bits<words>>,
-  right: List<Bits<words>>,
-  up: List<Bits<words>>,
-  down: List<Bits<words>>,
-  start: List<Bits<words>>,  // This is for their first cell, and n columns to the left.
-}
-
 // A window's diagonal is less than this long, in a slanted view.
 const max_reach = 2 * max_side
+
+// Entry n of each table has the placements that reach at most n cells that way.
+pub type Margins<words> {
+  left: [Bits<words>; max_reach],
+  right: [Bits<words>; max_reach],
+  up: [Bits<words>; max_reach],
+  down: [Bits<words>; max_reach],
+  start: [Bits<words>; 2 * max_reach],  // This is for their first cell, and n columns to the left.
+}
 
 // A placement's first cell can be to the right, so `start` is also for n below 0.
 const start_bias = max_reach
 
+pub fn Margins.empty<words>() -> Margins<words> {
+  empty = [Bits.empty<words>(); max_reach]
+  Margins {
+    left: empty,
+    right: empty,
+    up: empty,
+    down: empty,
+    start: [Bits.empty<words>(); 2 * max_reach],
+  }
+}
+
 // `outlines` has one for each pose.
-pub fn Margins.new<words>(
-  placements: Placements<words>,
-  outlines: [Outline],
-  tactic: Tactic,
-) -> Margins<words> {
-  empty = List.filled(max_reach, Bits.empty<words>())
-  var margins = Margins { left: empty, right: empty, up: empty, down: empty, start: empty + empty }
+pub fn Margins.fill(edit self, placements: Placements<words>, outlines: [Outline], tactic: Tactic) {
+  self = Margins.empty<words>()
   for number, placement in placements.all {
     (outline, square) = (outlines[placement.pose], tactic.view(placement.step))
-    margins.left[square.x - outline.left].add(number)
-    margins.right[outline.right - square.x].add(number)
-    margins.up[square.y - outline.top].add(number)
-    margins.down[outline.bottom - square.y].add(number)
-    margins.start[start_bias + square.x - outline.top_start].add(number)
+    @left[square.x - outline.left].add(number)
+    @right[outline.right - square.x].add(number)
+    @up[square.y - outline.top].add(number)
+    @down[outline.bottom - square.y].add(number)
+    @start[start_bias + square.x - outline.top_start].add(number)
   }
 
-  accumulate(edit margins.left)
-  accumulate(edit margins.right)
-  accumulate(edit margins.up)
-  accumulate(edit margins.down)
-  accumulate(edit margins.start)
-  margins
+  accumulate(edit @left)
+  accumulate(edit @right)
+  accumulate(edit @up)
+  accumulate(edit @down)
+  accumulate(edit @start)
 }
 
 fn accumulate<words>(edit sets: [Bits<words>]) {

@@ -6,8 +6,8 @@ type Gap = Int where 0 <= it <= 12
 test "the margins agree with plain geometry" (may_flip: Bool, x: Gap, y: Gap, gaps: [Gap; 3]) {
   tables = Placements.new<2>(Shape.parse(each("I2", "F5", "xxxxxxxxxxx/x")), may_flip)
   tactic = each(tactics)
-  margins =
-    Margins.new(tables, tables.figures.map(figure => Outline.of(figure.steps, tactic)), tactic)
+  var margins = Margins.empty<2>()
+  margins.fill(tables, tables.figures.map(figure => Outline.of(figure.steps, tactic)), tactic)
   cell = Cell { x: x - 6, y }
   room = Room { left: cell.x - gaps[0], right: cell.x + gaps[1], bottom: cell.y + gaps[2] }
   for number, placement in tables.all {

@@ -9,15 +9,13 @@
 import ./bits { Bits, Board }
 import ./coloring { Shading }
 import ./grid { Bounds, Cell }
-import ./puzzle { max_side }
 import ./shape { Shape }
+import ./spot { Spot, Step, key_count, key_of }
+import ./tactic { tactics }
 
-// A key numbers a cell, or the step from one cell to another, and keys can be subtracted. Tables by
-// key wrap around, as a Board does, so they only confuse cells that are too far apart for a window.
-pub inline fn key_of(cell: Cell) -> Int { cell.y * max_side + cell.x }
-
-const key_count = max_side * max_side
 const max_poses = 8
+
+pub type PoseNumber = Int where 0 <= it < max_poses
 
 // The shape in one pose. A piece is said to be at the cell where its first square is.
 pub data Figure {
@@ -27,11 +25,10 @@ pub data Figure {
 }
 
 // The square that's `step` from the figure's first one lies on the cell.
-pub data Placement { pose: Int, step: Cell }
+pub data Placement { pose: PoseNumber, step: Cell }
 
 // What the placements over a cell have to do with the cell that's some step before it.
 pub data Relation<words> {
-  covering: Bits<words>,                  // those that cover it too
   overlapping: [Bits<words>; max_poses],  // by pose: those that overlap a piece that's there
   is_under: [Bool; max_poses],            // by pose: whether a piece there covers this cell
 }
@@ -42,13 +39,15 @@ const probe_width = 9
 
 // A run of cells from `start` rightward, with a bit of `mask` for each. Its part of `blocked`
 // begins at `base`.
-data Probe { start: Cell, mask: u16, base: u32 }
+data Probe { start: Step, mask: u16, base: u32 }
 
 pub type Placements<words> {
   pub readonly figures: List<Figure>,
   pub readonly all: List<Placement>,
   pub readonly darks: coloring.Range,
-  slots: List<u16>,  // by key: an index into `relations`, whose first is for all that's far away
+  covering: Box<[Bits<words>; key_count]>,  // by key
+  // by key: an index into `relations`, whose first is for all that's far away
+  slots: Box<[u16; key_count]>,
   relations: List<Relation<words>>,
   probes: List<Probe>,
   blocked: List<Bits<words>>,  // the placements that each pattern of taken cells rules out
@@ -75,7 +74,8 @@ pub fn Placements.new<words>(shape: Shape, may_flip: Bool) -> Placements<words> 
     darks: coloring.Range.of(figures.map(figure => figure.shading)),
     figures,
     all,
-    slots: List.filled(key_count, u16(0)),
+    covering: Box.of([Bits.empty<words>(); key_count]),
+    slots: Box.of([u16(0); key_count]),
     relations: [unrelated<words>()],
     probes: [],
     blocked: [],
@@ -113,16 +113,12 @@ fn reach_of<words>(figures: [Figure], all: [Placement]) -> List<Reach<words>> {
 }
 
 fn unrelated<words>() -> Relation<words> {
-  Relation {
-    covering: Bits.empty<words>(),
-    overlapping: [Bits.empty<words>(); max_poses],
-    is_under: [false; max_poses],
-  }
+  Relation { overlapping: [Bits.empty<words>(); max_poses], is_under: [false; max_poses] }
 }
 
 // Returns the index of a step's relation, and adds one if there's none yet.
-fn Placements.slot_for(edit self, step: Int) -> Int {
-  edit slot = @slots[step & (key_count - 1)]
+fn Placements.slot_for(edit self, step: Cell) -> Int {
+  edit slot = @slots.value[key_of(step)]
   if slot == 0 {
     slot = u16(@relations.size)
     @relations.push(unrelated<words>())
@@ -133,16 +129,16 @@ fn Placements.slot_for(edit self, step: Int) -> Int {
 
 fn Placements.add_relations(edit self, reach: [Reach<words>]) {
   for reached in reach {
-    slot = @slot_for(-key_of(reached.step))
-    @relations[slot].covering = @relations[slot].covering.union(reached.covering)
+    edit covering = @covering.value[key_of(Cell { x: -reached.step.x, y: -reached.step.y })]
+    covering = covering.union(reached.covering)
   }
 
   for number in 0..@all.size {
     Placement { pose, step } = @all[number]
-    under = @slot_for(key_of(step))
+    under = @slot_for(step)
     @relations[under].is_under[pose] = true
     for reached in reach {
-      slot = @slot_for(key_of(step) - key_of(reached.step))
+      slot = @slot_for(step.minus(reached.step))
       edit overlapping = @relations[slot].overlapping[pose]
       overlapping = overlapping.union(reached.covering)
     }
@@ -151,18 +147,17 @@ fn Placements.add_relations(edit self, reach: [Reach<words>]) {
 
 // Divides the cells that a placement can reach into runs, each of which one lookup deals with.
 fn Placements.add_probes(edit self, reach: [Reach<words>]) {
-  for Reach { step, covering } in reach {
-    is_in_last = @probes.last() is some(last)
-      and last.start.y == step.y
-      and step.x < last.start.x + probe_width
-    if not is_in_last {
-      @probes.push(Probe { start: step, mask: 0, base: u32(@blocked.size) })
+  var start = Cell { x: 0, y: 0 }
+  for i, Reach { step, covering } in reach {
+    if i == 0 or step.y != start.y or step.x >= start.x + probe_width {
+      start = step
+      @probes.push(Probe { start: Step.of(step, tactics[0]), mask: 0, base: u32(@blocked.size) })
       @blocked.push(Bits.empty<words>())
     }
 
     // Each cell doubles the run's patterns, and so does each gap before it.
     edit probe = @probes[@probes.size - 1]
-    bit = 1 << (step.x - probe.start.x)
+    bit = 1 << (step.x - start.x)
     @blocked.grow_to(probe.base + bit, Bits.empty<words>())
     for pattern in 0..bit {
       @blocked.push(@blocked[probe.base + pattern].union(covering))
@@ -173,17 +168,20 @@ fn Placements.add_probes(edit self, reach: [Reach<words>]) {
 }
 
 // Returns the placements over a cell that would overlap something on the board.
-pub inline fn Placements.blocked_at(self, cell: Cell, board: Board) -> Bits<words> {
+pub inline fn Placements.blocked_at(self, spot: Spot, board: Board) -> Bits<words> {
   var blocked = Bits.empty<words>()
   for probe in @probes {
-    pattern = u16.wrap(board.row_from(cell.plus(probe.start))) & probe.mask
+    pattern = u16.wrap(board.row_from(spot.plus(probe.start).on_board())) & probe.mask
     blocked = blocked.union(@blocked[Int(probe.base) + Int(pattern)])
   }
 
   blocked
 }
 
-// `step` is a cell's key, less the key of the other cell.
-pub inline fn Placements.relation(self, step: Int) -> read Relation<words> {
-  @relations[Int(@slots[step & (key_count - 1)])]
+// Returns the placements over a cell that also cover the one that's the step with this key before
+// it.
+pub inline fn Placements.covering(self, key: Int) -> Bits<words> { @covering.value[key] }
+
+pub inline fn Placements.relation(self, key: Int) -> read Relation<words> {
+  @relations[Int(@slots.value[key])]
 }

@@ -35,7 +35,7 @@ test "the tables agree with plain geometry" (
   for (x, y, choice) in choices.first_items(8) {
     cell = Cell { x: Int(x) % 20 - 10, y: Int(y) % 14 - 7 }
     seen.push(cell)
-    blocked = numbers(tables.blocked_at(cell, board))
+    blocked = numbers(tables.blocked_at(Spot.origin().plus(Step.of(cell, tactics[0])), board))
     expect blocked == numbers_where(tables, cell, cells => cells.any(square => taken.has(square)))
 
     free = List.filled_by(tables.all.size, n => n).filter(n => not blocked.has(n))
@@ -46,9 +46,10 @@ test "the tables agree with plain geometry" (
     taken.extend(piece)
     seen.extend(piece)
     for other in seen.last_items(16) {
-      relation = tables.relation(key_of(other) - key_of(piece[0]))
+      key = key_of(other.minus(piece[0]))
+      relation = tables.relation(key)
       expect relation.is_under[pose] == piece.has(other)
-      expect numbers(relation.covering)
+      expect numbers(tables.covering(key))
         == numbers_where(tables, other, cells => cells.has(piece[0]))
       expect numbers(relation.overlapping[pose])
         == numbers_where(tables, other, cells => cells.any(square => piece.has(square)))

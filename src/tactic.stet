@@ -7,7 +7,7 @@ import ./grid { Cell }
 //
 // It branches on an open cell that has few placements and is near that edge. Being one row further
 // from it adds `row_cost`, and having twice the placements adds `doubling_cost`.
-pub data Tactic { is_slanted: Bool, row_cost: Int }
+pub data Tactic { is_slanted: Bool, row_cost: u8 }
 
 pub const doubling_cost = 32
 

@@ -2,236 +2,217 @@
 //
 // A cell is open in a tiling if only the other one covers it.
 import hint
-import ./balance { Profile, Weights }
+import ./balance { Weights }
 import ./bits { Bits, Board }
-import ./coloring { Toll }
-import ./extent { Outline, Room }
-import ./grid { Cell }
-import ./margins { Margins }
-import ./placements { Figure, Placements, key_of }
-import ./shape { Shape }
+import ./extent { Room }
+import ./kit { Kit, Piece }
+import ./placements { PoseNumber }
+import ./shape
+import ./spot { Key, Spot }
 import ./tactic { Tactic, doubling_cost }
 
-// All that's worked out once for a shape, apart from `guide`, which depends on the tactic.
-pub type Kit<words> {
-  pub readonly placements: Placements<words>,
-  pub readonly tolls: List<Toll>,  // by pose
-  pub readonly guide: Guide<words>,
-}
+// `free` has every placement that can still go over the cell. It isn't updated as the figure's room
+// closes in, so it may also have some that now leave it.
+pub data Open<words> { free: Bits<words>, spot: Spot }
 
-pub data Guide<words> {
-  tactic: Tactic,
-  margins: Margins<words>,
-  outlines: List<Outline>,  // by pose
-  profiles: List<Profile>,  // by pose
-  lightest: Profile,
-}
-
-pub fn Kit.new<words>(shape: Shape, may_flip: Bool, is_first: Bool, tactic: Tactic) -> Kit<words> {
-  placements = Placements.new<words>(shape, may_flip)
-  Kit {
-    tolls: placements.figures.map(figure => Toll.new(figure.shading, placements.darks, is_first)),
-    guide: guide_for(placements, tactic),
-    placements,
-  }
-}
-
-pub fn Kit.adopt(edit self, tactic: Tactic) { @guide = guide_for(@placements, tactic) }
-
-fn guide_for<words>(placements: Placements<words>, tactic: Tactic) -> Guide<words> {
-  outlines = placements.figures.map(figure => Outline.of(figure.steps, tactic))
-  profiles = List.filled_by(outlines.size, pose => {
-    Profile.of(placements.figures[pose].steps.map(step => tactic.view(step).y - outlines[pose].top))
-  })
-
-  Guide {
-    tactic,
-    margins: Margins.new(placements, outlines, tactic),
-    lightest: Profile.lightest(profiles),
-    outlines,
-    profiles,
-  }
-}
-
-// `free` has every placement that can still go over the cell. It isn't updated as the window's
-// sides close in, so it may also have some that now cross them.
-data Open<words> { free: Bits<words>, key: i16, x: i8, y: i8, column: i8, row: i8 }
-
-inline fn Open.new<words>(cell: Cell, seen: Cell, free: Bits<words>) -> Open<words> {
-  Open {
-    free,
-    key: i16(key_of(cell)),
-    x: i8(cell.x),
-    y: i8(cell.y),
-    column: i8(seen.x),
-    row: i8(seen.y),
-  }
-}
-
-inline fn Open.cell(self) -> Cell { Cell { x: @x, y: @y } }
-
-inline fn Open.seen(self) -> Cell { Cell { x: @column, y: @row } }
-
-data Apart { key: i16, row: i8 }
-
-// `apart` has some of the open cells, no two of which can be covered by one piece. Each
-// of them needs a piece of its own, so there can't be more of them than there are pieces left.
-//
-// Both lists are stacks, and a Front says which of their cells are the current ones. A move only
-// writes above those, so going back to an earlier Front undoes all of it but the board.
-pub type Tiling<words> {
-  board: Board = Board.new(),
-  open: List<Open<words>> = [],
-  apart: List<Apart> = [],
-}
-
-pub type Front {
-  open_from: Size = 0,
-  open_to: Size = 0,
-  apart_from: Size = 0,
-  apart_to: Size = 0,
-  pub readonly pieces_left: Size,
-}
-
-pub fn Front.new(piece_count: Size) -> Front { Front { pieces_left: piece_count } }
-
-// Returns how many pieces are left once each cell in `apart` has had one.
-inline fn Front.spare(self) -> Int { @pieces_left - (@apart_to - @apart_from) }
+// `open` is a stack, and a Front says which of its cells are the current ones. A move only writes
+// above those, so going back to an earlier Front undoes all of it but the board.
+pub type Tiling<words> { board: Board = Board.new(), open: List<Open<words>> = [] }
 
 pub fn Tiling.new<words>() -> Tiling<words> { Tiling {} }
 
-// No more cells are ever in `apart` than in `open`.
+// Any number of cells gives a sound bound, and few figures have more than this.
+const max_apart = 31
+
+type ApartCount = Int where 0 <= it <= max_apart
+
+// `apart` has the keys of some of the open cells, no two of which can be covered by one piece. Each
+// of them needs a piece of its own, so there can't be more of them than there are pieces left. The
+// rest of the array repeats the first key, so it can be read four at a time.
+pub type Front {
+  open_from: Size = 0,
+  open_to: Size = 0,
+  pieces_left: Int,
+  apart_count: ApartCount = 0,
+  apart: [Key; max_apart + 1] = [0; max_apart + 1],
+  laid: Weights = Weights.new(),                // what the pieces so far weigh
+  pub readonly least: Weights = Weights.new(),  // That's with a piece for each cell in `apart`.
+}
+
+pub fn Front.new(piece_count: Int) -> Front { Front { pieces_left: piece_count } }
+
+// Returns the placements over a cell that also cover one of the cells in `apart`.
+inline fn reaching<words>(
+  kit: Kit<words>,
+  apart: [Key; max_apart + 1],
+  count: ApartCount,
+  spot: Spot,
+) -> Bits<words> {
+  var found = Bits.empty<words>()
+  for from in 0..count by 4 {
+    for k in 0..4 {
+      found = found.union(kit.placements.covering(spot.key_from(apart[from + k])))
+    }
+  }
+
+  found
+}
+
+// Adds the cell to `apart` if it belongs there. That's too hard to predict for a branch.
+inline fn sort_out<words>(
+  kit: Kit<words>,
+  cell: Open<words>,
+  edit apart: [Key; max_apart + 1],
+  edit count: ApartCount,
+  edit least: Weights,
+) {
+  if count == 0 { apart = [cell.spot.key(); max_apart + 1] }
+  shared = cell.free.intersection(reaching(kit, apart, count, cell.spot))
+  is_apart = shared.is_empty() & (count < max_apart)
+  (key, first) = (cell.spot.key(), apart[0])
+  apart[count] = if is_apart { key } else { first }
+  count += Int(is_apart)
+  least.add_if(is_apart, kit.lightest, cell.spot.seen().y)
+}
+
 inline fn Tiling.make_room(edit self, size: Int) {
   if size > @open.size {
     hint.cold_path()
-    @open.grow_to(2 * size, Open {
-      free: Bits.empty<words>(),
-      key: 0,
-      x: 0,
-      y: 0,
-      column: 0,
-      row: 0,
-    })
-
-    @apart.grow_to(2 * size, Apart { key: 0, row: 0 })
+    @open.grow_to(2 * size, Open { free: Bits.empty<words>(), spot: Spot.origin() })
   }
 }
 
-// Returns the placements over a cell that also cover one of the cells in `apart`.
-inline fn Tiling.reaching_apart(self, kit: Kit<words>, front: Front, key: i16) -> Bits<words> {
-  var reaching = Bits.empty<words>()
-  for other in @apart[front.apart_from..front.apart_to] {
-    reaching = reaching.union(kit.placements.relation(Int(key) - Int(other.key)).covering)
-  }
-
-  reaching
-}
-
-inline fn Tiling.add_open(edit self, kit: Kit<words>, edit front: Front, cell: Open<words>) {
-  is_apart = cell.free.intersection(@reaching_apart(kit, front, cell.key)).is_empty()
-  @apart[front.apart_to] = Apart { key: cell.key, row: cell.row }
-  front.apart_to += Int(is_apart)
-  @open[front.open_to] = cell
-  front.open_to += 1
-}
-
-// Returns the open cells that are left by a piece of this tiling, or none at a dead end.
-pub inline fn Tiling.close_under(
+// Works out what's left open by a piece of this tiling. Returns false at a dead end.
+pub simd fn Tiling.close_under(
   edit self,
   kit: Kit<words>,
   before: Front,
-  pose: Int,
-  at: Cell,
-) -> Front? {
-  var front = Front {
-    open_from: before.open_to,
-    open_to: before.open_to,
-    apart_from: before.apart_to,
-    apart_to: before.apart_to,
-    pieces_left: before.pieces_left - 1,
-  }
-
+  edit after: Front,
+  pose: PoseNumber,
+  at: Spot,
+) -> Bool {
+  hint.no_inline()
   @make_room(2 * before.open_to - before.open_from)
-  key = key_of(at)
+  piece = kit.pieces[pose]
+  var least = before.laid, count: ApartCount = 0, to: Size = before.open_to
+  least.add(piece.profile, at.seen().y + piece.outline.top)
+  after.laid = least
+  pieces_left = before.pieces_left - 1
   for i in before.open_from..before.open_to {
-    cell = @open[i]
-    relation = kit.placements.relation(Int(cell.key) - key)
+    Open { free, spot } = @open[i]
+    relation = kit.placements.relation(spot.key_from(at.key()))
     if relation.is_under[pose] { continue }
-    free = cell.free.without(relation.overlapping[pose])
-    if free.is_empty() { return none }
-    @add_open(kit, edit front, Open { ..cell, free })
-    if front.spare() < 0 { return none }
+    cell = Open { free: free.without(relation.overlapping[pose]), spot }
+    @open[to] = cell
+    to += 1
+    sort_out(kit, cell, edit after.apart, edit count, edit least)
+    if cell.free.is_empty() | (count > pieces_left) { return false }
   }
 
-  front
+  (after.open_from, after.open_to) = (before.open_to, to)
+  (after.pieces_left, after.apart_count, after.least) = (pieces_left, count, least)
+  true
 }
 
-// Opens the cells that a piece of the other tiling adds to the figure. Returns none at a dead end.
-pub inline fn Tiling.open_under(
+// Opens the cells that a piece of the other tiling adds to the figure. Returns false at a dead end.
+pub simd fn Tiling.open_under(
   edit self,
   kit: Kit<words>,
   before: Front,
-  piece: Figure,
-  at: Cell,
+  edit after: Front,
+  piece: Piece,
+  at: Spot,
   room: Room,
-) -> Front? {
-  var front = before
-  @make_room(front.open_to + piece.steps.size)
+) -> Bool {
+  hint.no_inline()
+  @make_room(before.open_to + piece.steps.size)
+  var to: Size = before.open_to
   for step in piece.steps {
-    cell = at.plus(step)
-    if @board.has(cell) { continue }
-    seen = kit.guide.tactic.view(cell)
-    inside = kit.guide.margins.after_origin(seen).intersection(kit.guide.margins.within(room, seen))
-    free = inside.without(kit.placements.blocked_at(cell, @board))
-    if free.is_empty() { return none }
-    @add_open(kit, edit front, Open.new(cell, seen, free))
-    if front.spare() < 0 { return none }
+    spot = at.plus(step)
+    @open[to].spot = spot
+    to += Int(not @board.has(spot.on_board()))
   }
 
-  front
-}
+  after.apart = before.apart
+  var least = before.least, count: ApartCount = before.apart_count
+  for edit cell in @open[before.open_to..to] {
+    seen = cell.spot.seen()
+    inside = kit.margins.after_origin(seen).intersection(kit.margins.within(room, seen))
+    cell.free = inside.without(kit.placements.blocked_at(cell.spot, @board))
+    sort_out(kit, cell, edit after.apart, edit count, edit least)
+    if cell.free.is_empty() | (count > before.pieces_left) { return false }
+  }
 
-// Returns the least that the finished tiling can weigh, given the weights of the pieces it has.
-pub inline fn Tiling.least_weights(self, kit: Kit<words>, front: Front, laid: Weights) -> Weights {
-  var weights = laid
-  for cell in @apart[front.apart_from..front.apart_to] { weights.add(kit.guide.lightest, cell.row) }
-  weights
+  (after.open_from, after.open_to, after.laid) = (before.open_from, to, before.laid)
+  (after.pieces_left, after.apart_count, after.least) = (before.pieces_left, count, least)
+  true
 }
 
 // Puts a piece on the board, or takes it off again.
-pub inline fn Tiling.toggle(edit self, kit: Kit<words>, pose: Int, at: Cell) {
-  for step in kit.placements.figures[pose].steps { @board.toggle(at.plus(step)) }
+pub inline fn Tiling.toggle(edit self, piece: Piece, at: Spot) {
+  for step in piece.steps { @board.toggle(at.plus(step).on_board()) }
 }
 
-// An open cell to branch on, and the placements to try there. The lowest cost is the best.
-pub data Choice<words> { cell: Cell, free: Bits<words>, cost: Int }
+// A cell with no placement is a dead end, and one with a single placement comes before any choice.
+const count_costs: [i32; 8 * shape.max_squares + 1] = costs_by_count()
 
-pub const nothing_open = Int.max_value()
+fn costs_by_count() -> [i32; 8 * shape.max_squares + 1] {
+  var costs = [i32(0); 8 * shape.max_squares + 1]
+  for count in 1..costs.size {
+    cost = (F64(doubling_cost) * F64(count).log2()).to_int() else panic("the cost is small")
+    costs[count] = i32(cost + (1 << 14) * min(count, 2))
+  }
 
-const count_costs: List<Int> = List.filled_by(8 * shape.max_squares + 1, count => {
-  (F64(doubling_cost) * F64(max(count, 1)).log2()).to_int() else panic("the cost is small")
-})
+  costs
+}
 
-// A cell with no choice comes first, and otherwise the tactic decides.
-pub inline fn Tiling.best_choice(self, kit: Kit<words>, front: Front, room: Room) -> Choice<words> {
-  var best = Choice { cell: Cell { x: 0, y: 0 }, free: Bits.empty<words>(), cost: nothing_open }
-  for open in @open[front.open_from..front.open_to] {
-    var free = open.free.intersection(kit.guide.margins.within(room, open.seen()))
+// An open cell to branch on, as its cost and then its place among the open cells, in one number.
+// The lowest is the best.
+pub type Choice = Int
 
-    // With no piece to spare, each one that's left has to cover one of the cells in `apart`.
-    if front.spare() == 0 {
-      free = free.intersection(@reaching_apart(kit, front, open.key))
-    }
+pub const nothing_open: Choice = Int.max_value()
 
-    count = free.count()
-    cost = if count <= 1 {
-      count
-    } else {
-      count_costs[count] + kit.guide.tactic.row_cost * open.row
-    }
+pub inline fn cost_of(choice: Choice) -> Int { choice >> 16 }
 
-    if cost < best.cost { best = Choice { cell: open.cell(), free, cost } }
+pub simd fn Tiling.best_choice(
+  self,
+  kit: Kit<words>,
+  front: Front,
+  room: Room,
+  row_cost: u8,
+) -> Choice {
+  hint.no_inline()
+  var best = nothing_open
+  for i, cell in @open[front.open_from..front.open_to] {
+    count = viable(kit, front, room, cell).count()
+    cost = Int(count_costs[count]) + Int(row_cost) * cell.spot.seen().y
+    best = min(best, cost * (1 << 16) + i)
   }
 
   best
+}
+
+// Returns the chosen cell, with the placements to try there.
+pub inline fn Tiling.chosen(
+  self,
+  kit: Kit<words>,
+  front: Front,
+  room: Room,
+  choice: Choice,
+) -> Open<words> {
+  cell = @open[front.open_from + (choice & 0xffff)]
+  Open { free: viable(kit, front, room, cell), spot: cell.spot }
+}
+
+inline fn viable<words>(
+  kit: Kit<words>,
+  front: Front,
+  room: Room,
+  cell: Open<words>,
+) -> Bits<words> {
+  inside = cell.free.intersection(kit.margins.within(room, cell.spot.seen()))
+  if front.apart_count < front.pieces_left { return inside }
+
+  // With no piece to spare, each one that's left has to cover one of the cells in `apart`.
+  inside.intersection(reaching(kit, front.apart, front.apart_count, cell.spot))
 }

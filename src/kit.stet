@@ -1,0 +1,47 @@
+// All that's worked out ahead for one shape.
+import ./balance { Profile }
+import ./coloring { Toll }
+import ./extent { Outline }
+import ./margins { Margins }
+import ./placements { Placements }
+import ./shape { Shape }
+import ./spot { Step }
+import ./tactic { Tactic }
+
+// What the search needs to lay a piece in one pose.
+pub data Piece { steps: List<Step>, toll: Toll, outline: Outline, profile: Profile }
+
+// The square that's `step` from the piece's first one lies on the cell.
+pub data Lay { pose: placements.PoseNumber, step: Step }
+
+// Only `placements` is the same for every tactic.
+pub type Kit<words> {
+  pub readonly placements: Placements<words>,
+  pub readonly margins: Margins<words> = Margins.empty<words>(),
+  pub readonly pieces: List<Piece> = [],  // by pose
+  pub readonly lays: List<Lay> = [],      // by placement
+  pub readonly lightest: Profile = Profile.of([]),
+  is_first: Bool,
+}
+
+pub fn Kit.new<words>(shape: Shape, may_flip: Bool, is_first: Bool, tactic: Tactic) -> Kit<words> {
+  var kit = Kit { placements: Placements.new<words>(shape, may_flip), is_first }
+  kit.adopt(tactic)
+  kit
+}
+
+pub fn Kit.adopt(edit self, tactic: Tactic) {
+  @pieces = @placements.figures.map(figure => {
+    outline = Outline.of(figure.steps, tactic)
+    Piece {
+      steps: figure.steps.map(step => Step.of(step, tactic)),
+      toll: Toll.new(figure.shading, @placements.darks, @is_first),
+      outline,
+      profile: Profile.of(figure.steps.map(step => tactic.view(step).y - outline.top)),
+    }
+  })
+
+  @lays = @placements.all.map(lay => Lay { pose: lay.pose, step: Step.of(lay.step, tactic) })
+  @lightest = Profile.lightest(@pieces.map(piece => piece.profile))
+  @margins.fill(@placements, @pieces.map(piece => piece.outline), tactic)
+}
