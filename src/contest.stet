@@ -2,7 +2,7 @@
 // Only moves are counted, and not time, so the same one wins on any machine.
 import ./crew { Attempt, Crew }
 import ./growth { Tables }
-import ./tactic { tactics }
+import ./tactic { Tactic, slanted, straight, tactics }
 
 // A rehearsal repeats an area that's been ruled out. It's held if that took at least this many
 // moves, several times those of the last rehearsal, and a small part of what the next search will.
@@ -37,9 +37,19 @@ pub fn Contest.rehearse<words>(
     record => least <= record.effort <= expected / rehearsal_share
   ) else return expected
   @rehearsed_effort = effort
-  :exhausted(moves) = @challenge(edit tables, area, effort * 3 / 4, may_go_on) else return expected
+
+  // The straight tactic is between the others, so whichever is best can be reached by way of it.
+  rivals: List<Tactic> = if tables.tactic == straight { tactics } else { [straight] }
+  outcome = @challenge(edit tables, rivals, area, effort * 3 / 4, may_go_on)
+  :exhausted(moves) = outcome else return expected
   @rehearsed_effort = moves
   expected / effort * moves
+}
+
+// What won while the window had room to spare says little about what will once it's crowded.
+pub fn Contest.crowd<words>(edit self, edit tables: Tables<words>) {
+  if tables.tactic == slanted { tables.adopt(straight) }
+  @records.clear()
 }
 
 // Looks for any tray of at most that area, in about `allowance` moves.
@@ -56,7 +66,7 @@ pub fn Contest.attempt<words>(
     if outcome is :exhausted(effort) { @records.push(Record { area, effort }) }
     if outcome is not :unfinished or crew.effort >= allowance { return outcome }
 
-    upset = @challenge(edit tables, area, crew.effort / challenge_share, may_go_on)
+    upset = @challenge(edit tables, tactics, area, crew.effort / challenge_share, may_go_on)
     if upset is not :unfinished { return upset }
     pause_at = challenge_spacing * crew.effort
   }
@@ -66,12 +76,13 @@ pub fn Contest.attempt<words>(
 fn Contest.challenge<words>(
   edit self,
   edit tables: Tables<words>,
+  rivals: [Tactic],
   area: Int,
   allowance: Int,
   may_go_on: fn() -> Bool,
 ) -> Attempt<words> {
   leader = tables.tactic
-  for rival in tactics {
+  for rival in rivals {
     if rival == leader { continue }
     tables.adopt(rival)
     var crew = Crew.new(tables, area, @turn)

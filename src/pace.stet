@@ -7,6 +7,10 @@
 const usual_growth = 5.0
 const final_growth = 16.0
 
+// Once a figure may fill half of the window, it's mostly the window that limits it, and all the
+// area that's left only multiplies the effort by about this.
+const crowded_growth = 8
+
 // A leap is abandoned if it takes this many times the effort that was expected.
 const patience = 4
 const least_allowance = 500
@@ -18,12 +22,13 @@ pub type Pace {
   effort: Int = 0,  // that of the last search that was finished
   rate: F64 = 1.0,  // the logarithm of how much it grew by in each step
   max_steps: Int = 1,
+  steps_until_crowded: Int?,  // This is none once that leap has been tried.
 }
 
-pub fn Pace.new() -> Pace { Pace {} }
+pub fn Pace.new(steps_until_crowded: Int) -> Pace { Pace { steps_until_crowded } }
 
 // A search that's so many steps past what's ruled out, and the moves that it's expected to take.
-pub data Leap { steps: Int, expected: Int }
+pub data Leap { steps: Int, expected: Int, is_crowded: Bool = false }
 
 // Returns the most moves that the leap is worth.
 pub fn Leap.allowance(self) -> Int? {
@@ -33,7 +38,7 @@ pub fn Leap.allowance(self) -> Int? {
   if @steps > 1 { max(patience * @expected, least_allowance) } else { none }
 }
 
-pub fn Pace.next_leap(self, steps_left: Int) -> Leap {
+pub fn Pace.next_leap(edit self, steps_left: Int) -> Leap {
   require steps_left > 0
   claim 1 <= result.steps <= steps_left
 
@@ -43,8 +48,15 @@ pub fn Pace.next_leap(self, steps_left: Int) -> Leap {
     min(max(@steps_within(usual_growth), 1), steps_left)
   }
 
-  expected = F64(@effort + noise) * (@rate * F64(steps)).exp()
-  Leap { steps, expected: expected.to_int() else panic("no search gets near so many moves") }
+  growth = (@rate * F64(steps)).exp()
+  expected =
+    (F64(@effort + noise) * growth).to_int() else panic("no search gets near so many moves")
+  if @steps_until_crowded is some(roomy) and roomy < steps < steps_left {
+    @steps_until_crowded = none
+    return Leap { steps: steps_left, expected: crowded_growth * expected, is_crowded: true }
+  }
+
+  Leap { steps, expected }
 }
 
 fn Pace.steps_within(self, growth: F64) -> Int {
@@ -61,6 +73,7 @@ pub fn Pace.finish(edit self, leap: Leap, effort: Int) {
   @rate = max((F64(effort + noise) / F64(@effort + noise)).ln() / F64(leap.steps), 0.0)
   @effort = effort
   @max_steps = 2 * leap.steps
+  @steps_until_crowded = @steps_until_crowded.map(steps => steps - leap.steps)
 }
 
-pub fn Pace.abandon(edit self, leap: Leap) { @max_steps = leap.steps / 2 }
+pub fn Pace.abandon(edit self, leap: Leap) { @max_steps = min(@max_steps, leap.steps / 2) }

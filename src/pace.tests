@@ -1,6 +1,6 @@
 // Returns the effort of ruling out every step, given what a search up to each one takes.
-fn total_effort(last_step: Int, effort_at: fn(Int) -> Int) -> Int {
-  var pace = Pace.new(), step = 0, total = 0
+fn total_effort(last_step: Int, effort_at: fn(Int) -> Int, crowded: Int = 1000) -> Int {
+  var pace = Pace.new(crowded), step = 0, total = 0
   while step < last_step {
     leap = pace.next_leap(last_step - step)
     effort = effort_at(step + leap.steps)
@@ -27,8 +27,22 @@ test "an effort that grows steadily adds up to little more than the last" {
 }
 
 test "a leap doesn't get stuck in an area that's far harder than the ones before" {
-  var pace = Pace.new()
-  for _ in 0..5 { pace.finish(pace.next_leap(800), 10) }
+  var pace = Pace.new(1000)
+  for _ in 0..5 {
+    easy = pace.next_leap(800)
+    pace.finish(easy, 10)
+  }
+
   leap = pace.next_leap(800)
   expect leap.steps > 1 and leap.allowance() is some(allowance) and allowance < 1000
+}
+
+test "in a crowded window, the search goes straight to its whole area" {
+  // These are the moves for I5 and Z5 with flips, in a window of 11x11.
+  efforts = [
+    2, 6, 21, 58, 150, 453, 1053, 2593, 6020, 15_692, 36_186, 87_194, 175_526, 314_820, 473_505,
+    627_899, 747_860, 829_227, 870_756, 885_516, 890_118, 890_774, 890_864, 890_866,
+  ]
+
+  expect total_effort(24, step => efforts[step - 1], crowded: 12) < 1_100_000
 }

@@ -11,7 +11,7 @@ import ./coloring { Shading }
 import ./grid { Bounds, Cell }
 import ./shape { Shape }
 import ./spot { Spot, Step, key_count, key_of }
-import ./tactic { tactics }
+import ./tactic { straight }
 
 const max_poses = 8
 
@@ -151,7 +151,7 @@ fn Placements.add_probes(edit self, reach: [Reach<words>]) {
   for i, Reach { step, covering } in reach {
     if i == 0 or step.y != start.y or step.x >= start.x + probe_width {
       start = step
-      @probes.push(Probe { start: Step.of(step, tactics[0]), mask: 0, base: u32(@blocked.size) })
+      @probes.push(Probe { start: Step.of(step, straight), mask: 0, base: u32(@blocked.size) })
       @blocked.push(Bits.empty<words>())
     }
 

@@ -35,7 +35,7 @@ test "the tables agree with plain geometry" (
   for (x, y, choice) in choices.first_items(8) {
     cell = Cell { x: Int(x) % 20 - 10, y: Int(y) % 14 - 7 }
     seen.push(cell)
-    blocked = numbers(tables.blocked_at(Spot.origin().plus(Step.of(cell, tactics[0])), board))
+    blocked = numbers(tables.blocked_at(Spot.origin().plus(Step.of(cell, straight)), board))
     expect blocked == numbers_where(tables, cell, cells => cells.any(square => taken.has(square)))
 
     free = List.filled_by(tables.all.size, n => n).filter(n => not blocked.has(n))

@@ -5,7 +5,7 @@ import ./growth { Growth, Tables }
 import ./pace { Pace }
 import ./placements
 import ./puzzle { Puzzle, Window }
-import ./tactic { tactics }
+import ./tactic { slanted }
 import ./tray { Tray }
 
 pub type Outcome =
@@ -32,10 +32,10 @@ pub fn search(
 
   // The search is built once for each size of set, so that small shapes don't pay for large ones.
   match bits {
-    0..=64 => deepen(Tables.new<1>(puzzle, tactics[0]), max_area, may_go_on, effort)
-    65..=128 => deepen(Tables.new<2>(puzzle, tactics[0]), max_area, may_go_on, effort)
-    129..=256 => deepen(Tables.new<4>(puzzle, tactics[0]), max_area, may_go_on, effort)
-    else => deepen(Tables.new<8>(puzzle, tactics[0]), max_area, may_go_on, effort)
+    0..=64 => deepen(Tables.new<1>(puzzle, slanted), max_area, may_go_on, effort)
+    65..=128 => deepen(Tables.new<2>(puzzle, slanted), max_area, may_go_on, effort)
+    129..=256 => deepen(Tables.new<4>(puzzle, slanted), max_area, may_go_on, effort)
+    else => deepen(Tables.new<8>(puzzle, slanted), max_area, may_go_on, effort)
   }
 }
 
@@ -56,10 +56,11 @@ fn deepen<words>(
 
   // No tray has an area of `ruled_out` or less, and those above `last_open` don't matter.
   var ruled_out = 0, last_open = last_area, best: Growth<words>? = none
-  var pace = Pace.new(), contest = Contest.new(turn)
+  var pace = Pace.new(tables.puzzle.window.area() / 2 / step), contest = Contest.new(turn)
   while ruled_out + step <= last_open {
     leap = pace.next_leap((last_open - ruled_out) / step)
     area = ruled_out + leap.steps * step
+    if leap.is_crowded { contest.crowd(edit tables) }
     expected = contest.rehearse(edit tables, leap.expected, () => may_go_on(ruled_out + step))
     pace.revise(leap, expected)
     allowance = leap.allowance() else Int.max_value()

@@ -4,6 +4,7 @@ import ./helpers { puzzle_of }
 import ./model
 import ./plain_growth
 import ./shape
+import ./tactic { tactics }
 
 fn smallest_area(puzzle: Puzzle, max_area: Int = 4096, effort: Int = effort_per_turn) -> Int? {
   match search(puzzle, max_area, _ => true, effort) {
@@ -15,7 +16,7 @@ fn smallest_area(puzzle: Puzzle, max_area: Int = 4096, effort: Int = effort_per_
 
 // A search only changes its tactic if it's long, so this puts each one to work by itself.
 fn expect_of_every_tactic(puzzle: Puzzle, max_area: Int, expected: Int?) {
-  var tables = Tables.new<1>(puzzle, tactics[0])
+  var tables = Tables.new<1>(puzzle, slanted)
   step = tables.area_step()
   ruled_out = if expected is some(area) { area - step } else { max_area / step * step }
   for tactic in tactics {

@@ -11,11 +11,16 @@ pub data Tactic { is_slanted: Bool, row_cost: u8 }
 
 pub const doubling_cost = 32
 
-pub const tactics: List<Tactic> = [
-  Tactic { is_slanted: true, row_cost: 32 },   // This is the best for most pairs, so it starts.
-  Tactic { is_slanted: false, row_cost: 32 },  // A small window favors this one.
-  Tactic { is_slanted: false, row_cost: 12 },  // This suits a pair that can't form a corner.
-]
+// This is the best for most pairs.
+pub const slanted = Tactic { is_slanted: true, row_cost: 32 }
+
+// This is the best in a crowded window, since it sees the window's sides coming.
+pub const straight = Tactic { is_slanted: false, row_cost: 32 }
+
+// This suits a pair that can form an edge but not a corner.
+pub const cornering = Tactic { is_slanted: false, row_cost: 12 }
+
+pub const tactics: List<Tactic> = [slanted, straight, cornering]
 
 // Returns where a cell is in the view of the search, whose rows are along the edge where it begins.
 // A slanted view is turned by an eighth, and enlarged so that its cells are still whole numbers.
