@@ -19,7 +19,12 @@ const challenge_share = 32
 // An area that the tactic in use has ruled out.
 type Record { area: Int, effort: Int }
 
-pub type Contest { turn: Int, records: List<Record> = [], rehearsed_effort: Int = 0 }
+pub type Contest {
+  turn: Int,
+  records: List<Record> = [],
+  rehearsed_effort: Int = 0,
+  spent: Int = 0,
+}
 
 // `turn` is the most moves that a member of a crew tries in a round.
 pub fn Contest.new(turn: Int) -> Contest { Contest { turn } }
@@ -60,10 +65,14 @@ pub fn Contest.attempt<words>(
   allowance: Int,
   may_go_on: fn() -> Bool,
 ) -> Attempt<words> {
-  var crew = Crew.new(tables, area, @turn), pause_at = first_challenge * @turn
+  var crew = Crew.new(tables, area, @turn, @spent), pause_at = first_challenge * @turn
   loop {
     outcome = crew.work(tables, min(pause_at, allowance), may_go_on)
-    if outcome is :exhausted(effort) { @records.push(Record { area, effort }) }
+    if outcome is :exhausted(effort) {
+      @records.push(Record { area, effort })
+      @spent += effort
+    }
+
     if outcome is not :unfinished or crew.effort >= allowance { return outcome }
 
     upset = @challenge(edit tables, tactics, area, crew.effort / challenge_share, may_go_on)
@@ -85,7 +94,7 @@ fn Contest.challenge<words>(
   for rival in rivals {
     if rival == leader { continue }
     tables.adopt(rival)
-    var crew = Crew.new(tables, area, @turn)
+    var crew = Crew.new(tables, area, @turn, @spent)
     outcome = crew.work(tables, allowance, may_go_on)
     if outcome is not :unfinished {
       @records.clear()

@@ -4,25 +4,39 @@
 // depends on the machine, so the same tray is found on any number of cores.
 import ./growth { Growth, Tables }
 
-const max_members = 32
+// Each member costs a copy of the search, so a crew starts small, and gains one for so many turns.
+const min_members = 8
+const max_members = 64
+const turns_per_member = 32
 
-// A turn is at first this many moves. One member gets several, since starting threads takes about
-// as long as they do.
-const short_turn = 500
-const solo_turns = 8
+// A turn grows from this part of the longest one.
+const turn_growth = 8
+
+// Until the puzzle has had this part of a turn, one member works alone, since starting threads
+// would take about as long. After that, it only takes a few moves to have something to divide.
+const cold_start = 2
+const warm_start = 32
 
 pub type Crew<words> {
   pub readonly effort: Int = 0,  // the moves that have been tried
   members: List<Member<words>>,
   longest_turn: Int,
+  solo: Int,  // the moves that the first member tries alone
 }
 
 type Member<words> { growth: Growth<words>, tried: Int = 0 }
 
-pub fn Crew.new<words>(tables: Tables<words>, area: Int, longest_turn: Int) -> Crew<words> {
+// `spent` is the effort that has gone into the puzzle before.
+pub fn Crew.new<words>(
+  tables: Tables<words>,
+  area: Int,
+  longest_turn: Int,
+  spent: Int = 0,
+) -> Crew<words> {
   require longest_turn > 0
 
-  Crew { members: [Member { growth: Growth.new(tables, area) }], longest_turn }
+  solo = max(longest_turn / cold_start - spent, longest_turn.ceil_div(warm_start))
+  Crew { members: [Member { growth: Growth.new(tables, area) }], longest_turn, solo }
 }
 
 pub type Attempt<words> =
@@ -50,10 +64,11 @@ pub fn Crew.work(
 // Returns the search that found a figure, if one did. A round is kept to a fraction of the effort
 // so far, because the rest of it is wasted if that happens.
 fn Crew.run_round(edit self, tables: Tables<words>, most: Int) -> Growth<words>? {
-  shortest = min(short_turn, @longest_turn)
-  if @effort >= solo_turns * shortest { @recruit(tables, min(@effort / shortest, max_members)) }
+  size = (@effort / (turns_per_member * @longest_turn)).clamp(min_members, max_members)
+  if @effort >= @solo { @recruit(tables, size) }
 
-  usual = (@effort / (4 * max_members)).clamp(shortest, @longest_turn)
+  shared = (@effort / (2 * size)).clamp(@longest_turn.ceil_div(turn_growth), @longest_turn)
+  usual = if @effort < @solo { @solo - @effort } else { shared }
   turn = min(usual, most.ceil_div(@members.size))
   @members.parallel_each((_, edit member) => { member.tried = member.growth.run(tables, turn) })
   @effort += @members.sum(member => member.tried)
