@@ -39,17 +39,16 @@ inline fn kind_of(cell: Cell) -> Int { (cell.x & 1) + 2 * (cell.y & 1) }
 pub type Range { least: Darks, most: Darks, step: Darks }
 
 pub fn Range.of(shadings: [Shading]) -> Range {
-  var range = Range {
-    least: [0; coloring_count],
-    most: [0; coloring_count],
-    step: [0; coloring_count],
-  }
-
+  sample = shadings[0].by_kind[0]
+  var range = Range { least: sample, most: sample, step: [0; coloring_count] }
   for i in 0..coloring_count {
-    counts = shadings.flat_map(shading => shading.by_kind.map(darks => darks[i])).sorted()
-    range.least[i] = counts[0]
-    range.most[i] = counts[counts.size - 1]
-    for count in counts { range.step[i] = range.step[i].gcd(count - counts[0]) }
+    for shading in shadings {
+      for darks in shading.by_kind {
+        range.least[i] = min(range.least[i], darks[i])
+        range.most[i] = max(range.most[i], darks[i])
+        range.step[i] = range.step[i].gcd((darks[i] - sample[i]).abs())
+      }
+    }
   }
 
   range

@@ -16,8 +16,19 @@ const joints: List<Text> = [
   " ", "╵", "╶", "└", "╷", "│", "┌", "├", "╴", "┘", "─", "┴", "┐", "┤", "┬", "┼",
 ]
 
-// What lies on a cell of the tray.
-type Occupant { piece: Int, is_flipped: Bool }
+// What lies on each cell of the tray's bounds, and of a border of wood around them.
+type Layout { width: Int, occupants: List<Occupant?> }
+
+type Occupant { piece: u16, is_flipped: Bool }
+
+fn Layout.new(bounds: Bounds) -> Layout {
+  width = bounds.width + 2
+  Layout { width, occupants: List.filled(width * (bounds.height + 2), none) }
+}
+
+fn Layout.index(self, x: Int, y: Int) -> Int { (y + 1) * @width + x + 1 }
+
+fn Layout.at(self, x: Int, y: Int) -> Occupant? { @occupants[@index(x, y)] }
 
 // The tilings are side by side if they fit on the page, and otherwise one is above the other.
 pub fn draw(tray: Tray) -> Text {
@@ -36,12 +47,16 @@ pub fn draw(tray: Tray) -> Text {
 }
 
 fn panel(name: Str, pieces: [Piece], shape: Shape, bounds: Bounds) -> List<Text> {
-  var occupants = Map<Cell, Occupant>(), flipped_count = 0
+  var layout = Layout.new(bounds), flipped_count = 0
   for number, piece in pieces {
     pose = tray.pose_of(piece, shape) else panic("a tray's pieces are copies of their shape")
     flipped_count += Int(pose.is_flipped)
     for cell in piece {
-      occupants[cell.minus(bounds.corner)] = Occupant { piece: number, is_flipped: pose.is_flipped }
+      Cell { x, y } = cell.minus(bounds.corner)
+      layout.occupants[layout.index(x, y)] = Occupant {
+        piece: u16(number),
+        is_flipped: pose.is_flipped,
+      }
     }
   }
 
@@ -52,7 +67,7 @@ fn panel(name: Str, pieces: [Piece], shape: Shape, bounds: Bounds) -> List<Text>
   for row in -cell_height / 2..=cell_height * bounds.height + cell_height / 2 {
     var line = ""
     for column in -cell_width / 2..=cell_width * bounds.width + cell_width / 2 {
-      line.add(symbol_at(occupants, column, row))
+      line.add(symbol_at(layout, column, row))
     }
 
     lines.push(line)
@@ -62,13 +77,13 @@ fn panel(name: Str, pieces: [Piece], shape: Shape, bounds: Bounds) -> List<Text>
 }
 
 // Looks at what lies under each quarter of a character. Lines run between quarters that differ.
-fn symbol_at(occupants: Map<Cell, Occupant>, column: Int, row: Int) -> Str {
+fn symbol_at(layout: Layout, column: Int, row: Int) -> Str {
   (left, right) = ((column - 1).floor_div(cell_width), column.floor_div(cell_width))
   (top, bottom) = ((row - 1).floor_div(cell_height), row.floor_div(cell_height))
-  top_left = occupants.get(Cell { x: left, y: top })
-  top_right = occupants.get(Cell { x: right, y: top })
-  bottom_left = occupants.get(Cell { x: left, y: bottom })
-  bottom_right = occupants.get(Cell { x: right, y: bottom })
+  top_left = layout.at(left, top)
+  top_right = layout.at(right, top)
+  bottom_left = layout.at(left, bottom)
+  bottom_right = layout.at(right, bottom)
   lines = Int(top_left != top_right)
     + 2 * Int(top_right != bottom_right)
     + 4 * Int(bottom_left != bottom_right)

@@ -17,7 +17,7 @@ pub data Lay { pose: placements.PoseNumber, step: Step }
 // Only `placements` is the same for every tactic.
 pub type Kit<words> {
   pub readonly placements: Placements<words>,
-  pub readonly margins: Margins<words> = Margins.empty<words>(),
+  pub readonly margins: Box<Margins<words>> = Box.of(Margins.empty<words>()),
   pub readonly pieces: List<Piece> = [],  // by pose
   pub readonly lays: List<Lay> = [],      // by placement
   pub readonly lightest: Profile = Profile.of([]),

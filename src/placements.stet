@@ -15,6 +15,10 @@ import ./tactic { straight }
 
 const max_poses = 8
 
+// This table wraps around after 32 rows, so that there's less of it to fill. It may then have extra
+// placements, which makes two cells seem to need fewer pieces, and so never loses a tray.
+const covering_size = key_count / 2
+
 pub type PoseNumber = Int where 0 <= it < max_poses
 
 // The shape in one pose. A piece is said to be at the cell where its first square is.
@@ -45,7 +49,7 @@ pub type Placements<words> {
   pub readonly figures: List<Figure>,
   pub readonly all: List<Placement>,
   pub readonly darks: coloring.Range,
-  covering: Box<[Bits<words>; key_count]>,  // by key
+  covering: Box<[Bits<words>; covering_size]>,  // by key
   // by key: an index into `relations`, whose first is for all that's far away
   slots: Box<[u16; key_count]>,
   relations: List<Relation<words>>,
@@ -53,8 +57,9 @@ pub type Placements<words> {
   blocked: List<Bits<words>>,  // the placements that each pattern of taken cells rules out
 }
 
-// Returns how many bits a set of the shape's placements needs.
+// Returns how many bits a set of the shape's placements needs, or 64 if one word is sure to do.
 pub fn bits_needed(shape: Shape, may_flip: Bool) -> Int {
+  if max_poses * shape.size() <= 64 { return 64 }
   shape.poses(may_flip).size * shape.size()
 }
 
@@ -74,7 +79,7 @@ pub fn Placements.new<words>(shape: Shape, may_flip: Bool) -> Placements<words> 
     darks: coloring.Range.of(figures.map(figure => figure.shading)),
     figures,
     all,
-    covering: Box.of([Bits.empty<words>(); key_count]),
+    covering: Box.of([Bits.empty<words>(); covering_size]),
     slots: Box.of([u16(0); key_count]),
     relations: [unrelated<words>()],
     probes: [],
@@ -129,7 +134,8 @@ fn Placements.slot_for(edit self, step: Cell) -> Int {
 
 fn Placements.add_relations(edit self, reach: [Reach<words>]) {
   for reached in reach {
-    edit covering = @covering.value[key_of(Cell { x: -reached.step.x, y: -reached.step.y })]
+    back = Cell { x: -reached.step.x, y: -reached.step.y }
+    edit covering = @covering.value[key_of(back) % covering_size]
     covering = covering.union(reached.covering)
   }
 
@@ -180,7 +186,9 @@ pub inline fn Placements.blocked_at(self, spot: Spot, board: Board) -> Bits<word
 
 // Returns the placements over a cell that also cover the one that's the step with this key before
 // it.
-pub inline fn Placements.covering(self, key: Int) -> Bits<words> { @covering.value[key] }
+pub inline fn Placements.covering(self, key: Int) -> Bits<words> {
+  @covering.value[key & (covering_size - 1)]
+}
 
 pub inline fn Placements.relation(self, key: Int) -> read Relation<words> {
   @relations[Int(@slots.value[key])]

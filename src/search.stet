@@ -1,4 +1,5 @@
 // Deepens by area, until a tray is found and every smaller area has been ruled out.
+import hint
 import ./contest { Contest }
 import ./grid { Bounds, Pose }
 import ./growth { Growth, Tables }
@@ -32,31 +33,33 @@ pub fn search(
 
   // The search is built once for each size of set, so that small shapes don't pay for large ones.
   match bits {
-    0..=64 => deepen(Tables.new<1>(puzzle, slanted), max_area, may_go_on, effort)
-    65..=128 => deepen(Tables.new<2>(puzzle, slanted), max_area, may_go_on, effort)
-    129..=256 => deepen(Tables.new<4>(puzzle, slanted), max_area, may_go_on, effort)
-    else => deepen(Tables.new<8>(puzzle, slanted), max_area, may_go_on, effort)
+    0..=64 => deepen<1>(puzzle, max_area, may_go_on, effort)
+    65..=128 => deepen<2>(puzzle, max_area, may_go_on, effort)
+    129..=256 => deepen<4>(puzzle, max_area, may_go_on, effort)
+    else => deepen<8>(puzzle, max_area, may_go_on, effort)
   }
 }
 
 fn deepen<words>(
-  take tables: Tables<words>,
+  puzzle: Puzzle,
   max_area: Int,
   may_go_on: fn(Int) -> Bool,
   effort: Int,
 ) -> Outcome {
-  claim if result is :smallest(tray) {
-    tray.puzzle == old tables.puzzle and tray.cells.size <= max_area
-  }
+  claim if result is :smallest(tray) { tray.puzzle == puzzle and tray.cells.size <= max_area }
+
+  // Otherwise every search would touch the stack that the largest shapes need.
+  hint.no_inline()
+  var tables = Tables.new<words>(puzzle, slanted)
 
   // A move takes longer with larger shapes.
-  turn = effort.ceil_div(words * (tables.puzzle.first.size() + tables.puzzle.second.size()))
-  last_area = min(max_area, tables.puzzle.window.area())
+  turn = effort.ceil_div(words * (puzzle.first.size() + puzzle.second.size()))
+  last_area = min(max_area, puzzle.window.area())
   step = tables.area_step()
 
   // No tray has an area of `ruled_out` or less, and those above `last_open` don't matter.
   var ruled_out = 0, last_open = last_area, best: Growth<words>? = none
-  var pace = Pace.new(tables.puzzle.window.area() / 2 / step), contest = Contest.new(turn)
+  var pace = Pace.new(puzzle.window.area() / 2 / step), contest = Contest.new(turn)
   while ruled_out + step <= last_open {
     leap = pace.next_leap((last_open - ruled_out) / step)
     area = ruled_out + leap.steps * step
