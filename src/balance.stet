@@ -10,17 +10,17 @@
 const lane_count = 32
 
 // What some cells weigh, for each extent that the figure could end up with. The lanes never fall.
-pub type Weights { lanes: [i16; lane_count] = [0; lane_count] }
+pub type Weights { lanes: [u16; lane_count] = [0; lane_count] }
 
 pub fn Weights.new() -> Weights { Weights {} }
 
 // What a piece weighs. Its lanes for a top row of 0 are the second half, and each row further down
 // moves them back by two.
-pub type Profile { lanes: [i16; 2 * lane_count] }
+pub type Profile { lanes: [u8; 2 * lane_count] }
 
 // `rows` has the row of each of the piece's squares, counted from its top one.
 pub fn Profile.of(rows: [Int]) -> Profile {
-  var lanes = [i16(0); 2 * lane_count]
+  var lanes = [u8(0); 2 * lane_count]
   for row in rows {
     for extent in 2 * row..min(2 * row + 2, lane_count) { lanes[lane_count + extent] += 1 }
   }
@@ -40,15 +40,26 @@ pub fn Profile.lightest(profiles: [Profile]) -> Profile {
 }
 
 pub inline fn Weights.add(edit self, profile: Profile, top_row: Int) {
-  require top_row >= 0
-
-  from = lane_count - 2 * min(top_row, lane_count / 2)
-  for k in 0..lane_count { @lanes[k] += profile.lanes[from + k] }
+  from = Int(level_of(top_row))
+  for k in 0..lane_count { @lanes[k] += u16(profile.lanes[from + k]) }
 }
 
-// A piece that's far enough down weighs nothing, which saves a branch.
-pub inline fn Weights.add_if(edit self, is_added: Bool, profile: Profile, top_row: Int) {
-  @add(profile, top_row + lane_count * Int(not is_added))
+// Where a piece's lanes begin in its profile. One that's far enough down has 0, and weighs nothing.
+pub type Level = u8 where it <= lane_count
+
+pub inline fn level_of(top_row: Int) -> Level {
+  require top_row >= 0
+
+  u8(lane_count - 2 * min(top_row, lane_count / 2))
+}
+
+pub inline fn Weights.add_four(edit self, profile: Profile, levels: [Level; 4]) {
+  var sum = [u16(0); lane_count]
+  for level in levels {
+    for k in 0..lane_count { sum[k] += u16(profile.lanes[Int(level) + k]) }
+  }
+
+  for k in 0..lane_count { @lanes[k] += sum[k] }
 }
 
 pub inline fn Weights.max(self, other: Weights) -> Weights {
@@ -58,7 +69,7 @@ pub inline fn Weights.max(self, other: Weights) -> Weights {
 }
 
 // Returns the greatest extent, up to `limit`, at which the cells weigh no more than `area`.
-pub inline fn Weights.greatest_extent(self, area: i16, limit: Int) -> Int {
+pub inline fn Weights.greatest_extent(self, area: u16, limit: Int) -> Int {
   var light: u32 = 0
   for k in 0..lane_count {
     light |= if @lanes[k] <= area { u32(1) << k } else { 0 }

@@ -17,7 +17,7 @@ test "weights agree with counting the cells above the middle" (
 
   for extent, lane in weights.lanes { expect lane == weight(rows, extent) }
 
-  greatest = weights.greatest_extent(i16(area), 63)
+  greatest = weights.greatest_extent(u16(area), 63)
   expect greatest == 63 or weight(rows, greatest + 1) > area
   expect greatest < 0 or weight(rows, min(greatest, lane_count - 1)) <= area
 }
@@ -31,4 +31,17 @@ test "a figure or its half turn weighs no more than its area" (cells: List<Row>)
 test "the lightest profile is that of the pose that hangs lowest" {
   (flat, upright) = (Profile.of([0, 0, 0]), Profile.of([0, 1, 2]))
   expect Profile.lightest([flat, upright]) == upright
+}
+
+test "adding four pieces at once is the same as adding each" (rows: [Row; 4]) {
+  profile = Profile.of([0, 0, 1, 3])
+  var together = Weights.new(), singly = Weights.new()
+  together.add_four(profile, [
+    level_of(rows[0]),
+    level_of(rows[1]),
+    level_of(rows[2]),
+    level_of(rows[3]),
+  ])
+  for row in rows { singly.add(profile, row) }
+  expect together == singly
 }

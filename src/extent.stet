@@ -96,7 +96,7 @@ pub inline fn Extent.fits(self, rules: Rules) -> Bool {
 }
 
 // The leftmost and rightmost columns, and the lowest row, that a piece may cover.
-pub data Room { left: Int, right: Int, bottom: Int }
+pub data Room { left: i8, right: i8, bottom: i8 }
 
 // Returns the cells that the figure can still spread to, or none if it has spread too far.
 pub inline fn Extent.room(self, rules: Rules) -> Room? {
@@ -104,5 +104,5 @@ pub inline fn Extent.room(self, rules: Rules) -> Room? {
   centered = if rules.can_mirror { (@top_end - span + 1) >> 1 } else { -span }
   left = max(@right - span, centered)
   if (@left < left) | (@bottom > @max_bottom) { return none }
-  Room { left, right: @left + span, bottom: @max_bottom }
+  Room { left: i8(left), right: i8(@left + span), bottom: i8(@max_bottom) }
 }

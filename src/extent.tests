@@ -18,7 +18,7 @@ fn is_reached(figure: [Cell], window: Window, can_mirror: Bool, tactic: Tactic) 
     if not (room.left <= seen.x <= room.right and seen.y <= room.bottom) { return false }
     extent = extent.with_piece(Outline.of([Cell { x: 0, y: 0 }], tactic), cell, seen)
     weights.add(balance.Profile.of([0]), seen.y)
-    extent.max_bottom = weights.greatest_extent(i16(cells.size), extent.max_bottom)
+    extent.max_bottom = weights.greatest_extent(u16(cells.size), extent.max_bottom)
   }
 
   extent.fits(rules) and extent.room(rules) is not none

@@ -5,6 +5,7 @@
 //
 // This only reaches figures whose pieces are all linked by overlaps. A smallest figure is one of
 // those, since a linked group of its pieces would otherwise be a smaller figure.
+import ./balance { Weights }
 import ./bits { Bits }
 import ./coloring { Slack }
 import ./extent { Extent, Rules }
@@ -36,7 +37,7 @@ pub fn Tables.new<words>(take puzzle: Puzzle, tactic: Tactic) -> Tables<words> {
   }
 }
 
-// A search that's under way can't go on after this.
+// A search that's under way can't go on until its own tactic has been adopted again.
 pub fn Tables.adopt(edit self, tactic: Tactic) {
   @tactic = tactic
   for edit kit in @kits { kit.adopt(tactic) }
@@ -68,6 +69,7 @@ type Side = Int where 0 <= it <= 1
 // The state of the search after some moves, apart from what's in the tilings' boards and stacks.
 type Node<words> {
   fronts: [Front; 2],
+  laid: [Weights; 2] = [Weights.new(); 2],  // what each tiling's pieces weigh
   slack: Slack,
   extent: Extent,
   side: Side,         // the tiling that moves next
@@ -83,7 +85,7 @@ pub type Status = growing | exhausted | found
 // A depth-first search, which can be paused and divided. The nodes up to `depth` are its path.
 pub type Growth<words> {
   pub readonly status: Status = :growing,
-  area: i16,
+  area: u16,
   tilings: [Tiling<words>; 2],
   nodes: List<Node<words>>,
   depth: Size = 0,
@@ -111,7 +113,7 @@ pub fn Growth.new<words>(tables: Tables<words>, area: Int) -> Growth<words> {
     move: Move { pose: 0, at: spot },
   }
 
-  Growth { area: i16(area), tilings: [Tiling.new<words>(), Tiling.new<words>()], nodes: [root] }
+  Growth { area: u16(area), tilings: [Tiling.new<words>(), Tiling.new<words>()], nodes: [root] }
 }
 
 // Searches until its status changes, or it has tried `budget` moves. Returns how many it tried.
@@ -152,7 +154,7 @@ inline fn Growth.toggle(edit self, tables: Tables<words>, depth: Int) {
 // Tries a node's next placement, and fills in the node after it unless that's a dead end.
 inline fn try_move<words>(
   tables: Tables<words>,
-  area: i16,
+  area: u16,
   edit tilings: [Tiling<words>; 2],
   edit node: Node<words>,
   edit next: Node<words>,
@@ -166,6 +168,10 @@ inline fn try_move<words>(
   next.extent = node.extent.with_piece(piece.outline, at.cell(), at.seen())
   if next.slack.is_overdrawn() | (not next.extent.fits(tables.rules)) { return :exhausted }
 
+  // The room is narrowed as soon as it can be, since that ends many moves before they cost much.
+  var laid = node.laid[own]
+  laid.add(piece.profile, at.seen().y + piece.outline.top)
+  next.extent.max_bottom = laid.greatest_extent(area, node.extent.max_bottom)
   var room = next.extent.room(tables.rules) else return :exhausted
   is_alive = tilings[other].open_under(
     tables.kits[other],
@@ -177,8 +183,11 @@ inline fn try_move<words>(
   ) and tilings[own].close_under(kit, node.fronts[own], edit next.fronts[own], pose, at)
   if not is_alive { return :exhausted }
 
-  weights = next.fronts[0].least.max(next.fronts[1].least)
-  next.extent.max_bottom = weights.greatest_extent(area, node.extent.max_bottom)
+  next.laid[own] = laid
+  next.laid[other] = node.laid[other]
+  weights = next.fronts[0].least_weights(tables.kits[0], next.laid[0])
+    .max(next.fronts[1].least_weights(tables.kits[1], next.laid[1]))
+  next.extent.max_bottom = weights.greatest_extent(area, next.extent.max_bottom)
   room = next.extent.room(tables.rules) else return :exhausted
 
   first = tilings[0].best_choice(tables.kits[0], next.fronts[0], room, tables.tactic.row_cost)

@@ -63,7 +63,7 @@ pub inline fn Margins.after_origin(self, cell: Cell) -> Bits<words> {
 }
 
 pub inline fn Margins.within(self, room: Room, cell: Cell) -> Bits<words> {
-  @left[cell.x - room.left]
-    .intersection(@right[room.right - cell.x])
-    .intersection(@down[room.bottom - cell.y])
+  @left[cell.x - Int(room.left)]
+    .intersection(@right[Int(room.right) - cell.x])
+    .intersection(@down[Int(room.bottom) - cell.y])
 }

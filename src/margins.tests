@@ -9,7 +9,12 @@ test "the margins agree with plain geometry" (may_flip: Bool, x: Gap, y: Gap, ga
   var margins = Margins.empty<2>()
   margins.fill(tables, tables.figures.map(figure => Outline.of(figure.steps, tactic)), tactic)
   cell = Cell { x: x - 6, y }
-  room = Room { left: cell.x - gaps[0], right: cell.x + gaps[1], bottom: cell.y + gaps[2] }
+  room = Room {
+    left: i8(cell.x - gaps[0]),
+    right: i8(cell.x + gaps[1]),
+    bottom: i8(cell.y + gaps[2]),
+  }
+
   for number, placement in tables.all {
     steps = tables.figures[placement.pose].steps
     cells = steps.map(step => cell.plus(tactic.view(step.minus(placement.step))))

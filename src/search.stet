@@ -14,7 +14,7 @@ pub type Outcome =
   | none_up_to(area: Int)  // No tray of this area or less fits in the window.
   | stopped_at(area: Int)  // No smaller tray fits, but this area wasn't searched in full.
 
-const effort_per_turn = 1 << 16  // about half a millisecond
+const effort_per_turn = 1 << 16  // about a millisecond
 
 // Before each round, `may_go_on` is told the smallest area that isn't yet ruled out.
 pub fn search(

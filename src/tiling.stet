@@ -2,7 +2,7 @@
 //
 // A cell is open in a tiling if only the other one covers it.
 import hint
-import ./balance { Weights }
+import ./balance { Level, Weights, level_of }
 import ./bits { Bits, Board }
 import ./extent { Room }
 import ./kit { Kit, Piece }
@@ -26,17 +26,22 @@ const max_apart = 31
 
 type ApartCount = Int where 0 <= it <= max_apart
 
-// `apart` has the keys of some of the open cells, no two of which can be covered by one piece. Each
-// of them needs a piece of its own, so there can't be more of them than there are pieces left. The
-// rest of the array repeats the first key, so it can be read four at a time.
+// Some of the open cells, no two of which can be covered by one piece. Each of them needs a piece
+// of its own, so there can't be more of them than there are pieces left.
+//
+// The arrays are read four at a time, so what's past the last cell has to be harmless. There,
+// `keys` repeats its first and `levels` is 0.
+type Apart {
+  keys: [Key; max_apart + 1] = [0; max_apart + 1],
+  levels: [Level; max_apart + 1] = [0; max_apart + 1],
+}
+
 pub type Front {
   open_from: Size = 0,
   open_to: Size = 0,
   pieces_left: Int,
   apart_count: ApartCount = 0,
-  apart: [Key; max_apart + 1] = [0; max_apart + 1],
-  laid: Weights = Weights.new(),                // what the pieces so far weigh
-  pub readonly least: Weights = Weights.new(),  // That's with a piece for each cell in `apart`.
+  apart: Apart = Apart {},
 }
 
 pub fn Front.new(piece_count: Int) -> Front { Front { pieces_left: piece_count } }
@@ -44,14 +49,14 @@ pub fn Front.new(piece_count: Int) -> Front { Front { pieces_left: piece_count }
 // Returns the placements over a cell that also cover one of the cells in `apart`.
 inline fn reaching<words>(
   kit: Kit<words>,
-  apart: [Key; max_apart + 1],
+  apart: Apart,
   count: ApartCount,
   spot: Spot,
 ) -> Bits<words> {
   var found = Bits.empty<words>()
   for from in 0..count by 4 {
     for k in 0..4 {
-      found = found.union(kit.placements.covering(spot.key_from(apart[from + k])))
+      found = found.union(kit.placements.covering(spot.key_from(apart.keys[from + k])))
     }
   }
 
@@ -62,17 +67,16 @@ inline fn reaching<words>(
 inline fn sort_out<words>(
   kit: Kit<words>,
   cell: Open<words>,
-  edit apart: [Key; max_apart + 1],
+  edit apart: Apart,
   edit count: ApartCount,
-  edit least: Weights,
 ) {
-  if count == 0 { apart = [cell.spot.key(); max_apart + 1] }
+  if count == 0 { apart = Apart { keys: [cell.spot.key(); max_apart + 1] } }
   shared = cell.free.intersection(reaching(kit, apart, count, cell.spot))
   is_apart = shared.is_empty() & (count < max_apart)
-  (key, first) = (cell.spot.key(), apart[0])
-  apart[count] = if is_apart { key } else { first }
+  (key, first, level) = (cell.spot.key(), apart.keys[0], level_of(cell.spot.seen().y))
+  apart.keys[count] = if is_apart { key } else { first }
+  apart.levels[count] = if is_apart { level } else { 0 }
   count += Int(is_apart)
-  least.add_if(is_apart, kit.lightest, cell.spot.seen().y)
 }
 
 inline fn Tiling.make_room(edit self, size: Int) {
@@ -93,10 +97,7 @@ pub simd fn Tiling.close_under(
 ) -> Bool {
   hint.no_inline()
   @make_room(2 * before.open_to - before.open_from)
-  piece = kit.pieces[pose]
-  var least = before.laid, count: ApartCount = 0, to: Size = before.open_to
-  least.add(piece.profile, at.seen().y + piece.outline.top)
-  after.laid = least
+  var count: ApartCount = 0, to: Size = before.open_to
   pieces_left = before.pieces_left - 1
   for i in before.open_from..before.open_to {
     Open { free, spot } = @open[i]
@@ -105,12 +106,12 @@ pub simd fn Tiling.close_under(
     cell = Open { free: free.without(relation.overlapping[pose]), spot }
     @open[to] = cell
     to += 1
-    sort_out(kit, cell, edit after.apart, edit count, edit least)
+    sort_out(kit, cell, edit after.apart, edit count)
     if cell.free.is_empty() | (count > pieces_left) { return false }
   }
 
   (after.open_from, after.open_to) = (before.open_to, to)
-  (after.pieces_left, after.apart_count, after.least) = (pieces_left, count, least)
+  (after.pieces_left, after.apart_count) = (pieces_left, count)
   true
 }
 
@@ -134,18 +135,34 @@ pub simd fn Tiling.open_under(
   }
 
   after.apart = before.apart
-  var least = before.least, count: ApartCount = before.apart_count
+  var count: ApartCount = before.apart_count
   for edit cell in @open[before.open_to..to] {
     seen = cell.spot.seen()
     inside = kit.margins.after_origin(seen).intersection(kit.margins.within(room, seen))
     cell.free = inside.without(kit.placements.blocked_at(cell.spot, @board))
-    sort_out(kit, cell, edit after.apart, edit count, edit least)
+    sort_out(kit, cell, edit after.apart, edit count)
     if cell.free.is_empty() | (count > before.pieces_left) { return false }
   }
 
-  (after.open_from, after.open_to, after.laid) = (before.open_from, to, before.laid)
-  (after.pieces_left, after.apart_count, after.least) = (before.pieces_left, count, least)
+  (after.open_from, after.open_to) = (before.open_from, to)
+  (after.pieces_left, after.apart_count) = (before.pieces_left, count)
   true
+}
+
+// Returns the least that the finished tiling can weigh, given what its pieces so far do.
+pub inline fn Front.least_weights<words>(self, kit: Kit<words>, laid: Weights) -> Weights {
+  var weights = laid
+  levels = @apart.levels
+  for from in 0..@apart_count by 4 {
+    weights.add_four(kit.lightest, [
+      levels[from],
+      levels[from + 1],
+      levels[from + 2],
+      levels[from + 3],
+    ])
+  }
+
+  weights
 }
 
 // Puts a piece on the board, or takes it off again.
