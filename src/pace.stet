@@ -15,6 +15,9 @@ const crowded_growth = 8
 const patience = 4
 const least_allowance = 500
 
+// A guess can be far beyond any real search, and is then as good as this.
+const endless = 1 << 50
+
 // This is added to each effort, since the ratio of two tiny ones says nothing.
 const noise = 4
 
@@ -49,8 +52,7 @@ pub fn Pace.next_leap(edit self, steps_left: Int) -> Leap {
   }
 
   growth = (@rate * F64(steps)).exp()
-  expected =
-    (F64(@effort + noise) * growth).to_int() else panic("no search gets near so many moves")
+  expected = (F64(@effort + noise) * growth).to_int_clamped(1, endless)
   if @steps_until_crowded is some(roomy) and roomy < steps < steps_left {
     @steps_until_crowded = none
     return Leap { steps: steps_left, expected: crowded_growth * expected, is_crowded: true }

@@ -46,3 +46,12 @@ test "in a crowded window, the search goes straight to its whole area" {
 
   expect total_effort(24, step => efforts[step - 1], crowded: 12) < 1_100_000
 }
+
+test "a first search that takes hours doesn't overflow what's expected of the next" {
+  var pace = Pace.new(each(1, 1000))
+  first = pace.next_leap(9)
+  pace.finish(first, 1 << 40)
+  next = pace.next_leap(8)
+  pace.revise(next, next.expected / 2)
+  expect next.expected > 1 << 40 and next.allowance() is not some(0)
+}
