@@ -6,7 +6,7 @@ import ./growth { Growth, Tables }
 
 // Each member costs a copy of the search, so a crew starts small, and gains one for so many turns.
 const min_members = 8
-const max_members = 64
+const max_members = 32
 const turns_per_member = 32
 
 // A turn grows from this part of the longest one.
@@ -25,6 +25,8 @@ pub type Crew<words> {
 }
 
 type Member<words> { growth: Growth<words>, tried: Int = 0 }
+
+fn Member.is_busy(self) -> Bool { @growth.status is not :exhausted }
 
 // `spent` is the effort that has gone into the puzzle before.
 pub fn Crew.new<words>(
@@ -52,7 +54,7 @@ pub fn Crew.work(
   allowance: Int,
   may_go_on: fn() -> Bool,
 ) -> Attempt<words> {
-  while not @members.is_empty() {
+  while @members.any(member => member.is_busy()) {
     if @effort >= allowance { return :unfinished }
     if not may_go_on() { return :stopped }
     if @run_round(tables, allowance - @effort) is some(growth) { return :found(growth) }
@@ -69,20 +71,24 @@ fn Crew.run_round(edit self, tables: Tables<words>, most: Int) -> Growth<words>?
 
   shared = (@effort / (2 * size)).clamp(@longest_turn.ceil_div(turn_growth), @longest_turn)
   usual = if @effort < @solo { @solo - @effort } else { shared }
-  turn = min(usual, most.ceil_div(@members.size))
+  turn = min(usual, most.ceil_div(@members.count(member => member.is_busy())))
   @members.parallel_each((_, edit member) => { member.tried = member.growth.run(tables, turn) })
   @effort += @members.sum(member => member.tried)
-  @members.retain(member => member.growth.status is not :exhausted)
   @members.first_where(member => member.growth.status is :found)?.growth
 }
 
-// Divides the largest parts until there are so many members.
-fn Crew.recruit(edit self, tables: Tables<words>, count: Int) {
-  while @members.size < count {
+// Has the members with the most to spare give work to the idle ones, up to a crew of that size.
+fn Crew.recruit(edit self, tables: Tables<words>, size: Int) {
+  for at in 0..size {
+    if at < @members.size and @members[at].is_busy() { continue }
     busiest =
       @members.find_min_by(member => member.growth.spare_depth() else Int.max_value()) else return
     if @members[busiest].growth.spare_depth() is none { return }
-    growth = @members[busiest].growth.divide(tables)
-    @members.push(Member { growth })
+    if at == @members.size { @members.push(Member { growth: Growth.idle<words>() }) }
+    @members.edit_two(
+      busiest,
+      at,
+      (edit giver, edit taker) => giver.growth.hand_over(edit taker.growth, tables),
+    )
   }
 }

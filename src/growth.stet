@@ -207,14 +207,30 @@ pub fn Growth.spare_depth(self) -> Int? {
   @nodes[..@depth].find_where(node => not node.cell.free.is_empty())
 }
 
-// Gives that node's untried placements to a new search.
-pub fn Growth.divide(edit self, tables: Tables<words>) -> Growth<words> {
+// Returns a search that has nothing to do, until it's given some.
+pub fn Growth.idle<words>() -> Growth<words> {
+  Growth {
+    status: :exhausted,
+    area: 0,
+    tilings: [Tiling.new<words>(), Tiling.new<words>()],
+    nodes: [],
+  }
+}
+
+// Gives that node's untried placements to another search, which reuses its own memory for them.
+pub fn Growth.hand_over(edit self, edit other: Growth<words>, tables: Tables<words>) {
+  require other.status is :exhausted
+
   depth = @spare_depth() else panic("there's work to spare")
-  var other = copy self
-  for later in depth..@depth { other.toggle(tables, later) }
-  other.depth = depth
+  (other.status, other.area, other.depth) = (:growing, @area, depth)
+  other.nodes.clear()
+  other.nodes.extend(@nodes[..=depth])
+  for side, edit tiling in other.tilings {
+    tiling.reset(@tilings[side], @nodes[depth].fronts[side])
+  }
+
+  for earlier in 0..depth { other.toggle(tables, earlier) }
   @nodes[depth].cell.free = Bits.empty<words>()
-  other
 }
 
 pub fn Growth.covered_area(self, tables: Tables<words>) -> Int {

@@ -13,12 +13,21 @@ test "the parts of a search that's paused and divided add up to the whole" {
   tables =
     Tables.new<1>(puzzle_of(each("I5 U5", "T5 W5", "X5 L5"), each(false, true)), each(tactics))
   turn = each(1, 7)
-  var parts: List<Growth<1>> = [Growth.new(tables, 35)], moves = 0
+  var parts: List<Growth<1>> = [Growth.new(tables, 35)], finished = List<Growth<1>>(), moves = 0
   while not parts.is_empty() {
     var part = parts.remove(0)
     moves += part.run(tables, turn)
-    if part.status is :exhausted { continue }
-    if part.spare_depth() is not none { parts.push(part.divide(tables)) }
+    if part.status is :exhausted {
+      finished.push(part)
+      continue
+    }
+
+    if part.spare_depth() is not none {
+      var other = finished.pop() else Growth.idle<1>()
+      part.hand_over(edit other, tables)
+      parts.push(other)
+    }
+
     parts.push(part)
   }
 

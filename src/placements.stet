@@ -38,8 +38,10 @@ pub data Relation<words> {
 }
 
 // Nine cells of a row index a table that stays in the cache, and a pentomino needs one for each
-// row.
-const probe_width = 9
+// row. A large shape has hundreds of these tables, with larger entries, so they're kept shorter.
+fn probe_width(words: Int) -> Int {
+  if words == 1 { 9 } else { 6 }
+}
 
 // A run of cells from `start` rightward, with a bit of `mask` for each. Its part of `blocked`
 // begins at `base`.
@@ -155,7 +157,7 @@ fn Placements.add_relations(edit self, reach: [Reach<words>]) {
 fn Placements.add_probes(edit self, reach: [Reach<words>]) {
   var start = Cell { x: 0, y: 0 }
   for i, Reach { step, covering } in reach {
-    if i == 0 or step.y != start.y or step.x >= start.x + probe_width {
+    if i == 0 or step.y != start.y or step.x >= start.x + probe_width(words) {
       start = step
       @probes.push(Probe { start: Step.of(step, straight), mask: 0, base: u32(@blocked.size) })
       @blocked.push(Bits.empty<words>())

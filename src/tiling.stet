@@ -21,6 +21,13 @@ pub type Tiling<words> { board: Board = Board.new(), open: List<Open<words>> = [
 
 pub fn Tiling.new<words>() -> Tiling<words> { Tiling {} }
 
+// Empties the board, and copies as much of another tiling's stack as that front needs.
+pub fn Tiling.reset(edit self, source: Tiling<words>, front: Front) {
+  @board = Board.new()
+  @open.clear()
+  @open.extend(source.open[..front.open_to])
+}
+
 // Any number of cells gives a sound bound, and few figures have more than this.
 const max_apart = 31
 
@@ -82,7 +89,7 @@ inline fn sort_out<words>(
 inline fn Tiling.make_room(edit self, size: Int) {
   if size > @open.size {
     hint.cold_path()
-    @open.grow_to(2 * size, Open { free: Bits.empty<words>(), spot: Spot.origin() })
+    @open.grow_to(size + size / 8, Open { free: Bits.empty<words>(), spot: Spot.origin() })
   }
 }
 
