@@ -1,5 +1,4 @@
 // Deepens by area, until a tray is found and every smaller area has been ruled out.
-import hint
 import ./contest { Contest }
 import ./grid { Bounds, Pose }
 import ./growth { Growth, Tables }
@@ -48,8 +47,6 @@ fn deepen<words>(
 ) -> Outcome {
   claim if result is :smallest(tray) { tray.puzzle == puzzle and tray.cells.size <= max_area }
 
-  // Otherwise every search would touch the stack that the largest shapes need.
-  hint.no_inline()
   var tables = Tables.new<words>(puzzle, slanted)
 
   // A move takes longer with larger shapes.

@@ -1,7 +1,6 @@
 // One of the two tilings, as the search lays its pieces.
 //
 // A cell is open in a tiling if only the other one covers it.
-import hint
 import ./balance { Level, Weights, level_of }
 import ./bits { Bits, Board }
 import ./extent { Room }
@@ -88,7 +87,6 @@ inline fn sort_out<words>(
 
 inline fn Tiling.make_room(edit self, size: Int) {
   if size > @open.size {
-    hint.cold_path()
     @open.grow_to(size + size / 8, Open { free: Bits.empty<words>(), spot: Spot.origin() })
   }
 }
@@ -102,7 +100,6 @@ pub simd fn Tiling.close_under(
   pose: PoseNumber,
   at: Spot,
 ) -> Bool {
-  hint.no_inline()
   @make_room(2 * before.open_to - before.open_from)
   var count: ApartCount = 0, to: Size = before.open_to
   pieces_left = before.pieces_left - 1
@@ -132,7 +129,6 @@ pub simd fn Tiling.open_under(
   at: Spot,
   room: Room,
 ) -> Bool {
-  hint.no_inline()
   @make_room(before.open_to + piece.steps.size)
   var to: Size = before.open_to
   for step in piece.steps {
@@ -205,7 +201,6 @@ pub simd fn Tiling.best_choice(
   room: Room,
   row_cost: u8,
 ) -> Choice {
-  hint.no_inline()
   var best = nothing_open
   for i, cell in @open[front.open_from..front.open_to] {
     count = viable(kit, front, room, cell).count()
