@@ -117,7 +117,7 @@ pub fn Growth.new<words>(tables: Tables<words>, area: Int) -> Growth<words> {
 }
 
 // Searches until its status changes, or it has tried `budget` moves. Returns how many it tried.
-pub simd fn Growth.run(edit self, tables: Tables<words>, budget: Int) -> Int {
+pub fn Growth.run(edit self, tables: Tables<words>, budget: Int) -> Int {
   var tried = 0, depth = @depth
   while @status is :growing {
     if @nodes[depth].cell.free.is_empty() {
@@ -152,7 +152,8 @@ inline fn Growth.toggle(edit self, tables: Tables<words>, depth: Int) {
 }
 
 // Tries a node's next placement, and fills in the node after it unless that's a dead end.
-inline fn try_move<words>(
+// It's quicker as a function of its own, which it stays as long as its caller isn't `simd`.
+simd fn try_move<words>(
   tables: Tables<words>,
   area: u16,
   edit tilings: [Tiling<words>; 2],
