@@ -49,10 +49,19 @@ test "the tables agree with plain geometry" (
       key = key_of(other.minus(piece[0]))
       relation = tables.relation(key)
       expect relation.is_under[pose] == piece.has(other)
-      expect numbers(tables.covering(key))
-        == numbers_where(tables, other, cells => cells.has(piece[0]))
+      expect numbers(tables.covering(key)) == numbers_where(tables, other, cells => {
+        cells.any(square => square.x == piece[0].x and (square.y - piece[0].y) % 32 == 0)
+      })
+
       expect numbers(relation.overlapping[pose])
         == numbers_where(tables, other, cells => cells.any(square => piece.has(square)))
     }
   }
+}
+
+test "the table of what a placement covers wraps around after 32 rows" {
+  tables = Placements.new<2>(Shape.parse("I2"), false)
+  (near, wrapped) = (Cell { x: 0, y: 1 }, Cell { x: 0, y: 33 })
+  expect tables.covering(key_of(near)).count() == 1
+  expect tables.covering(key_of(wrapped)) == tables.covering(key_of(near))
 }
