@@ -23,6 +23,9 @@ staircase=$(for step in $(seq 0 31); do echo "$(repeat . "$step")xx"; done)
 corner="$(repeat x 32)$(repeat /x 32)"
 expect_area 2048 "$staircase" "$corner" --flip
 
+# With a small shape, this takes 64 pieces.
+expect_area 192 "$corner" L3
+
 # This one is ruled out at every area that the window has room for.
 code=0
 "$PROGRAM" U5 X5 --flip > out || code=$?

@@ -15,6 +15,10 @@ grep -q 'the output is incomplete' err
 STET_CORES=1 "$PROGRAM" N5 X5 --flip | cmp - out
 grep -q '^Found a tray of area 80,' out
 
+# This one is long enough for the tactic to change, and for work to be handed over many times.
+"$PROGRAM" T5 W5 > out
+for cores in 1 3; do STET_CORES=$cores "$PROGRAM" T5 W5 | cmp - out; done
+
 # No tray is known for this pair, so only the clock ends the search.
 code=0
 "$PROGRAM" W5 X5 --flip --time-limit 3s > out 2> err || code=$?
