@@ -4,6 +4,8 @@
 - May a tray have holes? SPEC.md asks only for connected cells, so it may. A hole is an island of
   wood that's left standing in the tray, and the drawing shades it.
 - Is one permission to flip enough? It's taken to cover both shapes, and is off unless it's given.
+- Does it matter which of several smallest trays is drawn? It's taken not to. The search owes its
+  speed to skipping most of them, so a drawing that was saved before the tuning may not come up again.
 - SPEC.md gives no sizes. A window is at most 64 by 64, because a row of a bitboard is one machine
   word, and a shape has at most 64 squares.
 
@@ -20,6 +22,7 @@
 - Squares are joined by their edges, in a shape and in a tray. Touching at a corner isn't enough.
 - A piece may always be turned by quarter turns.
 - An error is given for a shape in several parts, or with a capital X in its drawing.
-- If several trays are smallest, just one is drawn. It may have holes even if another has none.
-- A tray is drawn the way round that fits the window.
+- If several trays are smallest, just one is drawn. It may have holes even if another has none. The
+  same command always draws the same one, but other options, or another version, may draw another.
+- A tray is drawn with its longer side across, unless the window is taller than it's wide.
 - The two tilings are drawn side by side if they fit in 80 columns, and otherwise one above the other.

@@ -10,13 +10,13 @@ with copies of another. You give the two shapes, and it finds the outline.
 
     First: 2 pieces          Second: 2 pieces
     ░░░░░░░░░░░░░░░░░░░░░    ░░░░░░░░░░░░░░░░░░░░░
-    ░░░░░░┌───────────┐░░    ░░░░░░┌───────────┐░░
-    ░░░░░░│ ·   ·   · │░░    ░░░░░░│ ·   ·   · │░░
-    ░░░░░░├───┐   ┌───┘░░    ░░░░░░│   ┌───┬───┘░░
+    ░░┌───────────┐░░░░░░    ░░┌───────┬───┐░░░░░░
+    ░░│ ·   ·   · │░░░░░░    ░░│ ·   · │ · │░░░░░░
+    ░░└───┐   ┌───┤░░░░░░    ░░└───┐   │   │░░░░░░
     ░░░░░░│ · │ · │░░░░░░    ░░░░░░│ · │ · │░░░░░░
-    ░░┌───┘   └───┤░░░░░░    ░░┌───┴───┘   │░░░░░░
-    ░░│ ·   ·   · │░░░░░░    ░░│ ·   ·   · │░░░░░░
-    ░░└───────────┘░░░░░░    ░░└───────────┘░░░░░░
+    ░░░░░░├───┘   └───┐░░    ░░░░░░│   │   └───┐░░
+    ░░░░░░│ ·   ·   · │░░    ░░░░░░│ · │ ·   · │░░
+    ░░░░░░└───────────┘░░    ░░░░░░└───┴───────┘░░
     ░░░░░░░░░░░░░░░░░░░░░    ░░░░░░░░░░░░░░░░░░░░░
 
 The shading is wood, and each dot is a square of a piece. A flipped piece has stars instead.
@@ -39,20 +39,29 @@ rows. Shapes of up to five squares also have names, such as `L3`, `T4` and `F5`,
 It exits with 0 if it found a tray, 1 if there's none in the window and range, 2 for a bad command
 line, 3 if time ran out, and 4 if the output was lost.
 
-The time grows steeply with the number of pieces. On four cores, with flips, the 16 pieces for
-`N5 X5` take half a second, and the 14 for `T5 W5` about eight seconds. Of the 66 pairs of
-pentominoes, it doesn't settle `I5 X5`, `I5 Z5`, `L5 X5`, `W5 X5` or `X5 Z5` in such a time.
-A large shape with a small one can be slow too. A search that takes over a second reports each area
-on standard error as it gets there.
+The time grows steeply with the number of pieces. On four cores, most pairs of pentominoes take about
+a millisecond. With flips, the 14 pieces for `T5 W5` take a twentieth of a second, and the 20 for
+`I5 Z5` about two seconds. Of the 66 pairs, it doesn't settle these in such a time:
+- with flips, `I5 X5`, `L5 X5`, `W5 X5` and `X5 Z5`
+- without, `I5 X5`, `I5 Z5`, `N5 X5` and `W5 X5`
+
+A large shape with a small one can be slow too. A search that takes over a second reports its
+progress on standard error.
 
 ## How it works
 | File in src/ | What it has |
 |-|-|
-| search.stet | Tries each area from the smallest, as jobs on all cores |
-| growth.stet | Grows both tilings, always covering a cell where their masks differ |
-| placements.stet, bits.stet | Bitboards, and tables that test every placement over a cell at once |
+| search.stet, pace.stet | Deepens by area, and skips ahead where more area adds little effort |
+| growth.stet, tiling.stet | Grows both tilings, always covering a cell where their masks differ |
+| extent.stet, balance.stet | Keeps to one of a tray's turned and mirrored images, which is light on top |
 | coloring.stet | Checkerboard and stripe tests, which rule out areas and branches |
+| placements.stet, margins.stet, kit.stet | Tables that test every placement over a cell at once |
+| bits.stet, spot.stet | Bitboards, and cells that are packed into one number |
+| tactic.stet, contest.stet | Three ways to order the search, which compete for each puzzle |
+| crew.stet | Shares a search among all cores |
 | tray.stet | The check that a tray has to pass before it's drawn |
+
+test/survey.sh runs the 234 searches that it's tuned on, in under a second and 3 MB.
 
 ## What's proved, and what's tested
 **Checked on every run.** The search itself isn't proved. Each tray that it proposes is checked, and
@@ -64,9 +73,10 @@ puzzle that it was given, and that in such a tray:
 - Every piece is a copy of its shape, and none is flipped unless that's allowed.
 
 **Only tested.**
-- That a tray is the smallest, or that there's none. The search is compared with a plain solver in
-  windows of up to 28 cells, on all pairs of named shapes and on random ones. Some larger answers are
-  pinned, up to shapes of 64 squares and a tray of 4,032.
+- That a tray is the smallest, or that there's none. That includes skipping a tray's other images.
+  The search is compared with a plain solver in windows of up to 28 cells, on all pairs of named
+  shapes and on random ones, and with a plain search for up to four pieces in windows of up to 12x12.
+  The survey's areas are pinned, and so are some for shapes of up to 64 squares and a tray of 4,032.
 - That a search which runs out of time rules out only the areas that it finished.
 - That the same tray is found on one core as on several.
 - Reading the shapes and the options, and drawing the tray.
