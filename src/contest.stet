@@ -57,6 +57,11 @@ pub fn Contest.crowd<words>(edit self, edit tables: Tables<words>) {
   @records.clear()
 }
 
+// A crew has searched up to that area, and has nothing left to try.
+spec fn is_finished<words>(area: Int) -> Bool {
+  any Crew<words>.work(crew) returned :exhausted(_) { crew.area == area }
+}
+
 // Looks for any tray of at most that area, in about `allowance` moves.
 pub fn Contest.attempt<words>(
   edit self,
@@ -65,6 +70,9 @@ pub fn Contest.attempt<words>(
   allowance: Int,
   may_go_on: fn() -> Bool,
 ) -> Attempt<words> {
+  claim if result is :exhausted(_) { is_finished<words>(area) }
+  claim tables.puzzle == old tables.puzzle
+
   var crew = Crew.new(tables, area, @turn, @spent), pause_at = first_challenge * @turn
   loop {
     outcome = crew.work(tables, min(pause_at, allowance), may_go_on)
@@ -90,6 +98,10 @@ fn Contest.challenge<words>(
   allowance: Int,
   may_go_on: fn() -> Bool,
 ) -> Attempt<words> {
+  claim if result is :exhausted(_) { is_finished<words>(area) }
+  claim if result is :unfinished { tables.tactic == old tables.tactic }
+  claim tables.puzzle == old tables.puzzle
+
   leader = tables.tactic
   for rival in rivals {
     if rival == leader { continue }

@@ -3,6 +3,7 @@
 // It goes in rounds, in which each member of the crew takes a turn at its own part. Nothing here
 // depends on the machine, so the same tray is found on any number of cores.
 import ./growth { Growth, Tables }
+import ./tactic { Tactic }
 
 // Each member costs a copy of the search, so a crew starts small, and gains one for so many turns.
 const min_members = 8
@@ -18,11 +19,16 @@ const cold_start = 2
 const warm_start = 32
 
 pub type Crew<words> {
+  pub readonly area: Int,
+  pub readonly tactic: Tactic,
   pub readonly effort: Int = 0,  // the moves that have been tried
   members: List<Member<words>>,
   longest_turn: Int,
   solo: Int,  // the moves that the first member tries alone
 }
+  claim every member in @members {
+    member.growth.status is :exhausted or member.growth.area == @area
+  }
 
 type Member<words> { growth: Growth<words>, tried: Int = 0 }
 
@@ -38,7 +44,8 @@ pub fn Crew.new<words>(
   require longest_turn > 0
 
   solo = max(longest_turn / cold_start - spent, longest_turn.ceil_div(warm_start))
-  Crew { members: [Member { growth: Growth.new(tables, area) }], longest_turn, solo }
+  first = Member { growth: Growth.new(tables, area) }
+  Crew { area, tactic: tables.tactic, members: [first], longest_turn, solo }
 }
 
 pub type Attempt<words> =
@@ -54,6 +61,12 @@ pub fn Crew.work(
   allowance: Int,
   may_go_on: fn() -> Bool,
 ) -> Attempt<words> {
+  // A search only goes on with the tactic that it began with.
+  proved require tables.tactic == @tactic
+  claim if result is :exhausted(_) {
+    every member in @members { member.growth.status is :exhausted }
+  }
+
   while @members.any(member => member.is_busy()) {
     if @effort >= allowance { return :unfinished }
     if not may_go_on() { return :stopped }
@@ -80,6 +93,10 @@ fn Crew.run_round(edit self, tables: Tables<words>, most: Int) -> Growth<words>?
 // Has the members with the most to spare give work to the idle ones, up to a crew of that size.
 fn Crew.recruit(edit self, tables: Tables<words>, size: Int) {
   for at in 0..size {
+    invariant every member in @members {
+      member.growth.status is :exhausted or member.growth.area == @area
+    }
+
     if at < @members.size and @members[at].is_busy() { continue }
     busiest =
       @members.find_min_by(member => member.growth.spare_depth() else Int.max_value()) else return

@@ -56,6 +56,8 @@ fn Tables.allows_area(self, area: Int) -> Bool {
 // Returns the least area that's allowed. Each test is for a multiple of something, so the others
 // are this one's multiples.
 pub fn Tables.area_step(self) -> Int {
+  claim result > 0
+
   (first_size, second_size) = (@puzzle.first.size(), @puzzle.second.size())
   common = first_size * second_size / first_size.gcd(second_size)
   var area = common
@@ -85,7 +87,7 @@ pub type Status = growing | exhausted | found
 // A depth-first search, which can be paused and divided. The nodes up to `depth` are its path.
 pub type Growth<words> {
   pub readonly status: Status = :growing,
-  area: u16,
+  pub readonly area: u16,
   tilings: [Tiling<words>; 2],
   nodes: List<Node<words>>,
   depth: Size = 0,
@@ -221,6 +223,8 @@ pub fn Growth.idle<words>() -> Growth<words> {
 // Gives that node's untried placements to another search, which reuses its own memory for them.
 pub fn Growth.hand_over(edit self, edit other: Growth<words>, tables: Tables<words>) {
   require other.status is :exhausted
+  require @status is :growing
+  claim other.area == @area and @area == old @area
 
   depth = @spare_depth() else panic("there's work to spare")
   (other.status, other.area, other.depth) = (:growing, @area, depth)

@@ -25,6 +25,12 @@ pub fn search(
   // A tray solves the puzzle that was asked, within the area that was allowed.
   claim if result is :smallest(tray) { tray.puzzle == puzzle and tray.cells.size <= max_area }
 
+  // An area is only said to be ruled out if a search that covers it was finished.
+  claim is_backed<1>(result) or is_backed<2>(result) or is_backed<4>(result) or is_backed<8>(result)
+
+  // "None" covers all that was asked for.
+  claim if result is :none_up_to(area) { area == min(max_area, puzzle.window.area()) }
+
   bits = max(
     placements.bits_needed(puzzle.first, puzzle.may_flip),
     placements.bits_needed(puzzle.second, puzzle.may_flip),
@@ -39,6 +45,24 @@ pub fn search(
   }
 }
 
+spec fn is_backed<words>(outcome: Outcome) -> Bool {
+  match outcome {
+    :smallest(tray) => is_searched_below<words>(tray.cells.size)
+    :none_up_to(area) => is_searched_below<words>(area + 1)
+    :stopped_at(area) => is_searched_below<words>(area)
+  }
+}
+
+// Each smaller area is either within a search that was finished, or isn't a multiple of the step.
+spec fn is_searched_below<words>(area: Int) -> Bool {
+  any Tables<words>.area_step(_) returned step {
+    area <= step
+      or any Contest.attempt<words>(area: done) returned :exhausted(_) {
+        done % step == 0 and area <= done + step
+      }
+  }
+}
+
 fn deepen<words>(
   puzzle: Puzzle,
   max_area: Int,
@@ -46,6 +70,8 @@ fn deepen<words>(
   effort: Int,
 ) -> Outcome {
   claim if result is :smallest(tray) { tray.puzzle == puzzle and tray.cells.size <= max_area }
+  claim is_backed<words>(result)
+  claim if result is :none_up_to(area) { area == min(max_area, puzzle.window.area()) }
 
   var tables = Tables.new<words>(puzzle, slanted)
 
@@ -58,6 +84,9 @@ fn deepen<words>(
   var ruled_out = 0, last_open = last_area, best: Growth<words>? = none
   var pace = Pace.new(puzzle.window.area() / 2 / step), contest = Contest.new(turn)
   while ruled_out + step <= last_open {
+    invariant ruled_out % step == 0
+    invariant ruled_out == 0 or Contest.attempt<words>(area: ruled_out) returned :exhausted(_)
+
     leap = pace.next_leap((last_open - ruled_out) / step)
     area = ruled_out + leap.steps * step
     if leap.is_crowded { contest.crowd(edit tables) }
@@ -78,6 +107,10 @@ fn deepen<words>(
     }
   }
 
+  prove Tables<words>.area_step(_) returned (step)
+  prove last_open < ruled_out + step
+  prove if best is none { last_open == last_area }
+  prove is_searched_below<words>(ruled_out + step)
   growth = best else return :none_up_to(last_area)
   tray = tray_from(tables, growth)
   if tray.area() != ruled_out + step or tray.area() > last_area {

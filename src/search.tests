@@ -3,6 +3,7 @@ import ./grid { Cell }
 import ./helpers { puzzle_of }
 import ./model
 import ./plain_growth
+import ./puzzle { Side }
 import ./shape
 import ./tactic { tactics }
 
@@ -133,6 +134,14 @@ test "pentominoes that need more than two pieces" {
   expect_of_every_tactic(puzzle_of(shapes, true), 4096, 5 * pieces)
 }
 
+fn stopped_after(puzzle: Puzzle, rounds: Int, effort: Int = effort_per_turn) -> Outcome {
+  var round = 0
+  search(puzzle, 99, _ => {
+    round += 1
+    round <= rounds
+  }, effort)
+}
+
 test "a search that's stopped names the area that it hadn't finished" {
   puzzle = puzzle_of("T4 O4", false)
   var asked = List<Int>()
@@ -144,12 +153,28 @@ test "a search that's stopped names the area that it hadn't finished" {
   expect asked.is_sorted() and Set.of(asked) == Set.of([8, 16])
 
   for last_round, area in asked {
-    var round = -1
-    outcome = search(puzzle, 99, _ => {
-      round += 1
-      round < last_round
-    }, effort: 1)
+    expect stopped_after(puzzle, last_round, effort: 1) is :stopped_at(stopped) and stopped == area
+  }
+}
 
-    expect outcome is :stopped_at(stopped) and stopped == area
+// In each of these, the search leaps over the smallest tray, gives that leap up, and comes back.
+table Overshot | shapes: Str                      | may_flip: Bool | width: Side | height: Side | smallest: Int {
+  sevens       | ".x../xxx./x.xx .x./.xx/xx./xx." | true           | 7           | 20           | 28
+  unequal      | ".x../xxxx/.xx./.x.. x./xx/.x"   | false          | 64          | 12           | 64
+}
+
+test "a leap that's given up or stopped rules nothing out" {
+  overshot = each(Overshot.all)
+  puzzle = puzzle_of(overshot.shapes, overshot.may_flip, overshot.width, overshot.height)
+  var asked = List<Int>()
+  outcome = search(puzzle, 99, area => {
+    asked.push(area)
+    true
+  })
+
+  expect outcome is :smallest(tray) and tray.area() == overshot.smallest
+  expect asked.is_sorted() and asked.last() == overshot.smallest
+  for last_round, area in asked {
+    expect stopped_after(puzzle, last_round) is :stopped_at(stopped) and stopped == area
   }
 }
