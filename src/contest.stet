@@ -46,6 +46,7 @@ pub fn Contest.rehearse<words>(
   // The straight tactic is between the others, so whichever is best can be reached by way of it.
   rivals: List<Tactic> = if tables.tactic == straight { tactics } else { [straight] }
   outcome = @challenge(edit tables, rivals, area, effort * 3 / 4, may_go_on)
+  if outcome is :found(_) { panic("a rival found a tray in an area that was ruled out") }
   :exhausted(moves) = outcome else return expected
   @rehearsed_effort = moves
   expected / effort * moves

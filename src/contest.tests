@@ -1,3 +1,5 @@
+import sim
+import tasks
 import ./helpers { puzzle_of }
 import ./tactic { cornering }
 
@@ -17,4 +19,13 @@ test "a rival that wins a rehearsal is adopted, and lowers what's expected" {
   expect tables.tactic == slanted
   expect contest.rehearse(edit tables, 100 * effort, () => true) <= 75 * effort
   expect tables.tactic != slanted
+}
+
+test "a rehearsal panics if it finds a tray in an area that was ruled out" {
+  sim.allow_panics(1)
+  expect tasks.isolated(() => {
+    var tables = Tables.new<1>(puzzle_of("T4 O4", false), slanted), contest = Contest.new(1000)
+    contest.records.push(Record { area: 16, effort: 1000 })
+    contest.rehearse(edit tables, 100_000, () => true)
+  }) fails tasks.StopReport { .. }
 }
