@@ -1,4 +1,7 @@
 import ./helpers { puzzle_of }
+import ./placements
+import ./planted { Kind, Planted }
+import ./puzzle { Window }
 import ./tactic { slanted, tactics }
 
 test "a branch ends once its open cells need more pieces than are left" {
@@ -48,4 +51,83 @@ test "the areas that are allowed are the multiples of the step" {
   for area in 1..400 {
     expect tables.allows_area(area) == (area % tables.area_step() == 0)
   }
+}
+
+// Steers the search down the one branch that leads to this tray, and expects nothing to cut it off.
+// That takes a move for each piece, so it works at any size. It also shows each wrong cut, where a
+// whole search would only show one that left no other tray of that area.
+fn expect_to_reach<words>(tables: Tables<words>, tray: Planted, area: Int) {
+  var growth = Growth.new(tables, area), spare = Growth.idle<words>()
+  while growth.status is :growing {
+    depth = growth.depth
+    wanted = placement_in(tray, tables, growth.nodes[depth])
+    expect growth.nodes[depth].cell.free.intersection(wanted) == wanted
+    growth.nodes[depth].cell.free = wanted
+    expect growth.run(tables, 1) == 1 and growth.depth == depth + 1
+
+    // Now and then, the move is made again by a search that it's handed over to.
+    if depth % 13 == 5 and growth.status is :growing {
+      growth.nodes[depth].cell.free = wanted
+      spare.status = :exhausted
+      growth.hand_over(edit spare, tables)
+      swap(edit growth, edit spare)
+      expect growth.run(tables, 1) == 1 and growth.depth == depth + 1
+    }
+  }
+
+  expect growth.status is :found and growth.covered_area(tables) == tray.cells().size
+}
+
+// Returns the placement that's the tray's own piece over the node's cell.
+fn placement_in<words>(tray: Planted, tables: Tables<words>, node: Node<words>) -> Bits<words> {
+  cell = node.cell.spot.cell()
+  piece = tray.tilings[node.side].first_where(piece => piece.has(cell))
+    else panic("the search is outside the tray")
+  options = tables.kits[node.side].placements
+  var found = Bits.empty<words>()
+  for number, placement in options.all {
+    at = cell.minus(placement.step)
+    if options.figures[placement.pose].steps.all(step => piece.has(at.plus(step))) {
+      found.add(number)
+    }
+  }
+
+  expect found.count() == 1
+  found
+}
+
+// The limits are first as tight as the tray allows, and then looser, as they are in a leap.
+fn expect_of_every_image<words>(tray: Planted) {
+  (tight, area) = (tray.puzzle(), tray.cells().size)
+  var tables = Tables.new<words>(tight, slanted)
+  step = tables.area_step()
+  expect area % step == 0
+  for window in [tight.window, Window { width: 64, height: 64 }] {
+    tables.puzzle.window = window
+    for tactic in tactics {
+      tables.adopt(tactic)
+      images = tray.wanted_images(tactic)
+      expect not images.is_empty()
+      for image in images {
+        for limit in [area, area + step, window.area() / step * step] {
+          expect_to_reach(tables, image, limit)
+        }
+      }
+    }
+  }
+}
+
+fn expect_never_cut_off(tray: Planted) {
+  Puzzle { first, second, may_flip, .. } = tray.puzzle()
+  bits = max(placements.bits_needed(first, may_flip), placements.bits_needed(second, may_flip))
+  match bits {
+    0..=64 => expect_of_every_image<1>(tray)
+    65..=128 => expect_of_every_image<2>(tray)
+    129..=256 => expect_of_every_image<4>(tray)
+    else => expect_of_every_image<8>(tray)
+  }
+}
+
+test "no shortcut cuts off a planted tray" (kind: Kind, seed: u32) {
+  expect_never_cut_off(planted.plant(kind, seed))
 }

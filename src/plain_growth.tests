@@ -5,7 +5,7 @@ import ./puzzle { Puzzle }
 import ./shape { Shape }
 
 // Returns the steps to a piece's squares, for each way to lay it over a cell.
-fn placements_of(shape: Shape, may_flip: Bool) -> List<List<Cell>> {
+pub fn placements_of(shape: Shape, may_flip: Bool) -> List<List<Cell>> {
   var all = Set<List<Cell>>()
   for is_flipped in [false, may_flip] {
     for turn in Turn.all {

@@ -1,0 +1,145 @@
+// Makes trays at random, far larger than a plain solver could find. They needn't be smallest ones.
+import random { Rng }
+import ./grid { Bounds, Cell, Pose, Turn }
+import ./puzzle { Puzzle, Window }
+import ./shape { Shape }
+import ./tactic { Tactic }
+import ./tray { Piece }
+import ./wander
+
+// Two tilings of one figure, whose pieces are all linked by overlaps.
+pub data Planted { tilings: [List<Piece>; 2], may_flip: Bool }
+
+pub fn Planted.cells(self) -> List<Cell> { @tilings[0].flatten() }
+
+// The window is the smallest that holds the tray.
+pub fn Planted.puzzle(self) -> Puzzle {
+  Bounds { width, height, .. } = Bounds.around(@cells())
+  Puzzle {
+    first: shape_of(@tilings[0][0]),
+    second: shape_of(@tilings[1][0]),
+    may_flip: @may_flip,
+    window: Window { width, height },
+  }
+}
+
+// Puts some other cells in the place of each cell.
+pub fn Planted.redrawn(self, cells_for: fn(Cell) -> List<Cell>) -> Planted {
+  var tilings = @tilings
+  for edit tiling in tilings {
+    for edit piece in tiling { piece = piece.flat_map(cells_for) }
+  }
+
+  Planted { tilings, may_flip: @may_flip }
+}
+
+// Returns the images that extent.stet says the search has to reach, each with its first cell at the
+// origin.
+pub fn Planted.wanted_images(self, tactic: Tactic) -> List<Planted> {
+  can_mirror = @puzzle().can_mirror()
+  var images = List<Planted>()
+  for is_flipped in [false, true] {
+    if is_flipped and not can_mirror { continue }
+    for turn in Turn.all {
+      image = @redrawn(cell => [Pose { turn, is_flipped }.apply(cell)])
+      first = image.cells().min_by(cell => (tactic.view(cell).y, tactic.view(cell).x))
+        else panic("a tray has cells")
+      moved = image.redrawn(cell => [cell.minus(first)])
+      if is_wanted(moved.cells().map(cell => tactic.view(cell)), can_mirror) { images.push(moved) }
+    }
+  }
+
+  images
+}
+
+fn is_wanted(cells: [Cell], can_mirror: Bool) -> Bool {
+  Bounds { corner, width, height } = Bounds.around(cells)
+  above = cells.count(cell => 2 * cell.y < height - 1)
+  below = cells.count(cell => 2 * cell.y > height - 1)
+  top_row = Bounds.around(cells.filter(cell => cell.y == 0))
+  gap_on_left = top_row.corner.x - corner.x
+  gap_on_right = width - top_row.width - gap_on_left
+  width <= height and above <= below and (not can_mirror or gap_on_left <= gap_on_right)
+}
+
+pub type Kind =
+  | narrow     // over 32 rows long and at most 5 wide, with pieces of unequal sizes
+  | diagonal   // over 32 rows and columns, so that it's longest in the slanted view
+  | sprawling  // at least 12 rows and columns, with pieces of unequal sizes
+  | lopsided   // several pieces of 9 to 64 squares, against many small ones
+  | magnified  // at least six pieces each, of 12 to 64 squares
+
+pub fn plant(kind: Kind, seed: Int) -> Planted {
+  var rng = random.new(seed)
+  loop {
+    if try_to_plant(kind, edit rng) is some(planted) { return planted }
+  }
+}
+
+fn try_to_plant(kind: Kind, edit rng: Rng) -> Planted? {
+  (small, larger) = (rng.between(2, 4), rng.between(3, 6))
+  match kind {
+    :narrow => {
+      width = rng.between(3, 5)
+      planted = try wandered(edit rng, small, small + rng.between(1, 3), cell => cell.x < width)
+      if Bounds.around(planted.cells()).height > 32 { planted } else { none }
+    }
+    :diagonal => {
+      planted = try wandered(edit rng, small, larger, cell => (cell.x - cell.y).abs() <= 2)
+      if shorter_side(planted) > 32 { planted } else { none }
+    }
+    :sprawling => {
+      planted = try wandered(edit rng, small, small + rng.between(1, 3), _ => true)
+      if shorter_side(planted) >= 12 { planted } else { none }
+    }
+    :lopsided => {
+      planted = try wandered(edit rng, rng.between(2, 3), rng.between(9, 64), _ => true)
+      if planted.tilings.all(tiling => tiling.size >= 2) { planted } else { none }
+    }
+    :magnified => {
+      scale = rng.between(2, 4)
+      (first, second) = (rng.between(3, 4), rng.between(3, min(64 / (scale * scale), 6)))
+      planted = try wandered(edit rng, first, second, cell => cell.x < 6 and cell.y < 64 / scale)
+      if planted.tilings.any(tiling => tiling.size < 6) { return none }
+      planted.redrawn(cell => List.filled_by(scale * scale, n => {
+        Cell { x: scale * cell.x + n % scale, y: scale * cell.y + n / scale }
+      }))
+    }
+  }
+}
+
+fn shorter_side(planted: Planted) -> Int {
+  bounds = Bounds.around(planted.cells())
+  min(bounds.width, bounds.height)
+}
+
+// Picks shapes of those sizes, in either order, and looks for a tray on the ground that's given.
+fn wandered(edit rng: Rng, size: Int, other_size: Int, is_ground: fn(Cell) -> Bool) -> Planted? {
+  var shapes = [any_shape(edit rng, size), any_shape(edit rng, other_size)]
+  rng.shuffle(edit shapes)
+  may_flip = rng.chance(0.5)
+  Planted { tilings: try wander.largest_tray(shapes, may_flip, is_ground, rng.next()), may_flip }
+}
+
+pub fn any_shape(edit rng: Rng, size: Int) -> Shape {
+  var squares: List<Cell> = [Cell { x: 0, y: 0 }]
+  while squares.size < size {
+    squares.push_unique(squares[rng.below(squares.size)].neighbors()[rng.below(4)])
+  }
+
+  shape_of(squares)
+}
+
+fn shape_of(squares: [Cell]) -> Shape {
+  Bounds { corner, width, height } = Bounds.around(squares)
+  var drawing = ""
+  for y in 0..height {
+    for x in 0..width {
+      drawing.add(if squares.has(corner.plus(Cell { x, y })) { "x" } else { "." })
+    }
+
+    drawing.add("/")
+  }
+
+  Shape.parse(drawing) catch e { panic("the squares are a shape: {e}") }
+}
