@@ -1,3 +1,4 @@
+import ./grid { Cell }
 import ./helpers { puzzle_of }
 import ./placements
 import ./planted { Kind, Planted }
@@ -128,6 +129,26 @@ fn expect_never_cut_off(tray: Planted) {
   }
 }
 
-test "no shortcut cuts off a planted tray" (kind: Kind, seed: u32) {
-  expect_never_cut_off(planted.plant(kind, seed))
+test "no shortcut cuts off a planted tray" (seed: u32) {
+  expect_never_cut_off(planted.plant(each(Kind.all), seed))
+}
+
+test "no shortcut cuts off a tray that fills the largest window" {
+  // This tour goes to and fro down the rows, and back up the first column.
+  var tour = List<Cell>()
+  for y in 0..64 {
+    for n in 1..64 {
+      tour.push(Cell { x: if y % 2 == 0 { n } else { 64 - n }, y })
+    }
+  }
+
+  for y in reverse 0..64 { tour.push(Cell { x: 0, y }) }
+  tilings = [
+    List.filled_by(2048, n => [tour[2 * n], tour[2 * n + 1]].map(cell => cell)),
+    List.filled_by(2048, n => [tour[2 * n + 1], tour[(2 * n + 2) % 4096]].map(cell => cell)),
+  ]
+
+  tactic = each(tactics)
+  tray = Planted { tilings, may_flip: false }
+  expect_to_reach(Tables.new<1>(tray.puzzle(), tactic), tray.wanted_images(tactic)[0], 4096)
 }

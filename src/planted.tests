@@ -68,6 +68,7 @@ pub type Kind =
   | sprawling  // at least 12 rows and columns, with pieces of unequal sizes
   | lopsided   // several pieces of 9 to 64 squares, against many small ones
   | magnified  // at least six pieces each, of 12 to 64 squares
+  | pinwheel   // two or four straggling pieces of up to 64 squares, so every balance is a tie
 
 pub fn plant(kind: Kind, seed: Int) -> Planted {
   var rng = random.new(seed)
@@ -105,6 +106,7 @@ fn try_to_plant(kind: Kind, edit rng: Rng) -> Planted? {
         Cell { x: scale * cell.x + n % scale, y: scale * cell.y + n / scale }
       }))
     }
+    :pinwheel => pinwheel(edit rng)
   }
 }
 
@@ -119,6 +121,45 @@ fn wandered(edit rng: Rng, size: Int, other_size: Int, is_ground: fn(Cell) -> Bo
   rng.shuffle(edit shapes)
   may_flip = rng.chance(0.5)
   Planted { tilings: try wander.largest_tray(shapes, may_flip, is_ground, rng.next()), may_flip }
+}
+
+// Returns where a cell goes in so many quarter turns about the top left corner of the origin.
+fn spun(cell: Cell, turns: Int) -> Cell {
+  if turns == 0 { cell } else { spun(Cell { x: -1 - cell.y, y: cell.x }, turns - 1) }
+}
+
+// Grows a figure that a quarter turn leaves alone, four cells at a time. The first shape takes one
+// of each four, and the second takes one or two. Their turned copies then cover the rest.
+fn pinwheel(edit rng: Rng) -> Planted? {
+  share = rng.between(1, 2)
+  origin = Cell { x: 0, y: 0 }
+  var quarter: Piece = [origin], other: Piece = List.filled_by(share, turns => spun(origin, turns))
+  var heading = 0
+  for _ in 1..rng.between(9, 100) {
+    if rng.chance(0.15) { heading = rng.below(4) }
+    from = if rng.chance(0.9) { quarter.size - 1 } else { rng.below(quarter.size) }
+    cell = quarter[from].neighbors()[heading]
+    four = List.filled_by(4, turns => spun(cell, turns))
+    if other.size == 64 or four.any(image => quarter.has(image) or image.x >= 32) { continue }
+    quarter.push(cell)
+    for part in 0..share {
+      choices = List.filled_by(4 / share, n => four[part + share * n])
+      beside = choices.filter(image => image.neighbors().any(next => other.has(next)))
+      other.push(try rng.choice(beside))
+    }
+  }
+
+  var tilings = [
+    List.filled_by(4, turns => quarter.map(cell => spun(cell, turns))),
+    List.filled_by(4 / share, n => other.map(cell => spun(cell, share * n))),
+  ]
+
+  // All the pieces are linked if the second shape lies on one more quarter than it has to.
+  touched = tilings[0].map(piece => piece.any(cell => other.has(cell)))
+  is_linked = if share == 1 { touched[1] or touched[3] } else { touched[2] or touched[3] }
+  if not is_linked { return none }
+  rng.shuffle(edit tilings)
+  Planted { tilings, may_flip: rng.chance(0.5) }
 }
 
 pub fn any_shape(edit rng: Rng, size: Int) -> Shape {

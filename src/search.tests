@@ -3,6 +3,7 @@ import ./grid { Cell }
 import ./helpers { puzzle_of }
 import ./model
 import ./plain_growth
+import ./planted
 import ./puzzle { Side }
 import ./shape
 import ./tactic { tactics }
@@ -93,6 +94,11 @@ test "random shapes agree with plain growth, in larger windows" (
   expected = plain_growth.smallest_area(puzzle, max_area)
   expect smallest_area(puzzle, max_area) == expected
   expect_of_every_tactic(puzzle, max_area, expected)
+}
+
+test "a search of large shapes finds a planted tray, or a smaller one" (seed: u32) {
+  tray = planted.plant(:pinwheel, seed)
+  expect smallest_area(tray.puzzle()) is some(area) and area <= tray.cells().size
 }
 
 test "a shape and its mirror image are the same only if pieces may be flipped" {
