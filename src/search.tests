@@ -1,3 +1,4 @@
+import random
 import ./crew { Crew }
 import ./grid { Cell }
 import ./helpers { puzzle_of }
@@ -6,6 +7,7 @@ import ./plain_growth
 import ./planted
 import ./puzzle { Side }
 import ./shape
+import ./strip
 import ./tactic { tactics }
 
 fn smallest_area(puzzle: Puzzle, max_area: Int = 4096, effort: Int = effort_per_turn) -> Int? {
@@ -94,6 +96,58 @@ test "random shapes agree with plain growth, in larger windows" (
   expected = plain_growth.smallest_area(puzzle, max_area)
   expect smallest_area(puzzle, max_area) == expected
   expect_of_every_tactic(puzzle, max_area, expected)
+}
+
+fn any_puzzle(seed: Int, sizes: (Int, Int), window: Window) -> Puzzle {
+  var rng = random.new(seed)
+  var shapes = [planted.any_shape(edit rng, sizes.0), planted.any_shape(edit rng, sizes.1)]
+  rng.shuffle(edit shapes)
+  Puzzle { first: shapes[0], second: shapes[1], may_flip: rng.chance(0.5), window }
+}
+
+type Narrow = Int where 2 <= it <= 5
+type Small = Int where 2 <= it <= 6
+type Large = Int where 4 <= it <= 11
+
+test "random shapes agree with the strip solver, in long narrow windows" (
+  seed: u32,
+  sizes: (Small, Large),
+  width: Narrow,
+  height: Side,
+) {
+  var puzzle = any_puzzle(seed, sizes, Window { width, height })
+  expected = strip.smallest_area(puzzle)
+  expect smallest_area(puzzle) == expected
+  puzzle.window = Window { width: height, height: width }
+  expect smallest_area(puzzle, effort: 1) == expected
+}
+
+// Random pairs seldom need so much room. A window of `rows` just holds a smallest tray.
+test "smallest trays of over 32 rows agree with the strip solver, and so does a row less" {
+  (shapes, may_flip, width, rows) = each(
+    ("x./x./x./xx/x. xxxxxx/..x...", true, 2, 45),
+    ("..x./xxxx xxx./xxxx", false, 2, 36),
+    ("xx/xx/x./x. xxxxx/...xx", true, 3, 42),
+    ("I5 xxx/.xx/.xx", false, 4, 46),
+    (".x/.x/xx xx..../xxxxxx/x...xx", true, 4, 38),
+    (".x/.x/.x/xx xxx/.xx/..x/..x", false, 5, 44),
+    (".xx/xxx/..x xxx/.xx/..x/..x", true, 5, 53),
+  )
+
+  areas = [64, rows, rows - 1].map(height => {
+    puzzle = puzzle_of(shapes, may_flip, Side(width), Side(height))
+    expected = strip.smallest_area(puzzle)
+    expect smallest_area(puzzle) == expected
+    expected
+  })
+
+  expect areas[0] is not none and areas[1] == areas[0] and areas[2] != areas[0]
+}
+
+test "random shapes of unequal sizes, or large ones, agree with plain growth" (seed: u32) {
+  (sizes, max_area) = each(((4, 6), 24), ((3, 7), 21), ((5, 10), 20), ((6, 9), 18), ((12, 12), 24))
+  puzzle = any_puzzle(seed, sizes, Window { width: 64, height: 64 })
+  expect smallest_area(puzzle, max_area) == plain_growth.smallest_area(puzzle, max_area)
 }
 
 test "a search of large shapes finds a planted tray, or a smaller one" (seed: u32) {
