@@ -9,8 +9,11 @@
 // Rows and columns here are those of a tactic's view. The origin is the figure's first cell in
 // reading order, so its top row is row 0.
 import ./grid { Bounds, Cell }
+import ./image { Point, seen_at }
 import ./puzzle { Window }
 import ./tactic { Tactic }
+
+part proofs/extent
 
 // The outermost rows and columns of a piece, counted from its first square.
 pub data Outline {
@@ -23,7 +26,23 @@ pub data Outline {
   bounds: Bounds,  // These are on the grid itself.
 }
 
+// Each of the outline's sides is on a square of the piece.
+pub spec fn Outline.describes(self, steps: [Cell], tactic: Tactic) -> Bool {
+  (corner, width, height) = (@bounds.corner, @bounds.width, @bounds.height)
+  (any step in steps { seen_at(step, tactic).x == @left })
+    and (any step in steps { seen_at(step, tactic).x == @right })
+    and (any step in steps { seen_at(step, tactic).y == @bottom })
+    and (any step in steps { seen_at(step, tactic) == Point { x: @top_start, y: @top } })
+    and (any step in steps { seen_at(step, tactic) == Point { x: @top_end, y: @top } })
+    and (any step in steps { step.x == corner.x })
+    and (any step in steps { step.y == corner.y })
+    and (any step in steps { step.x == corner.x + width - 1 })
+    and (any step in steps { step.y == corner.y + height - 1 })
+}
+
 pub fn Outline.of(steps: [Cell], tactic: Tactic) -> Outline {
+  claim result.describes(steps, tactic)
+
   viewed = steps.map(step => tactic.view(step))
   Bounds { corner, width, height } = Bounds.around(viewed)
   top_row = Bounds.around(viewed.filter(step => step.y == corner.y))

@@ -36,6 +36,14 @@ pub data Bounds { corner: Cell, width: Int, height: Int }
 
 pub fn Bounds.around(cells: [Cell]) -> Bounds {
   require not cells.is_empty()
+  claim every cell in cells {
+    0 <= cell.x - result.corner.x < result.width and 0 <= cell.y - result.corner.y < result.height
+  }
+
+  claim any cell in cells { cell.x == result.corner.x }
+  claim any cell in cells { cell.y == result.corner.y }
+  claim any cell in cells { cell.x == result.corner.x + result.width - 1 }
+  claim any cell in cells { cell.y == result.corner.y + result.height - 1 }
 
   var low = cells[0], high = cells[0]
   for cell in cells {

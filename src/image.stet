@@ -29,6 +29,8 @@ pub spec fn seen(point: Point, tactic: Tactic) -> Point {
   if tactic.is_slanted { Point { x: point.x - point.y, y: point.x + point.y } } else { point }
 }
 
+pub spec fn seen_at(cell: Cell, tactic: Tactic) -> Point { seen(point_of(cell), tactic) }
+
 // A figure's outermost columns and rows, and the columns where its top row starts and ends.
 pub spec data Frame { left: Int, right: Int, top: Int, bottom: Int, top_start: Int, top_end: Int }
 
