@@ -1,6 +1,9 @@
 // Coloring tests. If the grid is colored dark and light, two tilings of one figure cover the same
 // number of dark cells. That can rule out a whole area, or a branch of the search.
 import ./grid { Cell }
+import ./image { Point }
+
+part proofs/coloring
 
 table Coloring | per_column: Int | per_row: Int {
   checkerboard | 1               | 1
@@ -17,10 +20,28 @@ fn Coloring.is_dark(self, cell: Cell) -> Bool {
 // A number of dark cells for each coloring.
 pub type Darks = [Int; coloring_count]
 
+pub spec fn dark_count(cells: [Point], coloring: Int) -> Int {
+  cells.count(cell => {
+    stripe = if coloring == 0 { cell.x + cell.y } else if coloring == 1 { cell.x } else { cell.y }
+    stripe % 2 != 0
+  })
+}
+
 // Every coloring repeats after two cells, so there are four kinds of cell to lay a piece over.
 pub type Shading { by_kind: [Darks; 4] }
 
+// It has the dark cells of a piece with those steps, wherever that's laid.
+pub spec fn Shading.is_of(self, steps: [Cell]) -> Bool {
+  every at: Cell {
+    every i in 0..coloring_count {
+      @by_kind[kind_of(at)][i] == dark_count(image.laid(steps, at), i)
+    }
+  }
+}
+
 pub fn Shading.of(steps: [Cell]) -> Shading {
+  claim result.is_of(steps)
+
   var by_kind = [[0; coloring_count]; 4]
   for kind, edit darks in by_kind {
     at = Cell { x: kind % 2, y: kind / 2 }
@@ -29,6 +50,7 @@ pub fn Shading.of(steps: [Cell]) -> Shading {
     }
   }
 
+  proof four_kinds_are_enough(Shading { by_kind }, steps)
   Shading { by_kind }
 }
 
@@ -37,26 +59,80 @@ inline fn kind_of(cell: Cell) -> Int { (cell.x & 1) + 2 * (cell.y & 1) }
 // How many dark cells one piece of a shape can cover. It's from `least` to `most`, and is more than
 // `least` by a multiple of `step`.
 pub type Range { least: Darks, most: Darks, step: Darks }
+  claim every n in @step { n >= 0 }
+
+pub spec fn is_multiple(n: Int, of: Int) -> Bool {
+  if of == 0 { n == 0 } else { n % of == 0 }
+}
+
+pub spec fn Range.has(self, coloring: Int, count: Int) -> Bool {
+  @least[coloring] <= count <= @most[coloring]
+    and is_multiple(count - @least[coloring], @step[coloring])
+}
+
+pub spec fn Range.has_all(self, shading: Shading) -> Bool {
+  every kind in 0..4 {
+    every i in 0..coloring_count { @has(i, shading.by_kind[kind][i]) }
+  }
+}
 
 pub fn Range.of(shadings: [Shading]) -> Range {
+  claim every shading in shadings { result.has_all(shading) }
+
   sample = shadings[0].by_kind[0]
   var range = Range { least: sample, most: sample, step: [0; coloring_count] }
-  for i in 0..coloring_count {
-    for shading in shadings {
-      for darks in shading.by_kind {
-        range.least[i] = min(range.least[i], darks[i])
-        range.most[i] = max(range.most[i], darks[i])
-        range.step[i] = range.step[i].gcd((darks[i] - sample[i]).abs())
+  for done, shading in shadings {
+    invariant every earlier in shadings[..done] { range.has_all(earlier) }
+
+    for kind, darks in shading.by_kind {
+      invariant every earlier in shadings[..done] { range.has_all(earlier) }
+      invariant every k in 0..kind {
+        every i in 0..coloring_count { range.has(i, shading.by_kind[k][i]) }
       }
+
+      for i, count in darks { range.widen(i, count) }
     }
   }
 
   range
 }
 
+fn Range.widen(edit self, coloring: Int, count: Int) {
+  claim @has(coloring, count)
+  claim every i in 0..coloring_count {
+    every other: Int {
+      if (old self).has(i, other) { @has(i, other) }
+    }
+  }
+
+  spec before = self
+  @step[coloring] = @step[coloring].gcd((count - @least[coloring]).abs())
+  @least[coloring] = min(@least[coloring], count)
+  @most[coloring] = max(@most[coloring], count)
+  prove is_multiple(before.step[coloring], @step[coloring])
+  prove is_multiple(before.least[coloring] - @least[coloring], @step[coloring])
+  prove every other: Int {
+    if before.has(coloring, other) { @has(coloring, other) }
+  } by {
+    multiple_of_a_multiple(other - before.least[coloring], before.step[coloring], @step[coloring])
+    multiples_add(
+      other - before.least[coloring],
+      before.least[coloring] - @least[coloring],
+      @step[coloring],
+    )
+  }
+}
+
 // Returns false if so many pieces of each shape can never cover the same number of dark cells,
 // because the two numbers leave different remainders.
 pub fn allows_counts(first: Range, first_count: Int, second: Range, second_count: Int) -> Bool {
+  claim result == every i in 0..coloring_count {
+    is_multiple(
+      first_count * first.least[i] - second_count * second.least[i],
+      first.step[i].gcd(second.step[i]),
+    )
+  }
+
   for i in 0..coloring_count {
     gap = first_count * first.least[i] - second_count * second.least[i]
     step = first.step[i].gcd(second.step[i])

@@ -31,6 +31,11 @@ pub spec fn seen(point: Point, tactic: Tactic) -> Point {
 
 pub spec fn seen_at(cell: Cell, tactic: Tactic) -> Point { seen(point_of(cell), tactic) }
 
+// The cells of a piece that has those steps from its first square, which is at that cell.
+pub spec fn laid(steps: [Cell], at: Cell) -> [Point] {
+  steps.map(step => Point { x: at.x + step.x, y: at.y + step.y })
+}
+
 // A figure's outermost columns and rows, and the columns where its top row starts and ends.
 pub spec data Frame { left: Int, right: Int, top: Int, bottom: Int, top_start: Int, top_end: Int }
 
