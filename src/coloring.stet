@@ -123,15 +123,17 @@ fn Range.widen(edit self, coloring: Int, count: Int) {
   }
 }
 
+pub spec fn can_match(first: Range, first_count: Int, second: Range, second_count: Int) -> Bool {
+  every i in 0..coloring_count {
+    gap = first_count * first.least[i] - second_count * second.least[i]
+    is_multiple(gap, first.step[i].gcd(second.step[i]))
+  }
+}
+
 // Returns false if so many pieces of each shape can never cover the same number of dark cells,
 // because the two numbers leave different remainders.
 pub fn allows_counts(first: Range, first_count: Int, second: Range, second_count: Int) -> Bool {
-  claim result == every i in 0..coloring_count {
-    is_multiple(
-      first_count * first.least[i] - second_count * second.least[i],
-      first.step[i].gcd(second.step[i]),
-    )
-  }
+  claim result == can_match(first, first_count, second, second_count)
 
   for i in 0..coloring_count {
     gap = first_count * first.least[i] - second_count * second.least[i]

@@ -9,13 +9,17 @@ import ./balance { Weights }
 import ./bits { Bits }
 import ./coloring { Slack }
 import ./extent { Extent, Rules }
+import ./grid { Cell }
+import ./image { Point }
 import ./kit { Kit, Lay }
-import ./placements { PoseNumber }
+import ./placements { Figure, PoseNumber }
 import ./puzzle { Puzzle }
 import ./spot { Spot }
 import ./tactic { Tactic }
 import ./tiling { Front, Open, Tiling, nothing_open }
 import ./tray { Piece }
+
+part proofs/growth
 
 // All that's worked out for a puzzle and a tactic.
 pub type Tables<words> {
@@ -44,8 +48,37 @@ pub fn Tables.adopt(edit self, tactic: Tactic) {
   @rules = Rules.new(@puzzle.window, @puzzle.can_mirror(), tactic)
 }
 
+pub spec data Tilings { first: List<List<Point>>, second: List<List<Point>> }
+
+pub spec fn Tilings.area(self) -> Int { @first.flat_map(piece => piece).size }
+
+// Both tilings cover the same cells, and are made of the tables' figures.
+pub spec fn Tables.is_tray(self, tray: Tilings) -> Bool {
+  coloring.is_one_figure(tray.first, tray.second)
+    and are_laid(tray.first, @kits[0].placements.figures, @puzzle.first.squares.size)
+    and are_laid(tray.second, @kits[1].placements.figures, @puzzle.second.squares.size)
+}
+
+spec fn are_laid(pieces: [List<Point>], figures: [Figure], size: Int) -> Bool {
+  every piece in pieces {
+    piece.size == size and any figure in figures {
+      any at: Cell { piece == image.laid(figure.steps, at) }
+    }
+  }
+}
+
+spec fn Tables.is_allowed(self, area: Int) -> Bool {
+  (first_size, second_size) = (@puzzle.first.squares.size, @puzzle.second.squares.size)
+  (first, second) = (@kits[0].placements.darks, @kits[1].placements.darks)
+  area % first_size == 0
+    and area % second_size == 0
+    and coloring.can_match(first, area / first_size, second, area / second_size)
+}
+
 // Returns false if the piece sizes or a coloring show that no tray has this area.
 fn Tables.allows_area(self, area: Int) -> Bool {
+  claim result == @is_allowed(area)
+
   (first_size, second_size) = (@puzzle.first.size(), @puzzle.second.size())
   (first, second) = (@kits[0].placements.darks, @kits[1].placements.darks)
   area % first_size == 0
@@ -58,10 +91,28 @@ fn Tables.allows_area(self, area: Int) -> Bool {
 pub fn Tables.area_step(self) -> Int {
   claim result > 0
 
-  (first_size, second_size) = (@puzzle.first.size(), @puzzle.second.size())
-  common = first_size * second_size / first_size.gcd(second_size)
-  var area = common
-  while not @allows_area(area) { area += common }
+  // No tray has an area that's between two steps.
+  claim every tray: Tilings {
+    if @is_tray(tray) { tray.area() % result == 0 }
+  }
+
+  size = @puzzle.first.size()
+  var area = size
+  while not @allows_area(area) {
+    invariant area > 0 and area % size == 0
+    invariant every smaller in 1..area { not @is_allowed(smaller) }
+
+    proof nothing_between_multiples(area, size)
+    area += size
+  }
+
+  prove every tray: Tilings {
+    if @is_tray(tray) { tray.area() % area == 0 }
+  } by {
+    a_trays_area_is_allowed(self, tray)
+    allowed_areas_are_multiples(self, area, tray.area())
+  }
+
   area
 }
 

@@ -1,4 +1,3 @@
-import ./grid { Cell }
 import ./helpers { puzzle_of }
 import ./placements
 import ./planted { Kind, Planted }

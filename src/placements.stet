@@ -58,6 +58,9 @@ pub type Placements<words> {
   probes: List<Probe>,
   blocked: List<Bits<words>>,  // the placements that each pattern of taken cells rules out
 }
+  claim every figure in @figures {
+    figure.shading.is_of(figure.steps) and @darks.has_all(figure.shading)
+  }
 
 // Returns how many bits a set of the shape's placements needs, or 64 if one word is sure to do.
 pub fn bits_needed(shape: Shape, may_flip: Bool) -> Int {

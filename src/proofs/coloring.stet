@@ -38,7 +38,7 @@ proof fn multiple_of_a_multiple(a: Int, b: Int, c: Int) {
 }
 
 // The range has the dark cells of each piece.
-spec fn Range.covers(self, pieces: [List<Point>]) -> Bool {
+pub spec fn Range.covers(self, pieces: [List<Point>]) -> Bool {
   every piece in pieces {
     every i in 0..coloring_count { @has(i, dark_count(piece, i)) }
   }
@@ -48,7 +48,7 @@ spec fn total(pieces: [List<Point>], coloring: Int) -> Int {
   pieces.sum(piece => dark_count(piece, coloring))
 }
 
-spec fn is_one_figure(first: [List<Point>], second: [List<Point>]) -> Bool {
+pub spec fn is_one_figure(first: [List<Point>], second: [List<Point>]) -> Bool {
   is_permutation(first.flat_map(piece => piece), second.flat_map(piece => piece))
 }
 
@@ -81,34 +81,46 @@ proof fn total_is_in_step(range: Range, pieces: [List<Point>], i: Int, divisor: 
   )
 }
 
-pub proof fn a_trays_counts_are_allowed(
+pub proof fn a_trays_counts_can_match(
   first: Range,
   first_pieces: [List<Point>],
-  first_count: Size,
   second: Range,
   second_pieces: [List<Point>],
-  second_count: Size,
 ) {
-  require first.covers(first_pieces),
-    second.covers(second_pieces),
-    is_one_figure(first_pieces, second_pieces)
-  require first_pieces.size == first_count, second_pieces.size == second_count
-  claim if allows_counts(first, first_count, second, second_count) returns is_allowed { is_allowed }
+  require first.covers(first_pieces), second.covers(second_pieces)
+  require is_one_figure(first_pieces, second_pieces)
+  claim can_match(first, first_pieces.size, second, second_pieces.size)
 
   prove every i in 0..coloring_count {
-    is_multiple(
-      first_count * first.least[i] - second_count * second.least[i],
-      first.step[i].gcd(second.step[i]),
-    )
+    gap = first_pieces.size * first.least[i] - second_pieces.size * second.least[i]
+    is_multiple(gap, first.step[i].gcd(second.step[i]))
   } by {
     divisor = first.step[i].gcd(second.step[i])
     totals_are_equal(first_pieces, second_pieces, i)
     total_is_in_step(first, first_pieces, i, divisor)
     total_is_in_step(second, second_pieces, i, divisor)
     multiples_add(
-      total(second_pieces, i) - second_count * second.least[i],
-      total(first_pieces, i) - first_count * first.least[i],
+      total(second_pieces, i) - second_pieces.size * second.least[i],
+      total(first_pieces, i) - first_pieces.size * first.least[i],
       divisor,
+    )
+  }
+}
+
+pub proof fn matches_subtract(first: Range, second: Range, a: Int, b: Int, c: Int, d: Int) {
+  require can_match(first, a, second, b), can_match(first, c, second, d)
+  claim can_match(first, a - c, second, b - d)
+
+  prove every i in 0..coloring_count {
+    is_multiple(
+      (a - c) * first.least[i] - (b - d) * second.least[i],
+      first.step[i].gcd(second.step[i]),
+    )
+  } by {
+    multiples_add(
+      a * first.least[i] - b * second.least[i],
+      c * first.least[i] - d * second.least[i],
+      first.step[i].gcd(second.step[i]),
     )
   }
 }
