@@ -3,7 +3,7 @@
 import ./grid { Cell }
 import ./image { Point }
 
-part proofs/coloring
+part proofs/coloring, proofs/slack
 
 table Coloring | per_column: Int | per_row: Int {
   checkerboard | 1               | 1
@@ -165,6 +165,17 @@ pub fn Slack.new(first: Range, first_count: Int, second: Range, second_count: In
 pub type Toll { by_kind: [[i16; 8]; 4] }
 
 pub fn Toll.new(shading: Shading, range: Range, is_first: Bool) -> Toll {
+  claim every kind, lanes in result.by_kind {
+    lanes[6] == 0 and lanes[7] == 0 and every i, darks in shading.by_kind[kind] {
+      (lanes[i], lanes[coloring_count + i])
+        == if is_first {
+          (range.most[i] - darks, darks - range.least[i])
+        } else {
+          (darks - range.least[i], range.most[i] - darks)
+        }
+    }
+  }
+
   (ahead, behind) = if is_first { (0, coloring_count) } else { (coloring_count, 0) }
   var by_kind = [[i16(0); 8]; 4]
   for kind, darks in shading.by_kind {
@@ -178,12 +189,16 @@ pub fn Toll.new(shading: Shading, range: Range, is_first: Bool) -> Toll {
 }
 
 pub inline fn Slack.after(self, toll: Toll, at: Cell) -> Slack {
+  claim every k in 0..8 { result.lanes[k] == @lanes[k] - toll.by_kind[kind_of(at)][k] }
+
   var lanes = @lanes
   for k in 0..8 { lanes[k] -= toll.by_kind[kind_of(at)][k] }
   Slack { lanes }
 }
 
 pub inline fn Slack.is_overdrawn(self) -> Bool {
+  claim result == any lane in @lanes { lane < 0 }
+
   var signs: i16 = 0
   for lane in @lanes { signs |= lane }
   signs < 0

@@ -1,5 +1,4 @@
-// Two tilings of one figure pass the test of their counts, and never overdraw the slack, even if it
-// was worked out for a larger area.
+// Two tilings of one figure pass the test of their counts.
 part of coloring
 
 proof fn four_kinds_are_enough(shading: Shading, steps: [Cell]) {
