@@ -1,21 +1,44 @@
 // The two kinds of bitboard that the search works on.
 import ./grid { Cell }
-import ./puzzle { max_side }
+import ./puzzle { can_share_a_window, max_side }
 
 // The cells that one tiling covers, with a word for each row. Rows and columns wrap around, so a
 // figure can grow either way from its first cell. Two cells of one window never share a bit.
 pub type Board { rows: [u64; max_side] = [0; max_side] }
 
+pub spec fn Board.is_set(self, x: Int, y: Int) -> Bool {
+  (@rows[y.floor_mod(max_side)] >> x.floor_mod(max_side)) & 1 == 1
+}
+
 pub fn Board.new() -> Board { Board {} }
 
-pub inline fn Board.has(self, cell: Cell) -> Bool { @row_from(cell) & 1 == 1 }
+pub inline fn Board.has(self, cell: Cell) -> Bool {
+  claim result == @is_set(cell.x, cell.y)
+
+  @row_from(cell) & 1 == 1
+}
 
 // Returns the cell's row, with that cell in bit 0 and those to its right above it.
 pub inline fn Board.row_from(self, cell: Cell) -> u64 {
-  @rows[cell.y & (max_side - 1)].rotate_right(cell.x & (max_side - 1))
+  claim every n in 0..max_side { ((result >> n) & 1 == 1) == @is_set(cell.x + n, cell.y) }
+
+  (row, x) = (@rows[cell.y & (max_side - 1)], cell.x & (max_side - 1))
+  prove every n in 0..max_side {
+    (row.rotate_right(x) >> n) & 1 == (row >> ((x + n) & (max_side - 1))) & 1
+  } by bits
+
+  prove every n in 0..max_side { (x + n) & (max_side - 1) == (cell.x + n).floor_mod(max_side) }
+  row.rotate_right(x)
 }
 
 pub inline fn Board.toggle(edit self, cell: Cell) {
+  // Of all the cells that could be in one window with it, only this one changes.
+  claim every other: Cell {
+    if can_share_a_window(cell, other) {
+      (@is_set(other.x, other.y) != (old self).is_set(other.x, other.y)) == (other == cell)
+    }
+  }
+
   @rows[cell.y & (max_side - 1)] ^= u64(1) << (cell.x & (max_side - 1))
 }
 

@@ -1,4 +1,5 @@
 // What the puzzle maker asks for.
+import ./grid { Cell }
 import ./shape { Shape }
 
 pub const max_side = 64
@@ -7,6 +8,10 @@ pub type Side = Int where 1 <= it <= max_side
 
 // The rectangle that a tray has to fit in.
 pub data Window { width: Side, height: Side }
+
+pub spec fn can_share_a_window(a: Cell, b: Cell) -> Bool {
+  (a.x - b.x).abs() < max_side and (a.y - b.y).abs() < max_side
+}
 
 pub Window is Shown {
   fn text(self) -> Text { "{@width}x{@height}" }

@@ -1,8 +1,11 @@
 // A cell, packed into one number with all that the search looks up about it. The packing is linear,
 // so one addition moves a spot by a step.
 import ./grid { Cell }
+import ./image
 import ./puzzle { max_side }
 import ./tactic { Tactic }
+
+part proofs/spot
 
 // From the lowest, its 16-bit fields are a key, y, and the column and the row in a tactic's view.
 pub type Spot { packed: Int }
