@@ -45,13 +45,28 @@ pub inline fn Board.toggle(edit self, cell: Cell) {
 // A set of small numbers. Its size is fixed when the program is built, so it stays in registers.
 pub data Bits<words> { parts: [u64; words] }
 
-pub inline fn Bits.empty<words>() -> Bits<words> { Bits { parts: [0; words] } }
+pub spec fn Bits.holds(self, n: Int) -> Bool {
+  opaque
+  0 <= n < 64 * words and (@parts[n / 64] >> (n % 64)) & 1 == 1
+}
 
-pub inline fn Bits.add(edit self, n: Int) { @parts[n >> 6] |= u64(1) << (n & 63) }
+pub inline fn Bits.empty<words>() -> Bits<words> {
+  claim every n: Int { not result.holds(n) }
+
+  Bits { parts: [0; words] }
+}
+
+pub inline fn Bits.add(edit self, n: Int) {
+  claim every k: Int { @holds(k) == (k == n or (old self).holds(k)) }
+
+  @parts[n >> 6] |= u64(1) << (n & 63)
+}
 
 pub inline fn Bits.has(self, n: Int) -> Bool { (@parts[n >> 6] >> (n & 63)) & 1 == 1 }
 
 pub inline fn Bits.is_empty(self) -> Bool {
+  claim every n: Int { not (result and @holds(n)) }
+
   var any_set: u64 = 0
   for word in @parts { any_set |= word }
   any_set == 0
@@ -64,18 +79,24 @@ pub inline fn Bits.count(self) -> Int {
 }
 
 pub inline fn Bits.union(self, other: Bits<words>) -> Bits<words> {
+  claim every n: Int { result.holds(n) == (@holds(n) or other.holds(n)) }
+
   var combined = self
   for i in 0..words { combined.parts[i] |= other.parts[i] }
   combined
 }
 
 pub inline fn Bits.intersection(self, other: Bits<words>) -> Bits<words> {
+  claim every n: Int { result.holds(n) == (@holds(n) and other.holds(n)) }
+
   var common = self
   for i in 0..words { common.parts[i] &= other.parts[i] }
   common
 }
 
 pub inline fn Bits.without(self, other: Bits<words>) -> Bits<words> {
+  claim every n: Int { result.holds(n) == (@holds(n) and not other.holds(n)) }
+
   var rest = self
   for i in 0..words { rest.parts[i] &= ~other.parts[i] }
   rest
@@ -83,6 +104,9 @@ pub inline fn Bits.without(self, other: Bits<words>) -> Bits<words> {
 
 // Removes and returns the smallest number.
 pub inline fn Bits.pop(edit self) -> Int? {
+  // Nothing else is lost, so each placement gets its turn.
+  claim every n: Int { (old self).holds(n) == (@holds(n) or result == n) }
+
   for i in 0..words {
     word = @parts[i]
     if word != 0 {

@@ -10,8 +10,10 @@ import ./bits { Bits, Board }
 import ./coloring { Shading }
 import ./grid { Bounds, Cell }
 import ./shape { Shape }
-import ./spot { Spot, Step, key_count, key_of }
+import ./spot { Spot, Step, key_count, key_of, wrapped }
 import ./tactic { straight }
+
+part proofs/placements
 
 const max_poses = 8
 
@@ -69,6 +71,17 @@ pub fn bits_needed(shape: Shape, may_flip: Bool) -> Int {
 }
 
 pub fn Placements.new<words>(shape: Shape, may_flip: Bool) -> Placements<words> {
+  // There's a placement for each square of each figure.
+  claim every pose, figure in result.figures {
+    every step in figure.steps {
+      any placement in result.all { placement.pose == pose and placement.step == step }
+    }
+  }
+
+  // The tables wrap around, but they never rule out a placement that could be in a tray.
+  claim result.has_every_covering() and result.has_only_real_overlaps()
+  claim result.knows_what_is_under(result.all.size)
+
   figures = shape.poses(may_flip).map(pose => {
     steps = shape.squares.map(square => pose.apply(square.minus(shape.squares[0])))
     Figure { bounds: Bounds.around(steps), shading: Shading.of(steps), steps }
@@ -91,6 +104,7 @@ pub fn Placements.new<words>(shape: Shape, may_flip: Bool) -> Placements<words> 
     blocked: [],
   }
 
+  tables.add_coverings(reach)
   tables.add_relations(reach)
   tables.add_probes(reach)
   tables
@@ -101,20 +115,35 @@ data Reach<words> { step: Cell, covering: Bits<words> }
 
 // Lists every step that some placement reaches, in reading order.
 fn reach_of<words>(figures: [Figure], all: [Placement]) -> List<Reach<words>> {
-  radius = max(figures[0].bounds.width, figures[0].bounds.height) - 1
+  proved require are_sound(figures, all)
+  claim lists_just(result, figures, all)
+
+  radius = figures.map(figure => max(figure.bounds.width, figure.bounds.height) - 1).max()
+    else panic("a shape has a pose")
+  prove is_within(radius, figures, all)
   side = 2 * radius + 1
   var square = List.filled(side * side, Bits.empty<words>())
   for number, placement in all {
-    for step in figures[placement.pose].steps {
+    invariant is_filled_to(square, radius, figures, all, number, 0)
+
+    for done, step in figures[placement.pose].steps {
+      invariant is_filled_to(square, radius, figures, all, number, done)
+
       to = step.minus(placement.step)
+      prove to.x.abs() <= radius and to.y.abs() <= radius
       square[(to.y + radius) * side + to.x + radius].add(number)
     }
   }
 
   var reach = List<Reach<words>>()
-  for y in -radius..=radius {
-    for x in -radius..=radius {
+  for y in -radius..radius + 1 {
+    invariant is_listed_to(reach, figures, all, -radius, y)
+
+    for x in -radius..radius + 1 {
+      invariant is_listed_to(reach, figures, all, x, y)
+
       covering = square[(y + radius) * side + x + radius]
+      prove every n, placement in all { covering.holds(n) == reaches(figures, placement, x, y) }
       if not covering.is_empty() { reach.push(Reach { step: Cell { x, y }, covering }) }
     }
   }
@@ -128,6 +157,17 @@ fn unrelated<words>() -> Relation<words> {
 
 // Returns the index of a step's relation, and adds one if there's none yet.
 fn Placements.slot_for(edit self, step: Cell) -> Int {
+  proved require @has_distinct_slots()
+  claim @has_distinct_slots() and result > 0 and result == @slots.value[wrapped(step.x, step.y)]
+  claim every key in 0..key_count {
+    every pose in 0..max_poses {
+      @related(key).is_under[pose] == (old self).related(key).is_under[pose] and every n: Int {
+        @related(key).overlapping[pose].holds(n)
+          == (old self).related(key).overlapping[pose].holds(n)
+      }
+    }
+  }
+
   edit slot = @slots.value[key_of(step)]
   if slot == 0 {
     slot = u16(@relations.size)
@@ -137,19 +177,47 @@ fn Placements.slot_for(edit self, step: Cell) -> Int {
   slot
 }
 
-fn Placements.add_relations(edit self, reach: [Reach<words>]) {
-  for reached in reach {
+fn Placements.add_coverings(edit self, reach: [Reach<words>]) {
+  proved require lists_just(reach, @figures, @all)
+  claim @has_every_covering()
+
+  for done, reached in reach {
+    invariant every earlier in reach[..done] { @has_covering(earlier) }
+
     back = Cell { x: -reached.step.x, y: -reached.step.y }
     edit covering = @covering.value[key_of(back) % covering_size]
     covering = covering.union(reached.covering)
   }
+}
+
+fn Placements.add_relations(edit self, reach: [Reach<words>]) {
+  proved require lists_just(reach, @figures, @all) and are_sound(@figures, @all)
+  proved require @has_distinct_slots() and @has_only_real_overlaps()
+  claim @has_only_real_overlaps() and @knows_what_is_under(@all.size)
 
   for number in 0..@all.size {
+    invariant @has_distinct_slots() and @has_only_real_overlaps() and @knows_what_is_under(number)
+
     Placement { pose, step } = @all[number]
     under = @slot_for(step)
     @relations[under].is_under[pose] = true
     for reached in reach {
+      invariant @has_distinct_slots()
+        and @has_only_real_overlaps()
+        and @knows_what_is_under(number + 1)
+
       slot = @slot_for(step.minus(reached.step))
+      prove every n, placement in @all {
+        if reached.covering.holds(n) {
+          overlaps(
+            @figures,
+            placement,
+            pose,
+            wrapped(step.x - reached.step.x, step.y - reached.step.y),
+          )
+        }
+      }
+
       edit overlapping = @relations[slot].overlapping[pose]
       overlapping = overlapping.union(reached.covering)
     }
@@ -192,9 +260,13 @@ pub inline fn Placements.blocked_at(self, spot: Spot, board: Board) -> Bits<word
 // Returns the placements over a cell that also cover the one that's the step with this key before
 // it.
 pub inline fn Placements.covering(self, key: Int) -> Bits<words> {
+  claim result == @covering.value[key.floor_mod(covering_size)]
+
   @covering.value[key & (covering_size - 1)]
 }
 
 pub inline fn Placements.relation(self, key: Int) -> read Relation<words> {
+  claim result == @related(key)
+
   @relations[Int(@slots.value[key])]
 }

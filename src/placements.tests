@@ -59,6 +59,16 @@ test "the tables agree with plain geometry" (
   }
 }
 
+// This shape is so tall that steps which are 32 rows apart share an entry, and both are in use.
+test "the table of what a placement covers loses nothing where it wraps around" {
+  tables = Placements.new<2>(Shape.parse("xx{"/x".repeat(19)}"), false)
+  for number in 0..tables.all.size {
+    for cell in cells_of(tables, number, Cell { x: 0, y: 0 }) {
+      expect tables.covering(key_of(Cell { x: -cell.x, y: -cell.y })).has(number)
+    }
+  }
+}
+
 test "the table of what a placement covers wraps around after 32 rows" {
   tables = Placements.new<2>(Shape.parse("I2"), false)
   (near, wrapped) = (Cell { x: 0, y: 1 }, Cell { x: 0, y: 33 })

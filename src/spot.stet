@@ -21,7 +21,13 @@ pub const key_count = max_side * max_side
 
 pub type Key = u16 where it < key_count
 
-pub inline fn key_of(step: Cell) -> Int { (step.y * max_side + step.x) & (key_count - 1) }
+pub spec fn wrapped(x: Int, y: Int) -> Int { (y * max_side + x).floor_mod(key_count) }
+
+pub inline fn key_of(step: Cell) -> Int {
+  claim result == wrapped(step.x, step.y)
+
+  (step.y * max_side + step.x) & (key_count - 1)
+}
 
 pub fn Step.of(step: Cell, tactic: Tactic) -> Step {
   seen = tactic.view(step)
