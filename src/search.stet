@@ -26,7 +26,10 @@ pub fn search(
   claim if result is :smallest(tray) { tray.puzzle == puzzle and tray.cells.size <= max_area }
 
   // An area is only said to be ruled out if a search that covers it was finished.
-  claim is_backed<1>(result) or is_backed<2>(result) or is_backed<4>(result) or is_backed<8>(result)
+  claim is_backed<1>(result, puzzle)
+    or is_backed<2>(result, puzzle)
+    or is_backed<4>(result, puzzle)
+    or is_backed<8>(result, puzzle)
 
   // "None" covers all that was asked for.
   claim if result is :none_up_to(area) { area == min(max_area, puzzle.window.area()) }
@@ -45,21 +48,22 @@ pub fn search(
   }
 }
 
-spec fn is_backed<words>(outcome: Outcome) -> Bool {
+spec fn is_backed<words>(outcome: Outcome, puzzle: Puzzle) -> Bool {
   match outcome {
-    :smallest(tray) => is_searched_below<words>(tray.cells.size)
-    :none_up_to(area) => is_searched_below<words>(area + 1)
-    :stopped_at(area) => is_searched_below<words>(area)
+    :smallest(tray) => is_searched_below<words>(tray.cells.size, puzzle)
+    :none_up_to(area) => is_searched_below<words>(area + 1, puzzle)
+    :stopped_at(area) => is_searched_below<words>(area, puzzle)
   }
 }
 
 // Each smaller area is either within a search that was finished, or isn't a multiple of the step.
-spec fn is_searched_below<words>(area: Int) -> Bool {
-  any Tables<words>.area_step(_) returned step {
-    area <= step
-      or any Contest.attempt<words>(area: done) returned :exhausted(_) {
-        done % step == 0 and area <= done + step
-      }
+spec fn is_searched_below<words>(area: Int, puzzle: Puzzle) -> Bool {
+  any Tables<words>.area_step(stepped) returned step {
+    stepped.puzzle == puzzle
+      and (area <= step
+        or any Contest.attempt<words>(tables: searched, area: done) returned :exhausted(_) {
+          searched.puzzle == puzzle and done % step == 0 and area <= done + step
+        })
   }
 }
 
@@ -70,7 +74,7 @@ fn deepen<words>(
   effort: Int,
 ) -> Outcome {
   claim if result is :smallest(tray) { tray.puzzle == puzzle and tray.cells.size <= max_area }
-  claim is_backed<words>(result)
+  claim is_backed<words>(result, puzzle)
   claim if result is :none_up_to(area) { area == min(max_area, puzzle.window.area()) }
 
   var tables = Tables.new<words>(puzzle, slanted)
@@ -85,7 +89,10 @@ fn deepen<words>(
   var pace = Pace.new(puzzle.window.area() / 2 / step), contest = Contest.new(turn)
   while ruled_out + step <= last_open {
     invariant ruled_out % step == 0
-    invariant ruled_out == 0 or Contest.attempt<words>(area: ruled_out) returned :exhausted(_)
+    invariant ruled_out == 0
+      or any Contest.attempt<words>(tables: searched, area: done) returned :exhausted(_) {
+        searched.puzzle == puzzle and done == ruled_out
+      }
 
     leap = pace.next_leap((last_open - ruled_out) / step)
     area = ruled_out + leap.steps * step
@@ -107,10 +114,13 @@ fn deepen<words>(
     }
   }
 
-  prove Tables<words>.area_step(_) returned (step)
+  prove any Tables<words>.area_step(stepped) returned given {
+    stepped.puzzle == puzzle and given == step
+  }
+
   prove last_open < ruled_out + step
   prove if best is none { last_open == last_area }
-  prove is_searched_below<words>(ruled_out + step)
+  prove is_searched_below<words>(ruled_out + step, puzzle)
   growth = best else return :none_up_to(last_area)
   tray = tray_from(tables, growth)
   if tray.area() != ruled_out + step or tray.area() > last_area {
