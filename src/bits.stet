@@ -27,7 +27,6 @@ pub inline fn Board.row_from(self, cell: Cell) -> u64 {
     (row.rotate_right(x) >> n) & 1 == (row >> ((x + n) & (max_side - 1))) & 1
   } by bits
 
-  prove every n in 0..max_side { (x + n) & (max_side - 1) == (cell.x + n).floor_mod(max_side) }
   row.rotate_right(x)
 }
 

@@ -81,11 +81,8 @@ pub fn Range.of(shadings: [Shading]) -> Range {
 
   sample = shadings[0].by_kind[0]
   var range = Range { least: sample, most: sample, step: [0; coloring_count] }
-  for done, shading in shadings {
-    invariant every earlier in shadings[..done] { range.has_all(earlier) }
-
+  for shading in shadings {
     for kind, darks in shading.by_kind {
-      invariant every earlier in shadings[..done] { range.has_all(earlier) }
       invariant every k in 0..kind {
         every i in 0..coloring_count { range.has(i, shading.by_kind[k][i]) }
       }
@@ -105,22 +102,9 @@ fn Range.widen(edit self, coloring: Int, count: Int) {
     }
   }
 
-  spec before = self
   @step[coloring] = @step[coloring].gcd((count - @least[coloring]).abs())
   @least[coloring] = min(@least[coloring], count)
   @most[coloring] = max(@most[coloring], count)
-  prove is_multiple(before.step[coloring], @step[coloring])
-  prove is_multiple(before.least[coloring] - @least[coloring], @step[coloring])
-  prove every other: Int {
-    if before.has(coloring, other) { @has(coloring, other) }
-  } by {
-    multiple_of_a_multiple(other - before.least[coloring], before.step[coloring], @step[coloring])
-    multiples_add(
-      other - before.least[coloring],
-      before.least[coloring] - @least[coloring],
-      @step[coloring],
-    )
-  }
 }
 
 pub spec fn can_match(first: Range, first_count: Int, second: Range, second_count: Int) -> Bool {

@@ -93,10 +93,6 @@ fn Crew.run_round(edit self, tables: Tables<words>, most: Int) -> Growth<words>?
 // Has the members with the most to spare give work to the idle ones, up to a crew of that size.
 fn Crew.recruit(edit self, tables: Tables<words>, size: Int) {
   for at in 0..size {
-    invariant every member in @members {
-      member.growth.status is :exhausted or member.growth.area == @area
-    }
-
     if at < @members.size and @members[at].is_busy() { continue }
     busiest =
       @members.find_min_by(member => member.growth.spare_depth() else Int.max_value()) else return

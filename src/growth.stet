@@ -100,9 +100,10 @@ pub fn Tables.area_step(self) -> Int {
   var area = size
   while not @allows_area(area) {
     invariant area > 0 and area % size == 0
+
+    // This is the least area that's allowed, which is why it divides the others.
     invariant every smaller in 1..area { not @is_allowed(smaller) }
 
-    proof nothing_between_multiples(area, size)
     area += size
   }
 

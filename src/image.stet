@@ -147,5 +147,4 @@ pub proof fn some_image_is_wanted(
   pose = wanted_pose(figure, tactic, can_mirror)
   offset = offset_to_origin(figure, pose, tactic)
   image_fits(figure, image_of(figure, pose, offset), pose, offset, window)
-  prove is_wanted(image_of(figure, pose, offset), tactic, can_mirror)
 }

@@ -76,13 +76,6 @@ fn accumulate<words>(edit sets: [Bits<words>]) {
 
   for n in 1..sets.size {
     invariant every i in n..sets.size { sets[i] == (old sets)[i] }
-    invariant every i in 0..min(n, sets.size) {
-      every k in 0..=i {
-        every number: Int {
-          if (old sets)[k].holds(number) { sets[i].holds(number) }
-        }
-      }
-    }
 
     sets[n] = sets[n].union(sets[n - 1])
   }

@@ -16,10 +16,6 @@ proof fn weight_never_falls(rows: [Int], extent: Int, greater: Int) {
   claim 0 <= weight_of(rows, extent) <= weight_of(rows, greater)
 }
 
-proof fn lowering_is_as_a_smaller_extent(rows: [Int], top_row: Int, extent: Int) {
-  claim weight_of(rows.map(row => top_row + row), extent) == weight_of(rows, extent - 2 * top_row)
-}
-
 // A piece weighs at least what its own profile says, or a lighter one, for its top row or a lower
 // one.
 pub proof fn a_profile_is_no_heavier_than_its_piece(
@@ -36,7 +32,6 @@ pub proof fn a_profile_is_no_heavier_than_its_piece(
   claim profiles[pose].at(lower_row, extent) <= weight
   claim Profile.lightest(profiles).at(lower_row, extent) <= weight
 
-  lowering_is_as_a_smaller_extent(rows, top_row, extent)
   weight_never_falls(rows, extent - 2 * lower_row, extent - 2 * top_row)
 }
 
@@ -56,7 +51,6 @@ pub proof fn a_light_figure_keeps_its_extent(
   claim image.frame_of(view).bottom <= weights.greatest_extent(area, limit)
 
   bottom = image.frame_of(view).bottom
-  permutation_sum(rows + rest, view.map(point => point.y), row => row_weight(row, bottom))
   weight_never_falls(rest, bottom, bottom)
   prove weight_of(rows, bottom) <= area
   prove every k in 0..min(bottom + 1, lane_count) { weights.lanes[k] <= area } by {

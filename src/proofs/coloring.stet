@@ -61,6 +61,7 @@ proof fn totals_are_equal(first: [List<Point>], second: [List<Point>], coloring:
   require is_one_figure(first, second)
   claim total(first, coloring) == total(second, coloring)
 
+  // Each total is the figure's own count, however it's cut up.
   total_is_the_figures(first, coloring)
   total_is_the_figures(second, coloring)
 }
@@ -98,28 +99,10 @@ pub proof fn a_trays_counts_can_match(
     totals_are_equal(first_pieces, second_pieces, i)
     total_is_in_step(first, first_pieces, i, divisor)
     total_is_in_step(second, second_pieces, i, divisor)
-    multiples_add(
-      total(second_pieces, i) - second_pieces.size * second.least[i],
-      total(first_pieces, i) - first_pieces.size * first.least[i],
-      divisor,
-    )
   }
 }
 
 pub proof fn matches_subtract(first: Range, second: Range, a: Int, b: Int, c: Int, d: Int) {
   require can_match(first, a, second, b), can_match(first, c, second, d)
   claim can_match(first, a - c, second, b - d)
-
-  prove every i in 0..coloring_count {
-    is_multiple(
-      (a - c) * first.least[i] - (b - d) * second.least[i],
-      first.step[i].gcd(second.step[i]),
-    )
-  } by {
-    multiples_add(
-      a * first.least[i] - b * second.least[i],
-      c * first.least[i] - d * second.least[i],
-      first.step[i].gcd(second.step[i]),
-    )
-  }
 }

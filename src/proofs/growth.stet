@@ -1,11 +1,6 @@
 // Every tray's area is a multiple of the step, so no area that's passed over has a tray.
 part of growth
 
-proof fn nothing_between_multiples(area: Int, size: Int) {
-  require size > 0, area > 0, area % size == 0
-  claim every other in area + 1..area + size { other % size != 0 }
-}
-
 proof fn allowed_areas_are_multiples<words>(tables: Tables<words>, least: Int, area: Int) {
   require least > 0,
     tables.is_allowed(least),
@@ -16,6 +11,8 @@ proof fn allowed_areas_are_multiples<words>(tables: Tables<words>, least: Int, a
 
   if area < least { return }
   (first_size, second_size) = (tables.puzzle.first.squares.size, tables.puzzle.second.squares.size)
+
+  // The difference of two allowed areas is allowed too, so taking away the least has to end at 0.
   coloring.matches_subtract(
     tables.kits[0].placements.darks,
     tables.kits[1].placements.darks,

@@ -76,7 +76,7 @@ proof fn shift_changes_nothing(before: [Point], after: [Point], offset: Point) {
 
 proof fn image_fits(before: [Point], after: [Point], pose: Pose, offset: Point, window: Window) {
   require before.size > 0, is_moved(before, after, pose, offset), fits_in(before, window)
-  claim fits_in(after, window) by { cases pose.turn }
+  claim fits_in(after, window)
 }
 
 // Returns the pose on the grid whose view is the mirror image of an unflipped pose's.

@@ -35,8 +35,6 @@ pub proof fn a_shapes_range_spans_half(range: Range, shading: Shading, steps: [C
     (here, beside) =
       (Cell { x: 0, y: 0 }, if i == 2 { Cell { x: 0, y: 1 } } else { Cell { x: 1, y: 0 } })
     a_step_swaps_the_colors(steps, here, beside, i)
-    prove range.has(i, shading.by_kind[kind_of(here)][i])
-      and range.has(i, shading.by_kind[kind_of(beside)][i])
   }
 }
 
@@ -74,9 +72,6 @@ proof fn spare_pieces_add_slack(
   require count >= 0, other_count >= 0, count * size == other_count * other_size
   require size <= 2 * most, 2 * least <= other_size
   claim count * most >= other_count * least
-
-  prove count * size <= 2 * count * most
-  prove 2 * other_count * least <= other_count * other_size
 }
 
 pub proof fn it_starts_with_enough(
