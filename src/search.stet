@@ -32,7 +32,9 @@ pub fn search(
     or is_backed<8>(result, puzzle)
 
   // "None" covers all that was asked for.
-  claim if result is :none_up_to(area) { area == min(max_area, puzzle.window.area()) }
+  claim if result is :none_up_to(area) {
+    area == min(max_area, puzzle.window.width * puzzle.window.height)
+  }
 
   bits = max(
     placements.bits_needed(puzzle.first, puzzle.may_flip),
@@ -75,7 +77,9 @@ fn deepen<words>(
 ) -> Outcome {
   claim if result is :smallest(tray) { tray.puzzle == puzzle and tray.cells.size <= max_area }
   claim is_backed<words>(result, puzzle)
-  claim if result is :none_up_to(area) { area == min(max_area, puzzle.window.area()) }
+  claim if result is :none_up_to(area) {
+    area == min(max_area, puzzle.window.width * puzzle.window.height)
+  }
 
   var tables = Tables.new<words>(puzzle, slanted)
 
