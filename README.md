@@ -60,23 +60,60 @@ progress on standard error.
 | tactic.stet, contest.stet | Three ways to order the search, which compete for each puzzle |
 | crew.stet | Shares a search among all cores |
 | tray.stet | The check that a tray has to pass before it's drawn |
+| image.stet, proofs/ | Terms and lemmas for the proofs, none of which is built |
 
 test/survey.sh runs the 234 searches that it's tuned on, in under a second and 3 MB.
 
 ## What's proved, and what's tested
-**Checked on every run.** The search itself isn't proved. Each tray that it proposes is checked, and
-the program panics if one fails. It's proved that the search returns only a tray that passed, for the
-puzzle that it was given, and that in such a tray:
+### That a tray is right
+This is checked on every run. Each tray that the search proposes is checked, and the program panics
+if one fails. It's proved that the search returns only a tray that passed, for the puzzle that it was
+given, and that in such a tray:
 - Each tiling covers every cell exactly once, and covers nothing else.
 - The cells are connected, fit in the window, and are no more than the largest area allowed.
 - The area is a multiple of both piece sizes.
 - Every piece is a copy of its shape, and none is flipped unless that's allowed.
 
-**Only tested.**
-- That a tray is the smallest, or that there's none. That includes skipping a tray's other images.
-  The search is compared with a plain solver in windows of up to 28 cells, on all pairs of named
-  shapes and on random ones, and with a plain search for up to four pieces in windows of up to 12x12.
-  The survey's areas are pinned, and so are some for shapes of up to 64 squares and a tray of 4,032.
-- That a search which runs out of time rules out only the areas that it finished.
+### That it's the smallest, or that there's none
+This isn't proved as a whole. Its bookkeeping is, and so is each shortcut below, taken by itself.
+
+**The bookkeeping.** Whether the search ends with "smallest", "none" or "time ran out", each area that
+it calls ruled out is either within a search of this puzzle that was finished, or one that the piece
+sizes or the colorings rule out. A search is only finished once every member of its crew says that it
+is, so one that's stopped or given up rules nothing out. "None" is for the whole range that was asked
+for, up to the window's area.
+
+| Shortcut | What's proved | Where |
+|-|-|-|
+| Passing over areas | No tray that's made of the tables' poses has an area that's passed over. | `Tables.area_step` |
+| One image | Every figure that fits the window has an image that the search looks for, in either view. It's mirrored only if the search is told that it may be. | image.stet |
+| The figure's room | While the pieces so far lie in that image, the room holds all of it, and the margins let in every placement that stays there. | proofs/extent.stet, `Margins.fill` |
+| Weight above the middle | A piece is never taken for heavier than it is. Weights that are no more than the image's own never cut it short. | proofs/balance.stet |
+| The slanted view | The three rows above hold in it too, and a packed cell reads back rightly, up to 126 cells from the origin. | proofs/spot.stet |
+| The colorings' slack | It's never overdrawn by pieces of a tray that has the area being searched, or a smaller one. | proofs/slack.stet |
+| Tables that wrap around | No two cells of a window share a key or a bit of a board. The table of coverings lacks no placement. A placement is only said to overlap a piece if two of their cells share a key. | `Placements.new`, `Board.toggle`, proofs/spot.stet |
+
+These proofs say nothing about a run that panics. They stop at each shortcut's own functions, so
+these parts are **only tested**:
+- That each move gives those functions the right values, and keeps track of the open cells.
+- That the tables have every pose of a shape, and that the search knows when a tray may be mirrored.
+- Counting the open cells that need a piece each, and looking up what the board blocks.
+- That a search tries every placement that's left, and loses none when it's paused or divided.
+
+The tests for those are:
+- **Planted trays.** Random trays of up to hundreds of pieces, 64 rows and shapes of 64 squares. The
+  search is steered along each one's own branch, under every tactic, and nothing may cut it off.
+- **Three plain solvers.** One lists every figure in a window of up to 28 cells. One sweeps windows of
+  up to 5x64, with shapes of up to 11 squares. One grows trays of up to 32 cells in larger windows.
+- **Counts of moves,** which have to be the same for a crew as for one search.
+- **Pinned areas,** for the survey, for shapes of up to 64 squares and for a tray of 4,032.
+
+The program also panics if its tray isn't of the first area that's left, or if a rehearsal with
+another tactic finds a tray in an area that was ruled out.
+
+### The rest
+These are only tested:
 - That the same tray is found on one core as on several.
-- Reading the shapes and the options, and drawing the tray.
+- That the progress reports name the area that the search would name if it were stopped then.
+- Reading the shapes and the options, keeping to the time limit, wording the answer and drawing the
+  tray.

@@ -7,7 +7,7 @@
 // - if it can be mirrored, has its top row no further from its left side than from its right.
 //
 // Rows and columns here are those of a tactic's view. The origin is the figure's first cell in
-// reading order, so its top row is row 0.
+// reading order, so its top row is row 0. image.stet proves that every figure has such an image.
 import ./grid { Bounds, Cell }
 import ./image { Point, seen_at }
 import ./puzzle { Window }
