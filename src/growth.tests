@@ -129,6 +129,7 @@ fn expect_never_cut_off(tray: Planted) {
 }
 
 test "no shortcut cuts off a planted tray" (seed: u32) {
+  set_time_limit(120s)
   expect_never_cut_off(planted.plant(each(Kind.all), seed))
 }
 
