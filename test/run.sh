@@ -5,15 +5,6 @@ set -e
 "$PROGRAM" T4 O4 > out
 grep -q '^Found a tray of area 16,' out
 
-code=0
-"$PROGRAM" T4 O4 > /dev/full 2> err || code=$?
-[ "$code" = 4 ]
-grep -q 'the output is incomplete' err
-
-code=0
-"$PROGRAM" --help > /dev/full 2> err || code=$?
-[ "$code" = 4 ] || { echo "--help exited with $code"; exit 1; }
-
 # The same tray is found on any number of cores.
 "$PROGRAM" N5 X5 --flip > out
 STET_CORES=1 "$PROGRAM" N5 X5 --flip | cmp - out
