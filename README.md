@@ -37,7 +37,8 @@ rows. Shapes of up to five squares also have names, such as `L3`, `T4` and `F5`,
     tmp/twotile W5 X5 --flip --time-limit 5s  # without a limit, this would go on and on
 
 It exits with 0 if it found a tray, 1 if there's none in the window and range, 2 for a bad command
-line, 3 if time ran out, and 4 if the output was lost.
+line, 3 if time ran out, and 4 if the output couldn't be written. A closed pipe, as after `| head`,
+ends it quietly with 141.
 
 The time grows steeply with the number of pieces. On four cores, most pairs of pentominoes take about
 a millisecond. With flips, the 14 pieces for `T5 W5` take a twentieth of a second, and the 20 for

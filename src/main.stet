@@ -65,20 +65,31 @@ fn timed_search(puzzle: Puzzle, max_area: Int, time_limit: Duration?) -> Outcome
   })
 }
 
+// Returns `code`, or another if the text couldn't be printed.
+fn finish(text: Str, code: u8) -> u8 {
+  io.with_stdout(add => add(text)) catch e {
+    return io.report(lost_output, "twotile: the output is incomplete: {e}")
+  }
+
+  code
+}
+
 fn main() -> u8 {
-  options = cli.read<Options>("twotile") catch e { return cli.report(e) }
+  options = cli.read<Options>("twotile", prints_help: false) catch e {
+    if e.reason is not :help { return cli.report(e) }
+    return finish(e.help.map(line => "{line}\n").join(""), 0)
+  }
+
   puzzle = read_puzzle(options) catch bad {
     return io.report(bad_usage, "twotile: shape {bad.text}: {bad.reason.message}")
   }
 
   outcome = timed_search(puzzle, options.max_area else puzzle.window.area(), options.time_limit)
-  io.with_stdout(add => add(report.describe(puzzle, outcome))) catch e {
-    return io.report(lost_output, "twotile: the output is incomplete: {e}")
-  }
-
-  match outcome {
+  code = match outcome {
     :smallest(_) => found
     :none_up_to(_) => no_tray
     :stopped_at(_) => out_of_time
   }
+
+  finish(report.describe(puzzle, outcome), code)
 }
