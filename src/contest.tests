@@ -21,6 +21,12 @@ test "a rival that wins a rehearsal is adopted, and lowers what's expected" {
   expect tables.tactic != slanted
 }
 
+test "a rehearsal can be stopped, and then changes nothing that's expected" {
+  var tables = cornerless(), contest = Contest.new(1000)
+  :exhausted(effort) = contest.attempt(edit tables, 90, 1_000_000, () => true) else panic("no tray")
+  expect contest.rehearse(edit tables, 100 * effort, () => false) == 100 * effort
+}
+
 test "a rehearsal panics if it finds a tray in an area that was ruled out" {
   sim.allow_panics(1)
   expect tasks.isolated(() => {

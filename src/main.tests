@@ -1,5 +1,6 @@
 // These tests run the real main on a simulated machine.
 import server/scenarios { CommandResult, run_command }
+import ./helpers { puzzle_of }
 
 fn with_tool(scene: fn()) { scenarios.run(main, autostart: false, scene) }
 
@@ -71,5 +72,60 @@ test "a bad limit is refused" with scenarios {
 test "the help lists every name" with scenarios {
   with_tool(() => {
     expect run_command("--help").stdout.contains(shape.named.map(pair => pair.0).join(" "))
+  })
+}
+
+// A simulated clock stands still while the search works. This one ticks each time that it's read.
+type TickingClock { ticks: Int = 0 }
+
+const tick = 100ms
+
+TickingClock is Clock {
+  fn now(edit self) -> Moment { panic("the wall clock can jump, so it can't time a search") }
+
+  fn monotonic(edit self) -> MonotonicTime {
+    @ticks += 1
+    MonotonicTime.distant_past() + tick * @ticks
+  }
+
+  fn monotonic_micros(edit self) -> Int { panic("the search doesn't read this") }
+}
+
+// No tray is known for this pair, so only the clock ends the search.
+fn area_when_stopped(limit: Duration) -> Int {
+  var clock = TickingClock {}
+  with Clock = edit clock {
+    :stopped_at(area) =
+      timed_search(puzzle_of("W5 X5", true), 4096, limit) else panic("it wasn't stopped")
+    area
+  }
+}
+
+test "a search goes on for just the rounds that begin before its time limit"
+    with Clock = TickingClock {} {
+  (limit, rounds) = each((0s, 0), (tick, 0), (250ms, 2), (3s, 29))
+  puzzle = puzzle_of("W5 X5", true)
+  var asked = 0
+  _ = search.search(puzzle, 4096, _ => {
+    asked += 1
+    asked <= rounds
+  })
+
+  // The clock is read at the start, and whenever the search asks. A rehearsal that's stopped leaves
+  // it to ask once more.
+  expect timed_search(puzzle, 4096, limit) is :stopped_at(_)
+  expect Clock.ticks == 1 + asked and asked <= rounds + 2
+}
+
+test "after a second, each area is reported once, and it's the one that stopping would name" {
+  last_tick = 30
+  _ = area_when_stopped(tick * last_tick)
+  reports = Log.line.calls.map(call => "{call.args.s}")
+
+  var areas = List<Int>()
+  for ticks in 1s.ms() / tick.ms()..last_tick { areas.push_unique(area_when_stopped(tick * ticks)) }
+  expect areas.size > 1
+  expect reports == areas.map(area => {
+    "twotile: searching area {area}, since nothing smaller fits in the window"
   })
 }
