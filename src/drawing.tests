@@ -36,6 +36,24 @@ test "a flipped piece is marked and counted" {
     """
 }
 
+test "only the flipped pieces are marked, in whichever order they're laid" {
+  (turned, flipped) = ("a/b/cd", "...a/...b/..dc")
+  dominoes = ["a/b", "//ab", "//..ab", "...a/...b"]
+  expect drawn("L4 I2", each([turned, flipped], [flipped, turned]), dominoes) == """
+    First: 2 pieces, 1 flipped (*)    Second: 4 pieces
+    ░░░░░░░░░░░░░░░░░░░░░             ░░░░░░░░░░░░░░░░░░░░░
+    ░░┌───┐░░░░░░░┌───┐░░             ░░┌───┐░░░░░░░┌───┐░░
+    ░░│ · │░░░░░░░│ * │░░             ░░│ · │░░░░░░░│ · │░░
+    ░░│   │░░░░░░░│   │░░             ░░│   │░░░░░░░│   │░░
+    ░░│ · │░░░░░░░│ * │░░             ░░│ · │░░░░░░░│ · │░░
+    ░░│   └───┬───┘   │░░             ░░├───┴───┬───┴───┤░░
+    ░░│ ·   · │ *   * │░░             ░░│ ·   · │ ·   · │░░
+    ░░└───────┴───────┘░░             ░░└───────┴───────┘░░
+    ░░░░░░░░░░░░░░░░░░░░░             ░░░░░░░░░░░░░░░░░░░░░
+
+    """
+}
+
 test "wide tilings are one above the other" {
   expect drawn("xxxxxxxxx I3", ["abcdefghi"], ["abc", "...abc", "......abc"]) == """
     First: 1 piece
