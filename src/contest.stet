@@ -2,6 +2,7 @@
 // Only moves are counted, and not time, so the same one wins on any machine.
 import ./crew { Attempt, Crew }
 import ./growth { Tables }
+import ./puzzle { Puzzle }
 import ./tactic { Tactic, slanted, straight, tactics }
 
 // A rehearsal repeats an area that's been ruled out. It's held if that took at least this many
@@ -58,9 +59,11 @@ pub fn Contest.crowd<words>(edit self, edit tables: Tables<words>) {
   @records.clear()
 }
 
-// A crew has searched up to that area, and has nothing left to try.
-spec fn is_finished<words>(area: Int) -> Bool {
-  any Crew<words>.work(crew) returned :exhausted(_) { crew.area == area }
+// A crew has searched that puzzle up to that area, and has nothing left to try.
+spec fn is_finished<words>(puzzle: Puzzle, area: Int) -> Bool {
+  any Crew<words>.work(crew, tables) returned :exhausted(_) {
+    tables.puzzle == puzzle and crew.area == area
+  }
 }
 
 // Looks for any tray of at most that area, in about `allowance` moves.
@@ -71,7 +74,7 @@ pub fn Contest.attempt<words>(
   allowance: Int,
   may_go_on: fn() -> Bool,
 ) -> Attempt<words> {
-  claim if result is :exhausted(_) { is_finished<words>(area) }
+  claim if result is :exhausted(_) { is_finished<words>(old tables.puzzle, area) }
   claim tables.puzzle == old tables.puzzle
 
   var crew = Crew.new(tables, area, @turn, @spent), pause_at = first_challenge * @turn
@@ -99,7 +102,7 @@ fn Contest.challenge<words>(
   allowance: Int,
   may_go_on: fn() -> Bool,
 ) -> Attempt<words> {
-  claim if result is :exhausted(_) { is_finished<words>(area) }
+  claim if result is :exhausted(_) { is_finished<words>(old tables.puzzle, area) }
   claim if result is :unfinished { tables.tactic == old tables.tactic }
   claim tables.puzzle == old tables.puzzle
 

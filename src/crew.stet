@@ -43,6 +43,9 @@ pub fn Crew.new<words>(
 ) -> Crew<words> {
   require longest_turn > 0
 
+  // It isn't finished before it has begun.
+  claim any member in result.members { member.growth.status is :growing }
+
   solo = max(longest_turn / cold_start - spent, longest_turn.ceil_div(warm_start))
   first = Member { growth: Growth.new(tables, area) }
   Crew { area, tactic: tables.tactic, members: [first], longest_turn, solo }
