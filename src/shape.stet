@@ -1,5 +1,6 @@
 // A shape made of joined squares, and how it's written on the command line.
 import ./grid { Cell, Pose, Turn }
+import ./image { Point }
 
 pub const max_squares = 64
 
@@ -67,29 +68,104 @@ fn Shape.from_drawing(drawing: Str) -> Shape {
 
 pub fn Shape.size(self) -> Int { @squares.size }
 
+// The cells of a piece in that pose, once it's been slid into the top left corner.
+spec fn cornered(squares: [Cell], pose: Pose) -> [Point] {
+  points = squares.map(square => image.posed(image.point_of(square), pose))
+  frame = image.frame_of(points)
+  points.map(point => Point { x: point.x - frame.left, y: point.y - frame.top })
+}
+
+// A piece in one pose can be slid onto a piece in the other.
+pub spec fn Shape.lies_alike(self, one: Pose, other: Pose) -> Bool {
+  opaque
+  is_permutation(cornered(@squares, one), cornered(@squares, other))
+}
+
+// The unflipped ones come first.
+const all_poses: List<Pose> =
+  [false, true].flat_map(is_flipped => Turn.all.map(turn => Pose { turn, is_flipped }))
+
 // Returns one pose for each different way that the shape can lie. Where flipping it changes nothing
 // that turning can't, the pose isn't a flipped one.
 pub fn Shape.poses(self, may_flip: Bool) -> List<Pose> {
-  var poses = List<Pose>(), seen = List<List<Cell>>()
-  for is_flipped in [false, true] {
-    if is_flipped and not may_flip { continue }
-    for turn in Turn.all {
-      pose = Pose { turn, is_flipped }
-      outline = @outline(pose)
-      if seen.has(outline) { continue }
-      seen.push(outline)
-      poses.push(pose)
+  // No way that it's allowed to lie is left out.
+  claim every pose: Pose {
+    if may_flip or not pose.is_flipped {
+      any kept in result { @lies_alike(kept, pose) }
     }
+  }
+
+  var poses = List<Pose>(), seen = List<List<Cell>>()
+  for done, pose in all_poses {
+    invariant seen.size == poses.size and every i, kept in poses { @has_outline(kept, seen[i]) }
+    invariant every earlier in all_poses[..done] {
+      if may_flip or not earlier.is_flipped {
+        any kept in poses { @lies_alike(kept, earlier) }
+      }
+    }
+
+    if pose.is_flipped and not may_flip { continue }
+    outline = @outline(pose)
+    prove every other: Pose {
+      if @has_outline(other, outline) { @lies_alike(other, pose) }
+    } by {
+      one_outline_lies_one_way(self, other, pose, outline)
+    }
+
+    if seen.has(outline) { continue }
+    seen.push(outline)
+    poses.push(pose)
+  }
+
+  prove every pose: Pose { all_poses[4 * Int(pose.is_flipped) + Int(pose.turn)] == pose }
+  prove every pose: Pose { all_poses.has(pose) } by {
+    cases pose.turn
+    cases pose.is_flipped
   }
 
   poses
 }
 
-pub fn Shape.is_own_mirror_image(self) -> Bool { @poses(true).all(pose => not pose.is_flipped) }
+pub fn Shape.is_own_mirror_image(self) -> Bool {
+  claim if result { @needs_no_flip() }
+
+  @poses(true).all(pose => not pose.is_flipped)
+}
+
+// However a piece lies, turning it is enough to lay it that way.
+pub spec fn Shape.needs_no_flip(self) -> Bool {
+  every pose: Pose {
+    any turned: Pose { not turned.is_flipped and @lies_alike(turned, pose) }
+  }
+}
+
+spec fn Shape.has_outline(self, pose: Pose, outline: [Cell]) -> Bool {
+  opaque
+  is_permutation(outline.map(cell => image.point_of(cell)), cornered(@squares, pose))
+}
 
 // Returns the squares in reading order, measured from the top left corner of their bounds.
 pub fn Shape.outline(self, pose: Pose) -> List<Cell> {
+  claim @has_outline(pose, result)
+
   turned = @squares.map(square => pose.apply(square))
   corner = grid.Bounds.around(turned).corner
-  turned.map(square => square.minus(corner)).sorted_by(square => (square.y, square.x))
+  moved = turned.map(square => square.minus(corner))
+  spec points = @squares.map(square => image.posed(image.point_of(square), pose))
+  prove every i in 0..turned.size { points[i] == image.point_of(turned[i]) }
+  prove image.frame_of(points).left == corner.x and image.frame_of(points).top == corner.y
+  prove moved.map(cell => image.point_of(cell)) == cornered(@squares, pose)
+  spec unsorted = moved
+  sorted = moved.sorted_by(square => (square.y, square.x))
+  proof permutation_map(sorted, unsorted, cell => image.point_of(cell))
+  sorted
+}
+
+proof fn one_outline_lies_one_way(shape: Shape, one: Pose, other: Pose, outline: [Cell]) {
+  require shape.has_outline(one, outline), shape.has_outline(other, outline)
+  claim shape.lies_alike(one, other)
+
+  unfold shape.has_outline(one, outline)
+  unfold shape.has_outline(other, outline)
+  unfold shape.lies_alike(one, other)
 }
