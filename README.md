@@ -86,6 +86,7 @@ for, up to the window's area.
 
 | Shortcut | What's proved | Where |
 |-|-|-|
+| Poses that lie alike | The tables have every way that each shape may lie, and the puzzle's own window. The search is only told that it may mirror a tray if flips are allowed, or neither shape needs one. | `Tables`, `Shape.poses` |
 | Passing over areas | No tray that's made of the tables' poses has an area that's passed over. | `Tables.area_step` |
 | One image | Every figure that fits the window has an image that the search looks for, in either view. It's mirrored only if the search is told that it may be. | image.stet |
 | The figure's room | While the pieces so far lie in that image, the room holds all of it, and the margins let in every placement that stays there. | proofs/extent.stet, `Margins.fill` |
@@ -96,8 +97,9 @@ for, up to the window's area.
 
 These proofs say nothing about a run that panics. They stop at each shortcut's own functions, so
 these parts are **only tested**:
-- That each move gives those functions the right values, and keeps track of the open cells.
-- That the tables have every pose of a shape, and that the search knows when a tray may be mirrored.
+- That a search gives those functions the right values, as it's set up and at each move, and keeps
+  track of the open cells.
+- That it's enough to look for trays whose pieces are all linked by overlaps.
 - Counting the open cells that need a piece each, and looking up what the board blocks.
 - That a search tries every placement that's left, and loses none when it's paused or divided.
 

@@ -28,6 +28,11 @@ pub type Tables<words> {
   kits: [Kit<words>; 2],
   rules: Rules,
 }
+  // They're for this puzzle: its shapes in every pose, its window, and a mirror only if it has one.
+  claim @kits[0].placements.has_every_pose(@puzzle.first, @puzzle.may_flip)
+  claim @kits[1].placements.has_every_pose(@puzzle.second, @puzzle.may_flip)
+  claim @rules == Rules.new(@puzzle.window, false, @tactic)
+    or (@rules == Rules.new(@puzzle.window, true, @tactic) and @puzzle.is_kept_by_a_mirror())
 
 pub fn Tables.new<words>(take puzzle: Puzzle, tactic: Tactic) -> Tables<words> {
   Tables {

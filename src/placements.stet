@@ -8,7 +8,8 @@
 // with the shape and not with the window.
 import ./bits { Bits, Board }
 import ./coloring { Shading }
-import ./grid { Bounds, Cell }
+import ./grid { Bounds, Cell, Pose }
+import ./image { Point }
 import ./shape { Shape }
 import ./spot { Spot, Step, key_count, key_of, wrapped }
 import ./tactic { straight }
@@ -71,6 +72,8 @@ pub fn bits_needed(shape: Shape, may_flip: Bool) -> Int {
 }
 
 pub fn Placements.new<words>(shape: Shape, may_flip: Bool) -> Placements<words> {
+  claim result.has_every_pose(shape, may_flip)
+
   // There's a placement for each square of each figure.
   claim every pose, figure in result.figures {
     every step in figure.steps {
@@ -82,11 +85,13 @@ pub fn Placements.new<words>(shape: Shape, may_flip: Bool) -> Placements<words> 
   claim result.has_every_covering() and result.has_only_real_overlaps()
   claim result.knows_what_is_under(result.all.size)
 
-  figures = shape.poses(may_flip).map(pose => {
+  poses = shape.poses(may_flip)
+  figures = poses.map(pose => {
     steps = shape.squares.map(square => pose.apply(square.minus(shape.squares[0])))
     Figure { bounds: Bounds.around(steps), shading: Shading.of(steps), steps }
   })
 
+  prove every i, pose in poses { figures[i].shows(shape, pose) }
   var all = List<Placement>()
   for pose, figure in figures {
     for step in figure.steps { all.push(Placement { pose, step }) }

@@ -32,7 +32,14 @@ pub fn Window.area(self) -> Int { @width * @height }
 
 pub data Puzzle { first: Shape, second: Shape, may_flip: Bool, window: Window }
 
+// A piece's mirror image is always a piece that may be laid.
+pub spec fn Puzzle.is_kept_by_a_mirror(self) -> Bool {
+  @may_flip or (@first.needs_no_flip() and @second.needs_no_flip())
+}
+
 // Returns true if a tray's mirror image is always a tray too.
 pub fn Puzzle.can_mirror(self) -> Bool {
+  claim if result { @is_kept_by_a_mirror() }
+
   @may_flip or (@first.is_own_mirror_image() and @second.is_own_mirror_image())
 }

@@ -1,6 +1,25 @@
 // What's true of the tables once they're filled, and then what's true along the way.
 part of placements
 
+spec fn Figure.shows(self, shape: Shape, pose: Pose) -> Bool {
+  first = shape.squares[0]
+  @steps.size == shape.squares.size and every i, square in shape.squares {
+    image.point_of(@steps[i])
+      == image.posed(Point { x: square.x - first.x, y: square.y - first.y }, pose)
+  }
+}
+
+// There's a figure for each way that the shape is allowed to lie.
+pub spec fn Placements.has_every_pose(self, shape: Shape, may_flip: Bool) -> Bool {
+  every pose: Pose {
+    if may_flip or not pose.is_flipped {
+      any kept: Pose {
+        shape.lies_alike(kept, pose) and any figure in @figures { figure.shows(shape, kept) }
+      }
+    }
+  }
+}
+
 // When it's over a cell, that placement also covers the one that's x and y further on.
 spec fn reaches(figures: [Figure], placement: Placement, x: Int, y: Int) -> Bool {
   placement.pose < figures.size and any step in figures[placement.pose].steps {
