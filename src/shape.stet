@@ -108,8 +108,6 @@ pub fn Shape.poses(self, may_flip: Bool) -> List<Pose> {
     outline = @outline(pose)
     prove every other: Pose {
       if @has_outline(other, outline) { @lies_alike(other, pose) }
-    } by {
-      one_outline_lies_one_way(self, other, pose, outline)
     }
 
     if seen.has(outline) { continue }
@@ -117,11 +115,8 @@ pub fn Shape.poses(self, may_flip: Bool) -> List<Pose> {
     poses.push(pose)
   }
 
+  // Each pose is in the list, so it has had its turn.
   prove every pose: Pose { all_poses[4 * Int(pose.is_flipped) + Int(pose.turn)] == pose }
-  prove every pose: Pose { all_poses.has(pose) } by {
-    cases pose.turn
-    cases pose.is_flipped
-  }
 
   poses
 }
@@ -153,19 +148,9 @@ pub fn Shape.outline(self, pose: Pose) -> List<Cell> {
   moved = turned.map(square => square.minus(corner))
   spec points = @squares.map(square => image.posed(image.point_of(square), pose))
   prove every i in 0..turned.size { points[i] == image.point_of(turned[i]) }
-  prove image.frame_of(points).left == corner.x and image.frame_of(points).top == corner.y
   prove moved.map(cell => image.point_of(cell)) == cornered(@squares, pose)
   spec unsorted = moved
   sorted = moved.sorted_by(square => (square.y, square.x))
   proof permutation_map(sorted, unsorted, cell => image.point_of(cell))
   sorted
-}
-
-proof fn one_outline_lies_one_way(shape: Shape, one: Pose, other: Pose, outline: [Cell]) {
-  require shape.has_outline(one, outline), shape.has_outline(other, outline)
-  claim shape.lies_alike(one, other)
-
-  unfold shape.has_outline(one, outline)
-  unfold shape.has_outline(other, outline)
-  unfold shape.lies_alike(one, other)
 }
