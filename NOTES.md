@@ -6,6 +6,9 @@
 - Is one permission to flip enough? It's taken to cover both shapes, and is off unless it's given.
 - Does it matter which of several smallest trays is drawn? It's taken not to. The search owes its
   speed to skipping most of them, so a drawing that was saved before the tuning may not come up again.
+- If time runs out after a tray was found, but before all smaller areas are ruled out, should it be
+  drawn? Today it isn't, since only a smallest tray is drawn. It could be drawn as "maybe not the
+  smallest". `xxxxxx .x.../xxxxx/xxx.. --window 11x14 --flip --time-limit 30ms` drops one of area 108.
 - SPEC.md gives no sizes. A window is at most 64 by 64, because a row of a bitboard is one machine
   word, and a shape has at most 64 squares.
 

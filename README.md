@@ -46,8 +46,8 @@ a millisecond. With flips, the 14 pieces for `T5 W5` take a twentieth of a secon
 - with flips, `I5 X5`, `L5 X5`, `W5 X5` and `X5 Z5`
 - without, `I5 X5`, `I5 Z5`, `N5 X5` and `W5 X5`
 
-A large shape with a small one can be slow too. A search that takes over a second reports its
-progress on standard error.
+A large shape with a small one can be slow too, as a 5x7 block is with `T4`, and so can a long bar in
+a narrow window. A search that takes over a second reports its progress on standard error.
 
 ## How it works
 | File in src/ | What it has |
