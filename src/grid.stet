@@ -58,7 +58,13 @@ pub fn Bounds.around(cells: [Cell]) -> Bounds {
 // and after one of its neighbors.
 pub fn flood(cells: [Cell]) -> List<Cell> {
   start = cells.first() else return []
-  var unreached = Set.of(cells[1..]), reached: List<Cell> = [start], at = 0
+  var unreached = Set.of(cells)
+  take_patch(edit unreached, start)
+}
+
+// Like `flood`, but takes the cells that it reaches out of the set.
+pub fn take_patch(edit unreached: Set<Cell>, start: Cell) -> List<Cell> {
+  var reached: List<Cell> = [start], at = 0
   _ = unreached.swap_remove(start)
   while at < reached.size {
     for neighbor in reached[at].neighbors() {

@@ -1,3 +1,4 @@
+import random
 import ./grid { Cell }
 import ./puzzle { Puzzle, Side, Window }
 import ./shape { Shape }
@@ -26,4 +27,13 @@ pub fn pieces_of(drawings: [Str]) -> List<Piece> {
 
     lettered.sorted_by(pair => pair.0).map(pair => pair.1)
   })
+}
+
+pub fn cells_of(drawing: Str) -> List<Cell> { pieces_of([drawing])[0] }
+
+// Returns a connected figure that's full of holes, many of which touch at their corners.
+pub fn riddled_figure(seed: Int, side: Side) -> List<Cell> {
+  var rng = random.new(seed)
+  all = List.filled_by(side * side, n => Cell { x: n % side, y: n / side })
+  grid.flood([Cell { x: side / 2, y: side / 2 }] + all.filter(_ => rng.chance(0.7)))
 }

@@ -36,6 +36,30 @@ test "a tray is described, and drawn with both tilings" with scenarios {
   with_tool(() => { expect printed("L3 xx") == (0, expected) })
 }
 
+test "a tray's islands are counted on a third line" with scenarios {
+  expected = """
+    Found a tray of area 7, which measures 3x3.
+    It's the smallest that fits in a window of 64x64, with no flips.
+    It has 1 island of loose wood.
+
+    First: 1 piece       Second: 7 pieces
+    ░░░░░░░░░░░░░░░░░    ░░░░░░░░░░░░░░░░░
+    ░░┌───────┐░░░░░░    ░░┌───┬───┐░░░░░░
+    ░░│ ·   · │░░░░░░    ░░│ · │ · │░░░░░░
+    ░░│   ┌───┼───┐░░    ░░├───┼───┼───┐░░
+    ░░│ · │░░░│ · │░░    ░░│ · │░░░│ · │░░
+    ░░│   └───┘   │░░    ░░├───┼───┼───┤░░
+    ░░│ ·   ·   · │░░    ░░│ · │ · │ · │░░
+    ░░└───────────┘░░    ░░└───┴───┴───┘░░
+    ░░░░░░░░░░░░░░░░░    ░░░░░░░░░░░░░░░░░
+
+    """
+  with_tool(() => {
+    expect printed("xx./x.x/xxx O1") == (0, expected)
+    expect printed("xxxxx/x.x.x/xxxxx O1").1.lines()[2] == "It has 2 islands of loose wood."
+  })
+}
+
 test "pieces are flipped only with --flip" with scenarios {
   with_tool(() => {
     (_, unflipped) = printed("L4 .x/.x/xx")

@@ -11,12 +11,20 @@ pub fn describe(puzzle: Puzzle, outcome: Outcome) -> Text {
     :smallest(tray) => {
       bounds = Bounds.around(tray.cells)
       "Found a tray of area {tray.area()}, which measures {bounds.width}x{bounds.height}.\n"
-        + "It's the smallest that {scope}.\n\n{drawing.draw(tray)}"
+        + "It's the smallest that {scope}.\n{island_line(tray.islands.size)}\n{drawing.draw(tray)}"
     }
     :none_up_to(area) => "No tray of area {area} or less {scope}.\n"
     :stopped_at(area) => {
       "No tray of area less than {area} {scope}.\n"
         + "Time ran out at area {area}, so there may be a tray of that area or more.\n"
     }
+  }
+}
+
+fn island_line(count: Int) -> Text {
+  if count == 0 {
+    ""
+  } else {
+    "It has {count.with_noun("island", "islands")} of loose wood.\n"
   }
 }

@@ -1,5 +1,6 @@
 // A tray and its two tilings. The search only proposes these, and the check here decides.
 import ./grid { Cell, Pose, Turn }
+import ./island { Island }
 import ./puzzle { Puzzle, Window }
 import ./shape { Shape }
 
@@ -10,6 +11,7 @@ pub type Piece = List<Cell>
 pub type Tray {
   pub readonly puzzle: Puzzle,
   pub readonly cells: List<Cell>,
+  pub readonly islands: List<Island>,
   pub readonly first: List<Piece>,
   pub readonly second: List<Piece>,
 }
@@ -71,7 +73,8 @@ pub fn Tray.check(take puzzle: Puzzle, take first: List<Piece>, take second: Lis
   check_figure(cells, puzzle.window)
   check_tiling(first, puzzle.first, puzzle.may_flip, cells)
   check_tiling(second, puzzle.second, puzzle.may_flip, cells)
-  Tray { puzzle, cells, first, second }
+  islands = island.all_in(cells)
+  Tray { puzzle, cells, islands, first, second }
 }
 
 fn is_inside(cell: Cell, window: Window) -> Bool {
