@@ -5,12 +5,17 @@
 //
 // This only reaches figures whose pieces are all linked by overlaps. A smallest figure is one of
 // those, since a linked group of its pieces would otherwise be a smaller figure.
+//
+// So is a smallest figure with no islands. Otherwise it has a smaller linked group, which must have
+// an island that other pieces fill both ways. But an island has no islands of its own, so that one
+// would be a smaller figure with none. It's therefore a dead end if equal masks have an island.
 import ./balance { Weights }
 import ./bits { Bits }
 import ./coloring { Slack }
 import ./extent { Extent, Rules }
 import ./grid { Cell }
 import ./image { Point }
+import ./island
 import ./kit { Kit, Lay }
 import ./placements { Figure, PoseNumber }
 import ./puzzle { Puzzle }
@@ -197,7 +202,14 @@ pub fn Growth.run(edit self, tables: Tables<words>, budget: Int) -> Int {
     if status is :exhausted { continue }
     @toggle(tables, depth)
     depth += 1
-    if status is :found { @status = :found }
+    if status is :found {
+      @depth = depth
+      if tables.puzzle.must_be_solid and not island.all_in(@pieces(tables).0.flatten()).is_empty() {
+        @nodes[depth].cell.free = Bits.empty<words>()
+      } else {
+        @status = :found
+      }
+    }
   }
 
   @depth = depth

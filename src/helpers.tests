@@ -15,6 +15,8 @@ pub fn puzzle_of(shapes: Str, may_flip: Bool, width: Side = 64, height: Side = 6
   }
 }
 
+pub fn solid(puzzle: Puzzle) -> Puzzle { Puzzle { ..puzzle, must_be_solid: true } }
+
 // Each drawing has one piece, whose cells are put in order by their letters.
 pub fn pieces_of(drawings: [Str]) -> List<Piece> {
   drawings.map(drawing => {

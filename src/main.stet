@@ -15,6 +15,7 @@ data Options {
   first: Text,
   second: Text,
   flip: Bool,  // let pieces be flipped over
+  solid: Bool,  // find a tray with no islands of loose wood
   window: Window = Window { width: max_side, height: max_side },  // what the tray has to fit in
   max_area: Area?,  // try no tray with more squares than this
   time_limit: Duration?,  // give up after this long, such as 30s or 5m
@@ -44,6 +45,7 @@ fn read_puzzle(options: Options) -> Puzzle {
     second: read_shape(options.second),
     may_flip: options.flip,
     window: options.window,
+    must_be_solid: options.solid,
   }
 }
 
@@ -57,7 +59,8 @@ fn timed_search(puzzle: Puzzle, max_area: Int, time_limit: Duration?) -> Outcome
     elapsed = Clock.monotonic() - start
     if time_limit is some(limit) and elapsed >= limit { return false }
     if elapsed >= quiet_time and area > reported_area {
-      Log.line("twotile: searching area {area}, since nothing smaller fits in the window")
+      scope: LogLine = if puzzle.must_be_solid { " without islands" } else { "" }
+      Log.line("twotile: searching area {area}, since nothing smaller fits in the window{scope}")
       reported_area = area
     }
 

@@ -1,6 +1,6 @@
 // These tests run the real main on a simulated machine.
 import server/scenarios { CommandResult, run_command }
-import ./helpers { puzzle_of }
+import ./helpers { puzzle_of, solid }
 
 fn with_tool(scene: fn()) { scenarios.run(main, autostart: false, scene) }
 
@@ -57,6 +57,50 @@ test "a tray's islands are counted on a third line" with scenarios {
   with_tool(() => {
     expect printed("xx./x.x/xxx O1") == (0, expected)
     expect printed("xxxxx/x.x.x/xxxxx O1").1.lines()[2] == "It has 2 islands of loose wood."
+  })
+}
+
+test "--solid draws a tray with no islands, and says so" with scenarios {
+  expected = """
+    Found a tray of area 20, which measures 6x6.
+    It's the smallest that fits in a window of 64x64, with no flips and no islands.
+
+    First: 4 pieces                  Second: 4 pieces
+    ░░░░░░░░░░░░░░░░░░░░░░░░░░░░░    ░░░░░░░░░░░░░░░░░░░░░░░░░░░░░
+    ░░░░░░┌───┐░░░░░░░░░░░░░░░░░░    ░░░░░░┌───┐░░░░░░░░░░░░░░░░░░
+    ░░░░░░│ · │░░░░░░░░░░░░░░░░░░    ░░░░░░│ · │░░░░░░░░░░░░░░░░░░
+    ░░░░░░│   ├───────────────┐░░    ░░░░░░│   └───────┬───────┐░░
+    ░░░░░░│ · │ ·   ·   ·   · │░░    ░░░░░░│ ·   ·   · │ ·   · │░░
+    ░░░░░░│   │   ┌───────┬───┘░░    ░░░░░░├───────┐   │   ┌───┘░░
+    ░░░░░░│ · │ · │ ·   · │░░░░░░    ░░░░░░│ ·   · │ · │ · │░░░░░░
+    ░░░░░░│   └───┼───┐   │░░░░░░    ░░░░░░│   ┌───┼───┘   │░░░░░░
+    ░░░░░░│ ·   · │ · │ · │░░░░░░    ░░░░░░│ · │ · │ ·   · │░░░░░░
+    ░░┌───┴───────┘   │   │░░░░░░    ░░┌───┘   │   └───────┤░░░░░░
+    ░░│ ·   ·   ·   · │ · │░░░░░░    ░░│ ·   · │ ·   ·   · │░░░░░░
+    ░░└───────────────┤   │░░░░░░    ░░└───────┴───────┐   │░░░░░░
+    ░░░░░░░░░░░░░░░░░░│ · │░░░░░░    ░░░░░░░░░░░░░░░░░░│ · │░░░░░░
+    ░░░░░░░░░░░░░░░░░░└───┘░░░░░░    ░░░░░░░░░░░░░░░░░░└───┘░░░░░░
+    ░░░░░░░░░░░░░░░░░░░░░░░░░░░░░    ░░░░░░░░░░░░░░░░░░░░░░░░░░░░░
+
+    """
+  with_tool(() => { expect printed("L5 x../xxx/..x --solid") == (0, expected) })
+}
+
+test "with --solid, only trays with no islands are ruled out" with scenarios {
+  stopped = """
+    No tray of area less than 8 fits in a window of 64x64, with no flips and no islands.
+    Time ran out at area 8, so there may be a tray of that area or more.
+
+    """
+  with_tool(() => {
+    expect printed("xx./x.x/xxx O1 --solid --window 8x8")
+      == (1, "No tray of area 64 or less fits in a window of 8x8, with no flips and no islands.\n")
+    expect printed("F5 V5 --flip --solid --max-area 29")
+      == (
+        1,
+        "No tray of area 29 or less fits in a window of 64x64, with flips allowed and no islands.\n",
+      )
+    expect printed("T4 O4 --solid --time-limit 0s") == (3, stopped)
   })
 }
 
@@ -152,4 +196,12 @@ test "after a second, each area is reported once, and it's the one that stopping
   expect reports == areas.map(area => {
     "twotile: searching area {area}, since nothing smaller fits in the window"
   })
+}
+
+test "with --solid, the reports say that they're about trays without islands"
+    with Clock = TickingClock {} {
+  :stopped_at(area) =
+    timed_search(solid(puzzle_of("W5 X5", true)), 4096, 1s + tick) else panic("it wasn't stopped")
+  expect Log.line.calls.map(call => "{call.args.s}")
+    == ["twotile: searching area {area}, since nothing smaller fits in the window without islands"]
 }

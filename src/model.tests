@@ -1,6 +1,7 @@
 // A slow and plain solver, which shares nothing with the search. It lists every figure in the
 // window that each shape can tile, and looks for one that's in both lists. A smallest such figure
-// is connected, since each of its parts would be in both lists too.
+// is connected, since each of its parts would be in both lists too. If it has to be solid,
+// each figure is tested for both.
 import ./puzzle { Puzzle }
 import ./shape { Shape }
 
@@ -34,6 +35,33 @@ fn with_one_more(figures: Set<u64>, pieces: Set<u64>) -> Set<u64> {
   larger
 }
 
+// Returns true if all the cells are joined by edges.
+fn is_joined(take cells: Set<(Int, Int)>) -> Bool {
+  var waiting: List<(Int, Int)> = [cells.key_at(0)]
+  while waiting.pop() is some((x, y)) {
+    if cells.swap_remove((x, y)) {
+      waiting.extend([(x - 1, y), (x + 1, y), (x, y - 1), (x, y + 1)])
+    }
+  }
+
+  cells.is_empty()
+}
+
+// A solid tray is in one piece, and so is the wood, with a border of it around the window.
+fn is_allowed(figure: u64, puzzle: Puzzle) -> Bool {
+  if not puzzle.must_be_solid { return true }
+  (width, height) = (puzzle.window.width, puzzle.window.height)
+  var tray = Set<(Int, Int)>(), wood = Set<(Int, Int)>()
+  for y in -1..=height {
+    for x in -1..=width {
+      is_tray = 0 <= x < width and 0 <= y < height and (figure >> (y * width + x)) & 1 == 1
+      if is_tray { tray.add((x, y)) } else { wood.add((x, y)) }
+    }
+  }
+
+  is_joined(tray) and is_joined(wood)
+}
+
 pub fn smallest_area(puzzle: Puzzle) -> Int? {
   require puzzle.window.width * puzzle.window.height <= 64
 
@@ -42,7 +70,7 @@ pub fn smallest_area(puzzle: Puzzle) -> Int? {
   var first = first_pieces, first_area = puzzle.first.squares.size
   var second = second_pieces, second_area = puzzle.second.squares.size
   while first.size > 0 and second.size > 0 {
-    if first.has_any(second) { return first_area }
+    if first.any(figure => second.has(figure) and is_allowed(figure, puzzle)) { return first_area }
     if first_area <= second_area {
       first = with_one_more(first, first_pieces)
       first_area += puzzle.first.squares.size

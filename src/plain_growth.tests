@@ -1,6 +1,7 @@
 // The search with nothing clever in it: no bitboards, no pruning and no use of symmetry. It's slow,
 // but unlike the solver in model.tests it doesn't need a small window.
 import ./grid { Bounds, Cell, Pose, Turn }
+import ./island
 import ./puzzle { Puzzle }
 import ./shape { Shape }
 
@@ -31,6 +32,12 @@ fn can_finish(edit tilings: [Tiling; 2], puzzle: Puzzle, area: Int) -> Bool {
   }
 
   if tilings[0].cells.is_empty() { open.push((0, Cell { x: 0, y: 0 })) }
+
+  // Unlike the search, this doesn't take an island for a dead end. It tries to fill it.
+  if open.is_empty() and puzzle.must_be_solid {
+    open = island.all_in(tilings[0].cells).flatten().map(cell => (0, cell))
+  }
+
   (side, at) = open.min_by(((_, cell)) => (cell.y, cell.x)) else return true
   if tilings[0].cells.size + open.count(((lacking, _)) => lacking == 0) > area { return false }
 

@@ -30,7 +30,13 @@ fn side_of(text: Str) -> Side? { Side.of(try text.parse_digits(10)) }
 
 pub fn Window.area(self) -> Int { @width * @height }
 
-pub data Puzzle { first: Shape, second: Shape, may_flip: Bool, window: Window }
+pub data Puzzle {
+  first: Shape,
+  second: Shape,
+  may_flip: Bool,
+  window: Window,
+  must_be_solid: Bool = false,  // A figure with an island doesn't count as a tray.
+}
 
 // A piece's mirror image is always a piece that may be laid.
 pub spec fn Puzzle.is_kept_by_a_mirror(self) -> Bool {

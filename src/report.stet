@@ -6,7 +6,8 @@ import ./search { Outcome }
 
 pub fn describe(puzzle: Puzzle, outcome: Outcome) -> Text {
   flips = if puzzle.may_flip { "with flips allowed" } else { "with no flips" }
-  scope = "fits in a window of {puzzle.window}, {flips}"
+  islands = if puzzle.must_be_solid { " and no islands" } else { "" }
+  scope = "fits in a window of {puzzle.window}, {flips}{islands}"
   match outcome {
     :smallest(tray) => {
       bounds = Bounds.around(tray.cells)

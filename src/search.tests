@@ -1,7 +1,7 @@
 import random
 import ./crew { Crew }
 import ./grid { Cell }
-import ./helpers { puzzle_of }
+import ./helpers { puzzle_of, solid }
 import ./model
 import ./plain_growth
 import ./planted
@@ -45,6 +45,17 @@ test "every pair of named shapes agrees with the plain solver" {
   for (first, _) in shape.named {
     for (second, _) in shape.named {
       puzzle = puzzle_of("{first} {second}", may_flip, width, height)
+      expect (first, second, smallest_area(puzzle)) == (first, second, model.smallest_area(puzzle))
+    }
+  }
+}
+
+test "every pair of named shapes agrees with the plain solver on solid trays" {
+  (width, height) = each((4, 4), (3, 6), (5, 4))
+  may_flip = each(false, true)
+  for (first, _) in shape.named {
+    for (second, _) in shape.named {
+      puzzle = solid(puzzle_of("{first} {second}", may_flip, width, height))
       expect (first, second, smallest_area(puzzle)) == (first, second, model.smallest_area(puzzle))
     }
   }
@@ -148,6 +159,34 @@ test "random shapes of unequal sizes, or large ones, agree with plain growth" (s
   (sizes, max_area) = each(((4, 6), 24), ((3, 7), 21), ((5, 10), 20), ((6, 9), 18), ((12, 12), 24))
   puzzle = any_puzzle(seed, sizes, Window { width: 64, height: 64 })
   expect smallest_area(puzzle, max_area) == plain_growth.smallest_area(puzzle, max_area)
+}
+
+// Few pairs need a larger tray to be solid, so this looks for one whose usual tray has an island.
+fn puzzle_with_islands(seed: Int, sizes: (Int, Int), max_area: Int) -> Puzzle {
+  var rng = random.new(seed)
+  loop {
+    window = Window { width: rng.between(4, 12), height: rng.between(4, 12) }
+    puzzle = any_puzzle(rng.below(1 << 32), sizes, window)
+    if search(puzzle, max_area, _ => true) is :smallest(tray) and not tray.islands.is_empty() {
+      return puzzle
+    }
+  }
+}
+
+test "where the usual tray has islands, the solid one agrees with plain growth" (seed: u32) {
+  (sizes, max_area) = each(((5, 5), 20), ((4, 6), 24), ((6, 6), 24), ((4, 8), 24), ((2, 8), 16))
+  puzzle = solid(puzzle_with_islands(seed, sizes, max_area))
+  expected = plain_growth.smallest_area(puzzle, max_area)
+  expect smallest_area(puzzle, max_area) == expected
+  expect smallest_area(puzzle, max_area, effort: 1) == expected
+  expect_of_every_tactic(puzzle, max_area, expected)
+}
+
+test "a solid tray may be as small as the usual one, or larger" {
+  (shapes, usual, smallest) = each(("F5 N5", 10, 10), ("F5 V5", 20, 30))
+  puzzle = puzzle_of(shapes, true)
+  expect smallest_area(puzzle) == usual and smallest_area(solid(puzzle)) == smallest
+  expect_of_every_tactic(solid(puzzle), 4096, smallest)
 }
 
 test "a search of large shapes finds a planted tray, or a smaller one" (seed: u32) {

@@ -25,6 +25,8 @@ fn coverings(ahead: u64, pieces: [u64]) -> List<u64> {
 }
 
 pub fn smallest_area(puzzle: Puzzle) -> Int? {
+  require not puzzle.must_be_solid
+
   var smallest: Int? = none, reached = Map<Ahead, Int>()
 
   // Having been in a column before, with the same masks and no more area, leaves more room.

@@ -59,7 +59,7 @@ spec fn signed_area(a: Cell, b: Cell, c: Cell) -> Int {
   (b.x - a.x) * (c.y - a.y) - (b.y - a.y) * (c.x - a.x)
 }
 
-pub type Flaw = outside_window | disconnected | not_the_shape | gap_or_overlap
+pub type Flaw = outside_window | disconnected | not_the_shape | gap_or_overlap | has_island
 
 // Fails unless the two tilings solve the puzzle.
 pub fn Tray.check(take puzzle: Puzzle, take first: List<Piece>, take second: List<Piece>) -> Tray {
@@ -74,6 +74,7 @@ pub fn Tray.check(take puzzle: Puzzle, take first: List<Piece>, take second: Lis
   check_tiling(first, puzzle.first, puzzle.may_flip, cells)
   check_tiling(second, puzzle.second, puzzle.may_flip, cells)
   islands = island.all_in(cells)
+  if puzzle.must_be_solid and not islands.is_empty() { fail Flaw.has_island }
   Tray { puzzle, cells, islands, first, second }
 }
 

@@ -1,4 +1,4 @@
-import ./helpers { pieces_of, puzzle_of }
+import ./helpers { pieces_of, puzzle_of, solid }
 
 fn check(shapes: Str, first: [Str], second: [Str], may_flip: Bool = false) -> Tray {
   Tray.check(puzzle_of(shapes, may_flip, width: 4, height: 3), pieces_of(first), pieces_of(second))
@@ -38,4 +38,10 @@ test "a flipped piece is refused unless that's allowed" {
   expect check("I2 S4", ["ab", "/.ab"], ["ba/.dc"]) fails :not_the_shape
   expect check("S4 I2", ["ba/.dc"], ["ab", "/.ab"], may_flip: true).area() == 4
   expect check("S4 I2", [".ab/cd"], [".ab", "/ab"]).area() == 4
+}
+
+test "an island is refused if the tray has to be solid" {
+  (puzzle, ring) = (puzzle_of("I2 I2", false), pieces_of(["ab", "..a/..b", "//.ab", "/a/b"]))
+  expect Tray.check(puzzle, ring, ring).islands == [[Cell { x: 1, y: 1 }]]
+  expect Tray.check(solid(puzzle), ring, ring) fails :has_island
 }
