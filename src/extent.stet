@@ -107,6 +107,10 @@ pub inline fn Extent.with_piece(self, outline: Outline, at: Cell, seen: Cell) ->
   }
 }
 
+pub fn Extent.bounds(self) -> Bounds {
+  Bounds { corner: @low, width: @high.x - @low.x + 1, height: @high.y - @low.y + 1 }
+}
+
 // Returns true if the figure fits in the window, one way round or the other. In a slanted view, it
 // can stay within its room and still not fit.
 pub inline fn Extent.fits(self, rules: Rules) -> Bool {

@@ -12,14 +12,14 @@
 import ./balance { Weights }
 import ./bits { Bits }
 import ./coloring { Slack }
+import ./enclosure
 import ./extent { Extent, Rules }
 import ./grid { Cell }
 import ./image { Point }
-import ./island
 import ./kit { Kit, Lay }
 import ./placements { Figure, PoseNumber }
 import ./puzzle { Puzzle }
-import ./spot { Spot }
+import ./spot { Spot, Step }
 import ./tactic { Tactic }
 import ./tiling { Front, Open, Tiling, nothing_open }
 import ./tray { Piece }
@@ -202,18 +202,37 @@ pub fn Growth.run(edit self, tables: Tables<words>, budget: Int) -> Int {
     if status is :exhausted { continue }
     @toggle(tables, depth)
     depth += 1
-    if status is :found {
-      @depth = depth
-      if tables.puzzle.must_be_solid and not island.all_in(@pieces(tables).0.flatten()).is_empty() {
-        @nodes[depth].cell.free = Bits.empty<words>()
-      } else {
-        @status = :found
-      }
+    if tables.puzzle.must_be_solid and @leaves_an_island(tables, depth, status is :found) {
+      @nodes[depth].cell.free = Bits.empty<words>()
+    } else if status is :found {
+      @status = :found
     }
   }
 
   @depth = depth
   tried
+}
+
+// Returns true if the pieces so far enclose a cell that won't be filled, because the masks are
+// already equal, or because one tiling has no way to cover it.
+fn Growth.leaves_an_island(self, tables: Tables<words>, depth: Int, are_equal: Bool) -> Bool {
+  bounds = @nodes[depth].extent.bounds()
+  rows = enclosure.enclosed(@tilings[0].board, @tilings[1].board, bounds)
+  for y, row in rows[..bounds.height] {
+    if are_equal and row != 0 { return true }
+    var rest = row
+    while rest != 0 {
+      cell = bounds.corner.plus(Cell { x: rest.trailing_zeros(), y })
+      spot = Spot.origin().plus(Step.of(cell, tables.tactic))
+      for side, tiling in @tilings {
+        if not tiling.can_cover(tables.kits[side], spot) { return true }
+      }
+
+      rest &= rest - 1
+    }
+  }
+
+  false
 }
 
 // Puts a node's piece on its board, or takes it off again.

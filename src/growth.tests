@@ -1,4 +1,4 @@
-import ./helpers { puzzle_of }
+import ./helpers { pieces_of, puzzle_of, solid }
 import ./placements
 import ./planted { Kind, Planted }
 import ./puzzle { Window }
@@ -9,6 +9,14 @@ test "a branch ends once its open cells need more pieces than are left" {
   tables = Tables.new<1>(puzzle_of("I5 U5", true), slanted)
   var growth = Growth.new(tables, 45)
   _ = growth.run(tables, 100_000)
+  expect growth.status is :exhausted
+}
+
+test "a branch toward a solid tray ends once it encloses a cell that can't be covered" {
+  // Waiting for the masks to be equal takes millions of moves, for an area of just 64.
+  tables = Tables.new<1>(solid(puzzle_of(each("xxx/x.x/xxx I2", "I2 xxx/x.x/xxx"), false)), slanted)
+  var growth = Growth.new(tables, 4096)
+  _ = growth.run(tables, 100)
   expect growth.status is :exhausted
 }
 
@@ -97,8 +105,8 @@ fn placement_in<words>(tray: Planted, tables: Tables<words>, node: Node<words>) 
 }
 
 // The limits are first as tight as the tray allows, and then looser, as they are in a leap.
-fn expect_of_every_image<words>(tray: Planted) {
-  (tight, area) = (tray.puzzle(), tray.cells().size)
+fn expect_of_every_image<words>(tray: Planted, tight: Puzzle) {
+  area = tray.cells().size
   var tables = Tables.new<words>(tight, slanted)
   step = tables.area_step()
   expect area % step == 0
@@ -117,20 +125,27 @@ fn expect_of_every_image<words>(tray: Planted) {
   }
 }
 
-fn expect_never_cut_off(tray: Planted) {
-  Puzzle { first, second, may_flip, .. } = tray.puzzle()
+fn expect_never_cut_off(tray: Planted, puzzle: Puzzle) {
+  Puzzle { first, second, may_flip, .. } = puzzle
   bits = max(placements.bits_needed(first, may_flip), placements.bits_needed(second, may_flip))
   match bits {
-    0..=64 => expect_of_every_image<1>(tray)
-    65..=128 => expect_of_every_image<2>(tray)
-    129..=256 => expect_of_every_image<4>(tray)
-    else => expect_of_every_image<8>(tray)
+    0..=64 => expect_of_every_image<1>(tray, puzzle)
+    65..=128 => expect_of_every_image<2>(tray, puzzle)
+    129..=256 => expect_of_every_image<4>(tray, puzzle)
+    else => expect_of_every_image<8>(tray, puzzle)
   }
 }
 
 test "no shortcut cuts off a planted tray" (seed: u32) {
   set_time_limit(120s)
-  expect_never_cut_off(planted.plant(each(Kind.all), seed))
+  tray = planted.plant(each(Kind.all), seed)
+  expect_never_cut_off(tray, tray.puzzle())
+}
+
+test "no shortcut cuts off a planted tray with no islands, if it has to be solid" (seed: u32) {
+  set_time_limit(120s)
+  tray = planted.plant_solid(each(Kind.narrow, Kind.lopsided, Kind.magnified, Kind.pinwheel), seed)
+  expect_never_cut_off(tray, solid(tray.puzzle()))
 }
 
 test "no shortcut cuts off a tray that fills the largest window" {
@@ -150,5 +165,23 @@ test "no shortcut cuts off a tray that fills the largest window" {
 
   tactic = each(tactics)
   tray = Planted { tilings, may_flip: false }
-  expect_to_reach(Tables.new<1>(tray.puzzle(), tactic), tray.wanted_images(tactic)[0], 4096)
+  puzzle = each(tray.puzzle(), solid(tray.puzzle()))
+  expect_to_reach(Tables.new<1>(puzzle, tactic), tray.wanted_images(tactic)[0], 4096)
+}
+
+test "equal masks aren't a solid tray if they have an island, even one that could be filled" {
+  tilings = [
+    pieces_of(["ab", "..ab", "/...a/...b", "///..ab", "///ab", "/a/b"]),
+    pieces_of([".ab", "...a/...b", "//...a/...b", "///.ab", "//a/b", "a/b"]),
+  ]
+
+  (ring, tactic) = (Planted { tilings, may_flip: false }, each(tactics))
+  (tables, image) = (Tables.new<1>(solid(ring.puzzle()), tactic), ring.wanted_images(tactic)[0])
+  var growth = Growth.new(tables, 16)
+  for depth in 0..12 {
+    growth.nodes[depth].cell.free = placement_in(image, tables, growth.nodes[depth])
+    expect growth.run(tables, 1) == 1
+  }
+
+  expect growth.status is :exhausted
 }

@@ -1,6 +1,7 @@
 // Makes trays at random, far larger than a plain solver could find. They needn't be smallest ones.
 import random { Rng }
 import ./grid { Bounds, Cell, Pose, Turn }
+import ./island
 import ./puzzle { Puzzle, Window }
 import ./shape { Shape }
 import ./tactic { Tactic }
@@ -74,6 +75,14 @@ pub fn plant(kind: Kind, seed: Int) -> Planted {
   var rng = random.new(seed)
   loop {
     if try_to_plant(kind, edit rng) is some(planted) { return planted }
+  }
+}
+
+pub fn plant_solid(kind: Kind, seed: Int) -> Planted {
+  var rng = random.new(seed)
+  loop {
+    planted = try_to_plant(kind, edit rng) else continue
+    if island.all_in(planted.cells()).is_empty() { return planted }
   }
 }
 

@@ -16,7 +16,7 @@ pub data Open<words> { free: Bits<words>, spot: Spot }
 
 // `open` is a stack, and a Front says which of its cells are the current ones. A move only writes
 // above those, so going back to an earlier Front undoes all of it but the board.
-pub type Tiling<words> { board: Board = Board.new(), open: List<Open<words>> = [] }
+pub type Tiling<words> { pub readonly board: Board = Board.new(), open: List<Open<words>> = [] }
 
 pub fn Tiling.new<words>() -> Tiling<words> { Tiling {} }
 
@@ -166,6 +166,11 @@ pub inline fn Front.least_weights<words>(self, kit: Kit<words>, laid: Weights) -
   }
 
   weights
+}
+
+// Returns false if every placement over the cell would overlap a piece of this tiling.
+pub fn Tiling.can_cover(self, kit: Kit<words>, spot: Spot) -> Bool {
+  kit.placements.blocked_at(spot, @board).count() < kit.placements.all.size
 }
 
 // Puts a piece on the board, or takes it off again.
