@@ -39,3 +39,25 @@ pub fn riddled_figure(seed: Int, side: Side) -> List<Cell> {
   all = List.filled_by(side * side, n => Cell { x: n % side, y: n / side })
   grid.flood([Cell { x: side / 2, y: side / 2 }] + all.filter(_ => rng.chance(0.7)))
 }
+
+// Returns the cells that are inside an odd number of the closed lines. It expects each line to turn
+// at every corner, and nothing to be cut twice.
+pub fn cells_within(lines: [List<Cell>]) -> Set<Cell> {
+  var top_edges = Set<Cell>(), left_edges = Set<Cell>()
+  for corners in lines {
+    expect corners.size >= 4 and Set.of(corners).size == corners.size
+    for i, from in corners {
+      (to, after) = (corners[(i + 1) % corners.size], corners[(i + 2) % corners.size])
+      expect (from.x == to.x) != (from.y == to.y) and (from.x == to.x) != (to.x == after.x)
+      for x in min(from.x, to.x)..max(from.x, to.x) { expect top_edges.add(Cell { x, y: to.y }) }
+      for y in min(from.y, to.y)..max(from.y, to.y) { expect left_edges.add(Cell { x: to.x, y }) }
+    }
+  }
+
+  var cells = Set<Cell>()
+  for pair in left_edges.keys().sorted_by(cell => (cell.y, cell.x)).chunks(2) {
+    for x in pair[0].x..pair[1].x { cells.add(Cell { x, y: pair[0].y }) }
+  }
+
+  cells
+}
