@@ -32,3 +32,4 @@
 - On the sheet, the second shape's pieces follow the first's in the same row if there's room. All of a
   shape's pieces lie as it was typed, or all are turned by a quarter, whichever makes the page shorter.
 - The sheet is written before the answer is printed, so losing the answer doesn't lose the sheet.
+- `--square` is plain digits, with a point and one or two more if need be. `12.500` and `1e1` are refused.

@@ -3,10 +3,13 @@
 // Finds a smallest tray that can be filled with copies of either shape, and draws both tilings.
 import cli
 import io
+import ./page { Millimetres }
 import ./puzzle { Puzzle, Window, max_side }
 import ./report
 import ./search { Outcome }
 import ./shape { Shape, ShapeError }
+import ./sheet { Scale }
+import ./tray { Tray }
 
 // Finds a smallest tray that can be filled with copies of either of two shapes.
 // A shape is a drawing with a slash between rows, such as xxx/.x., or one of these names:
@@ -19,12 +22,39 @@ data Options {
   window: Window = Window { width: max_side, height: max_side },  // what the tray has to fit in
   max_area: Area?,  // try no tray with more squares than this
   time_limit: Duration?,  // give up after this long, such as 30s or 5m
-}
+  cut: cli.File?,  // also write an SVG sheet for cutting the tray and its pieces, at true size
+  square: Square?,  // the side of one square on that sheet, from 1 to 100 mm (default 20)
+} where square is none or cut is not none, "--square needs --cut"
 
 type Area = Int where it >= 1, "must be at least 1"
 
+type Square { side: Scale }
+
+const default_square = Square { side: 20 }
+
+Square is Shown {
+  fn text(self) -> Text { @side.text() }
+}
+
+Square is FromText {
+  misfit = "must be from 1 to 100, with two decimals at most"
+
+  // A Decimal by itself would also take 1e1 and 12.500.
+  fn read(text: Str) -> Square? {
+    (whole, fraction) = text.cut('.')
+    decimals = fraction else "0"
+    if whole.parse_digits(10) is none or decimals.parse_digits(10) is none { return none }
+    if decimals.size > 2 { return none }
+    Square { side: try Scale.of(try Millimetres.read(text)) }
+  }
+}
+
 Options is cli.Cli {
-  first as "FIRST", second as "SECOND", window as "--window WxH"
+  first as "FIRST",
+  second as "SECOND",
+  window as "--window WxH",
+  cut as "--cut FILE",
+  square as "--square MM"
 }
 
 const found: u8 = 0
@@ -77,6 +107,15 @@ fn finish(text: Str, code: u8) -> u8 {
   code
 }
 
+// Returns the exit code. The file is replaced whole, or else left as it was.
+fn save_sheet(file: Path, tray: Tray, square: Square) -> u8 {
+  io.save_or_print(file, add => add(sheet.draw(tray, square.side))) catch e {
+    return io.report(lost_output, "twotile: the sheet wasn't written: {e}")
+  }
+
+  found
+}
+
 fn main() -> u8 {
   options = cli.read<Options>("twotile", prints_help: false) catch e {
     if e.reason is not :help { return cli.report(e) }
@@ -88,7 +127,12 @@ fn main() -> u8 {
   }
 
   outcome = timed_search(puzzle, options.max_area else puzzle.window.area(), options.time_limit)
+
+  // The sheet comes first, since printing to a closed pipe ends the program.
   code = match outcome {
+    :smallest(tray) if options.cut is some(file) => {
+      save_sheet(file.path(), tray, options.square else default_square)
+    }
     :smallest(_) => found
     :none_up_to(_) => no_tray
     :stopped_at(_) => out_of_time

@@ -1,5 +1,5 @@
 // These tests run the real main on a simulated machine.
-import server/scenarios { CommandResult, run_command }
+import server/scenarios { CommandResult, main_host, read_file, run_command, write_file }
 import ./helpers { puzzle_of, solid }
 
 fn with_tool(scene: fn()) { scenarios.run(main, autostart: false, scene) }
@@ -135,6 +135,117 @@ test "a search that runs out of time rules out only the areas before the one it 
 test "a bad limit is refused" with scenarios {
   option = each("--window 65x4", "--window 4x0", "--window 4", "--window 4x4x4", "--max-area 0")
   with_tool(() => { expect printed("T4 O4 {option}") == (2, "") })
+}
+
+test "--cut writes a sheet at the scale that's asked for, and prints the same" with scenarios {
+  // The tray is 6 squares wide, so the page is 8 squares and 4 mm.
+  (option, width) = each(
+    ("", "164"),
+    ("--square 12.5", "104"),
+    ("--square 1", "12"),
+    ("--square 1.01", "12.08"),
+    ("--square 100.00", "804"),
+  )
+
+  puzzle = "I3 x../xxx/.x./.x. --solid"
+  with_tool(() => {
+    write_file("tray.svg", "an earlier sheet")
+    expect run_command("{puzzle} --cut tray.svg {option}") == run_command(puzzle)
+    expect read_file("tray.svg") is some(svg) and svg.contains(" width=\"{width}mm\"")
+    expect read_file("tray.svg") is some(svg) and svg.count("<path") == 2 + 8 + 4
+  })
+}
+
+test "a solid tray that's cut is the one that's drawn" with scenarios {
+  expected = """
+    Found a tray of area 24, which measures 6x6.
+    It's the smallest that fits in a window of 64x64, with no flips and no islands.
+
+    First: 8 pieces                  Second: 4 pieces
+    ░░░░░░░░░░░░░░░░░░░░░░░░░░░░░    ░░░░░░░░░░░░░░░░░░░░░░░░░░░░░
+    ░░░░░░░░░░░░░░┌───┬───┐░░░░░░    ░░░░░░░░░░░░░░┌───────┐░░░░░░
+    ░░░░░░░░░░░░░░│ · │ · │░░░░░░    ░░░░░░░░░░░░░░│ ·   · │░░░░░░
+    ░░┌───────────┤   │   │░░░░░░    ░░┌───┬───────┘   ┌───┤░░░░░░
+    ░░│ ·   ·   · │ · │ · │░░░░░░    ░░│ · │ ·   ·   · │ · │░░░░░░
+    ░░├───────────┤   │   │░░░░░░    ░░│   └───────┐   │   │░░░░░░
+    ░░│ ·   ·   · │ · │ · │░░░░░░    ░░│ ·   ·   · │ · │ · │░░░░░░
+    ░░└───┬───┬───┼───┴───┴───┐░░    ░░└───┐   ┌───┼───┘   └───┐░░
+    ░░░░░░│ · │ · │ ·   ·   · │░░    ░░░░░░│ · │ · │ ·   ·   · │░░
+    ░░░░░░│   │   ├───────────┤░░    ░░░░░░│   │   └───────┐   │░░
+    ░░░░░░│ · │ · │ ·   ·   · │░░    ░░░░░░│ · │ ·   ·   · │ · │░░
+    ░░░░░░│   │   ├───────────┘░░    ░░░░░░├───┘   ┌───────┴───┘░░
+    ░░░░░░│ · │ · │░░░░░░░░░░░░░░    ░░░░░░│ ·   · │░░░░░░░░░░░░░░
+    ░░░░░░└───┴───┘░░░░░░░░░░░░░░    ░░░░░░└───────┘░░░░░░░░░░░░░░
+    ░░░░░░░░░░░░░░░░░░░░░░░░░░░░░    ░░░░░░░░░░░░░░░░░░░░░░░░░░░░░
+
+    """
+  outline = "M 52,14.5 L 77,14.5 L 77,52 L 89.5,52 L 89.5,77 L 52,77 L 52,89.5 L 27,89.5 L 27,52 "
+    + "L 14.5,52 L 14.5,27 L 52,27 Z"
+  with_tool(() => {
+    expect printed("I3 x../xxx/.x./.x. --solid --cut tray.svg --square 12.5") == (0, expected)
+    expect read_file("tray.svg") is some(svg) and svg.contains(outline)
+  })
+}
+
+test "with no tray, the file is left alone" with scenarios {
+  (arguments, code) = each(("T4 O4 --max-area 15", 1), ("T4 x.x", 2), ("T4 O4 --time-limit 0s", 3))
+  with_tool(() => {
+    expect printed("{arguments} --cut tray.svg").0 == code and read_file("tray.svg") is none
+    write_file("tray.svg", "an earlier sheet")
+    expect printed("{arguments} --cut tray.svg").0 == code
+    expect read_file("tray.svg") == "an earlier sheet"
+  })
+}
+
+test "if the sheet can't be written, the answer is printed and the file is named" with scenarios {
+  expected = """
+    Found a tray of area 13, which measures 5x3.
+    It's the smallest that fits in a window of 64x64, with no flips.
+    It has 2 islands of loose wood.
+
+    First: 1 piece               Second: 13 pieces
+    ░░░░░░░░░░░░░░░░░░░░░░░░░    ░░░░░░░░░░░░░░░░░░░░░░░░░
+    ░░┌───────────────────┐░░    ░░┌───┬───┬───┬───┬───┐░░
+    ░░│ ·   ·   ·   ·   · │░░    ░░│ · │ · │ · │ · │ · │░░
+    ░░│   ┌───┐   ┌───┐   │░░    ░░├───┼───┼───┼───┼───┤░░
+    ░░│ · │░░░│ · │░░░│ · │░░    ░░│ · │░░░│ · │░░░│ · │░░
+    ░░│   └───┘   └───┘   │░░    ░░├───┼───┼───┼───┼───┤░░
+    ░░│ ·   ·   ·   ·   · │░░    ░░│ · │ · │ · │ · │ · │░░
+    ░░└───────────────────┘░░    ░░└───┴───┴───┴───┴───┘░░
+    ░░░░░░░░░░░░░░░░░░░░░░░░░    ░░░░░░░░░░░░░░░░░░░░░░░░░
+
+    """
+  with_tool(() => {
+    result = run_command("xxxxx/x.x.x/xxxxx O1 --cut missing/tray.svg")
+    expect (result.exit_code, result.stdout) == (4, expected)
+    expect result.stderr.contains("missing/tray.svg")
+  })
+}
+
+test "a disk that fills up leaves no partial sheet, and spoils no earlier one" with scenarios {
+  with_tool(() => {
+    write_file("earlier.svg", "an earlier sheet")
+    main_host().edit_disk(disk => { disk.free_bytes = 300 })
+    expect printed("T4 O4 --cut earlier.svg") == (4, printed("T4 O4").1)
+    expect read_file("earlier.svg") == "an earlier sheet"
+    expect printed("T4 O4 --cut new.svg").0 == 4 and read_file("new.svg") is none
+  })
+}
+
+test "a bad --square is refused by name" with scenarios {
+  side = each("12.345", "12.500", "0", "0.99", "100.01", "-5", "+5", "1e1", "5.", "1,5", "20mm")
+  with_tool(() => {
+    result = run_command("O1 O4 --cut tray.svg --square {side}")
+    expect (result.exit_code, result.stdout) == (2, "") and result.stderr.contains("--square")
+    expect read_file("tray.svg") is none
+  })
+}
+
+test "--square needs --cut" with scenarios {
+  with_tool(() => {
+    result = run_command("O1 O4 --square 20")
+    expect (result.exit_code, result.stdout) == (2, "") and result.stderr.contains("--cut")
+  })
 }
 
 test "the help lists every name" with scenarios {

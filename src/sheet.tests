@@ -1,6 +1,4 @@
-import random
 import ./helpers { cells_within, pieces_of, puzzle_of }
-import ./island
 import ./planted { Kind }
 import ./puzzle { Puzzle, Window }
 import ./search
