@@ -16,6 +16,15 @@ pub fn Cell.neighbors(self) -> [Cell; 4] {
   ]
 }
 
+pub spec fn touches(a: Cell, b: Cell) -> Bool { (a.x - b.x).abs() + (a.y - b.y).abs() == 1 }
+
+// Every cell after the first shares an edge with an earlier one.
+pub spec fn is_connected(cells: [Cell]) -> Bool {
+  every i in 1..cells.size {
+    any j in 0..i { touches(cells[i], cells[j]) }
+  }
+}
+
 pub type Turn = upright | clockwise | half | counterclockwise
 
 // A flipped figure is mirrored from left to right, and then turned.
@@ -64,9 +73,33 @@ pub fn flood(cells: [Cell]) -> List<Cell> {
 
 // Like `flood`, but takes the cells that it reaches out of the set.
 pub fn take_patch(edit unreached: Set<Cell>, start: Cell) -> List<Cell> {
+  claim result.size > 0 and result[0] == start and is_connected(result)
+  claim every cell in result { cell == start or (old unreached).has(cell) }
+  claim every cell: Cell {
+    unreached.has(cell) == ((old unreached).has(cell) and not result.has(cell))
+  }
+
+  // It stops only where the set does.
+  claim every cell in result {
+    every other in unreached { not touches(cell, other) }
+  }
+
   var reached: List<Cell> = [start], at = 0
   _ = unreached.swap_remove(start)
   while at < reached.size {
+    invariant at <= reached.size
+      and reached.size > 0
+      and reached[0] == start
+      and is_connected(reached)
+    invariant every cell in reached { cell == start or (old unreached).has(cell) }
+    invariant every cell: Cell {
+      unreached.has(cell) == ((old unreached).has(cell) and not reached.has(cell))
+    }
+
+    invariant every cell in reached[..at] {
+      every other in unreached { not touches(cell, other) }
+    }
+
     for neighbor in reached[at].neighbors() {
       if unreached.has(neighbor) {
         _ = unreached.swap_remove(neighbor)

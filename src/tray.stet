@@ -1,5 +1,5 @@
 // A tray and its two tilings. The search only proposes these, and the check here decides.
-import ./grid { Cell, Pose, Turn }
+import ./grid { Cell, Pose, Turn, is_connected }
 import ./island { Island }
 import ./puzzle { Puzzle, Window }
 import ./shape { Shape }
@@ -22,15 +22,10 @@ pub type Tray {
   }
   claim is_tiling(@first, @puzzle.first, @puzzle.may_flip, @cells)
   claim is_tiling(@second, @puzzle.second, @puzzle.may_flip, @cells)
-
-// Every cell after the first shares an edge with an earlier one.
-spec fn is_connected(cells: [Cell]) -> Bool {
-  every i in 1..cells.size {
-    any j in 0..i {
-      (cells[i].x - cells[j].x).abs() + (cells[i].y - cells[j].y).abs() == 1
-    }
+  claim island.are_all_in(@islands, @cells)
+  claim if @puzzle.must_be_solid {
+    every patch: [Cell] { not island.is_island(patch, @cells) }
   }
-}
 
 // The pieces are copies of the shape, and between them they list each of the cells just once.
 spec fn is_tiling(pieces: [Piece], shape: Shape, may_flip: Bool, cells: [Cell]) -> Bool {
