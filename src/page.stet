@@ -15,7 +15,25 @@ pub data Page { size: Dimensions, board: Position, pieces: List<Position> }
 
 // The pieces keep their order, and a row only ends when the next piece wouldn't fit in it.
 pub fn arrange(board: Dimensions, pieces: [Dimensions]) -> Page {
-  require pieces.all(piece => piece.width <= board.width)
+  require pieces.all(piece => 0 <= piece.width <= board.width)
+  claim result.pieces.size == pieces.size
+
+  // Everything is at least 2 mm from the page's edges, and the pieces are that far below the board.
+  claim result.board.x == 2 and result.size.width == board.width + 4
+  claim result.board.y == 2 and result.size.height >= board.height + 4
+  claim every i, at in result.pieces {
+    2 <= at.x
+      and at.x + pieces[i].width <= 2 + board.width
+      and board.height + 4 <= at.y
+      and at.y + pieces[i].height + 2 <= result.size.height
+  }
+
+  // Each piece is at least 2 mm to the right of each earlier one, or else that far below it.
+  claim every j, at in result.pieces {
+    every i, earlier in result.pieces[..j] {
+      earlier.x + pieces[i].width + 2 <= at.x or earlier.y + pieces[i].height + 2 <= at.y
+    }
+  }
 
   right = gap + board.width
   var bottom = gap + board.height
