@@ -117,6 +117,12 @@ fn save_sheet(file: Path, tray: Tray, square: Square) -> u8 {
 }
 
 fn main() -> u8 {
+  // No file is touched, except to save the sheet of the tray that the search found.
+  claim never uses files except [save_sheet]
+  claim before save_sheet(_, tray, _) {
+    any timed_search returned :smallest(smallest) { smallest == tray }
+  }
+
   options = cli.read<Options>("twotile", prints_help: false) catch e {
     if e.reason is not :help { return cli.report(e) }
     return finish(e.help.map(line => "{line}\n").join(""), 0)
