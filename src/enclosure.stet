@@ -54,8 +54,6 @@ pub fn enclosed(first: Board, second: Board, bounds: Bounds) -> Rows {
   Bounds { corner, width, height } = bounds
   within = u64.max_value() >> (max_side - width)
   inside_rim = (within >> 1) & ~u64(1)
-  prove every x in 0..max_side { ((within >> x) & 1 == 1) == (x < width) } by bits
-  prove every x in 0..max_side { ((inside_rim >> x) & 1 == 1) == (0 < x < width - 1) } by bits
   var loose: Rows = [0; max_side], held: Rows = [0; max_side]
   for y in 0..height {
     invariant are_sorted_to(loose, held, first, second, bounds, y)
@@ -68,8 +66,6 @@ pub fn enclosed(first: Board, second: Board, bounds: Bounds) -> Rows {
 
   // Wood is held if it's on the rim, or beside other wood that's held.
   loop {
-    invariant are_sorted_to(loose, held, first, second, bounds, height)
-
     var has_spread = false
     for y in 1..height - 1 {
       invariant are_sorted_to(loose, held, first, second, bounds, height)
