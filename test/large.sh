@@ -22,6 +22,7 @@ expect_area 4032 "$(repeat x 64)" "$(repeat x 63)"
 staircase=$(for step in $(seq 0 31); do echo "$(repeat . "$step")xx"; done)
 corner="$(repeat x 32)$(repeat /x 32)"
 expect_area 2048 "$staircase" "$corner" --flip
+expect_area 2048 "$staircase" "$corner" --flip --solid
 
 # With a small shape, this takes 64 pieces.
 expect_area 192 "$corner" L3

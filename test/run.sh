@@ -14,6 +14,11 @@ grep -q '^Found a tray of area 80,' out
 "$PROGRAM" T5 W5 > out
 for cores in 1 3; do STET_CORES=$cores "$PROGRAM" T5 W5 | cmp - out; done
 
+# The same goes for a solid tray, which here is larger than the usual one of 70.
+"$PROGRAM" T5 W5 --solid > out
+for cores in 1 3; do STET_CORES=$cores "$PROGRAM" T5 W5 --solid | cmp - out; done
+grep -q '^Found a tray of area 80,' out
+
 # No tray is known for this pair, so only the clock ends the search.
 code=0
 "$PROGRAM" W5 X5 --flip --time-limit 3s > out 2> err || code=$?
