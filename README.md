@@ -21,6 +21,10 @@ with copies of another. You give the two shapes, and it finds the outline.
 
 The shading is wood, and each dot is a square of a piece. A flipped piece has stars instead.
 
+An *island* is a patch of wood, joined by edges, that isn't joined to the wood around the tray, so it
+drops out when the tray is cut. Touching at a corner holds nothing. If a tray has any, a third line
+says how many.
+
 ## Using it
 Draw a shape with `x` or `#` for a square, `.` or a space for a gap, and `/` or a line break between
 rows. Shapes of up to five squares also have names, such as `L3`, `T4` and `F5`, which `--help` lists.
@@ -28,17 +32,22 @@ rows. Shapes of up to five squares also have names, such as `L3`, `T4` and `F5`,
 | Option | What it does |
 |-|-|
 | `--flip` | Lets pieces be flipped over. They can always be turned. |
+| `--solid` | Finds the smallest tray with no islands, which may be larger. |
 | `--window WxH` | The rectangle that the tray has to fit in. The default, and the most, is 64x64. |
 | `--max-area N` | Tries no tray of more than N squares. |
 | `--time-limit 30s` | Gives up after about that long, and says which areas it ruled out. |
+| `--cut FILE` | Also writes an SVG sheet for a cutter. |
+| `--square MM` | The side of one square on that sheet: from 1 to 100, with two decimals at most. The default is 20. |
 
     tmp/twotile I5 U5 --flip                  # twelve pieces of each, around some islands
+    tmp/twotile F5 V5 --flip --solid          # 30 squares, against 20 with an island
+    tmp/twotile T4 O4 --cut tray.svg          # a sheet with squares of 20 mm
     tmp/twotile T4 O4 --window 3x7            # nothing fits in so narrow a window
     tmp/twotile W5 X5 --flip --time-limit 5s  # without a limit, this would go on and on
 
 It exits with 0 if it found a tray, 1 if there's none in the window and range, 2 for a bad command
-line, 3 if time ran out, and 4 if the output couldn't be written. A closed pipe, as after `| head`,
-ends it quietly with 141.
+line, 3 if time ran out, and 4 if the output or the sheet couldn't be written. A closed pipe, as
+after `| head`, ends it quietly with 141.
 
 The time grows steeply with the number of pieces. On four cores, most pairs of pentominoes take about
 a millisecond. With flips, the 14 pieces for `T5 W5` take a twentieth of a second, and the 20 for
@@ -48,6 +57,25 @@ a millisecond. With flips, the 14 pieces for `T5 W5` take a twentieth of a secon
 
 A large shape with a small one can be slow too, as a 5x7 block is with `T4`, and so can a long bar in
 a narrow window. A search that takes over a second reports its progress on standard error.
+
+Some pairs that have a tray with islands may have none without, and the search can't always tell. With
+flips and `--solid`, ten seconds don't settle `I5 T5`, `I5 U5`, `I5 Z5`, `T5 U5`, `T5 Z5`, `U5 V5` or
+`U5 Z5` either. Give those a `--time-limit` or a `--max-area`.
+
+### The cutting sheet
+The sheet is at true size, in millimetres. **Its lengths are exact, with no allowance for the blade,**
+so set that in your cutter's software. Every line is closed, unfilled and 0.1 mm wide.
+
+| Group | What it has |
+|-|-|
+| `tray` | The board, which reaches one square past the tray, the tray's outline as it's drawn, and each island's |
+| `first`, `second` | A path for each piece of that tiling, with its holes |
+
+Every piece is cut from the good face, so none is mirrored: turn over those that are drawn with stars.
+The pieces lie in rows below the board, 2 mm apart, and the page has a margin of 2 mm.
+
+FILE is only written if a tray is found, and is then replaced whole. If that fails, an earlier sheet is
+left as it was, and the answer is still printed.
 
 ## How it works
 | File in src/ | What it has |
@@ -60,7 +88,10 @@ a narrow window. A search that takes over a second reports its progress on stand
 | bits.stet, spot.stet | Bitboards, and cells that are packed into one number |
 | tactic.stet, contest.stet | Three ways to order the search, which compete for each puzzle |
 | crew.stet | Shares a search among all cores |
+| enclosure.stet | Finds the wood that a search has enclosed, which a solid tray has to fill |
 | tray.stet | The check that a tray has to pass before it's drawn |
+| island.stet | Lists a figure's islands |
+| sheet.stet, contour.stet, page.stet | The SVG sheet, the lines to cut along, and where the pieces go |
 | image.stet, proofs/ | Terms and lemmas for the proofs, none of which is built |
 
 test/survey.sh runs the 234 searches that it's tuned on, in under a second and 3 MB.
@@ -74,6 +105,20 @@ given, and that in such a tray:
 - The cells are connected, fit in the window, and are no more than the largest area allowed.
 - The area is a multiple of both piece sizes.
 - Every piece is a copy of its shape, and none is flipped unless that's allowed.
+- With `--solid`, it has no island.
+
+### The islands and the sheet
+It's proved that a tray's list of islands has every island, once, and nothing else. The third line
+gives that list's length.
+
+For the sheet, it's proved that:
+- No file is touched except to save a sheet, and that's only done for the tray that the search found.
+- The rectangles that are set aside for the pieces are at least 2 mm from each other, from the board and
+  from the page's edges, and that no row is wider than the board.
+
+What's drawn in those rectangles and on the board is only tested. The tests read sheets back, for
+random trays and scales, and compare them with the tray and the shapes, square by square. That the rows
+are full, and that a failed write spoils nothing, are only tested too.
 
 ### That it's the smallest, or that there's none
 This isn't proved as a whole. Its bookkeeping is, and so is each shortcut below, taken by itself.
@@ -93,21 +138,26 @@ for, up to the window's area.
 | Weight above the middle | A piece is never taken for heavier than it is. Weights that are no more than the image's own never cut it short. | proofs/balance.stet |
 | The slanted view | The three rows above hold in it too, and a packed cell reads back rightly, up to 126 cells from the origin. | proofs/spot.stet |
 | The colorings' slack | It's never overdrawn by pieces of a tray that has the area being searched, or a smaller one. | proofs/slack.stet |
+| Enclosed wood, with `--solid` | A cell is only taken for enclosed if it's uncovered, and has nothing but pieces and other such cells beside it. | `enclosure.enclosed` |
 | Tables that wrap around | No two cells of a window share a key or a bit of a board. The table of coverings lacks no placement. A placement is only said to overlap a piece if two of their cells share a key. | `Placements.new`, `Board.toggle`, proofs/spot.stet |
 
 These proofs say nothing about a run that panics. They stop at each shortcut's own functions, so
 these parts are **only tested**:
 - That a search gives those functions the right values, as it's set up and at each move, and keeps
   track of the open cells.
-- That it's enough to look for trays whose pieces are all linked by overlaps.
+- That it's enough to look for trays whose pieces are all linked by overlaps. That goes for
+  solid trays too, and the top of growth.stet says why.
+- That a branch toward a solid tray only ends if a cell that it has enclosed can't be filled.
 - Counting the open cells that need a piece each, and looking up what the board blocks.
 - That a search tries every placement that's left, and loses none when it's paused or divided.
 
 The tests for those are:
 - **Planted trays.** Random trays of up to hundreds of pieces, 64 rows and shapes of 64 squares. The
   search is steered along each one's own branch, under every tactic, and nothing may cut it off.
+  Some have no islands, and are searched for as solid ones.
 - **Three plain solvers.** One lists every figure in a window of up to 28 cells. One sweeps windows of
   up to 5x64, with shapes of up to 11 squares. One grows trays of up to 32 cells in larger windows.
+  The first and the last also look for solid trays, and neither takes their pieces to be linked.
 - **Counts of moves,** which have to be the same for a crew as for one search.
 - **Pinned areas,** for the survey, for shapes of up to 64 squares and for a tray of 4,032.
 
