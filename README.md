@@ -147,7 +147,7 @@ these parts are **only tested**:
   track of the open cells.
 - That it's enough to look for trays whose pieces are all linked by overlaps. That goes for
   solid trays too, and the top of growth.stet says why.
-- That a branch toward a solid tray only ends if a cell that it has enclosed can't be filled.
+- With `--solid`, telling whether an enclosed cell can still be covered.
 - Counting the open cells that need a piece each, and looking up what the board blocks.
 - That a search tries every placement that's left, and loses none when it's paused or divided.
 
