@@ -1,8 +1,9 @@
 # Notes
 
 ## Open questions
-- Should the pieces be nested to save wood? "Aren't spread out needlessly" is taken to mean full rows,
-  with 2 mm between the rectangles around the pieces. No piece reaches into another's rectangle.
+- Should `--min-area` count a tray that's just smaller trays side by side? It's one connected figure
+  that both shapes fill, so it's taken to count, and it's often what's drawn. It may be an easier puzzle
+  than one of the same area whose pieces are all linked by overlaps.
 
 ## Rules that must always hold
 1. Either set of pieces fills exactly the same tray, with no gap and no overlap.
@@ -17,6 +18,10 @@
 8. The sheet has exactly the tray that's drawn, and exactly the pieces that fill it both ways, all at
    one scale.
 9. The number of islands that I'm told is the number that the tray has.
+10. The tray never has fewer squares than `--min-area`, or more than `--max-area`.
+11. With `--min-area`, "smallest" or "none" is true of all trays of that many squares or more in the
+    window and range, and the answer and the progress reports say so.
+12. Without `--min-area`, every answer and every sheet is as it was before that option, and comes as fast.
 
 ## Other rules
 - Squares are joined by their edges, in a shape and in a tray. Touching at a corner isn't enough.
@@ -29,6 +34,9 @@
 - A search that runs out of time draws no tray and writes no sheet, even if it has come across a tray.
 - A tray is drawn with its longer side across, unless the window is taller than it's wide.
 - The two tilings are drawn side by side if they fit in 80 columns, and otherwise one above the other.
+- If time runs out, areas that the piece sizes or the colorings rule out count as searched. So
+  `O4 S4 --min-area 17 --time-limit 0s` rules out 17 to 23.
+- Pieces on the sheet aren't nested. They lie in full rows, with 2 mm between the rectangles around them.
 - On the sheet, the second shape's pieces follow the first's in the same row if there's room. All of a
   shape's pieces lie as it was typed, or all are turned by a quarter, whichever makes the page shorter.
 - The sheet is written before the answer is printed, so losing the answer doesn't lose the sheet.
