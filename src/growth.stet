@@ -3,17 +3,15 @@
 // Any figure that holds the pieces so far has a piece over each open cell, so it's enough to pick
 // one such cell and try every placement there. When no cell is open, the two masks are equal.
 //
-// This only reaches figures whose pieces are all linked by overlaps. A smallest figure is one of
-// those, since a linked group of its pieces would otherwise be a smaller figure.
-//
-// So is a smallest figure with no islands. Otherwise it has a smaller linked group, which must have
-// an island that other pieces fill both ways. But an island has no islands of its own, so that one
-// would be a smaller figure with none. It's therefore a dead end if equal masks have an island.
+// The pieces that are laid in that way are all linked by overlaps. What happens once the masks are
+// equal depends on the goal, and goal.stet says why that's enough.
+import arrays
 import ./balance { Weights }
 import ./bits { Bits }
 import ./coloring { Slack }
 import ./enclosure
 import ./extent { Extent, Rules }
+import ./goal { Goal }
 import ./grid { Cell }
 import ./image { Point }
 import ./kit { Kit, Lay }
@@ -26,10 +24,11 @@ import ./tray { Piece }
 
 part proofs/growth
 
-// All that's worked out for a puzzle and a tactic.
+// All that's worked out for a puzzle and a tactic, and what's sought with them.
 pub type Tables<words> {
   pub readonly puzzle: Puzzle,
   pub readonly tactic: Tactic,
+  pub readonly goal: Goal = Goal.any_area(),
   kits: [Kit<words>; 2],
   rules: Rules,
 }
@@ -57,6 +56,8 @@ pub fn Tables.adopt(edit self, tactic: Tactic) {
   for edit kit in @kits { kit.adopt(tactic) }
   @rules = Rules.new(@puzzle.window, @puzzle.can_mirror(), tactic)
 }
+
+pub fn Tables.aim_at(edit self, take goal: Goal) { @goal = goal }
 
 pub spec data Tilings { first: List<List<Point>>, second: List<List<Point>> }
 
@@ -202,10 +203,10 @@ pub fn Growth.run(edit self, tables: Tables<words>, budget: Int) -> Int {
     if status is :exhausted { continue }
     @toggle(tables, depth)
     depth += 1
-    if tables.puzzle.must_be_solid and @leaves_an_island(tables, depth, status is :found) {
+    if tables.puzzle.must_be_solid and @leaves_an_island(tables, depth) {
       @nodes[depth].cell.free = Bits.empty<words>()
     } else if status is :found {
-      @status = :found
+      @end_group(tables, depth)
     }
   }
 
@@ -213,13 +214,42 @@ pub fn Growth.run(edit self, tables: Tables<words>, budget: Int) -> Int {
   tried
 }
 
-// Returns true if the pieces so far enclose a cell that won't be filled, because the masks are
-// already equal, or because one tiling has no way to cover it.
-fn Growth.leaves_an_island(self, tables: Tables<words>, depth: Int, are_equal: Bool) -> Bool {
+// The masks are equal, so the figure is either a tray that's wanted, or needs another group.
+fn Growth.end_group(edit self, tables: Tables<words>, depth: Int) {
+  @nodes[depth].cell.free = Bits.empty<words>()
+  if tables.puzzle.must_be_solid and @first_enclosed(depth) is some(cell) {
+    if tables.goal.fills_islands() { @begin_group(tables, depth, cell) }
+  } else if tables.goal.wants(@area_at(tables, depth)) {
+    @status = :found
+  }
+}
+
+// Has the node branch on a cell that neither tiling covers, in the one with fewer placements there.
+fn Growth.begin_group(edit self, tables: Tables<words>, depth: Int, cell: Cell) {
+  edit node = @nodes[depth]
+  room = node.extent.room(tables.rules) else panic("the pieces so far have room")
+  spot = Spot.origin().plus(Step.of(cell, tables.tactic))
+  free = arrays.map([0, 1], side => {
+    if node.fronts[side].pieces_left == 0 { return Bits.empty<words>() }
+    tiling.placements_over(tables.kits[side], @tilings[side].board, spot, room)
+  })
+
+  node.side = Int(free[1].count() < free[0].count())
+  node.cell = Open { free: free[node.side], spot }
+}
+
+fn Growth.first_enclosed(self, depth: Int) -> Cell? {
+  bounds = @nodes[depth].extent.bounds()
+  rows = enclosure.enclosed(@tilings[0].board, @tilings[1].board, bounds)
+  y = try rows.find_where(row => row != 0)
+  bounds.corner.plus(Cell { x: rows[y].trailing_zeros(), y })
+}
+
+// Returns true if the pieces so far enclose a cell that one tiling has no way to cover.
+fn Growth.leaves_an_island(self, tables: Tables<words>, depth: Int) -> Bool {
   bounds = @nodes[depth].extent.bounds()
   rows = enclosure.enclosed(@tilings[0].board, @tilings[1].board, bounds)
   for y, row in rows[..bounds.height] {
-    if are_equal and row != 0 { return true }
     var rest = row
     while rest != 0 {
       cell = bounds.corner.plus(Cell { x: rest.trailing_zeros(), y })
@@ -326,9 +356,11 @@ pub fn Growth.hand_over(edit self, edit other: Growth<words>, tables: Tables<wor
   @nodes[depth].cell.free = Bits.empty<words>()
 }
 
-pub fn Growth.covered_area(self, tables: Tables<words>) -> Int {
-  @nodes[..@depth].count(node => node.side == 0) * tables.puzzle.first.size()
+fn Growth.area_at(self, tables: Tables<words>, depth: Int) -> Int {
+  Int(@area) - @nodes[depth].fronts[0].pieces_left * tables.puzzle.first.size()
 }
+
+pub fn Growth.covered_area(self, tables: Tables<words>) -> Int { @area_at(tables, @depth) }
 
 // Returns each tiling's pieces so far.
 pub fn Growth.pieces(self, tables: Tables<words>) -> (List<Piece>, List<Piece>) {

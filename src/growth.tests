@@ -169,19 +169,52 @@ test "no shortcut cuts off a tray that fills the largest window" {
   expect_to_reach(Tables.new<1>(puzzle, tactic), tray.wanted_images(tactic)[0], 4096)
 }
 
-test "equal masks aren't a solid tray if they have an island, even one that could be filled" {
+// Twelve cells, around an island of four.
+fn ring_of_dominoes() -> Planted {
   tilings = [
     pieces_of(["ab", "..ab", "/...a/...b", "///..ab", "///ab", "/a/b"]),
     pieces_of([".ab", "...a/...b", "//...a/...b", "///.ab", "//a/b", "a/b"]),
   ]
 
-  (ring, tactic) = (Planted { tilings, may_flip: false }, each(tactics))
-  (tables, image) = (Tables.new<1>(solid(ring.puzzle()), tactic), ring.wanted_images(tactic)[0])
-  var growth = Growth.new(tables, 16)
-  for depth in 0..12 {
+  Planted { tilings, may_flip: false }
+}
+
+fn grown_along<words>(tables: Tables<words>, tray: Planted, area: Int) -> Growth<words> {
+  var growth = Growth.new(tables, area)
+  image = tray.wanted_images(tables.tactic)[0]
+  for depth in 0..tray.tilings.sum(tiling => tiling.size) {
     growth.nodes[depth].cell.free = placement_in(image, tables, growth.nodes[depth])
     expect growth.run(tables, 1) == 1
   }
 
-  expect growth.status is :exhausted
+  growth
+}
+
+test "equal masks aren't a solid tray if they have an island, even one that could be filled" {
+  ring = ring_of_dominoes()
+  tables = Tables.new<1>(solid(ring.puzzle()), each(tactics))
+  expect grown_along(tables, ring, 16).status is :exhausted
+}
+
+test "once smaller trays are known, an island is filled if there are pieces left for it" {
+  ring = ring_of_dominoes()
+  var tables = Tables.new<1>(solid(ring.puzzle()), each(tactics))
+  tables.aim_at(:other_than(Set.of([10])))
+  var growth = grown_along(tables, ring, 16)
+  _ = growth.run(tables, 100)
+  expect growth.status is :found and growth.covered_area(tables) == 16
+
+  var short = grown_along(tables, ring, each(12, 14))
+  _ = short.run(tables, 100)
+  expect short.status is :exhausted
+}
+
+test "a group whose area is passed over is a dead end" {
+  var tables = Tables.new<1>(puzzle_of("O4 S4", false), each(tactics))
+  tables.aim_at(:other_than(Set.of([16, 32])))
+  var smaller = Growth.new(tables, 16), larger = Growth.new(tables, 32)
+  _ = smaller.run(tables, 100_000)
+  _ = larger.run(tables, 100_000)
+  expect smaller.status is :exhausted
+  expect larger.status is :found and larger.covered_area(tables) == 24
 }

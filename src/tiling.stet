@@ -45,7 +45,7 @@ type Apart {
 pub type Front {
   open_from: Size = 0,
   open_to: Size = 0,
-  pieces_left: Int,
+  pub readonly pieces_left: Int,
   apart_count: ApartCount = 0,
   apart: Apart = Apart {},
 }
@@ -119,6 +119,18 @@ pub simd fn Tiling.close_under(
   true
 }
 
+// Returns the placements over a cell that stay in the room, and overlap nothing on the board.
+pub inline fn placements_over<words>(
+  kit: Kit<words>,
+  board: Board,
+  spot: Spot,
+  room: Room,
+) -> Bits<words> {
+  seen = spot.seen()
+  inside = kit.margins.after_origin(seen).intersection(kit.margins.within(room, seen))
+  inside.without(kit.placements.blocked_at(spot, board))
+}
+
 // Opens the cells that a piece of the other tiling adds to the figure. Returns false at a dead end.
 pub simd fn Tiling.open_under(
   edit self,
@@ -140,9 +152,7 @@ pub simd fn Tiling.open_under(
   after.apart = before.apart
   var count: ApartCount = before.apart_count
   for edit cell in @open[before.open_to..to] {
-    seen = cell.spot.seen()
-    inside = kit.margins.after_origin(seen).intersection(kit.margins.within(room, seen))
-    cell.free = inside.without(kit.placements.blocked_at(cell.spot, @board))
+    cell.free = placements_over(kit, @board, cell.spot, room)
     sort_out(kit, cell, edit after.apart, edit count)
     if cell.free.is_empty() | (count > before.pieces_left) { return false }
   }
