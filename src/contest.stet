@@ -108,7 +108,7 @@ fn Contest.challenge<words>(
 
   leader = tables.tactic
   for rival in rivals {
-    if rival == leader { continue }
+    if rival == leader or not tables.goal.suits(rival) { continue }
     tables.adopt(rival)
     var crew = Crew.new(tables, area, @turn, @spent)
     outcome = crew.work(tables, allowance, may_go_on)

@@ -18,9 +18,10 @@ import ./kit { Kit, Lay }
 import ./placements { Figure, PoseNumber }
 import ./puzzle { Puzzle }
 import ./spot { Spot, Step }
-import ./tactic { Tactic }
+import ./tactic { Tactic, straight }
 import ./tiling { Front, Open, Tiling, nothing_open }
 import ./tray { Piece }
+import ./wood { Wood }
 
 part proofs/growth
 
@@ -52,12 +53,17 @@ pub fn Tables.new<words>(take puzzle: Puzzle, tactic: Tactic) -> Tables<words> {
 
 // A search that's under way can't go on until its own tactic has been adopted again.
 pub fn Tables.adopt(edit self, tactic: Tactic) {
+  require @goal.suits(tactic)
+
   @tactic = tactic
   for edit kit in @kits { kit.adopt(tactic) }
   @rules = Rules.new(@puzzle.window, @puzzle.can_mirror(), tactic)
 }
 
-pub fn Tables.aim_at(edit self, take goal: Goal) { @goal = goal }
+pub fn Tables.aim_at(edit self, take goal: Goal) {
+  if not goal.suits(@tactic) { @adopt(straight) }
+  @goal = goal
+}
 
 pub spec data Tilings { first: List<List<Point>>, second: List<List<Point>> }
 
@@ -137,10 +143,15 @@ type Node<words> {
   laid: [Weights; 2] = [Weights.new(); 2],  // what each tiling's pieces weigh
   slack: Slack,
   extent: Extent,
-  side: Side,         // the tiling that moves next
-  cell: Open<words>,  // the cell that it covers, and the placements that are still to be tried
-  move: Move,         // the one that's being tried
+  side: Side,              // the tiling that moves next
+  cell: Open<words>,       // the cell that it covers, and the placements that are still to be tried
+  move: Move,              // the one that's being tried
+  may_skip: Bool = false,  // Leaving the cell as wood is still to be tried too.
 }
+
+fn Node.has_untried(self) -> Bool { @may_skip or not @cell.free.is_empty() }
+
+fn Node.give_up(edit self) { (@cell.free, @may_skip) = (Bits.empty<words>(), false) }
 
 // A piece, with its first square at that spot.
 data Move { pose: PoseNumber, at: Spot }
@@ -154,6 +165,7 @@ pub type Growth<words> {
   tilings: [Tiling<words>; 2],
   nodes: List<Node<words>>,
   depth: Size = 0,
+  wood: Wood = Wood.new(),
 }
 
 // Every figure covers the origin, so the search begins with the first tiling's piece there.
@@ -186,7 +198,9 @@ pub fn Growth.run(edit self, tables: Tables<words>, budget: Int) -> Int {
   var tried = 0, depth = @depth
   while @status is :growing {
     if @nodes[depth].cell.free.is_empty() {
-      if depth == 0 {
+      if @nodes[depth].may_skip {
+        @skip(tables, depth)
+      } else if depth == 0 {
         @status = :exhausted
       } else {
         depth -= 1
@@ -203,8 +217,10 @@ pub fn Growth.run(edit self, tables: Tables<words>, budget: Int) -> Int {
     if status is :exhausted { continue }
     @toggle(tables, depth)
     depth += 1
-    if tables.puzzle.must_be_solid and @leaves_an_island(tables, depth) {
-      @nodes[depth].cell.free = Bits.empty<words>()
+    @nodes[depth].may_skip = false
+    if (tables.goal is :at_least(_) and @covers_wood(tables, depth - 1))
+        or (tables.puzzle.must_be_solid and @leaves_an_island(tables, depth)) {
+      @nodes[depth].give_up()
     } else if status is :found {
       @end_group(tables, depth)
     }
@@ -216,12 +232,40 @@ pub fn Growth.run(edit self, tables: Tables<words>, budget: Int) -> Int {
 
 // The masks are equal, so the figure is either a tray that's wanted, or needs another group.
 fn Growth.end_group(edit self, tables: Tables<words>, depth: Int) {
-  @nodes[depth].cell.free = Bits.empty<words>()
+  @nodes[depth].give_up()
   if tables.puzzle.must_be_solid and @first_enclosed(depth) is some(cell) {
     if tables.goal.fills_islands() { @begin_group(tables, depth, cell) }
   } else if tables.goal.wants(@area_at(tables, depth)) {
     @status = :found
+  } else if tables.goal is :at_least(_) {
+    @spread(tables, depth)
   }
+}
+
+// Has the node branch on a cell beside the figure, which may be covered or left as wood.
+fn Growth.spread(edit self, tables: Tables<words>, depth: Int) {
+  extent = @nodes[depth].extent
+  room = extent.room(tables.rules) else panic("the pieces so far have room")
+  if @nodes[depth].fronts[0].pieces_left == 0 { return }
+  cell =
+    @wood.first_undecided(@tilings[0].board, @tilings[1].board, extent.bounds(), room) else return
+  @begin_group(tables, depth, cell)
+  @nodes[depth].may_skip = true
+}
+
+// Every placement over the node's cell has been tried, so it's left as wood from here on.
+fn Growth.skip(edit self, tables: Tables<words>, depth: Int) {
+  @wood.rewind(depth)
+  @wood.add(@nodes[depth].cell.spot.cell(), depth)
+  @nodes[depth].may_skip = false
+  @spread(tables, depth)
+}
+
+// Returns true if the node's piece is on a cell that was left out.
+fn Growth.covers_wood(edit self, tables: Tables<words>, depth: Int) -> Bool {
+  @wood.rewind(depth)
+  Node { side, move, .. } = @nodes[depth]
+  tables.kits[side].pieces[move.pose].steps.any(step => @wood.has(move.at.plus(step).cell()))
 }
 
 // Has the node branch on a cell that neither tiling covers, in the one with fewer placements there.
@@ -245,7 +289,8 @@ fn Growth.first_enclosed(self, depth: Int) -> Cell? {
   bounds.corner.plus(Cell { x: rows[y].trailing_zeros(), y })
 }
 
-// Returns true if the pieces so far enclose a cell that one tiling has no way to cover.
+// Returns true if the pieces so far enclose a cell that was left out, or that one tiling has no way
+// to cover.
 fn Growth.leaves_an_island(self, tables: Tables<words>, depth: Int) -> Bool {
   bounds = @nodes[depth].extent.bounds()
   rows = enclosure.enclosed(@tilings[0].board, @tilings[1].board, bounds)
@@ -253,6 +298,7 @@ fn Growth.leaves_an_island(self, tables: Tables<words>, depth: Int) -> Bool {
     var rest = row
     while rest != 0 {
       cell = bounds.corner.plus(Cell { x: rest.trailing_zeros(), y })
+      if @wood.has(cell) { return true }
       spot = Spot.origin().plus(Step.of(cell, tables.tactic))
       for side, tiling in @tilings {
         if not tiling.can_cover(tables.kits[side], spot) { return true }
@@ -324,9 +370,7 @@ simd fn try_move<words>(
 
 // Returns the depth of the first node whose untried placements could be given away, if there is
 // one. The shallower it is, the more work they're likely to be.
-pub fn Growth.spare_depth(self) -> Int? {
-  @nodes[..@depth].find_where(node => not node.cell.free.is_empty())
-}
+pub fn Growth.spare_depth(self) -> Int? { @nodes[..@depth].find_where(node => node.has_untried()) }
 
 // Returns a search that has nothing to do, until it's given some.
 pub fn Growth.idle<words>() -> Growth<words> {
@@ -353,7 +397,8 @@ pub fn Growth.hand_over(edit self, edit other: Growth<words>, tables: Tables<wor
   }
 
   for earlier in 0..depth { other.toggle(tables, earlier) }
-  @nodes[depth].cell.free = Bits.empty<words>()
+  other.wood = @wood
+  @nodes[depth].give_up()
 }
 
 fn Growth.area_at(self, tables: Tables<words>, depth: Int) -> Int {

@@ -1,4 +1,5 @@
 import ./helpers { pieces_of, puzzle_of, solid }
+import ./island
 import ./placements
 import ./planted { Kind, Planted }
 import ./puzzle { Window }
@@ -66,8 +67,14 @@ test "the areas that are allowed are the multiples of the step" {
 // whole search would only show one that left no other tray of that area.
 fn expect_to_reach<words>(tables: Tables<words>, tray: Planted, area: Int) {
   var growth = Growth.new(tables, area), spare = Growth.idle<words>()
+  cells = Set.of(tray.cells())
   while growth.status is :growing {
     depth = growth.depth
+    while growth.nodes[depth].may_skip and not cells.has(growth.nodes[depth].cell.spot.cell()) {
+      growth.skip(tables, depth)
+    }
+
+    growth.nodes[depth].may_skip = false
     wanted = placement_in(tray, tables, growth.nodes[depth])
     expect growth.nodes[depth].cell.free.intersection(wanted) == wanted
     growth.nodes[depth].cell.free = wanted
@@ -105,14 +112,15 @@ fn placement_in<words>(tray: Planted, tables: Tables<words>, node: Node<words>) 
 }
 
 // The limits are first as tight as the tray allows, and then looser, as they are in a leap.
-fn expect_of_every_image<words>(tray: Planted, tight: Puzzle) {
+fn expect_of_every_image<words>(tray: Planted, tight: Puzzle, goal: Goal) {
   area = tray.cells().size
   var tables = Tables.new<words>(tight, slanted)
+  tables.aim_at(goal)
   step = tables.area_step()
   expect area % step == 0
   for window in [tight.window, Window { width: 64, height: 64 }] {
     tables.puzzle.window = window
-    for tactic in tactics {
+    for tactic in tactics.filter(tactic => goal.suits(tactic)) {
       tables.adopt(tactic)
       images = tray.wanted_images(tactic)
       expect not images.is_empty()
@@ -125,14 +133,14 @@ fn expect_of_every_image<words>(tray: Planted, tight: Puzzle) {
   }
 }
 
-fn expect_never_cut_off(tray: Planted, puzzle: Puzzle) {
+fn expect_never_cut_off(tray: Planted, puzzle: Puzzle, goal: Goal = Goal.any_area()) {
   Puzzle { first, second, may_flip, .. } = puzzle
   bits = max(placements.bits_needed(first, may_flip), placements.bits_needed(second, may_flip))
   match bits {
-    0..=64 => expect_of_every_image<1>(tray, puzzle)
-    65..=128 => expect_of_every_image<2>(tray, puzzle)
-    129..=256 => expect_of_every_image<4>(tray, puzzle)
-    else => expect_of_every_image<8>(tray, puzzle)
+    0..=64 => expect_of_every_image<1>(tray, puzzle, goal)
+    65..=128 => expect_of_every_image<2>(tray, puzzle, goal)
+    129..=256 => expect_of_every_image<4>(tray, puzzle, goal)
+    else => expect_of_every_image<8>(tray, puzzle, goal)
   }
 }
 
@@ -146,6 +154,25 @@ test "no shortcut cuts off a planted tray with no islands, if it has to be solid
   set_time_limit(120s)
   tray = planted.plant_solid(each(Kind.narrow, Kind.lopsided, Kind.magnified, Kind.pinwheel), seed)
   expect_never_cut_off(tray, solid(tray.puzzle()))
+}
+
+type Copies = Int where 0 <= it <= 4
+
+test "no shortcut cuts off a tray of several groups" (seed: u32, copies: Copies) {
+  set_time_limit(120s)
+  tray = planted.plant(each(Kind.narrow, Kind.magnified, Kind.pinwheel), seed).joined(copies, seed)
+  has_islands = not island.all_in(tray.cells()).is_empty()
+  puzzle = if has_islands { tray.puzzle() } else { solid(tray.puzzle()) }
+  expect_never_cut_off(tray, puzzle, :at_least(tray.cells().size))
+}
+
+test "a tray of several groups can reach the far side of the largest window from wood" {
+  // The frame has wood beside its first cells, which is 64 columns from its right side.
+  frame = List
+    .filled_by(64 * 64, n => Cell { x: n % 64, y: n / 64 })
+    .filter(cell => cell.x == 0 or cell.y == 63 or (cell.x == 63 and cell.y > 0))
+  tray = Planted { tilings: [frame.map(cell => [cell]); 2], may_flip: false }
+  expect_never_cut_off(tray, tray.puzzle(), :at_least(frame.size))
 }
 
 test "no shortcut cuts off a tray that fills the largest window" {

@@ -8,7 +8,7 @@ import ./tactic { Tactic }
 import ./tray { Piece }
 import ./wander
 
-// Two tilings of one figure, whose pieces are all linked by overlaps.
+// Two tilings of one figure. Unless it's been `joined`, its pieces are all linked by overlaps.
 pub data Planted { tilings: [List<Piece>; 2], may_flip: Bool }
 
 pub fn Planted.cells(self) -> List<Cell> { @tilings[0].flatten() }
@@ -61,6 +61,24 @@ fn is_wanted(cells: [Cell], can_mirror: Bool) -> Bool {
   gap_on_left = top_row.corner.x - corner.x
   gap_on_right = width - top_row.width - gap_on_left
   width <= height and above <= below and (not can_mirror or gap_on_left <= gap_on_right)
+}
+
+// Adds up to so many turned copies of the tray, each of which touches what's there already.
+pub fn Planted.joined(self, copies: Int, seed: Int) -> Planted {
+  var rng = random.new(seed), whole = self, left = copies
+  for _ in 0..40 * copies {
+    (cells, pose) = (whole.cells(), Pose { turn: Turn.all[rng.below(4)], is_flipped: false })
+    beside = cells[rng.below(cells.size)].neighbors()[rng.below(4)]
+    offset = beside.minus(pose.apply(@cells()[rng.below(@cells().size)]))
+    another = @redrawn(cell => [pose.apply(cell).plus(offset)])
+    all = cells + another.cells()
+    Bounds { width, height, .. } = Bounds.around(all)
+    if left == 0 or max(width, height) > 64 or Set.of(all).size < all.size { continue }
+    for side in 0..2 { whole.tilings[side].extend(another.tilings[side]) }
+    left -= 1
+  }
+
+  whole
 }
 
 pub type Kind =
