@@ -35,7 +35,7 @@
 - A tray is drawn with its longer side across, unless the window is taller than it's wide.
 - The two tilings are drawn side by side if they fit in 80 columns, and otherwise one above the other.
 - If time runs out, areas that the piece sizes or the colorings rule out count as searched. So
-  `O4 S4 --min-area 17 --time-limit 0s` rules out 17 to 23.
+  `O4 S4 --min-area 17 --time-limit 0s` rules out 17 to 19.
 - Pieces on the sheet aren't nested. They lie in full rows, with 2 mm between the rectangles around them.
 - On the sheet, the second shape's pieces follow the first's in the same row if there's room. All of a
   shape's pieces lie as it was typed, or all are turned by a quarter, whichever makes the page shorter.

@@ -1,7 +1,5 @@
 // A slow and plain solver, which shares nothing with the search. It lists every figure in the
-// window that each shape can tile, and looks for one that's in both lists. A smallest such figure
-// is connected, since each of its parts would be in both lists too. If it has to be solid,
-// each figure is tested for both.
+// window that each shape can tile, and looks for a connected one that's in both lists.
 import ./puzzle { Puzzle }
 import ./shape { Shape }
 
@@ -47,9 +45,8 @@ fn is_joined(take cells: Set<(Int, Int)>) -> Bool {
   cells.is_empty()
 }
 
-// A solid tray is in one piece, and so is the wood, with a border of it around the window.
+// A tray is in one piece. If it's solid then so is the wood, with a border of it around the window.
 fn is_allowed(figure: u64, puzzle: Puzzle) -> Bool {
-  if not puzzle.must_be_solid { return true }
   (width, height) = (puzzle.window.width, puzzle.window.height)
   var tray = Set<(Int, Int)>(), wood = Set<(Int, Int)>()
   for y in -1..=height {
@@ -59,18 +56,26 @@ fn is_allowed(figure: u64, puzzle: Puzzle) -> Bool {
     }
   }
 
-  is_joined(tray) and is_joined(wood)
+  is_joined(tray) and (not puzzle.must_be_solid or is_joined(wood))
 }
 
-pub fn smallest_area(puzzle: Puzzle) -> Int? {
+pub fn smallest_area(puzzle: Puzzle) -> Int? { areas(puzzle, 1).first() }
+
+// Returns the areas that a tray can have, from the smallest, but no more than `count` of them.
+pub fn areas(puzzle: Puzzle, count: Int = 64) -> List<Int> {
   require puzzle.window.width * puzzle.window.height <= 64
 
   (first_pieces, second_pieces) =
     (positions(puzzle.first, puzzle), positions(puzzle.second, puzzle))
   var first = first_pieces, first_area = puzzle.first.squares.size
   var second = second_pieces, second_area = puzzle.second.squares.size
+  var found = List<Int>()
   while first.size > 0 and second.size > 0 {
-    if first.any(figure => second.has(figure) and is_allowed(figure, puzzle)) { return first_area }
+    if first.any(figure => second.has(figure) and is_allowed(figure, puzzle)) {
+      found.push(first_area)
+      if found.size == count { break }
+    }
+
     if first_area <= second_area {
       first = with_one_more(first, first_pieces)
       first_area += puzzle.first.squares.size
@@ -80,5 +85,5 @@ pub fn smallest_area(puzzle: Puzzle) -> Int? {
     }
   }
 
-  none
+  found
 }

@@ -1,5 +1,6 @@
 // Deepens by area, until a tray is found and every smaller area has been ruled out.
 import ./contest { Contest }
+import ./goal
 import ./grid { Bounds, Pose }
 import ./growth { Growth, Tables }
 import ./pace { Pace }
@@ -8,6 +9,7 @@ import ./puzzle { Puzzle, Window }
 import ./tactic { slanted }
 import ./tray { Tray }
 
+// Each of these is only about trays that have the least area that was asked for, or more.
 pub type Outcome =
   | smallest(Tray)         // No smaller tray fits in the window.
   | none_up_to(area: Int)  // No tray of this area or less fits in the window.
@@ -21,15 +23,20 @@ pub fn search(
   max_area: Int,
   may_go_on: fn(Int) -> Bool,
   effort: Int = effort_per_turn,
+  min_area: Int = 1,
 ) -> Outcome {
-  // A tray solves the puzzle that was asked, within the area that was allowed.
-  claim if result is :smallest(tray) { tray.puzzle == puzzle and tray.cells.size <= max_area }
+  require min_area >= 1
+
+  // A tray solves the puzzle that was asked, within the areas that were allowed.
+  claim if result is :smallest(tray) {
+    tray.puzzle == puzzle and min_area <= tray.cells.size <= max_area
+  }
 
   // An area is only said to be ruled out if a search that covers it was finished.
-  claim is_backed<1>(result, puzzle)
-    or is_backed<2>(result, puzzle)
-    or is_backed<4>(result, puzzle)
-    or is_backed<8>(result, puzzle)
+  claim is_backed<1>(result, puzzle, min_area)
+    or is_backed<2>(result, puzzle, min_area)
+    or is_backed<4>(result, puzzle, min_area)
+    or is_backed<8>(result, puzzle, min_area)
 
   // "None" covers all that was asked for.
   claim if result is :none_up_to(area) {
@@ -43,61 +50,101 @@ pub fn search(
 
   // The search is built once for each size of set, so that small shapes don't pay for large ones.
   match bits {
-    0..=64 => deepen<1>(puzzle, max_area, may_go_on, effort)
-    65..=128 => deepen<2>(puzzle, max_area, may_go_on, effort)
-    129..=256 => deepen<4>(puzzle, max_area, may_go_on, effort)
-    else => deepen<8>(puzzle, max_area, may_go_on, effort)
+    0..=64 => solve<1>(puzzle, min_area, max_area, may_go_on, effort)
+    65..=128 => solve<2>(puzzle, min_area, max_area, may_go_on, effort)
+    129..=256 => solve<4>(puzzle, min_area, max_area, may_go_on, effort)
+    else => solve<8>(puzzle, min_area, max_area, may_go_on, effort)
   }
 }
 
-spec fn is_backed<words>(outcome: Outcome, puzzle: Puzzle) -> Bool {
-  match outcome {
-    :smallest(tray) => is_searched_below<words>(tray.cells.size, puzzle)
-    :none_up_to(area) => is_searched_below<words>(area + 1, puzzle)
-    :stopped_at(area) => is_searched_below<words>(area, puzzle)
-  }
-}
-
-// Each smaller area is either within a search that was finished, or isn't a multiple of the step.
-spec fn is_searched_below<words>(area: Int, puzzle: Puzzle) -> Bool {
+spec fn is_backed<words>(outcome: Outcome, puzzle: Puzzle, min_area: Int) -> Bool {
   any Tables<words>.area_step(stepped) returned step {
-    stepped.puzzle == puzzle
-      and (area <= step
-        or any Contest.attempt<words>(tables: searched, area: done) returned :exhausted(_) {
-          searched.puzzle == puzzle and done % step == 0 and area <= done + step
-        })
+    stepped.puzzle == puzzle and every area in min_area..outcome.first_open_area() {
+      area % step != 0 or is_searched<words>(area, puzzle)
+    }
   }
 }
 
-fn deepen<words>(
+spec fn Outcome.first_open_area(self) -> Int {
+  match self {
+    :smallest(tray) => tray.cells.size
+    :none_up_to(area) => area + 1
+    :stopped_at(area) => area
+  }
+}
+
+// The area is within a search that was finished, and that didn't pass over it.
+spec fn is_searched<words>(area: Int, puzzle: Puzzle) -> Bool {
+  any Contest.attempt<words>(tables: searched, area: done) returned :exhausted(_) {
+    searched.puzzle == puzzle and searched.goal.wants(area) and area <= done
+  }
+}
+
+// A tray of several groups is slow to search for, so that's left for an area that may need it: a
+// sum of smaller trays' areas (goal.stet). Those trays are found first, and are called parts.
+fn solve<words>(
   puzzle: Puzzle,
+  min_area: Int,
   max_area: Int,
   may_go_on: fn(Int) -> Bool,
   effort: Int,
 ) -> Outcome {
-  claim if result is :smallest(tray) { tray.puzzle == puzzle and tray.cells.size <= max_area }
-  claim is_backed<words>(result, puzzle)
+  require min_area >= 1
+  claim if result is :smallest(tray) {
+    tray.puzzle == puzzle and min_area <= tray.cells.size <= max_area
+  }
+
+  claim is_backed<words>(result, puzzle, min_area)
   claim if result is :none_up_to(area) {
     area == min(max_area, puzzle.window.width * puzzle.window.height)
   }
 
   var tables = Tables.new<words>(puzzle, slanted)
-
-  // A move takes longer with larger shapes.
-  turn = effort.ceil_div(words * (puzzle.first.size() + puzzle.second.size()))
-  last_area = min(max_area, puzzle.window.area())
   step = tables.area_step()
+  (first_area, last_area) = (min_area.round_up(step), min(max_area, puzzle.window.area()))
 
-  // No tray has an area of `ruled_out` or less, and those above `last_open` don't matter.
-  var ruled_out = 0, last_open = last_area, best: Growth<words>? = none
-  var pace = Pace.new(puzzle.window.area() / 2 / step), contest = Contest.new(turn)
-  while ruled_out + step <= last_open {
-    invariant ruled_out % step == 0
-    invariant ruled_out == 0
-      or any Contest.attempt<words>(tables: searched, area: done) returned :exhausted(_) {
-        searched.puzzle == puzzle and done == ruled_out
+  // `first_sum` is the least of the sums that's in the range, or else is just past it.
+  var sums = Set<Int>(), first_sum = last_area + 1, last_part = 0
+  while first_area < first_sum {
+    tables.aim_at(:other_than(sums))
+    outcome = deepen(edit tables, step, last_part, first_sum - 1, area => {
+      may_go_on(max(area, first_area))
+    }, effort)
+
+    match outcome {
+      :smallest(part) if part.area() < min_area => {
+        last_part = part.area()
+        sums = goal.with_part(sums, last_part, last_area)
+        first_sum = sums.keys().filter(sum => sum >= min_area).min() else last_area + 1
       }
+      :smallest(_) => return outcome
+      :stopped_at(area) => return :stopped_at(max(area, first_area))
+      :none_up_to(_) => break
+    }
+  }
 
+  if first_sum > last_area { return :none_up_to(last_area) }
+  tables.aim_at(:at_least(first_sum))
+  deepen(edit tables, step, first_sum - step, last_area, may_go_on, effort)
+}
+
+// Finds the smallest tray that the tables' goal wants, given that there's none of `start` or less.
+fn deepen<words>(
+  edit tables: Tables<words>,
+  step: Int,
+  start: Int,
+  last_area: Int,
+  may_go_on: fn(Int) -> Bool,
+  effort: Int,
+) -> Outcome {
+  // A move takes longer with larger shapes.
+  turn = effort.ceil_div(words * (tables.puzzle.first.size() + tables.puzzle.second.size()))
+
+  // No tray that's wanted has an area of `ruled_out` or less, and those above `last_open` don't
+  // matter.
+  var ruled_out = start, last_open = last_area, best: Growth<words>? = none
+  var pace = Pace.new((tables.puzzle.window.area() / 2 - start) / step), contest = Contest.new(turn)
+  while ruled_out + step <= last_open {
     leap = pace.next_leap((last_open - ruled_out) / step)
     area = ruled_out + leap.steps * step
     if leap.is_crowded { contest.crowd(edit tables) }
@@ -118,13 +165,6 @@ fn deepen<words>(
     }
   }
 
-  prove any Tables<words>.area_step(stepped) returned given {
-    stepped.puzzle == puzzle and given == step
-  }
-
-  prove last_open < ruled_out + step
-  prove if best is none { last_open == last_area }
-  prove is_searched_below<words>(ruled_out + step, puzzle)
   growth = best else return :none_up_to(last_area)
   tray = tray_from(tables, growth)
   if tray.area() != ruled_out + step or tray.area() > last_area {

@@ -10,8 +10,13 @@ import ./shape
 import ./strip
 import ./tactic { tactics }
 
-fn smallest_area(puzzle: Puzzle, max_area: Int = 4096, effort: Int = effort_per_turn) -> Int? {
-  match search(puzzle, max_area, _ => true, effort) {
+fn smallest_area(
+  puzzle: Puzzle,
+  max_area: Int = 4096,
+  effort: Int = effort_per_turn,
+  min_area: Int = 1,
+) -> Int? {
+  match search(puzzle, max_area, _ => true, effort, min_area) {
     :smallest(tray) => tray.area()
     :none_up_to(_) => none
     :stopped_at(_) => panic("nothing stopped it")
@@ -276,4 +281,61 @@ test "a leap that's given up or stopped rules nothing out" {
   for last_round, area in asked {
     expect stopped_after(puzzle, last_round) is :stopped_at(stopped) and stopped == area
   }
+}
+
+fn expect_from_every_area(puzzle: Puzzle, effort: Int = effort_per_turn) {
+  areas = model.areas(puzzle)
+  for min_area in 1..=puzzle.window.area() {
+    expected = areas.filter(area => area >= min_area).first()
+    expect (puzzle, min_area, smallest_area(puzzle, 4096, effort, min_area))
+      == (puzzle, min_area, expected)
+  }
+}
+
+test "from every least area, every pair of named shapes agrees with the plain solver" {
+  set_time_limit(120s)
+  (width, height) = each((4, 4), (3, 6))
+  (may_flip, must_be_solid) = (each(false, true), each(false, true))
+  for (first, _) in shape.named {
+    for (second, _) in shape.named {
+      puzzle = puzzle_of("{first} {second}", may_flip, width, height)
+      expect_from_every_area(Puzzle { ..puzzle, must_be_solid })
+    }
+  }
+}
+
+test "from every least area, random shapes agree with the plain solver" (
+  seed: u32,
+  must_be_solid: Bool,
+) {
+  set_time_limit(120s)
+  (sizes, width, height) = each(
+    ((2, 4), 5, 4),
+    ((3, 3), 3, 7),
+    ((4, 4), 5, 5),
+    ((3, 6), 4, 6),
+    ((5, 5), 6, 5),
+    ((4, 8), 2, 14),
+    ((6, 6), 6, 6),
+  )
+  puzzle = any_puzzle(seed, sizes, Window { width: Side(width), height: Side(height) })
+  expect_from_every_area(Puzzle { ..puzzle, must_be_solid }, effort: 1 << (seed % 17))
+}
+
+test "a tray may be smaller ones side by side, whose pieces can't be linked" {
+  expect smallest_area(puzzle_of("O1 O1", false), min_area: 7) == 7
+  expect smallest_area(puzzle_of("X5 X5", false), min_area: 11) == 15
+}
+
+test "a search from a least area never names one below it, while it runs or when it's stopped" {
+  puzzle = puzzle_of("O4 S4", false)
+  (min_area, expected): (Int, List<Int>) = each((16, [16]), (17, [20, 24]), (25, [28, 32]))
+  var asked = List<Int>()
+  expect search(puzzle, 99, area => {
+    asked.push_unique(area)
+    true
+  }, 1, min_area) is :smallest(_)
+
+  expect asked[..] == expected[..]
+  expect search(puzzle, 99, _ => false, 1, min_area) is :stopped_at(area) and area == expected[0]
 }
