@@ -20,11 +20,19 @@ data Options {
   flip: Bool,  // let pieces be flipped over
   solid: Bool,  // find a tray with no islands of loose wood
   window: Window = Window { width: max_side, height: max_side },  // what the tray has to fit in
+  min_area: Area?,  // find the smallest tray with this many squares or more
   max_area: Area?,  // try no tray with more squares than this
   time_limit: Duration?,  // give up after this long, such as 30s or 5m
   cut: cli.File?,  // also write an SVG sheet for cutting the tray and its pieces, at true size
   square: Square?,  // the side of one square on that sheet, from 1 to 100 mm (default 20)
-} where square is none or cut is not none, "--square needs --cut"
+}
+  where square is none or cut is not none, "--square needs --cut",
+    is_within(min_area, max_area), "--min-area is above --max-area",
+    is_within(min_area, window.area()), "--min-area is above the window's area"
+
+fn is_within(area: Int?, limit: Int?) -> Bool {
+  not (area is some(given) and limit is some(most) and given > most)
+}
 
 type Area = Int where it >= 1, "must be at least 1"
 
@@ -82,7 +90,12 @@ fn read_puzzle(options: Options) -> Puzzle {
 // A search that ends sooner than this doesn't report its progress.
 const quiet_time = 1s
 
-fn timed_search(puzzle: Puzzle, max_area: Int, time_limit: Duration?) -> Outcome {
+fn timed_search(
+  puzzle: Puzzle,
+  max_area: Int,
+  time_limit: Duration?,
+  min_area: Area? = none,
+) -> Outcome {
   start = Clock.monotonic()
   var reported_area = 0
   search.search(puzzle, max_area, area => {
@@ -90,12 +103,18 @@ fn timed_search(puzzle: Puzzle, max_area: Int, time_limit: Duration?) -> Outcome
     if time_limit is some(limit) and elapsed >= limit { return false }
     if elapsed >= quiet_time and area > reported_area {
       scope: LogLine = if puzzle.must_be_solid { " without islands" } else { "" }
-      Log.line("twotile: searching area {area}, since nothing smaller fits in the window{scope}")
+      smaller: LogLine = if min_area is some(least) {
+        "no smaller tray of {least} squares or more"
+      } else {
+        "nothing smaller"
+      }
+
+      Log.line("twotile: searching area {area}, since {smaller} fits in the window{scope}")
       reported_area = area
     }
 
     true
-  })
+  }, min_area: min_area else 1)
 }
 
 // Returns `code`, or another if the text couldn't be printed.
@@ -132,7 +151,8 @@ fn main() -> u8 {
     return io.report(bad_usage, "twotile: shape {bad.text}: {bad.reason.message}")
   }
 
-  outcome = timed_search(puzzle, options.max_area else puzzle.window.area(), options.time_limit)
+  max_area = options.max_area else puzzle.window.area()
+  outcome = timed_search(puzzle, max_area, options.time_limit, options.min_area)
 
   // The sheet comes first, since printing to a closed pipe ends the program.
   code = match outcome {
@@ -144,5 +164,5 @@ fn main() -> u8 {
     :stopped_at(_) => out_of_time
   }
 
-  finish(report.describe(puzzle, outcome), code)
+  finish(report.describe(puzzle, options.min_area, outcome), code)
 }

@@ -248,6 +248,197 @@ test "--square needs --cut" with scenarios {
   })
 }
 
+test "--min-area finds a larger tray, and says so" with scenarios {
+  expected = """
+    Found a tray of area 24, which measures 7x5.
+    It's the smallest of area 17 or more that fits in a window of 64x64, with no flips.
+    It has 1 island of loose wood.
+
+    First: 6 pieces                      Second: 6 pieces
+    ░░░░░░░░░░░░░░░░░░░░░░░░░░░░░░░░░    ░░░░░░░░░░░░░░░░░░░░░░░░░░░░░░░░░
+    ░░░░░░░░░░┌───────┬───────┐░░░░░░    ░░░░░░░░░░┌───────┬───────┐░░░░░░
+    ░░░░░░░░░░│ ·   · │ ·   · │░░░░░░    ░░░░░░░░░░│ ·   · │ ·   · │░░░░░░
+    ░░┌───────┤       │       │░░░░░░    ░░┌───┬───┘   ┌───┘   ┌───┤░░░░░░
+    ░░│ ·   · │ ·   · │ ·   · │░░░░░░    ░░│ · │ ·   · │ ·   · │ · │░░░░░░
+    ░░│       ├───────┴───┬───┴───┐░░    ░░│   └───┬───┴───────┤   └───┐░░
+    ░░│ ·   · │░░░░░░░░░░░│ ·   · │░░    ░░│ ·   · │░░░░░░░░░░░│ ·   · │░░
+    ░░└───┬───┴───┬───────┤       │░░    ░░└───┐   ├───────┬───┴───┐   │░░
+    ░░░░░░│ ·   · │ ·   · │ ·   · │░░    ░░░░░░│ · │ ·   · │ ·   · │ · │░░
+    ░░░░░░│       │       ├───────┘░░    ░░░░░░├───┘   ┌───┘   ┌───┴───┘░░
+    ░░░░░░│ ·   · │ ·   · │░░░░░░░░░░    ░░░░░░│ ·   · │ ·   · │░░░░░░░░░░
+    ░░░░░░└───────┴───────┘░░░░░░░░░░    ░░░░░░└───────┴───────┘░░░░░░░░░░
+    ░░░░░░░░░░░░░░░░░░░░░░░░░░░░░░░░░    ░░░░░░░░░░░░░░░░░░░░░░░░░░░░░░░░░
+
+    """
+  with_tool(() => { expect printed("O4 S4 --min-area 17") == (0, expected) })
+}
+
+test "--min-area may be --max-area, and the tray's own area" with scenarios {
+  expected = """
+    Found a tray of area 16, which measures 5x5.
+    It's the smallest of area 16 or more that fits in a window of 64x64, with no flips.
+    It has 1 island of loose wood.
+
+    First: 4 pieces              Second: 4 pieces
+    ░░░░░░░░░░░░░░░░░░░░░░░░░    ░░░░░░░░░░░░░░░░░░░░░░░░░
+    ░░░░░░░░░░┌───────┐░░░░░░    ░░░░░░░░░░┌───────┐░░░░░░
+    ░░░░░░░░░░│ ·   · │░░░░░░    ░░░░░░░░░░│ ·   · │░░░░░░
+    ░░┌───────┤       │░░░░░░    ░░┌───┬───┘   ┌───┤░░░░░░
+    ░░│ ·   · │ ·   · │░░░░░░    ░░│ · │ ·   · │ · │░░░░░░
+    ░░│       ├───┬───┴───┐░░    ░░│   └───┬───┤   └───┐░░
+    ░░│ ·   · │░░░│ ·   · │░░    ░░│ ·   · │░░░│ ·   · │░░
+    ░░└───┬───┴───┤       │░░    ░░└───┐   ├───┴───┐   │░░
+    ░░░░░░│ ·   · │ ·   · │░░    ░░░░░░│ · │ ·   · │ · │░░
+    ░░░░░░│       ├───────┘░░    ░░░░░░├───┘   ┌───┴───┘░░
+    ░░░░░░│ ·   · │░░░░░░░░░░    ░░░░░░│ ·   · │░░░░░░░░░░
+    ░░░░░░└───────┘░░░░░░░░░░    ░░░░░░└───────┘░░░░░░░░░░
+    ░░░░░░░░░░░░░░░░░░░░░░░░░    ░░░░░░░░░░░░░░░░░░░░░░░░░
+
+    """
+  with_tool(() => {
+    expect printed("O4 S4 --min-area 16 --max-area 16") == (0, expected)
+  })
+}
+
+test "--min-area needn't be a multiple of a piece's size" with scenarios {
+  expected = """
+    Found a tray of area 30, which measures 9x7.
+    It's the smallest of area 21 or more that fits in a window of 64x64, with no flips.
+    It has 3 islands of loose wood.
+
+    First: 6 pieces
+    ░░░░░░░░░░░░░░░░░░░░░░░░░░░░░░░░░░░░░░░░░
+    ░░░░░░░░░░┌───────┬───────┐░░░░░░░░░░░░░░
+    ░░░░░░░░░░│ ·   · │ ·   · │░░░░░░░░░░░░░░
+    ░░░░░░░░░░└───┐   ├───┐   │░░░░░░░░░░░░░░
+    ░░░░░░░░░░░░░░│ · │░░░│ · │░░░░░░░░░░░░░░
+    ░░░░░░░░░░┌───┘   ├───┘   ├───┐░░░┌───┐░░
+    ░░░░░░░░░░│ ·   · │ ·   · │ · │░░░│ · │░░
+    ░░┌───────┴───┬───┴───────┤   └───┘   │░░
+    ░░│ ·   ·   · │░░░░░░░░░░░│ ·   ·   · │░░
+    ░░│   ┌───┐   ├───────┬───┴───┬───────┘░░
+    ░░│ · │░░░│ · │ ·   · │ ·   · │░░░░░░░░░░
+    ░░└───┘░░░└───┤   ┌───┤   ┌───┘░░░░░░░░░░
+    ░░░░░░░░░░░░░░│ · │░░░│ · │░░░░░░░░░░░░░░
+    ░░░░░░░░░░░░░░│   └───┤   └───┐░░░░░░░░░░
+    ░░░░░░░░░░░░░░│ ·   · │ ·   · │░░░░░░░░░░
+    ░░░░░░░░░░░░░░└───────┴───────┘░░░░░░░░░░
+    ░░░░░░░░░░░░░░░░░░░░░░░░░░░░░░░░░░░░░░░░░
+
+    Second: 6 pieces
+    ░░░░░░░░░░░░░░░░░░░░░░░░░░░░░░░░░░░░░░░░░
+    ░░░░░░░░░░┌───────┬───────┐░░░░░░░░░░░░░░
+    ░░░░░░░░░░│ ·   · │ ·   · │░░░░░░░░░░░░░░
+    ░░░░░░░░░░└───┐   ├───┐   │░░░░░░░░░░░░░░
+    ░░░░░░░░░░░░░░│ · │░░░│ · │░░░░░░░░░░░░░░
+    ░░░░░░░░░░┌───┤   └───┤   └───┐░░░┌───┐░░
+    ░░░░░░░░░░│ · │ ·   · │ ·   · │░░░│ · │░░
+    ░░┌───────┘   ├───────┴───┬───┴───┘   │░░
+    ░░│ ·   ·   · │░░░░░░░░░░░│ ·   ·   · │░░
+    ░░│   ┌───┬───┴───┬───────┤   ┌───────┘░░
+    ░░│ · │░░░│ ·   · │ ·   · │ · │░░░░░░░░░░
+    ░░└───┘░░░└───┐   ├───┐   ├───┘░░░░░░░░░░
+    ░░░░░░░░░░░░░░│ · │░░░│ · │░░░░░░░░░░░░░░
+    ░░░░░░░░░░░░░░│   └───┤   └───┐░░░░░░░░░░
+    ░░░░░░░░░░░░░░│ ·   · │ ·   · │░░░░░░░░░░
+    ░░░░░░░░░░░░░░└───────┴───────┘░░░░░░░░░░
+    ░░░░░░░░░░░░░░░░░░░░░░░░░░░░░░░░░░░░░░░░░
+
+    """
+  with_tool(() => { expect printed("U5 Z5 --min-area 21") == (0, expected) })
+}
+
+test "--min-area works with a window, --solid and --cut" with scenarios {
+  expected = """
+    Found a tray of area 18, which measures 3x6.
+    It's the smallest of area 13 or more that fits in a window of 4x7, with no flips and no islands.
+
+    First: 3 pieces      Second: 3 pieces
+    ░░░░░░░░░░░░░░░░░    ░░░░░░░░░░░░░░░░░
+    ░░┌───────────┐░░    ░░┌───┬───┬───┐░░
+    ░░│ ·   ·   · │░░    ░░│ · │ · │ · │░░
+    ░░│           │░░    ░░│   │   │   │░░
+    ░░│ ·   ·   · │░░    ░░│ · │ · │ · │░░
+    ░░├───────────┤░░    ░░│   │   │   │░░
+    ░░│ ·   ·   · │░░    ░░│ · │ · │ · │░░
+    ░░│           │░░    ░░│   │   │   │░░
+    ░░│ ·   ·   · │░░    ░░│ · │ · │ · │░░
+    ░░├───────────┤░░    ░░│   │   │   │░░
+    ░░│ ·   ·   · │░░    ░░│ · │ · │ · │░░
+    ░░│           │░░    ░░│   │   │   │░░
+    ░░│ ·   ·   · │░░    ░░│ · │ · │ · │░░
+    ░░└───────────┘░░    ░░└───┴───┴───┘░░
+    ░░░░░░░░░░░░░░░░░    ░░░░░░░░░░░░░░░░░
+
+    """
+  with_tool(() => {
+    expect printed("xx/xx/xx xxxxxx --min-area 13 --window 4x7 --solid --cut tray.svg")
+      == (0, expected)
+    expect read_file("tray.svg") is some(svg) and svg.count("<path") == 2 + 3 + 3
+  })
+}
+
+test "a --min-area that changes nothing is still named" with scenarios {
+  with_tool(() => {
+    expected = printed("T4 O4").1.replace("smallest that", "smallest of area 1 or more that")
+    expect printed("T4 O4 --min-area 1") == (0, expected)
+  })
+}
+
+test "an empty search from --min-area names both ends of its range" with scenarios {
+  (arguments, range) = each(
+    ("O4 S4 --min-area 17 --max-area 23", "17 to 23 fits in a window of 64x64, with no flips"),
+    ("O4 S4 --min-area 17 --max-area 17", "17 to 17 fits in a window of 64x64, with no flips"),
+    (
+      "I2 I2 --min-area 9 --window 3x3 --max-area 99",
+      "9 to 9 fits in a window of 3x3, with no flips",
+    ),
+    (
+      "T4 O4 --min-area 8 --window 3x7 --flip --solid",
+      "8 to 21 fits in a window of 3x7, with flips allowed and no islands",
+    ),
+  )
+
+  with_tool(() => {
+    expect printed(arguments) == (1, "No tray of area {range}.\n")
+  })
+}
+
+test "a search that runs out of time rules out the areas from --min-area, if there are any"
+    with scenarios {
+  (min_area, ruled_out) = each(
+    (33, "No tray of area 33 to 39 fits in a window of 64x64, with no flips.\n"),
+    (39, "No tray of area 39 to 39 fits in a window of 64x64, with no flips.\n"),
+    (40, ""),
+  )
+
+  expected = ruled_out + "Time ran out at area 40, so there may be a tray of that area or more.\n"
+  with_tool(() => {
+    expect printed("T4 O4 --min-area {min_area} --time-limit 0s") == (3, expected)
+  })
+}
+
+test "a bad --min-area is refused by name" with scenarios {
+  rest = each(
+    "30 --max-area 29",
+    "22 --window 3x7",
+    "22 --window 3x7 --max-area 30",
+    "4097",
+    "0",
+    "-1",
+    "1.5",
+    "1e1",
+    "many",
+    "99999999999999999999",
+    "",
+  )
+
+  with_tool(() => {
+    result = run_command("O4 S4 --min-area {rest}")
+    expect (result.exit_code, result.stdout) == (2, "") and result.stderr.contains("--min-area")
+  })
+}
+
 test "the help lists every name" with scenarios {
   with_tool(() => {
     expect run_command("--help").stdout.contains(shape.named.map(pair => pair.0).join(" "))
@@ -315,4 +506,13 @@ test "with --solid, the reports say that they're about trays without islands"
     timed_search(solid(puzzle_of("W5 X5", true)), 4096, 1s + tick) else panic("it wasn't stopped")
   expect Log.line.calls.map(call => "{call.args.s}")
     == ["twotile: searching area {area}, since nothing smaller fits in the window without islands"]
+}
+
+test "with --min-area, the reports say that they're about trays of that many squares or more"
+    with Clock = TickingClock {} {
+  puzzle = solid(puzzle_of("W5 X5", true))
+  expect timed_search(puzzle, 4096, 1s + tick, 301) is :stopped_at(305)
+  expect Log.line.calls.map(call => "{call.args.s}") == [
+    "twotile: searching area 305, since no smaller tray of 301 squares or more fits in the window without islands",
+  ]
 }

@@ -4,20 +4,28 @@ import ./grid { Bounds }
 import ./puzzle { Puzzle }
 import ./search { Outcome }
 
-pub fn describe(puzzle: Puzzle, outcome: Outcome) -> Text {
+pub fn describe(puzzle: Puzzle, min_area: Int?, outcome: Outcome) -> Text {
   flips = if puzzle.may_flip { "with flips allowed" } else { "with no flips" }
   islands = if puzzle.must_be_solid { " and no islands" } else { "" }
   scope = "fits in a window of {puzzle.window}, {flips}{islands}"
   match outcome {
     :smallest(tray) => {
       bounds = Bounds.around(tray.cells)
+      range = if min_area is some(least) { " of area {least} or more" } else { "" }
       "Found a tray of area {tray.area()}, which measures {bounds.width}x{bounds.height}.\n"
-        + "It's the smallest that {scope}.\n{island_line(tray.islands.size)}\n{drawing.draw(tray)}"
+        + "It's the smallest{range} that {scope}.\n"
+        + "{island_line(tray.islands.size)}\n{drawing.draw(tray)}"
     }
+    :none_up_to(area) if min_area is some(least) => "No tray of area {least} to {area} {scope}.\n"
     :none_up_to(area) => "No tray of area {area} or less {scope}.\n"
     :stopped_at(area) => {
-      "No tray of area less than {area} {scope}.\n"
-        + "Time ran out at area {area}, so there may be a tray of that area or more.\n"
+      ruled_out = match min_area {
+        none => "No tray of area less than {area} {scope}.\n"
+        some(least) if least < area => "No tray of area {least} to {area - 1} {scope}.\n"
+        some(_) => ""
+      }
+
+      ruled_out + "Time ran out at area {area}, so there may be a tray of that area or more.\n"
     }
   }
 }
