@@ -4,10 +4,11 @@ import ./goal
 import ./grid { Bounds, Pose }
 import ./growth { Growth, Tables }
 import ./pace { Pace }
+import ./packing
 import ./placements
 import ./puzzle { Puzzle, Window }
 import ./tactic { slanted }
-import ./tray { Tray }
+import ./tray { Piece, Tray }
 
 // Each of these is only about trays that have the least area that was asked for, or more.
 pub type Outcome =
@@ -104,7 +105,7 @@ fn solve<words>(
   (first_area, last_area) = (min_area.round_up(step), min(max_area, puzzle.window.area()))
 
   // `first_sum` is the least of the sums that's in the range, or else is just past it.
-  var sums = Set<Int>(), first_sum = last_area + 1, last_part = 0
+  var parts = List<Tray>(), sums = Set<Int>(), first_sum = last_area + 1, last_part = 0
   while first_area < first_sum {
     tables.aim_at(:other_than(sums))
     outcome = deepen(edit tables, step, last_part, first_sum - 1, area => {
@@ -114,6 +115,7 @@ fn solve<words>(
     match outcome {
       :smallest(part) if part.area() < min_area => {
         last_part = part.area()
+        parts.push(part)
         sums = goal.with_part(sums, last_part, last_area)
         first_sum = sums.keys().filter(sum => sum >= min_area).min() else last_area + 1
       }
@@ -124,6 +126,13 @@ fn solve<words>(
   }
 
   if first_sum > last_area { return :none_up_to(last_area) }
+  if packing.pack(puzzle, parts, sums, first_sum, () => may_go_on(first_sum))
+      is some((first, second)) {
+    tray = checked_tray(puzzle, first, second)
+    if tray.area() != first_sum { panic("the parts made a tray of another area") }
+    return :smallest(tray)
+  }
+
   tables.aim_at(:at_least(first_sum))
   deepen(edit tables, step, first_sum - step, last_area, may_go_on, effort)
 }
@@ -182,13 +191,15 @@ fn pose_for(figure: Bounds, window: Window) -> Pose {
 }
 
 fn tray_from<words>(tables: Tables<words>, growth: Growth<words>) -> Tray {
-  var (first, second) = growth.pieces(tables)
+  (first, second) = growth.pieces(tables)
+  checked_tray(tables.puzzle, first, second)
+}
+
+fn checked_tray(puzzle: Puzzle, take first: List<Piece>, take second: List<Piece>) -> Tray {
   cells = first.flatten()
-  pose = pose_for(Bounds.around(cells), tables.puzzle.window)
+  pose = pose_for(Bounds.around(cells), puzzle.window)
   corner = Bounds.around(cells.map(cell => pose.apply(cell))).corner
   for edit piece in first { piece = piece.map(cell => pose.apply(cell).minus(corner)) }
   for edit piece in second { piece = piece.map(cell => pose.apply(cell).minus(corner)) }
-  Tray.check(tables.puzzle, first, second) catch flaw {
-    panic("the search proposed a wrong tray: {flaw}")
-  }
+  Tray.check(puzzle, first, second) catch flaw { panic("the search proposed a wrong tray: {flaw}") }
 }

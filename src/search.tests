@@ -339,3 +339,16 @@ test "a search from a least area never names one below it, while it runs or when
   expect asked[..] == expected[..]
   expect search(puzzle, 99, _ => false, 1, min_area) is :stopped_at(area) and area == expected[0]
 }
+
+test "an area that's no sum of smaller trays is ruled out without joining any" {
+  // O4 and S4 have trays of 16 and 24, but none of 68. There are too many ways to join them.
+  expect smallest_area(puzzle_of("O4 S4", false), min_area: 65) == 72
+}
+
+test "a tray of many groups is found at once, and lies with its longer side as the window's does" {
+  (width, height) = each((64, 20), (20, 64))
+  puzzle = puzzle_of("O4 S4", false, Side(width), Side(height))
+  :smallest(tray) = search(puzzle, 4096, _ => true, min_area: 400) else panic("there's a tray")
+  bounds = Bounds.around(tray.cells)
+  expect tray.area() == 400 and (bounds.width > bounds.height) == (width > height)
+}

@@ -1,0 +1,135 @@
+// Packs small trays side by side into a large one. That takes no search, so it reaches areas that a
+// search never would. It's greedy, and may fail in a crowded window, which then rules nothing out.
+import ./bits { Board }
+import ./enclosure
+import ./grid { Bounds, Cell, Pose, Turn }
+import ./puzzle { Puzzle, Window }
+import ./tray { Piece, Tray }
+
+// A small tray in one pose. Its cells are counted from its first one in reading order.
+type Block { cells: List<Cell>, bounds: Bounds, first: List<Piece>, second: List<Piece> }
+
+fn Block.of(part: Tray, pose: Pose) -> Block {
+  start = part.cells.map(cell => pose.apply(cell)).min_by(cell => (cell.y, cell.x))
+    else panic("a tray has cells")
+  cells = part.cells.map(cell => pose.apply(cell).minus(start))
+  Block {
+    bounds: Bounds.around(cells),
+    cells,
+    first: part.first.map(piece => piece.map(cell => pose.apply(cell).minus(start))),
+    second: part.second.map(piece => piece.map(cell => pose.apply(cell).minus(start))),
+  }
+}
+
+// Returns both tilings of a tray with that area, which fits in the window one way round or the
+// other. `sums` has the areas that the parts add up to.
+pub fn pack(
+  puzzle: Puzzle,
+  parts: [Tray],
+  sums: Set<Int>,
+  area: Int,
+  may_go_on: fn() -> Bool,
+) -> (List<Piece>, List<Piece>)? {
+  require sums.has(area)
+
+  var poses = Turn.all.map(turn => Pose { turn, is_flipped: false })
+  if puzzle.may_flip {
+    poses += Turn.all.map(turn => Pose { turn, is_flipped: true })
+  }
+
+  var blocks = parts.map(part => poses.map(pose => Block.of(part, pose)))
+  order = choose_parts(parts, sums, area)
+  for _ in poses {
+    for frame in frames(puzzle.window, area) {
+      if not may_go_on() { return none }
+      var packing = Packing { frame, must_be_solid: puzzle.must_be_solid }
+      if packing.add(blocks[order[0]][..1]) and order[1..].all(part => packing.add(blocks[part])) {
+        return (packing.first, packing.second)
+      }
+    }
+
+    // The next pose gets to go first.
+    for edit choices in blocks { choices.push(choices.remove(0)) }
+  }
+
+  none
+}
+
+// Returns the numbers of some parts that add up to the area. Small ones pack best, so it takes as
+// many of those as it can, and they come last.
+fn choose_parts(parts: [Tray], sums: Set<Int>, area: Int) -> List<Int> {
+  var chosen = List<Int>(), left = area
+  while left > 0 {
+    number = parts.find_where(part => part.area() == left or sums.has(left - part.area()))
+      else panic("a sum is made of parts")
+    chosen.push(number)
+    left -= parts[number].area()
+  }
+
+  chosen.reversed()
+}
+
+// Returns ever larger rectangles that fit in the window, so that the tray comes out compact.
+fn frames(window: Window, area: Int) -> List<Window> {
+  (short, long) = (min(window.width, window.height), max(window.width, window.height))
+  var all = List<Window>()
+  for side in 1..=long {
+    if min(side, short) * side < area { continue }
+    all.push(Window { width: min(side, short), height: side })
+    if side > short { all.push(Window { width: side, height: short }) }
+  }
+
+  all
+}
+
+type Packing {
+  frame: Window,
+  must_be_solid: Bool,
+  board: Board = Board.new(),
+  height: Int = 0,
+  last_top: Int = 0,  // the top row of the last block
+  first: List<Piece> = [],
+  second: List<Piece> = [],
+}
+
+// Lays one of the blocks at the first cell where it can go. Returns false if there's none.
+fn Packing.add(edit self, choices: [Block]) -> Bool {
+  // The rows that are well above the last block have been tried already.
+  reach = max(choices[0].bounds.width, choices[0].bounds.height)
+  for y in max(@last_top - reach, 0)..=min(@height, @frame.height - 1) {
+    for x in 0..@frame.width {
+      at = Cell { x, y }
+      if @board.has(at) { continue }
+      for block in choices {
+        if @lay(block, at) { return true }
+      }
+    }
+  }
+
+  false
+}
+
+fn Packing.has(self, cell: Cell) -> Bool {
+  0 <= cell.x < @frame.width and 0 <= cell.y < @frame.height and @board.has(cell)
+}
+
+// Returns false, and changes nothing, unless the block makes a tray with what's there.
+fn Packing.lay(edit self, block: Block, at: Cell) -> Bool {
+  (left, bottom) = (at.x + block.bounds.corner.x, at.y + block.bounds.height)
+  if left < 0 or left + block.bounds.width > @frame.width or bottom > @frame.height { return false }
+  if block.cells.any(cell => @board.has(at.plus(cell))) { return false }
+  touches = block.cells.any(cell => at.plus(cell).neighbors().any(beside => @has(beside)))
+  if @height > 0 and not touches { return false }
+
+  var board = @board
+  for cell in block.cells { board.toggle(at.plus(cell)) }
+  bounds = Bounds { corner: Cell { x: 0, y: 0 }, width: @frame.width, height: max(@height, bottom) }
+  if @must_be_solid and enclosure.enclosed(board, board, bounds).any(row => row != 0) {
+    return false
+  }
+
+  (@board, @height, @last_top) = (board, bounds.height, at.y)
+  for piece in block.first { @first.push(piece.map(cell => at.plus(cell))) }
+  for piece in block.second { @second.push(piece.map(cell => at.plus(cell))) }
+  true
+}

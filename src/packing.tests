@@ -1,0 +1,46 @@
+import ./goal
+import ./helpers { puzzle_of, solid }
+import ./search
+
+fn smallest_tray(puzzle: Puzzle, min_area: Int = 1) -> Tray {
+  :smallest(tray) = search.search(puzzle, 4096, _ => true, min_area: min_area) else panic("none")
+  tray
+}
+
+// Returns the tray that's packed, once it has passed the check in a window that's square.
+fn packed(puzzle: Puzzle, parts: [Tray], area: Int, may_go_on: Bool = true) -> Tray? {
+  var sums = Set<Int>()
+  for part in parts { sums = goal.with_part(sums, part.area(), area) }
+  (first, second) = try pack(puzzle, parts, sums, area, () => may_go_on)
+  Tray.check(puzzle, first, second) catch flaw { panic("it isn't a tray: {flaw}") }
+}
+
+test "parts of two areas add up to every sum" {
+  puzzle = puzzle_of("O4 S4", false)
+  parts = [smallest_tray(puzzle), smallest_tray(puzzle, 17)]
+  area = each(32, 40, 48, 56, 200)
+  expect packed(puzzle, parts, area)?.area() == area
+}
+
+test "parts of a solid tray enclose nothing between them" {
+  puzzle = solid(puzzle_of(each("X5 X5", "T4 L4", "F5 V5", "U5 U5"), true))
+  part = smallest_tray(puzzle)
+  expect packed(puzzle, [part], 20 * part.area())?.islands == []
+}
+
+test "parts fill a window if they can, and otherwise make no tray" {
+  (roomy, odd) = (puzzle_of("I4 O4", false, 8, 8), puzzle_of("I4 O4", false, 7, 7))
+  expect packed(roomy, [smallest_tray(roomy)], 64)?.area() == 64
+  expect packed(odd, [smallest_tray(odd)], 48) is none
+}
+
+test "a few parts are packed compactly, even in a large window" {
+  puzzle = puzzle_of("O1 O1", false)
+  tray = packed(puzzle, [smallest_tray(puzzle)], 25) else panic("none")
+  expect Bounds.around(tray.cells) == Bounds { corner: Cell { x: 0, y: 0 }, width: 5, height: 5 }
+}
+
+test "packing can be stopped" {
+  puzzle = puzzle_of("O1 O1", false)
+  expect packed(puzzle, [smallest_tray(puzzle)], 25, may_go_on: false) is none
+}
