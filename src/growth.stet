@@ -10,7 +10,7 @@ import ./balance { Weights }
 import ./bits { Bits }
 import ./coloring { Slack }
 import ./enclosure
-import ./extent { Extent, Rules }
+import ./extent { Extent, Room, Rules }
 import ./goal { Goal }
 import ./grid { Cell }
 import ./image { Point }
@@ -149,6 +149,10 @@ type Node<words> {
   may_skip: Bool = false,  // Leaving the cell as wood is still to be tried too.
 }
 
+fn Node.room(self, tables: Tables<words>) -> Room {
+  @extent.room(tables.rules) else panic("a move that leaves no room is a dead end")
+}
+
 fn Node.has_untried(self) -> Bool { @may_skip or not @cell.free.is_empty() }
 
 fn Node.give_up(edit self) { (@cell.free, @may_skip) = (Bits.empty<words>(), false) }
@@ -223,6 +227,8 @@ pub fn Growth.run(edit self, tables: Tables<words>, budget: Int) -> Int {
       @nodes[depth].give_up()
     } else if status is :found {
       @end_group(tables, depth)
+    } else if tables.goal is :at_least(least) {
+      @spread(tables, depth, least, has_open: true)
     }
   }
 
@@ -234,31 +240,42 @@ pub fn Growth.run(edit self, tables: Tables<words>, budget: Int) -> Int {
 fn Growth.end_group(edit self, tables: Tables<words>, depth: Int) {
   @nodes[depth].give_up()
   if tables.puzzle.must_be_solid and @first_enclosed(depth) is some(cell) {
-    if tables.goal.fills_islands() { @begin_group(tables, depth, cell) }
+    if tables.goal.fills_islands() { @branch_on(tables, depth, cell) }
   } else if tables.goal.wants(@area_at(tables, depth)) {
     @status = :found
-  } else if tables.goal is :at_least(_) {
-    @spread(tables, depth)
+  } else if tables.goal is :at_least(least) {
+    @spread(tables, depth, least, has_open: false)
   }
 }
 
+// A figure that may leave no more than this part of its window as wood has little to spare.
+const scant_share = 6
+
 // Has the node branch on a cell beside the figure, which may be covered or left as wood.
-fn Growth.spread(edit self, tables: Tables<words>, depth: Int) {
-  extent = @nodes[depth].extent
-  room = extent.room(tables.rules) else panic("the pieces so far have room")
-  if @nodes[depth].fronts[0].pieces_left == 0 { return }
-  cell =
-    @wood.first_undecided(@tilings[0].board, @tilings[1].board, extent.bounds(), room) else return
-  @begin_group(tables, depth, cell)
+//
+// It has to if no cell is open. With little wood to spare, it also does so before an open cell
+// that's lower down, or else a group would grow on and on below a gap that nothing can fill.
+fn Growth.spread(edit self, tables: Tables<words>, depth: Int, least: Int, has_open: Bool) {
+  edit node = @nodes[depth]
+  (window, bounds, room) = (tables.puzzle.window, node.extent.bounds(), node.room(tables))
+  if not @wood.leaves_room_for(least, window, bounds, room) { return node.give_up() }
+  if has_open and window.area() - least > window.area() / scant_share { return }
+
+  cell = @wood.first_undecided(@tilings[0].board, @tilings[1].board, bounds, room) else return
+  if has_open and cell.y >= node.cell.spot.cell().y { return }
+  @branch_on(tables, depth, cell)
   @nodes[depth].may_skip = true
 }
 
 // Every placement over the node's cell has been tried, so it's left as wood from here on.
 fn Growth.skip(edit self, tables: Tables<words>, depth: Int) {
+  :at_least(least) = tables.goal else panic("no other goal leaves wood")
+  edit node = @nodes[depth]
   @wood.rewind(depth)
-  @wood.add(@nodes[depth].cell.spot.cell(), depth)
-  @nodes[depth].may_skip = false
-  @spread(tables, depth)
+  @wood.add(node.cell.spot.cell(), depth)
+  node.give_up()
+  status = choose_cell(tables, @tilings, edit node, node.room(tables))
+  @spread(tables, depth, least, has_open: status is not :found)
 }
 
 // Returns true if the node's piece is on a cell that was left out.
@@ -269,10 +286,9 @@ fn Growth.covers_wood(edit self, tables: Tables<words>, depth: Int) -> Bool {
 }
 
 // Has the node branch on a cell that neither tiling covers, in the one with fewer placements there.
-fn Growth.begin_group(edit self, tables: Tables<words>, depth: Int, cell: Cell) {
+fn Growth.branch_on(edit self, tables: Tables<words>, depth: Int, cell: Cell) {
   edit node = @nodes[depth]
-  room = node.extent.room(tables.rules) else panic("the pieces so far have room")
-  spot = Spot.origin().plus(Step.of(cell, tables.tactic))
+  (spot, room) = (Spot.origin().plus(Step.of(cell, tables.tactic)), node.room(tables))
   free = arrays.map([0, 1], side => {
     if node.fronts[side].pieces_left == 0 { return Bits.empty<words>() }
     tiling.placements_over(tables.kits[side], @tilings[side].board, spot, room)
@@ -356,16 +372,25 @@ simd fn try_move<words>(
     .max(next.fronts[1].least_weights(tables.kits[1], next.laid[1]))
   next.extent.max_bottom = weights.greatest_extent(area, next.extent.max_bottom)
   room = next.extent.room(tables.rules) else return :exhausted
+  choose_cell(tables, tilings, edit next, room)
+}
 
-  first = tilings[0].best_choice(tables.kits[0], next.fronts[0], room, tables.tactic.row_cost)
-  second = tilings[1].best_choice(tables.kits[1], next.fronts[1], room, tables.tactic.row_cost)
+// Has the node branch on the best of its open cells, if it has any.
+inline fn choose_cell<words>(
+  tables: Tables<words>,
+  tilings: [Tiling<words>; 2],
+  edit node: Node<words>,
+  room: Room,
+) -> Status {
+  first = tilings[0].best_choice(tables.kits[0], node.fronts[0], room, tables.tactic.row_cost)
+  second = tilings[1].best_choice(tables.kits[1], node.fronts[1], room, tables.tactic.row_cost)
   if min(first, second) == nothing_open { return :found }
 
   side: Side = Int(tiling.cost_of(second) < tiling.cost_of(first))
   choice = if side == 0 { first } else { second }
-  next.side = side
-  next.cell = tilings[side].chosen(tables.kits[side], next.fronts[side], room, choice)
-  if next.cell.free.is_empty() { :exhausted } else { :growing }
+  node.side = side
+  node.cell = tilings[side].chosen(tables.kits[side], node.fronts[side], room, choice)
+  if node.cell.free.is_empty() { :exhausted } else { :growing }
 }
 
 // Returns the depth of the first node whose untried placements could be given away, if there is

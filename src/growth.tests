@@ -1,4 +1,4 @@
-import ./helpers { pieces_of, puzzle_of, solid }
+import ./helpers { pieces_of, puzzle_of, riddled_figure, solid }
 import ./island
 import ./placements
 import ./planted { Kind, Planted }
@@ -18,6 +18,15 @@ test "a branch toward a solid tray ends once it encloses a cell that can't be co
   tables = Tables.new<1>(solid(puzzle_of(each("xxx/x.x/xxx I2", "I2 xxx/x.x/xxx"), false)), slanted)
   var growth = Growth.new(tables, 4096)
   _ = growth.run(tables, 100)
+  expect growth.status is :exhausted
+}
+
+test "a branch that has to fill its window ends at a gap near the top" {
+  // Waiting for each group to end takes millions of moves.
+  var tables = Tables.new<1>(puzzle_of("L3 W5", false, width: 6, height: 10), slanted)
+  tables.aim_at(:at_least(60))
+  var growth = Growth.new(tables, 60)
+  _ = growth.run(tables, 10_000)
   expect growth.status is :exhausted
 }
 
@@ -164,6 +173,28 @@ test "no shortcut cuts off a tray of several groups" (seed: u32, copies: Copies)
   has_islands = not island.all_in(tray.cells()).is_empty()
   puzzle = if has_islands { tray.puzzle() } else { solid(tray.puzzle()) }
   expect_never_cut_off(tray, puzzle, :at_least(tray.cells().size))
+}
+
+type Blocks = Int where 4 <= it <= 12
+
+test "no shortcut cuts off a tray that leaves little of its window as wood" (
+  seed: u32,
+  side: Blocks,
+) {
+  // Each cell of the figure becomes a block of six, which is one group of dominoes and bars.
+  figure = riddled_figure(seed, side, share: 0.9)
+  block = Planted {
+    tilings: [pieces_of(["a/b", ".a/.b", "..a/..b"]), pieces_of(["abc", "/abc"])],
+    may_flip: false,
+  }
+
+  copies = figure.map(at => block.redrawn(cell => [cell.plus(Cell { x: 3 * at.x, y: 2 * at.y })]))
+  tray = Planted {
+    tilings: [copies.flat_map(one => one.tilings[0]), copies.flat_map(one => one.tilings[1])],
+    may_flip: false,
+  }
+
+  expect_never_cut_off(tray, tray.puzzle(), :at_least(6 * figure.size))
 }
 
 test "a tray of several groups can reach the far side of the largest window from wood" {

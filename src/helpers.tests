@@ -34,10 +34,10 @@ pub fn pieces_of(drawings: [Str]) -> List<Piece> {
 pub fn cells_of(drawing: Str) -> List<Cell> { pieces_of([drawing])[0] }
 
 // Returns a connected figure that's full of holes, many of which touch at their corners.
-pub fn riddled_figure(seed: Int, side: Side) -> List<Cell> {
+pub fn riddled_figure(seed: Int, side: Side, share: F64 = 0.7) -> List<Cell> {
   var rng = random.new(seed)
   all = List.filled_by(side * side, n => Cell { x: n % side, y: n / side })
-  grid.flood([Cell { x: side / 2, y: side / 2 }] + all.filter(_ => rng.chance(0.7)))
+  grid.flood([Cell { x: side / 2, y: side / 2 }] + all.filter(_ => rng.chance(share)))
 }
 
 // Returns the cells that are inside an odd number of the closed lines. It expects each line to turn

@@ -108,8 +108,8 @@ fn solve<words>(
   var parts = List<Tray>(), sums = Set<Int>(), first_sum = last_area + 1, last_part = 0
   while first_area < first_sum {
     tables.aim_at(:other_than(sums))
-    outcome = deepen(edit tables, step, last_part, first_sum - 1, area => {
-      may_go_on(max(area, first_area))
+    outcome = deepen(edit tables, step, last_part, first_sum - 1, open => {
+      may_go_on(max(open, first_area))
     }, effort)
 
     match outcome {
@@ -125,16 +125,24 @@ fn solve<words>(
     }
   }
 
-  if first_sum > last_area { return :none_up_to(last_area) }
-  if packing.pack(puzzle, parts, sums, first_sum, () => may_go_on(first_sum))
-      is some((first, second)) {
-    tray = checked_tray(puzzle, first, second)
-    if tray.area() != first_sum { panic("the parts made a tray of another area") }
-    return :smallest(tray)
+  // Each area has its own search, since the less wood that's to spare, the sooner a branch ends.
+  var area = first_sum
+  while area <= last_area {
+    if sums.has(area)
+        and packing.pack(puzzle, parts, sums, area, () => may_go_on(area))
+          is some((first, second)) {
+      tray = checked_tray(puzzle, first, second)
+      if tray.area() != area { panic("the parts made a tray of another area") }
+      return :smallest(tray)
+    }
+
+    tables.aim_at(:at_least(area))
+    outcome = deepen(edit tables, step, area - step, area, may_go_on, effort)
+    if outcome is not :none_up_to(_) { return outcome }
+    area += step
   }
 
-  tables.aim_at(:at_least(first_sum))
-  deepen(edit tables, step, first_sum - step, last_area, may_go_on, effort)
+  :none_up_to(last_area)
 }
 
 // Finds the smallest tray that the tables' goal wants, given that there's none of `start` or less.

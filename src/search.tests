@@ -8,7 +8,7 @@ import ./planted
 import ./puzzle { Side }
 import ./shape
 import ./strip
-import ./tactic { tactics }
+import ./tactic { cornering, straight, tactics }
 
 fn smallest_area(
   puzzle: Puzzle,
@@ -320,6 +320,29 @@ test "from every least area, random shapes agree with the plain solver" (
   )
   puzzle = any_puzzle(seed, sizes, Window { width: Side(width), height: Side(height) })
   expect_from_every_area(Puzzle { ..puzzle, must_be_solid }, effort: 1 << (seed % 17))
+}
+
+// Packing finds most trays of several groups first, so this puts the search for them to work alone.
+test "joining groups finds just the areas that the plain solver does" (
+  seed: u32,
+  must_be_solid: Bool,
+) {
+  set_time_limit(120s)
+  (sizes, width, height) =
+    each(((1, 4), 4, 4), ((2, 3), 4, 4), ((3, 4), 5, 5), ((4, 4), 4, 6), ((5, 5), 5, 6))
+  window = Window { width: Side(width), height: Side(height) }
+  puzzle = Puzzle { ..any_puzzle(seed, sizes, window), must_be_solid }
+  areas = model.areas(puzzle)
+  var tables = Tables.new<1>(puzzle, if seed % 2 == 0 { straight } else { cornering })
+  step = tables.area_step()
+  for area in step..=window.area() by step {
+    tables.aim_at(:at_least(area))
+    var crew = Crew.new(tables, area, 20)
+    match crew.work(tables, Int.max_value(), () => true) {
+      :found(growth) => expect areas.has(area) and tray_from(tables, growth).area() == area
+      else => expect not areas.has(area)
+    }
+  }
 }
 
 test "a tray may be smaller ones side by side, whose pieces can't be linked" {

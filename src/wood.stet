@@ -3,7 +3,7 @@
 import ./bits { Board }
 import ./extent { Room }
 import ./grid { Bounds, Cell }
-import ./puzzle { max_side }
+import ./puzzle { Window, max_side }
 
 // Each cell has the depth at which it was left out, and the deepest is last. A Board wouldn't do,
 // since a cell that's beside a figure can share a bit with one on its far side.
@@ -20,6 +20,19 @@ pub fn Wood.rewind(edit self, depth: Int) {
   while @depths.size > 0 and @depths.value_at(@depths.size - 1) > depth {
     _ = @depths.swap_remove(@depths.key_at(@depths.size - 1))
   }
+}
+
+// Returns false if too much has been left out for the figure to reach that area, wherever it lies
+// in the window. The window's shorter side is across.
+pub fn Wood.leaves_room_for(self, area: Int, window: Window, bounds: Bounds, room: Room) -> Bool {
+  columns = min(window.width, window.height)
+  for left in bounds.corner.x + bounds.width - columns..=bounds.corner.x {
+    left_out = @depths.count((cell, _) => left <= cell.x < left + columns and cell.y <= room.bottom)
+    before_origin = -left
+    if columns * (Int(room.bottom) + 1) - before_origin - left_out >= area { return true }
+  }
+
+  false
 }
 
 // Returns a topmost cell that the figure could spread to next, and that hasn't been left out. The

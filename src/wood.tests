@@ -1,4 +1,4 @@
-import ./helpers { riddled_figure }
+import ./helpers { cells_of, riddled_figure }
 import ./puzzle { Side }
 
 test "the undecided cells are those beside the figure, after its origin and in its room" (
@@ -40,4 +40,23 @@ test "going back to a depth keeps what was decided there" {
   for x, depth in [1, 2, 2, 5, 6] { wood.add(Cell { x, y: 1 }, depth) }
   wood.rewind(2)
   expect [0, 1, 2, 3, 4].map(x => wood.has(Cell { x, y: 1 })) == [true, true, true, false, false]
+}
+
+test "wood only counts against a figure if it's in the window wherever that lies" {
+  (window, bounds) = (Window { width: 9, height: 3 }, Bounds.around(cells_of("ab/cd")))
+  room = Room { left: -1, right: 2, bottom: 8 }
+  short_room = Room { ..room, bottom: 1 }
+  var wood = Wood.new()
+  expect wood.leaves_room_for(27, window, bounds, room)
+  expect not wood.leaves_room_for(7, window, bounds, short_room)
+
+  // Moving the window to the left would avoid these, but loses the cell before the origin.
+  for y in 0..3 { wood.add(Cell { x: 2, y }, 1) }
+  expect wood.leaves_room_for(26, window, bounds, room)
+  expect not wood.leaves_room_for(27, window, bounds, room)
+
+  for y in 2..6 { wood.add(Cell { x: -1, y }, 1) }
+  expect wood.leaves_room_for(24, window, bounds, room)
+  expect not wood.leaves_room_for(25, window, bounds, room)
+  expect wood.leaves_room_for(5, window, bounds, short_room)
 }
