@@ -1,6 +1,7 @@
 // Finds out which tactic suits a puzzle, by letting the others challenge the one that's in use.
 // Only moves are counted, and not time, so the same one wins on any machine.
 import ./crew { Attempt, Crew }
+import ./goal { Goal }
 import ./growth { Tables }
 import ./puzzle { Puzzle }
 import ./tactic { Tactic, slanted, straight, tactics }
@@ -59,10 +60,10 @@ pub fn Contest.crowd<words>(edit self, edit tables: Tables<words>) {
   @records.clear()
 }
 
-// A crew has searched that puzzle up to that area, and has nothing left to try.
-spec fn is_finished<words>(puzzle: Puzzle, area: Int) -> Bool {
+// A crew has searched that puzzle for that goal up to that area, and has nothing left to try.
+spec fn is_finished<words>(puzzle: Puzzle, goal: Goal, area: Int) -> Bool {
   any Crew<words>.work(crew, tables) returned :exhausted(_) {
-    tables.puzzle == puzzle and crew.area == area
+    tables.puzzle == puzzle and tables.goal == goal and crew.area == area
   }
 }
 
@@ -74,8 +75,8 @@ pub fn Contest.attempt<words>(
   allowance: Int,
   may_go_on: fn() -> Bool,
 ) -> Attempt<words> {
-  claim if result is :exhausted(_) { is_finished<words>(old tables.puzzle, area) }
-  claim tables.puzzle == old tables.puzzle
+  claim if result is :exhausted(_) { is_finished<words>(old tables.puzzle, old tables.goal, area) }
+  claim tables.puzzle == old tables.puzzle and tables.goal == old tables.goal
 
   var crew = Crew.new(tables, area, @turn, @spent), pause_at = first_challenge * @turn
   loop {
@@ -102,9 +103,9 @@ fn Contest.challenge<words>(
   allowance: Int,
   may_go_on: fn() -> Bool,
 ) -> Attempt<words> {
-  claim if result is :exhausted(_) { is_finished<words>(old tables.puzzle, area) }
+  claim if result is :exhausted(_) { is_finished<words>(old tables.puzzle, old tables.goal, area) }
   claim if result is :unfinished { tables.tactic == old tables.tactic }
-  claim tables.puzzle == old tables.puzzle
+  claim tables.puzzle == old tables.puzzle and tables.goal == old tables.goal
 
   leader = tables.tactic
   for rival in rivals {

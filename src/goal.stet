@@ -40,17 +40,3 @@ pub fn Goal.fills_islands(self) -> Bool {
 pub fn Goal.suits(self, tactic: Tactic) -> Bool {
   self is not :at_least(_) or not tactic.is_slanted
 }
-
-// Returns those sums, and all that are made by adding that area any number of times, up to `limit`.
-pub fn with_part(take sums: Set<Int>, area: Int, limit: Int) -> Set<Int> {
-  require area > 0
-
-  sums.add(area)
-  for total in area..limit + 1 {
-    if sums.has(total - area) { sums.add(total) }
-  }
-
-  sums
-}
-
-expect with_part(with_part(Set(), 4, 17), 10, 17) == Set.of([4, 8, 10, 12, 14, 16])

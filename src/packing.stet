@@ -21,24 +21,93 @@ fn Block.of(part: Tray, pose: Pose) -> Block {
   }
 }
 
-// Returns both tilings of a tray with that area, which fits in the window one way round or the
-// other. `sums` has the areas that the parts add up to.
-pub fn pack(
-  puzzle: Puzzle,
-  parts: [Tray],
+// Some small trays, and the areas up to a limit that they add up to, with any number of each.
+pub type Stock { limit: Int, parts: List<Tray> = [], pub readonly sums: Set<Int> = Set() }
+  claim are_closed(@sums, @limit)
+
+// The sum of two of them is one too. A search that passes over them relies on that (goal.stet).
+spec fn are_closed(sums: Set<Int>, limit: Int) -> Bool {
+  every a in sums {
+    a > 0 and every b in sums { a + b > limit or sums.has(a + b) }
+  }
+}
+
+pub fn Stock.new(limit: Int) -> Stock { Stock { limit } }
+
+pub fn Stock.add(edit self, take part: Tray) {
+  @sums = with_part(@sums, part.area(), @limit)
+  @parts.push(part)
+}
+
+fn with_part(sums: Set<Int>, area: Int, limit: Int) -> Set<Int> {
+  require area > 0
+  proved require are_closed(sums, limit)
+  claim are_closed(result, limit)
+
+  var more = sums, total = area
+  while total <= limit {
+    invariant total >= area and is_extended(more, sums, area, total)
+
+    if total == area or more.has(total - area) { more.add(total) }
+    total += 1
+  }
+
+  prove every a in more {
+    every b in more { a > 0 and (a + b > limit or more.has(a + b)) }
+  } by {
+    sums_add_up(more, sums, area, limit, total, a, b)
+  }
+
+  more
+}
+
+// `more` has the earlier sums, and those below `end` that are made by adding that area.
+spec fn is_extended(more: Set<Int>, sums: Set<Int>, area: Int, end: Int) -> Bool {
+  every n: Int {
+    more.has(n) == (sums.has(n) or (area <= n < end and (n == area or more.has(n - area))))
+  }
+}
+
+proof fn sums_add_up(
+  more: Set<Int>,
   sums: Set<Int>,
+  area: Int,
+  limit: Int,
+  end: Int,
+  a: Int,
+  b: Int,
+) {
+  require area > 0, end > limit, are_closed(sums, limit), is_extended(more, sums, area, end)
+  require more.has(a), more.has(b)
+  decreases a + b
+  claim a > 0 and b > 0 and (a + b > limit or more.has(a + b))
+
+  if a + b > limit { return }
+  if more.has(a - area) {
+    sums_add_up(more, sums, area, limit, end, a - area, b)
+  } else if more.has(b - area) {
+    sums_add_up(more, sums, area, limit, end, a, b - area)
+  }
+}
+
+expect with_part(with_part(Set(), 4, 17), 10, 17) == Set.of([4, 8, 10, 12, 14, 16])
+
+// Returns both tilings of a tray with that area, which fits in the window one way round or the
+// other.
+pub fn Stock.pack(
+  self,
+  puzzle: Puzzle,
   area: Int,
   may_go_on: fn() -> Bool,
 ) -> (List<Piece>, List<Piece>)? {
-  require sums.has(area)
-
+  if not @sums.has(area) { return none }
   var poses = Turn.all.map(turn => Pose { turn, is_flipped: false })
   if puzzle.may_flip {
     poses += Turn.all.map(turn => Pose { turn, is_flipped: true })
   }
 
-  var blocks = parts.map(part => poses.map(pose => Block.of(part, pose)))
-  order = choose_parts(parts, sums, area)
+  var blocks = @parts.map(part => poses.map(pose => Block.of(part, pose)))
+  order = @choose_parts(area)
   for _ in poses {
     for frame in frames(puzzle.window, area) {
       if not may_go_on() { return none }
@@ -57,13 +126,13 @@ pub fn pack(
 
 // Returns the numbers of some parts that add up to the area. Small ones pack best, so it takes as
 // many of those as it can, and they come last.
-fn choose_parts(parts: [Tray], sums: Set<Int>, area: Int) -> List<Int> {
+fn Stock.choose_parts(self, area: Int) -> List<Int> {
   var chosen = List<Int>(), left = area
   while left > 0 {
-    number = parts.find_where(part => part.area() == left or sums.has(left - part.area()))
+    number = @parts.find_where(part => part.area() == left or @sums.has(left - part.area()))
       else panic("a sum is made of parts")
     chosen.push(number)
-    left -= parts[number].area()
+    left -= @parts[number].area()
   }
 
   chosen.reversed()

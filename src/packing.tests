@@ -1,4 +1,3 @@
-import ./goal
 import ./helpers { puzzle_of, solid }
 import ./search
 
@@ -9,9 +8,9 @@ fn smallest_tray(puzzle: Puzzle, min_area: Int = 1) -> Tray {
 
 // Returns the tray that's packed, once it has passed the check in a window that's square.
 fn packed(puzzle: Puzzle, parts: [Tray], area: Int, may_go_on: Bool = true) -> Tray? {
-  var sums = Set<Int>()
-  for part in parts { sums = goal.with_part(sums, part.area(), area) }
-  (first, second) = try pack(puzzle, parts, sums, area, () => may_go_on)
+  var stock = Stock.new(area)
+  for part in parts { stock.add(part) }
+  (first, second) = try stock.pack(puzzle, area, () => may_go_on)
   Tray.check(puzzle, first, second) catch flaw { panic("it isn't a tray: {flaw}") }
 }
 
@@ -43,4 +42,15 @@ test "a few parts are packed compactly, even in a large window" {
 test "packing can be stopped" {
   puzzle = puzzle_of("O1 O1", false)
   expect packed(puzzle, [smallest_tray(puzzle)], 25, may_go_on: false) is none
+}
+
+type Part = Int where 1 <= it <= 30
+
+test "the sums are the parts' areas, and the sums of two sums" (areas: [Part; 3], limit: u8) {
+  var sums = Set<Int>()
+  for area in areas { sums = with_part(sums, area, limit) }
+  for total in 0..=Int(limit) {
+    expect sums.has(total)
+      == (areas.any(area => area == total) or sums.any(sum => sums.has(total - sum)))
+  }
 }

@@ -1,10 +1,10 @@
 // Deepens by area, until a tray is found and every smaller area has been ruled out.
 import ./contest { Contest }
-import ./goal
+import ./goal { Goal }
 import ./grid { Bounds, Pose }
 import ./growth { Growth, Tables }
 import ./pace { Pace }
-import ./packing
+import ./packing { Stock }
 import ./placements
 import ./puzzle { Puzzle, Window }
 import ./tactic { slanted }
@@ -60,10 +60,27 @@ pub fn search(
 
 spec fn is_backed<words>(outcome: Outcome, puzzle: Puzzle, min_area: Int) -> Bool {
   any Tables<words>.area_step(stepped) returned step {
-    stepped.puzzle == puzzle and every area in min_area..outcome.first_open_area() {
-      area % step != 0 or is_searched<words>(area, puzzle)
-    }
+    stepped.puzzle == puzzle
+      and are_searched<words>(min_area, outcome.first_open_area(), step, puzzle)
   }
+}
+
+// Each area in the range is either within a search that was finished, or isn't a multiple of the
+// step.
+spec fn are_searched<words>(from: Int, to: Int, step: Int, puzzle: Puzzle) -> Bool {
+  every area in from..to { area % step != 0 or is_searched<words>(area, puzzle) }
+}
+
+// The same, for just the areas that the goal wants.
+spec fn are_searched_for<words>(goal: Goal, from: Int, to: Int, step: Int, puzzle: Puzzle) -> Bool {
+  every area in from..to {
+    area % step != 0 or not goal.wants(area) or is_searched<words>(area, puzzle)
+  }
+}
+
+proof fn none_between(multiple: Int, step: Int) {
+  require step > 0, multiple >= 0, multiple % step == 0
+  claim every area in multiple + 1..multiple + step { area % step != 0 }
 }
 
 spec fn Outcome.first_open_area(self) -> Int {
@@ -104,34 +121,81 @@ fn solve<words>(
   step = tables.area_step()
   (first_area, last_area) = (min_area.round_up(step), min(max_area, puzzle.window.area()))
 
-  // `first_sum` is the least of the sums that's in the range, or else is just past it.
-  var parts = List<Tray>(), sums = Set<Int>(), first_sum = last_area + 1, last_part = 0
-  while first_area < first_sum {
-    tables.aim_at(:other_than(sums))
-    outcome = deepen(edit tables, step, last_part, first_sum - 1, open => {
-      may_go_on(max(open, first_area))
+  prove first_area % step == 0 and first_area - step < min_area <= first_area
+  proof none_between(first_area - step, step)
+  prove are_searched<words>(min_area, first_area, step, puzzle)
+  prove any Tables<words>.area_step(stepped) returned given {
+    stepped.puzzle == puzzle and given == step
+  }
+
+  var stock = Stock.new(last_area), last_part = 0, first_sum = first_area
+  loop {
+    invariant tables.puzzle == puzzle and 0 <= last_part < min_area and last_part % step == 0
+
+    first_sum = next_sum(stock.sums, first_area, last_area, step)
+    if first_sum == first_area { break }
+    tables.aim_at(:other_than(stock.sums))
+    limit = min(first_sum - 1, last_area)
+    outcome = deepen(edit tables, step, last_part, limit, area => {
+      may_go_on(max(area, first_area))
     }, effort)
 
+    prove are_searched<words>(min_area, min(outcome.first_open_area(), first_sum), step, puzzle)
     match outcome {
-      :smallest(part) if part.area() < min_area => {
-        last_part = part.area()
-        parts.push(part)
-        sums = goal.with_part(sums, last_part, last_area)
-        first_sum = sums.keys().filter(sum => sum >= min_area).min() else last_area + 1
+      :smallest(tray) => {
+        if tray.cells.size >= min_area { return outcome }
+        last_part = tray.cells.size
+        stock.add(tray)
       }
-      :smallest(_) => return outcome
       :stopped_at(area) => return :stopped_at(max(area, first_area))
       :none_up_to(_) => break
     }
   }
 
-  // Each area has its own search, since the less wood that's to spare, the sooner a branch ends.
-  var area = first_sum
+  prove are_searched<words>(min_area, min(first_sum, last_area + 1), step, puzzle)
+  outcome = join(edit tables, stock, step, first_sum, last_area, may_go_on, effort)
+  prove are_searched<words>(min_area, outcome.first_open_area(), step, puzzle)
+  outcome
+}
+
+// Returns the first area from `first_area` on that's one of the sums, or else is past `last_area`.
+fn next_sum(sums: Set<Int>, first_area: Int, last_area: Int, step: Int) -> Int {
+  require step > 0, first_area >= 0, first_area % step == 0
+  claim result >= first_area and result % step == 0
+  claim every area in first_area..result { area % step != 0 or not sums.has(area) }
+
+  var area = first_area
+  while area <= last_area and not sums.has(area) { area += step }
+  area
+}
+
+// Finds the smallest tray in the range, of any number of groups. Each area has its own search,
+// since the less wood that's to spare, the sooner a branch ends.
+fn join<words>(
+  edit tables: Tables<words>,
+  stock: Stock,
+  step: Int,
+  first_area: Int,
+  last_area: Int,
+  may_go_on: fn(Int) -> Bool,
+  effort: Int,
+) -> Outcome {
+  require step > 0, first_area > 0, first_area % step == 0
+  claim if result is :smallest(tray) {
+    tray.puzzle == old tables.puzzle and first_area <= tray.cells.size <= last_area
+  }
+
+  claim are_searched<words>(first_area, result.first_open_area(), step, old tables.puzzle)
+  claim if result is :none_up_to(area) { area == last_area }
+  claim if result is :stopped_at(area) { area <= last_area }
+
+  var area = first_area
   while area <= last_area {
-    if sums.has(area)
-        and packing.pack(puzzle, parts, sums, area, () => may_go_on(area))
-          is some((first, second)) {
-      tray = checked_tray(puzzle, first, second)
+    invariant tables.puzzle == old tables.puzzle and area >= first_area and area % step == 0
+    invariant are_searched<words>(first_area, area, step, old tables.puzzle)
+
+    if stock.pack(tables.puzzle, area, () => may_go_on(area)) is some((first, second)) {
+      tray = checked_tray(tables.puzzle, first, second)
       if tray.area() != area { panic("the parts made a tray of another area") }
       return :smallest(tray)
     }
@@ -139,6 +203,7 @@ fn solve<words>(
     tables.aim_at(:at_least(area))
     outcome = deepen(edit tables, step, area - step, area, may_go_on, effort)
     if outcome is not :none_up_to(_) { return outcome }
+    proof none_between(area, step)
     area += step
   }
 
@@ -154,14 +219,37 @@ fn deepen<words>(
   may_go_on: fn(Int) -> Bool,
   effort: Int,
 ) -> Outcome {
+  require step > 0, start >= 0, start % step == 0
+  claim tables.puzzle == old tables.puzzle
+  claim if result is :smallest(tray) {
+    tray.puzzle == tables.puzzle
+      and start < tray.cells.size <= last_area
+      and tray.cells.size % step == 0
+  }
+
+  claim if result is :none_up_to(area) { area == last_area }
+  claim if result is :stopped_at(area) { area <= last_area }
+  claim are_searched_for<words>(
+    old tables.goal,
+    start + 1,
+    result.first_open_area(),
+    step,
+    tables.puzzle,
+  )
+
   // A move takes longer with larger shapes.
   turn = effort.ceil_div(words * (tables.puzzle.first.size() + tables.puzzle.second.size()))
 
   // No tray that's wanted has an area of `ruled_out` or less, and those above `last_open` don't
   // matter.
+  proof none_between(start, step)
   var ruled_out = start, last_open = last_area, best: Growth<words>? = none
   var pace = Pace.new((tables.puzzle.window.area() / 2 - start) / step), contest = Contest.new(turn)
   while ruled_out + step <= last_open {
+    invariant tables.puzzle == old tables.puzzle and tables.goal == old tables.goal
+    invariant ruled_out >= start and ruled_out % step == 0 and last_open <= last_area
+    invariant are_searched_for<words>(tables.goal, start + 1, ruled_out + step, step, tables.puzzle)
+
     leap = pace.next_leap((last_open - ruled_out) / step)
     area = ruled_out + leap.steps * step
     if leap.is_crowded { contest.crowd(edit tables) }
@@ -170,11 +258,13 @@ fn deepen<words>(
     allowance = leap.allowance() else Int.max_value()
     match contest.attempt(edit tables, area, allowance, () => may_go_on(ruled_out + step)) {
       :exhausted(moves) => {
+        proof none_between(area, step)
         ruled_out = area
         pace.finish(leap, moves)
       }
       :found(growth) => {
         last_open = growth.covered_area(tables) - 1
+        if last_open >= last_area { panic("the search went past its last area") }
         best = growth
       }
       :unfinished => pace.abandon(leap)
@@ -182,6 +272,8 @@ fn deepen<words>(
     }
   }
 
+  prove last_open < ruled_out + step
+  prove if best is none { last_open == last_area }
   growth = best else return :none_up_to(last_area)
   tray = tray_from(tables, growth)
   if tray.area() != ruled_out + step or tray.area() > last_area {
@@ -199,11 +291,15 @@ fn pose_for(figure: Bounds, window: Window) -> Pose {
 }
 
 fn tray_from<words>(tables: Tables<words>, growth: Growth<words>) -> Tray {
+  claim result.puzzle == tables.puzzle
+
   (first, second) = growth.pieces(tables)
   checked_tray(tables.puzzle, first, second)
 }
 
 fn checked_tray(puzzle: Puzzle, take first: List<Piece>, take second: List<Piece>) -> Tray {
+  claim result.puzzle == puzzle
+
   cells = first.flatten()
   pose = pose_for(Bounds.around(cells), puzzle.window)
   corner = Bounds.around(cells.map(cell => pose.apply(cell))).corner
