@@ -142,6 +142,15 @@ fn main() -> u8 {
     any timed_search returned :smallest(smallest) { smallest == tray }
   }
 
+  // The tray never has fewer squares than --min-area, or more than --max-area.
+  claim before report.describe(_, _, answer) {
+    any cli.read<Options> returned asked {
+      if answer is :smallest(tray) {
+        (asked.min_area else 1) <= tray.cells.size <= (asked.max_area else tray.cells.size)
+      }
+    }
+  }
+
   options = cli.read<Options>("twotile", prints_help: false) catch e {
     if e.reason is not :help { return cli.report(e) }
     return finish(e.help.map(line => "{line}\n").join(""), 0)
