@@ -209,7 +209,7 @@ pub const nothing_open: Choice = Int.max_value()
 
 pub inline fn cost_of(choice: Choice) -> Int { choice >> 16 }
 
-pub simd fn Tiling.best_choice(
+pub inline fn Tiling.best_choice(
   self,
   kit: Kit<words>,
   front: Front,
