@@ -238,12 +238,17 @@ test "pentominoes that need more than two pieces" {
   expect_of_every_tactic(puzzle_of(shapes, true), 4096, 5 * pieces)
 }
 
-fn stopped_after(puzzle: Puzzle, rounds: Int, effort: Int = effort_per_turn) -> Outcome {
+fn stopped_after(
+  puzzle: Puzzle,
+  rounds: Int,
+  effort: Int = effort_per_turn,
+  min_area: Int = 1,
+) -> Outcome {
   var round = 0
   search(puzzle, 99, _ => {
     round += 1
     round <= rounds
-  }, effort)
+  }, effort, min_area)
 }
 
 test "a search that's stopped names the area that it hadn't finished" {
@@ -374,4 +379,21 @@ test "a tray of many groups is found at once, and lies with its longer side as t
   :smallest(tray) = search(puzzle, 4096, _ => true, min_area: 400) else panic("there's a tray")
   bounds = Bounds.around(tray.cells)
   expect tray.area() == 400 and (bounds.width > bounds.height) == (width > height)
+}
+
+test "stopping while parts are found, packed or joined names the first area that's left" {
+  // Two of its smallest trays don't fit in the window, so each larger area has to be searched.
+  puzzle = puzzle_of("O4 S4", false, width: 7, height: 7)
+  min_area = each(17, 25)
+  var asked = List<Int>()
+  _ = search(puzzle, 99, area => {
+    asked.push(area)
+    true
+  }, min_area: min_area)
+
+  expect asked.is_sorted() and asked[0] == min_area + 3
+  for last_round, area in asked {
+    expect stopped_after(puzzle, last_round, min_area: min_area) is :stopped_at(stopped)
+      and stopped == area
+  }
 }

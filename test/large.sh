@@ -32,3 +32,14 @@ code=0
 "$PROGRAM" U5 X5 --flip > out || code=$?
 [ "$code" = 1 ]
 grep -q '^No tray of area 4096 or less fits in a window of 64x64' out
+
+# A large --min-area is met by packing small trays, even to the last square of the window.
+expect_area 4096 O1 O1 --min-area 4096 --solid --cut sheet.svg
+expect_area 4096 I4 O4 --min-area 4093
+expect_area 2400 O4 S4 --min-area 2400
+expect_area 2000 T4 L4 --min-area 2000 --solid
+expect_area 384 "$corner" L3 --min-area 384
+
+# These can't be packed, so the search has to join groups.
+expect_area 144 T4 L4 --min-area 144 --window 12x12
+expect_area 4092 I2 L3 --min-area 4090

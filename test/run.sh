@@ -25,3 +25,14 @@ code=0
 [ "$code" = 3 ]
 grep -q '^Time ran out at area' out
 grep -q 'searching area' err
+
+# A tray of several groups is the same on any number of cores too.
+"$PROGRAM" I2 L3 --min-area 4090 > out
+for cores in 1 3; do STET_CORES=$cores "$PROGRAM" I2 L3 --min-area 4090 | cmp - out; done
+
+# The clock also ends a search that's joining groups.
+code=0
+"$PROGRAM" X5 X5 --min-area 3999 --time-limit 2s > out 2> err || code=$?
+[ "$code" = 3 ]
+grep -q '^No tray of area 3999 to 3999 fits' out
+grep -q 'searching area 4000, since no smaller tray of 3999 squares or more' err
