@@ -46,6 +46,7 @@ fn with_part(sums: Set<Int>, area: Int, limit: Int) -> Set<Int> {
 
   var more = sums, total = area
   while total <= limit {
+    // This is all that `sums_add_up` needs to know about the new sums.
     invariant total >= area and is_extended(more, sums, area, total)
 
     if total == area or more.has(total - area) { more.add(total) }
