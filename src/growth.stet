@@ -5,7 +5,6 @@
 //
 // The pieces that are laid in that way are all linked by overlaps. What happens once the masks are
 // equal depends on the goal, and goal.stet says why that's enough.
-import arrays
 import ./balance { Weights }
 import ./bits { Bits }
 import ./coloring { Slack }
@@ -289,10 +288,11 @@ fn Growth.covers_wood(edit self, tables: Tables<words>, depth: Int) -> Bool {
 fn Growth.branch_on(edit self, tables: Tables<words>, depth: Int, cell: Cell) {
   edit node = @nodes[depth]
   (spot, room) = (Spot.origin().plus(Step.of(cell, tables.tactic)), node.room(tables))
-  free = arrays.map([0, 1], side => {
-    if node.fronts[side].pieces_left == 0 { return Bits.empty<words>() }
-    tiling.placements_over(tables.kits[side], @tilings[side].board, spot, room)
-  })
+  var free = [Bits.empty<words>(); 2]
+  for side, front in node.fronts {
+    if front.pieces_left == 0 { continue }
+    free[side] = tiling.placements_over(tables.kits[side], @tilings[side].board, spot, room)
+  }
 
   node.side = Int(free[1].count() < free[0].count())
   node.cell = Open { free: free[node.side], spot }
