@@ -115,81 +115,86 @@ left as it was, and the answer is still printed.
 test/survey.sh runs the 234 searches that it's tuned on, in under a second and 3 MB.
 
 ## What's proved, and what's tested
+The proofs begin with the puzzle that the search is handed, and end with the result that it returns.
+It's only tested that the search is handed the shapes and options that you typed, and that the printed
+answer and drawing show its result. The proofs say nothing about a run that panics, which is a crash
+with no answer.
+
 ### That a tray is right
-This is checked on every run. Each tray that the search proposes is checked, and the program panics
-if one fails. It's proved that the search returns only a tray that passed, for the puzzle that it was
-given, and that in such a tray:
+This is checked on every run, and the program panics if a tray fails the check. It's proved that the
+search returns only a tray that passed, and that in such a tray:
 - Each tiling covers every cell exactly once, and covers nothing else.
 - The cells are connected and fit in the window.
-- It has no fewer squares than `--min-area`, and no more than `--max-area`.
+- There are no fewer squares than `--min-area`, and no more than `--max-area`.
 - The area is a multiple of both piece sizes.
 - Every piece is a copy of its shape, and none is flipped unless that's allowed.
-- With `--solid`, it has no island.
+- With `--solid`, there's no island.
 
 ### The islands and the sheet
-It's proved that a tray's list of islands has every island, once, and nothing else. The third line
-gives that list's length.
-
-For the sheet, it's proved that:
+It's proved that:
+- Every island of the tray is counted, once, and nothing else is.
 - No file is touched except to save a sheet, and that's only done for the tray that the search found.
-- The rectangles that are set aside for the pieces are at least 2 mm from each other, from the board and
-  from the page's edges, and that no row is wider than the board.
+- Each piece is given a rectangle on the sheet that's at least 2 mm from the others, from the board and
+  from the page's edges. No row of them is wider than the board.
 
-What's drawn in those rectangles and on the board is only tested. The tests read sheets back, for
-random trays and scales, and compare them with the tray and the shapes, square by square. That the rows
-are full, and that a failed write spoils nothing, are only tested too.
+The lines that you cut along are only tested, and so is that each piece stays inside its rectangle. The
+tests read sheets back, for random trays and scales, and compare them with the tray and the shapes,
+square by square. That the rows are full, and that a failed write spoils nothing, are only tested too.
 
 ### That it's the smallest, or that there's none
-This isn't proved as a whole. Its bookkeeping is, and so is each shortcut below, taken by itself.
+**This isn't proved,** because it's only tested that a search which runs to its end misses no tray.
+Two parts of it are proved.
 
-**The bookkeeping.** Whether the search ends with "smallest", "none" or "time ran out", each area that
-it calls ruled out is either one that a finished search of this puzzle was looking for, or one that the
-piece sizes or the colorings rule out. A search is only finished once every member of its crew says that it
-is, so one that's stopped or given up rules nothing out. "None" is for the whole range that was asked
-for, up to the window's area.
+**No area is skipped.** An area is only called ruled out if a search for it ran to its end, or if the
+piece sizes or the colorings show that no tray has it. A search that's stopped or given up rules nothing
+out. That holds for "smallest", "none" and "time ran out", and "none" covers the whole range of areas
+that the search was handed, up to the window's area.
+
+**These shortcuts are sound, each taken by itself.**
 
 | Shortcut | What's proved | Where |
 |-|-|-|
-| Poses that lie alike | The tables have every way that each shape may lie, and the puzzle's own window. The search is only told that it may mirror a tray if flips are allowed, or neither shape needs one. | `Tables`, `Shape.poses` |
-| Passing over areas | No tray that's made of the tables' poses has an area that's passed over. | `Tables.area_step` |
-| Sums of areas, with `--min-area` | The list of small trays' sums has the sum of any two that are in it, up to the largest area asked for. | `Stock` |
-| One image | Every figure that fits the window has an image that the search looks for, in either view. It's mirrored only if the search is told that it may be. | image.stet |
-| The figure's room | While the pieces so far lie in that image, the room holds all of it, and the margins let in every placement that stays there. | proofs/extent.stet, `Margins.fill` |
-| Weight above the middle | A piece is never taken for heavier than it is. Weights that are no more than the image's own never cut it short. | proofs/balance.stet |
-| The slanted view | The three rows above hold in it too, and a packed cell reads back rightly, up to 126 cells from the origin. | proofs/spot.stet |
-| The colorings' slack | It's never overdrawn by pieces of a tray that has the area being searched, or a smaller one. | proofs/slack.stet |
-| Enclosed wood, with `--solid` | A cell is only taken for enclosed if it's uncovered, and has nothing but pieces and other such cells beside it. | `enclosure.enclosed` |
-| Tables that wrap around | No two cells of a window share a key or a bit of a board. The table of coverings lacks no placement. A placement is only said to overlap a piece if two of their cells share a key. | `Placements.new`, `Board.toggle`, proofs/spot.stet |
+| Tables of the ways that a piece can lie | They have every way that's allowed, and are for this puzzle's window. | `Tables`, `Shape.poses` |
+| Ruling out areas by piece sizes and colorings | No tray that's made of the tables' pieces has such an area. | `Tables.area_step` |
+| Looking for just one of a tray's turned and mirrored images | Every figure that fits the window has an image that's looked for. Mirroring is only used if flips are allowed, or neither shape needs one. | image.stet, `Tables` |
+| Limiting how far a figure spreads | The limits keep out no piece of that image. | proofs/extent.stet, `Margins.fill` |
+| Limiting how much lies above the middle | A piece never counts for more than it has there, and the limit never cuts off that image. | proofs/balance.stet |
+| Starting from a diagonal edge | The three rows above hold then too. | the same files |
+| Giving up when the tilings' dark cells can't come out equal | That never happens on the way to a tray of the area being searched, or a smaller one. | proofs/slack.stet |
+| With `--solid`, spotting enclosed wood early | A cell is only taken for enclosed if it's uncovered, and has nothing but pieces and other such cells beside it. | `enclosure.enclosed` |
+| Packing a cell into one number, and tables that wrap around | A packed cell reads back rightly, and no two cells of a window are confused. The table of placements lacks none. Two pieces in one window are only said to overlap if they do. | proofs/spot.stet, `Placements.new`, `Board.toggle` |
+| With `--min-area`, listing the areas that smaller trays add up to | If two areas are listed, so is their sum, up to the largest area asked for. | `Stock` |
 
-These proofs say nothing about a run that panics. They stop at each shortcut's own functions, so
-these parts are **only tested**:
-- That a search gives those functions the right values, as it's set up and at each move, and keeps
-  track of the open cells.
-- That it's enough to look for trays whose pieces are all linked by overlaps, unless their area is such
-  a sum. That goes for solid trays too, once their islands are filled, and the top of goal.stet says why.
-- With `--min-area`, joining groups: finding each cell beside the figure, and giving up when too much
-  wood has been left. Packing small trays rules nothing out, and its tray is checked like any other.
+The rest of the search is **only tested**:
+- That it gives those shortcuts the right values, and keeps track of the cells that just one tiling covers.
+- That it tries every placement that's left, and loses none when it's paused or shared among cores.
+- Counting the cells that need a piece each, and testing a placement against the whole board at once.
+- That it's enough to look for trays whose pieces are all linked by overlaps, unless smaller trays add
+  up to the area. That goes for solid trays too, once their islands are filled, and the top of goal.stet
+  says why.
+- With `--min-area`, that the list of areas leaves out no smaller tray. If it did, a tray that's made of
+  smaller ones could be missed.
+- With `--min-area`, the search for such trays: finding each cell beside the figure, and giving up when
+  too little of the window is left. Packing small trays side by side rules nothing out, and its tray is
+  checked like any other.
 - With `--solid`, telling whether an enclosed cell can still be covered.
-- Counting the open cells that need a piece each, and looking up what the board blocks.
-- That a search tries every placement that's left, and loses none when it's paused or divided.
 
 The tests for those are:
 - **Planted trays.** Random trays of up to hundreds of pieces, 64 rows and shapes of 64 squares. The
   search is steered along each one's own branch, under every tactic, and nothing may cut it off.
-  Some have no islands, and are searched for as solid ones. Some are several groups that only touch.
+  Some have no islands, and are searched for as solid ones. Some are smaller trays that only touch.
 - **Three plain solvers.** One lists every figure in a window of up to 28 cells. One sweeps windows of
   up to 5x64, with shapes of up to 11 squares. One grows trays of up to 32 cells in larger windows.
   The first and the last also look for solid trays, and neither takes their pieces to be linked.
   The first is also compared from every `--min-area`, in windows of up to 36 cells.
-- **Counts of moves,** which have to be the same for a crew as for one search.
-- **Pinned areas,** for the survey, for shapes of up to 64 squares and for a tray of 4,032.
+- **Counts of moves,** which have to be the same whether or not a search is shared among cores.
+- **Known areas,** for the survey, for shapes of up to 64 squares and for a tray of 4,032.
 
-The program also panics if its tray isn't of the first area that's left, or if a rehearsal with
-another tactic finds a tray in an area that was ruled out.
+The program also panics if its tray isn't of the first area that's left, or if it repeats a search in
+another order and finds a tray in an area that was ruled out.
 
 ### The rest
 These are only tested:
 - That the same tray is found on one core as on several.
+- That the time limit is kept.
 - That the progress reports name the area that the search would name if it were stopped then.
-- Reading the shapes and the options, keeping to the time limit, wording the answer and drawing the
-  tray.
