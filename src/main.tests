@@ -18,6 +18,56 @@ fn printed(arguments: Str) -> (Int, Text) {
   (result.exit_code, result.stdout)
 }
 
+test "a space beside a slash is refused, and the message says what to type" with scenarios {
+  arguments = each("'xxx / .x.' O1", "O1 'xx/ xx'", "'xx /xx' O1")
+  with_tool(() => {
+    result = run_command(arguments)
+    expect (result.exit_code, result.stdout) == (2, "")
+    expect result.stderr.contains("space") and result.stderr.contains("dots for gaps")
+  })
+}
+
+test "a space inside a row is a gap" with scenarios {
+  expected = """
+    Found a tray of area 8, which measures 3x3.
+    It's the smallest that fits in a window of 64x64, with no flips.
+    It has 1 island of loose wood.
+
+    First: 1 piece       Second: 8 pieces
+    ░░░░░░░░░░░░░░░░░    ░░░░░░░░░░░░░░░░░
+    ░░┌───────────┐░░    ░░┌───┬───┬───┐░░
+    ░░│ ·   ·   · │░░    ░░│ · │ · │ · │░░
+    ░░│   ┌───┐   │░░    ░░├───┼───┼───┤░░
+    ░░│ · │░░░│ · │░░    ░░│ · │░░░│ · │░░
+    ░░│   └───┘   │░░    ░░├───┼───┼───┤░░
+    ░░│ ·   ·   · │░░    ░░│ · │ · │ · │░░
+    ░░└───────────┘░░    ░░└───┴───┴───┘░░
+    ░░░░░░░░░░░░░░░░░    ░░░░░░░░░░░░░░░░░
+
+    """
+  with_tool(() => { expect printed("'xxx/x x/xxx' O1") == (0, expected) })
+}
+
+test "a space beside a line break is a gap" with scenarios {
+  expected = """
+    Found a tray of area 5, which measures 3x3.
+    It's the smallest that fits in a window of 64x64, with no flips.
+
+    First: 1 piece       Second: 5 pieces
+    ░░░░░░░░░░░░░░░░░    ░░░░░░░░░░░░░░░░░
+    ░░░░░░┌───┐░░░░░░    ░░░░░░┌───┐░░░░░░
+    ░░░░░░│ · │░░░░░░    ░░░░░░│ · │░░░░░░
+    ░░┌───┘   └───┐░░    ░░┌───┼───┼───┐░░
+    ░░│ ·   ·   · │░░    ░░│ · │ · │ · │░░
+    ░░└───┐   ┌───┘░░    ░░└───┼───┼───┘░░
+    ░░░░░░│ · │░░░░░░    ░░░░░░│ · │░░░░░░
+    ░░░░░░└───┘░░░░░░    ░░░░░░└───┘░░░░░░
+    ░░░░░░░░░░░░░░░░░    ░░░░░░░░░░░░░░░░░
+
+    """
+  with_tool(() => { expect printed("' x \nxxx\n x ' O1") == (0, expected) })
+}
+
 test "a tray is described, and drawn with both tilings" with scenarios {
   expected = """
     Found a tray of area 6, which measures 3x2.
