@@ -1,7 +1,37 @@
+import random
+import ./planted
+
 test "a shape can be named, or drawn on one line or several" {
   expected = Shape.parse("xxx/.x.").squares
   expect expected.map(square => (square.x, square.y)) == [(0, 0), (1, 0), (2, 0), (1, 1)]
   expect Shape.parse(each("T4", "t4", "###/.#", "xxx\n x\n", "xxx\r\n.x.")).squares == expected
+}
+
+// Returns the shape that's read, or none if the drawing is refused.
+fn read_as(drawing: Str) -> List<Cell>? {
+  shape = Shape.parse(drawing) catch _ { return none }
+  shape.outline(Pose { turn: :upright, is_flipped: false })
+}
+
+test "a drawing is read as the shape that was meant, or refused if it's padded" (seed: u32) {
+  var rng = random.new(seed)
+  meant = planted.any_shape(edit rng, rng.between(1, 12)).squares
+  var drawing = "", is_padded = false
+  for y in 0..grid.Bounds.around(meant).height {
+    // Gaps can be spaces wherever there's no slash beside them.
+    separator = rng.choice(["/", "\n", "\r\n", " /", "/ ", " / ", "/  "]) else panic("there's one")
+    if y > 0 {
+      drawing.add(separator)
+      is_padded |= separator.has(' ')
+    }
+
+    for x in 0..=12 {
+      gap = if 0 < x < 12 and rng.chance(0.5) { " " } else { "." }
+      drawing.add(if meant.has(Cell { x, y }) { "x" } else { gap })
+    }
+  }
+
+  expect read_as(drawing) == if is_padded { none } else { meant }
 }
 
 test "a bad shape is refused" {
