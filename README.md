@@ -27,7 +27,9 @@ says how many.
 
 ## Using it
 Draw a shape with `x` or `#` for a square, `.` or a space for a gap, and `/` or a line break between
-rows. Shapes of up to five squares also have names, such as `L3`, `T4` and `F5`, which `--help` lists.
+rows. A space directly before or after a slash is refused, since it could be a gap or just padding, so
+use dots for gaps there. Anywhere else it's a gap, as in `'xxx/x x/xxx'` or beside a line break.
+Shapes of up to five squares also have names, such as `L3`, `T4` and `F5`, which `--help` lists.
 
 | Option | What it does |
 |-|-|

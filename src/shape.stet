@@ -12,6 +12,7 @@ pub table ShapeError | message: LogLine {
   empty              | "it has no squares"
   too_big            | "it has more than 64 squares"
   in_parts           | "its squares aren't all joined by their edges"
+  padded             | "a space beside a slash could be a gap or padding, so use dots for gaps"
 }
 
 // Every shape of up to five squares, by its usual letter and its size.
@@ -49,6 +50,7 @@ pub fn Shape.parse(text: Str) -> Shape {
 }
 
 fn Shape.from_drawing(drawing: Str) -> Shape {
+  if drawing.contains(" /") or drawing.contains("/ ") { fail ShapeError.padded }
   var squares = List<Cell>()
   for y, row in drawing.replace("/", "\n").lines() {
     for x, symbol in row.bytes {
