@@ -163,6 +163,31 @@ test "pieces are flipped only with --flip" with scenarios {
   })
 }
 
+test "a piece that only has to be turned isn't starred, even in a mirrored part of a tray"
+    with scenarios {
+  expected = """
+    Found a tray of area 16, which measures 8x3.
+    It's the smallest of area 16 or more that fits in a window of 8x3, with flips allowed and no islands.
+
+    First: 4 pieces                          Second: 2 pieces, 1 flipped (*)
+    ░░░░░░░░░░░░░░░░░░░░░░░░░░░░░░░░░░░░░    ░░░░░░░░░░░░░░░░░░░░░░░░░░░░░░░░░░░░░
+    ░░┌───────────┐░░░░░░░┌───────────┐░░    ░░┌───────────┐░░░░░░░┌───────────┐░░
+    ░░│ ·   ·   · │░░░░░░░│ ·   ·   · │░░    ░░│ ·   ·   · │░░░░░░░│ *   *   * │░░
+    ░░└───┐   ┌───┤░░░░░░░├───┐   ┌───┘░░    ░░└───┐       │░░░░░░░│       ┌───┘░░
+    ░░░░░░│ · │ · │░░░░░░░│ · │ · │░░░░░░    ░░░░░░│ ·   · │░░░░░░░│ *   * │░░░░░░
+    ░░░░░░├───┘   └───┬───┘   └───┤░░░░░░    ░░░░░░│       └───┬───┘       │░░░░░░
+    ░░░░░░│ ·   ·   · │ ·   ·   · │░░░░░░    ░░░░░░│ ·   ·   · │ *   *   * │░░░░░░
+    ░░░░░░└───────────┴───────────┘░░░░░░    ░░░░░░└───────────┴───────────┘░░░░░░
+    ░░░░░░░░░░░░░░░░░░░░░░░░░░░░░░░░░░░░░    ░░░░░░░░░░░░░░░░░░░░░░░░░░░░░░░░░░░░░
+
+    """
+  with_tool(() => {
+    expect printed("T4 xxx./.xx./.xxx --flip --solid --window 8x3 --min-area 16") == (0, expected)
+    expect printed("O4 P5 --flip --min-area 40").1.lines()[3] == "First: 10 pieces"
+    expect printed("T4 L4 --flip --min-area 16").1.lines()[3].starts_with("First: 4 pieces  ")
+  })
+}
+
 test "an empty search names its window and its range" with scenarios {
   with_tool(() => {
     expect printed("T4 O4 --max-area 15")
