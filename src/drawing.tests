@@ -1,4 +1,8 @@
+import random
+import ./grid { Pose, Turn }
 import ./helpers { pieces_of, puzzle_of }
+import ./plain_growth
+import ./planted
 import ./search
 
 fn drawn(shapes: Str, first: [Str], second: [Str]) -> Text {
@@ -52,6 +56,21 @@ test "only the flipped pieces are marked, in whichever order they're laid" {
     ░░░░░░░░░░░░░░░░░░░░░             ░░░░░░░░░░░░░░░░░░░░░
 
     """
+}
+
+test "a piece is starred and counted exactly when no turn of its shape covers its cells" (
+  seed: u32,
+) {
+  var rng = random.new(seed)
+  shape = planted.any_shape(edit rng, rng.between(1, 9))
+  pose = Pose { turn: each(Turn.all), is_flipped: each(false, true) }
+  piece = shape.squares.map(square => pose.apply(square))
+  steps = piece.map(cell => cell.minus(piece[0])).sorted_by(step => (step.y, step.x))
+  needs_flip = not plain_growth.placements_of(shape, false).has(steps)
+
+  lines = panel("First", [piece], shape, Bounds.around(piece))
+  expect lines[0] == if needs_flip { "First: 1 piece, 1 flipped (*)" } else { "First: 1 piece" }
+  expect lines[1..].join("").count(if needs_flip { "*" } else { "·" }) == shape.size()
 }
 
 test "wide tilings are one above the other" {
