@@ -22,6 +22,7 @@
 11. With `--min-area`, "smallest" or "none" is true of all trays of that many squares or more in the
     window and range, and the answer and the progress reports say so.
 12. Without `--min-area`, every answer and every sheet is as it was before that option, and comes as fast.
+13. A piece is starred, and counted as flipped, exactly when I have to turn it over.
 
 ## Other rules
 - Squares are joined by their edges, in a shape and in a tray. Touching at a corner isn't enough.

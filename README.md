@@ -19,7 +19,8 @@ with copies of another. You give the two shapes, and it finds the outline.
     ░░░░░░└───────────┘░░    ░░░░░░└───┴───────┘░░
     ░░░░░░░░░░░░░░░░░░░░░    ░░░░░░░░░░░░░░░░░░░░░
 
-The shading is wood, and each dot is a square of a piece. A flipped piece has stars instead.
+The shading is wood, and each dot is a square of a piece. A piece has stars instead if it has to be
+flipped, because no turn of its shape lies that way.
 
 An *island* is a patch of wood, joined by edges, that isn't joined to the wood around the tray, so it
 drops out when the tray is cut. Touching at a corner holds nothing. If a tray has any, a third line

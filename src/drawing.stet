@@ -49,7 +49,7 @@ pub fn draw(tray: Tray) -> Text {
 fn panel(name: Str, pieces: [Piece], shape: Shape, bounds: Bounds) -> List<Text> {
   var layout = Layout.new(bounds), flipped_count = 0
   for number, piece in pieces {
-    pose = tray.pose_of(piece, shape) else panic("a tray's pieces are copies of their shape")
+    pose = shape.pose_over(piece) else panic("a tray's pieces are copies of their shape")
     flipped_count += Int(pose.is_flipped)
     for cell in piece {
       Cell { x, y } = cell.minus(bounds.corner)

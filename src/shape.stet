@@ -123,6 +123,14 @@ pub fn Shape.poses(self, may_flip: Bool) -> List<Pose> {
   poses
 }
 
+// Returns a pose in which the shape covers just those cells, whatever order they're in. It's only a
+// flipped one if turning won't do.
+pub fn Shape.pose_over(self, cells: [Cell]) -> Pose? {
+  if cells.size != @size() { return none }
+  wanted = Shape { squares: cells }.outline(Pose { turn: :upright, is_flipped: false })
+  all_poses.first_where(pose => @outline(pose) == wanted)
+}
+
 pub fn Shape.is_own_mirror_image(self) -> Bool {
   claim if result { @needs_no_flip() }
 

@@ -109,8 +109,9 @@ fn in_reading_order(cells: [Cell]) -> List<Cell> {
   cells.sorted_by(cell => (cell.y, cell.x))
 }
 
-// Returns how the piece lies, or none if it isn't a copy of the shape.
-pub fn pose_of(piece: [Cell], shape: Shape) -> Pose? {
+// Returns the pose that takes each square to its place in the piece, or none if there's none. It
+// may be a flipped one though a turn would cover the same cells, so it can't say what to turn over.
+fn pose_of(piece: [Cell], shape: Shape) -> Pose? {
   claim if result is some(pose) { is_copy(piece, shape.squares, pose.is_flipped) }
 
   for is_flipped in [false, true] {
