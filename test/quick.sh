@@ -1,0 +1,27 @@
+#!/bin/sh
+# Runs the built program, $PROGRAM, on puzzles that the search alone takes minutes over. Each should
+# take a small part of its time limit.
+set -e
+
+# The first argument is a pattern for the answer's first line.
+expect_answer() {
+  answer=$1
+  shift
+  "$PROGRAM" "$@" --time-limit 20s > out 2> err || true
+  head -1 out | grep -q "^$answer" || { echo "$*: $(head -2 out)"; exit 1; }
+}
+
+repeat() { printf "%$2s" '' | sed "s| |$1|g"; }
+block() { repeat "$(repeat x "$1")/" "$2"; }
+
+# These are quick whichever way up a shape is typed.
+for first in "$(block 8 5)" "$(block 5 8)"; do
+  for second in "$(block 7 6)" "$(block 6 7)"; do
+    expect_answer 'Found a tray of area 840,' "$first" "$second"
+    expect_answer 'Found a tray of area 840, which measures 35x24' "$first" "$second" --window 35x24
+    grep -qx 'First: 21 pieces' out
+    grep -qx 'Second: 20 pieces' out
+  done
+done
+
+expect_answer 'Found a tray of area 840,' "$(block 7 5)" "$(block 12 2)"
