@@ -397,3 +397,33 @@ test "stopping while parts are found, packed or joined names the first area that
       and stopped == area
   }
 }
+
+// Returns the smallest tray's area, or 0 if there's none, unless that takes more than so many
+// rounds. Unlike a time, that's the same on any machine.
+fn settled_within(rounds: Int, puzzle: Puzzle, min_area: Int = 1) -> Int? {
+  var asked = 0
+  outcome = search(puzzle, 4096, _ => {
+    asked += 1
+    asked <= rounds
+  }, min_area: min_area)
+
+  match outcome {
+    :smallest(tray) => tray.area()
+    :none_up_to(_) => 0
+    :stopped_at(_) => none
+  }
+}
+
+fn block(width: Int, height: Int) -> Text { "{"x".repeat(width)}/".repeat(height) }
+
+test "blocks that are settled at once one way up are soon settled every way up" (seed: u32) {
+  set_time_limit(120s)
+  var rng = random.new(seed)
+  (a, b, c, d) = (rng.between(7, 12), rng.between(2, 5), rng.between(7, 12), rng.between(2, 5))
+  puzzles = [block(a, b), block(b, a)].flat_map(first => {
+    [block(c, d), block(d, c)].map(second => puzzle_of("{first} {second}", false))
+  })
+
+  area = puzzles.filter_map(puzzle => settled_within(3, puzzle)).first() else return
+  for puzzle in puzzles { expect settled_within(60, puzzle) == area }
+}
