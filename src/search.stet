@@ -1,5 +1,6 @@
 // Deepens by area, until a tray is found and every smaller area has been ruled out.
 import ./contest { Contest }
+import ./detour { Detours }
 import ./goal { Goal }
 import ./grid { Bounds, Pose }
 import ./growth { Growth, Tables }
@@ -40,6 +41,41 @@ pub fn search(
     or is_backed<8>(result, puzzle, min_area)
 
   // "None" covers all that was asked for.
+  claim if result is :none_up_to(area) {
+    area == min(max_area, puzzle.window.width * puzzle.window.height)
+  }
+
+  var detours = Detours.new(puzzle, min_area, max_area, effort)
+  var found: (List<Piece>, List<Piece>)? = none
+  outcome = unaided(puzzle, min_area, max_area, area => {
+    if found is none { found = detours.explore(area, () => may_go_on(area)) }
+    found is none and may_go_on(area)
+  }, effort)
+
+  :stopped_at(area) = outcome else return outcome
+  (first, second) = found else return outcome
+  tray = checked_tray(puzzle, first, second)
+  if tray.area() != area { panic("a detour found a tray of another area") }
+  :smallest(tray)
+}
+
+// The same search, with no detours.
+pub fn unaided(
+  puzzle: Puzzle,
+  min_area: Int,
+  max_area: Int,
+  may_go_on: fn(Int) -> Bool,
+  effort: Int,
+) -> Outcome {
+  require min_area >= 1
+  claim if result is :smallest(tray) {
+    tray.puzzle == puzzle and min_area <= tray.cells.size <= max_area
+  }
+
+  claim is_backed<1>(result, puzzle, min_area)
+    or is_backed<2>(result, puzzle, min_area)
+    or is_backed<4>(result, puzzle, min_area)
+    or is_backed<8>(result, puzzle, min_area)
   claim if result is :none_up_to(area) {
     area == min(max_area, puzzle.window.width * puzzle.window.height)
   }

@@ -131,6 +131,19 @@ pub fn Shape.pose_over(self, cells: [Cell]) -> Pose? {
   all_poses.first_where(pose => @outline(pose) == wanted)
 }
 
+// Returns those cells, which a copy of the shape has to cover, in the order of its squares.
+pub fn Shape.laid_over(self, cells: [Cell]) -> List<Cell> {
+  pose = @pose_over(cells) else panic("the cells are a copy of the shape")
+  turned = @squares.map(square => pose.apply(square))
+  offset = grid.Bounds.around(cells).corner.minus(grid.Bounds.around(turned).corner)
+  turned.map(square => square.plus(offset))
+}
+
+// Returns the shape as it would be typed each way up, beginning with its own.
+pub fn Shape.turns(self) -> List<Shape> {
+  @poses(false).map(pose => Shape { squares: @outline(pose) })
+}
+
 pub fn Shape.is_own_mirror_image(self) -> Bool {
   claim if result { @needs_no_flip() }
 

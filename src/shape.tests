@@ -67,3 +67,13 @@ test "a shape is its own mirror image if turning it can stand in for flipping it
   expect Shape.parse(each("O1", "L3", "T5", "W5")).is_own_mirror_image()
   expect not Shape.parse(each("S4", "L5", "Z5")).is_own_mirror_image()
 }
+
+test "a shape can be typed each way up that looks different" {
+  (name, drawings): (Str, List<Text>) = each(
+    ("O4", ["xx/xx"]),
+    ("S4", [".xx/xx.", "x./xx/.x"]),
+    ("T4", ["xxx/.x.", ".x/xx/.x", ".x./xxx", "x./xx/x."]),
+  )
+
+  expect Shape.parse(name).turns() == drawings.map(drawing => Shape.parse(drawing))
+}

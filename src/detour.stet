@@ -1,0 +1,93 @@
+// What else is tried when a search stays on one area for long. Every smaller area has been ruled
+// out by then, so any tray of that area is a smallest one, however it's come by.
+//
+// The search itself goes on just as it would have, so a detour can't spoil its luck. Only rounds
+// are counted, and not time, so the answer is the same on any machine.
+import ./puzzle { Puzzle }
+import ./search
+import ./tray { Piece }
+
+// Detours are taken after this many rounds on one area, and again whenever that has doubled.
+const first_detour = 8
+
+// The turned puzzles get this part of the rounds between them. Shapes that are small enough to have
+// names are what the search is tuned on, and they seldom gain, so they're held up less.
+const turned_share = 2
+const named_share = 16
+const named_size = 5
+
+// The first round on an area is too short to count.
+type Tally { area: Int = 0, rounds: Int = 0, earlier_rounds: Int = 0 }
+
+fn Tally.count(edit self, area: Int) {
+  if area == @area {
+    @rounds += 1
+  } else {
+    (@area, @rounds, @earlier_rounds) = (area, 0, @earlier_rounds + @rounds)
+  }
+}
+
+pub type Detours {
+  puzzle: Puzzle,
+  min_area: Int,
+  max_area: Int,
+  effort: Int,
+  tally: Tally = Tally {},
+}
+
+// These are what the search was given.
+pub fn Detours.new(take puzzle: Puzzle, min_area: Int, max_area: Int, effort: Int) -> Detours {
+  Detours { puzzle, min_area, max_area, effort }
+}
+
+// It's called before each round, with the smallest area that isn't yet ruled out. Returns both
+// tilings of a tray with that area, if it comes across one.
+pub fn Detours.explore(
+  edit self,
+  area: Int,
+  may_go_on: fn() -> Bool,
+) -> (List<Piece>, List<Piece>)? {
+  @tally.count(area)
+  if @tally.rounds < first_detour or not @tally.rounds.is_power_of_two() { return none }
+  @search_turned(area, may_go_on)
+}
+
+// The order in which placements are tried comes from how the shapes were typed, and one order may
+// walk straight to a tray that another takes minutes to reach. So this gives a short search to each
+// other way of typing them.
+fn Detours.search_turned(self, area: Int, may_go_on: fn() -> Bool) -> (List<Piece>, List<Piece>)? {
+  (first, second) = (@puzzle.first, @puzzle.second)
+  rivals = turned_puzzles(@puzzle)
+  if rivals.is_empty() { return none }
+  share = if max(first.size(), second.size()) <= named_size { named_share } else { turned_share }
+  allowance = @tally.rounds / (share * rivals.size)
+
+  // A rival has to get through the smaller areas too.
+  if allowance <= @tally.earlier_rounds { return none }
+  for rival in rivals {
+    if not may_go_on() { return none }
+    var tally = Tally {}
+    outcome = search.unaided(rival, @min_area, @max_area, open_area => {
+      tally.count(open_area)
+      tally.earlier_rounds + tally.rounds <= allowance and may_go_on()
+    }, @effort)
+
+    if outcome is :smallest(tray) and tray.area() == area {
+      return (
+        tray.first.map(piece => first.laid_over(piece)),
+        tray.second.map(piece => second.laid_over(piece)),
+      )
+    }
+  }
+
+  none
+}
+
+// Returns the same puzzle, with its shapes typed in each of the other ways up.
+fn turned_puzzles(puzzle: Puzzle) -> List<Puzzle> {
+  all = puzzle.first.turns().flat_map(first => {
+    puzzle.second.turns().map(second => Puzzle { ..puzzle, first, second })
+  })
+
+  all[1..]
+}
