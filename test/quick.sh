@@ -25,3 +25,7 @@ for first in "$(block 8 5)" "$(block 5 8)"; do
 done
 
 expect_answer 'Found a tray of area 840,' "$(block 7 5)" "$(block 12 2)"
+
+# Both shapes fill a plain rectangle.
+expect_answer 'Found a tray of area 2000,' L4 L5 --solid --min-area 2000
+expect_answer 'Found a tray of area 400, which measures 20x20' L4 L5 --window 20x20 --min-area 400
