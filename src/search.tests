@@ -427,3 +427,36 @@ test "blocks that are settled at once one way up are soon settled every way up" 
   area = puzzles.filter_map(puzzle => settled_within(3, puzzle)).first() else return
   for puzzle in puzzles { expect settled_within(60, puzzle) == area }
 }
+
+// Each shape fills a brick of that size with no flips, and so any rectangle that's made of them.
+table Brick | width: Int | height: Int {
+  i2        | 1          | 2
+  i3        | 1          | 3
+  l3        | 2          | 3
+  l4        | 2          | 4
+  o4        | 2          | 2
+  t4        | 4          | 4
+  l5        | 2          | 5
+  p5        | 2          | 5
+}
+
+fn common_side(edit rng: random.Rng, one: Int, other: Int) -> Side {
+  least = one * other / one.gcd(other)
+  Side(least * rng.between(1, 40 / least))
+}
+
+test "a rectangle that both shapes fill is soon found, in any window that holds it" (seed: u32) {
+  set_time_limit(120s)
+  var rng = random.new(seed)
+  [first, second] = rng.sample(Brick.all, 2) else panic("two were drawn")
+  width = common_side(edit rng, first.width, second.height)
+  height = common_side(edit rng, first.height, second.width)
+  margin = rng.below(3)
+  (shapes, may_flip) = ("{first.name} {second.name}", rng.chance(0.5))
+  puzzle = Puzzle {
+    ..puzzle_of(shapes, may_flip, Side(width + margin), Side(height + margin)),
+    must_be_solid: rng.chance(0.5),
+  }
+
+  expect settled_within(60, puzzle, width * height) == width * height
+}
