@@ -17,6 +17,17 @@ pub fn puzzle_of(shapes: Str, may_flip: Bool, width: Side = 64, height: Side = 6
 
 pub fn solid(puzzle: Puzzle) -> Puzzle { Puzzle { ..puzzle, must_be_solid: true } }
 
+// Expects copies of the shape that are inside the window, and don't overlap.
+pub fn expect_laid_in(window: Window, pieces: [List<Cell>], shape: Shape, may_flip: Bool) {
+  var covered = Set<Cell>()
+  for piece in pieces {
+    expect shape.pose_over(piece) is some(pose) and (may_flip or not pose.is_flipped)
+    for cell in piece {
+      expect 0 <= cell.x < window.width and 0 <= cell.y < window.height and covered.add(cell)
+    }
+  }
+}
+
 // Each drawing has one piece, whose cells are put in order by their letters.
 pub fn pieces_of(drawings: [Str]) -> List<Piece> {
   drawings.map(drawing => {

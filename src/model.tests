@@ -87,3 +87,17 @@ pub fn areas(puzzle: Puzzle, count: Int = 64) -> List<Int> {
 
   found
 }
+
+// Returns how many pieces of the first shape fit in the window, whether or not they touch.
+pub fn most_pieces(puzzle: Puzzle) -> Int {
+  require puzzle.window.width * puzzle.window.height <= 64
+
+  pieces = positions(puzzle.first, puzzle)
+  var figures = pieces, count = 0
+  while figures.size > 0 {
+    figures = with_one_more(figures, pieces)
+    count += 1
+  }
+
+  count
+}
