@@ -30,6 +30,11 @@ fn side_of(text: Str) -> Side? { Side.of(try text.parse_digits(10)) }
 
 pub fn Window.area(self) -> Int { @width * @height }
 
+// Returns the same rectangle, with its shorter side across.
+pub fn Window.upright(self) -> Window {
+  Window { width: min(@width, @height), height: max(@width, @height) }
+}
+
 pub data Puzzle {
   first: Shape,
   second: Shape,
