@@ -3,7 +3,8 @@
 //
 // The search itself goes on just as it would have, so a detour can't spoil its luck. Only rounds
 // are counted, and not time, so the answer is the same on any machine.
-import ./puzzle { Puzzle }
+import ./puzzle { Puzzle, Window }
+import ./rectangle { Rectangles }
 import ./search
 import ./tray { Piece }
 
@@ -15,6 +16,9 @@ const first_detour = 8
 const turned_share = 2
 const named_share = 16
 const named_size = 5
+
+// For each round so far, a sweep of a rectangle may take this part of the effort of a turn.
+const rectangle_share = 2048
 
 // The first round on an area is too short to count.
 type Tally { area: Int = 0, rounds: Int = 0, earlier_rounds: Int = 0 }
@@ -49,17 +53,40 @@ pub fn Detours.explore(
 ) -> (List<Piece>, List<Piece>)? {
   @tally.count(area)
   if @tally.rounds < first_detour or not @tally.rounds.is_power_of_two() { return none }
-  @search_turned(area, may_go_on)
+  (first, second) = try (@fill_rectangle(area) else @search_turned(area, may_go_on))
+  (
+    first.map(cells => @puzzle.first.laid_over(cells)),
+    second.map(cells => @puzzle.second.laid_over(cells)),
+  )
+}
+
+// Each shape can fill a rectangle without regard to the other, which takes next to no search.
+fn Detours.fill_rectangle(self, area: Int) -> (List<Piece>, List<Piece>)? {
+  steps = @tally.rounds * @effort / rectangle_share
+  var first = Rectangles.new(@puzzle.first, @puzzle.may_flip, steps)
+  var second = Rectangles.new(@puzzle.second, @puzzle.may_flip, steps)
+  window = @puzzle.window.upright()
+
+  // The squarest comes first.
+  for width in reverse 1..=min(window.width, area.isqrt()) {
+    if area % width != 0 or area / width > window.height { continue }
+    rectangle = Window { width, height: area / width }
+    if first.can_fill(rectangle) and second.can_fill(rectangle) {
+      return (first.pieces(rectangle), second.pieces(rectangle))
+    }
+  }
+
+  none
 }
 
 // The order in which placements are tried comes from how the shapes were typed, and one order may
 // walk straight to a tray that another takes minutes to reach. So this gives a short search to each
 // other way of typing them.
 fn Detours.search_turned(self, area: Int, may_go_on: fn() -> Bool) -> (List<Piece>, List<Piece>)? {
-  (first, second) = (@puzzle.first, @puzzle.second)
   rivals = turned_puzzles(@puzzle)
   if rivals.is_empty() { return none }
-  share = if max(first.size(), second.size()) <= named_size { named_share } else { turned_share }
+  is_named = max(@puzzle.first.size(), @puzzle.second.size()) <= named_size
+  share = if is_named { named_share } else { turned_share }
   allowance = @tally.rounds / (share * rivals.size)
 
   // A rival has to get through the smaller areas too.
@@ -72,12 +99,7 @@ fn Detours.search_turned(self, area: Int, may_go_on: fn() -> Bool) -> (List<Piec
       tally.earlier_rounds + tally.rounds <= allowance and may_go_on()
     }, @effort)
 
-    if outcome is :smallest(tray) and tray.area() == area {
-      return (
-        tray.first.map(piece => first.laid_over(piece)),
-        tray.second.map(piece => second.laid_over(piece)),
-      )
-    }
+    if outcome is :smallest(tray) and tray.area() == area { return (tray.first, tray.second) }
   }
 
   none
