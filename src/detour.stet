@@ -3,6 +3,7 @@
 //
 // The search itself goes on just as it would have, so a detour can't spoil its luck. Only rounds
 // are counted, and not time, so the answer is the same on any machine.
+import ./packing { Stock }
 import ./puzzle { Puzzle, Window }
 import ./rectangle { Rectangles }
 import ./search
@@ -19,6 +20,9 @@ const named_size = 5
 
 // For each round so far, a sweep of a rectangle may take this part of the effort of a turn.
 const rectangle_share = 2048
+
+// A smaller rectangle leaves more to pack beside it, which is slower and seldom works.
+const max_rectangles = 16
 
 // The first round on an area is too short to count.
 type Tally { area: Int = 0, rounds: Int = 0, earlier_rounds: Int = 0 }
@@ -44,39 +48,55 @@ pub fn Detours.new(take puzzle: Puzzle, min_area: Int, max_area: Int, effort: In
   Detours { puzzle, min_area, max_area, effort }
 }
 
-// It's called before each round, with the smallest area that isn't yet ruled out. Returns both
-// tilings of a tray with that area, if it comes across one.
+// It's called before each round, with the smallest area that isn't yet ruled out, and the small
+// trays so far. Returns both tilings of a tray with that area, if it comes across one.
 pub fn Detours.explore(
   edit self,
   area: Int,
+  stock: Stock,
   may_go_on: fn() -> Bool,
 ) -> (List<Piece>, List<Piece>)? {
   @tally.count(area)
   if @tally.rounds < first_detour or not @tally.rounds.is_power_of_two() { return none }
-  (first, second) = try (@fill_rectangle(area) else @search_turned(area, may_go_on))
+  (first, second) = try (@fill_rectangle(area, stock) else @search_turned(area, may_go_on))
   (
     first.map(cells => @puzzle.first.laid_over(cells)),
     second.map(cells => @puzzle.second.laid_over(cells)),
   )
 }
 
-// Each shape can fill a rectangle without regard to the other, which takes next to no search.
-fn Detours.fill_rectangle(self, area: Int) -> (List<Piece>, List<Piece>)? {
+// Each shape can fill a rectangle without regard to the other, which takes next to no search. If
+// that's short of the area, small trays make up the rest.
+fn Detours.fill_rectangle(self, area: Int, stock: Stock) -> (List<Piece>, List<Piece>)? {
   steps = @tally.rounds * @effort / rectangle_share
   var first = Rectangles.new(@puzzle.first, @puzzle.may_flip, steps)
   var second = Rectangles.new(@puzzle.second, @puzzle.may_flip, steps)
-  window = @puzzle.window.upright()
-
-  // The squarest comes first.
-  for width in reverse 1..=min(window.width, area.isqrt()) {
-    if area % width != 0 or area / width > window.height { continue }
-    rectangle = Window { width, height: area / width }
-    if first.can_fill(rectangle) and second.can_fill(rectangle) {
-      return (first.pieces(rectangle), second.pieces(rectangle))
+  var tries = 0
+  for rectangle in rectangles_toward(area, stock, @puzzle.window) {
+    if not (first.can_fill(rectangle) and second.can_fill(rectangle)) { continue }
+    if stock.pack_beside(@puzzle, rectangle, area) is some(rest) {
+      return (first.pieces(rectangle) + rest.0, second.pieces(rectangle) + rest.1)
     }
+
+    tries += 1
+    if tries == max_rectangles { break }
   }
 
   none
+}
+
+// Lists those that have the area, or are short of it by a sum of small trays. The largest come
+// first, and then the squarest.
+fn rectangles_toward(area: Int, stock: Stock, window: Window) -> List<Window> {
+  var all = List<Window>()
+  for width in 1..=window.width {
+    for height in 1..=min(window.height, area / width) {
+      short_by = area - width * height
+      if short_by == 0 or stock.sums.has(short_by) { all.push(Window { width, height }) }
+    }
+  }
+
+  all.sorted_by(rectangle => (-rectangle.area(), rectangle.upright().height))
 }
 
 // The order in which placements are tried comes from how the shapes were typed, and one order may
@@ -94,7 +114,7 @@ fn Detours.search_turned(self, area: Int, may_go_on: fn() -> Bool) -> (List<Piec
   for rival in rivals {
     if not may_go_on() { return none }
     var tally = Tally {}
-    outcome = search.unaided(rival, @min_area, @max_area, open_area => {
+    outcome = search.unaided(rival, @min_area, @max_area, (open_area, _) => {
       tally.count(open_area)
       tally.earlier_rounds + tally.rounds <= allowance and may_go_on()
     }, @effort)

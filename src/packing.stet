@@ -102,14 +102,9 @@ pub fn Stock.pack(
   may_go_on: fn() -> Bool,
 ) -> (List<Piece>, List<Piece>)? {
   if not @sums.has(area) { return none }
-  var poses = Turn.all.map(turn => Pose { turn, is_flipped: false })
-  if puzzle.may_flip {
-    poses += Turn.all.map(turn => Pose { turn, is_flipped: true })
-  }
-
-  var blocks = @parts.map(part => poses.map(pose => Block.of(part, pose)))
+  var blocks = @blocks(puzzle.may_flip)
   order = @choose_parts(area)
-  for _ in poses {
+  for _ in 0..blocks[0].size {
     for frame in frames(puzzle.window, area) {
       if not may_go_on() { return none }
       var packing = Packing { frame, must_be_solid: puzzle.must_be_solid }
@@ -123,6 +118,42 @@ pub fn Stock.pack(
   }
 
   none
+}
+
+// Makes up that area beside a rectangle, which is in the window's top left corner. Returns the
+// parts' pieces, and not the rectangle's.
+pub fn Stock.pack_beside(
+  self,
+  puzzle: Puzzle,
+  rectangle: Window,
+  area: Int,
+) -> (List<Piece>, List<Piece>)? {
+  var packing = Packing {
+    frame: puzzle.window,
+    must_be_solid: puzzle.must_be_solid,
+    height: rectangle.height,
+  }
+
+  for y in 0..rectangle.height {
+    for x in 0..rectangle.width { packing.board.toggle(Cell { x, y }) }
+  }
+
+  blocks = @blocks(puzzle.may_flip)
+  if not @choose_parts(area - rectangle.area()).all(part => packing.add(blocks[part])) {
+    return none
+  }
+
+  (packing.first, packing.second)
+}
+
+// Returns each part in every pose that's allowed.
+fn Stock.blocks(self, may_flip: Bool) -> List<List<Block>> {
+  var poses = Turn.all.map(turn => Pose { turn, is_flipped: false })
+  if may_flip {
+    poses += Turn.all.map(turn => Pose { turn, is_flipped: true })
+  }
+
+  @parts.map(part => poses.map(pose => Block.of(part, pose)))
 }
 
 // Returns the numbers of some parts that add up to the area. Small ones pack best, so it takes as

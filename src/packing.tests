@@ -1,4 +1,5 @@
 import ./helpers { puzzle_of, solid }
+import ./puzzle { Side }
 import ./search
 
 fn smallest_tray(puzzle: Puzzle, min_area: Int = 1) -> Tray {
@@ -37,6 +38,22 @@ test "a few parts are packed compactly, even in a large window" {
   puzzle = puzzle_of("O1 O1", false)
   tray = packed(puzzle, [smallest_tray(puzzle)], 25) else panic("none")
   expect Bounds.around(tray.cells) == Bounds { corner: Cell { x: 0, y: 0 }, width: 5, height: 5 }
+}
+
+test "parts go beside a rectangle or below it, if the window has room for them" {
+  (width, height, area, corners): (Side, Side, Int, List<(Int, Int)>?) = each(
+    (4, 4, 16, some([])),
+    (6, 4, 24, some([(4, 0), (4, 2)])),
+    (5, 6, 24, some([(0, 4), (2, 4)])),
+    (5, 5, 20, none),
+  )
+
+  puzzle = puzzle_of("O4 O4", false, width, height)
+  var stock = Stock.new(area)
+  stock.add(smallest_tray(puzzle))
+  rest = stock.pack_beside(puzzle, Window { width: 4, height: 4 }, area)
+  expect rest.map(both => both.0.map(piece => Bounds.around(piece).corner).map(at => (at.x, at.y)))
+    == corners
 }
 
 test "packing can be stopped" {

@@ -47,8 +47,8 @@ pub fn search(
 
   var detours = Detours.new(puzzle, min_area, max_area, effort)
   var found: (List<Piece>, List<Piece>)? = none
-  outcome = unaided(puzzle, min_area, max_area, area => {
-    if found is none { found = detours.explore(area, () => may_go_on(area)) }
+  outcome = unaided(puzzle, min_area, max_area, (area, stock) => {
+    if found is none { found = detours.explore(area, stock, () => may_go_on(area)) }
     found is none and may_go_on(area)
   }, effort)
 
@@ -59,12 +59,12 @@ pub fn search(
   :smallest(tray)
 }
 
-// The same search, with no detours.
+// The same search, with no detours. `may_go_on` is also told the small trays that it has found.
 pub fn unaided(
   puzzle: Puzzle,
   min_area: Int,
   max_area: Int,
-  may_go_on: fn(Int) -> Bool,
+  may_go_on: fn(Int, Stock) -> Bool,
   effort: Int,
 ) -> Outcome {
   require min_area >= 1
@@ -140,7 +140,7 @@ fn solve<words>(
   puzzle: Puzzle,
   min_area: Int,
   max_area: Int,
-  may_go_on: fn(Int) -> Bool,
+  may_go_on: fn(Int, Stock) -> Bool,
   effort: Int,
 ) -> Outcome {
   require min_area >= 1
@@ -173,7 +173,7 @@ fn solve<words>(
     tables.aim_at(:other_than(stock.sums))
     limit = min(first_sum - 1, last_area)
     outcome = deepen(edit tables, step, last_part, limit, area => {
-      may_go_on(max(area, first_area))
+      may_go_on(max(area, first_area), stock)
     }, effort)
 
     prove are_searched<words>(min_area, min(outcome.first_open_area(), first_sum), step, puzzle)
@@ -189,7 +189,8 @@ fn solve<words>(
   }
 
   prove are_searched<words>(min_area, min(first_sum, last_area + 1), step, puzzle)
-  outcome = join(edit tables, stock, step, first_sum, last_area, may_go_on, effort)
+  outcome =
+    join(edit tables, stock, step, first_sum, last_area, area => may_go_on(area, stock), effort)
   prove are_searched<words>(min_area, outcome.first_open_area(), step, puzzle)
   outcome
 }

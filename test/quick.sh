@@ -29,3 +29,7 @@ expect_answer 'Found a tray of area 840,' "$(block 7 5)" "$(block 12 2)"
 # Both shapes fill a plain rectangle.
 expect_answer 'Found a tray of area 2000,' L4 L5 --solid --min-area 2000
 expect_answer 'Found a tray of area 400, which measures 20x20' L4 L5 --window 20x20 --min-area 400
+
+# No rectangle of just this area fits in the window, so a small tray goes beside one.
+expect_answer 'Found a tray of area 2020,' L4 L5 --solid --min-area 2001
+expect_answer 'Found a tray of area 3752,' T4 L4 --min-area 3748
