@@ -33,3 +33,9 @@ expect_answer 'Found a tray of area 400, which measures 20x20' L4 L5 --window 20
 # No rectangle of just this area fits in the window, so a small tray goes beside one.
 expect_answer 'Found a tray of area 2020,' L4 L5 --solid --min-area 2001
 expect_answer 'Found a tray of area 3752,' T4 L4 --min-area 3748
+
+# The window can't hold that many pieces of one of the shapes.
+expect_answer 'No tray of area 49 to 63 fits in a window of 7x9, with no flips.$' \
+  I2 O4 --window 7x9 --min-area 49
+expect_answer 'No tray of area 65 to 81 fits in a window of 9x9, with no flips.$' \
+  I2 O4 --window 9x9 --min-area 65
