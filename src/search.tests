@@ -460,3 +460,24 @@ test "a rectangle that both shapes fill is soon found, in any window that holds 
 
   expect settled_within(60, puzzle, width * height) == width * height
 }
+
+test "a window holds just so many square pieces, and asking for more is soon refused" (seed: u32) {
+  set_time_limit(120s)
+  var rng = random.new(seed)
+  (side, width, height) = (rng.between(2, 4), rng.between(7, 30), rng.between(7, 30))
+  most = (width / side) * (height / side) * side * side
+  var shapes = [block(side, side), if side == 3 { "I3" } else { "I2" }]
+  rng.shuffle(edit shapes)
+  puzzle = puzzle_of(shapes.join(" "), rng.chance(0.5), Side(width), Side(height))
+  expect settled_within(60, puzzle, most) == most
+  expect settled_within(60, puzzle, most + 1) == 0
+}
+
+// It's well known that T4 only fills a rectangle whose sides are multiples of 4, that L4 needs a
+// multiple of 8 squares, and that S4 fills none. No coloring in rows or columns shows all that.
+test "asking for all of a window that a shape can't fill is soon refused" {
+  set_time_limit(120s)
+  (name, width, height) = each(("T4", 8, 10), ("T4", 6, 12), ("L4", 6, 10), ("S4", 10, 10))
+  puzzle = puzzle_of("{each("I2", "I4")} {name}", each(false, true), Side(width), Side(height))
+  expect settled_within(60, puzzle, width * height) == 0
+}
