@@ -3,6 +3,7 @@
 //
 // The search itself goes on just as it would have, so a detour can't spoil its luck. Only rounds
 // are counted, and not time, so the answer is the same on any machine.
+import ./capacity
 import ./packing { Stock }
 import ./puzzle { Puzzle, Window }
 import ./rectangle { Rectangles }
@@ -14,12 +15,17 @@ const first_detour = 8
 
 // The turned puzzles get this part of the rounds between them. Shapes that are small enough to have
 // names are what the search is tuned on, and they seldom gain, so they're held up less.
-const turned_share = 2
+const turned_share = 4
 const named_share = 16
 const named_size = 5
 
-// For each round so far, a sweep of a rectangle may take this part of the effort of a turn.
+// For each round so far, a sweep may take this part of the effort of a turn. There are two sweeps
+// of the window, and may be a hundred of rectangles.
+const window_share = 64
 const rectangle_share = 2048
+
+// A sweep remembers something at each step, so this limits its memory.
+const max_window_steps = 1 << 20
 
 // A smaller rectangle leaves more to pack beside it, which is slower and seldom works.
 const max_rectangles = 16
@@ -36,7 +42,7 @@ fn Tally.count(edit self, area: Int) {
 }
 
 pub type Detours {
-  puzzle: Puzzle,
+  pub readonly puzzle: Puzzle,
   min_area: Int,
   max_area: Int,
   effort: Int,
@@ -48,21 +54,31 @@ pub fn Detours.new(take puzzle: Puzzle, min_area: Int, max_area: Int, effort: In
   Detours { puzzle, min_area, max_area, effort }
 }
 
+// What a detour shows of the area that the search is on.
+pub type Finding =
+  | tilings(first: List<Piece>, second: List<Piece>)  // These make a tray of that area.
+  | too_large                                         // No tray has that area or more.
+
 // It's called before each round, with the smallest area that isn't yet ruled out, and the small
-// trays so far. Returns both tilings of a tray with that area, if it comes across one.
-pub fn Detours.explore(
-  edit self,
-  area: Int,
-  stock: Stock,
-  may_go_on: fn() -> Bool,
-) -> (List<Piece>, List<Piece>)? {
+// trays so far.
+pub fn Detours.explore(edit self, area: Int, stock: Stock, may_go_on: fn() -> Bool) -> Finding? {
+  claim @puzzle == old @puzzle
+  claim if result is some(:too_large) { is_too_large(@puzzle, area) }
+
   @tally.count(area)
   if @tally.rounds < first_detour or not @tally.rounds.is_power_of_two() { return none }
+  steps = min(@tally.rounds * @effort / window_share, max_window_steps)
+  if capacity.is_exceeded(@puzzle, area, steps) { return :too_large }
+
   (first, second) = try (@fill_rectangle(area, stock) else @search_turned(area, may_go_on))
-  (
+  :tilings(
     first.map(cells => @puzzle.first.laid_over(cells)),
     second.map(cells => @puzzle.second.laid_over(cells)),
   )
+}
+
+pub spec fn is_too_large(puzzle: Puzzle, area: Int) -> Bool {
+  any capacity.is_exceeded(asked, least) returned true { asked == puzzle and least == area }
 }
 
 // Each shape can fill a rectangle without regard to the other, which takes next to no search. If

@@ -1,6 +1,6 @@
 // Deepens by area, until a tray is found and every smaller area has been ruled out.
 import ./contest { Contest }
-import ./detour { Detours }
+import ./detour { Detours, Finding }
 import ./goal { Goal }
 import ./grid { Bounds, Pose }
 import ./growth { Growth, Tables }
@@ -45,15 +45,21 @@ pub fn search(
     area == min(max_area, puzzle.window.width * puzzle.window.height)
   }
 
-  var detours = Detours.new(puzzle, min_area, max_area, effort)
-  var found: (List<Piece>, List<Piece>)? = none
+  var detours = Detours.new(puzzle, min_area, max_area, effort), finding: (Int, Finding)? = none
   outcome = unaided(puzzle, min_area, max_area, (area, stock) => {
-    if found is none { found = detours.explore(area, stock, () => may_go_on(area)) }
-    found is none and may_go_on(area)
+    if finding is none and detours.explore(area, stock, () => may_go_on(area)) is some(found) {
+      finding = (area, found)
+    }
+
+    finding is none and may_go_on(area)
   }, effort)
 
-  :stopped_at(area) = outcome else return outcome
-  (first, second) = found else return outcome
+  (area, found) = finding else return outcome
+  if not (outcome is :stopped_at(stopped) and stopped == area) {
+    panic("the search went on after a detour had settled it")
+  }
+
+  :tilings(first, second) = found else return :none_up_to(min(max_area, puzzle.window.area()))
   tray = checked_tray(puzzle, first, second)
   if tray.area() != area { panic("a detour found a tray of another area") }
   :smallest(tray)
