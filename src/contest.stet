@@ -37,7 +37,7 @@ pub fn Contest.rehearse<words>(
   edit self,
   edit tables: Tables<words>,
   expected: Int,
-  may_go_on: fn() -> Bool,
+  may_go_on: fn(Int) -> Bool,
 ) -> Int {
   least = max(least_rehearsal, rehearsal_spacing * @rehearsed_effort)
   Record { area, effort } = @records.last_where(
@@ -73,7 +73,7 @@ pub fn Contest.attempt<words>(
   edit tables: Tables<words>,
   area: Int,
   allowance: Int,
-  may_go_on: fn() -> Bool,
+  may_go_on: fn(Int) -> Bool,
 ) -> Attempt<words> {
   claim if result is :exhausted(_) { is_finished<words>(old tables.puzzle, old tables.goal, area) }
   claim tables.puzzle == old tables.puzzle and tables.goal == old tables.goal
@@ -101,7 +101,7 @@ fn Contest.challenge<words>(
   rivals: [Tactic],
   area: Int,
   allowance: Int,
-  may_go_on: fn() -> Bool,
+  may_go_on: fn(Int) -> Bool,
 ) -> Attempt<words> {
   claim if result is :exhausted(_) { is_finished<words>(old tables.puzzle, old tables.goal, area) }
   claim if result is :unfinished { tables.tactic == old tables.tactic }

@@ -8,23 +8,23 @@ fn cornerless() -> Tables<1> { Tables.new<1>(puzzle_of("L5 X5", false), slanted)
 
 test "a rival that finishes takes over a search that's going nowhere" {
   var tables = cornerless(), contest = Contest.new(1000)
-  expect contest.attempt(edit tables, 1000, 1_000_000, () => true) is :exhausted(_)
+  expect contest.attempt(edit tables, 1000, 1_000_000, _ => true) is :exhausted(_)
   expect tables.tactic == cornering
 }
 
 test "a rival that wins a rehearsal is adopted, and lowers what's expected" {
   var tables = cornerless(), contest = Contest.new(1000)
-  :exhausted(effort) = contest.attempt(edit tables, 90, 1_000_000, () => true) else panic("no tray")
-  expect contest.rehearse(edit tables, 2 * effort, () => true) == 2 * effort
+  :exhausted(effort) = contest.attempt(edit tables, 90, 1_000_000, _ => true) else panic("no tray")
+  expect contest.rehearse(edit tables, 2 * effort, _ => true) == 2 * effort
   expect tables.tactic == slanted
-  expect contest.rehearse(edit tables, 100 * effort, () => true) <= 75 * effort
+  expect contest.rehearse(edit tables, 100 * effort, _ => true) <= 75 * effort
   expect tables.tactic != slanted
 }
 
 test "a rehearsal can be stopped, and then changes nothing that's expected" {
   var tables = cornerless(), contest = Contest.new(1000)
-  :exhausted(effort) = contest.attempt(edit tables, 90, 1_000_000, () => true) else panic("no tray")
-  expect contest.rehearse(edit tables, 100 * effort, () => false) == 100 * effort
+  :exhausted(effort) = contest.attempt(edit tables, 90, 1_000_000, _ => true) else panic("no tray")
+  expect contest.rehearse(edit tables, 100 * effort, _ => false) == 100 * effort
 }
 
 test "a rehearsal panics if it finds a tray in an area that was ruled out" {
@@ -32,6 +32,6 @@ test "a rehearsal panics if it finds a tray in an area that was ruled out" {
   expect tasks.isolated(() => {
     var tables = Tables.new<1>(puzzle_of("T4 O4", false), slanted), contest = Contest.new(1000)
     contest.records.push(Record { area: 16, effort: 1000 })
-    contest.rehearse(edit tables, 100_000, () => true)
+    contest.rehearse(edit tables, 100_000, _ => true)
   }) fails tasks.StopReport { .. }
 }

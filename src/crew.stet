@@ -57,12 +57,13 @@ pub type Attempt<words> =
   | unfinished  // It has used up the moves that it was given, and can go on.
   | stopped
 
-// Searches until the effort reaches `allowance`. `may_go_on` is asked before each round.
+// Searches until the effort reaches `allowance`. `may_go_on` is asked before each round, and is
+// told how many moves the last one tried.
 pub fn Crew.work(
   edit self,
   tables: Tables<words>,
   allowance: Int,
-  may_go_on: fn() -> Bool,
+  may_go_on: fn(Int) -> Bool,
 ) -> Attempt<words> {
   // A search only goes on with the tactic that it began with.
   proved require tables.tactic == @tactic
@@ -70,9 +71,11 @@ pub fn Crew.work(
     every member in @members { member.growth.status is :exhausted }
   }
 
+  var reported = @effort
   while @members.any(member => member.is_busy()) {
     if @effort >= allowance { return :unfinished }
-    if not may_go_on() { return :stopped }
+    if not may_go_on(@effort - reported) { return :stopped }
+    reported = @effort
     if @run_round(tables, allowance - @effort) is some(growth) { return :found(growth) }
   }
 

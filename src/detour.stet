@@ -1,8 +1,8 @@
 // What else is tried when a search stays on one area for long. Every smaller area has been ruled
 // out by then, so any tray of that area is a smallest one, however it's come by.
 //
-// The search itself goes on just as it would have, so a detour can't spoil its luck. Only rounds
-// are counted, and not time, so the answer is the same on any machine.
+// The search itself goes on just as it would have, so a detour can't spoil its luck. Only effort
+// is counted, and not time, so the answer is the same on any machine.
 import ./capacity
 import ./packing { Stock }
 import ./puzzle { Puzzle, Window }
@@ -10,19 +10,14 @@ import ./rectangle { Rectangles }
 import ./search
 import ./tray { Piece }
 
-// Detours are taken after this many rounds on one area, and again whenever that has doubled.
-const first_detour = 8
+// Detours are taken once an area has had this much effort, which is some sixteen turns, and again
+// whenever that has doubled.
+const first_detour = 1 << 20
 
-// The turned puzzles get this part of the rounds between them. Shapes that are small enough to have
-// names are what the search is tuned on, and they seldom gain, so they're held up less.
-const turned_share = 4
-const named_share = 16
-const named_size = 5
-
-// For each round so far, a sweep may take this part of the effort of a turn. There are two sweeps
-// of the window, and may be a hundred of rectangles.
-const window_share = 64
-const rectangle_share = 2048
+// A sweep may take a step for each so much effort. There are two sweeps of the window, and may be a
+// hundred of rectangles.
+const effort_per_window_step = 512
+const effort_per_rectangle_step = 4096
 
 // A sweep remembers something at each step, so this limits its memory.
 const max_window_steps = 1 << 20
@@ -30,23 +25,24 @@ const max_window_steps = 1 << 20
 // A smaller rectangle leaves more to pack beside it, which is slower and seldom works.
 const max_rectangles = 16
 
-// The first round on an area is too short to count.
-type Tally { area: Int = 0, rounds: Int = 0, earlier_rounds: Int = 0 }
+// The turned puzzles get this part of the effort between them. Shapes that are small enough to have
+// names are what the search is tuned on, and they seldom gain, so they're held up less.
+const turned_share = 4
+const named_share = 16
+const named_size = 5
 
-fn Tally.count(edit self, area: Int) {
-  if area == @area {
-    @rounds += 1
-  } else {
-    (@area, @rounds, @earlier_rounds) = (area, 0, @earlier_rounds + @rounds)
-  }
-}
+// It takes about this much to fill a turned puzzle's tables, and give it its first rounds.
+const starting_effort = 1 << 16
 
 pub type Detours {
   pub readonly puzzle: Puzzle,
   min_area: Int,
   max_area: Int,
   effort: Int,
-  tally: Tally = Tally {},
+  area: Int = 0,   // the one that the search is on
+  spent: Int = 0,  // the effort that has gone into that area
+  spent_before: Int = 0,
+  next_detour: Int = first_detour,
 }
 
 // These are what the search was given.
@@ -59,15 +55,27 @@ pub type Finding =
   | tilings(first: List<Piece>, second: List<Piece>)  // These make a tray of that area.
   | too_large                                         // No tray has that area or more.
 
-// It's called before each round, with the smallest area that isn't yet ruled out, and the small
-// trays so far.
-pub fn Detours.explore(edit self, area: Int, stock: Stock, may_go_on: fn() -> Bool) -> Finding? {
+// It's called before each round, with the smallest area that isn't yet ruled out, the effort
+// that the last round took, and the small trays so far.
+pub fn Detours.explore(
+  edit self,
+  area: Int,
+  spent: Int,
+  stock: Stock,
+  may_go_on: fn() -> Bool,
+) -> Finding? {
   claim @puzzle == old @puzzle
   claim if result is some(:too_large) { is_too_large(@puzzle, area) }
 
-  @tally.count(area)
-  if @tally.rounds < first_detour or not @tally.rounds.is_power_of_two() { return none }
-  steps = min(@tally.rounds * @effort / window_share, max_window_steps)
+  if area != @area {
+    (@area, @spent, @spent_before, @next_detour) = (area, 0, @spent_before + @spent, first_detour)
+  }
+
+  @spent += spent
+  if @spent < @next_detour { return none }
+  @next_detour = 2 * @spent
+
+  steps = min(@spent / effort_per_window_step, max_window_steps)
   if capacity.is_exceeded(@puzzle, area, steps) { return :too_large }
 
   (first, second) = try (@fill_rectangle(area, stock) else @search_turned(area, may_go_on))
@@ -84,7 +92,7 @@ pub spec fn is_too_large(puzzle: Puzzle, area: Int) -> Bool {
 // Each shape can fill a rectangle without regard to the other, which takes next to no search. If
 // that's short of the area, small trays make up the rest.
 fn Detours.fill_rectangle(self, area: Int, stock: Stock) -> (List<Piece>, List<Piece>)? {
-  steps = @tally.rounds * @effort / rectangle_share
+  steps = @spent / effort_per_rectangle_step
   var first = Rectangles.new(@puzzle.first, @puzzle.may_flip, steps)
   var second = Rectangles.new(@puzzle.second, @puzzle.may_flip, steps)
   var tries = 0
@@ -123,16 +131,16 @@ fn Detours.search_turned(self, area: Int, may_go_on: fn() -> Bool) -> (List<Piec
   if rivals.is_empty() { return none }
   is_named = max(@puzzle.first.size(), @puzzle.second.size()) <= named_size
   share = if is_named { named_share } else { turned_share }
-  allowance = @tally.rounds / (share * rivals.size)
+  allowance = @spent / (share * rivals.size)
 
   // A rival has to get through the smaller areas too.
-  if allowance <= @tally.earlier_rounds { return none }
+  if allowance < starting_effort + @spent_before { return none }
   for rival in rivals {
     if not may_go_on() { return none }
-    var tally = Tally {}
-    outcome = search.unaided(rival, @min_area, @max_area, (open_area, _) => {
-      tally.count(open_area)
-      tally.earlier_rounds + tally.rounds <= allowance and may_go_on()
+    var left = allowance - starting_effort
+    outcome = search.unaided(rival, @min_area, @max_area, (_, spent, _) => {
+      left -= spent
+      left >= 0 and may_go_on()
     }, @effort)
 
     if outcome is :smallest(tray) and tray.area() == area { return (tray.first, tray.second) }

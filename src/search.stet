@@ -18,6 +18,7 @@ pub type Outcome =
   | stopped_at(area: Int)  // No smaller tray fits, but this area wasn't searched in full.
 
 const effort_per_turn = 1 << 16  // about a millisecond
+const packing_effort = 64        // roughly, for each square of each try
 
 // Before each round, `may_go_on` is told the smallest area that isn't yet ruled out.
 pub fn search(
@@ -46,8 +47,9 @@ pub fn search(
   }
 
   var detours = Detours.new(puzzle, min_area, max_area, effort), finding: (Int, Finding)? = none
-  outcome = unaided(puzzle, min_area, max_area, (area, stock) => {
-    if finding is none and detours.explore(area, stock, () => may_go_on(area)) is some(found) {
+  outcome = unaided(puzzle, min_area, max_area, (area, spent, stock) => {
+    if finding is none
+        and detours.explore(area, spent, stock, () => may_go_on(area)) is some(found) {
       finding = (area, found)
     }
 
@@ -65,12 +67,13 @@ pub fn search(
   :smallest(tray)
 }
 
-// The same search, with no detours. `may_go_on` is also told the small trays that it has found.
+// The same search, with no detours. `may_go_on` is also told the effort that the last round took,
+// and the small trays that have been found.
 pub fn unaided(
   puzzle: Puzzle,
   min_area: Int,
   max_area: Int,
-  may_go_on: fn(Int, Stock) -> Bool,
+  may_go_on: fn(Int, Int, Stock) -> Bool,
   effort: Int,
 ) -> Outcome {
   require min_area >= 1
@@ -146,7 +149,7 @@ fn solve<words>(
   puzzle: Puzzle,
   min_area: Int,
   max_area: Int,
-  may_go_on: fn(Int, Stock) -> Bool,
+  may_go_on: fn(Int, Int, Stock) -> Bool,
   effort: Int,
 ) -> Outcome {
   require min_area >= 1
@@ -178,8 +181,8 @@ fn solve<words>(
     if first_sum == first_area { break }
     tables.aim_at(:other_than(stock.sums))
     limit = min(first_sum - 1, last_area)
-    outcome = deepen(edit tables, step, last_part, limit, area => {
-      may_go_on(max(area, first_area), stock)
+    outcome = deepen(edit tables, step, last_part, limit, (area, spent) => {
+      may_go_on(max(area, first_area), spent, stock)
     }, effort)
 
     prove are_searched<words>(min_area, min(outcome.first_open_area(), first_sum), step, puzzle)
@@ -195,8 +198,15 @@ fn solve<words>(
   }
 
   prove are_searched<words>(min_area, min(first_sum, last_area + 1), step, puzzle)
-  outcome =
-    join(edit tables, stock, step, first_sum, last_area, area => may_go_on(area, stock), effort)
+  outcome = join(
+    edit tables,
+    stock,
+    step,
+    first_sum,
+    last_area,
+    (area, spent) => may_go_on(area, spent, stock),
+    effort,
+  )
   prove are_searched<words>(min_area, outcome.first_open_area(), step, puzzle)
   outcome
 }
@@ -220,7 +230,7 @@ fn join<words>(
   step: Int,
   first_area: Int,
   last_area: Int,
-  may_go_on: fn(Int) -> Bool,
+  may_go_on: fn(Int, Int) -> Bool,
   effort: Int,
 ) -> Outcome {
   require step > 0, first_area > 0, first_area % step == 0
@@ -237,7 +247,8 @@ fn join<words>(
     invariant tables.puzzle == old tables.puzzle and area >= first_area and area % step == 0
     invariant are_searched<words>(first_area, area, step, old tables.puzzle)
 
-    if stock.pack(tables.puzzle, area, () => may_go_on(area)) is some((first, second)) {
+    packed = stock.pack(tables.puzzle, area, () => may_go_on(area, area * packing_effort))
+    if packed is some((first, second)) {
       tray = checked_tray(tables.puzzle, first, second)
       if tray.area() != area { panic("the parts made a tray of another area") }
       return :smallest(tray)
@@ -259,7 +270,7 @@ fn deepen<words>(
   step: Int,
   start: Int,
   last_area: Int,
-  may_go_on: fn(Int) -> Bool,
+  may_go_on: fn(Int, Int) -> Bool,
   effort: Int,
 ) -> Outcome {
   require step > 0, start >= 0, start % step == 0
@@ -281,7 +292,8 @@ fn deepen<words>(
   )
 
   // A move takes longer with larger shapes.
-  turn = effort.ceil_div(words * (tables.puzzle.first.size() + tables.puzzle.second.size()))
+  move_effort = words * (tables.puzzle.first.size() + tables.puzzle.second.size())
+  turn = effort.ceil_div(move_effort)
 
   // No tray that's wanted has an area of `ruled_out` or less, and those above `last_open` don't
   // matter.
@@ -296,10 +308,19 @@ fn deepen<words>(
     leap = pace.next_leap((last_open - ruled_out) / step)
     area = ruled_out + leap.steps * step
     if leap.is_crowded { contest.crowd(edit tables) }
-    expected = contest.rehearse(edit tables, leap.expected, () => may_go_on(ruled_out + step))
+    expected = contest.rehearse(
+      edit tables,
+      leap.expected,
+      moves => may_go_on(ruled_out + step, moves * move_effort),
+    )
     pace.revise(leap, expected)
     allowance = leap.allowance() else Int.max_value()
-    match contest.attempt(edit tables, area, allowance, () => may_go_on(ruled_out + step)) {
+    match contest.attempt(
+      edit tables,
+      area,
+      allowance,
+      moves => may_go_on(ruled_out + step, moves * move_effort),
+    ) {
       :exhausted(moves) => {
         proof none_between(area, step)
         ruled_out = area

@@ -32,13 +32,12 @@ fn expect_of_every_tactic(puzzle: Puzzle, max_area: Int, expected: Int?) {
     tables.adopt(tactic)
     if ruled_out > 0 {
       var crew = Crew.new(tables, ruled_out, 20)
-      expect crew.work(tables, Int.max_value(), () => true) is :exhausted(_)
+      expect crew.work(tables, Int.max_value(), _ => true) is :exhausted(_)
     }
 
     if expected is some(area) {
       var crew = Crew.new(tables, area, 20)
-      :found(growth) =
-        crew.work(tables, Int.max_value(), () => true) else panic("a tray was missed")
+      :found(growth) = crew.work(tables, Int.max_value(), _ => true) else panic("a tray was missed")
       expect tray_from(tables, growth).area() == area
     }
   }
@@ -343,7 +342,7 @@ test "joining groups finds just the areas that the plain solver does" (
   for area in step..=window.area() by step {
     tables.aim_at(:at_least(area))
     var crew = Crew.new(tables, area, 20)
-    match crew.work(tables, Int.max_value(), () => true) {
+    match crew.work(tables, Int.max_value(), _ => true) {
       :found(growth) => expect areas.has(area) and tray_from(tables, growth).area() == area
       else => expect not areas.has(area)
     }

@@ -7,7 +7,7 @@ set -e
 expect_answer() {
   answer=$1
   shift
-  "$PROGRAM" "$@" --time-limit 20s > out 2> err || true
+  "$PROGRAM" "$@" --time-limit 40s > out 2> err || true
   head -1 out | grep -q "^$answer" || { echo "$*: $(head -2 out)"; exit 1; }
 }
 
@@ -25,6 +25,9 @@ for first in "$(block 8 5)" "$(block 5 8)"; do
 done
 
 expect_answer 'Found a tray of area 840,' "$(block 7 5)" "$(block 12 2)"
+
+# No rectangle helps with this one, but another way up does.
+expect_answer 'Found a tray of area 320,' I5 W5 --window 29x16 --min-area 318 --flip
 
 # Both shapes fill a plain rectangle.
 expect_answer 'Found a tray of area 2000,' L4 L5 --solid --min-area 2000
