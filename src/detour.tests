@@ -1,0 +1,68 @@
+import random
+import ./helpers { puzzle_of }
+import ./model
+import ./planted
+import ./puzzle { Side }
+import ./tray { Tray }
+
+const turn = 1 << 16
+
+// This is enough effort for every kind of detour to be taken.
+const long_search = 1 << 30
+
+// The search settles a small window before any detour is taken, so this takes them at every area.
+test "what a detour shows of an area agrees with the plain solver" (
+  seed: u32,
+  may_flip: Bool,
+  must_be_solid: Bool,
+) {
+  (sizes, width, height) =
+    each(([1, 4], 5, 4), ([2, 3], 3, 5), ([3, 4], 6, 4), ([4, 4], 4, 6), ([5, 5], 6, 5))
+  var rng = random.new(seed)
+  shapes = sizes.map(size => planted.any_shape(edit rng, size))
+  window = Window { width: Side(width), height: Side(height) }
+  puzzle = Puzzle { first: shapes[0], second: shapes[1], may_flip, window, must_be_solid }
+  areas = model.areas(puzzle)
+  var stock = Stock.new(window.area())
+  if search.search(puzzle, window.area(), _ => true) is :smallest(part) { stock.add(part) }
+
+  // A tray may lie either way round until the search has turned it.
+  roomy = Puzzle { ..puzzle, window: Window { width: 6, height: 6 } }
+  for area in 1..=window.area() {
+    var detours = Detours.new(puzzle, area, window.area(), turn)
+    match detours.explore(area, long_search, stock, () => true) {
+      some(:tilings(first, second)) => {
+        expect areas.has(area) and Tray.check(roomy, first, second).area() == area
+      }
+      some(:too_large) => expect areas.all(other => other < area)
+      none => {}
+    }
+  }
+}
+
+test "no detour is taken until one area has had enough effort, and then not until that doubles" {
+  var detours = Detours.new(puzzle_of("I2 O4", false, 7, 9), 49, 63, turn)
+  rounds = [
+    (52, first_detour - 1),
+    (56, first_detour - 1),
+    (56, 1),
+    (56, first_detour - 1),
+    (56, 1),
+  ]
+  taken = rounds.map(((area, spent)) => {
+    detours.explore(area, spent, Stock.new(63), () => true) is not none
+  })
+
+  expect taken == [false, false, true, false, true]
+}
+
+test "a turned puzzle's tray is given back in the shapes that were typed, unless it's stopped" {
+  // They fill no rectangle, so no other detour finds this tray.
+  (puzzle, may_go_on) = (puzzle_of("O4 S4", false), each(true, false))
+  var detours = Detours.new(puzzle, 1, 4096, turn)
+  finding = detours.explore(16, long_search, Stock.new(4096), () => may_go_on)
+  expect (finding is not none) == may_go_on
+  if finding is some(:tilings(first, second)) {
+    expect Tray.check(puzzle, first, second).area() == 16
+  }
+}
