@@ -35,7 +35,7 @@ const named_size = 5
 const starting_effort = 1 << 16
 
 pub type Detours {
-  pub readonly puzzle: Puzzle,
+  puzzle: Puzzle,
   min_area: Int,
   max_area: Int,
   effort: Int,
@@ -53,7 +53,7 @@ pub fn Detours.new(take puzzle: Puzzle, min_area: Int, max_area: Int, effort: In
 // What a detour shows of the area that the search is on.
 pub type Finding =
   | tilings(first: List<Piece>, second: List<Piece>)  // These make a tray of that area.
-  | too_large                                         // No tray has that area or more.
+  | too_large(steps: Int)  // No tray has that area or more, as so many steps show.
 
 // It's called before each round, with the smallest area that isn't yet ruled out, the effort
 // that the last round took, and the small trays so far.
@@ -64,9 +64,6 @@ pub fn Detours.explore(
   stock: Stock,
   may_go_on: fn() -> Bool,
 ) -> Finding? {
-  claim @puzzle == old @puzzle
-  claim if result is some(:too_large) { is_too_large(@puzzle, area) }
-
   if area != @area {
     (@area, @spent, @spent_before, @next_detour) = (area, 0, @spent_before + @spent, first_detour)
   }
@@ -76,17 +73,13 @@ pub fn Detours.explore(
   @next_detour = 2 * @spent
 
   steps = min(@spent / effort_per_window_step, max_window_steps)
-  if capacity.is_exceeded(@puzzle, area, steps) { return :too_large }
+  if capacity.is_exceeded(@puzzle, area, steps) { return :too_large(steps) }
 
   (first, second) = try (@fill_rectangle(area, stock) else @search_turned(area, may_go_on))
   :tilings(
     first.map(cells => @puzzle.first.laid_over(cells)),
     second.map(cells => @puzzle.second.laid_over(cells)),
   )
-}
-
-pub spec fn is_too_large(puzzle: Puzzle, area: Int) -> Bool {
-  any capacity.is_exceeded(asked, least) returned true { asked == puzzle and least == area }
 }
 
 // Each shape can fill a rectangle without regard to the other, which takes next to no search. If

@@ -34,7 +34,7 @@ test "what a detour shows of an area agrees with the plain solver" (
       some(:tilings(first, second)) => {
         expect areas.has(area) and Tray.check(roomy, first, second).area() == area
       }
-      some(:too_large) => expect areas.all(other => other < area)
+      some(:too_large(_)) => expect areas.all(other => other < area)
       none => {}
     }
   }

@@ -1,4 +1,5 @@
 // Deepens by area, until a tray is found and every smaller area has been ruled out.
+import ./capacity
 import ./contest { Contest }
 import ./detour { Detours, Finding }
 import ./goal { Goal }
@@ -35,36 +36,61 @@ pub fn search(
     tray.puzzle == puzzle and min_area <= tray.cells.size <= max_area
   }
 
-  // An area is only said to be ruled out if a search that covers it was finished.
-  claim is_backed<1>(result, puzzle, min_area)
-    or is_backed<2>(result, puzzle, min_area)
-    or is_backed<4>(result, puzzle, min_area)
-    or is_backed<8>(result, puzzle, min_area)
+  // The answer is concluded from a search of this puzzle. `unaided` and `conclude` each say what
+  // they may rule out.
+  claim any conclude returned answer { answer == result }
+  claim before conclude(concluded, searched, _, _) {
+    concluded == puzzle and any unaided(asked, least) returned own {
+      asked == puzzle and least == min_area and own == searched
+    }
+  }
 
   // "None" covers all that was asked for.
   claim if result is :none_up_to(area) {
     area == min(max_area, puzzle.window.width * puzzle.window.height)
   }
 
-  var detours = Detours.new(puzzle, min_area, max_area, effort), finding: (Int, Finding)? = none
+  var detours = Detours.new(puzzle, min_area, max_area, effort), finding: Finding? = none
   outcome = unaided(puzzle, min_area, max_area, (area, spent, stock) => {
-    if finding is none
-        and detours.explore(area, spent, stock, () => may_go_on(area)) is some(found) {
-      finding = (area, found)
+    if finding is none {
+      finding = detours.explore(area, spent, stock, () => may_go_on(area))
     }
 
     finding is none and may_go_on(area)
   }, effort)
 
-  (area, found) = finding else return outcome
-  if not (outcome is :stopped_at(stopped) and stopped == area) {
-    panic("the search went on after a detour had settled it")
-  }
+  conclude(puzzle, outcome, finding, min(max_area, puzzle.window.area()))
+}
 
-  :tilings(first, second) = found else return :none_up_to(min(max_area, puzzle.window.area()))
-  tray = checked_tray(puzzle, first, second)
-  if tray.area() != area { panic("a detour found a tray of another area") }
-  :smallest(tray)
+// Returns the search's own outcome, unless a detour settled the area that it stopped at. What the
+// detour found is checked against that area first.
+fn conclude(
+  puzzle: Puzzle,
+  take outcome: Outcome,
+  take finding: Finding?,
+  last_area: Int,
+) -> Outcome {
+  // No more is ruled out than the search did, apart from areas that the window can't hold.
+  claim result == old outcome
+    or (old outcome is :stopped_at(area) and match result {
+      :smallest(tray) => tray.puzzle == puzzle and tray.cells.size == area
+      :none_up_to(last) => last == last_area and is_too_large(area, puzzle)
+      :stopped_at(_) => false
+    })
+
+  :stopped_at(area) = outcome else return outcome
+  match take finding {
+    none => outcome
+    some(:tilings(first, second)) => {
+      tray = checked_tray(puzzle, first, second)
+      if tray.area() != area { panic("a detour found a tray of another area") }
+      :smallest(tray)
+    }
+    some(:too_large(steps)) => {
+      if not capacity.is_exceeded(puzzle, area, steps) { panic("a detour ruled out another area") }
+      :none_up_to(last_area)
+    }
+  }
 }
 
 // The same search, with no detours. `may_go_on` is also told the effort that the last round took,
@@ -81,10 +107,9 @@ pub fn unaided(
     tray.puzzle == puzzle and min_area <= tray.cells.size <= max_area
   }
 
-  claim is_backed<1>(result, puzzle, min_area)
-    or is_backed<2>(result, puzzle, min_area)
-    or is_backed<4>(result, puzzle, min_area)
-    or is_backed<8>(result, puzzle, min_area)
+  // An area is only said to be ruled out if a search that covers it was finished.
+  claim is_searched_to(result.first_open_area(), puzzle, min_area)
+  claim if result is :stopped_at(area) { min_area <= area <= max_area }
   claim if result is :none_up_to(area) {
     area == min(max_area, puzzle.window.width * puzzle.window.height)
   }
@@ -103,10 +128,21 @@ pub fn unaided(
   }
 }
 
-spec fn is_backed<words>(outcome: Outcome, puzzle: Puzzle, min_area: Int) -> Bool {
+spec fn is_too_large(area: Int, puzzle: Puzzle) -> Bool {
+  any capacity.is_exceeded(asked, least) returned true { asked == puzzle and least == area }
+}
+
+// Every area from `min_area` up to that one is ruled out, whichever size of set was used.
+spec fn is_searched_to(end: Int, puzzle: Puzzle, min_area: Int) -> Bool {
+  is_backed<1>(end, puzzle, min_area)
+    or is_backed<2>(end, puzzle, min_area)
+    or is_backed<4>(end, puzzle, min_area)
+    or is_backed<8>(end, puzzle, min_area)
+}
+
+spec fn is_backed<words>(end: Int, puzzle: Puzzle, min_area: Int) -> Bool {
   any Tables<words>.area_step(stepped) returned step {
-    stepped.puzzle == puzzle
-      and are_searched<words>(min_area, outcome.first_open_area(), step, puzzle)
+    stepped.puzzle == puzzle and step > 0 and are_searched<words>(min_area, end, step, puzzle)
   }
 }
 
@@ -157,7 +193,8 @@ fn solve<words>(
     tray.puzzle == puzzle and min_area <= tray.cells.size <= max_area
   }
 
-  claim is_backed<words>(result, puzzle, min_area)
+  claim is_backed<words>(result.first_open_area(), puzzle, min_area)
+  claim if result is :stopped_at(area) { min_area <= area <= max_area }
   claim if result is :none_up_to(area) {
     area == min(max_area, puzzle.window.width * puzzle.window.height)
   }
@@ -215,6 +252,7 @@ fn solve<words>(
 fn next_sum(sums: Set<Int>, first_area: Int, last_area: Int, step: Int) -> Int {
   require step > 0, first_area >= 0, first_area % step == 0
   claim result >= first_area and result % step == 0
+  claim result == first_area or first_area <= last_area
   claim every area in first_area..result { area % step != 0 or not sums.has(area) }
 
   var area = first_area
@@ -240,7 +278,7 @@ fn join<words>(
 
   claim are_searched<words>(first_area, result.first_open_area(), step, old tables.puzzle)
   claim if result is :none_up_to(area) { area == last_area }
-  claim if result is :stopped_at(area) { area <= last_area }
+  claim if result is :stopped_at(area) { first_area <= area <= last_area }
 
   var area = first_area
   while area <= last_area {
@@ -282,7 +320,7 @@ fn deepen<words>(
   }
 
   claim if result is :none_up_to(area) { area == last_area }
-  claim if result is :stopped_at(area) { area <= last_area }
+  claim if result is :stopped_at(area) { start + step <= area <= last_area }
   claim are_searched_for<words>(
     old tables.goal,
     start + 1,
