@@ -19,8 +19,10 @@ const first_detour = 1 << 20
 const effort_per_window_step = 512
 const effort_per_rectangle_step = 4096
 
-// A sweep remembers something at each step, so this limits its memory.
+// A sweep remembers something at each step, and can't be stopped, so these keep memory and the time
+// limit in hand.
 const max_window_steps = 1 << 20
+const max_rectangle_steps = 1 << 15
 
 // A smaller rectangle leaves more to pack beside it, which is slower and seldom works.
 const max_rectangles = 16
@@ -30,9 +32,6 @@ const max_rectangles = 16
 const turned_share = 4
 const named_share = 16
 const named_size = 5
-
-// It takes about this much to fill a turned puzzle's tables, and give it its first rounds.
-const starting_effort = 1 << 16
 
 pub type Detours {
   puzzle: Puzzle,
@@ -55,8 +54,8 @@ pub type Finding =
   | tilings(first: List<Piece>, second: List<Piece>)  // These make a tray of that area.
   | too_large(steps: Int)  // No tray has that area or more, as so many steps show.
 
-// It's called before each round, with the smallest area that isn't yet ruled out, the effort
-// that the last round took, and the small trays so far.
+// It's called before each round, with the smallest area that isn't yet ruled out, the effort that
+// the last round took, and the small trays so far.
 pub fn Detours.explore(
   edit self,
   area: Int,
@@ -85,7 +84,7 @@ pub fn Detours.explore(
 // Each shape can fill a rectangle without regard to the other, which takes next to no search. If
 // that's short of the area, small trays make up the rest.
 fn Detours.fill_rectangle(self, area: Int, stock: Stock) -> (List<Piece>, List<Piece>)? {
-  steps = @spent / effort_per_rectangle_step
+  steps = min(@spent / effort_per_rectangle_step, max_rectangle_steps)
   var first = Rectangles.new(@puzzle.first, @puzzle.may_flip, steps)
   var second = Rectangles.new(@puzzle.second, @puzzle.may_flip, steps)
   var tries = 0
@@ -122,15 +121,15 @@ fn rectangles_toward(area: Int, stock: Stock, window: Window) -> List<Window> {
 fn Detours.search_turned(self, area: Int, may_go_on: fn() -> Bool) -> (List<Piece>, List<Piece>)? {
   rivals = turned_puzzles(@puzzle)
   if rivals.is_empty() { return none }
-  is_named = max(@puzzle.first.size(), @puzzle.second.size()) <= named_size
-  share = if is_named { named_share } else { turned_share }
-  allowance = @spent / (share * rivals.size)
+  size = max(@puzzle.first.size(), @puzzle.second.size())
+  share = if size <= named_size { named_share } else { turned_share }
+  allowance = @spent / (share * rivals.size) - starting_effort(size)
 
   // A rival has to get through the smaller areas too.
-  if allowance < starting_effort + @spent_before { return none }
+  if allowance < @spent_before { return none }
   for rival in rivals {
     if not may_go_on() { return none }
-    var left = allowance - starting_effort
+    var left = allowance
     outcome = search.unaided(rival, @min_area, @max_area, (_, spent, _) => {
       left -= spent
       left >= 0 and may_go_on()
@@ -141,6 +140,9 @@ fn Detours.search_turned(self, area: Int, may_go_on: fn() -> Bool) -> (List<Piec
 
   none
 }
+
+// It takes about this much to fill the tables for shapes of that size, and to run the first rounds.
+fn starting_effort(size: Int) -> Int { (1 << 16) + 256 * size * size }
 
 // Returns the same puzzle, with its shapes typed in each of the other ways up.
 fn turned_puzzles(puzzle: Puzzle) -> List<Puzzle> {

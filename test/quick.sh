@@ -42,3 +42,5 @@ expect_answer 'No tray of area 49 to 63 fits in a window of 7x9, with no flips.$
   I2 O4 --window 7x9 --min-area 49
 expect_answer 'No tray of area 65 to 81 fits in a window of 9x9, with no flips.$' \
   I2 O4 --window 9x9 --min-area 65
+expect_answer 'No tray of area 3845 to 3969 ' I2 O4 --window 63x63 --min-area 3845
+expect_answer 'No tray of area 97 to 100 ' I2 L4 --window 10x10 --min-area 97

@@ -36,3 +36,10 @@ code=0
 [ "$code" = 3 ]
 grep -q '^No tray of area 3999 to 3999 fits' out
 grep -q 'searching area 4000, since no smaller tray of 3999 squares or more' err
+
+# A detour ends the same way on any number of cores. The first is a rectangle with a small tray
+# beside it, and the second is found another way up.
+for puzzle in "L4 L5 --solid --min-area 2001" "xxxxxxxxxxx/xxxxxxxxxxx Y5"; do
+  "$PROGRAM" $puzzle > out
+  for cores in 1 3; do STET_CORES=$cores "$PROGRAM" $puzzle | cmp - out; done
+done
