@@ -413,6 +413,9 @@ fn settled_within(rounds: Int, puzzle: Puzzle, min_area: Int = 1) -> Int? {
   }
 }
 
+// This is about a second at most. It allows for the short rounds of packing and of turned puzzles.
+const soon = 300
+
 fn block(width: Int, height: Int) -> Text { "{"x".repeat(width)}/".repeat(height) }
 
 test "blocks that are settled at once one way up are soon settled every way up" (seed: u32) {
@@ -424,7 +427,12 @@ test "blocks that are settled at once one way up are soon settled every way up" 
   })
 
   area = puzzles.filter_map(puzzle => settled_within(3, puzzle)).first() else return
-  for puzzle in puzzles { expect settled_within(60, puzzle) == area }
+  for puzzle in puzzles { expect settled_within(soon, puzzle) == area }
+}
+
+test "blocks whose smallest tray is no rectangle are soon settled every way up" {
+  shapes = "{each(block(12, 5), block(5, 12))} {each(block(11, 5), block(5, 11))}"
+  expect settled_within(soon, puzzle_of(shapes, false)) == 660
 }
 
 // Each shape fills a brick of that size with no flips, and so any rectangle that's made of them.
@@ -457,7 +465,7 @@ test "a rectangle that both shapes fill is soon found, in any window that holds 
     must_be_solid: rng.chance(0.5),
   }
 
-  expect settled_within(60, puzzle, width * height) == width * height
+  expect settled_within(soon, puzzle, width * height) == width * height
 }
 
 test "a window holds just so many square pieces, and asking for more is soon refused" (seed: u32) {
@@ -468,8 +476,8 @@ test "a window holds just so many square pieces, and asking for more is soon ref
   var shapes = [block(side, side), if side == 3 { "I3" } else { "I2" }]
   rng.shuffle(edit shapes)
   puzzle = puzzle_of(shapes.join(" "), rng.chance(0.5), Side(width), Side(height))
-  expect settled_within(60, puzzle, most) == most
-  expect settled_within(60, puzzle, most + 1) == 0
+  expect settled_within(soon, puzzle, most) == most
+  expect settled_within(soon, puzzle, most + 1) == 0
 }
 
 // It's well known that T4 only fills a rectangle whose sides are multiples of 4, that L4 needs a
