@@ -1,9 +1,7 @@
 # Notes
 
 ## Open questions
-- Should `--min-area` count a tray that's just smaller trays side by side? It's one connected figure
-  that both shapes fill, so it's taken to count, and it's often what's drawn. It may be an easier puzzle
-  than one of the same area whose pieces are all linked by overlaps.
+None.
 
 ## Rules that must always hold
 1. Either set of pieces fills exactly the same tray, with no gap and no overlap.
@@ -11,7 +9,7 @@
 3. The tray's area is a multiple of both piece sizes.
 4. Every piece is my shape, and none is flipped over unless I allowed it.
 5. A tray is called smallest, or I'm told that there's none, only for a window and a range of areas
-   that were searched in full.
+   that were searched in full, or shown to have no tray.
 6. The drawing shows the tray and the pieces that were found.
 7. With `--solid`, the tray has no island, and "smallest" or "none" is true of all trays without
    islands in the window and range.
@@ -21,17 +19,19 @@
 10. The tray never has fewer squares than `--min-area`, or more than `--max-area`.
 11. With `--min-area`, "smallest" or "none" is true of all trays of that many squares or more in the
     window and range, and the answer and the progress reports say so.
-12. Without `--min-area`, every answer and every sheet is as it was before that option, and comes as fast.
+12. A change for speed alters no area and no "none", though it may draw another of the smallest trays.
+    Pairs of named shapes stay as fast, and no other puzzle that's quick becomes a long wait.
 13. A piece is starred, and counted as flipped, exactly when I have to turn it over.
 
 ## Other rules
 - Squares are joined by their edges, in a shape and in a tray. Touching at a corner isn't enough.
+- Smaller trays side by side count as a tray, so long as they make one connected figure.
 - A piece may always be turned by quarter turns. One `--flip` covers both shapes.
 - An error is given for a shape in several parts, or with a capital X in its drawing.
 - A shape has at most 64 squares.
 - If several trays are smallest, just one is drawn. Without `--solid`, it may have islands even if
-  another has none. The same command always draws the same one, but other options, or another
-  version, may draw another.
+  another has none. The same command always draws the same one, but other options, a shape
+  that's typed another way up, or another version, may draw another.
 - A search that runs out of time draws no tray and writes no sheet, even if it has come across a tray.
 - A tray is drawn with its longer side across, unless the window is taller than it's wide.
 - The two tilings are drawn side by side if they fit in 80 columns, and otherwise one above the other.

@@ -60,8 +60,15 @@ a millisecond. With flips, the 14 pieces for `T5 W5` take a twentieth of a secon
 - with flips, `I5 X5`, `L5 X5`, `W5 X5` and `X5 Z5`
 - without, `I5 X5`, `I5 Z5`, `N5 X5` and `W5 X5`
 
-A large shape with a small one can be slow too, as a 5x7 block is with `T4`, and so can a long bar in
-a narrow window. A search that takes over a second reports its progress on standard error.
+Some smaller pairs go on and on too, such as `I3 X5`, `O4 T5` and `O4 S4 --solid`. So can a large shape
+with a small one, or a long bar in a narrow window. A search that takes over a second reports its
+progress on standard error.
+
+A search that's getting nowhere also tries plain rectangles, and the shapes typed each other way up. So
+a tray that's found in milliseconds one way up takes a few seconds at most in the puzzles that we've
+tried, and usually far less. But the other ways only get a small share of the time, so **a search that
+takes seconds one way up can still take minutes another.** A block of 13x3 with `T4` does, and is
+quickest typed upright.
 
 Some pairs that have a tray with islands may have none without, and the search can't always tell. With
 flips and `--solid`, ten seconds don't settle `I5 T5`, `I5 U5`, `I5 Z5`, `T5 U5`, `T5 Z5`, `U5 V5` or
@@ -72,13 +79,20 @@ With `--min-area`, the answer and the progress reports name N, and say nothing a
 tray is always one connected figure, but it may be smaller trays side by side.
 
 For the 42 pairs of pentominoes whose smallest tray with flips has two pieces, an N of 11, 21, 31, 41 or
-51 takes a quarter of a second at most, and 60, 100 or 1000 takes milliseconds. Two things can be slow,
-so give those a `--time-limit`:
+51 takes a quarter of a second at most, and 60, 100 or 1000 takes milliseconds. It's also quick if both
+shapes fill a plain rectangle of that area, or of a little less, as in `L4 L5 --min-area 2000`. And it's
+quick to say that a small window can't hold so many pieces of one shape, as in
+`I2 O4 --window 7x9 --min-area 49`. These can still be slow, so give them a `--time-limit`:
 - **A large area that smaller trays don't add up to** has to be searched in full. `I4 O4 --min-area 100`
   isn't settled in seconds, though 104 or 4096 is at once, since that pair has a tray of 8. So for a
   large tray, make N a multiple of the smallest one's area.
-- **A tray that has to fill most of its window,** from about 10x10 up. In the default window, that
-  begins at some 2,500 squares, unless the small trays pack well.
+- **A tray that has to fill most of its window,** from about 8x8 up, if no such rectangle helps. In the
+  default window, that begins at some 2,000 squares, as in `O4 F5 --min-area 2000`, unless the small
+  trays pack well.
+- **An area that each shape could fill alone, though there may be no tray,** as in
+  `T4 F5 --window 11x9 --min-area 78`.
+- **More than a window of over about 12x12 holds,** as in `I2 L4 --flip --window 14x14 --min-area 196`.
+  Squares and bars are the exception, and are quick in any window.
 
 ### The cutting sheet
 The sheet is at true size, in millimetres. **Its lengths are exact, with no allowance for the blade,**
@@ -102,6 +116,9 @@ left as it was, and the answer is still printed.
 | growth.stet, tiling.stet | Grows both tilings, always covering a cell where their masks differ |
 | goal.stet | Says which trays a search is after, and when their pieces all have to be linked |
 | packing.stet | Adds up small trays' areas, and packs them side by side to reach `--min-area` |
+| detour.stet | What else is tried when a search stays on one area: the next two rows, and the shapes turned |
+| rectangle.stet, sweep.stet | Fills plain rectangles, and fits pieces of one shape into a small window |
+| capacity.stet | Shows that a window can't hold so many pieces of one shape |
 | wood.stet | The cells that a search leaves out, when it joins groups of linked pieces itself |
 | extent.stet, balance.stet | Keeps to one of a tray's turned and mirrored images, which is light on top |
 | coloring.stet | Checkerboard and stripe tests, which rule out areas and branches |
@@ -120,8 +137,8 @@ test/survey.sh runs the 234 searches that it's tuned on, in under a second and 3
 ## What's proved, and what's tested
 The proofs begin with the puzzle that the search is handed, and end with the result that it returns.
 It's only tested that the search is handed the shapes and options that you typed, and that the printed
-answer and drawing show its result. The proofs say nothing about a run that panics, which is a crash
-with no answer.
+answer and drawing show its result, with stars on just the pieces that have to be flipped.
+The proofs say nothing about a run that panics, which is a crash with no answer.
 
 ### That a tray is right
 This is checked on every run, and the program panics if a tray fails the check. It's proved that the
@@ -148,8 +165,9 @@ square by square. That the rows are full, and that a failed write spoils nothing
 **This isn't proved,** because it's only tested that a search which runs to its end misses no tray.
 Two parts of it are proved.
 
-**No area is skipped.** An area is only called ruled out if a search for it ran to its end, or if the
-piece sizes or the colorings show that no tray has it. A search that's stopped or given up rules nothing
+**No area is skipped.** An area is only called ruled out if a search for it ran to its end, if the
+piece sizes or the colorings show that no tray has it, or if the test of what the window holds refused
+it or a smaller area. That test itself isn't proved. A search that's stopped or given up rules nothing
 out. That holds for "smallest", "none" and "time ran out", and "none" covers the whole range of areas
 that the search was handed, up to the window's area.
 
@@ -181,6 +199,8 @@ The rest of the search is **only tested**:
   too little of the window is left. Packing small trays side by side rules nothing out, and its tray is
   checked like any other.
 - With `--solid`, telling whether an enclosed cell can still be covered.
+- The test of what the window holds: that it only refuses an area if so many pieces of one shape don't
+  fit. Rectangles and turned shapes rule nothing out, and their trays are checked like any other.
 
 The tests for those are:
 - **Planted trays.** Random trays of up to hundreds of pieces, 64 rows and shapes of 64 squares. The
@@ -190,6 +210,8 @@ The tests for those are:
   up to 5x64, with shapes of up to 11 squares. One grows trays of up to 32 cells in larger windows.
   The first and the last also look for solid trays, and neither takes their pieces to be linked.
   The first is also compared from every `--min-area`, in windows of up to 36 cells.
+- **What a window holds,** against the first of those solvers, and against known limits for squares
+  and bars in windows of up to 64x62.
 - **Counts of moves,** which have to be the same whether or not a search is shared among cores.
 - **Known areas,** for the survey, for shapes of up to 64 squares and for a tray of 4,032.
 
@@ -200,4 +222,5 @@ another order and finds a tray in an area that was ruled out.
 These are only tested:
 - That the same tray is found on one core as on several.
 - That the time limit is kept.
+- That blocks either way up, plain rectangles, and areas that a window can't hold are soon settled.
 - That the progress reports name the area that the search would name if it were stopped then.
