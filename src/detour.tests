@@ -18,7 +18,7 @@ test "what a detour shows of an area agrees with the plain solver" (
 ) {
   set_time_limit(120s)
   (sizes, width, height) =
-    each(([1, 4], 5, 4), ([2, 3], 3, 5), ([3, 4], 6, 4), ([4, 4], 4, 6), ([5, 5], 6, 5))
+    each(([1, 4], 4, 4), ([2, 3], 3, 5), ([3, 4], 6, 4), ([4, 4], 4, 6), ([5, 5], 6, 5))
   var rng = random.new(seed)
   shapes = sizes.map(size => planted.any_shape(edit rng, size))
   window = Window { width: Side(width), height: Side(height) }
