@@ -1,32 +1,25 @@
 # Notes
 
-## Open questions
-None.
-
 ## Rules that must always hold
 1. Either set of pieces fills exactly the same tray, with no gap and no overlap.
-2. The tray is one connected figure, and fits in the window that I asked for.
-3. The tray's area is a multiple of both piece sizes.
+2. The tray is one connected figure, and fits in the window that I asked for. With `--solid`, it has
+   no island.
+3. The tray's area is a multiple of both piece sizes. It's never less than `--min-area`, or more than
+   `--max-area`.
 4. Every piece is my shape, and none is flipped over unless I allowed it.
 5. A tray is called smallest, or I'm told that there's none, only for a window and a range of areas
-   that were searched in full, or shown to have no tray.
-6. The drawing shows the tray and the pieces that were found.
-7. With `--solid`, the tray has no island, and "smallest" or "none" is true of all trays without
-   islands in the window and range.
+   that were searched in full, or shown to have no tray. That's true of every tray in them, or with
+   `--solid` of every one without islands. With `--min-area`, the range begins there, and the answer
+   and the progress reports say so.
+6. The drawing shows the tray and the pieces that were found. A piece is starred, and counted as
+   flipped, exactly when I have to turn it over.
+7. The number of islands that I'm told is the number that the tray has.
 8. The sheet has exactly the tray that's drawn, and exactly the pieces that fill it both ways, all at
    one scale.
-9. The number of islands that I'm told is the number that the tray has.
-10. The tray never has fewer squares than `--min-area`, or more than `--max-area`.
-11. With `--min-area`, "smallest" or "none" is true of all trays of that many squares or more in the
-    window and range, and the answer and the progress reports say so.
-12. A change for speed alters no area and no "none", though it may draw another of the smallest trays.
-    Pairs of named shapes stay as fast, and no other puzzle that's quick becomes a long wait.
-13. A piece is starred, and counted as flipped, exactly when I have to turn it over.
 
 ## Other rules
 - Squares are joined by their edges, in a shape and in a tray. Touching at a corner isn't enough.
-- Smaller trays side by side count as a tray, so long as they make one connected figure.
-- A piece may always be turned by quarter turns. One `--flip` covers both shapes.
+- One `--flip` covers both shapes.
 - An error is given for a shape in several parts, or with a capital X in its drawing.
 - A shape has at most 64 squares.
 - If several trays are smallest, just one is drawn. Without `--solid`, it may have islands even if
