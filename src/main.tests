@@ -18,6 +18,15 @@ fn printed(arguments: Str) -> (Int, Text) {
   (result.exit_code, result.stdout)
 }
 
+test "squares that only touch at a corner are refused, and so are more than 64" with scenarios {
+  (arguments, reason) =
+    each(("x./.x O1", "joined"), ("O1 {List.filled(5, "x".repeat(13)).join("/")}", "64"))
+  with_tool(() => {
+    result = run_command(arguments)
+    expect (result.exit_code, result.stdout) == (2, "") and result.stderr.contains(reason)
+  })
+}
+
 test "a space beside a slash is refused, and the message says what to type" with scenarios {
   arguments = each("'xxx / .x.' O1", "O1 'xx/ xx'", "'xx /xx' O1")
   with_tool(() => {
@@ -84,6 +93,26 @@ test "a tray is described, and drawn with both tilings" with scenarios {
 
     """
   with_tool(() => { expect printed("L3 xx") == (0, expected) })
+}
+
+test "a tray stands upright in a window that's taller than it's wide" with scenarios {
+  expected = """
+    Found a tray of area 3, which measures 1x3.
+    It's the smallest that fits in a window of 2x3, with no flips.
+
+    First: 1 piece      Second: 3 pieces
+    ░░░░░░░░░           ░░░░░░░░░
+    ░░┌───┐░░           ░░┌───┐░░
+    ░░│ · │░░           ░░│ · │░░
+    ░░│   │░░           ░░├───┤░░
+    ░░│ · │░░           ░░│ · │░░
+    ░░│   │░░           ░░├───┤░░
+    ░░│ · │░░           ░░│ · │░░
+    ░░└───┘░░           ░░└───┘░░
+    ░░░░░░░░░           ░░░░░░░░░
+
+    """
+  with_tool(() => { expect printed("i3 '#' --window 2x3") == (0, expected) })
 }
 
 test "a tray's islands are counted on a third line" with scenarios {
@@ -192,6 +221,8 @@ test "an empty search names its window and its range" with scenarios {
   with_tool(() => {
     expect printed("T4 O4 --max-area 15")
       == (1, "No tray of area 15 or less fits in a window of 64x64, with no flips.\n")
+    expect printed("T4 O4 --window 3x7 --max-area 9000")
+      == (1, "No tray of area 21 or less fits in a window of 3x7, with no flips.\n")
     expect printed("T4 O4 --window 3x7 --max-area 9000 --flip")
       == (1, "No tray of area 21 or less fits in a window of 3x7, with flips allowed.\n")
   })
@@ -207,9 +238,13 @@ test "a search that runs out of time rules out only the areas before the one it 
   with_tool(() => { expect printed("T4 O4 --time-limit 0s") == (3, expected) })
 }
 
-test "a bad limit is refused" with scenarios {
+test "a bad limit is refused by name" with scenarios {
   option = each("--window 65x4", "--window 4x0", "--window 4", "--window 4x4x4", "--max-area 0")
-  with_tool(() => { expect printed("T4 O4 {option}") == (2, "") })
+  with_tool(() => {
+    result = run_command("T4 O4 {option}")
+    expect (result.exit_code, result.stdout) == (2, "")
+    expect result.stderr.contains(option.cut(' ').0)
+  })
 }
 
 test "--cut writes a sheet at the scale that's asked for, and prints the same" with scenarios {
@@ -469,6 +504,10 @@ test "an empty search from --min-area names both ends of its range" with scenari
       "9 to 9 fits in a window of 3x3, with no flips",
     ),
     (
+      "I2 O4 --window 63x63 --min-area 3845",
+      "3845 to 3969 fits in a window of 63x63, with no flips",
+    ),
+    (
       "T4 O4 --min-area 8 --window 3x7 --flip --solid",
       "8 to 21 fits in a window of 3x7, with flips allowed and no islands",
     ),
@@ -490,6 +529,17 @@ test "a search that runs out of time rules out the areas from --min-area, if the
   expected = ruled_out + "Time ran out at area 40, so there may be a tray of that area or more.\n"
   with_tool(() => {
     expect printed("T4 O4 --min-area {min_area} --time-limit 0s") == (3, expected)
+  })
+}
+
+test "areas that no tray can have count as searched, even with no time at all" with scenarios {
+  expected = """
+    No tray of area 17 to 19 fits in a window of 64x64, with no flips.
+    Time ran out at area 20, so there may be a tray of that area or more.
+
+    """
+  with_tool(() => {
+    expect printed("O4 S4 --min-area 17 --time-limit 0s") == (3, expected)
   })
 }
 
