@@ -134,7 +134,7 @@ pub fn Tables.area_step(self) -> Int {
 }
 
 // The first tiling, or the second.
-type Side = Int where 0 <= it <= 1
+type TilingNumber = Int where 0 <= it <= 1
 
 // The state of the search after some moves, apart from what's in the tilings' boards and stacks.
 type Node<words> {
@@ -142,7 +142,7 @@ type Node<words> {
   laid: [Weights; 2] = [Weights.new(); 2],  // what each tiling's pieces weigh
   slack: Slack,
   extent: Extent,
-  side: Side,              // the tiling that moves next
+  mover: TilingNumber,     // the tiling that moves next
   cell: Open<words>,       // the cell that it covers, and the placements that are still to be tried
   move: Move,              // the one that's being tried
   may_skip: Bool = false,  // Leaving the cell as wood is still to be tried too.
@@ -188,7 +188,7 @@ pub fn Growth.new<words>(tables: Tables<words>, area: Int) -> Growth<words> {
     fronts: [Front.new(first_count), Front.new(second_count)],
     slack: Slack.new(first.placements.darks, first_count, second.placements.darks, second_count),
     extent,
-    side: 0,
+    mover: 0,
     cell: Open { free, spot },
     move: Move { pose: 0, at: spot },
   }
@@ -280,8 +280,8 @@ fn Growth.skip(edit self, tables: Tables<words>, depth: Int) {
 // Returns true if the node's piece is on a cell that was left out.
 fn Growth.covers_wood(edit self, tables: Tables<words>, depth: Int) -> Bool {
   @wood.rewind(depth)
-  Node { side, move, .. } = @nodes[depth]
-  tables.kits[side].pieces[move.pose].steps.any(step => @wood.has(move.at.plus(step).cell()))
+  Node { mover, move, .. } = @nodes[depth]
+  tables.kits[mover].templates[move.pose].steps.any(step => @wood.has(move.at.plus(step).cell()))
 }
 
 // Has the node branch on a cell that neither tiling covers, in the one with fewer placements there.
@@ -289,13 +289,13 @@ fn Growth.branch_on(edit self, tables: Tables<words>, depth: Int, cell: Cell) {
   edit node = @nodes[depth]
   (spot, room) = (Spot.origin().plus(Step.of(cell, tables.tactic)), node.room(tables))
   var free = [Bits.empty<words>(); 2]
-  for side, front in node.fronts {
+  for number, front in node.fronts {
     if front.pieces_left == 0 { continue }
-    free[side] = tiling.placements_over(tables.kits[side], @tilings[side].board, spot, room)
+    free[number] = tiling.placements_over(tables.kits[number], @tilings[number].board, spot, room)
   }
 
-  node.side = Int(free[1].count() < free[0].count())
-  node.cell = Open { free: free[node.side], spot }
+  node.mover = Int(free[1].count() < free[0].count())
+  node.cell = Open { free: free[node.mover], spot }
 }
 
 fn Growth.first_enclosed(self, depth: Int) -> Cell? {
@@ -316,8 +316,8 @@ fn Growth.leaves_an_island(self, tables: Tables<words>, depth: Int) -> Bool {
       cell = bounds.corner.plus(Cell { x: rest.trailing_zeros(), y })
       if @wood.has(cell) { return true }
       spot = Spot.origin().plus(Step.of(cell, tables.tactic))
-      for side, tiling in @tilings {
-        if not tiling.can_cover(tables.kits[side], spot) { return true }
+      for number, tiling in @tilings {
+        if not tiling.can_cover(tables.kits[number], spot) { return true }
       }
 
       rest &= rest - 1
@@ -330,7 +330,7 @@ fn Growth.leaves_an_island(self, tables: Tables<words>, depth: Int) -> Bool {
 // Puts a node's piece on its board, or takes it off again.
 inline fn Growth.toggle(edit self, tables: Tables<words>, depth: Int) {
   node = @nodes[depth]
-  @tilings[node.side].toggle(tables.kits[node.side].pieces[node.move.pose], node.move.at)
+  @tilings[node.mover].toggle(tables.kits[node.mover].templates[node.move.pose], node.move.at)
 }
 
 // Tries a node's next placement, and fills in the node after it unless that's a dead end.
@@ -342,25 +342,25 @@ simd fn try_move<words>(
   edit node: Node<words>,
   edit next: Node<words>,
 ) -> Status {
-  (own, other) = (node.side, 1 - node.side)
+  (own, other) = (node.mover, 1 - node.mover)
   kit = tables.kits[own]
   Lay { pose, step } = kit.lays[node.cell.free.pop() else panic("a placement is untried")]
-  (piece, at) = (kit.pieces[pose], node.cell.spot.minus(step))
+  (template, at) = (kit.templates[pose], node.cell.spot.minus(step))
   node.move = Move { pose, at }
-  next.slack = node.slack.after(piece.toll, at.on_board())
-  next.extent = node.extent.with_piece(piece.outline, at.cell(), at.seen())
+  next.slack = node.slack.after(template.toll, at.on_board())
+  next.extent = node.extent.with_piece(template.outline, at.cell(), at.seen())
   if next.slack.is_overdrawn() | (not next.extent.fits(tables.rules)) { return :exhausted }
 
   // The room is narrowed as soon as it can be, since that ends many moves before they cost much.
   var laid = node.laid[own]
-  laid.add(piece.profile, at.seen().y + piece.outline.top)
+  laid.add(template.profile, at.seen().y + template.outline.top)
   next.extent.max_bottom = laid.greatest_extent(area, node.extent.max_bottom)
   var room = next.extent.room(tables.rules) else return :exhausted
   is_alive = tilings[other].open_under(
     tables.kits[other],
     node.fronts[other],
     edit next.fronts[other],
-    piece,
+    template,
     at,
     room,
   ) and tilings[own].close_under(kit, node.fronts[own], edit next.fronts[own], pose, at)
@@ -386,10 +386,10 @@ inline fn choose_cell<words>(
   second = tilings[1].best_choice(tables.kits[1], node.fronts[1], room, tables.tactic.row_cost)
   if min(first, second) == nothing_open { return :found }
 
-  side: Side = Int(tiling.cost_of(second) < tiling.cost_of(first))
-  choice = if side == 0 { first } else { second }
-  node.side = side
-  node.cell = tilings[side].chosen(tables.kits[side], node.fronts[side], room, choice)
+  mover: TilingNumber = Int(tiling.cost_of(second) < tiling.cost_of(first))
+  choice = if mover == 0 { first } else { second }
+  node.mover = mover
+  node.cell = tilings[mover].chosen(tables.kits[mover], node.fronts[mover], room, choice)
   if node.cell.free.is_empty() { :exhausted } else { :growing }
 }
 
@@ -417,8 +417,8 @@ pub fn Growth.hand_over(edit self, edit other: Growth<words>, tables: Tables<wor
   (other.status, other.area, other.depth) = (:growing, @area, depth)
   other.nodes.clear()
   other.nodes.extend(@nodes[..=depth])
-  for side, edit tiling in other.tilings {
-    tiling.reset(@tilings[side], @nodes[depth].fronts[side])
+  for number, edit tiling in other.tilings {
+    tiling.reset(@tilings[number], @nodes[depth].fronts[number])
   }
 
   for earlier in 0..depth { other.toggle(tables, earlier) }
@@ -436,9 +436,9 @@ pub fn Growth.covered_area(self, tables: Tables<words>) -> Int { @area_at(tables
 pub fn Growth.pieces(self, tables: Tables<words>) -> (List<Piece>, List<Piece>) {
   var first = List<Piece>(), second = List<Piece>()
   for node in @nodes[..@depth] {
-    figure = tables.kits[node.side].placements.figures[node.move.pose]
+    figure = tables.kits[node.mover].placements.figures[node.move.pose]
     piece = figure.steps.map(step => node.move.at.cell().plus(step))
-    if node.side == 0 { first.push(piece) } else { second.push(piece) }
+    if node.mover == 0 { first.push(piece) } else { second.push(piece) }
   }
 
   (first, second)

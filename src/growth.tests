@@ -105,9 +105,9 @@ fn expect_to_reach<words>(tables: Tables<words>, tray: Planted, area: Int) {
 // Returns the placement that's the tray's own piece over the node's cell.
 fn placement_in<words>(tray: Planted, tables: Tables<words>, node: Node<words>) -> Bits<words> {
   cell = node.cell.spot.cell()
-  piece = tray.tilings[node.side].first_where(piece => piece.has(cell))
+  piece = tray.tilings[node.mover].first_where(piece => piece.has(cell))
     else panic("the search is outside the tray")
-  options = tables.kits[node.side].placements
+  options = tables.kits[node.mover].placements
   var found = Bits.empty<words>()
   for number, placement in options.all {
     at = cell.minus(placement.step)

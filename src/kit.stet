@@ -9,7 +9,7 @@ import ./spot { Step }
 import ./tactic { Tactic }
 
 // What the search needs to lay a piece in one pose.
-pub data Piece { steps: List<Step>, toll: Toll, outline: Outline, profile: Profile }
+pub data Template { steps: List<Step>, toll: Toll, outline: Outline, profile: Profile }
 
 // The square that's `step` from the piece's first one lies on the cell.
 pub data Lay { pose: placements.PoseNumber, step: Step }
@@ -18,8 +18,8 @@ pub data Lay { pose: placements.PoseNumber, step: Step }
 pub type Kit<words> {
   pub readonly placements: Placements<words>,
   pub readonly margins: Box<Margins<words>> = Box.of(Margins.empty<words>()),
-  pub readonly pieces: List<Piece> = [],  // by pose
-  pub readonly lays: List<Lay> = [],      // by placement
+  pub readonly templates: List<Template> = [],  // by pose
+  pub readonly lays: List<Lay> = [],            // by placement
   pub readonly lightest: Profile = Profile.of([]),
   is_first: Bool,
 }
@@ -31,9 +31,9 @@ pub fn Kit.new<words>(shape: Shape, may_flip: Bool, is_first: Bool, tactic: Tact
 }
 
 pub fn Kit.adopt(edit self, tactic: Tactic) {
-  @pieces = @placements.figures.map(figure => {
+  @templates = @placements.figures.map(figure => {
     outline = Outline.of(figure.steps, tactic)
-    Piece {
+    Template {
       steps: figure.steps.map(step => Step.of(step, tactic)),
       toll: Toll.new(figure.shading, @placements.darks, @is_first),
       outline,
@@ -42,6 +42,6 @@ pub fn Kit.adopt(edit self, tactic: Tactic) {
   })
 
   @lays = @placements.all.map(lay => Lay { pose: lay.pose, step: Step.of(lay.step, tactic) })
-  @lightest = Profile.lightest(@pieces.map(piece => piece.profile))
-  @margins.fill(@placements, @pieces.map(piece => piece.outline), tactic)
+  @lightest = Profile.lightest(@templates.map(template => template.profile))
+  @margins.fill(@placements, @templates.map(template => template.outline), tactic)
 }

@@ -25,9 +25,9 @@ type Tiling { placements: List<List<Cell>>, cells: List<Cell> = [] }
 // The origin is the figure's first cell in reading order.
 fn can_finish(edit tilings: [Tiling; 2], puzzle: Puzzle, area: Int) -> Bool {
   var open = List<(Int, Cell)>()
-  for side in 0..2 {
-    for cell in tilings[1 - side].cells {
-      if not tilings[side].cells.has(cell) { open.push((side, cell)) }
+  for lacking in 0..2 {
+    for cell in tilings[1 - lacking].cells {
+      if not tilings[lacking].cells.has(cell) { open.push((lacking, cell)) }
     }
   }
 
@@ -38,21 +38,21 @@ fn can_finish(edit tilings: [Tiling; 2], puzzle: Puzzle, area: Int) -> Bool {
     open = island.all_in(tilings[0].cells).flatten().map(cell => (0, cell))
   }
 
-  (side, at) = open.min_by(((_, cell)) => (cell.y, cell.x)) else return true
+  (mover, at) = open.min_by(((_, cell)) => (cell.y, cell.x)) else return true
   if tilings[0].cells.size + open.count(((lacking, _)) => lacking == 0) > area { return false }
 
-  covered = tilings[side].cells.size
-  for number in 0..tilings[side].placements.size {
-    piece = tilings[side].placements[number].map(step => at.plus(step))
-    if piece.any(cell => (cell.y, cell.x) < (0, 0) or tilings[side].cells.has(cell)) { continue }
-    tilings[side].cells.extend(piece)
+  covered = tilings[mover].cells.size
+  for number in 0..tilings[mover].placements.size {
+    piece = tilings[mover].placements[number].map(step => at.plus(step))
+    if piece.any(cell => (cell.y, cell.x) < (0, 0) or tilings[mover].cells.has(cell)) { continue }
+    tilings[mover].cells.extend(piece)
     bounds = Bounds.around(tilings[0].cells + tilings[1].cells)
     fits = bounds.width <= puzzle.window.width and bounds.height <= puzzle.window.height
     if fits and covered + piece.size <= area and can_finish(edit tilings, puzzle, area) {
       return true
     }
 
-    tilings[side].cells.truncate(covered)
+    tilings[mover].cells.truncate(covered)
   }
 
   false

@@ -74,7 +74,7 @@ pub fn Planted.joined(self, copies: Int, seed: Int) -> Planted {
     all = cells + another.cells()
     Bounds { width, height, .. } = Bounds.around(all)
     if left == 0 or max(width, height) > 64 or Set.of(all).size < all.size { continue }
-    for side in 0..2 { whole.tilings[side].extend(another.tilings[side]) }
+    for number in 0..2 { whole.tilings[number].extend(another.tilings[number]) }
     left -= 1
   }
 

@@ -4,7 +4,7 @@
 import ./balance { Level, Weights, level_of }
 import ./bits { Bits, Board }
 import ./extent { Room }
-import ./kit { Kit, Piece }
+import ./kit { Kit, Template }
 import ./placements { PoseNumber }
 import ./shape
 import ./spot { Key, Spot }
@@ -137,13 +137,13 @@ pub simd fn Tiling.open_under(
   kit: Kit<words>,
   before: Front,
   edit after: Front,
-  piece: Piece,
+  template: Template,
   at: Spot,
   room: Room,
 ) -> Bool {
-  @make_room(before.open_to + piece.steps.size)
+  @make_room(before.open_to + template.steps.size)
   var to: Size = before.open_to
-  for step in piece.steps {
+  for step in template.steps {
     spot = at.plus(step)
     @open[to].spot = spot
     to += Int(not @board.has(spot.on_board()))
@@ -184,8 +184,8 @@ pub fn Tiling.can_cover(self, kit: Kit<words>, spot: Spot) -> Bool {
 }
 
 // Puts a piece on the board, or takes it off again.
-pub inline fn Tiling.toggle(edit self, piece: Piece, at: Spot) {
-  for step in piece.steps { @board.toggle(at.plus(step).on_board()) }
+pub inline fn Tiling.toggle(edit self, template: Template, at: Spot) {
+  for step in template.steps { @board.toggle(at.plus(step).on_board()) }
 }
 
 // A cell with no placement is a dead end, and one with a single placement comes before any choice.
