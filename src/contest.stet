@@ -19,13 +19,13 @@ const challenge_spacing = 4
 const challenge_share = 32
 
 // An area that the tactic in use has ruled out.
-type Record { area: Int, effort: Int }
+type Record { area: Int, moves: Int }
 
 pub type Contest {
   turn: Int,
   records: List<Record> = [],
-  rehearsed_effort: Int = 0,
-  spent: Int = 0,
+  rehearsed_moves: Int = 0,
+  earlier_moves: Int = 0,
 }
 
 // `turn` is the most moves that a member of a crew tries in a round.
@@ -39,19 +39,19 @@ pub fn Contest.rehearse<words>(
   expected: Int,
   may_go_on: fn(Int) -> Bool,
 ) -> Int {
-  least = max(least_rehearsal, rehearsal_spacing * @rehearsed_effort)
-  Record { area, effort } = @records.last_where(
-    record => least <= record.effort <= expected / rehearsal_share
+  least = max(least_rehearsal, rehearsal_spacing * @rehearsed_moves)
+  Record { area, moves } = @records.last_where(
+    record => least <= record.moves <= expected / rehearsal_share
   ) else return expected
-  @rehearsed_effort = effort
+  @rehearsed_moves = moves
 
   // The straight tactic is between the others, so whichever is best can be reached by way of it.
   rivals: List<Tactic> = if tables.tactic == straight { tactics } else { [straight] }
-  outcome = @challenge(edit tables, rivals, area, effort * 3 / 4, may_go_on)
+  outcome = @challenge(edit tables, rivals, area, moves * 3 / 4, may_go_on)
   if outcome is :found(_) { panic("a rival found a tray in an area that was ruled out") }
-  :exhausted(moves) = outcome else return expected
-  @rehearsed_effort = moves
-  expected / effort * moves
+  :exhausted(fewer) = outcome else return expected
+  @rehearsed_moves = fewer
+  expected / moves * fewer
 }
 
 // What won while the window had room to spare says little about what will once it's crowded.
@@ -78,19 +78,19 @@ pub fn Contest.attempt<words>(
   claim if result is :exhausted(_) { is_finished<words>(old tables.puzzle, old tables.goal, area) }
   claim tables.puzzle == old tables.puzzle and tables.goal == old tables.goal
 
-  var crew = Crew.new(tables, area, @turn, @spent), pause_at = first_challenge * @turn
+  var crew = Crew.new(tables, area, @turn, @earlier_moves), pause_at = first_challenge * @turn
   loop {
     outcome = crew.work(tables, min(pause_at, allowance), may_go_on)
-    if outcome is :exhausted(effort) {
-      @records.push(Record { area, effort })
-      @spent += effort
+    if outcome is :exhausted(moves) {
+      @records.push(Record { area, moves })
+      @earlier_moves += moves
     }
 
-    if outcome is not :unfinished or crew.effort >= allowance { return outcome }
+    if outcome is not :unfinished or crew.moves >= allowance { return outcome }
 
-    upset = @challenge(edit tables, tactics, area, crew.effort / challenge_share, may_go_on)
+    upset = @challenge(edit tables, tactics, area, crew.moves / challenge_share, may_go_on)
     if upset is not :unfinished { return upset }
-    pause_at = challenge_spacing * crew.effort
+    pause_at = challenge_spacing * crew.moves
   }
 }
 
@@ -111,7 +111,7 @@ fn Contest.challenge<words>(
   for rival in rivals {
     if rival == leader or not tables.goal.suits(rival) { continue }
     tables.adopt(rival)
-    var crew = Crew.new(tables, area, @turn, @spent)
+    var crew = Crew.new(tables, area, @turn, @earlier_moves)
     outcome = crew.work(tables, allowance, may_go_on)
     if outcome is not :unfinished {
       @records.clear()

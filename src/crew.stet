@@ -21,7 +21,7 @@ const warm_start = 32
 pub type Crew<words> {
   pub readonly area: Int,
   pub readonly tactic: Tactic,
-  pub readonly effort: Int = 0,  // the moves that have been tried
+  pub readonly moves: Int = 0,  // how many have been tried
   members: List<Member<words>>,
   longest_turn: Int,
   solo: Int,  // the moves that the first member tries alone
@@ -34,30 +34,30 @@ type Member<words> { growth: Growth<words>, tried: Int = 0 }
 
 fn Member.is_busy(self) -> Bool { @growth.status is not :exhausted }
 
-// `spent` is the effort that has gone into the puzzle before.
+// `earlier_moves` are those that have gone into the puzzle before.
 pub fn Crew.new<words>(
   tables: Tables<words>,
   area: Int,
   longest_turn: Int,
-  spent: Int = 0,
+  earlier_moves: Int = 0,
 ) -> Crew<words> {
   require longest_turn > 0
 
   // It isn't finished before it has begun.
   claim any member in result.members { member.growth.status is :growing }
 
-  solo = max(longest_turn / cold_start - spent, longest_turn.ceil_div(warm_start))
+  solo = max(longest_turn / cold_start - earlier_moves, longest_turn.ceil_div(warm_start))
   first = Member { growth: Growth.new(tables, area) }
   Crew { area, tactic: tables.tactic, members: [first], longest_turn, solo }
 }
 
 pub type Attempt<words> =
-  | exhausted(effort: Int)  // There's no tray of this area or less.
+  | exhausted(moves: Int)  // There's no tray of this area or less.
   | found(Growth<words>)
   | unfinished  // It has used up the moves that it was given, and can go on.
   | stopped
 
-// Searches until the effort reaches `allowance`. `may_go_on` is asked before each round, and is
+// Searches until it has tried `allowance` moves. `may_go_on` is asked before each round, and is
 // told how many moves the last one tried.
 pub fn Crew.work(
   edit self,
@@ -71,28 +71,28 @@ pub fn Crew.work(
     every member in @members { member.growth.status is :exhausted }
   }
 
-  var reported = @effort
+  var reported = @moves
   while @members.any(member => member.is_busy()) {
-    if @effort >= allowance { return :unfinished }
-    if not may_go_on(@effort - reported) { return :stopped }
-    reported = @effort
-    if @run_round(tables, allowance - @effort) is some(growth) { return :found(growth) }
+    if @moves >= allowance { return :unfinished }
+    if not may_go_on(@moves - reported) { return :stopped }
+    reported = @moves
+    if @run_round(tables, allowance - @moves) is some(growth) { return :found(growth) }
   }
 
-  :exhausted(@effort)
+  :exhausted(@moves)
 }
 
-// Returns the search that found a figure, if one did. A round is kept to a fraction of the effort
+// Returns the search that found a figure, if one did. A round is kept to a fraction of the moves
 // so far, because the rest of it is wasted if that happens.
 fn Crew.run_round(edit self, tables: Tables<words>, most: Int) -> Growth<words>? {
-  size = (@effort / (turns_per_member * @longest_turn)).clamp(min_members, max_members)
-  if @effort >= @solo { @recruit(tables, size) }
+  size = (@moves / (turns_per_member * @longest_turn)).clamp(min_members, max_members)
+  if @moves >= @solo { @recruit(tables, size) }
 
-  shared = (@effort / (2 * size)).clamp(@longest_turn.ceil_div(turn_growth), @longest_turn)
-  usual = if @effort < @solo { @solo - @effort } else { shared }
+  shared = (@moves / (2 * size)).clamp(@longest_turn.ceil_div(turn_growth), @longest_turn)
+  usual = if @moves < @solo { @solo - @moves } else { shared }
   turn = min(usual, most.ceil_div(@members.count(member => member.is_busy())))
   @members.parallel_each((_, edit member) => { member.tried = member.growth.run(tables, turn) })
-  @effort += @members.sum(member => member.tried)
+  @moves += @members.sum(member => member.tried)
   @members.first_where(member => member.growth.status is :found)?.growth
 }
 

@@ -23,6 +23,6 @@ fn expect_the_same_moves(tables: Tables<1>, area: Int) {
 
   var crew = Crew.new(tables, area, longest_turn: each(1, 50))
   pause = each(37, moves + 1)
-  while crew.work(tables, crew.effort + pause, _ => true) is :unfinished {}
-  expect crew.work(tables, moves + 1, _ => false) is :exhausted(effort) and effort == moves
+  while crew.work(tables, crew.moves + pause, _ => true) is :unfinished {}
+  expect crew.work(tables, moves + 1, _ => false) is :exhausted(tried) and tried == moves
 }

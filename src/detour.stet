@@ -37,7 +37,7 @@ pub type Detours {
   puzzle: Puzzle,
   min_area: Int,
   max_area: Int,
-  effort: Int,
+  turn_effort: Int,
   area: Int = 0,   // the one that the search is on
   spent: Int = 0,  // the effort that has gone into that area
   spent_before: Int = 0,
@@ -45,8 +45,8 @@ pub type Detours {
 }
 
 // These are what the search was given.
-pub fn Detours.new(take puzzle: Puzzle, min_area: Int, max_area: Int, effort: Int) -> Detours {
-  Detours { puzzle, min_area, max_area, effort }
+pub fn Detours.new(take puzzle: Puzzle, min_area: Int, max_area: Int, turn_effort: Int) -> Detours {
+  Detours { puzzle, min_area, max_area, turn_effort }
 }
 
 // What a detour shows of the area that the search is on.
@@ -133,7 +133,7 @@ fn Detours.search_turned(self, area: Int, may_go_on: fn() -> Bool) -> (List<Piec
     outcome = search.unaided(rival, @min_area, @max_area, (_, spent, _) => {
       left -= spent
       left >= 0 and may_go_on()
-    }, @effort)
+    }, @turn_effort)
 
     if outcome is :smallest(tray) and tray.area() == area { return (tray.first, tray.second) }
   }

@@ -1,29 +1,29 @@
 // Decides how far to deepen. A search up to one area rules out all those below it too, so where the
-// effort grows slowly, as it does once a small window is what limits it, it pays to skip ahead.
+// moves grow slowly, as they do once a small window is what limits them, it pays to skip ahead.
 //
 // A step is the distance between two areas that a tray could have.
 
-// A leap aims to multiply the effort by this, or by more if that reaches the last step.
+// A leap aims to multiply the moves by this, or by more if that reaches the last step.
 const usual_growth = 5.0
 const final_growth = 16.0
 
 // Once a figure may fill half of the window, it's mostly the window that limits it, and all the
-// area that's left only multiplies the effort by about this.
+// area that's left only multiplies the moves by about this.
 const crowded_growth = 8
 
-// A leap is abandoned if it takes this many times the effort that was expected.
+// A leap is abandoned if it takes this many times the moves that were expected.
 const patience = 4
 const least_allowance = 500
 
 // A guess can be far beyond any real search, and is then as good as this.
 const endless = 1 << 50
 
-// This is added to each effort, since the ratio of two tiny ones says nothing.
+// This is added to each count of moves, since the ratio of two tiny ones says nothing.
 const noise = 4
 
 pub type Pace {
-  effort: Int = 0,  // that of the last search that was finished
-  rate: F64 = 1.0,  // the logarithm of how much it grew by in each step
+  moves: Int = 0,   // those of the last search that was finished
+  rate: F64 = 1.0,  // the logarithm of how much they grew by in each step
   max_steps: Int = 1,
   steps_until_crowded: Int?,  // This is none once that leap has been tried.
 }
@@ -52,7 +52,7 @@ pub fn Pace.next_leap(edit self, steps_left: Int) -> Leap {
   }
 
   growth = (@rate * F64(steps)).exp()
-  expected = (F64(@effort + noise) * growth).to_int_clamped(1, endless)
+  expected = (F64(@moves + noise) * growth).to_int_clamped(1, endless)
   if @steps_until_crowded is some(roomy) and roomy < steps < steps_left {
     @steps_until_crowded = none
     return Leap { steps: steps_left, expected: crowded_growth * expected, is_crowded: true }
@@ -68,12 +68,12 @@ fn Pace.steps_within(self, growth: F64) -> Int {
 
 // Another tactic has been adopted, which should take `expected` moves for that leap.
 pub fn Pace.revise(edit self, leap: Leap, expected: Int) {
-  @effort = @effort.mul_div(expected, leap.expected, :half_even) else panic("an effort only falls")
+  @moves = @moves.mul_div(expected, leap.expected, :half_even) else panic("the moves only fall")
 }
 
-pub fn Pace.finish(edit self, leap: Leap, effort: Int) {
-  @rate = max((F64(effort + noise) / F64(@effort + noise)).ln() / F64(leap.steps), 0.0)
-  @effort = effort
+pub fn Pace.finish(edit self, leap: Leap, moves: Int) {
+  @rate = max((F64(moves + noise) / F64(@moves + noise)).ln() / F64(leap.steps), 0.0)
+  @moves = moves
   @max_steps = 2 * leap.steps
   @steps_until_crowded = @steps_until_crowded.map(steps => steps - leap.steps)
 }

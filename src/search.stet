@@ -18,15 +18,16 @@ pub type Outcome =
   | none_up_to(area: Int)  // No tray of this area or less fits in the window.
   | stopped_at(area: Int)  // No smaller tray fits, but this area wasn't searched in full.
 
-const effort_per_turn = 1 << 16  // about a millisecond
-const packing_effort = 64        // roughly, for each square of each try
+// Effort is a count of moves that's weighted by the size of the shapes, so it goes with the time.
+const usual_turn_effort = 1 << 16  // about a millisecond
+const packing_effort = 64          // roughly, for each square of each try
 
 // Before each round, `may_go_on` is told the smallest area that isn't yet ruled out.
 pub fn search(
   puzzle: Puzzle,
   max_area: Int,
   may_go_on: fn(Int) -> Bool,
-  effort: Int = effort_per_turn,
+  turn_effort: Int = usual_turn_effort,
   min_area: Int = 1,
 ) -> Outcome {
   require min_area >= 1
@@ -50,14 +51,14 @@ pub fn search(
     area == min(max_area, puzzle.window.width * puzzle.window.height)
   }
 
-  var detours = Detours.new(puzzle, min_area, max_area, effort), finding: Finding? = none
+  var detours = Detours.new(puzzle, min_area, max_area, turn_effort), finding: Finding? = none
   outcome = unaided(puzzle, min_area, max_area, (area, spent, stock) => {
     if finding is none {
       finding = detours.explore(area, spent, stock, () => may_go_on(area))
     }
 
     finding is none and may_go_on(area)
-  }, effort)
+  }, turn_effort)
 
   conclude(puzzle, outcome, finding, min(max_area, puzzle.window.area()))
 }
@@ -100,7 +101,7 @@ pub fn unaided(
   min_area: Int,
   max_area: Int,
   may_go_on: fn(Int, Int, Stock) -> Bool,
-  effort: Int,
+  turn_effort: Int,
 ) -> Outcome {
   require min_area >= 1
   claim if result is :smallest(tray) {
@@ -121,10 +122,10 @@ pub fn unaided(
 
   // The search is built once for each size of set, so that small shapes don't pay for large ones.
   match bits {
-    0..=64 => solve<1>(puzzle, min_area, max_area, may_go_on, effort)
-    65..=128 => solve<2>(puzzle, min_area, max_area, may_go_on, effort)
-    129..=256 => solve<4>(puzzle, min_area, max_area, may_go_on, effort)
-    else => solve<8>(puzzle, min_area, max_area, may_go_on, effort)
+    0..=64 => solve<1>(puzzle, min_area, max_area, may_go_on, turn_effort)
+    65..=128 => solve<2>(puzzle, min_area, max_area, may_go_on, turn_effort)
+    129..=256 => solve<4>(puzzle, min_area, max_area, may_go_on, turn_effort)
+    else => solve<8>(puzzle, min_area, max_area, may_go_on, turn_effort)
   }
 }
 
@@ -186,7 +187,7 @@ fn solve<words>(
   min_area: Int,
   max_area: Int,
   may_go_on: fn(Int, Int, Stock) -> Bool,
-  effort: Int,
+  turn_effort: Int,
 ) -> Outcome {
   require min_area >= 1
   claim if result is :smallest(tray) {
@@ -220,7 +221,7 @@ fn solve<words>(
     limit = min(first_sum - 1, last_area)
     outcome = deepen(edit tables, step, last_part, limit, (area, spent) => {
       may_go_on(max(area, first_area), spent, stock)
-    }, effort)
+    }, turn_effort)
 
     prove are_searched<words>(min_area, min(outcome.first_open_area(), first_sum), step, puzzle)
     match outcome {
@@ -242,7 +243,7 @@ fn solve<words>(
     first_sum,
     last_area,
     (area, spent) => may_go_on(area, spent, stock),
-    effort,
+    turn_effort,
   )
   prove are_searched<words>(min_area, outcome.first_open_area(), step, puzzle)
   outcome
@@ -269,7 +270,7 @@ fn join<words>(
   first_area: Int,
   last_area: Int,
   may_go_on: fn(Int, Int) -> Bool,
-  effort: Int,
+  turn_effort: Int,
 ) -> Outcome {
   require step > 0, first_area > 0, first_area % step == 0
   claim if result is :smallest(tray) {
@@ -293,7 +294,7 @@ fn join<words>(
     }
 
     tables.aim_at(:at_least(area))
-    outcome = deepen(edit tables, step, area - step, area, may_go_on, effort)
+    outcome = deepen(edit tables, step, area - step, area, may_go_on, turn_effort)
     if outcome is not :none_up_to(_) { return outcome }
     proof none_between(area, step)
     area += step
@@ -309,7 +310,7 @@ fn deepen<words>(
   start: Int,
   last_area: Int,
   may_go_on: fn(Int, Int) -> Bool,
-  effort: Int,
+  turn_effort: Int,
 ) -> Outcome {
   require step > 0, start >= 0, start % step == 0
   claim tables.puzzle == old tables.puzzle
@@ -331,7 +332,7 @@ fn deepen<words>(
 
   // A move takes longer with larger shapes.
   move_effort = words * (tables.puzzle.first.size() + tables.puzzle.second.size())
-  turn = effort.ceil_div(move_effort)
+  turn = turn_effort.ceil_div(move_effort)
 
   // No tray that's wanted has an area of `ruled_out` or less, and those above `last_open` don't
   // matter.

@@ -13,10 +13,10 @@ import ./tactic { cornering, straight, tactics }
 fn smallest_area(
   puzzle: Puzzle,
   max_area: Int = 4096,
-  effort: Int = effort_per_turn,
+  turn_effort: Int = usual_turn_effort,
   min_area: Int = 1,
 ) -> Int? {
-  match search(puzzle, max_area, _ => true, effort, min_area) {
+  match search(puzzle, max_area, _ => true, turn_effort, min_area) {
     :smallest(tray) => tray.area()
     :none_up_to(_) => none
     :stopped_at(_) => panic("nothing stopped it")
@@ -93,7 +93,7 @@ test "random shapes agree with the plain solver" (
   puzzle = puzzle_of(shapes, may_flip, width, 28 / width)
   expected = model.smallest_area(puzzle)
   expect smallest_area(puzzle) == expected
-  expect smallest_area(puzzle, effort: 1) == expected
+  expect smallest_area(puzzle, turn_effort: 1) == expected
   expect_of_every_tactic(puzzle, puzzle.window.area(), expected)
 }
 
@@ -134,7 +134,7 @@ test "random shapes agree with the strip solver, in long narrow windows" (
   expected = strip.smallest_area(puzzle)
   expect smallest_area(puzzle) == expected
   puzzle.window = Window { width: height, height: width }
-  expect smallest_area(puzzle, effort: 1) == expected
+  expect smallest_area(puzzle, turn_effort: 1) == expected
 }
 
 // Random pairs seldom need so much room. A window of `rows` just holds a smallest tray.
@@ -182,7 +182,7 @@ test "where the usual tray has islands, the solid one agrees with plain growth" 
   puzzle = solid(puzzle_with_islands(seed, sizes, max_area))
   expected = plain_growth.smallest_area(puzzle, max_area)
   expect smallest_area(puzzle, max_area) == expected
-  expect smallest_area(puzzle, max_area, effort: 1) == expected
+  expect smallest_area(puzzle, max_area, turn_effort: 1) == expected
   expect_of_every_tactic(puzzle, max_area, expected)
 }
 
@@ -233,21 +233,22 @@ test "pentominoes that need more than two pieces" {
   (shapes, pieces) = each(("F5 U5", 4), ("P5 X5", 4), ("T5 X5", 4), ("V5 W5", 6), ("I5 U5", 12))
 
   // With short turns, the search is soon divided among the whole crew.
-  expect smallest_area(puzzle_of(shapes, true), effort: each(500, effort_per_turn)) == 5 * pieces
+  expect smallest_area(puzzle_of(shapes, true), turn_effort: each(500, usual_turn_effort))
+    == 5 * pieces
   expect_of_every_tactic(puzzle_of(shapes, true), 4096, 5 * pieces)
 }
 
 fn stopped_after(
   puzzle: Puzzle,
   rounds: Int,
-  effort: Int = effort_per_turn,
+  turn_effort: Int = usual_turn_effort,
   min_area: Int = 1,
 ) -> Outcome {
   var round = 0
   search(puzzle, 99, _ => {
     round += 1
     round <= rounds
-  }, effort, min_area)
+  }, turn_effort, min_area)
 }
 
 test "a search that's stopped names the area that it hadn't finished" {
@@ -256,12 +257,13 @@ test "a search that's stopped names the area that it hadn't finished" {
   expect search(puzzle, 99, area => {
     asked.push(area)
     true
-  }, effort: 1) is :smallest(_)
+  }, turn_effort: 1) is :smallest(_)
 
   expect asked.is_sorted() and Set.of(asked) == Set.of([8, 16])
 
   for last_round, area in asked {
-    expect stopped_after(puzzle, last_round, effort: 1) is :stopped_at(stopped) and stopped == area
+    expect stopped_after(puzzle, last_round, turn_effort: 1) is :stopped_at(stopped)
+      and stopped == area
   }
 }
 
@@ -287,11 +289,11 @@ test "a leap that's given up or stopped rules nothing out" {
   }
 }
 
-fn expect_from_every_area(puzzle: Puzzle, effort: Int = effort_per_turn) {
+fn expect_from_every_area(puzzle: Puzzle, turn_effort: Int = usual_turn_effort) {
   areas = model.areas(puzzle)
   for min_area in 1..=puzzle.window.area() {
     expected = areas.filter(area => area >= min_area).first()
-    expect (puzzle, min_area, smallest_area(puzzle, 4096, effort, min_area))
+    expect (puzzle, min_area, smallest_area(puzzle, 4096, turn_effort, min_area))
       == (puzzle, min_area, expected)
   }
 }
@@ -323,7 +325,7 @@ test "from every least area, random shapes agree with the plain solver" (
     ((6, 6), 6, 6),
   )
   puzzle = any_puzzle(seed, sizes, Window { width: Side(width), height: Side(height) })
-  expect_from_every_area(Puzzle { ..puzzle, must_be_solid }, effort: 1 << (seed % 17))
+  expect_from_every_area(Puzzle { ..puzzle, must_be_solid }, turn_effort: 1 << (seed % 17))
 }
 
 // Packing finds most trays of several groups first, so this puts the search for them to work alone.
