@@ -5,10 +5,10 @@
 // is counted, and not time, so the answer is the same on any machine.
 import ./capacity
 import ./packing { Stock }
+import ./pair { TilingPair }
 import ./puzzle { Puzzle, Window }
 import ./rectangle { Rectangles }
 import ./search
-import ./tray { Piece }
 
 // Detours are taken once an area has had this much effort, which is some sixteen turns, and again
 // whenever that has doubled.
@@ -51,7 +51,7 @@ pub fn Detours.new(take puzzle: Puzzle, min_area: Int, max_area: Int, turn_effor
 
 // What a detour shows of the area that the search is on.
 pub type Finding =
-  | tilings(first: List<Piece>, second: List<Piece>)  // These make a tray of that area.
+  | tilings(TilingPair)    // These make a tray of that area.
   | too_large(steps: Int)  // No tray has that area or more, as so many steps show.
 
 // It's called before each round, with the smallest area that isn't yet ruled out, the effort that
@@ -74,16 +74,12 @@ pub fn Detours.explore(
   steps = min(@spent / effort_per_window_step, max_window_steps)
   if capacity.is_exceeded(@puzzle, area, steps) { return :too_large(steps) }
 
-  (first, second) = try (@fill_rectangle(area, stock) else @search_turned(area, may_go_on))
-  :tilings(
-    first.map(cells => @puzzle.first.laid_over(cells)),
-    second.map(cells => @puzzle.second.laid_over(cells)),
-  )
+  :tilings(try (@fill_rectangle(area, stock) else @search_turned(area, may_go_on)))
 }
 
 // Each shape can fill a rectangle without regard to the other, which takes next to no search. If
 // that's short of the area, small trays make up the rest.
-fn Detours.fill_rectangle(self, area: Int, stock: Stock) -> (List<Piece>, List<Piece>)? {
+fn Detours.fill_rectangle(self, area: Int, stock: Stock) -> TilingPair? {
   steps = min(@spent / effort_per_rectangle_step, max_rectangle_steps)
   var first = Rectangles.new(@puzzle.first, @puzzle.may_flip, steps)
   var second = Rectangles.new(@puzzle.second, @puzzle.may_flip, steps)
@@ -91,7 +87,9 @@ fn Detours.fill_rectangle(self, area: Int, stock: Stock) -> (List<Piece>, List<P
   for rectangle in rectangles_toward(area, stock, @puzzle.window) {
     if not (first.can_fill(rectangle) and second.can_fill(rectangle)) { continue }
     if stock.pack_beside(@puzzle, rectangle, area) is some(rest) {
-      return (first.pieces(rectangle) + rest.0, second.pieces(rectangle) + rest.1)
+      var tilings = TilingPair.over(@puzzle, first.pieces(rectangle), second.pieces(rectangle))
+      tilings.append(rest)
+      return tilings
     }
 
     tries += 1
@@ -118,7 +116,7 @@ fn rectangles_toward(area: Int, stock: Stock, window: Window) -> List<Window> {
 // The order in which placements are tried comes from how the shapes were typed, and one order may
 // walk straight to a tray that another takes minutes to reach. So this gives a short search to each
 // other way of typing them.
-fn Detours.search_turned(self, area: Int, may_go_on: fn() -> Bool) -> (List<Piece>, List<Piece>)? {
+fn Detours.search_turned(self, area: Int, may_go_on: fn() -> Bool) -> TilingPair? {
   rivals = turned_puzzles(@puzzle)
   if rivals.is_empty() { return none }
   size = max(@puzzle.first.size(), @puzzle.second.size())
@@ -135,7 +133,10 @@ fn Detours.search_turned(self, area: Int, may_go_on: fn() -> Bool) -> (List<Piec
       left >= 0 and may_go_on()
     }, @turn_effort)
 
-    if outcome is :smallest(tray) and tray.area() == area { return (tray.first, tray.second) }
+    if outcome is :smallest(tray) and tray.area() == area {
+      // Its pieces follow the order of the rival's squares, and not of this puzzle's.
+      return TilingPair.over(@puzzle, tray.tilings.first, tray.tilings.second)
+    }
   }
 
   none

@@ -32,8 +32,8 @@ test "what a detour shows of an area agrees with the plain solver" (
   for area in 1..=window.area() {
     var detours = Detours.new(puzzle, area, window.area(), turn)
     match detours.explore(area, long_search, stock, () => true) {
-      some(:tilings(first, second)) => {
-        expect areas.has(area) and Tray.check(roomy, first, second).area() == area
+      some(:tilings(tilings)) => {
+        expect areas.has(area) and Tray.check(roomy, tilings).area() == area
       }
       some(:too_large(_)) => expect areas.all(other => other < area)
       none => {}
@@ -63,7 +63,5 @@ test "a turned puzzle's tray is given back in the shapes that were typed, unless
   var detours = Detours.new(puzzle, 1, 4096, turn)
   finding = detours.explore(16, long_search, Stock.new(4096), () => may_go_on)
   expect (finding is not none) == may_go_on
-  if finding is some(:tilings(first, second)) {
-    expect Tray.check(puzzle, first, second).area() == 16
-  }
+  if finding is some(:tilings(tilings)) { expect Tray.check(puzzle, tilings).area() == 16 }
 }

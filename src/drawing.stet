@@ -1,7 +1,7 @@
 // Draws a tray twice, once with each tiling.
 import ./grid { Bounds, Cell }
-import ./shape { Shape }
-import ./tray { Piece, Tray }
+import ./shape { Piece, Shape }
+import ./tray { Tray }
 
 const page_width = 80
 const gutter = "    "
@@ -33,8 +33,8 @@ fn Layout.at(self, x: Int, y: Int) -> Occupant? { @occupants[@index(x, y)] }
 // The tilings are side by side if they fit on the page, and otherwise one is above the other.
 pub fn draw(tray: Tray) -> Text {
   bounds = Bounds.around(tray.cells)
-  left = panel("First", tray.first, tray.puzzle.first, bounds)
-  right = panel("Second", tray.second, tray.puzzle.second, bounds)
+  left = panel("First", tray.tilings.first, tray.puzzle.first, bounds)
+  right = panel("Second", tray.tilings.second, tray.puzzle.second, bounds)
   width = (left + right).map(line => line.char_count()).max() else panic("a panel has a title")
   if 2 * width + gutter.size > page_width { return "{left.join("\n")}\n\n{right.join("\n")}\n" }
 

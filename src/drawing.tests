@@ -1,12 +1,12 @@
 import random
 import ./grid { Pose, Turn }
-import ./helpers { pieces_of, puzzle_of }
+import ./helpers { pair_of, puzzle_of }
 import ./plain_growth
 import ./planted
 import ./search
 
 fn drawn(shapes: Str, first: [Str], second: [Str]) -> Text {
-  draw(Tray.check(puzzle_of(shapes, true), pieces_of(first), pieces_of(second)))
+  draw(Tray.check(puzzle_of(shapes, true), pair_of(first, second)))
 }
 
 test "the tilings are side by side, and a hole is wood" {
@@ -97,7 +97,8 @@ test "wide tilings are one above the other" {
 test "the drawing shows the pieces that were found" {
   shapes = each("T4 X5", "V5 W5", "F5 U5", "L3 O4", "L5 N5")
   :smallest(found) = search.search(puzzle_of(shapes, true), 99, _ => true) else panic("no tray")
-  (pieces, shape) = each((found.first, found.puzzle.first), (found.second, found.puzzle.second))
+  (pieces, shape) =
+    each((found.tilings.first, found.puzzle.first), (found.tilings.second, found.puzzle.second))
   bounds = Bounds.around(found.cells)
   page = panel("", pieces, shape, bounds)[1..].map(line => line.char_list())
   for y in 0..bounds.height {

@@ -14,12 +14,12 @@ import ./goal { Goal }
 import ./grid { Cell }
 import ./image { Point }
 import ./kit { Kit, Lay }
+import ./pair { TilingPair }
 import ./placements { Figure, PoseNumber }
 import ./puzzle { Puzzle }
 import ./spot { Spot, Step }
 import ./tactic { Tactic, straight }
 import ./tiling { Front, Open, Tiling, nothing_open }
-import ./tray { Piece }
 import ./wood { Wood }
 
 part proofs/growth
@@ -64,6 +64,7 @@ pub fn Tables.aim_at(edit self, take goal: Goal) {
   @goal = goal
 }
 
+// A TilingPair as the proofs see it.
 pub spec data Tilings { first: List<List<Point>>, second: List<List<Point>> }
 
 pub spec fn Tilings.area(self) -> Int { @first.flat_map(piece => piece).size }
@@ -433,13 +434,13 @@ fn Growth.area_at(self, tables: Tables<words>, depth: Int) -> Int {
 pub fn Growth.covered_area(self, tables: Tables<words>) -> Int { @area_at(tables, @depth) }
 
 // Returns each tiling's pieces so far.
-pub fn Growth.pieces(self, tables: Tables<words>) -> (List<Piece>, List<Piece>) {
-  var first = List<Piece>(), second = List<Piece>()
+pub fn Growth.pieces(self, tables: Tables<words>) -> TilingPair {
+  var pair = TilingPair {}
   for node in @nodes[..@depth] {
     figure = tables.kits[node.mover].placements.figures[node.move.pose]
     piece = figure.steps.map(step => node.move.at.cell().plus(step))
-    if node.mover == 0 { first.push(piece) } else { second.push(piece) }
+    if node.mover == 0 { pair.first.push(piece) } else { pair.second.push(piece) }
   }
 
-  (first, second)
+  pair
 }

@@ -1,8 +1,8 @@
 import random
 import ./grid { Cell }
+import ./pair { TilingPair }
 import ./puzzle { Puzzle, Side, Window }
-import ./shape { Shape }
-import ./tray { Piece }
+import ./shape { Piece, Shape }
 
 // `shapes` has two names or drawings, with a space between them.
 pub fn puzzle_of(shapes: Str, may_flip: Bool, width: Side = 64, height: Side = 64) -> Puzzle {
@@ -40,6 +40,10 @@ pub fn pieces_of(drawings: [Str]) -> List<Piece> {
 
     lettered.sorted_by(pair => pair.0).map(pair => pair.1)
   })
+}
+
+pub fn pair_of(first: [Str], second: [Str]) -> TilingPair {
+  TilingPair { first: pieces_of(first), second: pieces_of(second) }
 }
 
 pub fn cells_of(drawing: Str) -> List<Cell> { pieces_of([drawing])[0] }

@@ -3,22 +3,19 @@
 import ./bits { Board }
 import ./enclosure
 import ./grid { Bounds, Cell, Pose, Turn }
+import ./pair { TilingPair }
 import ./puzzle { Puzzle, Window }
-import ./tray { Piece, Tray }
+import ./tray { Tray }
 
 // A small tray in one pose. Its cells are counted from its first one in reading order.
-type Block { cells: List<Cell>, bounds: Bounds, first: List<Piece>, second: List<Piece> }
+type Block { cells: List<Cell>, bounds: Bounds, tilings: TilingPair }
 
 fn Block.of(part: Tray, pose: Pose) -> Block {
   start = part.cells.map(cell => pose.apply(cell)).min_by(cell => (cell.y, cell.x))
     else panic("a tray has cells")
-  cells = part.cells.map(cell => pose.apply(cell).minus(start))
-  Block {
-    bounds: Bounds.around(cells),
-    cells,
-    first: part.first.map(piece => piece.map(cell => pose.apply(cell).minus(start))),
-    second: part.second.map(piece => piece.map(cell => pose.apply(cell).minus(start))),
-  }
+  tilings = part.tilings.moved(cell => pose.apply(cell).minus(start))
+  cells = tilings.cells()
+  Block { bounds: Bounds.around(cells), cells, tilings }
 }
 
 // Some small trays, and the areas up to a limit that they add up to, with any number of each.
@@ -95,12 +92,7 @@ expect with_part(with_part(Set(), 4, 17), 10, 17) == Set.of([4, 8, 10, 12, 14, 1
 
 // Returns both tilings of a tray with that area, which fits in the window one way round or the
 // other.
-pub fn Stock.pack(
-  self,
-  puzzle: Puzzle,
-  area: Int,
-  may_go_on: fn() -> Bool,
-) -> (List<Piece>, List<Piece>)? {
+pub fn Stock.pack(self, puzzle: Puzzle, area: Int, may_go_on: fn() -> Bool) -> TilingPair? {
   if not @sums.has(area) { return none }
   var blocks = @blocks(puzzle.may_flip)
   order = @choose_parts(area)
@@ -109,7 +101,7 @@ pub fn Stock.pack(
       if not may_go_on() { return none }
       var packing = Packing { frame, must_be_solid: puzzle.must_be_solid }
       if packing.add(blocks[order[0]][..1]) and order[1..].all(part => packing.add(blocks[part])) {
-        return (packing.first, packing.second)
+        return packing.tilings
       }
     }
 
@@ -122,12 +114,7 @@ pub fn Stock.pack(
 
 // Makes up that area beside a rectangle, which is in the window's top left corner. Returns the
 // parts' pieces, and not the rectangle's.
-pub fn Stock.pack_beside(
-  self,
-  puzzle: Puzzle,
-  rectangle: Window,
-  area: Int,
-) -> (List<Piece>, List<Piece>)? {
+pub fn Stock.pack_beside(self, puzzle: Puzzle, rectangle: Window, area: Int) -> TilingPair? {
   var packing = Packing {
     frame: puzzle.window,
     must_be_solid: puzzle.must_be_solid,
@@ -143,7 +130,7 @@ pub fn Stock.pack_beside(
     return none
   }
 
-  (packing.first, packing.second)
+  packing.tilings
 }
 
 // Returns each part in every pose that's allowed.
@@ -189,8 +176,7 @@ type Packing {
   board: Board = Board.new(),
   height: Int = 0,
   last_top: Int = 0,  // the top row of the last block
-  first: List<Piece> = [],
-  second: List<Piece> = [],
+  tilings: TilingPair = TilingPair {},
 }
 
 // Lays one of the blocks at the first cell where it can go. Returns false if there's none.
@@ -230,7 +216,6 @@ fn Packing.lay(edit self, block: Block, at: Cell) -> Bool {
   }
 
   (@board, @height, @last_top) = (board, bounds.height, at.y)
-  for piece in block.first { @first.push(piece.map(cell => at.plus(cell))) }
-  for piece in block.second { @second.push(piece.map(cell => at.plus(cell))) }
+  @tilings.append(block.tilings.moved(cell => at.plus(cell)))
   true
 }

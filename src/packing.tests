@@ -11,8 +11,8 @@ fn smallest_tray(puzzle: Puzzle, min_area: Int = 1) -> Tray {
 fn packed(puzzle: Puzzle, parts: [Tray], area: Int, may_go_on: Bool = true) -> Tray? {
   var stock = Stock.new(area)
   for part in parts { stock.add(part) }
-  (first, second) = try stock.pack(puzzle, area, () => may_go_on)
-  Tray.check(puzzle, first, second) catch flaw { panic("it isn't a tray: {flaw}") }
+  tilings = try stock.pack(puzzle, area, () => may_go_on)
+  Tray.check(puzzle, tilings) catch flaw { panic("it isn't a tray: {flaw}") }
 }
 
 test "parts of two areas add up to every sum" {
@@ -52,8 +52,9 @@ test "parts go beside a rectangle or below it, if the window has room for them" 
   var stock = Stock.new(area)
   stock.add(smallest_tray(puzzle))
   rest = stock.pack_beside(puzzle, Window { width: 4, height: 4 }, area)
-  expect rest.map(both => both.0.map(piece => Bounds.around(piece).corner).map(at => (at.x, at.y)))
-    == corners
+  expect rest.map(
+    both => both.first.map(piece => Bounds.around(piece).corner).map(at => (at.x, at.y))
+  ) == corners
 }
 
 test "packing can be stopped" {

@@ -5,11 +5,11 @@ import ./island
 import ./puzzle { Puzzle, Window }
 import ./shape { Shape }
 import ./tactic { Tactic }
-import ./tray { Piece }
 import ./wander
 
 // Two tilings of one figure. Unless it's been `joined`, its pieces are all linked by overlaps.
-pub data Planted { tilings: [List<Piece>; 2], may_flip: Bool }
+// Unlike a TilingPair's, they list their cells in any order.
+pub data Planted { tilings: [List<List<Cell>>; 2], may_flip: Bool }
 
 pub fn Planted.cells(self) -> List<Cell> { @tilings[0].flatten() }
 
@@ -160,7 +160,8 @@ fn spun(cell: Cell, turns: Int) -> Cell {
 fn pinwheel(edit rng: Rng) -> Planted? {
   share = rng.between(1, 2)
   origin = Cell { x: 0, y: 0 }
-  var quarter: Piece = [origin], other: Piece = List.filled_by(share, turns => spun(origin, turns))
+  var quarter: List<Cell> = [origin]
+  var other: List<Cell> = List.filled_by(share, turns => spun(origin, turns))
   var heading = 0
   for _ in 1..rng.between(9, 100) {
     if rng.chance(0.15) { heading = rng.below(4) }

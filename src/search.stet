@@ -7,10 +7,11 @@ import ./grid { Bounds, Pose }
 import ./growth { Growth, Tables }
 import ./pace { Pace }
 import ./packing { Stock }
+import ./pair { TilingPair }
 import ./placements
 import ./puzzle { Puzzle, Window }
 import ./tactic { slanted }
-import ./tray { Piece, Tray }
+import ./tray { Tray }
 
 // Each of these is only about trays that have the least area that was asked for, or more.
 pub type Outcome =
@@ -82,8 +83,8 @@ fn conclude(
   :stopped_at(area) = outcome else return outcome
   match take finding {
     none => outcome
-    some(:tilings(first, second)) => {
-      tray = checked_tray(puzzle, first, second)
+    some(:tilings(tilings)) => {
+      tray = checked_tray(puzzle, tilings)
       if tray.area() != area { panic("a detour found a tray of another area") }
       :smallest(tray)
     }
@@ -287,8 +288,8 @@ fn join<words>(
     invariant are_searched<words>(first_area, area, step, old tables.puzzle)
 
     packed = stock.pack(tables.puzzle, area, () => may_go_on(area, area * packing_effort))
-    if packed is some((first, second)) {
-      tray = checked_tray(tables.puzzle, first, second)
+    if packed is some(tilings) {
+      tray = checked_tray(tables.puzzle, tilings)
       if tray.area() != area { panic("the parts made a tray of another area") }
       return :smallest(tray)
     }
@@ -396,17 +397,15 @@ fn pose_for(figure: Bounds, window: Window) -> Pose {
 fn tray_from<words>(tables: Tables<words>, growth: Growth<words>) -> Tray {
   claim result.puzzle == tables.puzzle
 
-  (first, second) = growth.pieces(tables)
-  checked_tray(tables.puzzle, first, second)
+  checked_tray(tables.puzzle, growth.pieces(tables))
 }
 
-fn checked_tray(puzzle: Puzzle, take first: List<Piece>, take second: List<Piece>) -> Tray {
+fn checked_tray(puzzle: Puzzle, tilings: TilingPair) -> Tray {
   claim result.puzzle == puzzle
 
-  cells = first.flatten()
+  cells = tilings.cells()
   pose = pose_for(Bounds.around(cells), puzzle.window)
   corner = Bounds.around(cells.map(cell => pose.apply(cell))).corner
-  for edit piece in first { piece = piece.map(cell => pose.apply(cell).minus(corner)) }
-  for edit piece in second { piece = piece.map(cell => pose.apply(cell).minus(corner)) }
-  Tray.check(puzzle, first, second) catch flaw { panic("the search proposed a wrong tray: {flaw}") }
+  laid = tilings.moved(cell => pose.apply(cell).minus(corner))
+  Tray.check(puzzle, laid) catch flaw { panic("the search proposed a wrong tray: {flaw}") }
 }

@@ -7,6 +7,9 @@ pub const max_squares = 64
 // The squares are joined by their edges, and none is listed twice.
 pub type Shape { pub readonly squares: List<Cell> } where 1 <= squares.size <= max_squares
 
+// The cells that a piece covers, in the order of its shape's squares.
+pub type Piece = List<Cell>
+
 pub table ShapeError | message: LogLine {
   unknown            | "expected a name such as T4 or F5, or a drawing such as xxx/.x."
   empty              | "it has no squares"
@@ -132,7 +135,7 @@ pub fn Shape.pose_over(self, cells: [Cell]) -> Pose? {
 }
 
 // Returns those cells, which a copy of the shape has to cover, in the order of its squares.
-pub fn Shape.laid_over(self, cells: [Cell]) -> List<Cell> {
+pub fn Shape.laid_over(self, cells: [Cell]) -> Piece {
   pose = @pose_over(cells) else panic("the cells are a copy of the shape")
   turned = @squares.map(square => pose.apply(square))
   offset = grid.Bounds.around(cells).corner.minus(grid.Bounds.around(turned).corner)

@@ -53,7 +53,7 @@ fn shortest_layout(tray: Tray, board: Part, scale: Scale) -> Layout {
   var layouts = List<Layout>()
   for first in ways_to_cut(tray.puzzle.first, board, scale) {
     for second in ways_to_cut(tray.puzzle.second, board, scale) {
-      sizes = tray.first.map(_ => first.size) + tray.second.map(_ => second.size)
+      sizes = tray.tilings.first.map(_ => first.size) + tray.tilings.second.map(_ => second.size)
       layouts.push(Layout { first, second, page: page.arrange(board.size, sizes) })
     }
   }
@@ -66,7 +66,8 @@ pub fn draw(tray: Tray, scale: Scale) -> Text {
   board = board_for(tray, scale)
   Layout { first, second, page } = shortest_layout(tray, board, scale)
   (width, height) = (number(page.size.width), number(page.size.height))
-  (firsts, seconds) = (page.pieces[..tray.first.size], page.pieces[tray.first.size..])
+  (firsts, seconds) =
+    (page.pieces[..tray.tilings.first.size], page.pieces[tray.tilings.first.size..])
   """
     <?xml version="1.0" encoding="UTF-8"?>
     <svg xmlns="http://www.w3.org/2000/svg" width="{width}mm" height="{height}mm" viewBox="0 0 {width} {height}">

@@ -1,8 +1,8 @@
-import ./helpers { cells_within, pieces_of, puzzle_of }
+import ./helpers { cells_within, pair_of, puzzle_of }
+import ./pair { TilingPair }
 import ./planted { Kind }
 import ./puzzle { Puzzle, Window }
 import ./search
-import ./tray { Piece }
 
 fn found(puzzle: Puzzle) -> Tray {
   :smallest(tray) = search.search(puzzle, 4096, _ => true) else panic("there's a tray")
@@ -11,7 +11,7 @@ fn found(puzzle: Puzzle) -> Tray {
 
 test "a small sheet, in full" {
   style = `fill="none" stroke="black" stroke-width="0.1"`
-  tray = Tray.check(puzzle_of("I2 O1", false), pieces_of(["ab"]), pieces_of(["a", ".a"]))
+  tray = Tray.check(puzzle_of("I2 O1", false), pair_of(["ab"], ["a", ".a"]))
   expect draw(tray, 12.5) == """
     <?xml version="1.0" encoding="UTF-8"?>
     <svg xmlns="http://www.w3.org/2000/svg" width="54mm" height="68.5mm" viewBox="0 0 54 68.5">
@@ -132,19 +132,6 @@ test "the sheet for any tray reads back" (seed: u32, scale: Scale) {
   tray = planted.plant(each(Kind.all), seed)
   (puzzle, corner) = (tray.puzzle(), Bounds.around(tray.cells()).corner)
   moved = tray.redrawn(cell => [cell.minus(corner)])
-  first = moved.tilings[0].map(piece => in_order_of(puzzle.first, piece))
-  second = moved.tilings[1].map(piece => in_order_of(puzzle.second, piece))
-  expect_to_read_back(Tray.check(puzzle, first, second), scale)
-}
-
-// A tray's pieces list their cells in the order of their shape's squares.
-fn in_order_of(shape: Shape, cells: [Cell]) -> Piece {
-  for pose in shape.poses(true) {
-    squares = shape.squares.map(square => pose.apply(square))
-    offset = Bounds.around(cells).corner.minus(Bounds.around(squares).corner)
-    piece = squares.map(square => square.plus(offset))
-    if Set.of(piece) == Set.of(cells) { return piece }
-  }
-
-  panic("a planted piece is a copy of its shape")
+  tilings = TilingPair.over(puzzle, moved.tilings[0], moved.tilings[1])
+  expect_to_read_back(Tray.check(puzzle, tilings), scale)
 }

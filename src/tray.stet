@@ -1,27 +1,24 @@
 // A tray and its two tilings. The search only proposes these, and the check here decides.
 import ./grid { Cell, Pose, Turn, is_connected }
 import ./island { Island }
+import ./pair { TilingPair }
 import ./puzzle { Puzzle, Window }
-import ./shape { Shape }
-
-// The cells that a piece covers, in the order of its shape's squares.
-pub type Piece = List<Cell>
+import ./shape { Piece, Shape }
 
 // Cells are counted from the window's top left corner.
 pub type Tray {
   pub readonly puzzle: Puzzle,
   pub readonly cells: List<Cell>,
   pub readonly islands: List<Island>,
-  pub readonly first: List<Piece>,
-  pub readonly second: List<Piece>,
+  pub readonly tilings: TilingPair,
 }
   claim @cells.size > 0 and @cells.all_distinct(cell => cell)
   claim is_connected(@cells)
   claim every cell in @cells {
     0 <= cell.x < @puzzle.window.width and 0 <= cell.y < @puzzle.window.height
   }
-  claim is_tiling(@first, @puzzle.first, @puzzle.may_flip, @cells)
-  claim is_tiling(@second, @puzzle.second, @puzzle.may_flip, @cells)
+  claim is_tiling(@tilings.first, @puzzle.first, @puzzle.may_flip, @cells)
+  claim is_tiling(@tilings.second, @puzzle.second, @puzzle.may_flip, @cells)
   claim island.are_all_in(@islands, @cells)
   claim if @puzzle.must_be_solid {
     every patch: [Cell] { not island.is_island(patch, @cells) }
@@ -57,20 +54,20 @@ spec fn signed_area(a: Cell, b: Cell, c: Cell) -> Int {
 pub type Flaw = outside_window | disconnected | not_the_shape | gap_or_overlap | has_island
 
 // Fails unless the two tilings solve the puzzle.
-pub fn Tray.check(take puzzle: Puzzle, take first: List<Piece>, take second: List<Piece>) -> Tray {
+pub fn Tray.check(take puzzle: Puzzle, take tilings: TilingPair) -> Tray {
   claim if succeeds {
-    result.puzzle == old puzzle and result.first == old first and result.second == old second
+    result.puzzle == old puzzle and result.tilings == old tilings
   }
 
-  covered = first.flat_map(piece => piece)
+  covered = tilings.first.flat_map(piece => piece)
   cells = grid.flood(covered)
   if cells.is_empty() or cells.size < Set.of(covered).size { fail Flaw.disconnected }
   check_figure(cells, puzzle.window)
-  check_tiling(first, puzzle.first, puzzle.may_flip, cells)
-  check_tiling(second, puzzle.second, puzzle.may_flip, cells)
+  check_tiling(tilings.first, puzzle.first, puzzle.may_flip, cells)
+  check_tiling(tilings.second, puzzle.second, puzzle.may_flip, cells)
   islands = island.all_in(cells)
   if puzzle.must_be_solid and not islands.is_empty() { fail Flaw.has_island }
-  Tray { puzzle, cells, islands, first, second }
+  Tray { puzzle, cells, islands, tilings }
 }
 
 fn is_inside(cell: Cell, window: Window) -> Bool {
@@ -183,10 +180,10 @@ proof fn size_of_all(pieces: [Piece], size: Int) {
 
 pub fn Tray.area(self) -> Int {
   // The area is a multiple of both piece sizes.
-  claim result == @first.size * @puzzle.first.squares.size
-  claim result == @second.size * @puzzle.second.squares.size
+  claim result == @tilings.first.size * @puzzle.first.squares.size
+  claim result == @tilings.second.size * @puzzle.second.squares.size
 
-  proof size_of_all(@first, @puzzle.first.squares.size)
-  proof size_of_all(@second, @puzzle.second.squares.size)
+  proof size_of_all(@tilings.first, @puzzle.first.squares.size)
+  proof size_of_all(@tilings.second, @puzzle.second.squares.size)
   @cells.size
 }

@@ -1,7 +1,7 @@
-import ./helpers { pieces_of, puzzle_of, solid }
+import ./helpers { pair_of, puzzle_of, solid }
 
 fn check(shapes: Str, first: [Str], second: [Str], may_flip: Bool = false) -> Tray {
-  Tray.check(puzzle_of(shapes, may_flip, width: 4, height: 3), pieces_of(first), pieces_of(second))
+  Tray.check(puzzle_of(shapes, may_flip, width: 4, height: 3), pair_of(first, second))
 }
 
 test "two tilings of one figure are accepted" {
@@ -41,7 +41,7 @@ test "a flipped piece is refused unless that's allowed" {
 }
 
 test "an island is refused if the tray has to be solid" {
-  (puzzle, ring) = (puzzle_of("I2 I2", false), pieces_of(["ab", "..a/..b", "//.ab", "/a/b"]))
-  expect Tray.check(puzzle, ring, ring).islands == [[Cell { x: 1, y: 1 }]]
-  expect Tray.check(solid(puzzle), ring, ring) fails :has_island
+  (puzzle, ring) = (puzzle_of("I2 I2", false), ["ab", "..a/..b", "//.ab", "/a/b"])
+  expect Tray.check(puzzle, pair_of(ring, ring)).islands == [[Cell { x: 1, y: 1 }]]
+  expect Tray.check(solid(puzzle), pair_of(ring, ring)) fails :has_island
 }

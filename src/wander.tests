@@ -4,7 +4,6 @@ import random { Rng }
 import ./grid { Cell }
 import ./plain_growth
 import ./shape { Shape }
-import ./tray { Piece }
 
 const side = 64
 const moves_per_walk = 1500
@@ -13,8 +12,8 @@ type Walk {
   placements: [List<List<Cell>>; 2],
   taken: [[u64; side]; 2],  // by tiling and row, with all that isn't ground
   max_differences: Int,
-  tilings: [List<Piece>; 2] = [[], []],
-  largest: [List<Piece>; 2] = [[], []],
+  tilings: [List<List<Cell>>; 2] = [[], []],
+  largest: [List<List<Cell>>; 2] = [[], []],
   moves_left: Int = moves_per_walk,
   rng: Rng,
 }
@@ -24,7 +23,7 @@ pub fn largest_tray(
   may_flip: Bool,
   is_ground: fn(Cell) -> Bool,
   seed: u64,
-) -> [List<Piece>; 2]? {
+) -> [List<List<Cell>>; 2]? {
   var taken = [u64(0); side]
   for y in 0..side {
     for x in 0..side { taken[y] |= u64(not is_ground(Cell { x, y })) << x }
@@ -55,7 +54,7 @@ fn Walk.toggle(edit self, tiling: Int, piece: [Cell]) {
 
 // It prefers a piece that lies on the other tiling, so that the two stay close to being equal.
 fn Walk.cover(edit self, tiling: Int, at: Cell) {
-  var choices = List<(Int, Piece)>()
+  var choices = List<(Int, List<Cell>)>()
   for steps in @placements[tiling] {
     if not steps.all(step => @is_free(tiling, at.plus(step))) { continue }
     piece = steps.map(step => at.plus(step))
