@@ -2,9 +2,10 @@
 // search never would. It's greedy, and may fail in a crowded window, which then rules nothing out.
 import ./bits { Board }
 import ./enclosure
-import ./grid { Bounds, Cell, Pose, Turn }
+import ./grid { Bounds, Cell, Pose }
 import ./pair { TilingPair }
 import ./puzzle { Puzzle, Window }
+import ./shape { all_poses }
 import ./tray { Tray }
 
 // A small tray in one pose. Its cells are counted from its first one in reading order.
@@ -135,11 +136,7 @@ pub fn Stock.pack_beside(self, puzzle: Puzzle, rectangle: Window, area: Int) -> 
 
 // Returns each part in every pose that's allowed.
 fn Stock.blocks(self, may_flip: Bool) -> List<List<Block>> {
-  var poses = Turn.all.map(turn => Pose { turn, is_flipped: false })
-  if may_flip {
-    poses += Turn.all.map(turn => Pose { turn, is_flipped: true })
-  }
-
+  poses = all_poses.filter(pose => may_flip or not pose.is_flipped)
   @parts.map(part => poses.map(pose => Block.of(part, pose)))
 }
 
@@ -159,7 +156,7 @@ fn Stock.choose_parts(self, area: Int) -> List<Int> {
 
 // Returns ever larger rectangles that fit in the window, so that the tray comes out compact.
 fn frames(window: Window, area: Int) -> List<Window> {
-  (short, long) = (min(window.width, window.height), max(window.width, window.height))
+  Window { width: short, height: long } = window.upright()
   var all = List<Window>()
   for side in 1..=long {
     if min(side, short) * side < area { continue }

@@ -87,7 +87,7 @@ pub spec fn Shape.lies_alike(self, one: Pose, other: Pose) -> Bool {
 }
 
 // The unflipped ones come first.
-const all_poses: List<Pose> =
+pub const all_poses: List<Pose> =
   [false, true].flat_map(is_flipped => Turn.all.map(turn => Pose { turn, is_flipped }))
 
 // Returns one pose for each different way that the shape can lie. Where flipping it changes nothing

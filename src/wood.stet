@@ -25,7 +25,7 @@ pub fn Wood.rewind(edit self, depth: Int) {
 // Returns false if too much has been left out for the figure to reach that area, wherever it lies
 // in the window. The window's shorter side is across.
 pub fn Wood.leaves_room_for(self, area: Int, window: Window, bounds: Bounds, room: Room) -> Bool {
-  columns = min(window.width, window.height)
+  columns = window.upright().width
   for left in bounds.corner.x + bounds.width - columns..=bounds.corner.x {
     left_out = @depths.count((cell, _) => left <= cell.x < left + columns and cell.y <= room.bottom)
     before_origin = -left
