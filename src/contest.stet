@@ -2,8 +2,8 @@
 // Only moves are counted, and not time, so the same one wins on any machine.
 import ./crew { Attempt, Crew }
 import ./goal { Goal }
-import ./growth { Tables }
 import ./puzzle { Puzzle }
+import ./tables { Tables }
 import ./tactic { Tactic, slanted, straight, tactics }
 
 // A rehearsal repeats an area that's been ruled out. It's held if that took at least this many

@@ -2,7 +2,8 @@
 //
 // It goes in rounds, in which each member of the crew takes a turn at its own part. Nothing here
 // depends on the machine, so the same tray is found on any number of cores.
-import ./growth { Growth, Tables }
+import ./growth { Growth }
+import ./tables { Tables }
 import ./tactic { Tactic }
 
 // Each member costs a copy of the search, so a crew starts small, and gains one for so many turns.

@@ -9,130 +9,15 @@ import ./balance { Weights }
 import ./bits { Bits }
 import ./coloring { Slack }
 import ./enclosure
-import ./extent { Extent, Room, Rules }
-import ./goal { Goal }
+import ./extent { Extent, Room }
 import ./grid { Cell }
-import ./image { Point }
-import ./kit { Kit, Lay }
+import ./kit { Lay }
 import ./pair { TilingPair }
-import ./placements { Figure, PoseNumber }
-import ./puzzle { Puzzle }
+import ./placements { PoseNumber }
 import ./spot { Spot, Step }
-import ./tactic { Tactic, straight }
+import ./tables { Tables }
 import ./tiling { Front, Open, Tiling, nothing_open }
 import ./wood { Wood }
-
-part proofs/growth
-
-// All that's worked out for a puzzle and a tactic, and what's sought with them.
-pub type Tables<words> {
-  pub readonly puzzle: Puzzle,
-  pub readonly tactic: Tactic,
-  pub readonly goal: Goal = Goal.any_area(),
-  kits: [Kit<words>; 2],
-  rules: Rules,
-}
-  // They're for this puzzle: its shapes in every pose, its window, and a mirror only if it has one.
-  claim @kits[0].placements.has_every_pose(@puzzle.first, @puzzle.may_flip)
-  claim @kits[1].placements.has_every_pose(@puzzle.second, @puzzle.may_flip)
-  claim @rules == Rules.new(@puzzle.window, false, @tactic)
-    or (@rules == Rules.new(@puzzle.window, true, @tactic) and @puzzle.is_kept_by_a_mirror())
-
-pub fn Tables.new<words>(take puzzle: Puzzle, tactic: Tactic) -> Tables<words> {
-  Tables {
-    tactic,
-    kits: [
-      Kit.new<words>(puzzle.first, puzzle.may_flip, is_first: true, tactic: tactic),
-      Kit.new<words>(puzzle.second, puzzle.may_flip, is_first: false, tactic: tactic),
-    ],
-    rules: Rules.new(puzzle.window, puzzle.can_mirror(), tactic),
-    puzzle,
-  }
-}
-
-// A search that's under way can't go on until its own tactic has been adopted again.
-pub fn Tables.adopt(edit self, tactic: Tactic) {
-  require @goal.suits(tactic)
-
-  @tactic = tactic
-  for edit kit in @kits { kit.adopt(tactic) }
-  @rules = Rules.new(@puzzle.window, @puzzle.can_mirror(), tactic)
-}
-
-pub fn Tables.aim_at(edit self, take goal: Goal) {
-  if not goal.suits(@tactic) { @adopt(straight) }
-  @goal = goal
-}
-
-// A TilingPair as the proofs see it.
-pub spec data Tilings { first: List<List<Point>>, second: List<List<Point>> }
-
-pub spec fn Tilings.area(self) -> Int { @first.flat_map(piece => piece).size }
-
-// Both tilings cover the same cells, and are made of the tables' figures.
-pub spec fn Tables.is_tray(self, tray: Tilings) -> Bool {
-  coloring.is_one_figure(tray.first, tray.second)
-    and are_laid(tray.first, @kits[0].placements.figures, @puzzle.first.squares.size)
-    and are_laid(tray.second, @kits[1].placements.figures, @puzzle.second.squares.size)
-}
-
-spec fn are_laid(pieces: [List<Point>], figures: [Figure], size: Int) -> Bool {
-  every piece in pieces {
-    piece.size == size and any figure in figures {
-      any at: Cell { piece == image.laid(figure.steps, at) }
-    }
-  }
-}
-
-spec fn Tables.is_allowed(self, area: Int) -> Bool {
-  (first_size, second_size) = (@puzzle.first.squares.size, @puzzle.second.squares.size)
-  (first, second) = (@kits[0].placements.darks, @kits[1].placements.darks)
-  area % first_size == 0
-    and area % second_size == 0
-    and coloring.can_match(first, area / first_size, second, area / second_size)
-}
-
-// Returns false if the piece sizes or a coloring show that no tray has this area.
-fn Tables.allows_area(self, area: Int) -> Bool {
-  claim result == @is_allowed(area)
-
-  (first_size, second_size) = (@puzzle.first.size(), @puzzle.second.size())
-  (first, second) = (@kits[0].placements.darks, @kits[1].placements.darks)
-  area % first_size == 0
-    and area % second_size == 0
-    and coloring.allows_counts(first, area / first_size, second, area / second_size)
-}
-
-// Returns the least area that's allowed. Each test is for a multiple of something, so the others
-// are this one's multiples.
-pub fn Tables.area_step(self) -> Int {
-  claim result > 0
-
-  // No tray has an area that's between two steps.
-  claim every tray: Tilings {
-    if @is_tray(tray) { tray.area() % result == 0 }
-  }
-
-  size = @puzzle.first.size()
-  var area = size
-  while not @allows_area(area) {
-    invariant area > 0 and area % size == 0
-
-    // This is the least area that's allowed, which is why it divides the others.
-    invariant every smaller in 1..area { not @is_allowed(smaller) }
-
-    area += size
-  }
-
-  prove every tray: Tilings {
-    if @is_tray(tray) { tray.area() % area == 0 }
-  } by {
-    a_trays_area_is_allowed(self, tray)
-    allowed_areas_are_multiples(self, area, tray.area())
-  }
-
-  area
-}
 
 // The first tiling, or the second.
 type TilingNumber = Int where 0 <= it <= 1

@@ -1,8 +1,9 @@
+import ./goal { Goal }
 import ./helpers { pieces_of, puzzle_of, riddled_figure, solid }
 import ./island
 import ./placements
 import ./planted { Kind, Planted }
-import ./puzzle { Window }
+import ./puzzle { Puzzle, Window }
 import ./tactic { slanted, tactics }
 
 test "a branch ends once its open cells need more pieces than are left" {
@@ -54,21 +55,6 @@ test "the parts of a search that's paused and divided add up to the whole" {
 
   var whole = Growth.new(tables, 35)
   expect whole.run(tables, moves + 1) == moves and whole.status is :exhausted
-}
-
-test "an area is skipped unless the sizes and the colorings allow it" {
-  tables = Tables.new<1>(puzzle_of("T4 I3", false), slanted)
-  expect List.filled_by(40, n => n + 1).filter(area => tables.allows_area(area)) == [12, 24, 36]
-  squares = Tables.new<1>(puzzle_of("T4 O4", false), slanted)
-  expect List.filled_by(30, n => n + 1).filter(area => squares.allows_area(area)) == [8, 16, 24]
-}
-
-test "the areas that are allowed are the multiples of the step" {
-  (first, second) = (each("I2", "L3", "T4", "O4", "X5", "xxxxx/x.x.x"), each("I4", "L4", "xxx/xxx"))
-  tables = Tables.new<1>(puzzle_of("{first} {second}", false), slanted)
-  for area in 1..400 {
-    expect tables.allows_area(area) == (area % tables.area_step() == 0)
-  }
 }
 
 // Steers the search down the one branch that leads to this tray, and expects nothing to cut it off.
@@ -123,12 +109,11 @@ fn placement_in<words>(tray: Planted, tables: Tables<words>, node: Node<words>) 
 // The limits are first as tight as the tray allows, and then looser, as they are in a leap.
 fn expect_of_every_image<words>(tray: Planted, tight: Puzzle, goal: Goal) {
   area = tray.cells().size
-  var tables = Tables.new<words>(tight, slanted)
-  tables.aim_at(goal)
-  step = tables.area_step()
-  expect area % step == 0
   for window in [tight.window, Window { width: 64, height: 64 }] {
-    tables.puzzle.window = window
+    var tables = Tables.new<words>(Puzzle { ..tight, window }, slanted)
+    tables.aim_at(goal)
+    step = tables.area_step()
+    expect area % step == 0
     for tactic in tactics.filter(tactic => goal.suits(tactic)) {
       tables.adopt(tactic)
       images = tray.wanted_images(tactic)

@@ -4,12 +4,13 @@ import ./contest { Contest }
 import ./detour { Detours, Finding }
 import ./goal { Goal }
 import ./grid { Bounds, Pose }
-import ./growth { Growth, Tables }
+import ./growth { Growth }
 import ./pace { Pace }
 import ./packing { Stock }
 import ./pair { TilingPair }
 import ./placements
 import ./puzzle { Puzzle, Window }
+import ./tables { Tables }
 import ./tactic { slanted }
 import ./tray { Tray }
 

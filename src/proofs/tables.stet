@@ -1,5 +1,33 @@
 // Every tray's area is a multiple of the step, so no area that's passed over has a tray.
-part of growth
+part of tables
+
+// A TilingPair as the proofs see it.
+pub spec data Tilings { first: List<List<Point>>, second: List<List<Point>> }
+
+pub spec fn Tilings.area(self) -> Int { @first.flat_map(piece => piece).size }
+
+// Both tilings cover the same cells, and are made of the tables' figures.
+pub spec fn Tables.is_tray(self, tray: Tilings) -> Bool {
+  coloring.is_one_figure(tray.first, tray.second)
+    and are_laid(tray.first, @kits[0].placements.figures, @puzzle.first.squares.size)
+    and are_laid(tray.second, @kits[1].placements.figures, @puzzle.second.squares.size)
+}
+
+spec fn are_laid(pieces: [List<Point>], figures: [Figure], size: Int) -> Bool {
+  every piece in pieces {
+    piece.size == size and any figure in figures {
+      any at: Cell { piece == image.laid(figure.steps, at) }
+    }
+  }
+}
+
+spec fn Tables.is_allowed(self, area: Int) -> Bool {
+  (first_size, second_size) = (@puzzle.first.squares.size, @puzzle.second.squares.size)
+  (first, second) = (@kits[0].placements.darks, @kits[1].placements.darks)
+  area % first_size == 0
+    and area % second_size == 0
+    and coloring.can_match(first, area / first_size, second, area / second_size)
+}
 
 proof fn allowed_areas_are_multiples<words>(tables: Tables<words>, least: Int, area: Int) {
   require least > 0,
