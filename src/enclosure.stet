@@ -81,6 +81,26 @@ pub fn enclosed(first: Board, second: Board, bounds: Bounds) -> Rows {
   }
 }
 
+// Returns the first enclosed cell in reading order that passes the test.
+pub inline fn first_where(
+  first: Board,
+  second: Board,
+  bounds: Bounds,
+  passes: fn(Cell) -> Bool,
+) -> Cell? {
+  rows = enclosed(first, second, bounds)
+  for y, row in rows[..bounds.height] {
+    var rest = row
+    while rest != 0 {
+      cell = bounds.corner.plus(Cell { x: rest.trailing_zeros(), y })
+      if passes(cell) { return cell }
+      rest &= rest - 1
+    }
+  }
+
+  none
+}
+
 // Returns the cells of that row that share an edge with one of the cells in `rows`.
 inline fn beside(rows: Rows, y: Int) -> u64 {
   claim every x in 0..max_side {

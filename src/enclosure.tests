@@ -19,6 +19,8 @@ fn expect_to_find_islands(figure: [Cell]) {
   }
 
   expect found == Set.of(island.all_in(figure).flatten())
+  expect first_where(first, second, bounds, cell => cell.x % 3 == 0)
+    == found.keys().filter(cell => cell.x % 3 == 0).min_by(cell => (cell.y, cell.x))
 }
 
 test "what's enclosed is the figure's islands, wherever it wraps around the board" (

@@ -186,28 +186,26 @@ fn Growth.branch_on(edit self, tables: Tables<words>, depth: Int, cell: Cell) {
 
 fn Growth.first_enclosed(self, depth: Int) -> Cell? {
   bounds = @nodes[depth].extent.bounds()
-  rows = enclosure.enclosed(@tilings[0].board, @tilings[1].board, bounds)
-  y = try rows.find_where(row => row != 0)
-  bounds.corner.plus(Cell { x: rows[y].trailing_zeros(), y })
+  enclosure.first_where(@tilings[0].board, @tilings[1].board, bounds, _ => true)
 }
 
-// Returns true if the pieces so far enclose a cell that was left out, or that one tiling has no way
-// to cover.
+// Returns true if the pieces so far enclose a cell that will stay wood.
 fn Growth.leaves_an_island(self, tables: Tables<words>, depth: Int) -> Bool {
   bounds = @nodes[depth].extent.bounds()
-  rows = enclosure.enclosed(@tilings[0].board, @tilings[1].board, bounds)
-  for y, row in rows[..bounds.height] {
-    var rest = row
-    while rest != 0 {
-      cell = bounds.corner.plus(Cell { x: rest.trailing_zeros(), y })
-      if @wood.has(cell) { return true }
-      spot = Spot.origin().plus(Step.of(cell, tables.tactic))
-      for number, tiling in @tilings {
-        if not tiling.can_cover(tables.kits[number], spot) { return true }
-      }
+  enclosure.first_where(
+    @tilings[0].board,
+    @tilings[1].board,
+    bounds,
+    cell => @stays_wood(tables, cell),
+  ) is not none
+}
 
-      rest &= rest - 1
-    }
+// Returns true if the cell was left out, or one tiling has no way to cover it.
+inline fn Growth.stays_wood(self, tables: Tables<words>, cell: Cell) -> Bool {
+  if @wood.has(cell) { return true }
+  spot = Spot.origin().plus(Step.of(cell, tables.tactic))
+  for number, tiling in @tilings {
+    if not tiling.can_cover(tables.kits[number], spot) { return true }
   }
 
   false
