@@ -5,6 +5,9 @@
 //
 // The pieces that are laid in that way are all linked by overlaps. What happens once the masks are
 // equal depends on the goal, and goal.stet says why that's enough.
+//
+// What --solid adds to the search is in growth/solid.stet, and what --min-area adds is in
+// growth/joining.stet. A search with neither option calls nothing there.
 import ./balance { Weights }
 import ./bits { Bits }
 import ./coloring { Slack }
@@ -18,6 +21,8 @@ import ./spot { Spot, Step }
 import ./tables { Tables }
 import ./tiling { Front, Open, Tiling, nothing_open }
 import ./wood { Wood }
+
+part growth/joining, growth/solid
 
 // The first tiling, or the second.
 type TilingNumber = Int where 0 <= it <= 1
@@ -107,67 +112,42 @@ pub fn Growth.run(edit self, tables: Tables<words>, budget: Int) -> Int {
     @toggle(tables, depth)
     depth += 1
     @nodes[depth].may_skip = false
-    if (tables.goal is :at_least(_) and @covers_wood(tables, depth - 1))
-        or (tables.puzzle.must_be_solid and @leaves_an_island(tables, depth)) {
-      @nodes[depth].give_up()
-    } else if status is :found {
-      @end_group(tables, depth)
-    } else if tables.goal is :at_least(least) {
-      @spread(tables, depth, least, has_open: true)
-    }
+    @follow_move(tables, depth, are_masks_equal: status is :found)
   }
 
   @depth = depth
   tried
 }
 
+// Decides what to do at the node that a move has just led to. Unless one of these cases applies,
+// it branches on the open cell that the move chose.
+inline fn Growth.follow_move(edit self, tables: Tables<words>, depth: Int, are_masks_equal: Bool) {
+  if tables.goal is :at_least(_) and @covers_wood(tables, depth - 1) {
+    // With --min-area, the trays that have that cell were tried before it was left out.
+    @nodes[depth].give_up()
+  } else if tables.puzzle.must_be_solid and @leaves_an_island(tables, depth) {
+    // With --solid, every tray from here on would have that island.
+    @nodes[depth].give_up()
+  } else if are_masks_equal {
+    @end_group(tables, depth)
+  } else if tables.goal is :at_least(least) {
+    // With --min-area, a gap beside the figure may have to be settled before the open cell.
+    @spread(tables, depth, least, has_open: true)
+  }
+}
+
 // The masks are equal, so the figure is either a tray that's wanted, or needs another group.
 fn Growth.end_group(edit self, tables: Tables<words>, depth: Int) {
   @nodes[depth].give_up()
   if tables.puzzle.must_be_solid and @first_enclosed(depth) is some(cell) {
+    // With --solid, it's only a tray once another group has filled that island.
     if tables.goal.fills_islands() { @branch_on(tables, depth, cell) }
   } else if tables.goal.wants(@area_at(tables, depth)) {
     @status = :found
   } else if tables.goal is :at_least(least) {
+    // With --min-area, it's still too small, so another group has to join it.
     @spread(tables, depth, least, has_open: false)
   }
-}
-
-// A figure that may leave no more than this part of its window as wood has little to spare.
-const scant_share = 6
-
-// Has the node branch on a cell beside the figure, which may be covered or left as wood.
-//
-// It has to if no cell is open. With little wood to spare, it also does so before an open cell
-// that's lower down, or else a group would grow on and on below a gap that nothing can fill.
-fn Growth.spread(edit self, tables: Tables<words>, depth: Int, least: Int, has_open: Bool) {
-  edit node = @nodes[depth]
-  (window, bounds, room) = (tables.puzzle.window, node.extent.bounds(), node.room(tables))
-  if not @wood.leaves_room_for(least, window, bounds, room) { return node.give_up() }
-  if has_open and window.area() - least > window.area() / scant_share { return }
-
-  cell = @wood.first_undecided(@tilings[0].board, @tilings[1].board, bounds, room) else return
-  if has_open and cell.y >= node.cell.spot.cell().y { return }
-  @branch_on(tables, depth, cell)
-  @nodes[depth].may_skip = true
-}
-
-// Every placement over the node's cell has been tried, so it's left as wood from here on.
-fn Growth.skip(edit self, tables: Tables<words>, depth: Int) {
-  :at_least(least) = tables.goal else panic("no other goal leaves wood")
-  edit node = @nodes[depth]
-  @wood.rewind(depth)
-  @wood.add(node.cell.spot.cell(), depth)
-  node.give_up()
-  status = choose_cell(tables, @tilings, edit node, node.room(tables))
-  @spread(tables, depth, least, has_open: status is not :found)
-}
-
-// Returns true if the node's piece is on a cell that was left out.
-fn Growth.covers_wood(edit self, tables: Tables<words>, depth: Int) -> Bool {
-  @wood.rewind(depth)
-  Node { mover, move, .. } = @nodes[depth]
-  tables.kits[mover].templates[move.pose].steps.any(step => @wood.has(move.at.plus(step).cell()))
 }
 
 // Has the node branch on a cell that neither tiling covers, in the one with fewer placements there.
@@ -182,33 +162,6 @@ fn Growth.branch_on(edit self, tables: Tables<words>, depth: Int, cell: Cell) {
 
   node.mover = Int(free[1].count() < free[0].count())
   node.cell = Open { free: free[node.mover], spot }
-}
-
-fn Growth.first_enclosed(self, depth: Int) -> Cell? {
-  bounds = @nodes[depth].extent.bounds()
-  enclosure.first_where(@tilings[0].board, @tilings[1].board, bounds, _ => true)
-}
-
-// Returns true if the pieces so far enclose a cell that will stay wood.
-fn Growth.leaves_an_island(self, tables: Tables<words>, depth: Int) -> Bool {
-  bounds = @nodes[depth].extent.bounds()
-  enclosure.first_where(
-    @tilings[0].board,
-    @tilings[1].board,
-    bounds,
-    cell => @stays_wood(tables, cell),
-  ) is not none
-}
-
-// Returns true if the cell was left out, or one tiling has no way to cover it.
-inline fn Growth.stays_wood(self, tables: Tables<words>, cell: Cell) -> Bool {
-  if @wood.has(cell) { return true }
-  spot = Spot.origin().plus(Step.of(cell, tables.tactic))
-  for number, tiling in @tilings {
-    if not tiling.can_cover(tables.kits[number], spot) { return true }
-  }
-
-  false
 }
 
 // Puts a node's piece on its board, or takes it off again.
