@@ -3,13 +3,12 @@ import ./capacity
 import ./contest { Contest }
 import ./detour { Detours, Finding }
 import ./goal { Goal }
-import ./grid { Bounds, Pose }
 import ./growth { Growth }
 import ./pace { Pace }
 import ./packing { Stock }
-import ./pair { TilingPair }
 import ./placements
-import ./puzzle { Puzzle, Window }
+import ./proposal { checked_tray }
+import ./puzzle { Puzzle }
 import ./tables { Tables }
 import ./tactic { slanted }
 import ./tray { Tray }
@@ -380,33 +379,10 @@ fn deepen<words>(
   prove last_open < ruled_out + step
   prove if best is none { last_open == last_area }
   growth = best else return :none_up_to(last_area)
-  tray = tray_from(tables, growth)
+  tray = checked_tray(tables.puzzle, growth.pieces(tables))
   if tray.area() != ruled_out + step or tray.area() > last_area {
     panic("the search proposed a tray of another area")
   }
 
   :smallest(tray)
-}
-
-// The search finds a figure that fits one way round or the other. It's laid with its longer side
-// across, unless the window is taller than it's wide.
-fn pose_for(figure: Bounds, window: Window) -> Pose {
-  is_turned = (figure.height > figure.width) != (window.height > window.width)
-  Pose { turn: if is_turned { :clockwise } else { :upright }, is_flipped: false }
-}
-
-fn tray_from<words>(tables: Tables<words>, growth: Growth<words>) -> Tray {
-  claim result.puzzle == tables.puzzle
-
-  checked_tray(tables.puzzle, growth.pieces(tables))
-}
-
-fn checked_tray(puzzle: Puzzle, tilings: TilingPair) -> Tray {
-  claim result.puzzle == puzzle
-
-  cells = tilings.cells()
-  pose = pose_for(Bounds.around(cells), puzzle.window)
-  corner = Bounds.around(cells.map(cell => pose.apply(cell))).corner
-  laid = tilings.moved(cell => pose.apply(cell).minus(corner))
-  Tray.check(puzzle, laid) catch flaw { panic("the search proposed a wrong tray: {flaw}") }
 }

@@ -1,11 +1,11 @@
 import random
 import ./crew { Crew }
-import ./grid { Cell }
+import ./grid { Bounds, Cell }
 import ./helpers { puzzle_of, solid }
 import ./model
 import ./plain_growth
 import ./planted
-import ./puzzle { Side }
+import ./puzzle { Side, Window }
 import ./shape
 import ./strip
 import ./tactic { cornering, straight, tactics }
@@ -38,7 +38,7 @@ fn expect_of_every_tactic(puzzle: Puzzle, max_area: Int, expected: Int?) {
     if expected is some(area) {
       var crew = Crew.new(tables, area, 20)
       :found(growth) = crew.work(tables, Int.max_value(), _ => true) else panic("a tray was missed")
-      expect tray_from(tables, growth).area() == area
+      expect checked_tray(puzzle, growth.pieces(tables)).area() == area
     }
   }
 }
@@ -345,7 +345,8 @@ test "joining groups finds just the areas that the plain solver does" (
     tables.aim_at(:at_least(area))
     var crew = Crew.new(tables, area, 20)
     match crew.work(tables, Int.max_value(), _ => true) {
-      :found(growth) => expect areas.has(area) and tray_from(tables, growth).area() == area
+      :found(growth) =>
+        expect areas.has(area) and checked_tray(puzzle, growth.pieces(tables)).area() == area
       else => expect not areas.has(area)
     }
   }
