@@ -4,11 +4,11 @@
 // The search itself goes on just as it would have, so a detour can't spoil its luck. Only effort
 // is counted, and not time, so the answer is the same on any machine.
 import ./capacity
+import ./deepening
 import ./packing { Stock }
 import ./pair { TilingPair }
 import ./puzzle { Puzzle, Window }
 import ./rectangle { Rectangles }
-import ./search
 
 // Detours are taken once an area has had this much effort, which is some sixteen turns, and again
 // whenever that has doubled.
@@ -128,7 +128,7 @@ fn Detours.search_turned(self, area: Int, may_go_on: fn() -> Bool) -> TilingPair
   for rival in rivals {
     if not may_go_on() { return none }
     var left = allowance
-    outcome = search.unaided(rival, @min_area, @max_area, (_, spent, _) => {
+    outcome = deepening.unaided(rival, @min_area, @max_area, (_, spent, _) => {
       left -= spent
       left >= 0 and may_go_on()
     }, @turn_effort)

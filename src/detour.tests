@@ -3,6 +3,7 @@ import ./helpers { puzzle_of }
 import ./model
 import ./planted
 import ./puzzle { Side }
+import ./search
 import ./tray { Tray }
 
 const turn = 1 << 16

@@ -3,10 +3,11 @@
 // Finds a smallest tray that can be filled with copies of either shape, and draws both tilings.
 import cli
 import io
+import ./outcome { Outcome }
 import ./page { Millimetres }
 import ./puzzle { Puzzle, Window, max_side }
 import ./report
-import ./search { Outcome }
+import ./search
 import ./shape { Shape, ShapeError }
 import ./sheet { Scale }
 import ./tray { Tray }

@@ -1,8 +1,8 @@
 // Says what a search found, and no more than it showed.
 import ./drawing
 import ./grid { Bounds }
+import ./outcome { Outcome }
 import ./puzzle { Puzzle }
-import ./search { Outcome }
 
 pub fn describe(puzzle: Puzzle, min_area: Int?, outcome: Outcome) -> Text {
   flips = if puzzle.may_flip { "with flips allowed" } else { "with no flips" }

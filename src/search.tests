@@ -8,7 +8,8 @@ import ./planted
 import ./puzzle { Side, Window }
 import ./shape
 import ./strip
-import ./tactic { cornering, straight, tactics }
+import ./tables { Tables }
+import ./tactic { cornering, slanted, straight, tactics }
 
 fn smallest_area(
   puzzle: Puzzle,
