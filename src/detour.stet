@@ -9,6 +9,7 @@ import ./packing { Stock }
 import ./pair { TilingPair }
 import ./puzzle { Puzzle, Window }
 import ./rectangle { Rectangles }
+import ./request { Request }
 
 // Detours are taken once an area has had this much effort, which is some sixteen turns, and again
 // whenever that has doubled.
@@ -34,20 +35,14 @@ const named_share = 16
 const named_size = 5
 
 pub type Detours {
-  puzzle: Puzzle,
-  min_area: Int,
-  max_area: Int,
-  turn_effort: Int,
+  request: Request,
   area: Int = 0,   // the one that the search is on
   spent: Int = 0,  // the effort that has gone into that area
   spent_before: Int = 0,
   next_detour: Int = first_detour,
 }
 
-// These are what the search was given.
-pub fn Detours.new(take puzzle: Puzzle, min_area: Int, max_area: Int, turn_effort: Int) -> Detours {
-  Detours { puzzle, min_area, max_area, turn_effort }
-}
+pub fn Detours.new(take request: Request) -> Detours { Detours { request } }
 
 // What a detour shows of the area that the search is on.
 pub type Finding =
@@ -72,7 +67,7 @@ pub fn Detours.explore(
   @next_detour = 2 * @spent
 
   steps = min(@spent / effort_per_window_step, max_window_steps)
-  if capacity.is_exceeded(@puzzle, area, steps) { return :too_large(steps) }
+  if capacity.is_exceeded(@request.puzzle, area, steps) { return :too_large(steps) }
 
   :tilings(try (@fill_rectangle(area, stock) else @search_turned(area, may_go_on)))
 }
@@ -80,14 +75,15 @@ pub fn Detours.explore(
 // Each shape can fill a rectangle without regard to the other, which takes next to no search. If
 // that's short of the area, small trays make up the rest.
 fn Detours.fill_rectangle(self, area: Int, stock: Stock) -> TilingPair? {
+  puzzle = @request.puzzle
   steps = min(@spent / effort_per_rectangle_step, max_rectangle_steps)
-  var first = Rectangles.new(@puzzle.first, @puzzle.may_flip, steps)
-  var second = Rectangles.new(@puzzle.second, @puzzle.may_flip, steps)
+  var first = Rectangles.new(puzzle.first, puzzle.may_flip, steps)
+  var second = Rectangles.new(puzzle.second, puzzle.may_flip, steps)
   var tries = 0
-  for rectangle in rectangles_toward(area, stock, @puzzle.window) {
+  for rectangle in rectangles_toward(area, stock, puzzle.window) {
     if not (first.can_fill(rectangle) and second.can_fill(rectangle)) { continue }
-    if stock.pack_beside(@puzzle, rectangle, area) is some(rest) {
-      var tilings = TilingPair.over(@puzzle, first.pieces(rectangle), second.pieces(rectangle))
+    if stock.pack_beside(puzzle, rectangle, area) is some(rest) {
+      var tilings = TilingPair.over(puzzle, first.pieces(rectangle), second.pieces(rectangle))
       tilings.append(rest)
       return tilings
     }
@@ -117,9 +113,10 @@ fn rectangles_toward(area: Int, stock: Stock, window: Window) -> List<Window> {
 // walk straight to a tray that another takes minutes to reach. So this gives a short search to each
 // other way of typing them.
 fn Detours.search_turned(self, area: Int, may_go_on: fn() -> Bool) -> TilingPair? {
-  rivals = turned_puzzles(@puzzle)
+  puzzle = @request.puzzle
+  rivals = turned_puzzles(puzzle)
   if rivals.is_empty() { return none }
-  size = max(@puzzle.first.size(), @puzzle.second.size())
+  size = max(puzzle.first.size(), puzzle.second.size())
   share = if size <= named_size { named_share } else { turned_share }
   allowance = @spent / (share * rivals.size) - starting_effort(size)
 
@@ -128,14 +125,14 @@ fn Detours.search_turned(self, area: Int, may_go_on: fn() -> Bool) -> TilingPair
   for rival in rivals {
     if not may_go_on() { return none }
     var left = allowance
-    outcome = deepening.unaided(rival, @min_area, @max_area, (_, spent, _) => {
+    outcome = deepening.unaided(Request { ..@request, puzzle: rival }, (_, spent, _) => {
       left -= spent
       left >= 0 and may_go_on()
-    }, @turn_effort)
+    })
 
     if outcome is :smallest(tray) and tray.area() == area {
       // Its pieces follow the order of the rival's squares, and not of this puzzle's.
-      return TilingPair.over(@puzzle, tray.tilings.first, tray.tilings.second)
+      return TilingPair.over(puzzle, tray.tilings.first, tray.tilings.second)
     }
   }
 

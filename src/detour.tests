@@ -6,8 +6,6 @@ import ./puzzle { Side }
 import ./search
 import ./tray { Tray }
 
-const turn = 1 << 16
-
 // This is enough effort for every kind of detour to be taken.
 const long_search = 1 << 30
 
@@ -26,12 +24,12 @@ test "what a detour shows of an area agrees with the plain solver" (
   puzzle = Puzzle { first: shapes[0], second: shapes[1], may_flip, window, must_be_solid }
   areas = model.areas(puzzle)
   var stock = Stock.new(window.area())
-  if search.search(puzzle, window.area(), _ => true) is :smallest(part) { stock.add(part) }
+  if search.search(Request { puzzle }, _ => true) is :smallest(part) { stock.add(part) }
 
   // A tray may lie either way round until the search has turned it.
   roomy = Puzzle { ..puzzle, window: Window { width: 6, height: 6 } }
   for area in 1..=window.area() {
-    var detours = Detours.new(puzzle, area, window.area(), turn)
+    var detours = Detours.new(Request { puzzle, min_area: area })
     match detours.explore(area, long_search, stock, () => true) {
       some(:tilings(tilings)) => {
         expect areas.has(area) and Tray.check(roomy, tilings).area() == area
@@ -43,7 +41,7 @@ test "what a detour shows of an area agrees with the plain solver" (
 }
 
 test "no detour is taken until one area has had enough effort, and then not until that doubles" {
-  var detours = Detours.new(puzzle_of("I2 O4", false, 7, 9), 49, 63, turn)
+  var detours = Detours.new(Request { puzzle: puzzle_of("I2 O4", false, 7, 9), min_area: 49 })
   rounds = [
     (52, first_detour - 1),
     (56, first_detour - 1),
@@ -61,7 +59,7 @@ test "no detour is taken until one area has had enough effort, and then not unti
 test "a turned puzzle's tray is given back in the shapes that were typed, unless it's stopped" {
   // They fill no rectangle, so no other detour finds this tray.
   (puzzle, may_go_on) = (puzzle_of("O4 S4", false), each(true, false))
-  var detours = Detours.new(puzzle, 1, 4096, turn)
+  var detours = Detours.new(Request { puzzle })
   finding = detours.explore(16, long_search, Stock.new(4096), () => may_go_on)
   expect (finding is not none) == may_go_on
   if finding is some(:tilings(tilings)) { expect Tray.check(puzzle, tilings).area() == 16 }

@@ -3,6 +3,7 @@ import ./grid { Pose, Turn }
 import ./helpers { pair_of, puzzle_of }
 import ./plain_growth
 import ./planted
+import ./request { Request }
 import ./search
 
 fn drawn(shapes: Str, first: [Str], second: [Str]) -> Text {
@@ -96,7 +97,10 @@ test "wide tilings are one above the other" {
 // side only where a piece ends.
 test "the drawing shows the pieces that were found" {
   shapes = each("T4 X5", "V5 W5", "F5 U5", "L3 O4", "L5 N5")
-  :smallest(found) = search.search(puzzle_of(shapes, true), 99, _ => true) else panic("no tray")
+  :smallest(found) = search.search(
+    Request { puzzle: puzzle_of(shapes, true), max_area: 99 },
+    _ => true,
+  ) else panic("no tray")
   (pieces, shape) =
     each((found.tilings.first, found.puzzle.first), (found.tilings.second, found.puzzle.second))
   bounds = Bounds.around(found.cells)

@@ -7,6 +7,7 @@ import ./outcome { Outcome }
 import ./page { Millimetres }
 import ./puzzle { Puzzle, Window, max_side }
 import ./report
+import ./request { Area, Request }
 import ./search
 import ./shape { Shape, ShapeError }
 import ./sheet { Scale }
@@ -34,8 +35,6 @@ data Options {
 fn is_within(area: Int?, limit: Int?) -> Bool {
   not (area is some(given) and limit is some(most) and given > most)
 }
-
-type Area = Int where it >= 1, "must be at least 1"
 
 type Square { side: Scale }
 
@@ -99,7 +98,7 @@ fn timed_search(
 ) -> Outcome {
   start = Clock.monotonic()
   var reported_area = 0
-  search.search(puzzle, max_area, area => {
+  search.search(Request { puzzle, min_area: min_area else 1, max_area }, area => {
     elapsed = Clock.monotonic() - start
     if time_limit is some(limit) and elapsed >= limit { return false }
     if elapsed >= quiet_time and area > reported_area {
@@ -115,7 +114,7 @@ fn timed_search(
     }
 
     true
-  }, min_area: min_area else 1)
+  })
 }
 
 // Returns `code`, or another if the text couldn't be printed.

@@ -601,7 +601,7 @@ test "a search goes on for just the rounds that begin before its time limit"
   (limit, rounds) = each((0s, 0), (tick, 0), (250ms, 2), (3s, 29))
   puzzle = puzzle_of("W5 X5", true)
   var asked = 0
-  _ = search.search(puzzle, 4096, _ => {
+  _ = search.search(Request { puzzle }, _ => {
     asked += 1
     asked <= rounds
   })

@@ -1,9 +1,10 @@
 import ./helpers { puzzle_of, solid }
 import ./puzzle { Side }
+import ./request { Request }
 import ./search
 
 fn smallest_tray(puzzle: Puzzle, min_area: Int = 1) -> Tray {
-  :smallest(tray) = search.search(puzzle, 4096, _ => true, min_area: min_area) else panic("none")
+  :smallest(tray) = search.search(Request { puzzle, min_area }, _ => true) else panic("none")
   tray
 }
 

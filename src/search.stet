@@ -11,64 +11,48 @@ import ./detour { Detours, Finding }
 import ./outcome { Outcome }
 import ./proposal { checked_tray }
 import ./puzzle { Puzzle }
-
-// Effort is a count of moves that's weighted by the size of the shapes, so it goes with the time.
-const usual_turn_effort = 1 << 16  // about a millisecond
+import ./request { Request }
 
 // Before each round, `may_go_on` is told the smallest area that isn't yet ruled out.
-pub fn search(
-  puzzle: Puzzle,
-  max_area: Int,
-  may_go_on: fn(Int) -> Bool,
-  turn_effort: Int = usual_turn_effort,
-  min_area: Int = 1,
-) -> Outcome {
-  require min_area >= 1
-
+pub fn search(request: Request, may_go_on: fn(Int) -> Bool) -> Outcome {
   // A tray solves the puzzle that was asked, within the areas that were allowed.
   claim if result is :smallest(tray) {
-    tray.puzzle == puzzle and min_area <= tray.cells.size <= max_area
+    tray.puzzle == request.puzzle and request.min_area <= tray.cells.size <= request.max_area
   }
 
-  // The answer is concluded from a search of this puzzle. `unaided` and `conclude` each say what
+  // The answer is concluded from a search for this request. `unaided` and `conclude` each say what
   // they may rule out.
   claim any conclude returned answer { answer == result }
-  claim before conclude(concluded, searched, _, _) {
-    concluded == puzzle and any unaided(asked, least) returned own {
-      asked == puzzle and least == min_area and own == searched
-    }
+  claim before conclude(concluded, searched, _) {
+    concluded == request
+      and any unaided(asked) returned own { asked == request and own == searched }
   }
 
   // "None" covers all that was asked for.
   claim if result is :none_up_to(area) {
-    area == min(max_area, puzzle.window.width * puzzle.window.height)
+    area == min(request.max_area, request.puzzle.window.width * request.puzzle.window.height)
   }
 
-  var detours = Detours.new(puzzle, min_area, max_area, turn_effort), finding: Finding? = none
-  outcome = unaided(puzzle, min_area, max_area, (area, spent, stock) => {
+  var detours = Detours.new(request), finding: Finding? = none
+  outcome = unaided(request, (area, spent, stock) => {
     if finding is none {
       finding = detours.explore(area, spent, stock, () => may_go_on(area))
     }
 
     finding is none and may_go_on(area)
-  }, turn_effort)
+  })
 
-  conclude(puzzle, outcome, finding, min(max_area, puzzle.window.area()))
+  conclude(request, outcome, finding)
 }
 
 // Returns the search's own outcome, unless a detour settled the area that it stopped at. What the
 // detour found is checked against that area first.
-fn conclude(
-  puzzle: Puzzle,
-  take outcome: Outcome,
-  take finding: Finding?,
-  last_area: Int,
-) -> Outcome {
+fn conclude(request: Request, take outcome: Outcome, take finding: Finding?) -> Outcome {
   // No more is ruled out than the search did, apart from areas that the window can't hold.
   claim result == old outcome
     or (old outcome is :stopped_at(area) and match result {
-      :smallest(tray) => tray.puzzle == puzzle and tray.cells.size == area
-      :none_up_to(last) => last == last_area and is_too_large(area, puzzle)
+      :smallest(tray) => tray.puzzle == request.puzzle and tray.cells.size == area
+      :none_up_to(last) => last == request.last_area() and is_too_large(area, request.puzzle)
       :stopped_at(_) => false
     })
 
@@ -76,15 +60,18 @@ fn conclude(
   match take finding {
     none => outcome
     some(:tilings(tilings)) => {
-      tray = checked_tray(puzzle, tilings)
+      tray = checked_tray(request.puzzle, tilings)
       if tray.area() != area { panic("a detour found a tray of another area") }
       :smallest(tray)
     }
     some(:too_large(steps)) => {
       // The detour has run this test already. It's run again for the prover, which can then see
       // that it was of this puzzle and this area.
-      if not capacity.is_exceeded(puzzle, area, steps) { panic("a detour ruled out another area") }
-      :none_up_to(last_area)
+      if not capacity.is_exceeded(request.puzzle, area, steps) {
+        panic("a detour ruled out another area")
+      }
+
+      :none_up_to(request.last_area())
     }
   }
 }

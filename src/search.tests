@@ -6,6 +6,7 @@ import ./model
 import ./plain_growth
 import ./planted
 import ./puzzle { Side, Window }
+import ./request { usual_turn_effort }
 import ./shape
 import ./strip
 import ./tables { Tables }
@@ -17,7 +18,7 @@ fn smallest_area(
   turn_effort: Int = usual_turn_effort,
   min_area: Int = 1,
 ) -> Int? {
-  match search(puzzle, max_area, _ => true, turn_effort, min_area) {
+  match search(Request { puzzle, min_area, max_area, turn_effort }, _ => true) {
     :smallest(tray) => tray.area()
     :none_up_to(_) => none
     :stopped_at(_) => panic("nothing stopped it")
@@ -172,7 +173,8 @@ fn puzzle_with_islands(seed: Int, sizes: (Int, Int), max_area: Int) -> Puzzle {
   loop {
     window = Window { width: rng.between(4, 12), height: rng.between(4, 12) }
     puzzle = any_puzzle(rng.below(1 << 32), sizes, window)
-    if search(puzzle, max_area, _ => true) is :smallest(tray) and not tray.islands.is_empty() {
+    if search(Request { puzzle, max_area }, _ => true) is :smallest(tray)
+        and not tray.islands.is_empty() {
       return puzzle
     }
   }
@@ -206,8 +208,12 @@ test "a shape and its mirror image are the same only if pieces may be flipped" {
 
 test "the search stops at the largest area that's asked for, or that fits" {
   expect smallest_area(puzzle_of("T4 O4", false), max_area: 16) == 16
-  expect search(puzzle_of("T4 O4", false), 15, _ => true) is :none_up_to(15)
-  expect search(puzzle_of("T4 O4", false, width: 3, height: 7), 99, _ => true) is :none_up_to(21)
+  expect search(Request { puzzle: puzzle_of("T4 O4", false), max_area: 15 }, _ => true)
+    is :none_up_to(15)
+  expect search(
+    Request { puzzle: puzzle_of("T4 O4", false, width: 3, height: 7), max_area: 99 },
+    _ => true,
+  ) is :none_up_to(21)
 }
 
 test "a tray can reach both sides of the widest window, and its bottom" {
@@ -246,19 +252,19 @@ fn stopped_after(
   min_area: Int = 1,
 ) -> Outcome {
   var round = 0
-  search(puzzle, 99, _ => {
+  search(Request { puzzle, max_area: 99, min_area, turn_effort }, _ => {
     round += 1
     round <= rounds
-  }, turn_effort, min_area)
+  })
 }
 
 test "a search that's stopped names the area that it hadn't finished" {
   puzzle = puzzle_of("T4 O4", false)
   var asked = List<Int>()
-  expect search(puzzle, 99, area => {
+  expect search(Request { puzzle, max_area: 99, turn_effort: 1 }, area => {
     asked.push(area)
     true
-  }, turn_effort: 1) is :smallest(_)
+  }) is :smallest(_)
 
   expect asked.is_sorted() and Set.of(asked) == Set.of([8, 16])
 
@@ -278,7 +284,7 @@ test "a leap that's given up or stopped rules nothing out" {
   overshot = each(Overshot.all)
   puzzle = puzzle_of(overshot.shapes, overshot.may_flip, overshot.width, overshot.height)
   var asked = List<Int>()
-  outcome = search(puzzle, 99, area => {
+  outcome = search(Request { puzzle, max_area: 99 }, area => {
     asked.push(area)
     true
   })
@@ -362,13 +368,15 @@ test "a search from a least area never names one below it, while it runs or when
   puzzle = puzzle_of("O4 S4", false)
   (min_area, expected): (Int, List<Int>) = each((16, [16]), (17, [20, 24]), (25, [28, 32]))
   var asked = List<Int>()
-  expect search(puzzle, 99, area => {
+  expect search(Request { puzzle, max_area: 99, min_area, turn_effort: 1 }, area => {
     asked.push_unique(area)
     true
-  }, 1, min_area) is :smallest(_)
+  }) is :smallest(_)
 
   expect asked[..] == expected[..]
-  expect search(puzzle, 99, _ => false, 1, min_area) is :stopped_at(area) and area == expected[0]
+  expect search(Request { puzzle, min_area, max_area: 99, turn_effort: 1 }, _ => false)
+      is :stopped_at(area)
+    and area == expected[0]
 }
 
 test "an area that's no sum of smaller trays is ruled out without joining any" {
@@ -379,7 +387,8 @@ test "an area that's no sum of smaller trays is ruled out without joining any" {
 test "a tray of many groups is found at once, and lies with its longer side as the window's does" {
   (width, height) = each((64, 20), (20, 64))
   puzzle = puzzle_of("O4 S4", false, Side(width), Side(height))
-  :smallest(tray) = search(puzzle, 4096, _ => true, min_area: 400) else panic("there's a tray")
+  :smallest(tray) =
+    search(Request { puzzle, min_area: 400 }, _ => true) else panic("there's a tray")
   bounds = Bounds.around(tray.cells)
   expect tray.area() == 400 and (bounds.width > bounds.height) == (width > height)
 }
@@ -389,10 +398,10 @@ test "stopping while parts are found, packed or joined names the first area that
   puzzle = puzzle_of("O4 S4", false, width: 7, height: 7)
   min_area = each(17, 25)
   var asked = List<Int>()
-  _ = search(puzzle, 99, area => {
+  _ = search(Request { puzzle, max_area: 99, min_area }, area => {
     asked.push(area)
     true
-  }, min_area: min_area)
+  })
 
   expect asked.is_sorted() and asked[0] == min_area + 3
   for last_round, area in asked {
@@ -405,10 +414,10 @@ test "stopping while parts are found, packed or joined names the first area that
 // rounds. Unlike a time, that's the same on any machine.
 fn settled_within(rounds: Int, puzzle: Puzzle, min_area: Int = 1) -> Int? {
   var asked = 0
-  outcome = search(puzzle, 4096, _ => {
+  outcome = search(Request { puzzle, min_area }, _ => {
     asked += 1
     asked <= rounds
-  }, min_area: min_area)
+  })
 
   match outcome {
     :smallest(tray) => tray.area()

@@ -2,10 +2,11 @@ import ./helpers { cells_within, pair_of, puzzle_of }
 import ./pair { TilingPair }
 import ./planted { Kind }
 import ./puzzle { Puzzle, Window }
+import ./request { Request }
 import ./search
 
 fn found(puzzle: Puzzle) -> Tray {
-  :smallest(tray) = search.search(puzzle, 4096, _ => true) else panic("there's a tray")
+  :smallest(tray) = search.search(Request { puzzle }, _ => true) else panic("there's a tray")
   tray
 }
 

@@ -1,6 +1,18 @@
-// What it means that no area is skipped. These terms are about the calls that have been made so
-// far, and each is built from those above it.
+// The terms that deepening.stet's claims use.
 part of deepening
+
+// The outcome is for the puzzle and the areas that were asked for, and "none" covers them all.
+spec fn keeps_to(outcome: Outcome, request: Request) -> Bool {
+  Request { puzzle, min_area, max_area, .. } = request
+  match outcome {
+    :smallest(tray) => tray.puzzle == puzzle and min_area <= tray.cells.size <= max_area
+    :none_up_to(area) => area == min(max_area, puzzle.window.width * puzzle.window.height)
+    :stopped_at(area) => min_area <= area <= max_area
+  }
+}
+
+// The rest say what it means that no area is skipped. They're about the calls that have been made
+// so far, and each is built from those above it.
 
 // The area is within a search that was finished, and that didn't pass over it.
 spec fn was_exhausted<words>(area: Int, puzzle: Puzzle) -> Bool {
