@@ -1,6 +1,7 @@
 // Finds out which tactic suits a puzzle, by letting the others challenge the one that's in use.
 // Only moves are counted, and not time, so the same one wins on any machine.
 import ./crew { Attempt, Crew }
+import ./effort { Effort }
 import ./goal { Goal }
 import ./puzzle { Puzzle }
 import ./tables { Tables }
@@ -37,7 +38,7 @@ pub fn Contest.rehearse<words>(
   edit self,
   edit tables: Tables<words>,
   expected: Int,
-  may_go_on: fn(Int) -> Bool,
+  charge: fn(Effort) -> Bool,
 ) -> Int {
   least = max(least_rehearsal, rehearsal_spacing * @rehearsed_moves)
   Record { area, moves } = @records.last_where(
@@ -47,7 +48,7 @@ pub fn Contest.rehearse<words>(
 
   // The straight tactic is between the others, so whichever is best can be reached by way of it.
   rivals: List<Tactic> = if tables.tactic == straight { tactics } else { [straight] }
-  outcome = @challenge(edit tables, rivals, area, moves * 3 / 4, may_go_on)
+  outcome = @challenge(edit tables, rivals, area, moves * 3 / 4, charge)
   if outcome is :found(_) { panic("a rival found a tray in an area that was ruled out") }
   :exhausted(fewer) = outcome else return expected
   @rehearsed_moves = fewer
@@ -73,14 +74,14 @@ pub fn Contest.attempt<words>(
   edit tables: Tables<words>,
   area: Int,
   allowance: Int,
-  may_go_on: fn(Int) -> Bool,
+  charge: fn(Effort) -> Bool,
 ) -> Attempt<words> {
   claim if result is :exhausted(_) { is_finished<words>(old tables.puzzle, old tables.goal, area) }
   claim tables.puzzle == old tables.puzzle and tables.goal == old tables.goal
 
   var crew = Crew.new(tables, area, @turn, @earlier_moves), pause_at = first_challenge * @turn
   loop {
-    outcome = crew.work(tables, min(pause_at, allowance), may_go_on)
+    outcome = crew.work(tables, min(pause_at, allowance), charge)
     if outcome is :exhausted(moves) {
       @records.push(Record { area, moves })
       @earlier_moves += moves
@@ -88,7 +89,7 @@ pub fn Contest.attempt<words>(
 
     if outcome is not :unfinished or crew.moves >= allowance { return outcome }
 
-    upset = @challenge(edit tables, tactics, area, crew.moves / challenge_share, may_go_on)
+    upset = @challenge(edit tables, tactics, area, crew.moves / challenge_share, charge)
     if upset is not :unfinished { return upset }
     pause_at = challenge_spacing * crew.moves
   }
@@ -101,7 +102,7 @@ fn Contest.challenge<words>(
   rivals: [Tactic],
   area: Int,
   allowance: Int,
-  may_go_on: fn(Int) -> Bool,
+  charge: fn(Effort) -> Bool,
 ) -> Attempt<words> {
   claim if result is :exhausted(_) { is_finished<words>(old tables.puzzle, old tables.goal, area) }
   claim if result is :unfinished { tables.tactic == old tables.tactic }
@@ -112,7 +113,7 @@ fn Contest.challenge<words>(
     if rival == leader or not tables.goal.suits(rival) { continue }
     tables.adopt(rival)
     var crew = Crew.new(tables, area, @turn, @earlier_moves)
-    outcome = crew.work(tables, allowance, may_go_on)
+    outcome = crew.work(tables, allowance, charge)
     if outcome is not :unfinished {
       @records.clear()
       return outcome

@@ -2,6 +2,7 @@
 //
 // It goes in rounds, in which each member of the crew takes a turn at its own part. Nothing here
 // depends on the machine, so the same tray is found on any number of cores.
+import ./effort { Effort, effort_per_move }
 import ./growth { Growth }
 import ./tables { Tables }
 import ./tactic { Tactic }
@@ -58,13 +59,13 @@ pub type Attempt<words> =
   | unfinished  // It has used up the moves that it was given, and can go on.
   | stopped
 
-// Searches until it has tried `allowance` moves. `may_go_on` is asked before each round, and is
-// told how many moves the last one tried.
+// Searches until it has tried `allowance` moves. Before each round, `charge` is told the effort
+// of the last one.
 pub fn Crew.work(
   edit self,
   tables: Tables<words>,
   allowance: Int,
-  may_go_on: fn(Int) -> Bool,
+  charge: fn(Effort) -> Bool,
 ) -> Attempt<words> {
   // A search only goes on with the tactic that it began with.
   proved require tables.tactic == @tactic
@@ -75,7 +76,7 @@ pub fn Crew.work(
   var reported = @moves
   while @members.any(member => member.is_busy()) {
     if @moves >= allowance { return :unfinished }
-    if not may_go_on(@moves - reported) { return :stopped }
+    if not charge((@moves - reported) * effort_per_move(tables.puzzle, words)) { return :stopped }
     reported = @moves
     if @run_round(tables, allowance - @moves) is some(growth) { return :found(growth) }
   }

@@ -3,12 +3,14 @@
 // The search's main loop is `deepen`, which comes first. Without --min-area, one call of it does
 // all the work. The rest of this file is for larger trays, and decides what each call looks for.
 import ./contest { Contest }
+import ./effort { effort_per_move }
 import ./goal { Goal }
 import ./growth { Growth }
 import ./outcome { Outcome }
 import ./pace { Pace }
 import ./packing { Stock }
 import ./placements
+import ./progress { Progress }
 import ./proposal { checked_tray }
 import ./puzzle { Puzzle }
 import ./request { Request }
@@ -16,8 +18,6 @@ import ./tables { Tables }
 import ./tactic { slanted }
 
 part proofs/deepening
-
-const packing_effort = 64  // roughly, for each square of each try
 
 // A search that's under way. It only tries the areas that are multiples of `step`.
 type Deepening<words> {
@@ -28,12 +28,7 @@ type Deepening<words> {
 }
 
 // Finds the smallest tray that the tables' goal wants, given that there's none below `first`.
-fn Deepening.deepen(
-  edit self,
-  first: Int,
-  last: Int,
-  may_go_on: fn(Int, Int, Stock) -> Bool,
-) -> Outcome {
+fn Deepening.deepen(edit self, first: Int, last: Int, may_go_on: fn(Progress) -> Bool) -> Outcome {
   require @step > 0, first > 0, first % @step == 0
   claim @tables.puzzle == old @tables.puzzle
   claim if result is :smallest(tray) {
@@ -52,9 +47,7 @@ fn Deepening.deepen(
     @tables.puzzle,
   )
 
-  // A move takes longer with larger shapes.
-  move_effort = words * (@tables.puzzle.first.size() + @tables.puzzle.second.size())
-  var contest = Contest.new(@request.turn_effort.ceil_div(move_effort))
+  var contest = Contest.new(@request.turn_effort.ceil_div(effort_per_move(@tables.puzzle, words)))
 
   // No tray that's wanted has an area of `ruled_out` or less, and those above `last_open` don't
   // matter.
@@ -79,19 +72,17 @@ fn Deepening.deepen(
 
     // Whoever asked isn't concerned with the areas below --min-area.
     open = max(ruled_out + step, @request.min_area.round_up(step))
-    expected = contest.rehearse(
-      edit @tables,
-      leap.expected,
-      moves => may_go_on(open, moves * move_effort, @stock),
-    )
+    expected = contest.rehearse(edit @tables, leap.expected, effort => {
+      may_go_on(Progress { area: open, effort, stock: @stock })
+    })
+
     pace.revise(leap, expected)
     allowance = leap.allowance() else Int.max_value()
-    match contest.attempt(
-      edit @tables,
-      area,
-      allowance,
-      moves => may_go_on(open, moves * move_effort, @stock),
-    ) {
+    attempt = contest.attempt(edit @tables, area, allowance, effort => {
+      may_go_on(Progress { area: open, effort, stock: @stock })
+    })
+
+    match attempt {
       :exhausted(moves) => {
         proof none_between(area, step)
         ruled_out = area
@@ -118,9 +109,8 @@ fn Deepening.deepen(
   :smallest(tray)
 }
 
-// Searches with no detours. `may_go_on` is also told the effort that the last round took, and the
-// small trays that have been found.
-pub fn unaided(request: Request, may_go_on: fn(Int, Int, Stock) -> Bool) -> Outcome {
+// Searches with no detours.
+pub fn unaided(request: Request, may_go_on: fn(Progress) -> Bool) -> Outcome {
   claim keeps_to(result, request)
 
   // An area is only said to be ruled out if a search that covers it was finished.
@@ -140,7 +130,7 @@ pub fn unaided(request: Request, may_go_on: fn(Int, Int, Stock) -> Bool) -> Outc
 
 // A tray of several groups is slow to search for, so that's left for an area that may need it: a
 // sum of smaller trays' areas (goal.stet). Those trays are found first, and are called parts.
-fn solve<words>(request: Request, may_go_on: fn(Int, Int, Stock) -> Bool) -> Outcome {
+fn solve<words>(request: Request, may_go_on: fn(Progress) -> Bool) -> Outcome {
   claim keeps_to(result, request)
   claim leaves_no_gap<words>(result.first_open_area(), request.puzzle, request.min_area)
 
@@ -198,12 +188,7 @@ fn next_sum(sums: Set<Int>, first: Int, last: Int, step: Int) -> Int {
 
 // Finds the smallest tray in the range, of any number of groups. Each area has its own search,
 // since the less wood that's to spare, the sooner a branch ends.
-fn Deepening.join(
-  edit self,
-  first: Int,
-  last: Int,
-  may_go_on: fn(Int, Int, Stock) -> Bool,
-) -> Outcome {
+fn Deepening.join(edit self, first: Int, last: Int, may_go_on: fn(Progress) -> Bool) -> Outcome {
   require @step > 0, first > 0, first % @step == 0
   claim if result is :smallest(tray) {
     tray.puzzle == old @tables.puzzle and first <= tray.cells.size <= last
@@ -218,7 +203,10 @@ fn Deepening.join(
     invariant @tables.puzzle == old @tables.puzzle and area >= first and area % @step == 0
     invariant covers_multiples<words>(first, area, @step, old @tables.puzzle)
 
-    packed = @stock.pack(@tables.puzzle, area, () => may_go_on(area, area * packing_effort, @stock))
+    packed = @stock.pack(@tables.puzzle, area, effort => {
+      may_go_on(Progress { area, effort, stock: @stock })
+    })
+
     if packed is some(tilings) {
       tray = checked_tray(@tables.puzzle, tilings)
       if tray.area() != area { panic("the parts made a tray of another area") }

@@ -5,8 +5,10 @@
 // is counted, and not time, so the answer is the same on any machine.
 import ./capacity
 import ./deepening
+import ./effort { Effort }
 import ./packing { Stock }
 import ./pair { TilingPair }
+import ./progress { Progress }
 import ./puzzle { Puzzle, Window }
 import ./rectangle { Rectangles }
 import ./request { Request }
@@ -36,10 +38,10 @@ const named_size = 5
 
 pub type Detours {
   request: Request,
-  area: Int = 0,   // the one that the search is on
-  spent: Int = 0,  // the effort that has gone into that area
-  spent_before: Int = 0,
-  next_detour: Int = first_detour,
+  area: Int = 0,      // the one that the search is on
+  spent: Effort = 0,  // the effort that has gone into that area
+  spent_before: Effort = 0,
+  next_detour: Effort = first_detour,
 }
 
 pub fn Detours.new(take request: Request) -> Detours { Detours { request } }
@@ -49,27 +51,21 @@ pub type Finding =
   | tilings(TilingPair)    // These make a tray of that area.
   | too_large(steps: Int)  // No tray has that area or more, as so many steps show.
 
-// It's called before each round, with the smallest area that isn't yet ruled out, the effort that
-// the last round took, and the small trays so far.
-pub fn Detours.explore(
-  edit self,
-  area: Int,
-  spent: Int,
-  stock: Stock,
-  may_go_on: fn() -> Bool,
-) -> Finding? {
+// It's called before each round. A detour that takes long asks `may_go_on` too.
+pub fn Detours.explore(edit self, progress: Progress, may_go_on: fn(Progress) -> Bool) -> Finding? {
+  area = progress.area
   if area != @area {
     (@area, @spent, @spent_before, @next_detour) = (area, 0, @spent_before + @spent, first_detour)
   }
 
-  @spent += spent
+  @spent += progress.effort
   if @spent < @next_detour { return none }
   @next_detour = 2 * @spent
 
   steps = min(@spent / effort_per_window_step, max_window_steps)
   if capacity.is_exceeded(@request.puzzle, area, steps) { return :too_large(steps) }
 
-  :tilings(try (@fill_rectangle(area, stock) else @search_turned(area, may_go_on)))
+  :tilings(try (@fill_rectangle(area, progress.stock) else @search_turned(progress, may_go_on)))
 }
 
 // Each shape can fill a rectangle without regard to the other, which takes next to no search. If
@@ -112,7 +108,7 @@ fn rectangles_toward(area: Int, stock: Stock, window: Window) -> List<Window> {
 // The order in which placements are tried comes from how the shapes were typed, and one order may
 // walk straight to a tray that another takes minutes to reach. So this gives a short search to each
 // other way of typing them.
-fn Detours.search_turned(self, area: Int, may_go_on: fn() -> Bool) -> TilingPair? {
+fn Detours.search_turned(self, progress: Progress, may_go_on: fn(Progress) -> Bool) -> TilingPair? {
   puzzle = @request.puzzle
   rivals = turned_puzzles(puzzle)
   if rivals.is_empty() { return none }
@@ -123,14 +119,14 @@ fn Detours.search_turned(self, area: Int, may_go_on: fn() -> Bool) -> TilingPair
   // A rival has to get through the smaller areas too.
   if allowance < @spent_before { return none }
   for rival in rivals {
-    if not may_go_on() { return none }
+    if not may_go_on(progress) { return none }
     var left = allowance
-    outcome = deepening.unaided(Request { ..@request, puzzle: rival }, (_, spent, _) => {
-      left -= spent
-      left >= 0 and may_go_on()
+    outcome = deepening.unaided(Request { ..@request, puzzle: rival }, round => {
+      left -= round.effort
+      left >= 0 and may_go_on(progress)
     })
 
-    if outcome is :smallest(tray) and tray.area() == area {
+    if outcome is :smallest(tray) and tray.area() == progress.area {
       // Its pieces follow the order of the rival's squares, and not of this puzzle's.
       return TilingPair.over(puzzle, tray.tilings.first, tray.tilings.second)
     }
@@ -140,7 +136,7 @@ fn Detours.search_turned(self, area: Int, may_go_on: fn() -> Bool) -> TilingPair
 }
 
 // It takes about this much to fill the tables for shapes of that size, and to run the first rounds.
-fn starting_effort(size: Int) -> Int { (1 << 16) + 256 * size * size }
+fn starting_effort(size: Int) -> Effort { (1 << 16) + 256 * size * size }
 
 // Returns the same puzzle, with its shapes typed in each of the other ways up.
 fn turned_puzzles(puzzle: Puzzle) -> List<Puzzle> {

@@ -30,7 +30,7 @@ test "what a detour shows of an area agrees with the plain solver" (
   roomy = Puzzle { ..puzzle, window: Window { width: 6, height: 6 } }
   for area in 1..=window.area() {
     var detours = Detours.new(Request { puzzle, min_area: area })
-    match detours.explore(area, long_search, stock, () => true) {
+    match detours.explore(Progress { area, effort: long_search, stock }, _ => true) {
       some(:tilings(tilings)) => {
         expect areas.has(area) and Tray.check(roomy, tilings).area() == area
       }
@@ -49,8 +49,8 @@ test "no detour is taken until one area has had enough effort, and then not unti
     (56, first_detour - 1),
     (56, 1),
   ]
-  taken = rounds.map(((area, spent)) => {
-    detours.explore(area, spent, Stock.new(63), () => true) is not none
+  taken = rounds.map(((area, effort)) => {
+    detours.explore(Progress { area, effort, stock: Stock.new(63) }, _ => true) is not none
   })
 
   expect taken == [false, false, true, false, true]
@@ -60,7 +60,8 @@ test "a turned puzzle's tray is given back in the shapes that were typed, unless
   // They fill no rectangle, so no other detour finds this tray.
   (puzzle, may_go_on) = (puzzle_of("O4 S4", false), each(true, false))
   var detours = Detours.new(Request { puzzle })
-  finding = detours.explore(16, long_search, Stock.new(4096), () => may_go_on)
+  stock = Stock.new(4096)
+  finding = detours.explore(Progress { area: 16, effort: long_search, stock }, _ => may_go_on)
   expect (finding is not none) == may_go_on
   if finding is some(:tilings(tilings)) { expect Tray.check(puzzle, tilings).area() == 16 }
 }

@@ -98,7 +98,8 @@ fn timed_search(
 ) -> Outcome {
   start = Clock.monotonic()
   var reported_area = 0
-  search.search(Request { puzzle, min_area: min_area else 1, max_area }, area => {
+  search.search(Request { puzzle, min_area: min_area else 1, max_area }, progress => {
+    area = progress.area
     elapsed = Clock.monotonic() - start
     if time_limit is some(limit) and elapsed >= limit { return false }
     if elapsed >= quiet_time and area > reported_area {

@@ -1,6 +1,7 @@
 // Packs small trays side by side into a large one. That takes no search, so it reaches areas that a
 // search never would. It's greedy, and may fail in a crowded window, which then rules nothing out.
 import ./bits { Board }
+import ./effort { Effort, effort_to_pack }
 import ./enclosure
 import ./grid { Bounds, Cell, Pose }
 import ./pair { TilingPair }
@@ -93,13 +94,13 @@ expect with_part(with_part(Set(), 4, 17), 10, 17) == Set.of([4, 8, 10, 12, 14, 1
 
 // Returns both tilings of a tray with that area, which fits in the window one way round or the
 // other.
-pub fn Stock.pack(self, puzzle: Puzzle, area: Int, may_go_on: fn() -> Bool) -> TilingPair? {
+pub fn Stock.pack(self, puzzle: Puzzle, area: Int, charge: fn(Effort) -> Bool) -> TilingPair? {
   if not @sums.has(area) { return none }
   var blocks = @blocks(puzzle.may_flip)
   order = @choose_parts(area)
   for _ in 0..blocks[0].size {
     for frame in frames(puzzle.window, area) {
-      if not may_go_on() { return none }
+      if not charge(effort_to_pack(area)) { return none }
       var packing = Packing { frame, must_be_solid: puzzle.must_be_solid }
       if packing.add(blocks[order[0]][..1]) and order[1..].all(part => packing.add(blocks[part])) {
         return packing.tilings

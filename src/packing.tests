@@ -12,7 +12,7 @@ fn smallest_tray(puzzle: Puzzle, min_area: Int = 1) -> Tray {
 fn packed(puzzle: Puzzle, parts: [Tray], area: Int, may_go_on: Bool = true) -> Tray? {
   var stock = Stock.new(area)
   for part in parts { stock.add(part) }
-  tilings = try stock.pack(puzzle, area, () => may_go_on)
+  tilings = try stock.pack(puzzle, area, _ => may_go_on)
   Tray.check(puzzle, tilings) catch flaw { panic("it isn't a tray: {flaw}") }
 }
 

@@ -9,12 +9,13 @@ import ./capacity
 import ./deepening { unaided }
 import ./detour { Detours, Finding }
 import ./outcome { Outcome }
+import ./progress { Progress }
 import ./proposal { checked_tray }
 import ./puzzle { Puzzle }
 import ./request { Request }
 
-// Before each round, `may_go_on` is told the smallest area that isn't yet ruled out.
-pub fn search(request: Request, may_go_on: fn(Int) -> Bool) -> Outcome {
+// `may_go_on` is asked before each round, and can stop the search.
+pub fn search(request: Request, may_go_on: fn(Progress) -> Bool) -> Outcome {
   // A tray solves the puzzle that was asked, within the areas that were allowed.
   claim if result is :smallest(tray) {
     tray.puzzle == request.puzzle and request.min_area <= tray.cells.size <= request.max_area
@@ -34,12 +35,9 @@ pub fn search(request: Request, may_go_on: fn(Int) -> Bool) -> Outcome {
   }
 
   var detours = Detours.new(request), finding: Finding? = none
-  outcome = unaided(request, (area, spent, stock) => {
-    if finding is none {
-      finding = detours.explore(area, spent, stock, () => may_go_on(area))
-    }
-
-    finding is none and may_go_on(area)
+  outcome = unaided(request, progress => {
+    if finding is none { finding = detours.explore(progress, may_go_on) }
+    finding is none and may_go_on(progress)
   })
 
   conclude(request, outcome, finding)

@@ -1,12 +1,12 @@
 import random
 import ./crew { Crew }
+import ./effort { usual_turn_effort }
 import ./grid { Bounds, Cell }
 import ./helpers { puzzle_of, solid }
 import ./model
 import ./plain_growth
 import ./planted
 import ./puzzle { Side, Window }
-import ./request { usual_turn_effort }
 import ./shape
 import ./strip
 import ./tables { Tables }
@@ -261,8 +261,8 @@ fn stopped_after(
 test "a search that's stopped names the area that it hadn't finished" {
   puzzle = puzzle_of("T4 O4", false)
   var asked = List<Int>()
-  expect search(Request { puzzle, max_area: 99, turn_effort: 1 }, area => {
-    asked.push(area)
+  expect search(Request { puzzle, max_area: 99, turn_effort: 1 }, progress => {
+    asked.push(progress.area)
     true
   }) is :smallest(_)
 
@@ -284,8 +284,8 @@ test "a leap that's given up or stopped rules nothing out" {
   overshot = each(Overshot.all)
   puzzle = puzzle_of(overshot.shapes, overshot.may_flip, overshot.width, overshot.height)
   var asked = List<Int>()
-  outcome = search(Request { puzzle, max_area: 99 }, area => {
-    asked.push(area)
+  outcome = search(Request { puzzle, max_area: 99 }, progress => {
+    asked.push(progress.area)
     true
   })
 
@@ -368,8 +368,8 @@ test "a search from a least area never names one below it, while it runs or when
   puzzle = puzzle_of("O4 S4", false)
   (min_area, expected): (Int, List<Int>) = each((16, [16]), (17, [20, 24]), (25, [28, 32]))
   var asked = List<Int>()
-  expect search(Request { puzzle, max_area: 99, min_area, turn_effort: 1 }, area => {
-    asked.push_unique(area)
+  expect search(Request { puzzle, max_area: 99, min_area, turn_effort: 1 }, progress => {
+    asked.push_unique(progress.area)
     true
   }) is :smallest(_)
 
@@ -398,8 +398,8 @@ test "stopping while parts are found, packed or joined names the first area that
   puzzle = puzzle_of("O4 S4", false, width: 7, height: 7)
   min_area = each(17, 25)
   var asked = List<Int>()
-  _ = search(Request { puzzle, max_area: 99, min_area }, area => {
-    asked.push(area)
+  _ = search(Request { puzzle, max_area: 99, min_area }, progress => {
+    asked.push(progress.area)
     true
   })
 
