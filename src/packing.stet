@@ -13,10 +13,12 @@ import ./tray { Tray }
 type Block { cells: List<Cell>, bounds: Bounds, tilings: TilingPair }
 
 fn Block.of(part: Tray, pose: Pose) -> Block {
-  start = part.cells.map(cell => pose.apply(cell)).min_by(cell => (cell.y, cell.x))
-    else panic("a tray has cells")
+  turned = part.cells.map(cell => pose.apply(cell))
+  start = turned.min_by(cell => (cell.y, cell.x)) else panic("a tray has cells")
+
+  // They keep the tray's order, in which a block that doesn't fit is noticed sooner.
+  cells = turned.map(cell => cell.minus(start))
   tilings = part.tilings.moved(cell => pose.apply(cell).minus(start))
-  cells = tilings.cells()
   Block { bounds: Bounds.around(cells), cells, tilings }
 }
 

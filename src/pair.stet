@@ -13,8 +13,6 @@ pub fn TilingPair.over(puzzle: Puzzle, first: [List<Cell>], second: [List<Cell>]
   }
 }
 
-pub fn TilingPair.cells(self) -> List<Cell> { @first.flatten() }
-
 // Puts every cell of both tilings where `move` says, which may slide, turn or flip the figure.
 pub fn TilingPair.moved(self, move: fn(Cell) -> Cell) -> TilingPair {
   TilingPair {

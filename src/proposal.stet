@@ -8,7 +8,7 @@ import ./tray { Tray }
 pub fn checked_tray(puzzle: Puzzle, tilings: TilingPair) -> Tray {
   claim result.puzzle == puzzle
 
-  cells = tilings.cells()
+  cells = tilings.first.flatten()
   pose = pose_for(Bounds.around(cells), puzzle.window)
   corner = Bounds.around(cells.map(cell => pose.apply(cell))).corner
   laid = tilings.moved(cell => pose.apply(cell).minus(corner))
