@@ -3,8 +3,7 @@ import ./grid { Pose, Turn }
 import ./helpers { pair_of, puzzle_of }
 import ./plain_growth
 import ./planted
-import ./request { Request }
-import ./search
+import ./runs { smallest_tray }
 
 fn drawn(shapes: Str, first: [Str], second: [Str]) -> Text {
   draw(Tray.check(puzzle_of(shapes, true), pair_of(first, second)))
@@ -97,10 +96,7 @@ test "wide tilings are one above the other" {
 // side only where a piece ends.
 test "the drawing shows the pieces that were found" {
   shapes = each("T4 X5", "V5 W5", "F5 U5", "L3 O4", "L5 N5")
-  :smallest(found) = search.search(
-    Request { puzzle: puzzle_of(shapes, true), max_area: 99 },
-    _ => true,
-  ) else panic("no tray")
+  found = smallest_tray(puzzle_of(shapes, true))
   (pieces, shape) =
     each((found.tilings.first, found.puzzle.first), (found.tilings.second, found.puzzle.second))
   bounds = Bounds.around(found.cells)

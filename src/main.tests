@@ -1,6 +1,7 @@
 // These tests run the real main on a simulated machine.
 import server/scenarios { CommandResult, main_host, read_file, run_command, write_file }
 import ./helpers { puzzle_of, solid }
+import ./runs
 
 fn with_tool(scene: fn()) { scenarios.run(main, autostart: false, scene) }
 
@@ -600,11 +601,7 @@ test "a search goes on for just the rounds that begin before its time limit"
     with Clock = TickingClock {} {
   (limit, rounds) = each((0s, 0), (tick, 0), (250ms, 2), (3s, 29))
   puzzle = puzzle_of("W5 X5", true)
-  var asked = 0
-  _ = search.search(Request { puzzle }, _ => {
-    asked += 1
-    asked <= rounds
-  })
+  asked = runs.run(Request { puzzle }, rounds).asked.size
 
   // The clock is read at the start, and whenever the search asks. A rehearsal that's stopped leaves
   // it to ask once more.

@@ -1,12 +1,6 @@
 import ./helpers { puzzle_of, solid }
 import ./puzzle { Side }
-import ./request { Request }
-import ./search
-
-fn smallest_tray(puzzle: Puzzle, min_area: Int = 1) -> Tray {
-  :smallest(tray) = search.search(Request { puzzle, min_area }, _ => true) else panic("none")
-  tray
-}
+import ./runs { smallest_tray }
 
 // Returns the tray that's packed, once it has passed the check in a window that's square.
 fn packed(puzzle: Puzzle, parts: [Tray], area: Int, may_go_on: Bool = true) -> Tray? {

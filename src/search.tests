@@ -7,23 +7,11 @@ import ./model
 import ./plain_growth
 import ./planted
 import ./puzzle { Side, Window }
+import ./runs { Run, run, smallest_area, smallest_tray }
 import ./shape
 import ./strip
 import ./tables { Tables }
 import ./tactic { cornering, slanted, straight, tactics }
-
-fn smallest_area(
-  puzzle: Puzzle,
-  max_area: Int = 4096,
-  turn_effort: Int = usual_turn_effort,
-  min_area: Int = 1,
-) -> Int? {
-  match search(Request { puzzle, min_area, max_area, turn_effort }, _ => true) {
-    :smallest(tray) => tray.area()
-    :none_up_to(_) => none
-    :stopped_at(_) => panic("nothing stopped it")
-  }
-}
 
 // A search only changes its tactic if it's long, so this puts each one to work by itself.
 fn expect_of_every_tactic(puzzle: Puzzle, max_area: Int, expected: Int?) {
@@ -245,33 +233,22 @@ test "pentominoes that need more than two pieces" {
   expect_of_every_tactic(puzzle_of(shapes, true), 4096, 5 * pieces)
 }
 
-fn stopped_after(
-  puzzle: Puzzle,
-  rounds: Int,
-  turn_effort: Int = usual_turn_effort,
-  min_area: Int = 1,
-) -> Outcome {
-  var round = 0
-  search(Request { puzzle, max_area: 99, min_area, turn_effort }, _ => {
-    round += 1
-    round <= rounds
-  })
+// Stops the search at each of its rounds in turn, and expects it to name the area that it was on.
+// Returns the run that isn't stopped.
+fn expect_to_stop_at_every_round(request: Request) -> Run {
+  whole = run(request)
+  expect whole.asked.is_sorted()
+  for rounds, area in whole.asked {
+    expect run(request, rounds).outcome is :stopped_at(stopped) and stopped == area
+  }
+
+  whole
 }
 
 test "a search that's stopped names the area that it hadn't finished" {
-  puzzle = puzzle_of("T4 O4", false)
-  var asked = List<Int>()
-  expect search(Request { puzzle, max_area: 99, turn_effort: 1 }, progress => {
-    asked.push(progress.area)
-    true
-  }) is :smallest(_)
-
-  expect asked.is_sorted() and Set.of(asked) == Set.of([8, 16])
-
-  for last_round, area in asked {
-    expect stopped_after(puzzle, last_round, turn_effort: 1) is :stopped_at(stopped)
-      and stopped == area
-  }
+  request = Request { puzzle: puzzle_of("T4 O4", false), max_area: 99, turn_effort: 1 }
+  Run { outcome, asked } = expect_to_stop_at_every_round(request)
+  expect outcome is :smallest(_) and Set.of(asked) == Set.of([8, 16])
 }
 
 // In each of these, the search leaps over the smallest tray, gives that leap up, and comes back.
@@ -283,17 +260,9 @@ table Overshot | shapes: Str                      | may_flip: Bool | width: Side
 test "a leap that's given up or stopped rules nothing out" {
   overshot = each(Overshot.all)
   puzzle = puzzle_of(overshot.shapes, overshot.may_flip, overshot.width, overshot.height)
-  var asked = List<Int>()
-  outcome = search(Request { puzzle, max_area: 99 }, progress => {
-    asked.push(progress.area)
-    true
-  })
-
+  Run { outcome, asked } = expect_to_stop_at_every_round(Request { puzzle, max_area: 99 })
   expect outcome is :smallest(tray) and tray.area() == overshot.smallest
-  expect asked.is_sorted() and asked.last() == overshot.smallest
-  for last_round, area in asked {
-    expect stopped_after(puzzle, last_round) is :stopped_at(stopped) and stopped == area
-  }
+  expect asked.last() == overshot.smallest
 }
 
 fn expect_from_every_area(puzzle: Puzzle, turn_effort: Int = usual_turn_effort) {
@@ -367,16 +336,10 @@ test "a tray may be smaller ones side by side, whose pieces can't be linked" {
 test "a search from a least area never names one below it, while it runs or when it's stopped" {
   puzzle = puzzle_of("O4 S4", false)
   (min_area, expected): (Int, List<Int>) = each((16, [16]), (17, [20, 24]), (25, [28, 32]))
-  var asked = List<Int>()
-  expect search(Request { puzzle, max_area: 99, min_area, turn_effort: 1 }, progress => {
-    asked.push_unique(progress.area)
-    true
-  }) is :smallest(_)
-
-  expect asked[..] == expected[..]
-  expect search(Request { puzzle, min_area, max_area: 99, turn_effort: 1 }, _ => false)
-      is :stopped_at(area)
-    and area == expected[0]
+  request = Request { puzzle, min_area, max_area: 99, turn_effort: 1 }
+  Run { outcome, asked } = run(request)
+  expect outcome is :smallest(_) and Set.of(asked).keys() == expected
+  expect run(request, rounds: 0).outcome is :stopped_at(area) and area == expected[0]
 }
 
 test "an area that's no sum of smaller trays is ruled out without joining any" {
@@ -387,8 +350,7 @@ test "an area that's no sum of smaller trays is ruled out without joining any" {
 test "a tray of many groups is found at once, and lies with its longer side as the window's does" {
   (width, height) = each((64, 20), (20, 64))
   puzzle = puzzle_of("O4 S4", false, Side(width), Side(height))
-  :smallest(tray) =
-    search(Request { puzzle, min_area: 400 }, _ => true) else panic("there's a tray")
+  tray = smallest_tray(puzzle, min_area: 400)
   bounds = Bounds.around(tray.cells)
   expect tray.area() == 400 and (bounds.width > bounds.height) == (width > height)
 }
@@ -397,29 +359,14 @@ test "stopping while parts are found, packed or joined names the first area that
   // Two of its smallest trays don't fit in the window, so each larger area has to be searched.
   puzzle = puzzle_of("O4 S4", false, width: 7, height: 7)
   min_area = each(17, 25)
-  var asked = List<Int>()
-  _ = search(Request { puzzle, max_area: 99, min_area }, progress => {
-    asked.push(progress.area)
-    true
-  })
-
-  expect asked.is_sorted() and asked[0] == min_area + 3
-  for last_round, area in asked {
-    expect stopped_after(puzzle, last_round, min_area: min_area) is :stopped_at(stopped)
-      and stopped == area
-  }
+  whole = expect_to_stop_at_every_round(Request { puzzle, min_area, max_area: 99 })
+  expect whole.asked[0] == min_area + 3
 }
 
 // Returns the smallest tray's area, or 0 if there's none, unless that takes more than so many
 // rounds. Unlike a time, that's the same on any machine.
 fn settled_within(rounds: Int, puzzle: Puzzle, min_area: Int = 1) -> Int? {
-  var asked = 0
-  outcome = search(Request { puzzle, min_area }, _ => {
-    asked += 1
-    asked <= rounds
-  })
-
-  match outcome {
+  match run(Request { puzzle, min_area }, rounds).outcome {
     :smallest(tray) => tray.area()
     :none_up_to(_) => 0
     :stopped_at(_) => none

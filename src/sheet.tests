@@ -1,14 +1,7 @@
 import ./helpers { cells_within, pair_of, puzzle_of }
 import ./pair { TilingPair }
 import ./planted { Kind }
-import ./puzzle { Puzzle, Window }
-import ./request { Request }
-import ./search
-
-fn found(puzzle: Puzzle) -> Tray {
-  :smallest(tray) = search.search(Request { puzzle }, _ => true) else panic("there's a tray")
-  tray
-}
+import ./runs { smallest_tray }
 
 test "a small sheet, in full" {
   style = `fill="none" stroke="black" stroke-width="0.1"`
@@ -122,11 +115,11 @@ fn expect_to_read_back(tray: Tray, scale: Scale) {
 
 test "the sheet has the tray, and its pieces unmirrored, whatever holes they have" {
   shapes = each("F5 N5", "F5 V5", "L4 .x/.x/xx", "xx./x.x/xxx I2", "O1 xxxxx/x.x.x/xxxxx", "O1 O1")
-  expect_to_read_back(found(puzzle_of(shapes, true)), each(1, 1.01, 12.5, 20, 100))
+  expect_to_read_back(smallest_tray(puzzle_of(shapes, true)), each(1, 1.01, 12.5, 20, 100))
 }
 
 test "a piece that's typed wider than the board is turned" {
-  expect_to_read_back(found(puzzle_of("xxxxxxx/x I2", false, width: 2, height: 7)), 20)
+  expect_to_read_back(smallest_tray(puzzle_of("xxxxxxx/x I2", false, width: 2, height: 7)), 20)
 }
 
 test "the sheet for any tray reads back" (seed: u32, scale: Scale) {
