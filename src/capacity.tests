@@ -1,22 +1,21 @@
-import random
 import ./helpers { puzzle_of }
 import ./model
-import ./planted
+import ./planted { any_puzzle }
 import ./puzzle { Side }
+
+type Few = Int where 0 <= it < 20
 
 test "an area is too much just when the plain solver can't fit one shape's pieces" (
   seed: u32,
-  may_flip: Bool,
+  few_steps: Few,
 ) {
   (sizes, width, height) =
-    each(([2, 4], 5, 3), ([3, 4], 4, 4), ([4, 5], 5, 5), ([6, 6], 7, 4), ([8, 9], 6, 7))
-  var rng = random.new(seed)
-  shapes = sizes.map(size => planted.any_shape(edit rng, size))
-  window = Window { width: Side(width), height: Side(height) }
-  puzzle = Puzzle { first: shapes[0], second: shapes[1], may_flip, window }
+    each(((2, 4), 5, 3), ((3, 4), 4, 4), ((4, 5), 5, 5), ((6, 6), 7, 4), ((8, 9), 6, 7))
+  puzzle = any_puzzle(seed, sizes, width, height)
+  shapes = [puzzle.first, puzzle.second]
   most = shapes.map(first => first.size() * model.most_pieces(Puzzle { ..puzzle, first })).min()
     else panic("there are two")
-  expect not is_exceeded(puzzle, most, rng.below(20)) and not is_exceeded(puzzle, most, 1 << 20)
+  expect not is_exceeded(puzzle, most, few_steps) and not is_exceeded(puzzle, most, 1 << 20)
   expect is_exceeded(puzzle, most + 1, 1 << 20)
 }
 

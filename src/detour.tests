@@ -1,8 +1,6 @@
-import random
 import ./helpers { puzzle_of }
 import ./model
-import ./planted
-import ./puzzle { Side }
+import ./planted { any_puzzle }
 import ./search
 import ./tray { Tray }
 
@@ -12,23 +10,19 @@ const long_search = 1 << 30
 // The search settles a small window before any detour is taken, so this takes them at every area.
 test "what a detour shows of an area agrees with the plain solver" (
   seed: u32,
-  may_flip: Bool,
   must_be_solid: Bool,
 ) {
   set_time_limit(120s)
   (sizes, width, height) =
-    each(([1, 4], 4, 4), ([2, 3], 3, 5), ([3, 4], 6, 4), ([4, 4], 4, 6), ([5, 5], 6, 5))
-  var rng = random.new(seed)
-  shapes = sizes.map(size => planted.any_shape(edit rng, size))
-  window = Window { width: Side(width), height: Side(height) }
-  puzzle = Puzzle { first: shapes[0], second: shapes[1], may_flip, window, must_be_solid }
+    each(((1, 4), 4, 4), ((2, 3), 3, 5), ((3, 4), 6, 4), ((4, 4), 4, 6), ((5, 5), 6, 5))
+  puzzle = Puzzle { ..any_puzzle(seed, sizes, width, height), must_be_solid }
   areas = model.areas(puzzle)
-  var stock = Stock.new(window.area())
+  var stock = Stock.new(puzzle.window.area())
   if search.search(Request { puzzle }, _ => true) is :smallest(part) { stock.add(part) }
 
   // A tray may lie either way round until the search has turned it.
   roomy = Puzzle { ..puzzle, window: Window { width: 6, height: 6 } }
-  for area in 1..=window.area() {
+  for area in 1..=puzzle.window.area() {
     var detours = Detours.new(Request { puzzle, min_area: area })
     match detours.explore(Progress { area, effort: long_search, stock }, _ => true) {
       some(:tilings(tilings)) => {

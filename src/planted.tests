@@ -190,20 +190,34 @@ fn pinwheel(edit rng: Rng) -> Planted? {
   Planted { tilings, may_flip: rng.chance(0.5) }
 }
 
-pub fn any_shape(edit rng: Rng, size: Int) -> Shape {
+// The shapes come in either order, and may be drawn with gaps above them and to their left.
+pub fn any_puzzle(seed: Int, sizes: (Int, Int), width: Int, height: Int) -> Puzzle {
+  var rng = random.new(seed)
+  margin = rng.below(9)
+  var shapes = [any_shape(edit rng, sizes.0, margin), any_shape(edit rng, sizes.1, margin)]
+  rng.shuffle(edit shapes)
+  Puzzle {
+    first: shapes[0],
+    second: shapes[1],
+    may_flip: rng.chance(0.5),
+    window: Window { width, height },
+  }
+}
+
+pub fn any_shape(edit rng: Rng, size: Int, margin: Int = 0) -> Shape {
   var squares: List<Cell> = [Cell { x: 0, y: 0 }]
   while squares.size < size {
     squares.push_unique(squares[rng.below(squares.size)].neighbors()[rng.below(4)])
   }
 
-  shape_of(squares)
+  shape_of(squares, margin)
 }
 
-fn shape_of(squares: [Cell]) -> Shape {
+fn shape_of(squares: [Cell], margin: Int = 0) -> Shape {
   Bounds { corner, width, height } = Bounds.around(squares)
   var drawing = ""
-  for y in 0..height {
-    for x in 0..width {
+  for y in -margin..height {
+    for x in -margin..width {
       drawing.add(if squares.has(corner.plus(Cell { x, y })) { "x" } else { "." })
     }
 

@@ -5,7 +5,7 @@ import ./grid { Bounds, Cell }
 import ./helpers { puzzle_of, solid }
 import ./model
 import ./plain_growth
-import ./planted
+import ./planted { any_puzzle }
 import ./puzzle { Side, Window }
 import ./runs { Run, run, smallest_area, smallest_tray }
 import ./shape
@@ -55,32 +55,15 @@ test "every pair of named shapes agrees with the plain solver on solid trays" {
   }
 }
 
-// Adds a square for each choice, beside those that are there.
-fn grown(choices: [u8]) -> Text {
-  var squares: List<Cell> = [Cell { x: 8, y: 8 }]
-  for choice in choices {
-    beside = squares.flat_map(square => square.neighbors().filter(cell => not squares.has(cell)))
-    squares.push(beside[Int(choice) % beside.size])
-  }
-
-  List
-    .filled_by(17, y => {
-      List.filled_by(17, x => if squares.has(Cell { x, y }) { "x" } else { "." }).join("")
-    })
-    .join("/")
-}
-
-type Extra = Int where 3 <= it <= 7
+type Middling = Int where 4 <= it <= 8
 type Width = Int where 3 <= it <= 7
 
 test "random shapes agree with the plain solver" (
-  choices: [[u8; 7]; 2],
-  extra: [Extra; 2],
-  may_flip: Bool,
+  seed: u32,
+  sizes: (Middling, Middling),
   width: Width,
 ) {
-  shapes = "{grown(choices[0][..extra[0]])} {grown(choices[1][..extra[1]])}"
-  puzzle = puzzle_of(shapes, may_flip, width, 28 / width)
+  puzzle = any_puzzle(seed, sizes, width, 28 / width)
   expected = model.smallest_area(puzzle)
   expect smallest_area(puzzle) == expected
   expect smallest_area(puzzle, turn_effort: 1) == expected
@@ -90,24 +73,15 @@ test "random shapes agree with the plain solver" (
 type Roomy = Int where 4 <= it <= 12
 
 test "random shapes agree with plain growth, in larger windows" (
-  choices: [[u8; 7]; 2],
-  extra: Extra,
-  may_flip: Bool,
+  seed: u32,
+  size: Middling,
   sides: [Roomy; 2],
 ) {
-  shapes = "{grown(choices[0][..extra])} {grown(choices[1][..extra])}"
-  puzzle = puzzle_of(shapes, may_flip, sides[0], sides[1])
+  puzzle = any_puzzle(seed, (size, size), sides[0], sides[1])
   max_area = 4 * puzzle.first.size()
   expected = plain_growth.smallest_area(puzzle, max_area)
   expect smallest_area(puzzle, max_area) == expected
   expect_of_every_tactic(puzzle, max_area, expected)
-}
-
-fn any_puzzle(seed: Int, sizes: (Int, Int), window: Window) -> Puzzle {
-  var rng = random.new(seed)
-  var shapes = [planted.any_shape(edit rng, sizes.0), planted.any_shape(edit rng, sizes.1)]
-  rng.shuffle(edit shapes)
-  Puzzle { first: shapes[0], second: shapes[1], may_flip: rng.chance(0.5), window }
 }
 
 type Narrow = Int where 2 <= it <= 5
@@ -120,7 +94,7 @@ test "random shapes agree with the strip solver, in long narrow windows" (
   width: Narrow,
   height: Side,
 ) {
-  var puzzle = any_puzzle(seed, sizes, Window { width, height })
+  var puzzle = any_puzzle(seed, sizes, width, height)
   expected = strip.smallest_area(puzzle)
   expect smallest_area(puzzle) == expected
   puzzle.window = Window { width: height, height: width }
@@ -151,7 +125,7 @@ test "smallest trays of over 32 rows agree with the strip solver, and so does a 
 
 test "random shapes of unequal sizes, or large ones, agree with plain growth" (seed: u32) {
   (sizes, max_area) = each(((4, 6), 24), ((3, 7), 21), ((5, 10), 20), ((6, 9), 18), ((12, 12), 24))
-  puzzle = any_puzzle(seed, sizes, Window { width: 64, height: 64 })
+  puzzle = any_puzzle(seed, sizes, 64, 64)
   expect smallest_area(puzzle, max_area) == plain_growth.smallest_area(puzzle, max_area)
 }
 
@@ -159,8 +133,7 @@ test "random shapes of unequal sizes, or large ones, agree with plain growth" (s
 fn puzzle_with_islands(seed: Int, sizes: (Int, Int), max_area: Int) -> Puzzle {
   var rng = random.new(seed)
   loop {
-    window = Window { width: rng.between(4, 12), height: rng.between(4, 12) }
-    puzzle = any_puzzle(rng.below(1 << 32), sizes, window)
+    puzzle = any_puzzle(rng.below(1 << 32), sizes, rng.between(4, 12), rng.between(4, 12))
     if search(Request { puzzle, max_area }, _ => true) is :smallest(tray)
         and not tray.islands.is_empty() {
       return puzzle
@@ -300,7 +273,7 @@ test "from every least area, random shapes agree with the plain solver" (
     ((4, 8), 2, 14),
     ((6, 6), 6, 6),
   )
-  puzzle = any_puzzle(seed, sizes, Window { width: Side(width), height: Side(height) })
+  puzzle = any_puzzle(seed, sizes, width, height)
   expect_from_every_area(Puzzle { ..puzzle, must_be_solid }, turn_effort: 1 << (seed % 17))
 }
 
@@ -312,12 +285,11 @@ test "joining groups finds just the areas that the plain solver does" (
   set_time_limit(120s)
   (sizes, width, height) =
     each(((1, 4), 4, 4), ((2, 3), 4, 4), ((3, 4), 5, 5), ((4, 4), 4, 6), ((5, 5), 5, 6))
-  window = Window { width: Side(width), height: Side(height) }
-  puzzle = Puzzle { ..any_puzzle(seed, sizes, window), must_be_solid }
+  puzzle = Puzzle { ..any_puzzle(seed, sizes, width, height), must_be_solid }
   areas = model.areas(puzzle)
   var tables = Tables.new<1>(puzzle, if seed % 2 == 0 { straight } else { cornering })
   step = tables.area_step()
-  for area in step..=window.area() by step {
+  for area in step..=puzzle.window.area() by step {
     tables.aim_at(:at_least(area))
     var crew = Crew.new(tables, area, 20)
     match crew.work(tables, Int.max_value(), _ => true) {
