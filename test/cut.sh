@@ -1,11 +1,10 @@
 #!/bin/sh
 # Has the built program, $PROGRAM, write sheets to a real disk.
 set -e
+. "$(dirname "$0")/helpers.sh"
 
 # This is the largest tray, with 64 and 63 pieces, at the largest scale.
-bar=$(printf '%63s' '' | tr ' ' x)
-"$PROGRAM" "x$bar" "$bar" --solid --cut large.svg --square 100 > out
-grep -q '^Found a tray of area 4032,' out
+expect_area 4032 "$(repeat x 64)" "$(repeat x 63)" --solid --cut large.svg --square 100
 grep -q ' width="6604mm"' large.svg
 [ "$(grep -c '<path' large.svg)" = $((2 + 63 + 64)) ]
 

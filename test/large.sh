@@ -1,16 +1,7 @@
 #!/bin/sh
 # Runs the built program, $PROGRAM, on long searches, and on the largest shapes and trays.
 set -e
-
-expect_area() {
-  area=$1
-  shift
-  "$PROGRAM" "$@" > out
-  grep -q "^Found a tray of area $area," out || { echo "$*: $(head -1 out)"; exit 1; }
-}
-
-# Prints the first argument as many times as the second says.
-repeat() { printf "%$2s" '' | sed "s| |$1|g"; }
+. "$(dirname "$0")/helpers.sh"
 
 expect_area 50 F5 I5 --flip
 expect_area 50 I5 W5 --flip
@@ -28,10 +19,7 @@ expect_area 2048 "$staircase" "$corner" --flip --solid
 expect_area 192 "$corner" L3
 
 # This one is ruled out at every area that the window has room for.
-code=0
-"$PROGRAM" U5 X5 --flip > out || code=$?
-[ "$code" = 1 ]
-grep -q '^No tray of area 4096 or less fits in a window of 64x64' out
+expect_answer 1 'No tray of area 4096 or less fits in a window of 64x64' U5 X5 --flip
 
 # A large --min-area is met by packing small trays, even to the last square of the window.
 expect_area 4096 O1 O1 --min-area 4096 --solid --cut sheet.svg

@@ -1,5 +1,6 @@
 #!/bin/sh
 # Has the built program, $PROGRAM, print each kind of thing that it can, and loses that in each way.
+. "$(dirname "$0")/helpers.sh"
 
 # Descriptor 4 is a pipe whose reader has gone.
 mkfifo pipe
@@ -13,7 +14,7 @@ expect() {
 }
 
 # The last tray is larger than any buffer.
-bar=$(printf '%63s' '' | tr ' ' x)
+bar=$(repeat x 63)
 for arguments in --help 'T4 -h' 'T4 O4 --max-area 15' 'T4 O4 --time-limit 0s' 'T4 O4' "x$bar $bar"; do
   "$PROGRAM" $arguments > /dev/full 2> err
   code=$?

@@ -1,45 +1,38 @@
 #!/bin/sh
-# Tests the built program, $PROGRAM. It runs in an empty folder.
+# Runs the built program, $PROGRAM, on different numbers of cores, and against the real clock.
 set -e
+. "$(dirname "$0")/helpers.sh"
 
-"$PROGRAM" T4 O4 > out
-grep -q '^Found a tray of area 16,' out
+expect_area 16 T4 O4
 
-# The same tray is found on any number of cores.
-"$PROGRAM" N5 X5 --flip > out
-STET_CORES=1 "$PROGRAM" N5 X5 --flip | cmp - out
-grep -q '^Found a tray of area 80,' out
+# Takes the tray's area, and then the program's arguments.
+expect_same_on_any_cores() {
+  expect_area "$@"
+  shift
+  for cores in 1 3; do STET_CORES=$cores "$PROGRAM" "$@" | cmp - out; done
+}
+
+expect_same_on_any_cores 80 N5 X5 --flip
 
 # This one is long enough for the tactic to change, and for work to be handed over many times.
-"$PROGRAM" T5 W5 > out
-for cores in 1 3; do STET_CORES=$cores "$PROGRAM" T5 W5 | cmp - out; done
+expect_same_on_any_cores 70 T5 W5
 
-# The same goes for a solid tray, which here is larger than the usual one of 70.
-"$PROGRAM" T5 W5 --solid > out
-for cores in 1 3; do STET_CORES=$cores "$PROGRAM" T5 W5 --solid | cmp - out; done
-grep -q '^Found a tray of area 80,' out
+# The same goes for its solid tray, which is larger.
+expect_same_on_any_cores 80 T5 W5 --solid
+
+# A tray of several groups is the same on any number of cores too.
+expect_same_on_any_cores 4092 I2 L3 --min-area 4090
+
+# A detour ends each of these. The first is a rectangle with a small tray beside it, and the second
+# is found another way up.
+expect_same_on_any_cores 2020 L4 L5 --solid --min-area 2001
+expect_same_on_any_cores 220 xxxxxxxxxxx/xxxxxxxxxxx Y5
 
 # No tray is known for this pair, so only the clock ends the search.
-code=0
-"$PROGRAM" W5 X5 --flip --time-limit 3s > out 2> err || code=$?
-[ "$code" = 3 ]
+expect_answer 3 'No tray of area less than' W5 X5 --flip --time-limit 3s
 grep -q '^Time ran out at area' out
 grep -q 'searching area' err
 
-# A tray of several groups is the same on any number of cores too.
-"$PROGRAM" I2 L3 --min-area 4090 > out
-for cores in 1 3; do STET_CORES=$cores "$PROGRAM" I2 L3 --min-area 4090 | cmp - out; done
-
 # The clock also ends a search that's joining groups.
-code=0
-"$PROGRAM" X5 X5 --min-area 3999 --time-limit 2s > out 2> err || code=$?
-[ "$code" = 3 ]
-grep -q '^No tray of area 3999 to 3999 fits' out
+expect_answer 3 'No tray of area 3999 to 3999 fits' X5 X5 --min-area 3999 --time-limit 2s
 grep -q 'searching area 4000, since no smaller tray of 3999 squares or more' err
-
-# A detour ends the same way on any number of cores. The first is a rectangle with a small tray
-# beside it, and the second is found another way up.
-for puzzle in "L4 L5 --solid --min-area 2001" "xxxxxxxxxxx/xxxxxxxxxxx Y5"; do
-  "$PROGRAM" $puzzle > out
-  for cores in 1 3; do STET_CORES=$cores "$PROGRAM" $puzzle | cmp - out; done
-done
