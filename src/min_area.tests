@@ -1,12 +1,15 @@
 // Searches that begin at a least area, whose trays may be smaller ones side by side.
 import ./crew { Crew }
+import ./deepening { unaided }
 import ./effort { usual_turn_effort }
 import ./grid { Bounds }
 import ./helpers { puzzle_of }
 import ./model
+import ./packing { Stock }
 import ./planted { any_puzzle }
 import ./proposal { checked_tray }
 import ./puzzle { Puzzle, Side }
+import ./request { Request }
 import ./runs { smallest_area, smallest_tray }
 import ./shape
 import ./tables { Tables }
@@ -90,4 +93,25 @@ test "a tray of many groups is found at once, and lies with its longer side as t
   tray = smallest_tray(puzzle, min_area: 400)
   bounds = Bounds.around(tray.cells)
   expect tray.area() == 400 and (bounds.width > bounds.height) == (width > height)
+}
+
+// test/large.sh and test/run.sh can't see how a tray was found. If this fails, find them
+// other puzzles to join.
+test "the scripts' large joins aren't settled by packing or by a detour" {
+  set_time_limit(120s)
+  (puzzle, min_area) = each(
+    (puzzle_of("T4 L4", false, 12, 12), 144),
+    (puzzle_of("O1 L3", false), 4090),
+    (puzzle_of("O4 P5", true), 3891),
+  )
+
+  var stock = Stock.new(0)
+  outcome = unaided(Request { puzzle, min_area }, progress => {
+    stock = progress.stock
+    true
+  })
+
+  :smallest(joined) = outcome else panic("there's a tray")
+  expect stock.sums.has(joined.area()) and stock.pack(puzzle, joined.area(), _ => true) is none
+  expect smallest_tray(puzzle, min_area).tilings == joined.tilings
 }

@@ -25,9 +25,12 @@ expect_answer 1 'No tray of area 4096 or less fits in a window of 64x64' U5 X5 -
 expect_area 4096 O1 O1 --min-area 4096 --solid --cut sheet.svg
 expect_area 4096 I4 O4 --min-area 4093
 expect_area 2400 O4 S4 --min-area 2400
-expect_area 2000 T4 L4 --min-area 2000 --solid
 expect_area 384 "$corner" L3 --min-area 384
 
-# These can't be packed, so the search has to join groups.
-expect_area 144 T4 L4 --min-area 144 --window 12x12
+# Packing doesn't reach these, and a detour fills a rectangle for them.
+expect_area 2000 T4 L4 --min-area 2000 --solid
 expect_area 4092 I2 L3 --min-area 4090
+
+# Neither of those settles these, so the search has to join groups (src/min_area.tests).
+expect_area 144 T4 L4 --min-area 144 --window 12x12
+expect_area 4092 O1 L3 --min-area 4090

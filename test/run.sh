@@ -20,11 +20,14 @@ expect_same_on_any_cores 70 T5 W5
 # The same goes for its solid tray, which is larger.
 expect_same_on_any_cores 80 T5 W5 --solid
 
-# A tray of several groups is the same on any number of cores too.
-expect_same_on_any_cores 4092 I2 L3 --min-area 4090
+# The search joins groups itself for these, as src/min_area.tests makes sure. The second takes long
+# enough to be shared among cores.
+expect_same_on_any_cores 4092 O1 L3 --min-area 4090
+expect_same_on_any_cores 3900 O4 P5 --flip --min-area 3891
 
-# A detour ends each of these. The first is a rectangle with a small tray beside it, and the second
-# is found another way up.
+# A detour ends each of these. The first two are rectangles with small trays beside them, and the
+# last is found another way up.
+expect_same_on_any_cores 4092 I2 L3 --min-area 4090
 expect_same_on_any_cores 2020 L4 L5 --solid --min-area 2001
 expect_same_on_any_cores 220 xxxxxxxxxxx/xxxxxxxxxxx Y5
 
