@@ -1,7 +1,8 @@
 // Deepens by area, until a tray is found and every smaller area has been ruled out.
 //
-// The search's main loop is `deepen`, which comes first. Without --min-area, one call of it does
-// all the work. The rest of this file is for larger trays, and decides what each call looks for.
+// The main loop is `deepen`, which comes first. The way in is `unaided`, which has `solve` decide
+// what that loop looks for. Without --min-area, one call of `deepen` does all the work. With it,
+// `solve` first collects smaller trays, and `join` searches the areas that those add up to.
 import ./contest { Contest }
 import ./effort { effort_per_move }
 import ./goal { Goal }

@@ -14,6 +14,8 @@ import ./proposal { checked_tray }
 import ./puzzle { Puzzle }
 import ./request { Request }
 
+part proofs/search
+
 // `may_go_on` is asked before each round, and can stop the search.
 pub fn search(request: Request, may_go_on: fn(Progress) -> Bool) -> Outcome {
   // A tray solves the puzzle that was asked, within the areas that were allowed.
@@ -72,8 +74,4 @@ fn conclude(request: Request, take outcome: Outcome, take finding: Finding?) -> 
       :none_up_to(request.last_area())
     }
   }
-}
-
-spec fn is_too_large(area: Int, puzzle: Puzzle) -> Bool {
-  any capacity.is_exceeded(asked, least) returned true { asked == puzzle and least == area }
 }
