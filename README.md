@@ -1,7 +1,11 @@
 # One Outline, Two Tilings
 
-`twotile` finds a smallest tray that can be filled with copies of one shape, then emptied and filled
-with copies of another. You give the two shapes, and it finds the outline.
+`twotile` is a command for a maker of wooden puzzles. You give it two shapes made of joined squares.
+It finds a smallest tray that can be filled with copies of one shape, then emptied and filled with
+copies of the other. It draws both tilings, and can write a sheet for cutting out the tray and pieces.
+
+## Finding a tray
+Build it, and then give it two shapes. These are a T and an L, of four squares each.
 
     $ stet build -o tmp/twotile
     $ tmp/twotile xxx/.x. xxx/x..
@@ -26,12 +30,13 @@ An *island* is a patch of wood, joined by edges, that isn't joined to the wood a
 drops out when the tray is cut. Touching at a corner holds nothing. If a tray has any, a third line
 says how many.
 
-## Using it
+### Typing a shape
 Draw a shape with `x` or `#` for a square, `.` or a space for a gap, and `/` or a line break between
 rows. A space directly before or after a slash is refused, since it could be a gap or just padding, so
 use dots for gaps there. Anywhere else it's a gap, as in `'xxx/x x/xxx'` or beside a line break.
 Shapes of up to five squares also have names, such as `L3`, `T4` and `F5`, which `--help` lists.
 
+### Options
 | Option | What it does |
 |-|-|
 | `--flip` | Lets pieces be flipped over. They can always be turned. |
@@ -50,58 +55,23 @@ Shapes of up to five squares also have names, such as `L3`, `T4` and `F5`, which
     tmp/twotile T4 O4 --window 3x7            # nothing fits in so narrow a window
     tmp/twotile W5 X5 --flip --time-limit 5s  # without a limit, this would go on and on
 
+With `--min-area`, the answer and the progress reports name N, and say nothing about smaller trays. The
+tray is always one connected figure, but it may be smaller trays side by side.
+
 It exits with 0 if it found a tray, 1 if there's none in the window and range, 2 for a bad command
 line, 3 if time ran out, and 4 if the output or the sheet couldn't be written. A closed pipe, as
 after `| head`, ends it quietly with 141.
 
-The time grows steeply with the number of pieces. On four cores, most pairs of pentominoes take about
-a millisecond. With flips, the 14 pieces for `T5 W5` take a twentieth of a second, and the 20 for
-`I5 Z5` about two seconds. Of the 66 pairs, it doesn't settle these in such a time:
-- with flips, `I5 X5`, `L5 X5`, `W5 X5` and `X5 Z5`
-- without, `I5 X5`, `I5 Z5`, `N5 X5` and `W5 X5`
+## The cutting sheet
+`--cut FILE` writes an SVG file with the tray and the pieces of both tilings.
 
-Some smaller pairs go on and on too, such as `I3 X5`, `O4 T5` and `O4 S4 --solid`. So can a large shape
-with a small one, or a long bar in a narrow window. A search that takes over a second reports its
-progress on standard error.
-
-A search that's getting nowhere also tries plain rectangles, and the shapes typed each other way up. So
-a tray that's found in milliseconds one way up takes a few seconds at most in the puzzles that we've
-tried, and usually far less. But the other ways only get a small share of the time, so **a search that
-takes seconds one way up can still take minutes another.** A block of 13x3 with `T4` does, and is
-quickest typed upright.
-
-Some pairs that have a tray with islands may have none without, and the search can't always tell. With
-flips and `--solid`, ten seconds don't settle `I5 T5`, `I5 U5`, `I5 Z5`, `T5 U5`, `T5 Z5`, `U5 V5` or
-`U5 Z5` either. Give those a `--time-limit` or a `--max-area`.
-
-### Larger trays
-With `--min-area`, the answer and the progress reports name N, and say nothing about smaller trays. The
-tray is always one connected figure, but it may be smaller trays side by side.
-
-For the 42 pairs of pentominoes whose smallest tray with flips has two pieces, an N of 11, 21, 31, 41 or
-51 takes a quarter of a second at most, and 60, 100 or 1000 takes milliseconds. It's also quick if both
-shapes fill a plain rectangle of that area, or of a little less, as in `L4 L5 --min-area 2000`. And it's
-quick to say that a small window can't hold so many pieces of one shape, as in
-`I2 O4 --window 7x9 --min-area 49`. These can still be slow, so give them a `--time-limit`:
-- **A large area that smaller trays don't add up to** has to be searched in full. `I4 O4 --min-area 100`
-  isn't settled in seconds, though 104 or 4096 is at once, since that pair has a tray of 8. So for a
-  large tray, make N a multiple of the smallest one's area.
-- **A tray that has to fill most of its window,** from about 8x8 up, if no such rectangle helps. In the
-  default window, that begins at some 2,000 squares, as in `O4 F5 --min-area 2000`, unless the small
-  trays pack well.
-- **An area that each shape could fill alone, though there may be no tray,** as in
-  `T4 F5 --window 11x9 --min-area 78`.
-- **More than a window of over about 12x12 holds,** as in `I2 L4 --flip --window 14x14 --min-area 196`.
-  Squares and bars are the exception, and are quick in any window.
-
-### The cutting sheet
 The sheet is at true size, in millimetres. **Its lengths are exact, with no allowance for the blade,**
 so set that in your cutter's software. Every line is closed, unfilled and 0.1 mm wide.
 
-| Group | What it has |
+| Group in the SVG | What it has |
 |-|-|
-| `tray` | The board, which reaches one square past the tray, the tray's outline as it's drawn, and each island's |
-| `first`, `second` | A path for each piece of that tiling, with its holes |
+| `tray` | The board, which reaches one square past the tray, the tray's outline as it's drawn, and each island's outline. |
+| `first`, `second` | A path for each piece of that tiling, with its holes. |
 
 Every piece is cut from the good face, so none is mirrored: turn over those that are drawn with stars.
 The pieces lie in rows below the board, 2 mm apart, and the page has a margin of 2 mm.
@@ -109,32 +79,48 @@ The pieces lie in rows below the board, 2 mm apart, and the page has a margin of
 FILE is only written if a tray is found, and is then replaced whole. If that fails, an earlier sheet is
 left as it was, and the answer is still printed.
 
-## How it works
-| File in src/ | What it has |
-|-|-|
-| search.stet, pace.stet | Deepens by area, and skips ahead where more area adds little effort |
-| growth.stet, tiling.stet | Grows both tilings, always covering a cell where their masks differ |
-| goal.stet | Says which trays a search is after, and when their pieces all have to be linked |
-| packing.stet | Adds up small trays' areas, and packs them side by side to reach `--min-area` |
-| detour.stet | What else is tried when a search stays on one area: the next two rows, and the shapes turned |
-| rectangle.stet, sweep.stet | Fills plain rectangles, and fits pieces of one shape into a small window |
-| capacity.stet | Shows that a window can't hold so many pieces of one shape |
-| wood.stet | The cells that a search leaves out, when it joins groups of linked pieces itself |
-| extent.stet, balance.stet | Keeps to one of a tray's turned and mirrored images, which is light on top |
-| coloring.stet | Checkerboard and stripe tests, which rule out areas and branches |
-| placements.stet, margins.stet, kit.stet | Tables that test every placement over a cell at once |
-| bits.stet, spot.stet | Bitboards, and cells that are packed into one number |
-| tactic.stet, contest.stet | Three ways to order the search, which compete for each puzzle |
-| crew.stet | Shares a search among all cores |
-| enclosure.stet | Finds the wood that a search has enclosed, which a solid tray has to fill |
-| tray.stet | The check that a tray has to pass before it's drawn |
-| island.stet | Lists a figure's islands |
-| sheet.stet, contour.stet, page.stet | The SVG sheet, the lines to cut along, and where the pieces go |
-| image.stet, proofs/ | Terms and lemmas for the proofs, none of which is built |
+## How long it takes
+The time grows steeply with the number of pieces. A search that takes over a second reports its
+progress on standard error. The times here are for four cores.
 
-test/survey.sh runs the 234 searches that it's tuned on, in under a second and 3 MB.
+Most pairs of pentominoes, which are the shapes of five squares, take about a millisecond. With flips,
+the 14 pieces for `T5 W5` take a twentieth of a second, and the 20 for `I5 Z5` about two seconds.
+
+`--min-area` is often quick too. For the 42 pairs of pentominoes whose smallest tray with flips has two
+pieces, an N of 11, 21, 31, 41 or 51 takes a quarter of a second at most, and 60, 100 or 1000 takes
+milliseconds. It's quick if both shapes fill a plain rectangle of that area, or of a little less, as in
+`L4 L5 --min-area 2000`. It's also quick to say that a small window can't hold so many pieces of one
+shape, as in `I2 O4 --window 7x9 --min-area 49`.
+
+### What's slow
+There's no time limit unless you give one, so give these a `--time-limit` or a `--max-area`.
+
+- **Some pairs of named shapes go on and on.** Of the 66 pairs of pentominoes, a few seconds don't
+  settle `I5 X5`, `L5 X5`, `W5 X5` or `X5 Z5` with flips, or `I5 X5`, `I5 Z5`, `N5 X5` or `W5 X5`
+  without. The same goes for some smaller pairs, such as `I3 X5` and `O4 T5`.
+- **A large shape with a small one can go on and on,** and so can a long bar in a narrow window.
+- **A search that takes seconds with a shape typed one way up can take minutes another.** A block of
+  13x3 with `T4` does, and is quickest typed upright. The search tries the other ways up by itself, but
+  only gives them a small share of the time. That's enough where one way takes milliseconds: every way
+  then takes a few seconds at most in the puzzles that we've tried, and usually far less.
+- **With `--solid`, a pair may have no tray without islands, and the search can't always tell.**
+  `O4 S4 --solid` goes on and on. With flips, ten seconds don't settle `I5 T5`, `I5 U5`, `I5 Z5`,
+  `T5 U5`, `T5 Z5`, `U5 V5` or `U5 Z5`.
+- **With `--min-area`, a large area that smaller trays don't add up to has to be searched in full.**
+  `I4 O4 --min-area 100` isn't settled in seconds, though 104 or 4096 is at once, since that pair has a
+  tray of 8. So for a large tray, make N a multiple of the smallest one's area.
+- **A tray that has to fill most of its window is slow,** from about 8x8 up, unless both shapes fill a
+  plain rectangle or the small trays pack well. In the default window, that begins at some 2,000
+  squares, as in `O4 F5 --min-area 2000`.
+- **An area that each shape could fill alone is slow if there may be no tray,** as in
+  `T4 F5 --window 11x9 --min-area 78`.
+- **Asking for more than a window holds is slow if the window is over about 12x12,** as in
+  `I2 L4 --flip --window 14x14 --min-area 196`. Squares and bars are quick in any window.
 
 ## What's proved, and what's tested
+In short, a tray that's drawn has passed a check that's proved to be right. That it's the *smallest*,
+or that there's none, is partly proved and partly only tested.
+
 The proofs begin with the puzzle that the search is handed, and end with the result that it returns.
 It's only tested that the search is handed the shapes and options that you typed, and that the printed
 answer and drawing show its result, with stars on just the pieces that have to be flipped.
@@ -165,47 +151,49 @@ square by square. That the rows are full, and that a failed write spoils nothing
 **This isn't proved,** because it's only tested that a search which runs to its end misses no tray.
 Two parts of it are proved.
 
-**No area is skipped.** An area is only called ruled out if a search for it ran to its end, if the
-piece sizes or the colorings show that no tray has it, or if the test of what the window holds refused
-it or a smaller area. That test itself isn't proved. A search that's stopped or given up rules nothing
-out. That holds for "smallest", "none" and "time ran out", and "none" covers the whole range of areas
-that the search was handed, up to the window's area.
+**No area is skipped.** An area is only called ruled out if a search for it ran to its end, if the piece
+sizes or the colorings show that no tray has it, or if a test found that the window can't hold that area
+or a smaller one. That test itself isn't proved. A search that's stopped or given up rules nothing out.
+That holds for "smallest", "none" and "time ran out", and "none" covers the whole range of areas that
+the search was handed, up to the window's area.
 
-**These shortcuts are sound, each taken by itself.**
+**These shortcuts are sound, each taken by itself.** The search works from tables of the ways that
+each piece can lie. A tray's *images* are its turned and mirrored copies, and it only looks for one.
 
-| Shortcut | What's proved | Where |
+| Shortcut | What's proved | Where, in src/ |
 |-|-|-|
-| Tables of the ways that a piece can lie | They have every way that's allowed, and are for this puzzle's window. | `Tables`, `Shape.poses` |
-| Ruling out areas by piece sizes and colorings | No tray that's made of the tables' pieces has such an area. | `Tables.area_step` |
-| Looking for just one of a tray's turned and mirrored images | Every figure that fits the window has an image that's looked for. Mirroring is only used if flips are allowed, or neither shape needs one. | image.stet, `Tables` |
-| Limiting how far a figure spreads | The limits keep out no piece of that image. | proofs/extent.stet, `Margins.fill` |
-| Limiting how much lies above the middle | A piece never counts for more than it has there, and the limit never cuts off that image. | proofs/balance.stet |
-| Starting from a diagonal edge | The three rows above hold then too. | the same files |
-| Giving up when the tilings' dark cells can't come out equal | That never happens on the way to a tray of the area being searched, or a smaller one. | proofs/slack.stet |
-| With `--solid`, spotting enclosed wood early | A cell is only taken for enclosed if it's uncovered, and has nothing but pieces and other such cells beside it. | `enclosure.enclosed` |
-| Packing a cell into one number, and tables that wrap around | A packed cell reads back rightly, and no two cells of a window are confused. The table of placements lacks none. Two pieces in one window are only said to overlap if they do. | proofs/spot.stet, `Placements.new`, `Board.toggle` |
-| With `--min-area`, listing the areas that smaller trays add up to | If two areas are listed, so is their sum, up to the largest area asked for. | `Stock` |
+| Listing the ways that a piece can lie | The tables have every way that's allowed, and are for this puzzle's window. | tables.stet, shape.stet |
+| Ruling out areas by the piece sizes, and by coloring the grid dark and light | No tray that's made of the tables' pieces has such an area. | tables.stet |
+| Looking for just one image of a tray | Every figure that fits the window has an image that's looked for. Mirroring is only used if flips are allowed, or neither shape needs one. | image.stet, tables.stet |
+| Limiting how far a figure spreads | The limits keep out no piece of the image that's looked for. | proofs/extent.stet, margins.stet |
+| Limiting how much of a figure lies above its middle | A piece never counts for more than it has there, and the limit never cuts off the image that's looked for. | proofs/balance.stet |
+| Starting from a figure's diagonal edge, in place of its top row | There's still an image that's looked for, and neither the limit on spreading nor the one on the top half cuts it off. | image.stet, proofs/extent.stet, proofs/balance.stet |
+| Giving up when the two tilings can't come to cover as many dark cells as each other | That never happens on the way to a tray of the area being searched, or a smaller one. | proofs/slack.stet |
+| With `--solid`, spotting enclosed wood early | A cell is only marked as enclosed if it's uncovered, and has nothing but pieces and other such cells beside it. | enclosure.stet |
+| Packing a cell into one number, and using tables that wrap around | A packed cell reads back rightly, and no two cells of a window are confused. The table of placements lacks none. Two pieces in one window are only said to overlap if they do. | proofs/spot.stet, placements.stet, bits.stet |
+| With `--min-area`, listing the areas that smaller trays add up to | If two areas are listed, so is their sum, up to the largest area asked for. | packing.stet |
 
 The rest of the search is **only tested**:
-- That it gives those shortcuts the right values, and keeps track of the cells that just one tiling covers.
+- That it gives those shortcuts the right values, and keeps track of the cells that just one tiling
+  covers.
 - That it tries every placement that's left, and loses none when it's paused or shared among cores.
 - Counting the cells that need a piece each, and testing a placement against the whole board at once.
 - That it's enough to look for trays whose pieces are all linked by overlaps, unless smaller trays add
-  up to the area. That goes for solid trays too, once their islands are filled, and the top of goal.stet
-  says why.
+  up to the area. That goes for solid trays too, once their islands are filled, and the top of
+  src/goal.stet says why.
 - With `--min-area`, that the list of areas leaves out no smaller tray. If it did, a tray that's made of
   smaller ones could be missed.
 - With `--min-area`, the search for such trays: finding each cell beside the figure, and giving up when
   too little of the window is left. Packing small trays side by side rules nothing out, and its tray is
   checked like any other.
-- With `--solid`, telling whether an enclosed cell can still be covered.
+- With `--solid`, going through the enclosed cells, and telling whether each can still be covered.
 - The test of what the window holds: that it only refuses an area if so many pieces of one shape don't
   fit. Rectangles and turned shapes rule nothing out, and their trays are checked like any other.
 
 The tests for those are:
 - **Planted trays.** Random trays of up to hundreds of pieces, 64 rows and shapes of 64 squares. The
-  search is steered along each one's own branch, under every tactic, and nothing may cut it off.
-  Some have no islands, and are searched for as solid ones. Some are smaller trays that only touch.
+  search is steered along each one's own branch, in every order that it can use, and nothing may cut it
+  off. Some have no islands, and are searched for as solid ones. Some are smaller trays that only touch.
 - **Three plain solvers.** One lists every figure in a window of up to 28 cells. One sweeps windows of
   up to 5x64, with shapes of up to 11 squares. One grows trays of up to 32 cells in larger windows.
   The first and the last also look for solid trays, and neither takes their pieces to be linked.
@@ -213,7 +201,8 @@ The tests for those are:
 - **What a window holds,** against the first of those solvers, and against known limits for squares
   and bars in windows of up to 64x62.
 - **Counts of moves,** which have to be the same whether or not a search is shared among cores.
-- **Known areas,** for the survey, for shapes of up to 64 squares and for a tray of 4,032.
+- **Known areas,** for the puzzles in test/survey.sh, for shapes of up to 64 squares and for a tray of
+  4,032.
 
 The program also panics if its tray isn't of the first area that's left, or if it repeats a search in
 another order and finds a tray in an area that was ruled out.
@@ -224,3 +213,53 @@ These are only tested:
 - That the time limit is kept.
 - That blocks either way up, plain rectangles, and areas that a window can't hold are soon settled.
 - That the progress reports name the area that the search would name if it were stopped then.
+
+## How it works
+The search tries each area in turn, from the smallest. For one area, it lays pieces of both shapes at
+once, and always covers a cell that just one tiling has covered so far. When there's no such cell, the
+two tilings have the same outline. If it stays on one area for long, it also takes *detours*, which
+are other ways to settle that area. A separate check decides whether what it found is a tray.
+
+To read the code, begin with search.stet, deepening.stet and growth.stet.
+
+| File in src/ | What it does |
+|-|-|
+| main.stet | Reads the command line, keeps the time limit, and writes the answer and the sheet. |
+| grid.stet, shape.stet, puzzle.stet | Define cells, shapes, and the puzzle that's to be solved. |
+| request.stet, progress.stet, outcome.stet | Define what a search is asked, what it says as it goes, and what it answers. |
+| search.stet | Runs the search, and takes detours between its rounds. |
+| deepening.stet, pace.stet | Go through the areas, and skip ahead where a larger one costs little more. |
+| effort.stet | Measures work in a way that's the same on any machine. |
+| goal.stet | Says which trays a search is after, and when their pieces all have to be linked by overlaps. |
+| tables.stet, kit.stet | Hold what's worked out ahead for a puzzle, and say which areas could have a tray. |
+| growth.stet, tiling.stet | Lay the pieces of both tilings, a move at a time. |
+| growth/solid.stet, enclosure.stet | For `--solid`, find the wood that the pieces have enclosed. |
+| growth/joining.stet, wood.stet | For `--min-area`, grow small trays side by side, and remember the cells that are left out. |
+| packing.stet | For `--min-area`, adds up small trays' areas, and packs finished ones side by side. |
+| detour.stet | Tries plain rectangles, the shapes typed other ways up, and the test of what the window holds. |
+| rectangle.stet, sweep.stet | Fill plain rectangles, and fit pieces of one shape into a small window. |
+| capacity.stet | Shows that a window can't hold so many pieces of one shape. |
+| extent.stet, balance.stet | Keep the search to just one of a tray's turned and mirrored images. |
+| coloring.stet | Rules out areas and branches by coloring the grid in checks and stripes. |
+| placements.stet, margins.stet | Test every way of laying a piece over a cell at once. |
+| bits.stet, spot.stet | Keep sets of cells as bits, and pack a cell into one number. |
+| tactic.stet, contest.stet | Define three ways to order the search, and let them compete for each puzzle. |
+| crew.stet | Shares a search among all cores. |
+| pair.stet, proposal.stet | Hold the two tilings that were found, and turn them the way that they're drawn. |
+| tray.stet, island.stet | Check a tray before it's drawn, and list its islands. |
+| report.stet, drawing.stet | Word the answer, and draw the tilings. |
+| sheet.stet, contour.stet, page.stet | Draw the SVG sheet, find the lines to cut along, and arrange the pieces. |
+| image.stet, proofs/ | Hold terms and lemmas for the proofs. None of that is in the built program. |
+
+`stet prove` proves the claims, and `stet test --scripts` runs the tests. A module's tests are in the
+.tests file of the same name. The other .tests files are these:
+
+| File in src/ | What it does |
+|-|-|
+| solvers.tests, min_area.tests, stopping.tests, speed.tests | Test whole searches: against plain solvers, from a least area, when they're stopped, and for speed. |
+| model.tests, strip.tests, plain_growth.tests | Hold the three plain solvers. |
+| planted.tests, wander.tests | Make random shapes, puzzles and trays. |
+| helpers.tests, runs.tests | Hold the helpers that several tests share. |
+
+The scripts in test/ run the built program. test/survey.sh has the 234 searches that it's tuned on,
+which take under a second and 3 MB.
