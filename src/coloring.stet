@@ -82,11 +82,7 @@ pub fn Range.of(shadings: [Shading]) -> Range {
   sample = shadings[0].by_kind[0]
   var range = Range { least: sample, most: sample, step: [0; coloring_count] }
   for shading in shadings {
-    for kind, darks in shading.by_kind {
-      invariant every k in 0..kind {
-        every i in 0..coloring_count { range.has(i, shading.by_kind[k][i]) }
-      }
-
+    for darks in shading.by_kind {
       for i, count in darks { range.widen(i, count) }
     }
   }

@@ -31,8 +31,6 @@ pub proof fn a_profile_is_no_heavier_than_its_piece(
   spec weight = weight_of(rows.map(row => top_row + row), extent)
   claim profiles[pose].at(lower_row, extent) <= weight
   claim Profile.lightest(profiles).at(lower_row, extent) <= weight
-
-  weight_never_falls(rows, extent - 2 * lower_row, extent - 2 * top_row)
 }
 
 // `rows` are those of the cells that have been weighed, and `rest` are those of the figure's
@@ -51,7 +49,6 @@ pub proof fn a_light_figure_keeps_its_extent(
   claim image.frame_of(view).bottom <= weights.greatest_extent(area, limit)
 
   bottom = image.frame_of(view).bottom
-  weight_never_falls(rest, bottom, bottom)
   prove weight_of(rows, bottom) <= area
   prove every k in 0..min(bottom + 1, lane_count) { weights.lanes[k] <= area } by {
     weight_never_falls(rows, k, bottom)

@@ -49,6 +49,8 @@ proof fn allowed_areas_are_multiples<words>(tables: Tables<words>, least: Int, a
     least / first_size,
     least / second_size,
   )
+
+  // For each shape, the difference of the counts is the count for the difference of the areas.
   quotients_subtract(area, least, first_size)
   quotients_subtract(area, least, second_size)
   allowed_areas_are_multiples(tables, least, area - least)
