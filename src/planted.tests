@@ -193,7 +193,7 @@ fn pinwheel(edit rng: Rng) -> Planted? {
 // The shapes come in either order, and may be drawn with gaps above them and to their left.
 pub fn any_puzzle(seed: Int, sizes: (Int, Int), width: Int, height: Int) -> Puzzle {
   var rng = random.new(seed)
-  margin = rng.below(9)
+  margin = seed % 9
   var shapes = [any_shape(edit rng, sizes.0, margin), any_shape(edit rng, sizes.1, margin)]
   rng.shuffle(edit shapes)
   Puzzle {

@@ -110,7 +110,8 @@ test "random shapes of unequal sizes, or large ones, agree with plain growth" (s
 fn puzzle_with_islands(seed: Int, sizes: (Int, Int), max_area: Int) -> Puzzle {
   var rng = random.new(seed)
   loop {
-    puzzle = any_puzzle(rng.below(1 << 32), sizes, rng.between(4, 12), rng.between(4, 12))
+    (width, height) = (rng.between(4, 12), rng.between(4, 12))
+    puzzle = any_puzzle(rng.below(1 << 32), sizes, width, height)
     if run(Request { puzzle, max_area }).outcome is :smallest(tray)
         and not tray.islands.is_empty() {
       return puzzle
